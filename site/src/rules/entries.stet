@@ -1,0 +1,110 @@
+// What the attendant writes in her log, and what follows from it. Neither the number up top nor the
+// capacity in force is stored anywhere: both are worked out from the entries.
+import json { Json }
+import unicode
+import ./minutes { Minute }
+
+pub const max_headcount = 999
+
+// The largest cabins in the world take 230 people.
+pub const max_capacity = 250
+
+pub type Headcount = Int where 0 <= it <= max_headcount
+pub type Capacity = Int where 1 <= it <= max_capacity, "A cabin takes from 1 to 250 people."
+
+// Spaces or a dash can't pass for a reason or a signature.
+pub type Words = Text where has_letter(it)
+
+pub fn has_letter(text: Str) -> Bool {
+  for character in text.chars {
+    if unicode.is_letter(character) { return true }
+  }
+
+  false
+}
+
+pub type Kind = arrival | departure | on_foot
+
+// On an arrival, `riders` got off, and on a departure they got on. On foot, they're walkers who
+// have turned up wanting a ride. `walking_down` are people who were counted, but won't need a seat.
+pub data Tally { kind: Kind, riders: Headcount = 0, walking_down: Headcount = 0 }
+
+// A trip that has been fixed remembers how it was first recorded.
+pub data Trip { tally: Tally, original: Tally? = none }
+
+// A correction is signed in both senses: it's a plus or a minus, and it bears a name.
+pub type Adjustment = Int where -max_headcount <= it <= max_headcount and it != 0
+pub data Correction { change: Adjustment, reason: Words, signed_by: Words }
+
+// How the line is being run.
+pub data Service { capacity: Capacity, last_cabin: Minute }
+
+pub data Closing { explanation: Words?, signed_by: Words }
+
+pub type Event = trip(Trip) | correction(Correction) | order(Service) | closing(Closing) | reopening
+
+pub data Entry { at: Minute, event: Event }
+pub Entry is Json
+
+pub fn Tally.is_empty(self) -> Bool { @riders == 0 and @walking_down == 0 }
+
+// How this changes the number who need a ride down.
+pub fn Tally.change(self) -> Int {
+  match @kind {
+    :arrival | :on_foot => @riders - @walking_down
+    :departure => 0 - @riders - @walking_down
+  }
+}
+
+pub fn Entry.change(self) -> Int {
+  match @event {
+    :trip(trip) => trip.tally.change()
+    :correction(correction) => correction.change
+    else => 0
+  }
+}
+
+pub fn Entry.tally(self) -> Tally? {
+  if @event is :trip(trip) { trip.tally } else { none }
+}
+
+// This is 0 for anything but a trip of that kind.
+pub fn Entry.riders(self, kind: Kind) -> Int {
+  if @event is :trip(trip) and trip.tally.kind == kind { trip.tally.riders } else { 0 }
+}
+
+pub fn Entry.walking_down(self) -> Int {
+  if @event is :trip(trip) { trip.tally.walking_down } else { 0 }
+}
+
+pub fn Entry.corrected(self) -> Int {
+  if @event is :correction(correction) { correction.change } else { 0 }
+}
+
+pub data Totals { rode_up: Int, walked_up: Int, rode_down: Int, walked_down: Int, corrected: Int }
+
+pub fn totals(log: [Entry]) -> Totals {
+  Totals {
+    rode_up: log.sum(entry => entry.riders(:arrival)),
+    walked_up: log.sum(entry => entry.riders(:on_foot)),
+    rode_down: log.sum(entry => entry.riders(:departure)),
+    walked_down: log.sum(entry => entry.walking_down()),
+    corrected: log.sum(entry => entry.corrected()),
+  }
+}
+
+pub fn up_top(log: [Entry]) -> Int {
+  spec all = totals(log)
+  claim result == all.rode_up + all.walked_up - all.rode_down - all.walked_down + all.corrected
+
+  log.sum(entry => entry.change())
+}
+
+// The service in force after these entries is the latest order, or else what the day opened with.
+pub fn service_after(log: [Entry], opening: Service) -> Service {
+  for entry in reverse log {
+    if entry.event is :order(service) { return service }
+  }
+
+  opening
+}

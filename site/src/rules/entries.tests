@@ -1,0 +1,36 @@
+fn trip(kind: Kind, riders: Headcount, walking_down: Headcount = 0) -> Entry {
+  Entry { at: 600, event: :trip(Trip { tally: Tally { kind, riders, walking_down } }) }
+}
+
+fn limit(capacity: Capacity) -> Service { Service { capacity, last_cabin: 1000 } }
+
+test "the number up top follows from every kind of trip and the corrections" {
+  recount = Correction { change: -1, reason: "Recount", signed_by: "AB" }
+  log = [
+    trip(:arrival, 20, walking_down: 3),
+    trip(:on_foot, 5),
+    trip(:departure, 8, walking_down: 4),
+    Entry { at: 600, event: :correction(recount) },
+    Entry { at: 600, event: :order(limit(9)) },
+  ]
+  expect up_top(log) == 9
+  expect totals(log)
+    == Totals { rode_up: 20, walked_up: 5, rode_down: 8, walked_down: 7, corrected: -1 }
+  expect up_top([]) == 0
+}
+
+test "the latest order is the one in force" {
+  log = [
+    Entry { at: 600, event: :order(limit(9)) },
+    Entry { at: 600, event: :order(limit(12)) },
+    trip(:arrival, 1),
+  ]
+  expect service_after(log[..0], limit(24)).capacity == 24
+  expect service_after(log[..1], limit(24)).capacity == 9
+  expect service_after(log, limit(24)).capacity == 12
+}
+
+test "words need a letter, in any script" {
+  expect not has_letter(each("", " \n", "\u{a0}\u{200b}", "-", "..."))
+  expect has_letter(each("ok", "Ö", "下山"))
+}
