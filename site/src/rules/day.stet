@@ -1,0 +1,113 @@
+// One day at the top station. Other files can read a Day, but can only change it by the methods
+// here, so its claims hold whatever the page does.
+import json { Json }
+import ./entries { Capacity, Closing, Entry, Event, Service, Tally, Trip, service_after, up_top }
+import ./minutes { Minute }
+
+pub type Interval = Int where 2 <= it <= 60, "Cabins leave every 2 to 60 minutes."
+pub type Notice = Int where 0 <= it <= 120, "Allow from 0 to 120 minutes."
+
+// Departures are `interval` apart, counted back from the last cabin. `notice` is how long people
+// take to reach the station once they're called.
+pub data Timetable { opens: Minute, interval: Interval, notice: Notice, service: Service }
+
+pub type Refusal =
+  | over_capacity(capacity: Int)
+  | below_zero(shortfall: Int)
+  | unexplained(unaccounted: Int)
+  | closed
+  | not_closed
+  | not_a_trip
+
+pub type Day { pub readonly timetable: Timetable, pub readonly log: List<Entry> }
+  // No departure is above the capacity that was in force when it left.
+  claim every i in 0..@log.size {
+    @log[i].riders(:departure) <= service_after(@log[..i], @timetable.service).capacity
+  }
+  // No order lets a cabin take more than it was built for.
+  claim every entry in @log {
+    if entry.event is :order(service) { service.capacity <= @timetable.service.capacity }
+  }
+  // A count below zero would hide the next people to arrive.
+  claim up_top(@log) >= 0
+  // A closed day has nobody unaccounted for, or says why.
+  claim if closing_of(@log) is some(closing) {
+    up_top(@log) == 0 or closing.explanation is not none
+  }
+  claim every i in 1..@log.size { @log[i - 1].at <= @log[i].at }
+
+pub Day is Json
+
+fn closing_of(log: [Entry]) -> Closing? {
+  last = try log.last()
+  if last.event is :closing(closing) { closing } else { none }
+}
+
+pub fn Day.new(timetable: Timetable) -> Day { Day { timetable, log: [] } }
+
+pub fn Day.up_top(self) -> Int { up_top(@log) }
+
+pub fn Day.service(self) -> Service { service_after(@log, @timetable.service) }
+
+pub fn Day.capacity_at(self, index: Size) -> Capacity {
+  service_after(@log[..index], @timetable.service).capacity
+}
+
+pub fn Day.closing(self) -> Closing? { closing_of(@log) }
+
+pub fn Day.is_closed(self) -> Bool { @closing() is not none }
+
+pub fn Day.last_entry_at(self) -> Minute { @log.last()?.at else 0 }
+
+// Says why `record` would refuse this event, so that the page can say so before anyone tries.
+pub fn Day.objection_to(self, event: Event) -> Refusal? {
+  if event is :reopening {
+    return if @is_closed() { none } else { :not_closed }
+  }
+
+  if @is_closed() { return :closed }
+
+  rated = @timetable.service.capacity
+  match event {
+    :trip(trip) => {
+      if is_overloaded(trip.tally, @service().capacity) {
+        return :over_capacity(@service().capacity)
+      }
+
+      objection_to_count(@up_top() + trip.tally.change())
+    }
+    :correction(correction) => objection_to_count(@up_top() + correction.change)
+    :order(service) if service.capacity > rated => :over_capacity(rated)
+    :closing(closing) if @up_top() > 0 and closing.explanation is none => :unexplained(@up_top())
+    else => none
+  }
+}
+
+fn is_overloaded(tally: Tally, capacity: Capacity) -> Bool {
+  tally.kind == :departure and tally.riders > capacity
+}
+
+fn objection_to_count(count: Int) -> Refusal? {
+  if count < 0 { :below_zero(-count) } else { none }
+}
+
+// If the clock has been put back, the entry takes the time of the one before it.
+pub fn Day.record(edit self, now: Minute, event: Event) {
+  claim if fails { identical(self, old self) }
+  claim if succeeds {
+    @log == old @log + [Entry { at: max(now, old @last_entry_at()), event }]
+  }
+
+  claim @timetable == old @timetable
+
+  // A trip is refused for these three reasons, and no other.
+  claim if event is :trip(trip) {
+    fails
+      == (old @is_closed()
+        or (trip.tally.kind == :departure and trip.tally.riders > old @service().capacity)
+        or old @up_top() + trip.tally.change() < 0)
+  }
+
+  if @objection_to(event) is some(refusal) { fail refusal }
+  @log.push(Entry { at: max(now, @last_entry_at()), event })
+}
