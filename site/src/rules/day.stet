@@ -111,3 +111,27 @@ pub fn Day.record(edit self, now: Minute, event: Event) {
   if @objection_to(event) is some(refusal) { fail refusal }
   @log.push(Entry { at: max(now, @last_entry_at()), event })
 }
+
+pub fn Day.objection_to_fix(self, index: Size, tally: Tally) -> Refusal? {
+  if @is_closed() { return :closed }
+  recorded = @log.get(index)?.tally() else return :not_a_trip
+  if is_overloaded(tally, @capacity_at(index)) { return :over_capacity(@capacity_at(index)) }
+  objection_to_count(@up_top() - recorded.change() + tally.change())
+}
+
+pub fn Day.fix_trip(edit self, index: Size, tally: Tally) {
+  claim if fails { identical(self, old self) }
+  claim @timetable == old @timetable and @log.size == old @log.size
+
+  // Fixing one trip leaves every other entry alone.
+  claim every i in 0..@log.size { i == index or @log[i] == (old @log)[i] }
+  claim if succeeds {
+    @log[index].tally() == tally and @log[index].at == (old @log)[index].at
+  }
+
+  if @objection_to_fix(index, tally) is some(refusal) { fail refusal }
+  :trip(trip) = @log[index].event else fail Refusal.not_a_trip
+  first = trip.original else trip.tally
+  fixed = Trip { tally, original: if first == tally { none } else { first } }
+  @log[index] = Entry { at: @log[index].at, event: :trip(fixed) }
+}
