@@ -1,0 +1,110 @@
+// Whether everyone will get down, and how long the call can be left.
+import ./day { Day, Interval, Notice }
+import ./entries { Capacity, Service }
+import ./minutes { Minute }
+
+pub data Cabin { at: Int, riders: Int }
+
+// `cabins` has every remaining departure, with the crowd seated as late as it can be. Those who
+// don't fit are `left_over`, and `extra_trips` would bring them down.
+pub data Forecast {
+  crowd: Int,
+  service: Service,
+  cabins: List<Cabin>,
+  left_over: Int,
+  extra_trips: List<Cabin>,
+  call_at: Int?,
+}
+
+// `service` is the one in force, or one that's being tried.
+pub fn forecast(day: Day, service: Service, now: Minute) -> Forecast {
+  claim result.crowd == day.up_top() and result.service == service
+
+  // Everyone is in a cabin or left over, and nobody is left over while there's a seat.
+  claim riders(result.cabins) + result.left_over == result.crowd
+  claim result.left_over == max(0, result.crowd - result.cabins.size * service.capacity)
+
+  // No seat is promised in a cabin that's overloaded, has gone, or leaves after closing.
+  claim every cabin in result.cabins {
+    0 <= cabin.riders <= service.capacity and now <= cabin.at <= service.last_cabin
+  }
+
+  // The extra trips take all who are left over, and one fewer wouldn't.
+  claim riders(result.extra_trips) == result.left_over
+  claim every cabin in result.extra_trips { cabin.riders <= service.capacity }
+  claim (result.extra_trips.size - 1) * service.capacity < result.left_over
+
+  // The call gives everyone who has a seat the full notice to reach it.
+  claim every cabin in result.cabins {
+    cabin.riders == 0 or (result.call_at is some(call) and call + day.timetable.notice <= cabin.at)
+  }
+
+  interval = day.timetable.interval
+  first = first_departure(next_boarding(day, now), service.last_cabin, interval)
+  count = max(0, (service.last_cabin - first).floor_div(interval) + 1)
+  crowd = day.up_top()
+  seated = min(crowd, count * service.capacity)
+  left_over = crowd - seated
+  extra_count = left_over.ceil_div(service.capacity)
+  cabins = seat(seated, service.capacity, first, interval, count)
+  Forecast {
+    crowd,
+    service,
+    call_at: latest_call(cabins, day.timetable.notice),
+    cabins,
+    left_over,
+    extra_trips: seat(left_over, service.capacity, first + count * interval, interval, extra_count),
+  }
+}
+
+spec fn riders(cabins: [Cabin]) -> Int { cabins.sum(cabin => cabin.riders) }
+
+// A recorded departure uses up the nearest one in the timetable. Otherwise a cabin that left a
+// minute early would have its seats counted again.
+fn next_boarding(day: Day, now: Minute) -> Int {
+  earliest = max(now, day.timetable.opens)
+  gone = day.log.last_where(entry => entry.riders(:departure) > 0) else return earliest
+  max(earliest, gone.at + day.timetable.interval / 2 + 1)
+}
+
+fn first_departure(earliest: Int, last_cabin: Minute, interval: Interval) -> Int {
+  last_cabin - (last_cabin - earliest).floor_div(interval) * interval
+}
+
+// Seats the people in the last few of `count` cabins. Any spare seats are in the very last one,
+// where stragglers can use them.
+fn seat(
+  people: Int,
+  capacity: Capacity,
+  first: Int,
+  interval: Interval,
+  count: Int,
+) -> List<Cabin> {
+  require 0 <= people <= count * capacity
+  claim result.size == count and riders(result) == people
+  claim every i, cabin in result {
+    0 <= cabin.riders <= capacity and cabin.at == first + i * interval
+  }
+
+  spare_cabins = count - people.ceil_div(capacity)
+  var cabins = List<Cabin>(), waiting = people
+  for i in 0..count {
+    invariant riders(cabins) + waiting == people
+    invariant waiting == max(0, people - max(0, i - spare_cabins) * capacity)
+
+    boarding = if i < spare_cabins { 0 } else { min(waiting, capacity) }
+    cabins.push(Cabin { at: first + i * interval, riders: boarding })
+    waiting -= boarding
+  }
+
+  cabins
+}
+
+fn latest_call(cabins: [Cabin], notice: Notice) -> Int? {
+  first_needed = try cabins.first_where(cabin => cabin.riders > 0)
+  first_needed.at - notice
+}
+
+pub fn Forecast.needed_cabins(self) -> List<Cabin> { @cabins.filter(cabin => cabin.riders > 0) }
+
+pub fn Forecast.seats(self) -> Int { @cabins.size * @service.capacity }
