@@ -1,15 +1,5 @@
-import ./entries { Correction, Headcount, Kind }
-
-fn new_day() -> Day {
-  Day(Timetable {
-    opens: 540,
-    interval: 15,
-    notice: 15,
-    service: Service { capacity: 24, last_cabin: 1020 },
-  })
-}
-
-fn trip(kind: Kind, riders: Headcount) -> Event { :trip(Trip { tally: Tally { kind, riders } }) }
+import ./entries { Correction }
+import ./helpers { new_day, trip }
 
 fn limit(capacity: Capacity) -> Event { :order(Service { capacity, last_cabin: 1020 }) }
 
