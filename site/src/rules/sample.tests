@@ -1,0 +1,31 @@
+test "the sample opens busy, and ends with two people missing" {
+  var sample = Sample()
+  expect sample.shift.day.up_top() == 399 - 32 + 26 - 217 - 3
+  sample.set_clock(final_minute)
+  expect sample.shift.day.up_top() == 2
+}
+
+test "the day is the same however the clock reaches a time" (first: u16, second: u16) {
+  var sample = Sample()
+  for stop in [first, second] { sample.set_clock(first_minute + Int(stop) % 601) }
+  sample.set_clock(hm(14, 40))
+  expect sample == Sample()
+}
+
+test "a cabin that the visitor has tallied isn't counted again" {
+  var sample = Sample()
+  sample.shift.set_draft(Tally { kind: :arrival, riders: 1 })
+  sample.shift.confirm(:arrival, sample.clock)
+  sample.set_clock(hm(14, 45))
+  recent = sample.shift.day.log.filter(entry => entry.at >= hm(14, 40))
+  expect recent.sum(entry => entry.riders(:arrival)) == 1
+  expect recent.sum(entry => entry.riders(:departure)) == 13
+}
+
+test "the colleague follows a wind order" {
+  var sample = Sample()
+  sample.shift.day.record(sample.clock, :order(Service { capacity: 10, last_cabin: hm(15, 15) }))
+  sample.set_clock(final_minute)
+  later = sample.shift.day.log.filter(entry => entry.at > hm(14, 40))
+  expect later.map(entry => entry.riders(:departure)).filter(riders => riders > 0) == [10, 10, 10]
+}
