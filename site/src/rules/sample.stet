@@ -34,8 +34,8 @@ table traffic(hour: Int) -> (Quarters, Quarters, Quarters, Quarters) {
   12   => ([24, 19, 14, 15], [2, 0, 3, 0], [0, 6, 0, 0], [14, 18, 19, 22])
   13   => ([20, 24, 24, 23], [2, 1, 0, 2], [5, 0, 2, 0], [15, 11, 12, 10])
   14   => ([22, 21, 19, 16], [0, 3, 0, 2], [0, 4, 0, 3], [13, 15, 14, 13])
-  15   => ([13, 9, 6, 4], [0, 0, 0, 0], [0, 2, 0, 4], [17, 19, 20, 22])
-  16   => ([2, 0, 0, 0], [0, 0, 0, 0], [0, 3, 0, 0], [20, 21, 22, 22])
+  15   => ([13, 9, 6, 4], [0, 0, 0, 0], [0, 2, 0, 4], [12, 10, 11, 14])
+  16   => ([2, 0, 0, 0], [0, 0, 0, 0], [0, 3, 0, 0], [14, 15, 16, 18])
   else => ([0, 0, 0, 0], [0, 0, 0, 0], [0, 0, 0, 0], [24, 24, 24, 24])
 }
 

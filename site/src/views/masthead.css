@@ -1,0 +1,24 @@
+.masthead {
+  display: grid;
+  grid-template-columns: 1fr auto;
+  align-items: center;
+  column-gap: 1rem;
+  padding-top: 0.3rem;
+  border-bottom: 3px double var(--ink);
+}
+
+.name { margin: 0; font: italic 700 1.3rem/1.5 var(--font-heading); white-space: nowrap }
+
+.clock { grid-column: 1 / -1; display: flex; align-items: center; gap: 0.25rem; min-height: 2.25rem }
+.clock input { flex: 1; min-width: 0; margin-inline: 0.4rem; accent-color: var(--blue) }
+.time { display: flex; align-items: baseline; gap: 0.5rem; margin: 0; font-weight: 700 }
+
+@media (min-width: 56rem) {
+  .masthead { grid-template-columns: 1fr minmax(0, 24rem) auto; padding-block: 0.9rem 0.4rem }
+  .name { font-size: 2rem }
+  .clock { grid-area: 1 / 2 }
+}
+
+@media print {
+  .clock, button { display: none }
+}

@@ -1,0 +1,13 @@
+import ../rules/day { Day }
+import ../rules/forecast { Forecast }
+import ../rules/headline { headline }
+import ../rules/minutes { Minute }
+
+pub view Story(day: Day, plan: Forecast, now: Minute) {
+  live words = headline(day, plan, now)
+
+  <section class="story">
+    <h1 data-tone={@words.tone.name} aria-live="polite">{@words.title}</h1>
+    <p class="deck">{@words.deck}</p>
+  </section>
+}
