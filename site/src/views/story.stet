@@ -2,6 +2,7 @@ import ../rules/day { Day }
 import ../rules/forecast { Forecast }
 import ../rules/headline { headline }
 import ../rules/minutes { Minute }
+import ./chart { Chart }
 
 pub view Story(day: Day, plan: Forecast, now: Minute) {
   live words = headline(day, plan, now)
@@ -9,5 +10,6 @@ pub view Story(day: Day, plan: Forecast, now: Minute) {
   <section class="story">
     <h1 data-tone={@words.tone.name} aria-live="polite">{@words.title}</h1>
     <p class="deck">{@words.deck}</p>
+    <Chart day={day} plan={plan} now={now}/>
   </section>
 }

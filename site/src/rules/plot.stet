@@ -1,0 +1,110 @@
+// What the chart draws, in minutes and people.
+import ./day { Day }
+import ./forecast { Cabin, Forecast }
+import ./minutes { Minute, last_minute }
+
+pub data Point { at: Int, count: Int }
+
+// Each line is a staircase: a point's count holds until the next point. `planned` goes on from
+// `recorded` to the last cabin, and `extra` from there until the summit is empty.
+pub data Plot {
+  recorded: List<Point>,
+  planned: List<Point>,
+  extra: List<Point>,
+  times: Axis,
+  counts: Axis,
+}
+
+pub data Axis { low: Int, high: Int, step: Int } where low < high and step > 0
+
+// The number up top at the end of each minute that has an entry.
+pub fn crowd_through(day: Day) -> List<Point> {
+  var points = List<Point>(), count = 0
+  for entry in day.log {
+    count += entry.change()
+    if points.last()?.at == entry.at { _ = points.pop() }
+    points.push(Point { at: entry.at, count })
+  }
+
+  points
+}
+
+// The first time that the crowd was at its largest.
+pub fn peak(day: Day) -> Point? {
+  crowd_through(day).filter(point => point.count > 0).min_by(point => (-point.count, point.at))
+}
+
+pub fn plot(day: Day, plan: Forecast, now: Minute) -> Plot {
+  start = min(day.timetable.opens, day.log.first()?.at else now)
+  present = Point { at: if day.is_closed() { day.last_entry_at() } else { now }, count: plan.crowd }
+  recorded = [Point { at: start, count: 0 }] + crowd_through(day) + [present]
+
+  var planned = List<Point>(), extra = List<Point>()
+  if not day.is_closed() {
+    planned = descent(present, plan.needed_cabins())
+    if plan.left_over > 0 { extra = descent(planned[planned.size - 1], plan.extra_trips) }
+  }
+
+  last_cabin = max(day.timetable.service.last_cabin, plan.service.last_cabin)
+  end = max(last_cabin, extra.last()?.at else present.at)
+  Plot { times: time_axis(start, end), counts: count_axis(recorded), recorded, planned, extra }
+}
+
+// The chart stops at midnight, even if the trips would go on.
+fn descent(from: Point, cabins: [Cabin]) -> List<Point> {
+  var points: List<Point> = [from], count = from.count
+  for cabin in cabins {
+    if cabin.at > last_minute { return points + [Point { at: last_minute, count }] }
+    count -= cabin.riders
+    points.push(Point { at: cabin.at, count })
+  }
+
+  points
+}
+
+fn time_axis(start: Int, end: Int) -> Axis {
+  Axis {
+    low: start,
+    high: max(end + 20, start + 120),
+    step: if end - start > 720 { 240 } else { 120 },
+  }
+}
+
+// There's room above the peak for its label. Fixing an early trip can take part of the line below
+// zero, and the chart shows that.
+fn count_axis(points: [Point]) -> Axis {
+  counts = points.map(point => point.count)
+  low = counts.min() else 0
+  high = max(20, counts.max() else 0) * 6 / 5
+  Axis { low, high, step: round_step((high - low) / 5) }
+}
+
+fn round_step(at_least: Int) -> Int {
+  var power = 1
+  loop {
+    for digit in [1, 2, 5] {
+      if digit * power > at_least { return digit * power }
+    }
+
+    power *= 10
+  }
+}
+
+pub fn Axis.ticks(self) -> List<Int> {
+  var ticks = List<Int>()
+  for i in @low.ceil_div(@step)..=@high.floor_div(@step) { ticks.push(i * @step) }
+  ticks
+}
+
+pub fn Axis.percent(self, value: Int) -> F64 { F64(value - @low) * 100.0 / F64(@high - @low) }
+
+// An SVG path, in the plot's own units.
+pub fn staircase(points: [Point]) -> Text {
+  first = points.first() else return ""
+  "M{first.at} {first.count}" + points[1..].map(point => "H{point.at}V{point.count}").join("")
+}
+
+pub fn area_under(points: [Point]) -> Text {
+  first = points.first() else return ""
+  "{staircase(points)}V0H{first.at}Z"
+}

@@ -1,0 +1,72 @@
+.chart { margin: 0; padding: 1.9rem 0 1.3rem; font-size: 0.75rem; line-height: 1.2 }
+
+/* On a phone the chart takes what the buttons leave of the screen. */
+.plot {
+  position: relative;
+  height: clamp(5.5rem, 100svh - 36.5rem, 15rem);
+  border-bottom: 1.5px solid var(--ink);
+}
+
+p { position: absolute; margin: 0; white-space: nowrap }
+svg { position: absolute; inset: 0; width: 100%; height: 100%; overflow: visible }
+
+.line { fill: none; stroke: var(--blue); stroke-width: 2; stroke-linejoin: round; vector-effect: non-scaling-stroke }
+.area { fill: var(--blue-wash) }
+.planned .line { stroke-width: 1.5; stroke-dasharray: 3 3 }
+.planned .area { opacity: 0.35 }
+.extra .line { stroke: var(--red) }
+.extra .area { fill: var(--red); opacity: 0.45 }
+
+.overtime {
+  position: absolute;
+  inset-block: 0;
+  background: repeating-linear-gradient(135deg, var(--red) 0 1px, transparent 1px 6px);
+  opacity: 0.25;
+}
+
+.count-tick, .time-tick { position: absolute; color: var(--soft-ink); font-size: 0.92em }
+.count-tick { inset-inline: 0; border-bottom: 1px solid color-mix(in srgb, var(--ink) 11%, transparent) }
+.time-tick {
+  top: 100%;
+  padding-top: 0.45rem;
+  translate: -50%;
+  background: linear-gradient(var(--ink), var(--ink)) top / 1px 0.35rem no-repeat;
+}
+
+/* A flag spans from the left edge to its pole. Words that don't fit spill over to the right. */
+.flag { inset: -0.8rem auto 0 0; display: flex; align-items: start; border-right: 1.5px solid; font-weight: 700 }
+.flag.high { top: -1.85rem }
+.flag span { z-index: 1; margin-left: auto; padding-right: 0.3rem; background: var(--background) }
+.flag.call { color: var(--ochre) }
+.flag.extra { color: var(--red) }
+
+.mark {
+  width: 0.65rem;
+  height: 0.65rem;
+  translate: -50% 50%;
+  border: 2px solid var(--background);
+  border-radius: 50%;
+  background: var(--blue);
+  color: var(--blue);
+}
+
+.mark span {
+  position: absolute;
+  right: 0.4rem;
+  bottom: 0.3rem;
+  paint-order: stroke;
+  -webkit-text-stroke: 4px var(--background);
+}
+
+.mark.early span { right: auto; left: 0.9rem }
+.present b { font-size: 1.9em; line-height: 1; letter-spacing: -0.02em }
+
+@media (min-width: 56rem) {
+  .chart { font-size: 0.85rem }
+  .plot { height: 15rem }
+}
+
+@media print {
+  .chart { print-color-adjust: exact; break-inside: avoid }
+  .plot { height: 10rem }
+}

@@ -1,0 +1,25 @@
+import test_tabs { css, open_tab }
+import ../steps { set_clock, shown }
+
+with test_tabs
+
+test "the chart draws the recorded crowd, and the way down from it" {
+  tab = open_tab("/")
+  set_clock(tab, 10, 5)
+  expect tab.attribute(css(".recorded .line"), "d")
+    == "M540 0H540V2H555V8H570V14H585V22H600V30H605V30"
+  expect tab.attribute(css(".planned .line"), "d") == "M605 30H1035V6H1050V0"
+  expect tab.attribute(css(".chart svg"), "viewBox") == "540 -36 530 36"
+  expect shown(tab, ".mark") == "30 up top"
+  expect shown(tab, ".flag") == "Last cabin 17:30 | Call in 17:00"
+  expect shown(tab, ".count-tick") == "10 | 20 | 30"
+  expect shown(tab, ".time-tick") == "10:00 | 12:00 | 14:00 | 16:00"
+}
+
+test "in the evening it names the peak, and the trip that the stragglers need" {
+  tab = open_tab("/")
+  set_clock(tab, 17, 50)
+  expect shown(tab, ".mark") == "179 at the peak | 2 up top"
+  expect shown(tab, ".flag") == "Last cabin 17:30 | 1 extra trip, until 18:00"
+  expect tab.attribute(css(".extra .line"), "d") == "M1070 2H1080V0"
+}
