@@ -35,8 +35,26 @@ button { touch-action: manipulation; user-select: none; -webkit-user-select: non
 
 .note { margin: 0; color: var(--soft-ink); font-size: 0.85rem; line-height: 1.35 }
 
+.refusal {
+  margin: 0;
+  color: var(--red);
+  font-size: 0.9rem;
+  font-weight: 700;
+  line-height: 1.25;
+}
+
+button.large { height: auto; min-height: 3.5rem; border-radius: 0.7rem; font-size: 1.1rem; font-weight: 700 }
+
+/* Toasts come at the top, where they cover no buttons that she's tapping. */
+.toasts { --toasts-inset: 0.5rem 1rem auto auto }
+
 .paper { max-width: 76rem; margin: 0 auto; padding: 0 1rem 1rem }
 
-@media (min-width: 56rem) {
+/* A spread has a story, its controls, and then more. A wide screen puts the controls at the side. */
+.spread { display: grid; grid-template-columns: minmax(0, 1fr); gap: 0.6rem; padding-top: 0.6rem }
+
+@media screen and (min-width: 56rem) {
   .paper { padding: 0 2rem 3rem }
+  .spread { grid-template: auto 1fr / minmax(0, 1fr) 23rem; gap: 1.25rem 2.5rem; padding-top: 1.25rem }
+  .spread > :nth-child(2) { grid-area: 1 / 2 / span 2; align-self: start; position: sticky; top: 1rem }
 }

@@ -1,15 +1,25 @@
 import widgets/dialog
+import widgets/toasts
 import ./desk
 import ./rules/forecast { forecast }
 import ./views/masthead { Masthead }
+import ./views/pad { Pad }
 import ./views/story { Story }
 
 view Page() {
-  live plan = forecast(desk.day, desk.day.service(), desk.now)
-
   <div class="paper">
     <Masthead/>
-    <main><Story day={desk.day} plan={@plan} now={desk.now}/></main>
+    <main><TallyScreen/></main>
     <dialog.ConfirmDialog/>
+    <toasts.ToastList/>
+  </div>
+}
+
+view TallyScreen() {
+  live plan = forecast(desk.day, desk.day.service(), desk.now)
+
+  <div class="spread">
+    <Story day={desk.day} plan={@plan} now={desk.now}/>
+    <Pad/>
   </div>
 }

@@ -1,6 +1,7 @@
 // What the page knows. It's saved in the browser at every change.
 import json { Json }
 import storage
+import ./rules/entries { Kind, Tally }
 import ./rules/minutes { Minute }
 import ./rules/sample { Sample, final_minute }
 
@@ -15,6 +16,13 @@ pub var is_playing = false
 pub live shift = @store.value.sample.shift
 pub live day = @shift.day
 pub live now: Minute = @store.value.sample.clock
+
+pub fn set_draft(tally: Tally) { @store.change(saved => saved.sample.shift.set_draft(tally)) }
+
+pub fn confirm(kind: Kind) {
+  at = @now
+  @store.change(saved => saved.sample.shift.confirm(kind, at))
+}
 
 pub fn set_sample_clock(to: Minute) { @store.change(saved => saved.sample.set_clock(to)) }
 

@@ -7,3 +7,10 @@ pub fn set_clock(tab: BrowserTab, hour: Int, minute: Int) {
 }
 
 pub fn shown(tab: BrowserTab, selector: Str) -> Text { tab.texts(css(selector)).join(" | ") }
+
+pub fn up_top(tab: BrowserTab) -> Text { shown(tab, ".present b") }
+
+pub fn tap_in(tab: BrowserTab, count: Int, label: Str) {
+  for _ in 0..count / 5 { tab.click("Five more {label}") }
+  for _ in 0..count % 5 { tab.click("One more {label}") }
+}

@@ -13,6 +13,7 @@ pub data Timetable { opens: Minute, interval: Interval, notice: Notice, service:
 
 pub type Refusal =
   | over_capacity(capacity: Int)
+  | more_walking_than_arrived
   | below_zero(shortfall: Int)
   | unexplained(unaccounted: Int)
   | closed
@@ -70,10 +71,7 @@ pub fn Day.objection_to(self, event: Event) -> Refusal? {
   rated = @timetable.service.capacity
   match event {
     :trip(trip) => {
-      if is_overloaded(trip.tally, @service().capacity) {
-        return :over_capacity(@service().capacity)
-      }
-
+      if objection_to_tally(trip.tally, @service().capacity) is some(refusal) { return refusal }
       objection_to_count(@up_top() + trip.tally.change())
     }
     :correction(correction) => objection_to_count(@up_top() + correction.change)
@@ -83,8 +81,12 @@ pub fn Day.objection_to(self, event: Event) -> Refusal? {
   }
 }
 
-fn is_overloaded(tally: Tally, capacity: Capacity) -> Bool {
-  tally.kind == :departure and tally.riders > capacity
+fn objection_to_tally(tally: Tally, capacity: Capacity) -> Refusal? {
+  match tally.kind {
+    :departure if tally.riders > capacity => :over_capacity(capacity)
+    :arrival if tally.walking_down > tally.riders => :more_walking_than_arrived
+    else => none
+  }
 }
 
 fn objection_to_count(count: Int) -> Refusal? {
@@ -100,11 +102,12 @@ pub fn Day.record(edit self, now: Minute, event: Event) {
 
   claim @timetable == old @timetable
 
-  // A trip is refused for these three reasons, and no other.
+  // A trip is refused for these four reasons, and no other.
   claim if event is :trip(trip) {
     fails
       == (old @is_closed()
         or (trip.tally.kind == :departure and trip.tally.riders > old @service().capacity)
+        or (trip.tally.kind == :arrival and trip.tally.walking_down > trip.tally.riders)
         or old @up_top() + trip.tally.change() < 0)
   }
 
@@ -115,7 +118,7 @@ pub fn Day.record(edit self, now: Minute, event: Event) {
 pub fn Day.objection_to_fix(self, index: Size, tally: Tally) -> Refusal? {
   if @is_closed() { return :closed }
   recorded = @log.get(index)?.tally() else return :not_a_trip
-  if is_overloaded(tally, @capacity_at(index)) { return :over_capacity(@capacity_at(index)) }
+  if objection_to_tally(tally, @capacity_at(index)) is some(refusal) { return refusal }
   objection_to_count(@up_top() - recorded.change() + tally.change())
 }
 

@@ -1,0 +1,81 @@
+// The words for entries and refusals, which the pad, the log and the report share.
+import ./day { Refusal }
+import ./entries { Event, Kind, Service, Tally }
+import ./headline { people }
+import ./minutes { clock_text }
+
+pub table kind_name(kind: Kind) -> Str {
+  :arrival   => "Arrival"
+  :departure => "Departure"
+  :on_foot   => "Walkers"
+}
+
+pub table riders_label(kind: Kind) -> Str {
+  :arrival   => "got off"
+  :departure => "got on"
+  :on_foot   => "wanting a ride"
+}
+
+pub table walking_label(kind: Kind) -> Str {
+  :arrival               => "of them walking down"
+  :departure or :on_foot => "walking down instead"
+}
+
+pub fn event_name(event: Event) -> Str {
+  match event {
+    :trip(trip) => kind_name(trip.tally.kind)
+    :correction(_) => "Correction"
+    :order(_) => "Order"
+    :closing(_) => "Closed"
+    :reopening => "Reopened"
+  }
+}
+
+pub fn event_text(event: Event) -> Text {
+  match event {
+    :trip(trip) => {
+      original = trip.original else return tally_text(trip.tally)
+      "{tally_text(trip.tally)} (was {tally_text(original)})"
+    }
+    :correction(correction) =>
+      "{signed(correction.change)}, “{correction.reason}”, signed {correction.signed_by}"
+    :order(service) => service_text(service)
+    :closing(closing) => {
+      explanation = closing.explanation else return "signed {closing.signed_by}"
+      "“{explanation}”, signed {closing.signed_by}"
+    }
+    :reopening => "the tally goes on"
+  }
+}
+
+fn tally_text(tally: Tally) -> Text {
+  if tally.is_empty() { return "struck out" }
+  var parts = List<Text>()
+  if tally.riders > 0 { parts.push("{tally.riders} {riders_label(tally.kind)}") }
+  if tally.walking_down > 0 {
+    parts.push("{tally.walking_down} {walking_label(tally.kind)}")
+  }
+
+  parts.join(", ")
+}
+
+pub fn service_text(service: Service) -> Text {
+  "{service.capacity} to a cabin, last cabin at {clock_text(service.last_cabin)}"
+}
+
+pub fn signed(change: Int) -> Text {
+  if change > 0 { "+{change}" } else if change < 0 { "−{-change}" } else { "0" }
+}
+
+pub fn explain(refusal: Refusal) -> Text {
+  match refusal {
+    :over_capacity(capacity) => "Too many: the limit for this cabin is {capacity}."
+    :more_walking_than_arrived => "Count everyone who got off, including those who will walk."
+    :below_zero(shortfall) => "That takes the count {shortfall} below zero. First add any walkers, or sign a correction in the log."
+    :unexplained(unaccounted) =>
+      "Explain the {people(unaccounted)} unaccounted for before you close."
+    :closed => "The day is closed. To go on, reopen it under Report."
+    :not_closed => "The day is already open."
+    :not_a_trip => "That trip is no longer in the log."
+  }
+}

@@ -1,0 +1,5 @@
+.pad, fieldset { display: grid; gap: 0.4rem; align-content: start }
+fieldset { min-width: 0; margin: 0; padding: 0; border: 0 }
+
+.finish { display: grid; grid-template-columns: 4rem 1fr; gap: 0.4rem }
+.finish :first-child { padding: 0; font-size: 0.9rem }

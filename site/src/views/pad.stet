@@ -1,0 +1,62 @@
+import widgets/toasts
+import ../desk
+import ../rules/entries { Kind, Tally, Trip }
+import ../rules/minutes { clock_text }
+import ../rules/wording { event_name, event_text, explain, kind_name }
+import ./counters { Counters, KindPicker }
+
+// This outlasts a visit to another tab, so that she comes back to the count she left.
+var kind = Kind.arrival
+
+pub view Pad() {
+  live draft = desk.shift.draft(@kind)
+  live objection = desk.day.objection_to(:trip(Trip { tally: @draft }))
+
+  <section class="pad" aria-label="Tally pad">
+    <fieldset disabled={desk.day.is_closed()}>
+      <KindPicker
+        kind={@kind}
+        waiting={desk.shift.unconfirmed.map(tally => tally.kind)}
+        on.pick={@kind = value}
+      />
+      <Counters
+        tally={@draft}
+        capacity={desk.day.service().capacity}
+        on.count={desk.set_draft(value)}
+      />
+      <div class="finish">
+        <button class="large" disabled={@draft.is_empty()} on.click={clear(@draft)}>"Clear"</button>
+        <button
+          class="large primary"
+          disabled={@draft.is_empty() or @objection is not none}
+          on.click={desk.confirm(@kind)}
+        >
+          "Confirm {kind_name(@kind).lower_ascii()}"
+        </button>
+      </div>
+    </fieldset>
+    if @objection is some(refusal) {
+      <p class="refusal" role="alert">{explain(refusal)}</p>
+    } else {
+      <LastEntry/>
+    }
+  </section>
+}
+
+// Clear is next to Confirm, and a glove can hit either.
+action clear(draft: Tally) {
+  overlap if running
+
+  desk.set_draft(Tally { kind: draft.kind })
+  if await toasts.show_with_button("The count was cleared.", "Undo") { desk.set_draft(draft) }
+}
+
+view LastEntry() {
+  <p class="note last-entry" role="status">
+    if desk.day.log.last() is some(entry) {
+      "Last entry, {clock_text(entry.at)}. {event_name(entry.event)}: {event_text(entry.event)}."
+    } else {
+      "Tap once for each person, and then confirm."
+    }
+  </p>
+}

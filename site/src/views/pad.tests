@@ -1,0 +1,69 @@
+import test_tabs { css, open_tab }
+import ../steps { set_clock, shown, tap_in, up_top }
+
+with test_tabs
+
+test "each kind of trip changes the count once it's confirmed" {
+  tab = open_tab("/")
+  tap_in(tab, 24, "got off")
+  tab.click("One fewer got off")
+  tab.double_click("One more of them walking down")
+  expect up_top(tab) == "173"
+  tab.double_click("Confirm arrival")
+  expect up_top(tab) == "194" and shown(tab, "h1") == "Start calling people in at 15:15"
+  expect shown(tab, ".last-entry")
+    == "Last entry, 14:40. Arrival: 23 got off, 2 of them walking down."
+
+  tab.click("Walkers")
+  tap_in(tab, 3, "wanting a ride")
+  tap_in(tab, 1, "walking down instead")
+  tab.click("Confirm walkers")
+  expect up_top(tab) == "196"
+
+  tab.click("Departure")
+  tap_in(tab, 10, "got on")
+  tab.click("Confirm departure")
+  expect up_top(tab) == "186"
+}
+
+test "a departure above the capacity can't be confirmed" {
+  tab = open_tab("/")
+  tab.click("Departure")
+  tap_in(tab, 25, "got on")
+  expect tab.is_disabled("Confirm departure")
+  expect shown(tab, ".refusal") == "Too many: the limit for this cabin is 24."
+  tab.click("One fewer got on")
+  tab.click("Confirm departure")
+  expect up_top(tab) == "149"
+}
+
+test "the pad explains counts that can't be right" {
+  tab = open_tab("/")
+  set_clock(tab, 9, 5)
+  tap_in(tab, 1, "of them walking down")
+  expect shown(tab, ".refusal") == "Count everyone who got off, including those who will walk."
+  tab.click("Departure")
+  tap_in(tab, 5, "got on")
+  expect shown(tab, ".refusal").starts_with("That takes the count 3 below zero.")
+}
+
+test "a half-made count outlasts other counts, a reload and a slip onto Clear" {
+  tab = open_tab("/")
+  tap_in(tab, 7, "got off")
+  tab.click("Walkers")
+  tap_in(tab, 1, "wanting a ride")
+  expect tab.count(css(".waiting")) == 2
+  tab.reload()
+  tab.click("Clear")
+  expect shown(tab, ".counter b") == "0 | 0"
+  tab.click("Undo")
+  expect shown(tab, ".counter b") == "7 | 0"
+}
+
+test "two tabs share one count, and record it once" {
+  (first, second) = (open_tab("/"), open_tab("/"))
+  tap_in(first, 2, "got off")
+  tap_in(second, 1, "got off")
+  first.click("Confirm arrival")
+  expect up_top(second) == "176" and second.is_disabled("Confirm arrival")
+}
