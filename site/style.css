@@ -33,6 +33,13 @@ button { touch-action: manipulation; user-select: none; -webkit-user-select: non
   text-transform: uppercase;
 }
 
+.section-head {
+  margin: 0;
+  padding-top: 0.5rem;
+  border-top: 1px solid var(--ink);
+  font: 700 1.25rem/1.2 var(--font-heading);
+}
+
 .note { margin: 0; color: var(--soft-ink); font-size: 0.85rem; line-height: 1.35 }
 
 .refusal {

@@ -2,6 +2,7 @@ import widgets/dialog
 import widgets/toasts
 import ./desk
 import ./rules/forecast { forecast }
+import ./views/cabins { Cabins }
 import ./views/masthead { Masthead }
 import ./views/pad { Pad }
 import ./views/story { Story }
@@ -21,5 +22,8 @@ view TallyScreen() {
   <div class="spread">
     <Story day={desk.day} plan={@plan} now={desk.now}/>
     <Pad/>
+    if not desk.day.is_closed() {
+      <Cabins plan={@plan} rated={desk.day.timetable.service.capacity}/>
+    }
   </div>
 }
