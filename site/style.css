@@ -55,13 +55,29 @@ button.large { height: auto; min-height: 3.5rem; border-radius: 0.7rem; font-siz
 /* Toasts come at the top, where they cover no buttons that she's tapping. */
 .toasts { --toasts-inset: 0.5rem 1rem auto auto }
 
-.paper { max-width: 76rem; margin: 0 auto; padding: 0 1rem 1rem }
+.paper { max-width: 76rem; margin: 0 auto; padding: 0 1rem 5.5rem }
+
+/* On a phone the tabs are along the bottom, under the thumb. */
+[role="tablist"] {
+  position: fixed;
+  inset: auto 0 0;
+  z-index: 5;
+  gap: 0;
+  border-block: 1px solid var(--rule);
+  background: var(--panel);
+}
+
+[role="tab"] { flex: 1; flex-direction: column; justify-content: center; gap: 0.1rem; height: 3.5rem; font-size: 0.8rem; font-weight: 700 }
+[role="tab"] svg { width: 1.3rem; height: 1.3rem }
+[role="tabpanel"] { margin: 0; padding: 0 }
 
 /* A spread has a story, its controls, and then more. A wide screen puts the controls at the side. */
 .spread { display: grid; grid-template-columns: minmax(0, 1fr); gap: 0.6rem; padding-top: 0.6rem }
 
 @media screen and (min-width: 56rem) {
   .paper { padding: 0 2rem 3rem }
+  [role="tablist"] { position: static; gap: 2rem; border-top: 0; background: none }
+  [role="tab"] { flex: none; flex-direction: row; gap: 0.5rem; height: 2.75rem; font-size: 0.95rem }
   .spread { grid-template: auto 1fr / minmax(0, 1fr) 23rem; gap: 1.25rem 2.5rem; padding-top: 1.25rem }
   .spread > :nth-child(2) { grid-area: 1 / 2 / span 2; align-self: start; position: sticky; top: 1rem }
 }

@@ -1,4 +1,6 @@
+import icons { Icon }
 import widgets/dialog
+import widgets/tabs
 import widgets/toasts
 import ./desk
 import ./rules/forecast { forecast }
@@ -6,14 +8,51 @@ import ./views/cabins { Cabins }
 import ./views/masthead { Masthead }
 import ./views/pad { Pad }
 import ./views/story { Story }
+import ./views/what_if { WhatIfScreen }
+
+table Screen | label: Str {
+  tally      | "Tally"
+  what_if    | "What if"
+}
 
 view Page() {
-  <div class="paper">
+  var screen = Screen.tally
+
+  fn show(next: Screen) {
+    @screen = next
+    Window.scroll_to("top")
+  }
+
+  <div class="paper" id="top">
     <Masthead/>
-    <main><TallyScreen/></main>
+    <main>
+      <tabs.Tabs
+        id="screens"
+        aria-label="Screens"
+        items={Screen.all}
+        selected={@screen}
+        on.select={show(value)}
+      >
+        view label(choice) { <ScreenLabel screen={choice}/> }
+      </tabs.Tabs>
+      <tabs.Panel id="screens">
+        match @screen {
+          :tally => <TallyScreen/>
+          :what_if => <WhatIfScreen/>
+        }
+      </tabs.Panel>
+    </main>
     <dialog.ConfirmDialog/>
     <toasts.ToastList/>
   </div>
+}
+
+view ScreenLabel(screen: Screen) {
+  match screen {
+    :tally => <Icon name={icons.cable_car}/>
+    :what_if => <Icon name={icons.wind}/>
+  }
+  {screen.label}
 }
 
 view TallyScreen() {

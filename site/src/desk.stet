@@ -1,7 +1,7 @@
 // What the page knows. It's saved in the browser at every change.
 import json { Json }
 import storage
-import ./rules/entries { Kind, Tally }
+import ./rules/entries { Event, Kind, Tally }
 import ./rules/minutes { Minute }
 import ./rules/sample { Sample, final_minute }
 
@@ -22,6 +22,11 @@ pub fn set_draft(tally: Tally) { @store.change(saved => saved.sample.shift.set_d
 pub fn confirm(kind: Kind) {
   at = @now
   @store.change(saved => saved.sample.shift.confirm(kind, at))
+}
+
+pub fn record(event: Event) {
+  at = @now
+  @store.change(saved => saved.sample.shift.day.record(at, event))
 }
 
 pub fn set_sample_clock(to: Minute) { @store.change(saved => saved.sample.set_clock(to)) }

@@ -4,10 +4,11 @@ import ../rules/headline { headline }
 import ../rules/minutes { Minute }
 import ./chart { Chart }
 
-pub view Story(day: Day, plan: Forecast, now: Minute) {
+pub view Story(day: Day, plan: Forecast, now: Minute, kicker: Str = "") {
   live words = headline(day, plan, now)
 
   <section class="story">
+    if not kicker.is_empty() { <p class="kicker">{kicker}</p> }
     <h1 data-tone={@words.tone.name} aria-live="polite">{@words.title}</h1>
     <p class="deck">{@words.deck}</p>
     <Chart day={day} plan={plan} now={now}/>

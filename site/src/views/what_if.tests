@@ -1,0 +1,49 @@
+import test_tabs { css, open_tab }
+import ../steps { shown, tap_in }
+
+with test_tabs
+
+test "a wind closure and lighter loads show who is left, and the trips they need" {
+  tab = open_tab("/")
+  tab.click("What if")
+  tab.click("Wind in an hour")
+  tab.click("Close later")
+  expect shown(tab, ".dial output") == "15:45 | 24"
+  expect shown(tab, "h1") == "Call them in now: 53 won’t fit"
+  expect shown(tab, ".flag") == "Last cabin 15:45 | 3 extra trips, until 16:30"
+  expect tab.attribute(css(".extra .line"), "d") == "M945 53H960V29H975V5H990V0"
+  expect tab.count(css(".cabin .figure")) == 120 and tab.count(css(".left-over .figure")) == 53
+
+  tab.click("Close earlier")
+  tab.click("Half loads")
+  tab.click("Lighter loads")
+  expect shown(tab, ".cabin") == "14:45 11/11 | 15:00 11/11 | 15:15 11/11 | 15:30 11/11"
+  expect shown(tab, ".deck")
+    == "The cabins left can take 44 of the 173 up top. It would take 12 extra trips, until 18:30."
+}
+
+test "a trial changes nothing" {
+  tab = open_tab("/")
+  tab.click("What if")
+  expect tab.is_disabled("Put in force") and tab.is_disabled("Heavier loads")
+  tab.click("Half loads")
+  tab.click("Put in force")
+  tab.click("Cancel")
+  expect tab.is_visible("Only a trial: nothing has changed")
+  tab.click("Tally")
+  expect shown(tab, "h1") == "Start calling people in at 15:30"
+}
+
+test "an order holds back a departure that was already counted, until it's lifted" {
+  tab = open_tab("/")
+  tab.click("Departure")
+  tap_in(tab, 15, "got on")
+  for step in ["What if", "Half loads", "Put in force", "Give the order", "Tally"] {
+    tab.click(step)
+  }
+
+  expect shown(tab, "h1") == "Call them in now: 29 won’t fit"
+  expect tab.is_disabled("Confirm departure")
+  for step in ["What if", "As usual", "Put in force", "Give the order", "Tally"] { tab.click(step) }
+  expect tab.is_enabled("Confirm departure")
+}
