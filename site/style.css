@@ -33,6 +33,8 @@ button { touch-action: manipulation; user-select: none; -webkit-user-select: non
   text-transform: uppercase;
 }
 
+.page-head { margin: 0 0 0.3rem; font: 700 clamp(1.5rem, 4vw, 3rem)/1.1 var(--font-heading); letter-spacing: -0.02em }
+
 .section-head {
   margin: 0;
   padding-top: 0.5rem;
@@ -51,6 +53,9 @@ button { touch-action: manipulation; user-select: none; -webkit-user-select: non
 }
 
 button.large { height: auto; min-height: 3.5rem; border-radius: 0.7rem; font-size: 1.1rem; font-weight: 700 }
+
+dialog h2 { font: 700 1.4rem/1.2 var(--font-heading) }
+dialog footer button, .confirm-buttons button { flex: auto; min-height: 3.5rem }
 
 /* Toasts come at the top, where they cover no buttons that she's tapping. */
 .toasts { --toasts-inset: 0.5rem 1rem auto auto }

@@ -5,6 +5,8 @@ import widgets/toasts
 import ./desk
 import ./rules/forecast { forecast }
 import ./views/cabins { Cabins }
+import ./views/fix_trip { FixDialog }
+import ./views/logbook { LogScreen }
 import ./views/masthead { Masthead }
 import ./views/pad { Pad }
 import ./views/story { Story }
@@ -13,6 +15,7 @@ import ./views/what_if { WhatIfScreen }
 table Screen | label: Str {
   tally      | "Tally"
   what_if    | "What if"
+  log        | "Log"
 }
 
 view Page() {
@@ -39,9 +42,11 @@ view Page() {
         match @screen {
           :tally => <TallyScreen/>
           :what_if => <WhatIfScreen/>
+          :log => <LogScreen/>
         }
       </tabs.Panel>
     </main>
+    <FixDialog/>
     <dialog.ConfirmDialog/>
     <toasts.ToastList/>
   </div>
@@ -51,6 +56,7 @@ view ScreenLabel(screen: Screen) {
   match screen {
     :tally => <Icon name={icons.cable_car}/>
     :what_if => <Icon name={icons.wind}/>
+    :log => <Icon name={icons.notebook_pen}/>
   }
   {screen.label}
 }

@@ -29,6 +29,10 @@ pub fn record(event: Event) {
   @store.change(saved => saved.sample.shift.day.record(at, event))
 }
 
+pub fn fix_trip(index: Size, tally: Tally) {
+  @store.change(saved => saved.sample.shift.day.fix_trip(index, tally))
+}
+
 pub fn set_sample_clock(to: Minute) { @store.change(saved => saved.sample.set_clock(to)) }
 
 pub fn restart_sample() {

@@ -4,6 +4,7 @@ import ../rules/entries { Kind, Tally, Trip }
 import ../rules/minutes { clock_text }
 import ../rules/wording { event_name, event_text, explain, kind_name }
 import ./counters { Counters, KindPicker }
+import ./fix_trip { FixButton }
 
 // This outlasts a visit to another tab, so that she comes back to the count she left.
 var kind = Kind.arrival
@@ -52,11 +53,14 @@ action clear(draft: Tally) {
 }
 
 view LastEntry() {
-  <p class="note last-entry" role="status">
-    if desk.day.log.last() is some(entry) {
-      "Last entry, {clock_text(entry.at)}. {event_name(entry.event)}: {event_text(entry.event)}."
-    } else {
-      "Tap once for each person, and then confirm."
-    }
-  </p>
+  if desk.day.log.last() is some(entry) {
+    <div class="latest">
+      <p class="note last-entry" role="status">
+        "Last entry, {clock_text(entry.at)}. {event_name(entry.event)}: {event_text(entry.event)}."
+      </p>
+      <FixButton index={desk.day.log.size - 1}/>
+    </div>
+  } else {
+    <p class="note">"Tap once for each person, and then confirm."</p>
+  }
 }

@@ -1,0 +1,6 @@
+.fix { flex: none; min-width: 3.5rem; min-height: 2.75rem; font-weight: 700 }
+
+form { gap: 0.4rem }
+
+/* There's room for a refusal, so that one doesn't move the buttons. */
+p { min-height: 2.4rem }

@@ -1,0 +1,68 @@
+import widgets/dialog
+import ../desk
+import ../rules/entries { Entry, Tally }
+import ../rules/minutes { clock_text }
+import ../rules/wording { event_name, explain }
+import ./counters { Counters, KindPicker }
+
+// The trip that's being fixed, and its place in the log.
+var chosen: (Size, Entry)? = none
+
+fn title(entry: Entry) -> Text {
+  "Fix the {clock_text(entry.at)} {event_name(entry.event).lower_ascii()}"
+}
+
+pub view FixButton(index: Size) {
+  entry = desk.day.log.get(index) else return
+
+  if entry.event is :trip(_) and not desk.day.is_closed() {
+    <button class="fix" aria-label={title(entry)} on.click={@chosen = (index, entry)}>"Fix"</button>
+  }
+}
+
+// If another tab changes the trip meanwhile, the dialog goes, so that nothing is saved over that.
+task close_if_changed {
+  run while @chosen is some((index, entry)) and desk.day.log.get(index) != entry
+
+  @chosen = none
+}
+
+pub view FixDialog() {
+  (index, entry) = @chosen else return
+  recorded = desk.day.log.get(index)?.tally() else return
+
+  <dialog.AlertDialog aria-label={title(entry)} on.close={@chosen = none}>
+    <h2>{title(entry)}</h2>
+    <FixForm index={index} recorded={recorded}/>
+  </dialog.AlertDialog>
+}
+
+view FixForm(index: Size, recorded: Tally) {
+  var tally = recorded
+  live objection = desk.day.objection_to_fix(index, @tally)
+  live up_top = desk.day.up_top() - recorded.change() + @tally.change()
+
+  fn save() {
+    desk.fix_trip(index, @tally)
+    @chosen = none
+  }
+
+  <form on.submit={save()}>
+    <KindPicker kind={@tally.kind} on.pick={@tally.kind = value}/>
+    <Counters tally={@tally} capacity={desk.day.capacity_at(index)} on.count={@tally = value}/>
+    if @objection is some(refusal) {
+      <p class="refusal" role="alert">{explain(refusal)}</p>
+    } else {
+      <p class="note" role="status">"That leaves {@up_top} up top. No other trip changes."</p>
+    }
+    <footer>
+      <button type="button" class="large" on.click={@tally = Tally { kind: @tally.kind }}>
+        "Strike out"
+      </button>
+      <button type="button" class="large" on.click={@chosen = none}>"Cancel"</button>
+      <button class="large primary" disabled={@tally == recorded or @objection is not none}>
+        "Save"
+      </button>
+    </footer>
+  </form>
+}

@@ -1,0 +1,60 @@
+import test_tabs { css, open_tab }
+import ../steps { set_clock, shown, tap_in, up_top }
+
+with test_tabs
+
+test "the ledger and the log add up to the number up top" {
+  tab = open_tab("/")
+  tab.click("Log")
+  expect shown(tab, ".ledger dd") == "399 | +26 | −217 | −32 | −3 | 173"
+  set_clock(tab, 9, 50)
+  expect tab.texts(css(".entry")) == [
+    "Departure 1 got on",
+    "Arrival 9 got off",
+    "Arrival 7 got off, 1 of them walking down",
+    "Arrival 6 got off",
+    "Arrival 4 got off, 2 of them walking down",
+  ]
+  expect shown(tab, ".running") == "22 | 23 | 14 | 8 | 2"
+}
+
+test "fixing an earlier trip changes the count, and no other trip" {
+  tab = open_tab("/")
+  set_clock(tab, 9, 50)
+  tab.click("Log")
+  var expected = tab.texts(css(".entry"))
+  tab.click("Fix the 09:15 arrival")
+  tap_in(tab, 5, "got off")
+  expect tab.is_visible("That leaves 27 up top. No other trip changes.")
+  tab.click("Save")
+  expected[3] = "Arrival 11 got off (was 6 got off)"
+  expect tab.texts(css(".entry")) == expected
+  expect shown(tab, ".running") == "27 | 28 | 19 | 13 | 2"
+}
+
+test "a fixed departure keeps the limit that it left under" {
+  tab = open_tab("/")
+  for step in ["What if", "Half loads", "Put in force", "Give the order", "Log"] { tab.click(step) }
+  tab.click("Fix the 14:30 departure")
+  tap_in(tab, 10, "got on")
+  expect tab.is_enabled("Save")
+  tap_in(tab, 1, "got on")
+  expect tab.is_disabled("Save")
+  tab.click("Cancel")
+  expect shown(tab, ".total dd") == "173"
+}
+
+test "the last trip can be struck out from the pad" {
+  tab = open_tab("/")
+  for step in ["Fix the 14:30 departure", "Strike out", "Save"] { tab.click(step) }
+  expect up_top(tab) == "187"
+  expect shown(tab, ".last-entry") == "Last entry, 14:30. Departure: struck out (was 14 got on)."
+}
+
+test "a fix is dropped if another tab takes its trip away" {
+  (first, second) = (open_tab("/"), open_tab("/"))
+  first.click("Fix the 14:30 departure")
+  expect first.is_visible("Save")
+  set_clock(second, 10, 0)
+  expect not first.is_visible("Save") and up_top(first) == "30"
+}
