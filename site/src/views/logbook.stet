@@ -4,6 +4,7 @@ import ../desk
 import ../rules/entries { Entry }
 import ../rules/minutes { clock_text }
 import ../rules/wording { event_name, event_text }
+import ./correction { CorrectionButton }
 import ./fix_trip { FixButton }
 import ./ledger { Ledger }
 
@@ -25,10 +26,11 @@ pub view LogScreen() {
   <div class="spread">
     <header>
       <h1 class="page-head">"How the count adds up"</h1>
-      <p class="note">"Fix a trip that was miscounted, and the others stay as they are."</p>
+      <p class="note">"If a trip was miscounted, fix it. For anything else, sign a correction."</p>
     </header>
     <section class="stack">
       <Ledger day={desk.day}/>
+      <CorrectionButton/>
     </section>
     <LogTable/>
   </div>

@@ -1,0 +1,28 @@
+import test_tabs { css, open_tab }
+import ../steps { set_clock, shown }
+
+with test_tabs
+
+test "a correction needs a number, a reason and a signature" {
+  tab = open_tab("/")
+  for step in ["Log", "Correct the count", "Sign"] { tab.click(step) }
+  expect shown(tab, ".refusal") == "Add or take away at least one person."
+  for step in ["−5", "+1", "Sign"] { tab.click(step) }
+  expect shown(tab, ".sum") == "−4 makes it 169 up top"
+  expect shown(tab, ".refusal") == "Write why the count was wrong."
+  tab.type("Reason", " Paragliders ")
+  tab.type("Signed by", "  ")
+  tab.click("Sign")
+  expect shown(tab, ".refusal") == "Sign with your name or initials."
+  tab.type("Signed by", "AK")
+  tab.click("Sign")
+  expect shown(tab, ".ledger dd") == "399 | +26 | −217 | −32 | −7 | 169"
+  expect tab.texts(css(".entry"))[0] == "Correction −4, “Paragliders”, signed AK"
+}
+
+test "a correction can't take away more people than there are" {
+  tab = open_tab("/")
+  set_clock(tab, 9, 5)
+  for step in ["Log", "Correct the count", "−5"] { tab.click(step) }
+  expect shown(tab, ".sum") == "−2 makes it 0 up top"
+}
