@@ -86,3 +86,9 @@ dialog footer button, .confirm-buttons button { flex: auto; min-height: 3.5rem }
   .spread { grid-template: auto 1fr / minmax(0, 1fr) 23rem; gap: 1.25rem 2.5rem; padding-top: 1.25rem }
   .spread > :nth-child(2) { grid-area: 1 / 2 / span 2; align-self: start; position: sticky; top: 1rem }
 }
+
+@media print {
+  [role="tablist"], .screen-only { display: none }
+  .paper { padding: 0 }
+  :root { --background: white }
+}

@@ -5,6 +5,7 @@ import widgets/toasts
 import ./desk
 import ./rules/forecast { forecast }
 import ./views/cabins { Cabins }
+import ./views/evening { ReportScreen }
 import ./views/fix_trip { FixDialog }
 import ./views/logbook { LogScreen }
 import ./views/masthead { Masthead }
@@ -16,6 +17,7 @@ table Screen | label: Str {
   tally      | "Tally"
   what_if    | "What if"
   log        | "Log"
+  report     | "Report"
 }
 
 view Page() {
@@ -43,6 +45,7 @@ view Page() {
           :tally => <TallyScreen/>
           :what_if => <WhatIfScreen/>
           :log => <LogScreen/>
+          :report => <ReportScreen/>
         }
       </tabs.Panel>
     </main>
@@ -57,6 +60,7 @@ view ScreenLabel(screen: Screen) {
     :tally => <Icon name={icons.cable_car}/>
     :what_if => <Icon name={icons.wind}/>
     :log => <Icon name={icons.notebook_pen}/>
+    :report => <Icon name={icons.newspaper}/>
   }
   {screen.label}
 }

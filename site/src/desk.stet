@@ -1,7 +1,7 @@
 // What the page knows. It's saved in the browser at every change.
 import json { Json }
 import storage
-import ./rules/entries { Event, Kind, Tally }
+import ./rules/entries { Closing, Event, Kind, Tally }
 import ./rules/minutes { Minute }
 import ./rules/sample { Sample, final_minute }
 
@@ -31,6 +31,11 @@ pub fn record(event: Event) {
 
 pub fn fix_trip(index: Size, tally: Tally) {
   @store.change(saved => saved.sample.shift.day.fix_trip(index, tally))
+}
+
+pub fn close(closing: Closing) {
+  at = @now
+  @store.change(saved => saved.sample.shift.close(closing, at))
 }
 
 pub fn set_sample_clock(to: Minute) { @store.change(saved => saved.sample.set_clock(to)) }

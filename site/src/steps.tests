@@ -14,3 +14,10 @@ pub fn tap_in(tab: BrowserTab, count: Int, label: Str) {
   for _ in 0..count / 5 { tab.click("Five more {label}") }
   for _ in 0..count % 5 { tab.click("One more {label}") }
 }
+
+pub fn sign_off(tab: BrowserTab, explanation: Str) {
+  tab.click("Report")
+  tab.type(css("textarea"), explanation)
+  tab.type("Signed by", "AK")
+  tab.click("Close the day")
+}

@@ -41,7 +41,7 @@ test "a fixed departure keeps the limit that it left under" {
   tap_in(tab, 1, "got on")
   expect tab.is_disabled("Save")
   tab.click("Cancel")
-  expect shown(tab, ".total dd") == "173"
+  expect shown(tab, ".ledger :last-child dd") == "173"
 }
 
 test "the last trip can be struck out from the pad" {

@@ -1,0 +1,71 @@
+import browser
+import icons { Icon }
+import ../desk
+import ../rules/day { Day }
+import ../rules/forecast { forecast }
+import ../rules/minutes { Minute, clock_text }
+import ../rules/report
+import ../rules/wording { event_name, event_text }
+import ./chart { Chart }
+import ./ledger { Ledger }
+import ./sign_off { SignOff }
+
+pub view ReportScreen() {
+  <Report day={desk.day} now={desk.now} dateline="sample day"><SignOff/></Report>
+}
+
+view Report(day: Day, now: Minute, dateline: Str, children: view()) {
+  <article class="spread">
+    <header>
+      <p class="kicker">
+        if day.is_closed() { "Evening report, " } else { "The day so far, " } {dateline}
+      </p>
+      <h1 class="page-head">{report.title(day)}</h1>
+      <p class="summary">{report.summary(day)}</p>
+      <Signature day={day}/>
+      <Chart day={day} plan={forecast(day, day.service(), now)} now={now}/>
+    </header>
+    <section class="stack">
+      <Ledger day={day}/>
+      <div class="screen-only">children()</div>
+    </section>
+    <section class="stack">
+      <Notes day={day}/>
+      <Copies day={day} dateline={dateline}/>
+    </section>
+  </article>
+}
+
+view Signature(day: Day) {
+  closing = day.closing() else return
+
+  <blockquote class.unaccounted={day.up_top() > 0}>
+    if closing.explanation is some(explanation) { <p>"“{explanation}”"</p> }
+    <footer class="note">
+      "Closed at {clock_text(day.last_entry_at())}, and signed by {closing.signed_by}"
+    </footer>
+  </blockquote>
+}
+
+view Notes(day: Day) {
+  live notes = report.notable_entries(day)
+
+  <h2 class="section-head">"Corrections, fixes and orders"</h2>
+  if @notes.is_empty() { <p class="note">"There were none."</p> }
+  <ul class="notes">
+    for i, entry in @notes key i {
+      <li><b>"{clock_text(entry.at)} {event_name(entry.event)}: "</b>{event_text(entry.event)}</li>
+    }
+  </ul>
+}
+
+view Copies(day: Day, dateline: Str) {
+  fn download() {
+    Files.download(File([report.as_text(day, dateline)], "Summit report, {dateline}.txt"))
+  }
+
+  <div class="row screen-only">
+    <button class="large" on.click={download()}><Icon name={icons.download}/>"Download"</button>
+    <button class="large" on.click={Window.print()}><Icon name={icons.printer}/>"Print"</button>
+  </div>
+}

@@ -1,0 +1,69 @@
+import test_tabs { css, open_tab }
+import ../steps { set_clock, shown, sign_off, tap_in }
+
+with test_tabs
+
+test "closing with anyone unaccounted for needs a written explanation" {
+  tab = open_tab("/")
+  set_clock(tab, 17, 40)
+  sign_off(tab, each("", "  ", "--"))
+  expect shown(tab, ".refusal") == "Explain the 2 people unaccounted for before you close."
+  expect shown(tab, "h1") == "443 rode up, and 2 are still up top"
+  sign_off(tab, "Staying at the hut")
+  expect shown(tab, "h1") == "443 rode up, and 2 are unaccounted for"
+  expect shown(tab, "blockquote > *") == "“Staying at the hut” | Closed at 17:40, and signed by AK"
+  expect shown(tab, ".ledger dd") == "443 | +38 | −442 | −34 | −3 | 2"
+  expect shown(tab, ".notes li") == "12:20 Correction: −3, “Counted a family twice”, signed Resi"
+  expect shown(tab, ".summary")
+    == "The summit was busiest at 15:15, with 179 people to bring down. "
+      + "In all, 32 departures carried 442 people, and 7 left full. The latest went at 17:30."
+}
+
+test "an empty summit closes without one, and nothing changes until it's reopened" {
+  tab = open_tab("/")
+  set_clock(tab, 17, 40)
+  tab.click("Departure")
+  tap_in(tab, 2, "got on")
+  tab.click("Confirm departure")
+  sign_off(tab, "")
+  expect shown(tab, "h1") == "443 rode up, and everyone is accounted for"
+  tab.click("Log")
+  expect tab.is_disabled("Correct the count") and tab.count(css(".fix")) == 0
+  tab.click("Tally")
+  expect shown(tab, "h1") == "Everyone is accounted for" and tab.is_disabled("One more got on")
+  for step in ["Report", "Reopen the day", "Tally"] { tab.click(step) }
+  expect shown(tab, "h1") == "Nobody needs a ride down" and tab.is_enabled("One more got on")
+}
+
+test "a count left on the pad stops the closing, and her explanation waits for her" {
+  tab = open_tab("/")
+  tap_in(tab, 1, "got off")
+  sign_off(tab, "Evacuated by road")
+  expect shown(tab, ".refusal").starts_with("The pad still has a count under Arrival.")
+  for step in ["Tally", "Confirm arrival", "Report", "Close the day", "Tally"] { tab.click(step) }
+  expect shown(tab, "h1") == "Closed with 174 unaccounted for"
+}
+
+test "the download has the sums and the whole log" {
+  tab = open_tab("/")
+  set_clock(tab, 9, 5)
+  sign_off(tab, "At the hut")
+  tab.click("Download")
+  expect tab.downloads()[0].text() == """
+    Still on the Mountain, sample day
+
+    4 rode up, and 2 are unaccounted for
+    The summit was busiest at 09:00, with 2 people to bring down. Nobody has ridden down.
+
+    Rode up: 4
+    Walkers who wanted a ride: 0
+    Rode down: 0
+    Chose to walk down: −2
+    Signed corrections: 0
+    Unaccounted for: 2
+
+    09:00 Arrival: 4 got off, 2 of them walking down
+    09:05 Closed: “At the hut”, signed AK
+
+    """
+}
