@@ -1,48 +1,82 @@
 // What the page knows. It's saved in the browser at every change.
 import json { Json }
 import storage
+import time
+import ./rules/day { Day, Timetable }
 import ./rules/entries { Closing, Event, Kind, Tally }
-import ./rules/minutes { Minute }
+import ./rules/minutes { Minute, hm }
 import ./rules/sample { Sample, final_minute }
+import ./rules/shift { Shift }
+import ./rules/station_day { LocalTime, StationDay }
 
-data Saved { sample: Sample }
-Saved is Json
+data Station { current: StationDay? = none }
+Station is Json
 
-// This area outlasts a browser that's killed, as a phone's may be in a pocket.
-live store = storage.slot("desk", Saved { sample: Sample() }, area: :unsent)
+// The `:unsent` area outlasts a browser that's killed, as a phone's may be in a pocket.
+live station = storage.slot("station", Station {}, area: :unsent)
+live practice = storage.slot("sample", Sample())
+live prefers_sample = storage.slot("prefers-sample", false)
 
+pub var phone = read_phone_clock()
 pub var is_playing = false
 
-pub live shift = @store.value.sample.shift
+pub live station_day = @station.value.current
+pub live is_station_unreadable = @station.is_unreadable
+
+// This is none while the sample is showing.
+pub live real_day: StationDay? = if @prefers_sample.value { none } else { @station_day }
+
+pub live shift = @real_day?.shift else @practice.value.shift
 pub live day = @shift.day
-pub live now: Minute = @store.value.sample.clock
+pub live now: Minute = @real_day?.now(@phone) else @practice.value.clock
 
-pub fn set_draft(tally: Tally) { @store.change(saved => saved.sample.shift.set_draft(tally)) }
-
-pub fn confirm(kind: Kind) {
+// Changes whichever day is showing.
+fn change_shift<E>(change: pure fn(edit Shift, Minute) fails E) {
+  @phone = read_phone_clock()
   at = @now
-  @store.change(saved => saved.sample.shift.confirm(kind, at))
+  if @real_day is none {
+    @practice.change(saved => change(edit saved.shift, at))
+  } else {
+    @station.change(saved => if edit saved.current is some(current) {
+      change(edit current.shift, at)
+    })
+  }
 }
 
-pub fn record(event: Event) {
-  at = @now
-  @store.change(saved => saved.sample.shift.day.record(at, event))
-}
+pub fn set_draft(tally: Tally) { change_shift((edit it, _) => it.set_draft(tally)) }
+
+pub fn confirm(kind: Kind) { change_shift((edit it, at) => it.confirm(kind, at)) }
+
+pub fn record(event: Event) { change_shift((edit it, at) => it.day.record(at, event)) }
 
 pub fn fix_trip(index: Size, tally: Tally) {
-  @store.change(saved => saved.sample.shift.day.fix_trip(index, tally))
+  change_shift((edit it, _) => it.day.fix_trip(index, tally))
 }
 
-pub fn close(closing: Closing) {
-  at = @now
-  @store.change(saved => saved.sample.shift.close(closing, at))
+pub fn close(closing: Closing) { change_shift((edit it, at) => it.close(closing, at)) }
+
+// An open day is never replaced, since that would be a way around explaining who was left.
+pub fn start_day(timetable: Timetable) {
+  @phone = read_phone_clock()
+  fresh = StationDay { date: @phone.date, shift: Shift { day: Day(timetable) } }
+  @station.change(saved => {
+    if saved.current is some(previous) and not previous.shift.day.is_closed() { return }
+    saved.current = fresh
+  })
+
+  show_sample(false)
 }
 
-pub fn set_sample_clock(to: Minute) { @store.change(saved => saved.sample.set_clock(to)) }
+pub fn show_sample(is_shown: Bool) {
+  @is_playing = false
+  @prefers_sample.set(is_shown)
+}
+
+pub fn set_sample_clock(to: Minute) { @practice.change(saved => saved.set_clock(to)) }
 
 pub fn restart_sample() {
   @is_playing = false
-  @store.change(saved => saved.sample = Sample())
+  @practice.set(Sample())
 }
 
 pub fn toggle_playing() { @is_playing = not @is_playing }
@@ -50,10 +84,25 @@ pub fn toggle_playing() { @is_playing = not @is_playing }
 task play_sample {
   run while @is_playing
 
-  while @now < final_minute {
+  while @practice.value.clock < final_minute {
     await sleep(100ms)
-    set_sample_clock(min(@now + 1, final_minute))
+    set_sample_clock(min(@practice.value.clock + 1, final_minute))
   }
 
   @is_playing = false
+}
+
+fn read_phone_clock() -> LocalTime {
+  local = Clock.now() + 1m * Window.utc_offset_minutes()
+  of_day = time.time_of_day(local)
+  LocalTime { date: time.date(local), minute: hm(of_day.hour, of_day.minute) }
+}
+
+task follow_phone_clock {
+  run while @real_day is not none
+
+  loop {
+    @phone = read_phone_clock()
+    await sleep(5s)
+  }
 }

@@ -7,9 +7,12 @@
   border-bottom: 3px double var(--ink);
 }
 
-.name { margin: 0; font: italic 700 1.3rem/1.5 var(--font-heading); white-space: nowrap }
+.name { margin: 0; font: italic 700 min(1.3rem, 5.6vw)/1.5 var(--font-heading); white-space: nowrap }
 
-.clock { grid-column: 1 / -1; display: flex; align-items: center; gap: 0.25rem; min-height: 2.25rem }
+.other-day { border: 1.5px solid var(--ink); border-radius: 2rem; background: none; font-weight: 700 }
+.refusal { padding-top: 0.5rem }
+
+.clock { grid-column: 1 / -1; display: flex; align-items: center; justify-content: space-between; gap: 0.25rem; min-height: 2.25rem }
 .clock input { flex: 1; min-width: 0; margin-inline: 0.4rem; accent-color: var(--blue) }
 .time { display: flex; align-items: baseline; gap: 0.5rem; margin: 0; font-weight: 700 }
 

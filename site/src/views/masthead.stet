@@ -1,14 +1,55 @@
 import icons { Icon }
+import locale
+import time
 import widgets/dialog
 import ../desk
 import ../rules/minutes { clock_text }
 import ../rules/sample { final_minute, first_minute }
+import ./setup { SetupDialog }
+
+var is_setting_up = false
 
 pub view Masthead() {
+  fn show_my_day() {
+    if desk.station_day is none { @is_setting_up = true } else { desk.show_sample(false) }
+  }
+
   <header class="masthead">
     <p class="name">"Still on the Mountain"</p>
-    <SampleClock/>
+    if desk.real_day is some(today) {
+      <button class="other-day" on.click={desk.show_sample(true)}>"Sample day"</button>
+      <StationClock date={today.date}/>
+    } else {
+      <button class="other-day" on.click={show_my_day()}>"My own day"</button>
+      <SampleClock/>
+    }
   </header>
+  <Warnings/>
+  if @is_setting_up {
+    <SetupDialog previous={desk.day.timetable} on.close={@is_setting_up = false}/>
+  }
+}
+
+view Warnings() {
+  if desk.is_station_unreadable {
+    <p class="refusal" role="alert">"The day that was saved on this phone couldn’t be read."</p>
+  }
+  if desk.real_day is some(open) and open.date < desk.phone.date and not desk.day.is_closed() {
+    <p class="refusal" role="alert">
+      "This day was never closed. Close it under Report to start today’s."
+    </p>
+  }
+}
+
+view StationClock(date: time.Date) {
+  <div class="clock">
+    <p class="time">
+      <span class="kicker">{locale.date(date)}</span><time>{clock_text(desk.now)}</time>
+    </p>
+    if desk.day.is_closed() {
+      <button class="primary" on.click={@is_setting_up = true}>"Start a new day"</button>
+    }
+  </div>
 }
 
 view SampleClock() {

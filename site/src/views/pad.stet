@@ -49,7 +49,11 @@ action clear(draft: Tally) {
   overlap if running
 
   desk.set_draft(Tally { kind: draft.kind })
-  if await toasts.show_with_button("The count was cleared.", "Undo") { desk.set_draft(draft) }
+  date = desk.real_day?.date
+  is_undone = await toasts.show_with_button("The count was cleared.", "Undo")
+
+  // A count from the sample mustn't come back on a real day.
+  if is_undone and desk.real_day?.date == date { desk.set_draft(draft) }
 }
 
 view LastEntry() {

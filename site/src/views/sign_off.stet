@@ -9,6 +9,14 @@ import ../rules/wording { explain, kind_name }
 var explanation = ""
 var name = ""
 
+live is_sample = desk.real_day is none
+
+task forget_other_days_words {
+  restart on @is_sample
+
+  (@explanation, @name) = ("", "")
+}
+
 pub view SignOff() {
   if desk.day.is_closed() {
     <div class="stack">

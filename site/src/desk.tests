@@ -1,0 +1,92 @@
+import test_tabs { BrowserTab, css, open_blank_tab, wait }
+import ./steps { shown, sign_off, tap_in, up_top }
+
+with test_tabs
+
+fn open_in_japan() -> BrowserTab {
+  tab = open_blank_tab()
+  tab.set_time_zone("Asia/Tokyo")
+  tab.visit("/")
+  tab
+}
+
+// Opens the setup at 16:00 local time, which is 07:00 UTC.
+fn open_setup() -> BrowserTab {
+  tab = open_in_japan()
+  since_midnight = time.time_of_day(Clock.now()).ms_since_midnight()
+  wait(Duration.from_ms((7h.ms() - since_midnight).floor_mod(24h.ms())))
+  tab.click("My own day")
+  tab
+}
+
+// This has 13 people up top, and a cabin for 6 every 10 minutes until 17:05.
+fn open_own_day() -> BrowserTab {
+  tab = open_setup()
+  tab.type("Last cabin down", "17:05")
+  tab.type("Minutes between cabins", "10")
+  tab.type("Cabin capacity", "6")
+  tab.type("Minutes for people to come when called", "20")
+  tab.click("Start counting")
+  expect shown(tab, "h1") == "Nobody needs a ride down"
+  tap_in(tab, 13, "got off")
+  tab.click("Confirm arrival")
+  tab
+}
+
+test "her own day runs by her timetable and the phone's clock" {
+  tab = open_own_day()
+  tab.reload()
+  expect shown(tab, ".last-entry") == "Last entry, 16:00. Arrival: 13 got off."
+  expect shown(tab, "h1") == "Start calling people in at 16:25"
+  wait(25m + 10s)
+  expect shown(tab, "h1") == "Start calling people in now"
+  wait(21m)
+  expect shown(tab, "h1") == "Call them in now: 1 won’t fit"
+}
+
+test "nothing that's done on the sample reaches her own day" {
+  tab = open_own_day()
+  for step in [
+    "Sample day", "Five more got off", "Confirm arrival", "Five more got off", "Clear", "Report",
+  ] {
+    tab.click(step)
+  }
+
+  tab.type(css("textarea"), "Only practicing")
+  for step in ["My own day", "Undo"] { tab.click(step) }
+  expect tab.value(css("textarea")) == ""
+  tab.click("Tally")
+  expect up_top(tab) == "13" and shown(tab, ".counter b") == "0 | 0"
+}
+
+test "a day that was left open overnight has to be explained before the next" {
+  tab = open_own_day()
+  tab.close()
+  wait(17h)
+  morning = open_in_japan()
+  expect shown(morning, "h1") == "13 still on the mountain"
+  expect shown(morning, ".refusal").starts_with("This day was never closed.")
+  expect not morning.is_visible("Start a new day")
+  sign_off(morning, "Went down by road")
+  for step in ["Start a new day", "Start counting", "What if"] { morning.click(step) }
+  expect up_top(morning) == "0" and shown(morning, ".clock time") == "09:00"
+  expect shown(morning, ".dial output") == "17:05 | 6"
+}
+
+test "a timetable has to be whole, and in order" {
+  tab = open_setup()
+  tab.type("Last cabin down", "08:00")
+  tab.click("Start counting")
+  expect shown(tab, ".refusal") == "The last cabin has to leave after the line opens."
+  tab.type("Cabin capacity", "")
+  tab.click("Start counting")
+  expect shown(tab, ".refusal") == "Fill in every field."
+}
+
+test "a saved day that breaks a rule isn't believed" {
+  tab = open_own_day()
+  saved = tab.stored(:unsent, "station") else panic("nothing was saved")
+  tab.store(:unsent, "station", saved.replace("arrival", "departure"))
+  tab.reload()
+  expect shown(tab, ".refusal") == "The day that was saved on this phone couldn’t be read."
+}

@@ -1,0 +1,17 @@
+// A real day at the attendant's own station, which runs by her phone's clock.
+import json { Json }
+import time
+import ./minutes { Minute, last_minute }
+import ./shift { Shift }
+
+pub data LocalTime { date: time.Date, minute: Minute }
+
+pub data StationDay { date: time.Date, shift: Shift }
+pub StationDay is Json
+
+// A day that's left open stops at midnight, or its cabins would seem to be running again. Nor does
+// its time go back past an entry when the phone's clock does.
+pub fn StationDay.now(self, phone: LocalTime) -> Minute {
+  if phone.date > @date { return last_minute }
+  max(if phone.date == @date { phone.minute } else { 0 }, @shift.day.last_entry_at())
+}

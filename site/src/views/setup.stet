@@ -1,0 +1,61 @@
+import time { TimeOfDay }
+import widgets/dialog
+import ../desk
+import ../rules/day { Interval, Notice, Timetable }
+import ../rules/entries { Capacity, Service }
+import ../rules/minutes { Minute, hm }
+
+fn time_of_day(at: Minute) -> TimeOfDay? { TimeOfDay.of(at / 60, at % 60, 0) }
+
+// The fields start as `previous` has them, since one day is much like the last.
+pub view SetupDialog(previous: Timetable, on.close) {
+  var first_time = time_of_day(previous.opens)
+  var last_time = time_of_day(previous.service.last_cabin)
+  var gap: Interval? = previous.interval
+  var places: Capacity? = previous.service.capacity
+  var walk: Notice? = previous.notice
+  var problem: Text? = none
+
+  fn entered() -> Timetable? {
+    (first, last) = (try @first_time, try @last_time)
+    Timetable {
+      opens: hm(first.hour, first.minute),
+      interval: try @gap,
+      notice: try @walk,
+      service: Service { capacity: try @places, last_cabin: hm(last.hour, last.minute) },
+    }
+  }
+
+  fn start() {
+    match entered() {
+      none => @problem = "Fill in every field."
+      some(timetable) if timetable.service.last_cabin <= timetable.opens =>
+        @problem = "The last cabin has to leave after the line opens."
+      some(timetable) => {
+        desk.start_day(timetable)
+        on.close()
+      }
+    }
+  }
+
+  <dialog.AlertDialog aria-label="Today’s timetable" on.close={on.close()}>
+    <h2>"Today’s timetable"</h2>
+    <form on.submit={start()}>
+      <div class="pairs">
+        <label>"Line opens" <input type="time" value={edit @first_time}/></label>
+        <label>"Last cabin down" <input type="time" value={edit @last_time}/></label>
+        <label>"Minutes between cabins" <input inputmode="numeric" value={edit @gap}/></label>
+        <label>"Cabin capacity" <input inputmode="numeric" value={edit @places}/></label>
+      </div>
+      <label>
+        "Minutes for people to come when called" <input inputmode="numeric" value={edit @walk}/>
+      </label>
+      <p class="note">"The day runs by this phone’s clock, and is kept only on this phone."</p>
+      if @problem is some(message) { <p class="refusal" role="alert">{message}</p> }
+      <footer>
+        <button type="button" class="large" on.click={on.close()}>"Cancel"</button>
+        <button class="large primary">"Start counting"</button>
+      </footer>
+    </form>
+  </dialog.AlertDialog>
+}
