@@ -9,11 +9,18 @@ import ./rules/sample { Sample, final_minute }
 import ./rules/shift { Shift }
 import ./rules/station_day { LocalTime, StationDay }
 
+// This many stay well within the few megabytes that a browser gives a page.
+const reports_kept = 60
+
+data Archive { days: List<StationDay> = [] }
+Archive is Json
+
 data Station { current: StationDay? = none }
 Station is Json
 
 // The `:unsent` area outlasts a browser that's killed, as a phone's may be in a pocket.
 live station = storage.slot("station", Station {}, area: :unsent)
+live archive = storage.slot("archive", Archive {}, area: :unsent)
 live practice = storage.slot("sample", Sample())
 live prefers_sample = storage.slot("prefers-sample", false)
 
@@ -21,6 +28,7 @@ pub var phone = read_phone_clock()
 pub var is_playing = false
 
 pub live station_day = @station.value.current
+pub live earlier_days = @archive.value.days
 pub live is_station_unreadable = @station.is_unreadable
 
 // This is none while the sample is showing.
@@ -56,15 +64,27 @@ pub fn fix_trip(index: Size, tally: Tally) {
 pub fn close(closing: Closing) { change_shift((edit it, at) => it.close(closing, at)) }
 
 // An open day is never replaced, since that would be a way around explaining who was left.
+// Nor is a closed one, until its report is safely filed.
 pub fn start_day(timetable: Timetable) {
-  @phone = read_phone_clock()
-  fresh = StationDay { date: @phone.date, shift: Shift { day: Day(timetable) } }
-  @station.change(saved => {
-    if saved.current is some(previous) and not previous.shift.day.is_closed() { return }
-    saved.current = fresh
-  })
-
+  @station.read_again()
   show_sample(false)
+  if @station_day is some(previous) {
+    if not previous.shift.day.is_closed() { return }
+    file_report(previous)
+    if @archive.has_failed { return }
+  }
+
+  @phone = read_phone_clock()
+  @station.set(Station {
+    current: StationDay { date: @phone.date, shift: Shift { day: Day(timetable) } },
+  })
+}
+
+fn file_report(closed: StationDay) {
+  @archive.change(saved => {
+    if saved.days.first() != closed { saved.days.insert(0, closed) }
+    saved.days.truncate(reports_kept)
+  })
 }
 
 pub fn show_sample(is_shown: Bool) {

@@ -90,3 +90,19 @@ test "a saved day that breaks a rule isn't believed" {
   tab.reload()
   expect shown(tab, ".refusal") == "The day that was saved on this phone couldn’t be read."
 }
+
+test "a closed day's report is filed when the next begins, and not lost if the phone is full" {
+  tab = open_own_day()
+  sign_off(tab, "Went down by road")
+  tab.set_storage_full(true)
+  for step in ["Start a new day", "Start counting"] { tab.click(step) }
+  expect shown(tab, "h1") == "13 rode up, and 13 are unaccounted for"
+
+  tab.set_storage_full(false)
+  for step in ["Start a new day", "Start counting"] { tab.click(step) }
+  expect shown(tab, "h1") == "0 rode up, and 0 are still up top"
+  expect tab.count(css(".editions option")) == 2
+  tab.type("Which day", "0")
+  expect shown(tab, "blockquote p") == "“Went down by road”"
+  expect not tab.is_visible("Reopen the day")
+}

@@ -1,5 +1,6 @@
 import browser
 import icons { Icon }
+import locale
 import ../desk
 import ../rules/day { Day }
 import ../rules/forecast { forecast }
@@ -11,7 +12,27 @@ import ./ledger { Ledger }
 import ./sign_off { SignOff }
 
 pub view ReportScreen() {
-  <Report day={desk.day} now={desk.now} dateline="sample day"><SignOff/></Report>
+  var days_back: Size? = none
+
+  if not desk.earlier_days.is_empty() and desk.real_day is not none {
+    <select class="editions screen-only" aria-label="Which day" value={edit @days_back}>
+      <option value="">"The current day"</option>
+      for i, earlier in desk.earlier_days key i {
+        <option value="{i}">{locale.date(earlier.date, :full)}</option>
+      }
+    </select>
+  }
+  if desk.real_day is not none
+      and @days_back is some(i)
+      and desk.earlier_days.get(i) is some(filed) {
+    day = filed.shift.day
+    <Report day={day} now={day.last_entry_at()} dateline={locale.date(filed.date)}>
+      <p class="note">"This report has been filed, and can’t be changed."</p>
+    </Report>
+  } else {
+    dateline = desk.real_day.map(today => locale.date(today.date)) else "sample day"
+    <Report day={desk.day} now={desk.now} dateline={dateline}><SignOff/></Report>
+  }
 }
 
 view Report(day: Day, now: Minute, dateline: Str, children: view()) {
