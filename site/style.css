@@ -54,6 +54,12 @@ button { touch-action: manipulation; user-select: none; -webkit-user-select: non
 
 button.large { height: auto; min-height: 3.5rem; border-radius: 0.7rem; font-size: 1.1rem; font-weight: 700 }
 
+button.large:where(:not(.primary)) { border: 2px solid var(--rule); background: none }
+:is(form, .stack) > button.large { width: 100% }
+
+label :is(input, textarea) { min-height: 2.75rem; font-size: 1rem }
+
+dialog { width: 26rem; max-width: calc(100vw - 1rem); padding: 1rem; background: var(--background) }
 dialog h2 { font: 700 1.4rem/1.2 var(--font-heading) }
 dialog footer button, .confirm-buttons button { flex: auto; min-height: 3.5rem }
 
@@ -78,6 +84,11 @@ dialog footer button, .confirm-buttons button { flex: auto; min-height: 3.5rem }
 
 /* A spread has a story, its controls, and then more. A wide screen puts the controls at the side. */
 .spread { display: grid; grid-template-columns: minmax(0, 1fr); gap: 0.6rem; padding-top: 0.6rem }
+
+@media (max-height: 44rem) {
+  [role="tab"] { flex-direction: row; gap: 0.3rem; height: 2.75rem }
+  button.large { min-height: 3rem }
+}
 
 @media screen and (min-width: 56rem) {
   .paper { padding: 0 2rem 3rem }

@@ -1,4 +1,4 @@
-import test_tabs { open_tab, wait }
+import test_tabs { css, open_tab, role, wait }
 import ./steps { set_clock, shown }
 
 with test_tabs
@@ -36,4 +36,23 @@ test "the sample clock runs, pauses, outlasts a reload, stops at the end and res
   tab.click("Reset the sample")
   tab.click("Reset")
   expect shown(tab, ".clock time") == "14:40"
+}
+
+test "a phone shows the headline, the chart and every button at once" {
+  set_time_limit(120s)
+  (width, height) = each((360, 640), (390, 780))
+  tab = open_tab("/")
+  tab.resize(width, height)
+  confirm = tab.bounding_box("Confirm arrival")
+  expect confirm.height >= 48.0
+    and confirm.y + confirm.height <= tab.bounding_box(role(:tab, "Tally")).y
+  expect not tab.bounding_box(css(".present span")).overlaps(tab.bounding_box(css(".call span")))
+
+  // A new headline mustn't move the buttons.
+  set_clock(tab, 17, 40)
+  expect tab.bounding_box("Confirm arrival") == confirm
+  for screen in ["What if", "Log", "Report", "Tally"] {
+    tab.click(screen)
+    expect not tab.overflows_horizontally(css("html"))
+  }
 }

@@ -70,13 +70,12 @@ fn time_axis(start: Int, end: Int) -> Axis {
   }
 }
 
-// There's room above the peak for its label. Fixing an early trip can take part of the line below
-// zero, and the chart shows that.
+// Fixing an early trip can take part of the line below zero, and the chart shows that.
 fn count_axis(points: [Point]) -> Axis {
   counts = points.map(point => point.count)
   low = counts.min() else 0
-  high = max(20, counts.max() else 0) * 6 / 5
-  Axis { low, high, step: round_step((high - low) / 5) }
+  high = max(20, counts.max() else 0)
+  Axis { low, high, step: round_step((high - low) / 4) }
 }
 
 fn round_step(at_least: Int) -> Int {

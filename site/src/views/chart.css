@@ -1,9 +1,10 @@
-.chart { margin: 0; padding: 1.9rem 0 1.3rem; font-size: 0.75rem; line-height: 1.2 }
+/* Above the plot there's a line for the count, and one for each flag. */
+.chart { margin: 0; padding: 3.5rem 0 1.3rem; font-size: 0.75rem; line-height: 1.2 }
 
 /* On a phone the chart takes what the buttons leave of the screen. */
 .plot {
   position: relative;
-  height: clamp(5.5rem, 100svh - 36.5rem, 15rem);
+  height: clamp(4rem, 100svh - 39.5rem, 10rem);
   border-bottom: 1.5px solid var(--ink);
 }
 
@@ -34,8 +35,8 @@ svg { position: absolute; inset: 0; width: 100%; height: 100%; overflow: visible
 }
 
 /* A flag spans from the left edge to its pole. Words that don't fit spill over to the right. */
-.flag { inset: -0.8rem auto 0 0; display: flex; align-items: start; border-right: 1.5px solid; font-weight: 700 }
-.flag.high { top: -1.85rem }
+.flag { inset: -2.5rem auto 0 0; display: flex; align-items: start; border-right: 1.5px solid; font-weight: 700 }
+.flag.high { top: -3.5rem }
 .flag span { z-index: 1; margin-left: auto; padding-right: 0.3rem; background: var(--background) }
 .flag.call { color: var(--ochre) }
 .flag.extra { color: var(--red) }
@@ -53,7 +54,7 @@ svg { position: absolute; inset: 0; width: 100%; height: 100%; overflow: visible
 .mark span {
   position: absolute;
   right: 0.4rem;
-  bottom: 0.3rem;
+  bottom: 0.15rem;
   paint-order: stroke;
   -webkit-text-stroke: 4px var(--background);
 }
@@ -61,9 +62,13 @@ svg { position: absolute; inset: 0; width: 100%; height: 100%; overflow: visible
 .mark.early span { right: auto; left: 0.9rem }
 .present b { font-size: 1.9em; line-height: 1; letter-spacing: -0.02em }
 
+@media (max-height: 44rem) {
+  .plot { height: max(4rem, 100svh - 36rem) }
+}
+
 @media (min-width: 56rem) {
-  .chart { font-size: 0.85rem }
-  .plot { height: 15rem }
+  .chart { font-size: 0.8rem }
+  .plot { height: 13rem }
 }
 
 @media print {

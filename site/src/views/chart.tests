@@ -9,7 +9,7 @@ test "the chart draws the recorded crowd, and the way down from it" {
   expect tab.attribute(css(".recorded .line"), "d")
     == "M540 0H540V2H555V8H570V14H585V22H600V30H605V30"
   expect tab.attribute(css(".planned .line"), "d") == "M605 30H1035V6H1050V0"
-  expect tab.attribute(css(".chart svg"), "viewBox") == "540 -36 530 36"
+  expect tab.attribute(css(".chart svg"), "viewBox") == "540 -30 530 30"
   expect shown(tab, ".mark") == "30 up top"
   expect shown(tab, ".flag") == "Last cabin 17:30 | Call in 17:00"
   expect shown(tab, ".count-tick") == "10 | 20 | 30"

@@ -41,3 +41,7 @@ b { font-size: 1.6rem; line-height: 1 }
 .main b { font-size: min(3rem, 11vw) }
 .label { flex: 1; font-size: min(1rem, 4vw); line-height: 1.15; text-align: start; white-space: normal }
 small { display: block; color: inherit; font-weight: 400 }
+
+@media (max-height: 44rem) {
+  .counter { min-height: 3rem }
+}

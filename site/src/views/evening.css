@@ -6,3 +6,6 @@ blockquote p { margin: 0 0 0.3rem; font: italic 1.15rem/1.35 var(--font-heading)
 blockquote, .notes { overflow-wrap: anywhere }
 
 .notes { display: grid; gap: 0.4rem; margin: 0; padding: 0; list-style: none }
+
+.row button { flex: 1 }
+.editions { margin-top: 0.75rem }

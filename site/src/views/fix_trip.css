@@ -1,4 +1,4 @@
-.fix { flex: none; min-width: 3.5rem; min-height: 2.75rem; font-weight: 700 }
+.fix { flex: none; min-width: 3.5rem; min-height: 2.75rem; border: 2px solid var(--rule); background: none; font-weight: 700 }
 
 form { gap: 0.4rem }
 

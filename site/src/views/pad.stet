@@ -41,6 +41,12 @@ pub view Pad() {
     } else {
       <LastEntry/>
     }
+    if desk.real_day is none {
+      <p class="note">
+        "This is a sample day. Drag its clock on, and a colleague keeps the tally. "
+        "Drag it back, and the later entries go."
+      </p>
+    }
   </section>
 }
 

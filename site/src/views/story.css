@@ -14,5 +14,5 @@ h1[data-tone="alarm"] { color: var(--red) }
   min-height: 2.5em;
   margin: 0.2rem 0 0.3rem;
   color: var(--soft-ink);
-  font: clamp(1rem, 2.8cqi, 1.25rem)/1.25 var(--font-heading);
+  font: clamp(min(1rem, 4.4cqi), 2.8cqi, 1.25rem)/1.25 var(--font-heading);
 }
