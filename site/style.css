@@ -33,7 +33,7 @@ button { touch-action: manipulation; user-select: none; -webkit-user-select: non
   text-transform: uppercase;
 }
 
-.page-head { margin: 0 0 0.3rem; font: 700 clamp(1.5rem, 4vw, 3rem)/1.1 var(--font-heading); letter-spacing: -0.02em }
+.page-head { margin: 0 0 0.3rem; font: 700 clamp(1.5rem, 3.2vw, 2.5rem)/1.1 var(--font-heading); letter-spacing: -0.02em }
 
 .section-head {
   margin: 0;

@@ -60,7 +60,20 @@ svg { position: absolute; inset: 0; width: 100%; height: 100%; overflow: visible
 }
 
 .mark.early span { right: auto; left: 0.9rem }
+.peak span { bottom: 0.45rem }
 .present b { font-size: 1.9em; line-height: 1; letter-spacing: -0.02em }
+
+/* After the peak the count sits on the line, and needs a backing. */
+.falling span {
+  bottom: 0.4rem;
+  padding: 0.1rem 0.4rem;
+  border-radius: 0.3rem;
+  background: var(--blue);
+  color: var(--background);
+  -webkit-text-stroke: 0;
+}
+
+.falling b { font-size: 1.5em }
 
 @media (max-height: 44rem) {
   .plot { height: max(4rem, 100svh - 36rem) }

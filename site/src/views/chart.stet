@@ -82,16 +82,19 @@ view Flag(kind: Literal, x: F64, is_high: Bool, label: Str) {
 
 view Marks(drawn: Plot, day: Day) {
   present = drawn.recorded.last() else return
+  top = peak(day) else present
+  fall = drawn.counts.percent(top.count) - drawn.counts.percent(present.count)
 
   // The peak is named only when its label is well clear of the other.
-  if peak(day) is some(top)
-      and drawn.counts.percent(top.count) - drawn.counts.percent(present.count) > 25.0 {
+  if fall > 35.0 {
     <Mark kind="peak" drawn={drawn} point={top} label="at the peak"/>
   }
-
-  label = if day.is_closed() { "at closing" } else { "up top" }
-
-  <Mark kind="present" drawn={drawn} point={present} label={label}/>
+  <Mark
+    kind={if fall > 10.0 { "present falling" } else { "present" }}
+    drawn={drawn}
+    point={present}
+    label={if day.is_closed() { "at closing" } else { "up top" }}
+  />
 }
 
 view Mark(kind: Literal, drawn: Plot, point: Point, label: Str) {
