@@ -48,6 +48,14 @@ pub Entry is Json
 
 pub fn Tally.is_empty(self) -> Bool { @riders == 0 and @walking_down == 0 }
 
+pub fn Tally.plus(self, more: Tally) -> Tally {
+  Tally {
+    kind: @kind,
+    riders: min(@riders + more.riders, max_headcount),
+    walking_down: min(@walking_down + more.walking_down, max_headcount),
+  }
+}
+
 // How this changes the number who need a ride down.
 pub fn Tally.change(self) -> Int {
   match @kind {

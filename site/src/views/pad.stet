@@ -59,7 +59,9 @@ action clear(draft: Tally) {
   is_undone = await toasts.show_with_button("The count was cleared.", "Undo")
 
   // A count from the sample mustn't come back on a real day.
-  if is_undone and desk.real_day?.date == date { desk.set_draft(draft) }
+  if is_undone and desk.real_day?.date == date {
+    desk.set_draft(desk.shift.draft(draft.kind).plus(draft))
+  }
 }
 
 view LastEntry() {

@@ -60,6 +60,12 @@ test "a half-made count outlasts other counts, a reload and a slip onto Clear" {
   expect shown(tab, ".counter b") == "7 | 0"
 }
 
+test "undoing a Clear keeps the people who were counted since" {
+  tab = open_tab("/")
+  for step in ["Five more got off", "Clear", "One more got off", "Undo"] { tab.click(step) }
+  expect shown(tab, ".counter b") == "6 | 0"
+}
+
 test "two tabs share one count, and record it once" {
   (first, second) = (open_tab("/"), open_tab("/"))
   tap_in(first, 2, "got off")
