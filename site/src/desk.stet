@@ -61,6 +61,10 @@ pub fn fix_trip(index: Size, tally: Tally) {
   change_shift((edit it, _) => it.day.fix_trip(index, tally))
 }
 
+pub fn fix_timetable(timetable: Timetable) {
+  change_shift((edit it, _) => it.day.fix_timetable(timetable))
+}
+
 pub fn close(closing: Closing) { change_shift((edit it, at) => it.close(closing, at)) }
 
 // An open day is never replaced, since that would be a way around explaining who was left.

@@ -106,3 +106,17 @@ test "a closed day's report is filed when the next begins, and not lost if the p
   expect shown(tab, "blockquote p") == "“Went down by road”"
   expect not tab.is_visible("Reopen the day")
 }
+
+test "a mistyped timetable can be mended, but not to below a load that has left" {
+  tab = open_own_day()
+  for step in ["Departure", "Five more got on", "Confirm departure", "Timetable"] {
+    tab.click(step)
+  }
+
+  tab.type("Cabin capacity", "4")
+  tab.click("Save")
+  expect shown(tab, ".refusal").starts_with("The log already has a larger load.")
+  tab.type("Cabin capacity", "60")
+  tab.click("Save")
+  expect shown(tab, ".deck") == "Bringing 8 people down takes the last cabin, at 17:05."
+}

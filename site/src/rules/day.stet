@@ -19,6 +19,7 @@ pub type Refusal =
   | closed
   | not_closed
   | not_a_trip
+  | cabin_too_small
 
 pub type Day { pub readonly timetable: Timetable, pub readonly log: List<Entry> }
   // No departure is above the capacity that was in force when it left.
@@ -137,4 +138,20 @@ pub fn Day.fix_trip(edit self, index: Size, tally: Tally) {
   first = trip.original else trip.tally
   fixed = Trip { tally, original: if first == tally { none } else { first } }
   @log[index] = Entry { at: @log[index].at, event: :trip(fixed) }
+}
+
+// This mends a timetable that was entered wrongly. A change during the day is an order.
+pub fn Day.fix_timetable(edit self, timetable: Timetable) {
+  claim @log == old @log
+
+  if @is_closed() { fail Refusal.closed }
+  if @log.any(entry => capacity_needed(entry) > timetable.service.capacity) {
+    fail Refusal.cabin_too_small
+  }
+
+  @timetable = timetable
+}
+
+fn capacity_needed(entry: Entry) -> Int {
+  if entry.event is :order(service) { service.capacity } else { entry.riders(:departure) }
 }

@@ -76,6 +76,7 @@ pub fn explain(refusal: Refusal) -> Text {
       "Explain the {people(unaccounted)} unaccounted for before you close."
     :closed => "The day is closed. To go on, reopen it under Report."
     :not_closed => "The day is already open."
+    :cabin_too_small => "The log already has a larger load. For lighter ones, use What if."
     :not_a_trip => "That trip is no longer in the log."
   }
 }

@@ -48,6 +48,8 @@ view StationClock(date: time.Date) {
     </p>
     if desk.day.is_closed() {
       <button class="primary" on.click={@is_setting_up = true}>"Start a new day"</button>
+    } else {
+      <button class="ghost" on.click={@is_setting_up = true}>"Timetable"</button>
     }
   </div>
 }

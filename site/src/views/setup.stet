@@ -4,11 +4,14 @@ import ../desk
 import ../rules/day { Interval, Notice, Timetable }
 import ../rules/entries { Capacity, Service }
 import ../rules/minutes { Minute, hm }
+import ../rules/wording { explain, service_text }
 
 fn time_of_day(at: Minute) -> TimeOfDay? { TimeOfDay.of(at / 60, at % 60, 0) }
 
-// The fields start as `previous` has them, since one day is much like the last.
+// Starts a day, or mends the timetable of the one that's open. The fields start as `previous` has
+// them, since one day is much like the last.
 pub view SetupDialog(previous: Timetable, on.close) {
+  live is_under_way = desk.real_day is not none and not desk.day.is_closed()
   var first_time = time_of_day(previous.opens)
   var last_time = time_of_day(previous.service.last_cabin)
   var gap: Interval? = previous.interval
@@ -26,13 +29,21 @@ pub view SetupDialog(previous: Timetable, on.close) {
     }
   }
 
-  fn start() {
+  fn save() {
     match entered() {
       none => @problem = "Fill in every field."
       some(timetable) if timetable.service.last_cabin <= timetable.opens =>
         @problem = "The last cabin has to leave after the line opens."
       some(timetable) => {
-        desk.start_day(timetable)
+        if @is_under_way {
+          desk.fix_timetable(timetable) catch refusal {
+            @problem = explain(refusal)
+            return
+          }
+        } else {
+          desk.start_day(timetable)
+        }
+
         on.close()
       }
     }
@@ -40,7 +51,7 @@ pub view SetupDialog(previous: Timetable, on.close) {
 
   <dialog.AlertDialog aria-label="Today’s timetable" on.close={on.close()}>
     <h2>"Today’s timetable"</h2>
-    <form on.submit={start()}>
+    <form on.submit={save()}>
       <div class="pairs">
         <label>"Line opens" <input type="time" value={edit @first_time}/></label>
         <label>"Last cabin down" <input type="time" value={edit @last_time}/></label>
@@ -51,10 +62,15 @@ pub view SetupDialog(previous: Timetable, on.close) {
         "Minutes for people to come when called" <input inputmode="numeric" value={edit @walk}/>
       </label>
       <p class="note">"The day runs by this phone’s clock, and is kept only on this phone."</p>
+      if @is_under_way and desk.day.log.any(entry => entry.event is :order(_)) {
+        <p class="note">"Your last order stays in force: {service_text(desk.day.service())}."</p>
+      }
       if @problem is some(message) { <p class="refusal" role="alert">{message}</p> }
       <footer>
         <button type="button" class="large" on.click={on.close()}>"Cancel"</button>
-        <button class="large primary">"Start counting"</button>
+        <button class="large primary">
+          if @is_under_way { "Save" } else { "Start counting" }
+        </button>
       </footer>
     </form>
   </dialog.AlertDialog>
