@@ -133,6 +133,14 @@ pub fn Day.fix_trip(edit self, index: Size, tally: Tally) {
     @log[index].tally() == tally and @log[index].at == (old @log)[index].at
   }
 
+  // A fix isn't refused because loads were made lighter after the trip.
+  claim if not old @is_closed() and (old @log).get(index)?.tally() is some(recorded) {
+    fails
+      == ((tally.kind == :departure and tally.riders > old @capacity_at(index))
+        or (tally.kind == :arrival and tally.walking_down > tally.riders)
+        or old @up_top() - recorded.change() + tally.change() < 0)
+  }
+
   if @objection_to_fix(index, tally) is some(refusal) { fail refusal }
   :trip(trip) = @log[index].event else fail Refusal.not_a_trip
   first = trip.original else trip.tally

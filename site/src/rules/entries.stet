@@ -116,3 +116,11 @@ pub fn service_after(log: [Entry], opening: Service) -> Service {
 
   opening
 }
+
+pub proof fn latest_order_is_in_force(log: [Entry], opening: Service) {
+  claim if log.all(entry => entry.event is not :order(_)) { service_after(log, opening) == opening }
+  claim every i, entry in log {
+    is_latest = every later in i + 1..log.size { log[later].event is not :order(_) }
+    if is_latest and entry.event is :order(service) { service_after(log, opening) == service }
+  }
+}

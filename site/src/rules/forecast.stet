@@ -29,6 +29,11 @@ pub fn forecast(day: Day, service: Service, now: Minute) -> Forecast {
     0 <= cabin.riders <= service.capacity and now <= cabin.at <= service.last_cabin
   }
 
+  // No departure is counted twice.
+  claim every i in 1..result.cabins.size {
+    result.cabins[i].at == result.cabins[i - 1].at + day.timetable.interval
+  }
+
   // The extra trips take all who are left over, and one fewer wouldn't.
   claim riders(result.extra_trips) == result.left_over
   claim every cabin in result.extra_trips { cabin.riders <= service.capacity }
