@@ -1,4 +1,5 @@
 import icons { Icon }
+import site
 import widgets/dialog
 import widgets/tabs
 import widgets/toasts
@@ -12,6 +13,9 @@ import ./views/masthead { Masthead }
 import ./views/pad { Pad }
 import ./views/story { Story }
 import ./views/what_if { WhatIfScreen }
+
+// A summit may have no signal, so the page opens without one once it has been visited.
+const config = site.Config { offline: site.Offline { files: ["icon.svg"] } }
 
 table Screen | label: Str {
   tally      | "Tally"
