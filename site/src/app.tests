@@ -56,3 +56,10 @@ test "a phone shows the headline, the chart and every button at once" {
     expect not tab.overflows_horizontally(css("html"))
   }
 }
+
+test "no run of presses breaks the page" {
+  set_time_limit(120s)
+  tab = open_tab("/")
+  tab.click(each("Tally", "What if", "Log", "Report", "My own day"))
+  tab.run_random_steps(120)
+}

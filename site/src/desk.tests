@@ -1,4 +1,6 @@
 import test_tabs { BrowserTab, css, open_blank_tab, wait }
+import ./rules/entries { Service }
+import ./rules/helpers { trip }
 import ./steps { shown, sign_off, tap_in, up_top }
 
 with test_tabs
@@ -119,4 +121,22 @@ test "a mistyped timetable can be mended, but not to below a load that has left"
   tab.type("Cabin capacity", "60")
   tab.click("Save")
   expect shown(tab, ".deck") == "Bringing 8 people down takes the last cabin, at 17:05."
+}
+
+test "a long day of the largest cabins still adds up" {
+  set_time_limit(120s)
+  service = Service { capacity: 250, last_cabin: hm(18, 0) }
+  var long = Day(Timetable { opens: hm(6, 0), interval: 2, notice: 15, service })
+  for at in hm(6, 0)..hm(16, 0) by 2 {
+    long.record(at, trip(:arrival, 250))
+    long.record(at, trip(:departure, 245))
+  }
+
+  tab = open_own_day()
+  current = StationDay { date: time.date(Clock.now()), shift: Shift { day: long } }
+  tab.store(:unsent, "station", json.encode(Station { current }))
+  tap_in(tab, 1, "got off")
+  tab.click("Confirm arrival")
+  expect tab.count(css(".cabin .figure")) == 1501
+  expect shown(tab, "h1") == "Start calling people in at 17:33"
 }
