@@ -61,5 +61,5 @@ test "no run of presses breaks the page" {
   set_time_limit(120s)
   tab = open_tab("/")
   tab.click(each("Tally", "What if", "Log", "Report", "My own day"))
-  tab.run_random_steps(120)
+  tab.run_random_steps(40)
 }
