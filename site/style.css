@@ -100,6 +100,6 @@ dialog footer button, .confirm-buttons button { flex: auto; min-height: 3.5rem }
 
 @media print {
   [role="tablist"], .screen-only { display: none }
-  .paper { padding: 0 }
-  :root { --background: white }
+  .paper { padding: 0 1rem }
+  :root { --background: white; color-scheme: light }
 }
