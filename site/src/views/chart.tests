@@ -23,3 +23,18 @@ test "in the evening it names the peak, and the trip that the stragglers need" {
   expect shown(tab, ".flag") == "Last cabin 17:30 | 1 extra trip, until 18:00"
   expect tab.attribute(css(".extra .line"), "d") == "M1070 2H1080V0"
 }
+
+test "the labels stand where their numbers say" {
+  tab = open_tab("/")
+  set_clock(tab, 9, 15)
+  area = tab.bounding_box(css(".chart svg"))
+
+  // The chart spans 530 minutes from 09:00, and 20 people.
+  for (label, minutes) in [(".flag.call", 495.0), (".flag.last", 510.0)] {
+    expect (tab.bounding_box(css(label)).width - area.width * minutes / 530.0).abs() < 1.0
+  }
+
+  dot = tab.bounding_box(css(".present"))
+  expect (dot.x + dot.width / 2.0 - area.x - area.width * 15.0 / 530.0).abs() < 1.0
+  expect (dot.y + dot.height / 2.0 - area.y - area.height * (1.0 - 8.0 / 20.0)).abs() < 1.0
+}

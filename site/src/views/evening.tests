@@ -67,3 +67,18 @@ test "the download has the sums and the whole log" {
 
     """
 }
+
+test "the report lists fixes and orders, and a cabin is full by the limit of its time" {
+  tab = open_tab("/")
+  for step in ["Fix the 14:30 departure", "One fewer got on", "Save"] { tab.click(step) }
+  for step in ["What if", "Half loads", "Put in force", "Give the order", "Report"] {
+    tab.click(step)
+  }
+
+  set_clock(tab, 15, 0)
+  expect tab.texts(css(".notes li"))[1..] == [
+    "14:30 Departure: 13 got on (was 14 got on)",
+    "14:40 Order: 12 to a cabin, last cabin at 17:30",
+  ]
+  expect shown(tab, ".summary").contains("22 departures carried 240 people, and 2 left full.")
+}
