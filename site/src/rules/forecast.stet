@@ -29,19 +29,46 @@ pub fn forecast(day: Day, service: Service, now: Minute) -> Forecast {
     0 <= cabin.riders <= service.capacity and now <= cabin.at <= service.last_cabin
   }
 
-  // No departure is counted twice.
+  // The cabins run from the first departure that's still to come, to the last of the day.
+  claim every cabin in result.cabins { is_to_come(day, service, now, cabin.at) }
+  spec before_first = service.last_cabin - result.cabins.size * day.timetable.interval
+  claim not is_to_come(day, service, now, before_first)
+  claim if result.cabins.last() is some(cabin) { cabin.at == service.last_cabin }
+
+  // No departure is counted twice, and none is skipped.
   claim every i in 1..result.cabins.size {
     result.cabins[i].at == result.cabins[i - 1].at + day.timetable.interval
   }
 
   // The extra trips take all who are left over, and one fewer wouldn't.
   claim riders(result.extra_trips) == result.left_over
-  claim every cabin in result.extra_trips { cabin.riders <= service.capacity }
+  claim every cabin in result.extra_trips { 0 < cabin.riders <= service.capacity }
   claim (result.extra_trips.size - 1) * service.capacity < result.left_over
+
+  // They start at the first chance after the last cabin, and keep the timetable's pace.
+  claim if result.extra_trips.first() is some(trip) {
+    sooner = trip.at - day.timetable.interval
+    trip.at > service.last_cabin
+      and is_to_come(day, service, now, trip.at)
+      and (sooner == service.last_cabin or not is_to_come(day, service, now, sooner))
+  }
+
+  claim every i in 1..result.extra_trips.size {
+    result.extra_trips[i].at == result.extra_trips[i - 1].at + day.timetable.interval
+  }
 
   // The call gives everyone who has a seat the full notice to reach it.
   claim every cabin in result.cabins {
     cabin.riders == 0 or (result.call_at is some(call) and call + day.timetable.notice <= cabin.at)
+  }
+
+  // There's a call only if someone has a seat. Were it a minute later, the cabins that people could
+  // still reach wouldn't take them all.
+  claim (result.call_at is none) == (result.left_over == result.crowd)
+  claim every i, cabin in result.cabins {
+    if result.call_at is some(call) and call + day.timetable.notice < cabin.at {
+      (result.cabins.size - i) * service.capacity < result.crowd - result.left_over
+    }
   }
 
   interval = day.timetable.interval
@@ -63,6 +90,17 @@ pub fn forecast(day: Day, service: Service, now: Minute) -> Forecast {
 }
 
 spec fn riders(cabins: [Cabin]) -> Int { cabins.sum(cabin => cabin.riders) }
+
+// Whether a cabin could still leave at this time, if the line ran on. One that has taken people
+// down rules out every time up to half an interval after it.
+pub spec fn is_to_come(day: Day, service: Service, now: Minute, at: Int) -> Bool {
+  (service.last_cabin - at).floor_mod(day.timetable.interval) == 0
+    and at >= now
+    and at >= day.timetable.opens
+    and every entry in day.log {
+      if entry.riders(:departure) > 0 { 2 * (at - entry.at) > day.timetable.interval }
+    }
+}
 
 // A recorded departure uses up the nearest one in the timetable. Otherwise a cabin that left a
 // minute early would have its seats counted again.
@@ -90,6 +128,9 @@ fn seat(
   claim every i, cabin in result {
     0 <= cabin.riders <= capacity and cabin.at == first + i * interval
   }
+
+  // A cabin is used only if those after it couldn't take everyone.
+  claim every i, cabin in result { (cabin.riders > 0) == ((count - i - 1) * capacity < people) }
 
   spare_cabins = count - people.ceil_div(capacity)
   var cabins = List<Cabin>(), waiting = people

@@ -57,3 +57,84 @@ test "matches a search of every minute" (
   expect plan.seats() == seats
   if crowd <= seats { expect plan.call_at == latest }
 }
+
+test "a departure halfway between two cabins uses up the later, so no seat is promised twice" {
+  var day = day_with(45, interval: 10)
+  (minute, next) = each((34, 40), (35, 50))
+  record(edit day, hm(16, minute), :departure, 5)
+  expect forecast(day, usual, hm(16, minute)).cabins[0].at == hm(16, next)
+}
+
+test "a departure that's struck out gives its cabin back" {
+  var day = day_with(45)
+  record(edit day, hm(16, 58), :departure, 5)
+  expect forecast(day, usual, hm(16, 58)).cabins.is_empty()
+  day.fix_trip(1, Tally { kind: :departure })
+  expect forecast(day, usual, hm(16, 58)).cabins == [Cabin { at: hm(17, 0), riders: 20 }]
+}
+
+type MinutesAgo = Int where 0 <= it <= 60
+type FewRiders = Int where 0 <= it <= 3
+
+// The trips are drawn close to now, since only those can use up a cabin that isn't yet due.
+test "after recent trips, matches a search of every minute" (
+  crowd: Headcount,
+  interval: Interval,
+  notice: Notice,
+  service: Service,
+  trips: List<(MinutesAgo, Kind, FewRiders)>,
+  before_closing: i8,
+) {
+  now = (service.last_cabin - before_closing).clamp(0, hm(23, 59))
+  var day = Day(Timetable { opens: 0, interval, notice, service: usual })
+  record(edit day, 0, :on_foot, crowd)
+
+  // These are the line's times, from before midnight until any crowd would be down.
+  var times = List<Int>()
+  for at in -60..hm(23, 59) + (day.up_top() + 3 * trips.size + 3) * interval {
+    if (service.last_cabin - at) % interval == 0 { times.push(at) }
+  }
+
+  var used_until = -60
+  for (ago, kind, count) in trips.sorted_by(trip => -trip.0) {
+    left_at = max(0, now - ago)
+    if kind == :departure and count > day.up_top() { continue }
+    record(edit day, left_at, kind, count)
+    if kind == :departure and count > 0 {
+      used_until = times.min_by(at => ((at - left_at).abs(), -at)) else panic("there are no times")
+    }
+  }
+
+  remaining = times.filter(at => at >= now and at > used_until)
+  regular = remaining.filter(at => at <= service.last_cabin)
+  var waiting = day.up_top(), call: Int? = none, extra = List<Cabin>()
+  for at in reverse regular {
+    if waiting > 0 { call = at - notice }
+    waiting -= service.capacity
+  }
+
+  for at in remaining[regular.size..] {
+    if waiting > 0 {
+      extra.push(Cabin { at, riders: min(waiting, service.capacity) })
+    }
+
+    waiting -= service.capacity
+  }
+
+  plan = forecast(day, service, now)
+  expect plan.cabins.map(cabin => cabin.at) == regular
+  expect plan.call_at == call
+  expect plan.extra_trips == extra
+}
+
+test "at every interval, a departure uses up the nearest cabin and no other" {
+  for interval in 2..=60 {
+    due = usual.last_cabin - 2 * interval
+    for left_at in due - interval / 2..=due + (interval - 1) / 2 {
+      var day = day_with(45, interval)
+      record(edit day, left_at, :departure, 1)
+      expect forecast(day, usual, left_at).cabins.map(cabin => cabin.at)
+        == [due + interval, usual.last_cabin]
+    }
+  }
+}
