@@ -37,19 +37,42 @@ pub type Day { pub readonly timetable: Timetable, pub readonly log: List<Entry> 
     up_top(@log) == 0 or closing.explanation is not none
   }
   claim every i in 1..@log.size { @log[i - 1].at <= @log[i].at }
+  // Any entry after a closing opens the day again, so the only one that may follow says so.
+  claim every method { stays_closed_or_reopens(old self, self) }
 
 pub Day is Json
 
+spec fn stays_closed_or_reopens(before: Day, after: Day) -> Bool {
+  if before.log.last()?.event is not some(:closing(_)) { return true }
+  after.timetable == before.timetable
+    and (after.log == before.log
+      or (after.log.last() is some(added)
+        and added.event is :reopening
+        and after.log == before.log + [added]))
+}
+
 fn closing_of(log: [Entry]) -> Closing? {
+  claim every closing: Closing {
+    (result == closing) == (log.last()?.event == :closing(closing))
+  }
+
   last = try log.last()
   if last.event is :closing(closing) { closing } else { none }
 }
 
 pub fn Day.new(timetable: Timetable) -> Day { Day { timetable, log: [] } }
 
-pub fn Day.up_top(self) -> Int { up_top(@log) }
+pub fn Day.up_top(self) -> Int {
+  claim result == up_top(@log)
 
-pub fn Day.service(self) -> Service { service_after(@log, @timetable.service) }
+  up_top(@log)
+}
+
+pub fn Day.service(self) -> Service {
+  claim result == service_after(@log, @timetable.service)
+
+  service_after(@log, @timetable.service)
+}
 
 pub fn Day.capacity_at(self, index: Size) -> Capacity {
   service_after(@log[..index], @timetable.service).capacity
@@ -57,7 +80,11 @@ pub fn Day.capacity_at(self, index: Size) -> Capacity {
 
 pub fn Day.closing(self) -> Closing? { closing_of(@log) }
 
-pub fn Day.is_closed(self) -> Bool { @closing() is not none }
+pub fn Day.is_closed(self) -> Bool {
+  claim result == (@log.last()?.event is some(:closing(_)))
+
+  @closing() is not none
+}
 
 pub fn Day.last_entry_at(self) -> Minute { @log.last()?.at else 0 }
 
@@ -112,6 +139,21 @@ pub fn Day.record(edit self, now: Minute, event: Event) {
         or old @up_top() + trip.tally.change() < 0)
   }
 
+  // Each other kind of entry is accepted too, unless one of its reasons applies.
+  claim if event is :correction(correction) {
+    fails == (old @is_closed() or old @up_top() + correction.change < 0)
+  }
+
+  claim if event is :order(service) {
+    fails == (old @is_closed() or service.capacity > @timetable.service.capacity)
+  }
+
+  claim if event is :closing(closing) {
+    fails == (old @is_closed() or (old @up_top() != 0 and closing.explanation is none))
+  }
+
+  claim if event is :reopening { succeeds == old @is_closed() }
+
   if @objection_to(event) is some(refusal) { fail refusal }
   @log.push(Entry { at: max(now, @last_entry_at()), event })
 }
@@ -133,10 +175,18 @@ pub fn Day.fix_trip(edit self, index: Size, tally: Tally) {
     @log[index].tally() == tally and @log[index].at == (old @log)[index].at
   }
 
+  claim if old @is_closed() or (old @log).get(index)?.event is not some(:trip(_)) { fails }
+
+  // However often a trip is fixed, the log still has its first figures.
+  claim if succeeds {
+    first_figures(@log[index]) == first_figures((old @log)[index])
+  }
+
   // A fix isn't refused because loads were made lighter after the trip.
   claim if not old @is_closed() and (old @log).get(index)?.tally() is some(recorded) {
+    limit = service_after((old @log)[..index], @timetable.service).capacity
     fails
-      == ((tally.kind == :departure and tally.riders > old @capacity_at(index))
+      == ((tally.kind == :departure and tally.riders > limit)
         or (tally.kind == :arrival and tally.walking_down > tally.riders)
         or old @up_top() - recorded.change() + tally.change() < 0)
   }
@@ -146,6 +196,10 @@ pub fn Day.fix_trip(edit self, index: Size, tally: Tally) {
   first = trip.original else trip.tally
   fixed = Trip { tally, original: if first == tally { none } else { first } }
   @log[index] = Entry { at: @log[index].at, event: :trip(fixed) }
+}
+
+spec fn first_figures(entry: Entry) -> Tally? {
+  if entry.event is :trip(trip) { trip.original else trip.tally } else { none }
 }
 
 // This mends a timetable that was entered wrongly. A change during the day is an order.

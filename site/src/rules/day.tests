@@ -43,6 +43,29 @@ test "closing on anyone needs an explanation, and a closed day takes only a reop
   expect day.is_closed()
 }
 
+test "a closed day refuses every change, and takes each once it's reopened" {
+  var day = new_day()
+  closing = Event.closing(Closing { explanation: "At the hut", signed_by: "AB" })
+  recount = Event.correction(Correction { change: -1, reason: "Recount", signed_by: "AB" })
+  events = [trip(:on_foot, 1), recount, limit(24), closing]
+  recounted = Tally { kind: :arrival, riders: 3 }
+  slower = Timetable { ..day.timetable, interval: 30 }
+  day.record(600, trip(:arrival, 2))
+  day.record(1020, closing)
+
+  signed_off = copy day
+  for event in events { expect day.record(1021, event) fails Refusal.closed }
+  expect day.fix_trip(0, recounted) fails Refusal.closed
+  expect day.fix_timetable(slower) fails Refusal.closed
+  expect day == signed_off
+
+  day.record(1022, :reopening)
+  day.fix_trip(0, recounted)
+  day.fix_timetable(slower)
+  for event in events { day.record(1023, event) }
+  expect day.is_closed() and day.up_top() == 3 and day.timetable == slower
+}
+
 test "the log stays in order when the clock goes back" {
   var day = new_day()
   day.record(600, trip(:arrival, 1))

@@ -58,6 +58,8 @@ pub fn Tally.plus(self, more: Tally) -> Tally {
 
 // How this changes the number who need a ride down.
 pub fn Tally.change(self) -> Int {
+  claim result + @walking_down == if @kind == :departure { -@riders } else { @riders }
+
   match @kind {
     :arrival | :on_foot => @riders - @walking_down
     :departure => 0 - @riders - @walking_down
