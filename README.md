@@ -35,6 +35,9 @@ phone's clock. The two are saved apart.
 - The count can't go below zero, since that would hide the next people to arrive. If more board than
   were counted, the departure waits on the pad until walkers or a correction explain them.
 - An arrival above the capacity is accepted, since those people are up top regardless.
+- **Timetable** mends a typing mistake, so it applies to the whole day, and isn't logged. Raise the
+  capacity there from 6 to 60, and a departure that was confirmed as 6 can be fixed to 11, unless it
+  left under an order. The capacity then can't go back below 11. A real change is an order.
 - The forecast is for those who are up top now, and doesn't guess at later arrivals. It fills the
   last cabins, and the call comes the timetable's notice before the first of those.
 - Departures are evenly spaced, counted back from the last cabin. A recorded one uses up the nearest.
@@ -48,8 +51,13 @@ These hold for every input, of the code in site/src/rules, for calls that return
 - The number up top is those who rode up and the walkers who wanted a ride, less those who rode or
   chose to walk down, plus or minus the corrections. It's never below zero, though fixing an early
   trip can take an earlier part of the chart there.
-- No departure in the log is above the capacity in force when it was recorded, which is that of the
-  latest order before it, or else the timetable's. No order is above the timetable's capacity.
+- A departure can't be confirmed above the capacity in force at that moment, which is the latest
+  order's, or else the timetable's.
+- Afterward, however it's fixed, it stays within the latest order before it. If there was none, it
+  stays within the timetable's capacity as that now stands, which may have been mended since. No order
+  is above the timetable's capacity.
+- Mending the timetable changes no entry. It's refused only if the day is closed, or a departure or an
+  order in the log is above the new capacity.
 - Recording adds one entry and changes no other. Fixing a trip changes that trip alone, and not its
   time. If either is refused, nothing changes.
 - A trip or its fix is refused only if the day is closed, a departure is over capacity, more of an

@@ -123,6 +123,26 @@ test "a mistyped timetable can be mended, but not to below a load that has left"
   expect shown(tab, ".deck") == "Bringing 8 people down takes the last cabin, at 17:05."
 }
 
+test "Fix holds a departure to the timetable as it has been mended" {
+  tab = open_own_day()
+  tab.click("Departure")
+  tap_in(tab, 6, "got on")
+  for step in ["Confirm departure", "Log", "Fix the 16:00 departure", "Five more got on"] {
+    tab.click(step)
+  }
+
+  expect tab.is_disabled("Save")
+  for step in ["Cancel", "Timetable"] { tab.click(step) }
+  tab.type("Cabin capacity", "60")
+  for step in ["Save", "Fix the 16:00 departure", "Five more got on", "Save"] { tab.click(step) }
+  expect tab.texts(css(".entry")) == ["Departure 11 got on (was 6 got on)", "Arrival 13 got off"]
+
+  tab.click("Timetable")
+  tab.type("Cabin capacity", "6")
+  tab.click("Save")
+  expect shown(tab, ".refusal").starts_with("The log already has a larger load.")
+}
+
 test "a long day of the largest cabins still adds up" {
   set_time_limit(120s)
   service = Service { capacity: 250, last_cabin: hm(18, 0) }

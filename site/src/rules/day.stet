@@ -22,7 +22,7 @@ pub type Refusal =
   | cabin_too_small
 
 pub type Day { pub readonly timetable: Timetable, pub readonly log: List<Entry> }
-  // No departure is above the capacity that was in force when it left.
+  // No departure is above the latest order before it, or with none, the timetable as it now stands.
   claim every i in 0..@log.size {
     @log[i].riders(:departure) <= service_after(@log[..i], @timetable.service).capacity
   }
@@ -202,9 +202,23 @@ spec fn first_figures(entry: Entry) -> Tally? {
   if entry.event is :trip(trip) { trip.original else trip.tally } else { none }
 }
 
-// This mends a timetable that was entered wrongly. A change during the day is an order.
+// This mends a timetable that was entered wrongly. It's taken to have been so since the morning, so
+// it also moves the limit for fixing an earlier departure. A change during the day is an order.
 pub fn Day.fix_timetable(edit self, timetable: Timetable) {
   claim @log == old @log
+  claim @timetable == if succeeds { timetable } else { old @timetable }
+
+  // It's refused only on a closed day, or if a departure or an order wouldn't fit its cabin.
+  spec fits_log = every entry in old @log {
+    match entry.event {
+      :trip(trip) if trip.tally.kind == :departure =>
+        trip.tally.riders <= timetable.service.capacity
+      :order(service) => service.capacity <= timetable.service.capacity
+      else => true
+    }
+  }
+
+  claim succeeds == (fits_log and not old @is_closed())
 
   if @is_closed() { fail Refusal.closed }
   if @log.any(entry => capacity_needed(entry) > timetable.service.capacity) {

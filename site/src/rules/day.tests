@@ -1,4 +1,4 @@
-import ./entries { Correction }
+import ./entries { Correction, Headcount }
 import ./helpers { new_day, trip }
 
 fn limit(capacity: Capacity) -> Event { :order(Service { capacity, last_cabin: 1020 }) }
@@ -97,4 +97,37 @@ test "a trip remembers its first figures, however often it's fixed" {
   expect day.log[0].event is :trip(fixed) and fixed.original == Tally { kind: :arrival, riders: 5 }
   day.fix_trip(0, Tally { kind: :arrival, riders: 5 })
   expect day.log[0].event == trip(:arrival, 5)
+}
+
+fn rated_for(capacity: Capacity) -> Timetable {
+  Timetable { ..new_day().timetable, service: Service { capacity, last_cabin: 1020 } }
+}
+
+fn departure_of(riders: Headcount) -> Tally { Tally { kind: :departure, riders } }
+
+test "a mended timetable moves the limit of earlier departures, but not of those under an order" {
+  var day = Day(rated_for(6))
+  for event in [trip(:on_foot, 90), trip(:departure, 6), limit(6), trip(:departure, 6)] {
+    day.record(600, event)
+  }
+
+  expect day.fix_trip(1, departure_of(7)) fails Refusal.over_capacity(6)
+  day.fix_timetable(rated_for(60))
+  day.fix_trip(1, departure_of(11))
+  expect day.fix_trip(1, departure_of(61)) fails Refusal.over_capacity(60)
+  expect day.fix_trip(3, departure_of(7)) fails Refusal.over_capacity(6)
+  expect day.record(601, trip(:departure, 7)) fails Refusal.over_capacity(6)
+
+  // Putting the capacity back can't leave the larger load standing under it.
+  expect day.fix_timetable(rated_for(10)) fails Refusal.cabin_too_small
+  day.fix_timetable(rated_for(11))
+  expect day.fix_trip(1, departure_of(12)) fails Refusal.over_capacity(11)
+}
+
+test "a timetable can't be mended to below an order, but can to below an arrival" {
+  var day = new_day()
+  for event in [trip(:arrival, 20), limit(10)] { day.record(600, event) }
+  expect day.fix_timetable(rated_for(9)) fails Refusal.cabin_too_small
+  day.fix_timetable(rated_for(10))
+  expect day.timetable == rated_for(10)
 }
