@@ -130,6 +130,8 @@ pub fn Day.record(edit self, now: Minute, event: Event) {
 
   claim @timetable == old @timetable
 
+  claim fails == (old @objection_to(event) is not none)
+
   // A trip is refused for these four reasons, and no other.
   claim if event is :trip(trip) {
     fails

@@ -1,7 +1,7 @@
 // A day, with the counts that have been tapped on the pad but not yet confirmed.
 import json { Json }
 import ./day { Day }
-import ./entries { Closing, Kind, Tally, Trip }
+import ./entries { Closing, Entry, Event, Kind, Tally, Trip }
 import ./minutes { Minute }
 
 // Each kind of trip has its own count, since walkers turn up while a cabin is being loaded.
@@ -11,16 +11,45 @@ pub Shift is Json
 pub data StillOnThePad { kind: Kind }
 
 pub fn Shift.draft(self, kind: Kind) -> Tally {
+  claim result.kind == kind
+  claim if @unconfirmed.any(tally => tally.kind == kind) {
+    @unconfirmed.has(result)
+  } else {
+    result == Tally { kind }
+  }
+
   @unconfirmed.first_where(tally => tally.kind == kind) else Tally { kind }
 }
 
 pub fn Shift.set_draft(edit self, tally: Tally) {
+  claim identical(@day, old @day)
+  claim every kind: Kind {
+    @draft(kind) == if kind == tally.kind { tally } else { old @draft(kind) }
+  }
+
   @unconfirmed.retain(other => other.kind != tally.kind)
   if not tally.is_empty() { @unconfirmed.push(tally) }
 }
 
 // The count is cleared in the same step, so a second press records nothing.
 pub fn Shift.confirm(edit self, kind: Kind, now: Minute) {
+  spec tapped = old @draft(kind)
+  spec has_anyone = tapped.riders > 0 or tapped.walking_down > 0
+  spec event = Event.trip(Trip { tally: tapped, original: none })
+
+  // It's refused only for a reason that the pad shows, and then the count stays there.
+  claim fails == (has_anyone and (old @day).objection_to(event) is not none)
+  claim if fails or not has_anyone { identical(self, old self) }
+
+  // The count goes from the pad to the log, once and as it was tapped.
+  claim if succeeds and has_anyone {
+    @day.log == old @day.log + [Entry { at: max(now, old @day.last_entry_at()), event }]
+      and @unconfirmed.all(tally => tally.kind != kind)
+  }
+
+  claim every other: Kind { other == kind or @draft(other) == old @draft(other) }
+  claim @day.timetable == old @day.timetable
+
   tally = @draft(kind)
   if tally.is_empty() { return }
   @day.record(now, :trip(Trip { tally }))
@@ -30,6 +59,15 @@ pub fn Shift.confirm(edit self, kind: Kind, now: Minute) {
 // People who are still on the pad aren't in the count, so closing would lose them unexplained.
 pub fn Shift.close(edit self, closing: Closing, now: Minute) {
   claim if succeeds { @day.is_closed() and (old @unconfirmed).is_empty() }
+  claim fails
+    == (old @day.is_closed()
+      or not (old @unconfirmed).is_empty()
+      or (old @day.up_top() != 0 and closing.explanation is none))
+  claim if fails { identical(self, old self) }
+  claim if succeeds {
+    at = max(now, old @day.last_entry_at())
+    @day.log == old @day.log + [Entry { at, event: :closing(closing) }]
+  }
 
   if @unconfirmed.first() is some(tally) { fail StillOnThePad { kind: tally.kind } }
   @day.record(now, :closing(closing))

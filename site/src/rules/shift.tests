@@ -20,3 +20,41 @@ test "a refused count stays on the pad, and stops the day from closing" {
   shift.set_draft(Tally { kind: :departure })
   shift.close(closing, 601)
 }
+
+type Few = Int where 0 <= it <= 30
+type Press = count(Kind, Few, Few) | confirm(Kind)
+
+test "the pad and the log agree with three plain counters" (presses: List<Press>) {
+  var shift = Shift { day: new_day() }
+  var pad = Kind.all.map(kind => Tally { kind }), logged = List<Tally>(), crowd = 0
+  for press in presses {
+    match press {
+      :count(kind, riders, walking_down) => {
+        shift.set_draft(Tally { kind, riders, walking_down })
+        pad[Int(kind)] = Tally { kind, riders, walking_down }
+      }
+      :confirm(kind) => {
+        shift.confirm(kind, 600) catch _ {}
+        tally = pad[Int(kind)]
+        after =
+          crowd - tally.walking_down + tally.riders * (if kind == :departure { -1 } else { 1 })
+        is_possible = match kind {
+          :arrival => tally.walking_down <= tally.riders
+          :departure => tally.riders <= 24
+          :on_foot => true
+        }
+
+        if is_possible and after >= 0 and tally.riders + tally.walking_down > 0 {
+          logged.push(tally)
+          pad[Int(kind)] = Tally { kind }
+          crowd = after
+        }
+      }
+    }
+
+    expect Kind.all.map(kind => shift.draft(kind)) == pad
+    expect shift.unconfirmed.size == pad.count(tally => tally.riders + tally.walking_down > 0)
+    expect shift.day.log.filter_map(entry => entry.tally()) == logged
+    expect shift.day.up_top() == crowd
+  }
+}
