@@ -46,6 +46,25 @@ test "her own day runs by her timetable and the phone's clock" {
   expect shown(tab, "h1") == "Call them in now: 1 won’t fit"
 }
 
+test "the headline changes color on time, on both screens that show it" {
+  tab = open_own_day()
+  tab.click(each("Tally", "What if"))
+  for (pause, tone) in [(24m + 50s, "calm"), (20s, "urgent"), (20m, "urgent"), (1m, "alarm")] {
+    wait(pause)
+    expect tab.attribute(css("h1"), "data-tone") == tone
+  }
+}
+
+test "a hopeful trial doesn't calm the tally's headline" {
+  tab = open_own_day()
+  wait(47m)
+  for step in ["What if", "Close later", "Close later", "Close later"] { tab.click(step) }
+  expect shown(tab, ".story .kicker, h1")
+    == "Only a trial: nothing has changed | Start calling people in at 16:55"
+  tab.click("Tally")
+  expect shown(tab, "h1") == "Call them in now: 1 won’t fit"
+}
+
 test "nothing that's done on the sample reaches her own day" {
   tab = open_own_day()
   for step in [

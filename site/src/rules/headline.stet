@@ -1,6 +1,7 @@
 // The forecast in plain words.
 import ./day { Day }
-import ./forecast { Forecast }
+import ./entries { Service }
+import ./forecast { Forecast, forecast, is_to_come }
 import ./minutes { Minute, clock_text }
 
 pub type Tone = calm | urgent | alarm
@@ -9,6 +10,30 @@ pub type Tone = calm | urgent | alarm
 pub data Headline { title: Text, deck: Text, tone: Tone = :calm }
 
 pub fn headline(day: Day, plan: Forecast, now: Minute) -> Headline {
+  spec is_open = not day.is_closed()
+  spec is_anyone_stranded = if is_open { plan.left_over > 0 } else { day.up_top() > 0 }
+  spec is_call_due = is_open and plan.call_at is some(call) and call <= now
+  claim (result.tone == :alarm) == is_anyone_stranded
+  claim (result.tone == :calm) == (not is_anyone_stranded and not is_call_due)
+
+  // The words say what the color does.
+  claim if result.tone == :urgent { result.title == "Start calling people in now" }
+  claim if is_open and result.tone == :alarm {
+    result.title
+      == if plan.cabins.is_empty() {
+        "{plan.crowd} still on the mountain"
+      } else {
+        "Call them in now: {plan.left_over} won’t fit"
+      }
+  }
+
+  claim if is_open and result.tone == :calm {
+    result.title == match plan.call_at {
+      some(call) => "Start calling people in at {clock_text(call)}"
+      none => "Nobody needs a ride down"
+    }
+  }
+
   if day.is_closed() { return closed(day) }
   if plan.left_over > 0 { return short_of_seats(plan) }
 
@@ -36,6 +61,30 @@ pub fn headline(day: Day, plan: Forecast, now: Minute) -> Headline {
   }
 
   Headline { title: "Start calling people in at {clock_text(call_at)}", deck }
+}
+
+// The harm is that she waits on a calm headline, and someone is left behind. So if it's calm, the
+// last few cabins can take everyone, and none of them has gone or leaves within the notice.
+pub proof fn calm_means_there_is_time(day: Day, service: Service, now: Minute) {
+  spec cabins_needed = day.up_top().ceil_div(service.capacity)
+  spec first_needed = service.last_cabin - (cabins_needed - 1) * day.timetable.interval
+  claim if forecast(day, service, now) returns plan
+      and headline(day, plan, now) returns words
+      and words.tone == :calm
+      and day.up_top() > 0 {
+    not day.is_closed()
+      and is_to_come(day, service, now, first_needed)
+      and now + day.timetable.notice < first_needed
+  }
+
+  if forecast(day, service, now) returns plan and plan.left_over == 0 and day.up_top() > 0 {
+    prove 1 <= cabins_needed <= plan.cabins.size
+    cabin = plan.cabins[plan.cabins.size - cabins_needed]
+    prove cabin.at == first_needed
+    prove cabin.riders > 0
+    prove is_to_come(day, service, now, cabin.at)
+    prove plan.call_at is some(call) and call + day.timetable.notice <= first_needed
+  }
 }
 
 fn short_of_seats(plan: Forecast) -> Headline {
