@@ -1,6 +1,6 @@
 import test_tabs { BrowserTab, css, open_blank_tab, wait }
-import ./rules/entries { Service }
-import ./rules/helpers { trip }
+import ./rules/entries { Closing, Service }
+import ./rules/helpers { new_day, trip }
 import ./steps { shown, sign_off, tap_in, up_top }
 
 with test_tabs
@@ -126,6 +126,48 @@ test "a closed day's report is filed when the next begins, and not lost if the p
   tab.type("Which day", "0")
   expect shown(tab, "blockquote p") == "“Went down by road”"
   expect not tab.is_visible("Reopen the day")
+}
+
+// Each day has as many riders as it's days old, which tells their reports apart.
+fn store_earlier_days(tab: BrowserTab, count: Int) {
+  var days = List<StationDay>()
+  for age in 1..=count {
+    var filed = new_day()
+    filed.record(600, trip(:arrival, age, walking_down: age))
+    filed.record(1020, :closing(Closing { explanation: none, signed_by: "AK" }))
+    days.push(StationDay { date: time.date(Clock.now() - 24h * age), shift: Shift { day: filed } })
+  }
+
+  tab.store(:unsent, "archive", json.encode(Archive { days }))
+}
+
+test "the 60 newest reports are kept, and only the 61st pushes one out" {
+  tab = open_own_day()
+  store_earlier_days(tab, each(59, 60))
+  sign_off(tab, "Went down by road")
+  for step in ["Start a new day", "Start counting"] { tab.click(step) }
+  tab.reload()
+  tab.click("Report")
+  expect tab.count(css(".editions option")) == 1 + 60
+  for (option, title) in [
+    ("0", "13 rode up, and 13 are unaccounted for"),
+    ("1", "1 rode up, and everyone is accounted for"),
+    ("59", "59 rode up, and everyone is accounted for"),
+  ] {
+    tab.type("Which day", option)
+    expect shown(tab, "h1") == title
+  }
+}
+
+test "a new day doesn't replace one that another tab has just reopened" {
+  tab = open_own_day()
+  still_open = tab.stored(:unsent, "station")
+  sign_off(tab, "Went down by road")
+  tab.click("Start a new day")
+  tab.store(:unsent, "station", still_open, is_heard: false)
+  tab.click("Start counting")
+  expect shown(tab, "h1") == "13 rode up, and 13 are still up top"
+  expect tab.count(css(".editions option")) == 0
 }
 
 test "a mistyped timetable can be mended, but not to below a load that has left" {
