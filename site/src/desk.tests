@@ -80,6 +80,16 @@ test "nothing that's done on the sample reaches her own day" {
   expect up_top(tab) == "13" and shown(tab, ".counter b") == "0 | 0"
 }
 
+test "a Clear can't be undone once the day is closed, or on the next one" {
+  tab = open_own_day()
+  for step in ["Five more got off", "Clear", "One more got off", "Clear"] { tab.click(step) }
+  expect tab.count("Undo") == 2
+  sign_off(tab, "Went down by road")
+  expect tab.count("Undo") == 0
+  for step in ["Start a new day", "Start counting", "Tally"] { tab.click(step) }
+  expect tab.count("Undo") == 0 and shown(tab, ".counter b") == "0 | 0"
+}
+
 test "a day that was left open overnight has to be explained before the next" {
   tab = open_own_day()
   tab.close()

@@ -1,6 +1,6 @@
 // A day, with the counts that have been tapped on the pad but not yet confirmed.
 import json { Json }
-import ./day { Day }
+import ./day { Day, Refusal }
 import ./entries { Closing, Entry, Event, Kind, Tally, Trip }
 import ./minutes { Minute }
 
@@ -21,12 +21,15 @@ pub fn Shift.draft(self, kind: Kind) -> Tally {
   @unconfirmed.first_where(tally => tally.kind == kind) else Tally { kind }
 }
 
+// A closed day takes no count, since its report would leave those people out.
 pub fn Shift.set_draft(edit self, tally: Tally) {
+  claim fails == old @day.is_closed()
   claim identical(@day, old @day)
   claim every kind: Kind {
-    @draft(kind) == if kind == tally.kind { tally } else { old @draft(kind) }
+    @draft(kind) == if succeeds and kind == tally.kind { tally } else { old @draft(kind) }
   }
 
+  if @day.is_closed() { fail Refusal.closed }
   @unconfirmed.retain(other => other.kind != tally.kind)
   if not tally.is_empty() { @unconfirmed.push(tally) }
 }

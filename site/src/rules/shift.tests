@@ -21,6 +21,13 @@ test "a refused count stays on the pad, and stops the day from closing" {
   shift.close(closing, 601)
 }
 
+test "a closed day takes no count on its pad" {
+  var shift = Shift { day: new_day() }
+  shift.close(Closing { explanation: none, signed_by: "AB" }, 600)
+  expect shift.set_draft(Tally { kind: :arrival, riders: 5 }) fails Refusal.closed
+  expect shift.unconfirmed.is_empty()
+}
+
 type Few = Int where 0 <= it <= 30
 type Press = count(Kind, Few, Few) | confirm(Kind)
 

@@ -64,6 +64,13 @@ action clear(draft: Tally) {
   }
 }
 
+// She has signed for the day without the cleared count, and it doesn't belong to the next one.
+task withdraw_undo {
+  run while desk.day.is_closed()
+
+  clear.stop()
+}
+
 view LastEntry() {
   if desk.day.log.last() is some(entry) {
     <div class="latest">
