@@ -34,6 +34,7 @@ pub live is_station_unreadable = @station.is_unreadable
 // This is none while the sample is showing.
 pub live real_day: StationDay? = if @prefers_sample.value { none } else { @station_day }
 
+pub live is_sample = @real_day is none
 pub live shift = @real_day?.shift else @practice.value.shift
 pub live day = @shift.day
 pub live now: Minute = @real_day?.now(@phone) else @practice.value.clock

@@ -80,6 +80,41 @@ test "nothing that's done on the sample reaches her own day" {
   expect up_top(tab) == "13" and shown(tab, ".counter b") == "0 | 0"
 }
 
+test "a trial from the sample doesn't calm her own day's headline" {
+  tab = open_own_day()
+  wait(47m)
+  for step in ["Sample day", "What if", "Half loads", "My own day"] { tab.click(step) }
+  expect shown(tab, "h1, .dial output") == "Call them in now: 1 won’t fit | 17:05 | 6"
+}
+
+test "a trial outlasts the clock and a trip, but not a mended timetable" {
+  tab = open_own_day()
+  for step in ["What if", "Close later"] { tab.click(step) }
+  wait(1m)
+  other = open_in_japan()
+  for step in ["One more got off", "Confirm arrival"] { other.click(step) }
+  expect up_top(tab) == "14" and shown(tab, ".dial output") == "17:15 | 6"
+
+  tab.click("Timetable")
+  tab.type("Cabin capacity", "1")
+  tab.click("Save")
+  expect shown(tab, "h1, .dial output") == "Call them in now: 7 won’t fit | 17:05 | 1"
+}
+
+test "an order or a correction begun on the sample is dropped if another tab switches days" {
+  tab = open_own_day()
+  for step in ["Sample day", "What if", "Half loads", "Put in force"] { tab.click(step) }
+  other = open_in_japan()
+  expect tab.is_visible("Give the order")
+  other.click("My own day")
+  expect not tab.is_visible("Give the order")
+
+  for step in ["Sample day", "Log", "Correct the count", "−5"] { tab.click(step) }
+  expect tab.is_visible("Sign")
+  other.click("My own day")
+  expect not tab.is_visible("Sign") and shown(tab, ".entry") == "Arrival 13 got off"
+}
+
 test "a Clear can't be undone once the day is closed, or on the next one" {
   tab = open_own_day()
   for step in ["Five more got off", "Clear", "One more got off", "Clear"] { tab.click(step) }

@@ -6,6 +6,13 @@ import ../rules/wording { explain, signed }
 pub view CorrectionButton() {
   var is_open = false
 
+  // Another tab can switch days under the dialog, and practice mustn't be signed into a real log.
+  task close_if_day_changes {
+    restart on desk.is_sample
+
+    @is_open = false
+  }
+
   <button class="large primary" disabled={desk.day.is_closed()} on.click={@is_open = true}>
     "Correct the count"
   </button>

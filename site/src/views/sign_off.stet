@@ -9,10 +9,8 @@ import ../rules/wording { explain, kind_name }
 var explanation = ""
 var name = ""
 
-live is_sample = desk.real_day is none
-
 task forget_other_days_words {
-  restart on @is_sample
+  restart on desk.is_sample
 
   (@explanation, @name) = ("", "")
 }
