@@ -56,7 +56,12 @@ pub fn set_draft(tally: Tally) { change_shift((edit it, _) => it.set_draft(tally
 
 pub fn confirm(kind: Kind) { change_shift((edit it, at) => it.confirm(kind, at)) }
 
-pub fn record(event: Event) { change_shift((edit it, at) => it.day.record(at, event)) }
+// Trips and closings go by `confirm` and `close`, so that no screen can get around the pad.
+pub fn record(event: Event) {
+  proved require event is :correction(_) | :order(_) | :reopening
+
+  change_shift((edit it, at) => it.day.record(at, event))
+}
 
 pub fn fix_trip(index: Size, tally: Tally) {
   change_shift((edit it, _) => it.day.fix_trip(index, tally))
