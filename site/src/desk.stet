@@ -30,6 +30,7 @@ pub var is_playing = false
 pub live station_day = @station.value.current
 pub live earlier_days = @archive.value.days
 pub live is_station_unreadable = @station.is_unreadable
+pub live is_archive_unreadable = @archive.is_unreadable
 
 // This is none while the sample is showing.
 pub live real_day: StationDay? = if @prefers_sample.value { none } else { @station_day }

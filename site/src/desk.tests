@@ -204,6 +204,17 @@ test "the 60 newest reports are kept, and only the 61st pushes one out" {
   }
 }
 
+test "filed reports that can't be read don't vanish without a word" {
+  tab = open_own_day()
+  store_earlier_days(tab, 2)
+  expect shown(tab, ".refusal") == ""
+  saved = tab.stored(:unsent, "archive") else panic("nothing was saved")
+  tab.store(:unsent, "archive", saved.replace("arrival", "departure"))
+  tab.reload()
+  expect shown(tab, ".refusal") == "The reports that were filed on this phone couldn’t be read."
+  expect up_top(tab) == "13"
+}
+
 test "a new day doesn't replace one that another tab has just reopened" {
   tab = open_own_day()
   still_open = tab.stored(:unsent, "station")
