@@ -38,3 +38,36 @@ test "the labels stand where their numbers say" {
   expect (dot.x + dot.width / 2.0 - area.x - area.width * 15.0 / 530.0).abs() < 1.0
   expect (dot.y + dot.height / 2.0 - area.y - area.height * (1.0 - 8.0 / 20.0)).abs() < 1.0
 }
+
+fn is_near(pixels: F64, expected: F64) -> Bool { (pixels - expected).abs() < 1.0 }
+
+test "the axes' labels and the marks for extra trips are in their places" {
+  tab = open_tab("/")
+  set_clock(tab, 17, 50)
+  area = tab.bounding_box(css(".chart svg"))
+
+  // The chart spans 560 minutes from 09:00, and 179 people.
+  (minute, person) = (area.width / 560.0, area.height / 179.0)
+  for (label, minutes) in [("10:00", 60.0), ("18:00", 540.0)] {
+    tick = tab.bounding_box(css(".time-tick", text: label))
+    expect is_near(tick.x + tick.width / 2.0, area.x + minutes * minute)
+  }
+
+  for count in [50, 150] {
+    tick = tab.bounding_box(css(".count-tick", text: "{count}"))
+    expect is_near(tick.y + tick.height, area.y + area.height - F64(count) * person)
+  }
+
+  overtime = tab.bounding_box(css(".overtime"))
+  expect is_near(overtime.x, area.x + 510.0 * minute) and is_near(overtime.width, 30.0 * minute)
+  expect is_near(tab.bounding_box(css(".flag.extra")).width, 540.0 * minute)
+}
+
+test "once the call is due, its flag says so and keeps up with the clock" {
+  tab = open_tab("/")
+  minute = each(30, 40)
+  set_clock(tab, 15, minute)
+  expect shown(tab, ".flag.call") == "Call in now"
+  width = tab.bounding_box(css(".chart svg")).width
+  expect is_near(tab.bounding_box(css(".flag.call")).width, width * F64(360 + minute) / 530.0)
+}
