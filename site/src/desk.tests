@@ -46,6 +46,19 @@ test "her own day runs by her timetable and the phone's clock" {
   expect shown(tab, "h1") == "Call them in now: 1 won’t fit"
 }
 
+test "an entry takes the phone's time, even if the page's clock hasn't caught up" {
+  tab = open_own_day()
+  tap_in(tab, 1, "got off")
+
+  // The page looks at the clock every five seconds from when it loads.
+  wait(58s)
+  tab.reload()
+  wait(3s)
+  expect shown(tab, ".clock time") == "16:00"
+  tab.click("Confirm arrival")
+  expect shown(tab, ".last-entry") == "Last entry, 16:01. Arrival: 1 got off."
+}
+
 test "the headline changes color on time, on both screens that show it" {
   tab = open_own_day()
   tab.click(each("Tally", "What if"))

@@ -34,3 +34,11 @@ test "words need a letter, in any script" {
   expect not has_letter(each("", " \n", "\u{a0}\u{200b}", "-", "..."))
   expect has_letter(each("ok", "Ö", "下山"))
 }
+
+test "two counts add up on both counters, as far as a counter goes" {
+  few = Tally { kind: :departure, riders: 5, walking_down: 2 }
+  most = Tally { ..few, riders: 999, walking_down: 999 }
+  expect few.plus(Tally { ..few, riders: 3, walking_down: 1 })
+    == Tally { ..few, riders: 8, walking_down: 3 }
+  expect few.plus(most) == most
+}

@@ -12,6 +12,12 @@ pub StationDay is Json
 // A day that's left open stops at midnight, or its cabins would seem to be running again. Nor does
 // its time go back past an entry when the phone's clock does.
 pub fn StationDay.now(self, phone: LocalTime) -> Minute {
+  claim result >= @shift.day.last_entry_at()
+  claim if phone.date > @date { result == 23 * 60 + 59 }
+
+  // A clock that ran behind the phone's would leave the headline calm after the call was due.
+  claim if phone.date == @date { result >= phone.minute }
+
   if phone.date > @date { return last_minute }
   max(if phone.date == @date { phone.minute } else { 0 }, @shift.day.last_entry_at())
 }

@@ -35,7 +35,9 @@ view Warnings() {
     <p class="refusal" role="alert">"The day that was saved on this phone couldn’t be read."</p>
   }
   if desk.is_archive_unreadable {
-    <p class="refusal" role="alert">"The reports that were filed on this phone couldn’t be read."</p>
+    <p class="refusal" role="alert">
+      "The reports that were filed on this phone couldn’t be read."
+    </p>
   }
   if desk.real_day is some(open) and open.date < desk.phone.date and not desk.day.is_closed() {
     <p class="refusal" role="alert">
