@@ -88,6 +88,15 @@ pub fn Day.is_closed(self) -> Bool {
 
 pub fn Day.last_entry_at(self) -> Minute { @log.last()?.at else 0 }
 
+// The day as it stood at that time. It's none if a later fix has left that part breaking a rule.
+pub fn Day.until(self, time: Minute) -> Day? {
+  end = @log.find_where(entry => entry.at > time) else @log.size
+  count = up_top(@log[..end])
+  is_unexplained = closing_of(@log[..end]) is some(closing) and closing.explanation is none
+  if count < 0 or (count > 0 and is_unexplained) { return none }
+  Day { timetable: @timetable, log: @log[..end] }
+}
+
 // Says why `record` would refuse this event, so that the page can say so before anyone tries.
 pub fn Day.objection_to(self, event: Event) -> Refusal? {
   if event is :reopening {

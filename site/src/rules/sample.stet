@@ -60,6 +60,8 @@ pub fn Sample.set_clock(edit self, to: Minute) {
 }
 
 fn rewound(day: Day, to: Minute) -> Day {
+  if day.until(to) is some(whole) { return whole }
+
   var earlier = Day(day.timetable)
   for entry in day.log {
     if entry.at <= to { attempt(edit earlier, entry.at, entry.event) }

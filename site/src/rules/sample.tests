@@ -29,3 +29,15 @@ test "the colleague follows a wind order" {
   later = sample.shift.day.log.filter(entry => entry.at > hm(14, 40))
   expect later.map(entry => entry.riders(:departure)).filter(riders => riders > 0) == [10, 10, 10]
 }
+
+test "going back keeps every earlier trip, even if a fix has taken the morning below zero" {
+  var sample = Sample()
+  for index in 0..4 { sample.shift.day.fix_trip(index, Tally { kind: :arrival }) }
+  morning = sample.shift.day.log.filter(entry => entry.at <= hm(12, 0))
+  sample.set_clock(hm(12, 0))
+  expect sample.shift.day.log == morning
+
+  // At 09:50 the only trip left with anyone in it is a departure, which can't stand alone.
+  sample.set_clock(hm(9, 50))
+  expect sample.shift.day.log == morning[..4]
+}
