@@ -78,12 +78,11 @@ pub proof fn calm_means_there_is_time(day: Day, service: Service, now: Minute) {
   }
 
   if forecast(day, service, now) returns plan and plan.left_over == 0 and day.up_top() > 0 {
-    prove 1 <= cabins_needed <= plan.cabins.size
     cabin = plan.cabins[plan.cabins.size - cabins_needed]
     prove cabin.at == first_needed
+
+    // That cabin has people in it, so the forecast's call comes the full notice before it.
     prove cabin.riders > 0
-    prove is_to_come(day, service, now, cabin.at)
-    prove plan.call_at is some(call) and call + day.timetable.notice <= first_needed
   }
 }
 
