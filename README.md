@@ -22,7 +22,8 @@ phone's clock. The two are saved apart.
   counter marks those who will walk down. Below are the remaining cabins, with anyone who wouldn't
   fit standing outside in red.
 - **What if.** Try an earlier last cabin or lighter loads, and the chart marks the extra trips.
-  Nothing changes until you put it in force, which logs an order.
+  Nothing changes until you put it in force, which logs an order. A trial ends if you leave the
+  screen, switch days or mend the timetable.
 - **Log.** See how the count adds up, fix or strike out a trip, or sign a correction.
 - **Report.** Close the day, and print or download its report. A day can be reopened until the next
   one starts. The 60 before it stay on the phone.
@@ -43,10 +44,18 @@ phone's clock. The two are saved apart.
 - Departures are evenly spaced, counted back from the last cabin. A recorded one uses up the nearest.
 - A day can't be closed with a count left on the pad, or replaced until it's closed. Its clock stops
   at 23:59, so a line that runs past midnight isn't supported.
+- A cleared count can be brought back for a few seconds, but not once the day is closed.
+- A new day doesn't start until the last one's report is filed, so a full browser holds it up. A page
+  gets about 5 MB, which 60 days of 1,000 entries each would fill.
+- Dragging the sample's clock back undoes a closing too. If a fix has left the count at that time
+  below zero, or a closing unexplained, the earlier entries that no longer fit go as well.
 
 ## What's proved
 
-These hold for every input, of the code in site/src/rules, for calls that return.
+These hold for every input, of the code in site/src/rules, for calls that return. That the screens
+pass it the right day and time, and show its answers, is only tested.
+
+**The log**
 
 - The number up top is those who rode up and the walkers who wanted a ride, less those who rode or
   chose to walk down, plus or minus the corrections. It's never below zero, though fixing an early
@@ -56,28 +65,65 @@ These hold for every input, of the code in site/src/rules, for calls that return
 - Afterward, however it's fixed, it stays within the latest order before it. If there was none, it
   stays within the timetable's capacity as that now stands, which may have been mended since. No order
   is above the timetable's capacity.
-- Mending the timetable changes no entry. It's refused only if the day is closed, or a departure or an
-  order in the log is above the new capacity.
-- Recording adds one entry and changes no other. Fixing a trip changes that trip alone, and not its
-  time. If either is refused, nothing changes.
-- A trip or its fix is refused only if the day is closed, a departure is over capacity, more of an
-  arrival would walk down than got off, or the count would go below zero.
-- A closed day has nobody unaccounted for, or has an explanation.
-- In a forecast, everyone is in a cabin or left over, and nobody is left over while one of its
-  cabins has a seat. None of those cabins is overloaded, in the past, after closing or counted twice.
-- The extra trips take all who are left over, and one fewer wouldn't.
-- The time for the call is at least the notice before every cabin that's needed.
+- Recording adds one entry and changes no other. Fixing a trip changes that trip alone, and keeps its
+  time and its first figures. Mending the timetable changes no entry. A refusal changes nothing.
+- On an open day, each of these is refused for the reasons given, and no other:
+  - a trip or its fix, if a departure is over capacity, more of an arrival would walk down than got
+    off, or the count would go below zero;
+  - a correction, if the count would go below zero;
+  - an order, if it's above the timetable's capacity;
+  - a mended timetable, if a departure or an order in the log is above its capacity;
+  - a closing, if the pad has a count, or anyone is unaccounted for with no explanation.
+- A closed day has nobody unaccounted for, or has an explanation. It can be reopened, which is
+  logged, and until then it takes no other entry, no fix, no timetable and no count on the pad.
+
+**The pad**
+
+- Confirming logs a count once, as it stood on the pad, and clears it. If it's refused, it stays
+  there. Neither changing nor confirming one kind of count touches the other two.
+
+**The forecast**
+
+- Its cabins are the departures still to come, up to the last cabin, each once and with none missed.
+  One is still to come unless it's in the past, it's before the line opens, or a cabin that took people
+  down left after it or up to half an interval before.
+- Everyone is in a cabin or left over. No cabin is overloaded, and nobody is left over while one has
+  a seat.
+- The extra trips take all who are left over, and one fewer wouldn't. They keep the timetable's pace,
+  from its first time that's after the last cabin and still to come.
+- There's a call if anyone has a seat. It gives the full notice before every cabin that's needed, and
+  a minute later wouldn't.
+
+**The headline**
+
+- On an open day it's an alarm just when someone won't fit, and says how many. Otherwise it says to
+  call now if the call is due, and it's calm only if neither is so. On a closed day it's an alarm just
+  when someone is unaccounted for.
+- If it's calm, the cabins that leave more than the notice from now can take everyone up top. During
+  a trial, those are the trial's cabins. People who are still on the pad aren't counted.
+- On its own date or later, a real day's time is never behind the phone's clock as it was last read.
+
+One proof is about the screens: none of them can use `desk.record` to log a trip or a closing around
+the pad. It assumes that a page behaves as Stet's experimental model says.
+
+## What's checked as it runs
+
+- A saved day is checked against the log's rules as it's read. If her own day or the filed reports
+  can't be read, the page says so.
+- A reason, a signature or an explanation has to have a letter in it. Finding one is only tested, and
+  nothing checks that the words make sense.
 
 ## What's only tested
 
-- That the forecast finds every remaining departure and leaves out one that has just gone, and that
-  the call is as late as it can be.
-- That a reason, a signature or an explanation has a letter in it. Nothing checks that it makes sense.
-- Everything that's drawn or worded: the headline, the chart, the cabins, the log and the report.
-- The buttons and forms, both clocks, the sample day, saving, filing reports, two tabs at once, and
-  the fit on a phone.
+- All else that's drawn or worded: how a time is written, a closed day's headline, the sentence under
+  the headline, the chart, the cabins, the log and the report.
+- The buttons and forms, Undo, reading the phone's clock, the sample day and its clock, saving, two
+  tabs at once, and the fit on a phone.
+- That an open day is never replaced, that the 60 newest reports are kept, and that nothing from the
+  sample reaches her own day.
 
-Opening offline and the printed layout were each checked once, by hand.
+No test sees a color, such as the red of those who wouldn't fit. Opening offline and the printed
+layout were each checked once, by hand.
 
 ## The code
 
