@@ -131,3 +131,14 @@ test "a timetable can't be mended to below an order, but can to below an arrival
   day.fix_timetable(rated_for(10))
   expect day.timetable == rated_for(10)
 }
+
+test "fixing an early trip can't cancel out people who came up after the last departure" {
+  var day = new_day()
+  for event in [trip(:arrival, 10), trip(:departure, 10), trip(:arrival, 8)] {
+    day.record(600, event)
+  }
+
+  expect day.fix_trip(0, Tally { kind: :arrival, riders: 2 }) fails _
+  silent = Closing { explanation: none, signed_by: "AB" }
+  expect day.record(1020, :closing(silent)) fails Refusal.unexplained(8)
+}
