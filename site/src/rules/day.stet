@@ -193,6 +193,11 @@ pub fn Day.fix_trip(edit self, index: Size, tally: Tally) {
     first_figures(@log[index]) == first_figures((old @log)[index])
   }
 
+  // Whoever has come up since that trip, or since any later entry, is counted until they've gone.
+  claim if succeeds {
+    every since in index + 1..=@log.size { up_top(@log) >= came_less_went((old @log)[since..]) }
+  }
+
   // A fix isn't refused because loads were made lighter after the trip.
   claim if not old @is_closed() and (old @log).get(index)?.tally() is some(recorded) {
     limit = service_after((old @log)[..index], @timetable.service).capacity
@@ -207,6 +212,11 @@ pub fn Day.fix_trip(edit self, index: Size, tally: Tally) {
   first = trip.original else trip.tally
   fixed = Trip { tally, original: if first == tally { none } else { first } }
   @log[index] = Entry { at: @log[index].at, event: :trip(fixed) }
+}
+
+// A correction that adds people doesn't say when they came, so they aren't among those who came.
+spec fn came_less_went(entries: [Entry]) -> Int {
+  entries.sum(entry => entry.change() - max(0, entry.corrected()))
 }
 
 spec fn first_figures(entry: Entry) -> Tally? {
