@@ -35,6 +35,8 @@ phone's clock. The two are saved apart.
 - A "signed" correction has a plus or a minus, and also a name and a reason.
 - The count can't go below zero, since that would hide the next people to arrive. If more board than
   were counted, the departure waits on the pad until walkers or a correction explain them.
+- For the same reason, a fix can't cancel out people who came up later. If it would have more going
+  down than were up top at some point, it waits until a later correction adds them.
 - An arrival above the capacity is accepted, since those people are up top regardless.
 - **Timetable** mends a typing mistake, so it applies to the whole day, and isn't logged. Raise the
   capacity there from 6 to 60, and a departure that was confirmed as 6 can be fixed to 11, unless it
@@ -58,8 +60,10 @@ pass it the right day and time, and show its answers, is only tested.
 **The log**
 
 - The number up top is those who rode up and the walkers who wanted a ride, less those who rode or
-  chose to walk down, plus or minus the corrections. It's never below zero, though fixing an early
-  trip can take an earlier part of the chart there.
+  chose to walk down, plus or minus the corrections. It's never below zero.
+- After a fix, it's at least those who have come up since any later point in the log, less those who
+  have gone or been corrected away since. The chart can still dip below zero between a fixed trip and
+  the correction that makes up for it.
 - A departure can't be confirmed above the capacity in force at that moment, which is the latest
   order's, or else the timetable's.
 - Afterward, however it's fixed, it stays within the latest order before it. If there was none, it
@@ -70,6 +74,7 @@ pass it the right day and time, and show its answers, is only tested.
 - On an open day, each of these is refused for the reasons given, and no other:
   - a trip or its fix, if a departure is over capacity, more of an arrival would walk down than got
     off, or the count would go below zero;
+  - a fix, also if it would cancel out people who came up later;
   - a correction, if the count would go below zero;
   - an order, if it's above the timetable's capacity;
   - a mended timetable, if a departure or an order in the log is above its capacity;

@@ -15,6 +15,7 @@ pub type Refusal =
   | over_capacity(capacity: Int)
   | more_walking_than_arrived
   | below_zero(shortfall: Int)
+  | gone_uncounted(shortfall: Int)
   | unexplained(unaccounted: Int)
   | closed
   | not_closed
@@ -173,7 +174,28 @@ pub fn Day.objection_to_fix(self, index: Size, tally: Tally) -> Refusal? {
   if @is_closed() { return :closed }
   recorded = @log.get(index)?.tally() else return :not_a_trip
   if objection_to_tally(tally, @capacity_at(index)) is some(refusal) { return refusal }
-  objection_to_count(@up_top() - recorded.change() + tally.change())
+  count = @up_top() - recorded.change() + tally.change()
+  shortfall = fewest_left_by(@log[index + 1..]) - count
+  if shortfall > 0 { :gone_uncounted(shortfall) } else { none }
+}
+
+// These entries leave at least this many up top, however few were there before them.
+fn fewest_left_by(entries: [Entry]) -> Int {
+  claim result >= 0
+  claim every since in 0..=entries.size { result >= came_less_went(entries[since..]) }
+  claim any since in 0..=entries.size { result == came_less_went(entries[since..]) }
+
+  var balance = 0, fewest = 0
+  for at in reverse 0..entries.size {
+    invariant balance == came_less_went(entries[at..])
+    invariant every since in at..=entries.size { fewest >= came_less_went(entries[since..]) }
+    invariant any since in at..=entries.size { fewest == came_less_went(entries[since..]) }
+
+    balance += entries[at].change() - max(0, entries[at].corrected())
+    fewest = max(fewest, balance)
+  }
+
+  fewest
 }
 
 pub fn Day.fix_trip(edit self, index: Size, tally: Tally) {
@@ -201,10 +223,11 @@ pub fn Day.fix_trip(edit self, index: Size, tally: Tally) {
   // A fix isn't refused because loads were made lighter after the trip.
   claim if not old @is_closed() and (old @log).get(index)?.tally() is some(recorded) {
     limit = service_after((old @log)[..index], @timetable.service).capacity
+    count = old @up_top() - recorded.change() + tally.change()
     fails
       == ((tally.kind == :departure and tally.riders > limit)
         or (tally.kind == :arrival and tally.walking_down > tally.riders)
-        or old @up_top() - recorded.change() + tally.change() < 0)
+        or any since in index + 1..=@log.size { count < came_less_went((old @log)[since..]) })
   }
 
   if @objection_to_fix(index, tally) is some(refusal) { fail refusal }

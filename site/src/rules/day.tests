@@ -84,7 +84,7 @@ test "a fix is held to the capacity of its own time, and not to today's" {
   day.fix_trip(1, Tally { kind: :departure, riders: 24 })
   expect day.fix_trip(3, Tally { kind: :departure, riders: 11 }) fails Refusal.over_capacity(10)
   expect day.fix_trip(0, Tally { kind: :departure, riders: 90 }) fails Refusal.over_capacity(24)
-  expect day.fix_trip(0, Tally { kind: :on_foot, riders: 30 }) fails Refusal.below_zero(2)
+  expect day.fix_trip(0, Tally { kind: :on_foot, riders: 30 }) fails Refusal.gone_uncounted(2)
   expect day.fix_trip(each(2, 5), Tally { kind: :arrival }) fails Refusal.not_a_trip
   expect day.up_top() == 58
 }
@@ -138,7 +138,7 @@ test "fixing an early trip can't cancel out people who came up after the last de
     day.record(600, event)
   }
 
-  expect day.fix_trip(0, Tally { kind: :arrival, riders: 2 }) fails _
+  expect day.fix_trip(0, Tally { kind: :arrival, riders: 2 }) fails Refusal.gone_uncounted(8)
   silent = Closing { explanation: none, signed_by: "AB" }
   expect day.record(1020, :closing(silent)) fails Refusal.unexplained(8)
 }

@@ -32,6 +32,7 @@ test "the colleague follows a wind order" {
 
 test "going back keeps every earlier trip, even if a fix has taken the morning below zero" {
   var sample = Sample()
+  sample.shift.day.record(sample.clock, :correction(Correction { ..recount, change: 1 }))
   for index in 0..4 { sample.shift.day.fix_trip(index, Tally { kind: :arrival }) }
   morning = sample.shift.day.log.filter(entry => entry.at <= hm(12, 0))
   sample.set_clock(hm(12, 0))

@@ -72,6 +72,7 @@ pub fn explain(refusal: Refusal) -> Text {
     :over_capacity(capacity) => "Too many: the limit for this cabin is {capacity}."
     :more_walking_than_arrived => "Count everyone who got off, including those who will walk."
     :below_zero(shortfall) => "That takes the count {shortfall} below zero. First add any walkers, or sign a correction in the log."
+    :gone_uncounted(shortfall) => "Then {shortfall} more went down than were up top. If so, first sign a correction of +{shortfall}."
     :unexplained(unaccounted) =>
       "Explain the {people(unaccounted)} unaccounted for before you close."
     :closed => "The day is closed. To go on, reopen it under Report."

@@ -32,6 +32,27 @@ test "fixing an earlier trip changes the count, and no other trip" {
   expect shown(tab, ".running") == "27 | 28 | 19 | 13 | 2"
 }
 
+test "a fix that has more going down than were up top waits for the correction that it names" {
+  tab = open_tab("/")
+  set_clock(tab, 9, 5)
+  tab.click("Departure")
+  tap_in(tab, 2, "got on")
+  tab.click("Confirm departure")
+  set_clock(tab, 9, 15)
+  for step in ["Log", "Fix the 09:00 arrival", "Strike out"] { tab.click(step) }
+  expect tab.is_disabled("Save")
+  expect shown(tab, ".refusal")
+    == "Then 2 more went down than were up top. If so, first sign a correction of +2."
+
+  for step in ["Cancel", "Correct the count", "+1", "+1"] { tab.click(step) }
+  tab.type("Reason", "They slept at the hut")
+  tab.type("Signed by", "AK")
+  for step in ["Sign", "Fix the 09:00 arrival", "Strike out", "Save"] { tab.click(step) }
+
+  // The six who came at 09:15 are still counted.
+  expect shown(tab, ".running") == "6 | 4 | -2 | 0"
+}
+
 test "a fixed departure keeps the limit that it left under" {
   tab = open_tab("/")
   for step in ["What if", "Half loads", "Put in force", "Give the order", "Log"] { tab.click(step) }
