@@ -253,6 +253,17 @@ test "a mistyped timetable can be mended, but not to below a load that has left"
   expect shown(tab, ".deck") == "Bringing 8 people down takes the last cabin, at 17:05."
 }
 
+test "a mended last cabin is in force, even after an order for lighter loads" {
+  tab = open_own_day()
+  for step in ["What if", "Lighter loads", "Put in force", "Give the order", "Timetable"] {
+    tab.click(step)
+  }
+
+  tab.type("Last cabin down", "16:05")
+  tab.click("Save")
+  expect shown(tab, "h1, .dial output") == "Call them in now: 8 won’t fit | 16:05 | 5"
+}
+
 test "Fix holds a departure to the timetable as it has been mended" {
   tab = open_own_day()
   tab.click("Departure")
