@@ -252,6 +252,16 @@ pub fn Day.fix_timetable(edit self, timetable: Timetable) {
   claim @log == old @log
   claim @timetable == if succeeds { timetable } else { old @timetable }
 
+  // No cabin is promised after the mended last one, unless she has ordered the line to run late. An
+  // order to close earlier than that stands too.
+  spec usual = old @timetable.service.last_cabin
+  spec ordered = old @service().last_cabin
+  spec mended = timetable.service.last_cabin
+  claim if succeeds {
+    stands = ordered > usual or ordered < min(usual, mended)
+    @service().last_cabin == if stands { ordered } else { mended }
+  }
+
   // It's refused only on a closed day, or if a departure or an order wouldn't fit its cabin.
   spec fits_log = every entry in old @log {
     match entry.event {
