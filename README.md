@@ -41,6 +41,8 @@ phone's clock. The two are saved apart.
 - **Timetable** mends a typing mistake, so it applies to the whole day, and isn't logged. Raise the
   capacity there from 6 to 60, and a departure that was confirmed as 6 can be fixed to 11, unless it
   left under an order. The capacity then can't go back below 11. A real change is an order.
+- A mended last cabin takes effect even under an order, and a new order is logged to say so. An order
+  to close earlier still, or to run later than the timetable had it, stands.
 - The forecast is for those who are up top now, and doesn't guess at later arrivals. It fills the
   last cabins, and the call comes the timetable's notice before the first of those.
 - Departures are evenly spaced, counted back from the last cabin. A recorded one uses up the nearest.
@@ -70,7 +72,10 @@ pass it the right day and time, and show its answers, is only tested.
   stays within the timetable's capacity as that now stands, which may have been mended since. No order
   is above the timetable's capacity.
 - Recording adds one entry and changes no other. Fixing a trip changes that trip alone, and keeps its
-  time and its first figures. Mending the timetable changes no entry. A refusal changes nothing.
+  time and its first figures. A refusal changes nothing.
+- Mending the timetable changes no entry, and adds at most one order, with the same loads as before.
+  The mended last cabin is then in force, unless she had ordered an earlier one, or one later than
+  the old timetable's.
 - On an open day, each of these is refused for the reasons given, and no other:
   - a trip or its fix, if a departure is over capacity, more of an arrival would walk down than got
     off, or the count would go below zero;

@@ -69,7 +69,7 @@ pub fn fix_trip(index: Size, tally: Tally) {
 }
 
 pub fn fix_timetable(timetable: Timetable) {
-  change_shift((edit it, _) => it.day.fix_timetable(timetable))
+  change_shift((edit it, at) => it.day.fix_timetable(at, timetable))
 }
 
 pub fn close(closing: Closing) { change_shift((edit it, at) => it.close(closing, at)) }

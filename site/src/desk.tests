@@ -260,6 +260,7 @@ test "a mended last cabin is in force, even after an order for lighter loads" {
   }
 
   tab.type("Last cabin down", "16:05")
+  expect tab.is_visible("With your last order, that’s 5 to a cabin, last cabin at 16:05.")
   tab.click("Save")
   expect shown(tab, "h1, .dial output") == "Call them in now: 8 won’t fit | 16:05 | 5"
 }

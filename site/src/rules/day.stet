@@ -248,9 +248,14 @@ spec fn first_figures(entry: Entry) -> Tally? {
 
 // This mends a timetable that was entered wrongly. It's taken to have been so since the morning, so
 // it also moves the limit for fixing an earlier departure. A change during the day is an order.
-pub fn Day.fix_timetable(edit self, timetable: Timetable) {
-  claim @log == old @log
+pub fn Day.fix_timetable(edit self, now: Minute, timetable: Timetable) {
+  claim if fails { identical(self, old self) }
   claim @timetable == if succeeds { timetable } else { old @timetable }
+
+  // No entry changes. If the last cabin of an order has to move, a new order says so.
+  spec reissued = Service { ..old @service(), last_cabin: timetable.service.last_cabin }
+  claim @log == old @log
+    or @log == old @log + [Entry { at: max(now, old @last_entry_at()), event: :order(reissued) }]
 
   // No cabin is promised after the mended last one, unless she has ordered the line to run late. An
   // order to close earlier than that stands too.
@@ -279,7 +284,18 @@ pub fn Day.fix_timetable(edit self, timetable: Timetable) {
     fail Refusal.cabin_too_small
   }
 
+  service = @service_if_mended(timetable)
   @timetable = timetable
+  if @service() != service { @record(now, :order(service)) }
+}
+
+// An order for lighter loads only repeats the timetable's last cabin, mistyped or not. One that
+// closes the line early mustn't end up keeping it open late.
+pub fn Day.service_if_mended(self, timetable: Timetable) -> Service {
+  service = service_after(@log, timetable.service)
+  (usual, mended) = (@timetable.service.last_cabin, timetable.service.last_cabin)
+  follows = service.last_cabin == usual or mended < service.last_cabin < usual
+  if follows { Service { ..service, last_cabin: mended } } else { service }
 }
 
 fn capacity_needed(entry: Entry) -> Int {

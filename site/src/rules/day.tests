@@ -56,12 +56,12 @@ test "a closed day refuses every change, and takes each once it's reopened" {
   signed_off = copy day
   for event in events { expect day.record(1021, event) fails Refusal.closed }
   expect day.fix_trip(0, recounted) fails Refusal.closed
-  expect day.fix_timetable(slower) fails Refusal.closed
+  expect day.fix_timetable(1022, slower) fails Refusal.closed
   expect day == signed_off
 
   day.record(1022, :reopening)
   day.fix_trip(0, recounted)
-  day.fix_timetable(slower)
+  day.fix_timetable(1022, slower)
   for event in events { day.record(1023, event) }
   expect day.is_closed() and day.up_top() == 3 and day.timetable == slower
 }
@@ -112,23 +112,23 @@ test "a mended timetable moves the limit of earlier departures, but not of those
   }
 
   expect day.fix_trip(1, departure_of(7)) fails Refusal.over_capacity(6)
-  day.fix_timetable(rated_for(60))
+  day.fix_timetable(601, rated_for(60))
   day.fix_trip(1, departure_of(11))
   expect day.fix_trip(1, departure_of(61)) fails Refusal.over_capacity(60)
   expect day.fix_trip(3, departure_of(7)) fails Refusal.over_capacity(6)
   expect day.record(601, trip(:departure, 7)) fails Refusal.over_capacity(6)
 
   // Putting the capacity back can't leave the larger load standing under it.
-  expect day.fix_timetable(rated_for(10)) fails Refusal.cabin_too_small
-  day.fix_timetable(rated_for(11))
+  expect day.fix_timetable(601, rated_for(10)) fails Refusal.cabin_too_small
+  day.fix_timetable(601, rated_for(11))
   expect day.fix_trip(1, departure_of(12)) fails Refusal.over_capacity(11)
 }
 
 test "a timetable can't be mended to below an order, but can to below an arrival" {
   var day = new_day()
   for event in [trip(:arrival, 20), limit(10)] { day.record(600, event) }
-  expect day.fix_timetable(rated_for(9)) fails Refusal.cabin_too_small
-  day.fix_timetable(rated_for(10))
+  expect day.fix_timetable(601, rated_for(9)) fails Refusal.cabin_too_small
+  day.fix_timetable(601, rated_for(10))
   expect day.timetable == rated_for(10)
 }
 
@@ -141,4 +141,22 @@ test "fixing an early trip can't cancel out people who came up after the last de
   expect day.fix_trip(0, Tally { kind: :arrival, riders: 2 }) fails Refusal.gone_uncounted(8)
   silent = Closing { explanation: none, signed_by: "AB" }
   expect day.record(1020, :closing(silent)) fails Refusal.unexplained(8)
+}
+
+// The timetable's last cabin was at 1020. This gives the last cabin of each order in the log.
+fn orders_after_mending(ordered: Minute, mended: Minute) -> List<Minute> {
+  var day = new_day()
+  day.record(600, :order(Service { capacity: 10, last_cabin: ordered }))
+  service = Service { capacity: 24, last_cabin: mended }
+  day.fix_timetable(601, Timetable { ..day.timetable, service })
+  day.log.filter_map(entry => if entry.event is :order(order) { order.last_cabin } else { none })
+}
+
+test orders_after_mending {
+  1020, 900  => [1020, 900]
+  1020, 1020 => [1020]
+  1020, 1080 => [1020, 1080]
+  960, 900   => [960, 900]
+  960, 1080  => [960]
+  1080, 900  => [1080]
 }

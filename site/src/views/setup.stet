@@ -62,8 +62,11 @@ pub view SetupDialog(previous: Timetable, on.close) {
         "Minutes for people to come when called" <input inputmode="numeric" value={edit @walk}/>
       </label>
       <p class="note">"The day runs by this phone’s clock, and is kept only on this phone."</p>
-      if @is_under_way and desk.day.log.any(entry => entry.event is :order(_)) {
-        <p class="note">"Your last order stays in force: {service_text(desk.day.service())}."</p>
+      if @is_under_way
+          and desk.day.log.any(entry => entry.event is :order(_))
+          and entered() is some(timetable) {
+        service = desk.day.service_if_mended(timetable)
+        <p class="note">"With your last order, that’s {service_text(service)}."</p>
       }
       if @problem is some(message) { <p class="refusal" role="alert">{message}</p> }
       <footer>
