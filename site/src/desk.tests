@@ -59,6 +59,15 @@ test "an entry takes the phone's time, even if the page's clock hasn't caught up
   expect shown(tab, ".last-entry") == "Last entry, 16:01. Arrival: 1 got off."
 }
 
+test "the clock keeps running on a day that was started while the phone's date was ahead" {
+  tab = open_own_day()
+  saved = tab.stored(:unsent, "station") else panic("nothing was saved")
+  tab.store(:unsent, "station", saved.replace("2027-03-02", "2027-03-03"))
+  wait(47m + 10s)
+  expect shown(tab, ".clock .kicker, .clock time, h1")
+    == "Mar 3, 2027 | 16:47 | Call them in now: 1 won’t fit"
+}
+
 test "the headline changes color on time, on both screens that show it" {
   tab = open_own_day()
   tab.click(each("Tally", "What if"))
