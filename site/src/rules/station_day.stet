@@ -16,7 +16,10 @@ pub fn StationDay.now(self, phone: LocalTime) -> Minute {
   claim if phone.date > @date { result == 23 * 60 + 59 }
 
   // A clock that ran behind the phone's would leave the headline calm after the call was due.
-  claim if phone.date == @date { result >= phone.minute }
+  claim result >= phone.minute
+
+  // One that ran ahead would count cabins as gone while they were still to come.
+  claim if phone.date <= @date and result > phone.minute { @shift.day.log.last()?.at == result }
 
   if phone.date > @date { return last_minute }
   max(if phone.date == @date { phone.minute } else { 0 }, @shift.day.last_entry_at())
