@@ -111,7 +111,8 @@ pass it the right day and time, and show its answers, is only tested.
   when someone is unaccounted for.
 - If it's calm, the cabins that leave more than the notice from now can take everyone up top. During
   a trial, those are the trial's cabins. People who are still on the pad aren't counted.
-- On its own date or later, a real day's time is never behind the phone's clock as it was last read.
+- A real day's time is the phone's, as it was last read, or its last entry's if that's later. Once its
+  date has passed, it's 23:59.
 
 One proof is about the screens: none of them can use `desk.record` to log a trip or a closing around
 the pad. It assumes that a page behaves as Stet's experimental model says.

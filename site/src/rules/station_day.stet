@@ -22,5 +22,5 @@ pub fn StationDay.now(self, phone: LocalTime) -> Minute {
   claim if phone.date <= @date and result > phone.minute { @shift.day.log.last()?.at == result }
 
   if phone.date > @date { return last_minute }
-  max(if phone.date == @date { phone.minute } else { 0 }, @shift.day.last_entry_at())
+  max(phone.minute, @shift.day.last_entry_at())
 }

@@ -15,6 +15,7 @@ fn time_when_phone_says(day: Int, minute: Minute) -> Minute {
 test time_when_phone_says {
   2, hm(10, 1) => hm(10, 1)
   2, hm(9, 0)  => hm(10, 0)
-  1, hm(23, 0) => hm(10, 0)
+  1, hm(23, 0) => hm(23, 0)
+  1, hm(9, 0)  => hm(10, 0)
   3, hm(0, 0)  => hm(23, 59)
 }
