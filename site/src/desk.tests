@@ -137,6 +137,16 @@ test "an order or a correction begun on the sample is dropped if another tab swi
   expect not tab.is_visible("Sign") and shown(tab, ".entry") == "Arrival 13 got off"
 }
 
+test "the sample's timetable can't be saved over a day that another tab has started" {
+  tab = open_setup()
+  other = open_in_japan()
+  other.click("My own day")
+  other.type("Cabin capacity", "6")
+  for step in ["Start counting", "What if"] { other.click(step) }
+  if tab.is_visible("Save") { tab.click("Save") }
+  expect shown(other, ".dial output") == "17:30 | 6"
+}
+
 test "a Clear can't be undone once the day is closed, or on the next one" {
   tab = open_own_day()
   for step in ["Five more got off", "Clear", "One more got off", "Clear"] { tab.click(step) }
