@@ -147,6 +147,42 @@ test "the sample's timetable can't be saved over a day that another tab has star
   expect shown(other, ".dial output") == "17:30 | 6"
 }
 
+table Unfinished | steps: Str                        | sign: Str {
+  timetable      | "Timetable"                       | "Today’s timetable"
+  correction     | "Log,Correct the count"           | "Sign a correction"
+  fix            | "Fix the 16:00 arrival"           | "Strike out"
+  trial          | "What if,Half loads"              | "Only a trial: nothing has changed"
+  order          | "What if,Half loads,Put in force" | "Give the order"
+  clear          | "One more got off,Clear"          | "Undo"
+}
+
+// The next day has the same date, timetable and first trip. It comes in one write, as it would to a
+// tab that had slept through the closing.
+test "whatever is unfinished outlasts a trip, and ends when another day takes this one's place" {
+  work = each(Unfinished.all)
+  tab = open_own_day()
+  first_day = tab.stored(:unsent, "station")
+  sign_off(tab, "Went down by road")
+  for step in ["Start a new day", "Start counting", "Tally"] { tab.click(step) }
+  tap_in(tab, 13, "got off")
+  tab.click("Confirm arrival")
+  next_day = tab.stored(:unsent, "station")
+  tab.store(:unsent, "station", first_day)
+
+  for step in work.steps.split(',') { tab.click(step) }
+  other = open_in_japan()
+  for step in ["One more got off", "Confirm arrival"] { other.click(step) }
+  expect tab.is_visible(work.sign)
+
+  if each(true, false) {
+    tab.store(:unsent, "station", next_day)
+  } else {
+    other.click("Sample day")
+  }
+
+  expect not tab.is_visible(work.sign)
+}
+
 test "a Clear can't be undone once the day is closed, or on the next one" {
   tab = open_own_day()
   for step in ["Five more got off", "Clear", "One more got off", "Clear"] { tab.click(step) }
