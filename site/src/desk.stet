@@ -1,5 +1,6 @@
 // What the page knows. It's saved in the browser at every change.
 import json { Json }
+import page
 import storage
 import time
 import ./rules/day { Day, Timetable }
@@ -35,7 +36,9 @@ pub live is_archive_unreadable = @archive.is_unreadable
 // This is none while the sample is showing.
 pub live real_day: StationDay? = if @prefers_sample.value { none } else { @station_day }
 
-pub live is_sample = @real_day is none
+// Whatever was begun on one day has to end when this changes, as it can from another tab.
+pub live which_day = @real_day.map(own => (own.date, own.id))
+
 pub live shift = @real_day?.shift else @practice.value.shift
 pub live day = @shift.day
 pub live now: Minute = @real_day?.now(@phone) else @practice.value.clock
@@ -87,7 +90,11 @@ pub fn start_day(timetable: Timetable) {
 
   @phone = read_phone_clock()
   @station.set(Station {
-    current: StationDay { date: @phone.date, shift: Shift { day: Day(timetable) } },
+    current: StationDay {
+      id: page.uuid(),
+      date: @phone.date,
+      shift: Shift { day: Day(timetable) },
+    },
   })
 }
 

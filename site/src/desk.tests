@@ -96,8 +96,8 @@ test "nothing that's done on the sample reaches her own day" {
   }
 
   tab.type(css("textarea"), "Only practicing")
-  for step in ["My own day", "Undo"] { tab.click(step) }
-  expect tab.value(css("textarea")) == ""
+  tab.click("My own day")
+  expect tab.value(css("textarea")) == "" and not tab.is_visible("Undo")
   tab.click("Tally")
   expect up_top(tab) == "13" and shown(tab, ".counter b") == "0 | 0"
 }

@@ -6,7 +6,8 @@ import ./shift { Shift }
 
 pub data LocalTime { date: time.Date, minute: Minute }
 
-pub data StationDay { date: time.Date, shift: Shift }
+// The id tells two days of one date apart. A day that an earlier release saved has none.
+pub data StationDay { id: Text? = none, date: time.Date, shift: Shift }
 pub StationDay is Json
 
 // A day that's left open stops at midnight, or its cabins would seem to be running again. Nor does

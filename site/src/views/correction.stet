@@ -8,7 +8,7 @@ pub view CorrectionButton() {
 
   // Another tab can switch days under the dialog, and practice mustn't be signed into a real log.
   task close_if_day_changes {
-    restart on desk.is_sample
+    restart on desk.which_day
 
     @is_open = false
   }

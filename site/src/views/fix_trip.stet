@@ -27,6 +27,12 @@ task close_if_changed {
   @chosen = none
 }
 
+task close_if_day_changes {
+  restart on desk.which_day
+
+  @chosen = none
+}
+
 pub view FixDialog() {
   (index, entry) = @chosen else return
   recorded = desk.day.log.get(index)?.tally() else return

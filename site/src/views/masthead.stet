@@ -9,6 +9,14 @@ import ./setup { SetupDialog }
 
 var is_setting_up = false
 
+// The dialog's fields, and whether it starts a day or mends one, come from the day that it opened
+// on.
+task close_stale_setup {
+  restart on desk.which_day, desk.day.timetable, desk.day.is_closed()
+
+  @is_setting_up = false
+}
+
 pub view Masthead() {
   fn show_my_day() {
     if desk.station_day is none { @is_setting_up = true } else { desk.show_sample(false) }

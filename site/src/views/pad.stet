@@ -55,18 +55,14 @@ action clear(draft: Tally) {
   overlap if running
 
   desk.set_draft(Tally { kind: draft.kind })
-  date = desk.real_day?.date
-  is_undone = await toasts.show_with_button("The count was cleared.", "Undo")
-
-  // A count from the sample mustn't come back on a real day.
-  if is_undone and desk.real_day?.date == date {
+  if await toasts.show_with_button("The count was cleared.", "Undo") {
     desk.set_draft(desk.shift.draft(draft.kind).plus(draft))
   }
 }
 
-// She has signed for the day without the cleared count, and it doesn't belong to the next one.
+// A cleared count belongs to no other day, nor to this one once she has signed for it.
 task withdraw_undo {
-  run while desk.day.is_closed()
+  restart on desk.which_day, desk.day.is_closed()
 
   clear.stop()
 }

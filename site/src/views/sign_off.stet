@@ -10,7 +10,7 @@ var explanation = ""
 var name = ""
 
 task forget_other_days_words {
-  restart on desk.is_sample
+  restart on desk.which_day
 
   (@explanation, @name) = ("", "")
 }

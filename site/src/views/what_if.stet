@@ -27,7 +27,7 @@ pub view WhatIfScreen() {
 
   // A trial from another day or timetable could promise seats that these cabins don't have.
   task drop_stale_trial {
-    restart on desk.is_sample, desk.day.timetable, desk.day.is_closed()
+    restart on desk.which_day, desk.day.timetable, desk.day.is_closed()
 
     put_in_force.stop()
     @trial = none
