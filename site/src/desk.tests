@@ -102,6 +102,14 @@ test "nothing that's done on the sample reaches her own day" {
   expect up_top(tab) == "13" and shown(tab, ".counter b") == "0 | 0"
 }
 
+test "a half-written explanation outlasts a slip onto the sample day" {
+  tab = open_own_day()
+  tab.click("Report")
+  tab.type(css("textarea"), "The warden has all 13")
+  for step in ["Sample day", "My own day"] { tab.click(step) }
+  expect tab.value(css("textarea")) == "The warden has all 13"
+}
+
 test "a trial from the sample doesn't calm her own day's headline" {
   tab = open_own_day()
   wait(47m)

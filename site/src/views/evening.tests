@@ -35,6 +35,14 @@ test "an empty summit closes without one, and nothing changes until it's reopene
   expect shown(tab, "h1") == "Nobody needs a ride down" and tab.is_enabled("One more got on")
 }
 
+test "remarks that have no letter aren't dropped without a word" {
+  tab = open_tab("/")
+  for step in ["My own day", "Start counting"] { tab.click(step) }
+  sign_off(tab, "17:42 → 112")
+  expect shown(tab, ".refusal") == "Put the remarks in words, or leave them out."
+  expect tab.value(css("textarea")) == "17:42 → 112"
+}
+
 test "a count left on the pad stops the closing, and her explanation waits for her" {
   tab = open_tab("/")
   tap_in(tab, 1, "got off")
