@@ -110,6 +110,37 @@ test "a half-written explanation outlasts a slip onto the sample day" {
   expect tab.value(css("textarea")) == "The warden has all 13"
 }
 
+type Interruption = reload | new_tab | practice | refused_closing | timetable
+
+test "all that she has tapped or written on a screen outlasts any two interruptions" {
+  set_time_limit(120s)
+  var tab = open_own_day()
+  for step in ["Five more got off", "Report"] { tab.click(step) }
+  tab.type(css("textarea"), "At the hut, ")
+  tab.type("Signed by", "Anna")
+  for interruption in [each(Interruption.all), each(Interruption.all)] {
+    match interruption {
+      :reload => tab.reload()
+      :new_tab => {
+        tab.close()
+        tab = open_in_japan()
+      }
+      :practice => {
+        tab.click("Sample day")
+        sign_off(tab, "Only practicing")
+        for step in ["Reopen the day", "My own day"] { tab.click(step) }
+      }
+      :refused_closing => tab.click("Close the day")
+      :timetable => for step in ["Timetable", "Save"] { tab.click(step) }
+    }
+
+    tab.click("Tally")
+    expect shown(tab, ".counter b") == "5 | 0"
+    tab.click("Report")
+    expect tab.value(css("textarea")) == "At the hut, " and tab.value("Signed by") == "Anna"
+  }
+}
+
 test "a trial from the sample doesn't calm her own day's headline" {
   tab = open_own_day()
   wait(47m)
