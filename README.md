@@ -49,7 +49,8 @@ phone's clock. The two are saved apart.
 - A day can't be closed with a count left on the pad, or replaced until it's closed. Its clock stops
   at 23:59, so a line that runs past midnight isn't supported.
 - A cleared count can be brought back for a few seconds, but not once the day is closed.
-- An open dialog, a trial or an Undo ends when another day is shown, even from another tab.
+- The pad and the sign-off form are saved with their day as she goes. An open dialog, a trial or an
+  Undo ends at a reload, or when another day is shown, even from another tab.
 - A new day doesn't start until the last one's report is filed, so a full browser holds it up. A page
   gets about 5 MB, which 60 days of 1,000 entries each would fill.
 - Dragging the sample's clock back undoes a closing too. If a fix has left the count at that time

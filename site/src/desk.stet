@@ -7,7 +7,7 @@ import ./rules/day { Day, Timetable }
 import ./rules/entries { Closing, Event, Kind, Tally }
 import ./rules/minutes { Minute, hm }
 import ./rules/sample { Sample, final_minute }
-import ./rules/shift { Shift }
+import ./rules/shift { Shift, Unsigned }
 import ./rules/station_day { LocalTime, StationDay }
 
 // This many stay well within the few megabytes that a browser gives a page.
@@ -74,6 +74,8 @@ pub fn fix_trip(index: Size, tally: Tally) {
 pub fn fix_timetable(timetable: Timetable) {
   change_shift((edit it, at) => it.day.fix_timetable(at, timetable))
 }
+
+pub fn set_unsigned(form: Unsigned) { change_shift((edit it, _) => it.unsigned = copy form) }
 
 pub fn close(closing: Closing) { change_shift((edit it, at) => it.close(closing, at)) }
 

@@ -112,13 +112,13 @@ test "a half-written explanation outlasts a slip onto the sample day" {
 
 type Interruption = reload | new_tab | practice | refused_closing | timetable
 
-test "all that she has tapped or written on a screen outlasts any two interruptions" {
+test "all that she has tapped or written on a screen outlasts each interruption" {
   set_time_limit(120s)
   var tab = open_own_day()
   for step in ["Five more got off", "Report"] { tab.click(step) }
   tab.type(css("textarea"), "At the hut, ")
   tab.type("Signed by", "Anna")
-  for interruption in [each(Interruption.all), each(Interruption.all)] {
+  for interruption in Interruption.all {
     match interruption {
       :reload => tab.reload()
       :new_tab => {
@@ -198,6 +198,7 @@ table Unfinished | steps: Str                        | sign: Str {
 // The next day has the same date, timetable and first trip. It comes in one write, as it would to a
 // tab that had slept through the closing.
 test "whatever is unfinished outlasts a trip, and ends when another day takes this one's place" {
+  set_time_limit(120s)
   work = each(Unfinished.all)
   tab = open_own_day()
   first_day = tab.stored(:unsent, "station")

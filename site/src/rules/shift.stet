@@ -1,11 +1,14 @@
-// A day, with the counts that have been tapped on the pad but not yet confirmed.
+// A day, with what has been tapped or written for it but isn't yet in its log.
 import json { Json }
 import ./day { Day, Refusal }
 import ./entries { Closing, Entry, Event, Kind, Tally, Trip }
 import ./minutes { Minute }
 
+// The sign-off form, as it stands.
+pub data Unsigned { explanation: Text = "", name: Text = "" }
+
 // Each kind of trip has its own count, since walkers turn up while a cabin is being loaded.
-pub data Shift { day: Day, unconfirmed: List<Tally> = [] }
+pub data Shift { day: Day, unconfirmed: List<Tally> = [], unsigned: Unsigned = Unsigned {} }
 pub Shift is Json
 
 pub data StillOnThePad { kind: Kind }
@@ -74,4 +77,5 @@ pub fn Shift.close(edit self, closing: Closing, now: Minute) {
 
   if @unconfirmed.first() is some(tally) { fail StillOnThePad { kind: tally.kind } }
   @day.record(now, :closing(closing))
+  @unsigned = Unsigned {}
 }

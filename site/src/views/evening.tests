@@ -31,7 +31,9 @@ test "an empty summit closes without one, and nothing changes until it's reopene
   expect tab.is_disabled("Correct the count") and tab.count(css(".fix")) == 0
   tab.click("Tally")
   expect shown(tab, "h1") == "Everyone is accounted for" and tab.is_disabled("One more got on")
-  for step in ["Report", "Reopen the day", "Tally"] { tab.click(step) }
+  for step in ["Report", "Reopen the day"] { tab.click(step) }
+  expect tab.value("Signed by") == ""
+  tab.click("Tally")
   expect shown(tab, "h1") == "Nobody needs a ride down" and tab.is_enabled("One more got on")
 }
 

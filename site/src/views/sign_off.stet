@@ -2,18 +2,8 @@ import ../desk
 import ../rules/day { Refusal }
 import ../rules/entries { Closing, Words }
 import ../rules/headline { people }
-import ../rules/shift { StillOnThePad }
+import ../rules/shift { StillOnThePad, Unsigned }
 import ../rules/wording { explain, kind_name }
-
-// These outlast the form, since she may look at the log halfway through her explanation.
-var explanation = ""
-var name = ""
-
-task forget_other_days_words {
-  restart on desk.which_day
-
-  (@explanation, @name) = ("", "")
-}
 
 pub view SignOff() {
   if desk.day.is_closed() {
@@ -27,12 +17,23 @@ pub view SignOff() {
 
 view ClosingForm() {
   var problem: Text? = none
+  live form = desk.shift.unsigned
 
   fn refuse(message: Str) { @problem = message }
 
+  fn write(changed: Unsigned) {
+    desk.set_unsigned(changed)
+    @problem = none
+  }
+
   fn close() {
-    signed_by = Words.of(@name.trim()) else return refuse("Sign with your name or initials.")
-    desk.close(Closing { explanation: Words.of(@explanation.trim()), signed_by }) catch failure {
+    signed_by = Words.of(@form.name.trim()) else return refuse("Sign with your name or initials.")
+    explanation = Words.of(@form.explanation.trim())
+    if explanation is none and not @form.explanation.is_blank() and desk.day.up_top() == 0 {
+      return refuse("Put the remarks in words, or leave them out.")
+    }
+
+    desk.close(Closing { explanation, signed_by }) catch failure {
       return match failure {
         Refusal(refusal) => refuse(explain(refusal))
         StillOnThePad(count) => refuse(
@@ -41,7 +42,6 @@ view ClosingForm() {
       }
     }
 
-    (@explanation, @name) = ("", "")
     Window.scroll_to("top")
   }
 
@@ -53,11 +53,20 @@ view ClosingForm() {
       } else {
         "Any remarks?"
       }
-      <textarea maxlength="2000" value={edit @explanation} on.input={@problem = none}></textarea>
+      <textarea
+        maxlength="2000"
+        value={@form.explanation}
+        on.input={write(Unsigned { ..@form, explanation: value })}
+      ></textarea>
     </label>
     <label>
       "Signed by"
-      <input maxlength="60" autocomplete="name" value={edit @name} on.input={@problem = none}/>
+      <input
+        maxlength="60"
+        autocomplete="name"
+        value={@form.name}
+        on.input={write(Unsigned { ..@form, name: value })}
+      />
     </label>
     if @problem is some(message) { <p class="refusal" role="alert">{message}</p> }
     <button class="large primary">"Close the day"</button>
