@@ -281,6 +281,34 @@ test "a closed day's report is filed when the next begins, and not lost if the p
   expect not tab.is_visible("Reopen the day")
 }
 
+test "a day that's reopened after a failed start is filed once, as it was last signed" {
+  tab = open_setup()
+  tab.click("Start counting")
+  sign_off(tab, "")
+  tab.set_storage_full(true)
+  for step in ["Start a new day", "Start counting"] { tab.click(step) }
+  tab.set_storage_full(false)
+  for step in ["Reopen the day", "Tally", "Five more got off", "Confirm arrival"] {
+    tab.click(step)
+  }
+
+  sign_off(tab, "Not found")
+  for step in ["Start a new day", "Start counting"] { tab.click(step) }
+  expect filed_titles(tab) == ["5 rode up, and 5 are unaccounted for"]
+}
+
+fn filed_titles(tab: BrowserTab) -> List<Text> {
+  tab.reload()
+  tab.click("Report")
+  var titles = List<Text>()
+  for option in 0..tab.count(css(".editions option")) - 1 {
+    tab.type("Which day", "{option}")
+    titles.push(shown(tab, "h1"))
+  }
+
+  titles
+}
+
 // Each day has as many riders as it's days old, which tells their reports apart.
 fn store_earlier_days(tab: BrowserTab, count: Int) {
   var days = List<StationDay>()
