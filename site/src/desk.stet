@@ -8,10 +8,7 @@ import ./rules/entries { Closing, Event, Kind, Tally }
 import ./rules/minutes { Minute, hm }
 import ./rules/sample { Sample, final_minute }
 import ./rules/shift { Shift, Unsigned }
-import ./rules/station_day { LocalTime, StationDay }
-
-// This many stay well within the few megabytes that a browser gives a page.
-const reports_kept = 60
+import ./rules/station_day { LocalTime, StationDay, file_report }
 
 data Archive { days: List<StationDay> = [] }
 Archive is Json
@@ -86,7 +83,7 @@ pub fn start_day(timetable: Timetable) {
   show_sample(false)
   if @station_day is some(previous) {
     if not previous.shift.day.is_closed() { return }
-    file_report(previous)
+    @archive.change(saved => file_report(edit saved.days, previous))
     if @archive.has_failed { return }
   }
 
@@ -97,13 +94,6 @@ pub fn start_day(timetable: Timetable) {
       date: @phone.date,
       shift: Shift { day: Day(timetable) },
     },
-  })
-}
-
-fn file_report(closed: StationDay) {
-  @archive.change(saved => {
-    if saved.days.first() != closed { saved.days.insert(0, closed) }
-    saved.days.truncate(reports_kept)
   })
 }
 
