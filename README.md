@@ -116,6 +116,11 @@ pass it the right day and time, and show its answers, is only tested.
 - A real day's time is the phone's, as it was last read, or its last entry's if that's later. Once its
   date has passed, it's 23:59.
 
+**The filed reports**
+
+- Filing puts a day first, keeps at most 60, and loses no other day among the newest 59. If that day
+  was the last one filed, its earlier report goes, unless it was started before days had ids.
+
 One proof is about the screens: none of them can use `desk.record` to log a trip or a closing around
 the pad. It assumes that a page behaves as Stet's experimental model says.
 
@@ -132,8 +137,8 @@ the pad. It assumes that a page behaves as Stet's experimental model says.
   the headline, the chart, the cabins, the log and the report.
 - The buttons and forms, Undo, reading the phone's clock, the sample day and its clock, saving, two
   tabs at once, and the fit on a phone.
-- That an open day is never replaced, that the 60 newest reports are kept, and that nothing from the
-  sample reaches her own day.
+- That an open day is never replaced, that a closed one is filed before the next starts, and that
+  nothing that's begun on one day reaches another.
 
 No test sees a color, such as the red of those who wouldn't fit. Opening offline and the printed
 layout were each checked once, by hand.
