@@ -1,4 +1,4 @@
-import test_tabs { css, open_tab }
+import test_tabs { css, open_tab, wait }
 import ../steps { set_clock, shown, tap_in, up_top }
 
 with test_tabs
@@ -64,6 +64,20 @@ test "undoing a Clear keeps the people who were counted since" {
   tab = open_tab("/")
   for step in ["Five more got off", "Clear", "One more got off", "Undo"] { tab.click(step) }
   expect shown(tab, ".counter b") == "6 | 0"
+}
+
+test "on a phone, Undo suits a glove, and a tap that's too late for it hits no other control" {
+  set_time_limit(120s)
+  (width, height) = each((360, 640), (390, 780))
+  tab = open_tab("/")
+  tab.resize(width, height)
+  for step in ["My own day", "Start counting", "Five more got off"] { tab.click(step) }
+  controls = tab.bounding_boxes(css("button"))
+  tab.click("Clear")
+  wait(1s)
+  undo = tab.bounding_box("Undo")
+  expect not controls.any(control => control.overlaps(undo))
+  expect undo.height >= 48.0 and undo.width >= 48.0
 }
 
 test "two tabs share one count, and record it once" {
