@@ -92,3 +92,15 @@ test "the report lists fixes and orders, and a cabin is full by the limit of its
   ]
   expect shown(tab, ".summary").contains("22 departures carried 240 people, and 2 left full.")
 }
+
+test "the printed report keeps its figures and signature, and has no buttons" {
+  set_time_limit(120s)
+  tab = open_tab("/")
+  set_clock(tab, 17, 40)
+  sign_off(tab, "At the hut")
+  expect tab.is_visible(css("button"))
+  tab.set_printing(true)
+  expect shown(tab, "blockquote > *") == "“At the hut” | Closed at 17:40, and signed by AK"
+  expect shown(tab, ".ledger dd") == "443 | +38 | −442 | −34 | −3 | 2"
+  expect not tab.is_visible(css("button"))
+}

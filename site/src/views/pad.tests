@@ -87,3 +87,12 @@ test "two tabs share one count, and record it once" {
   first.click("Confirm arrival")
   expect up_top(second) == "176" and second.is_disabled("Confirm arrival")
 }
+
+test "a count can be tapped, cleared, brought back and confirmed from the keyboard" {
+  tab = open_tab("/")
+  tab.focus("Five more got off")
+  for key in ["enter", "tab", "tab", "enter", "f8", "enter"] { tab.press(key) }
+  expect shown(tab, ".counter b") == "5 | 0" and not tab.is_visible("Undo")
+  tab.press_in("Confirm arrival", "enter")
+  expect up_top(tab) == "178"
+}
