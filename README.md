@@ -56,6 +56,25 @@ phone's clock. The two are saved apart.
 - Dragging the sample's clock back undoes a closing too. If a fix has left the count at that time
   below zero, or a closing unexplained, the earlier entries that no longer fit go as well.
 
+## Questions for the owner
+
+Each of these can mislead her or a reader of her report, and the brief doesn't settle it.
+
+1. **Should a mended capacity be logged?** She can raise it from 6 to 60 and confirm 10, and the
+   report's notes say nothing. And once any order has repeated a mistyped 60, Timetable won't lower
+   it, so she has to order lighter loads.
+2. **Should the headline count the pad?** If she forgets to confirm an arrival, it can say that nobody
+   needs a ride while the last cabin leaves. Only closing stops her.
+3. **Should the call leave a margin?** It allows for nobody else arriving, so a group that does can
+   turn a calm headline straight to red. Once the call is overdue, the forecast also fills cabins that
+   leave sooner than people could reach them.
+4. **Should entries have dates?** A day that's signed the next morning says "Closed at 23:59". And an
+   entry that's made while the phone's clock is ahead holds the day at that time until it catches up.
+5. **Should she be able to delete or rescue filed reports?** A full browser blocks a new day, and one
+   damaged report hides them all.
+6. **Should the sample refuse to go back to a time when its count was below zero?** It drops the
+   departures that don't fit, as above.
+
 ## What's proved
 
 These hold for every input, of the code in site/src/rules, for calls that return. That the screens
@@ -136,12 +155,12 @@ the pad. It assumes that a page behaves as Stet's experimental model says.
 - All else that's drawn or worded: how a time is written, a closed day's headline, the sentence under
   the headline, the chart, the cabins, the log and the report.
 - The buttons and forms, Undo, reading the phone's clock, the sample day and its clock, saving, two
-  tabs at once, and the fit on a phone.
+  tabs at once, the fit on a phone, and what's printed.
 - That an open day is never replaced, that a closed one is filed before the next starts, and that
   nothing that's begun on one day reaches another.
 
-No test sees a color, such as the red of those who wouldn't fit. Opening offline and the printed
-layout were each checked once, by hand.
+No test sees a color, such as the red of those who wouldn't fit. That, opening offline and the printed
+layout are only checked by hand.
 
 ## The code
 
