@@ -160,3 +160,12 @@ test orders_after_mending {
   960, 1080  => [960]
   1080, 900  => [1080]
 }
+
+test "mistyping the last cabin and putting it back doesn't lift a wind order" {
+  var day = new_day()
+  usual = copy day.timetable
+  day.record(600, :order(Service { capacity: 24, last_cabin: 960 }))
+  day.fix_timetable(601, Timetable { ..usual, service: Service { capacity: 24, last_cabin: 900 } })
+  day.fix_timetable(602, usual)
+  expect day.service().last_cabin <= 960
+}
