@@ -267,6 +267,9 @@ pub fn Day.fix_timetable(edit self, now: Minute, timetable: Timetable) {
     @service().last_cabin == if stands { ordered } else { mended }
   }
 
+  // However many mends there are, none keeps the line open past the time that she ordered.
+  claim if old @log.any(entry => entry.event is :order(_)) { @service().last_cabin <= ordered }
+
   // It's refused only on a closed day, or if a departure or an order wouldn't fit its cabin.
   spec fits_log = every entry in old @log {
     match entry.event {
