@@ -41,8 +41,8 @@ phone's clock. The two are saved apart.
 - **Timetable** mends a typing mistake, so it applies to the whole day, and isn't logged. Raise the
   capacity there from 6 to 60, and a departure that was confirmed as 6 can be fixed to 11, unless it
   left under an order. The capacity then can't go back below 11. A real change is an order.
-- A mended last cabin takes effect even under an order, and a new order is logged to say so. An order
-  to close earlier still, or to run later than the timetable had it, stands.
+- Mending the last cabin to before an order's brings that forward too, and logs a new order, unless
+  the old one ran later than the timetable. A mend never makes an order's last cabin later.
 - The forecast is for those who are up top now, and doesn't guess at later arrivals. It fills the
   last cabins, and the call comes the timetable's notice before the first of those.
 - Departures are evenly spaced, counted back from the last cabin. A recorded one uses up the nearest.

@@ -257,18 +257,17 @@ pub fn Day.fix_timetable(edit self, now: Minute, timetable: Timetable) {
   claim @log == old @log
     or @log == old @log + [Entry { at: max(now, old @last_entry_at()), event: :order(reissued) }]
 
-  // No cabin is promised after the mended last one, unless she has ordered the line to run late. An
-  // order to close earlier than that stands too.
-  spec usual = old @timetable.service.last_cabin
+  // No cabin is promised after the mended last one, unless she has ordered the line to run late.
+  spec has_order = old @log.any(entry => entry.event is :order(_))
   spec ordered = old @service().last_cabin
   spec mended = timetable.service.last_cabin
   claim if succeeds {
-    stands = ordered > usual or ordered < min(usual, mended)
+    stands = has_order and (ordered < mended or ordered > old @timetable.service.last_cabin)
     @service().last_cabin == if stands { ordered } else { mended }
   }
 
   // However many mends there are, none keeps the line open past the time that she ordered.
-  claim if old @log.any(entry => entry.event is :order(_)) { @service().last_cabin <= ordered }
+  claim if has_order { @service().last_cabin <= ordered }
 
   // It's refused only on a closed day, or if a departure or an order wouldn't fit its cabin.
   spec fits_log = every entry in old @log {
@@ -292,13 +291,12 @@ pub fn Day.fix_timetable(edit self, now: Minute, timetable: Timetable) {
   if @service() != service { @record(now, :order(service)) }
 }
 
-// An order for lighter loads only repeats the timetable's last cabin, mistyped or not. One that
-// closes the line early mustn't end up keeping it open late.
+// An order for lighter loads repeats the timetable's last cabin, mistyped or not. So unless it was
+// meant to keep the line open late, an order ends no later than the mended timetable.
 pub fn Day.service_if_mended(self, timetable: Timetable) -> Service {
   service = service_after(@log, timetable.service)
-  (usual, mended) = (@timetable.service.last_cabin, timetable.service.last_cabin)
-  follows = service.last_cabin == usual or mended < service.last_cabin < usual
-  if follows { Service { ..service, last_cabin: mended } } else { service }
+  if service.last_cabin > @timetable.service.last_cabin { return service }
+  Service { ..service, last_cabin: min(service.last_cabin, timetable.service.last_cabin) }
 }
 
 fn capacity_needed(entry: Entry) -> Int {

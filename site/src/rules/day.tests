@@ -155,7 +155,7 @@ fn orders_after_mending(ordered: Minute, mended: Minute) -> List<Minute> {
 test orders_after_mending {
   1020, 900  => [1020, 900]
   1020, 1020 => [1020]
-  1020, 1080 => [1020, 1080]
+  1020, 1080 => [1020]
   960, 900   => [960, 900]
   960, 1080  => [960]
   1080, 900  => [1080]
