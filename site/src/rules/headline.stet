@@ -79,6 +79,8 @@ pub proof fn calm_means_there_is_time(day: Day, service: Service, now: Minute) {
 
   if forecast(day, service, now) returns plan and plan.left_over == 0 and day.up_top() > 0 {
     cabin = plan.cabins[plan.cabins.size - cabins_needed]
+
+    // The cabins are evenly spaced, so this is the one that the claim is about.
     prove cabin.at == first_needed
 
     // That cabin has people in it, so the forecast's call comes the full notice before it.

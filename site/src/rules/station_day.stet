@@ -44,7 +44,7 @@ pub fn file_report(edit filed: List<StationDay>, closed: StationDay) {
     if i < 59 and (earlier.id is none or earlier.id != closed.id) { filed.has(earlier) }
   }
 
-  is_refiled = filed.first() is some(newest) and (newest == closed or (closed.id is not none and newest.id == closed.id))
-  if is_refiled { filed[0] = closed } else { filed.insert(0, closed) }
+  has_same_id = closed.id is not none and filed.first()?.id == closed.id
+  if has_same_id or filed.first() == closed { filed[0] = closed } else { filed.insert(0, closed) }
   filed.truncate(reports_kept)
 }

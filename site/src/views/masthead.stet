@@ -9,8 +9,7 @@ import ./setup { SetupDialog }
 
 var is_setting_up = false
 
-// The dialog's fields, and whether it starts a day or mends one, come from the day that it opened
-// on.
+// The dialog was filled in for one day, and mustn't be saved over another, or over a newer mend.
 task close_stale_setup {
   restart on desk.which_day, desk.day.timetable, desk.day.is_closed()
 
