@@ -1,39 +1,9 @@
-import test_tabs { BrowserTab, css, open_blank_tab, wait }
+import test_tabs { BrowserTab, css, wait }
 import ./rules/entries { Closing, Service }
 import ./rules/helpers { new_day, trip }
-import ./steps { shown, sign_off, tap_in, up_top }
+import ./steps { open_in_japan, open_own_day, open_setup, shown, sign_off, tap_in, up_top }
 
 with test_tabs
-
-fn open_in_japan() -> BrowserTab {
-  tab = open_blank_tab()
-  tab.set_time_zone("Asia/Tokyo")
-  tab.visit("/")
-  tab
-}
-
-// Opens the setup at 16:00 local time, which is 07:00 UTC.
-fn open_setup() -> BrowserTab {
-  tab = open_in_japan()
-  since_midnight = time.time_of_day(Clock.now()).ms_since_midnight()
-  wait(Duration.from_ms((7h.ms() - since_midnight).floor_mod(24h.ms())))
-  tab.click("My own day")
-  tab
-}
-
-// This has 13 people up top, and a cabin for 6 every 10 minutes until 17:05.
-fn open_own_day() -> BrowserTab {
-  tab = open_setup()
-  tab.type("Last cabin down", "17:05")
-  tab.type("Minutes between cabins", "10")
-  tab.type("Cabin capacity", "6")
-  tab.type("Minutes for people to come when called", "20")
-  tab.click("Start counting")
-  expect shown(tab, "h1") == "Nobody needs a ride down"
-  tap_in(tab, 13, "got off")
-  tab.click("Confirm arrival")
-  tab
-}
 
 test "her own day runs by her timetable and the phone's clock" {
   tab = open_own_day()

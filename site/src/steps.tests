@@ -1,5 +1,6 @@
 // Steps and readings that the page tests share.
-import test_tabs { BrowserTab, css }
+import test_tabs { BrowserTab, css, open_blank_tab, wait }
+import time
 import ./rules/minutes { hm }
 
 pub fn set_clock(tab: BrowserTab, hour: Int, minute: Int) {
@@ -20,4 +21,40 @@ pub fn sign_off(tab: BrowserTab, explanation: Str) {
   tab.type(css("textarea"), explanation)
   tab.type("Signed by", "AK")
   tab.click("Close the day")
+}
+
+pub fn open_in_japan() -> BrowserTab {
+  tab = open_blank_tab()
+  tab.set_time_zone("Asia/Tokyo")
+  tab.visit("/")
+  tab
+}
+
+// Opens the setup at 16:00 local time, which is 07:00 UTC.
+pub fn open_setup() -> BrowserTab {
+  tab = open_in_japan()
+  since_midnight = time.time_of_day(Clock.now()).ms_since_midnight()
+  wait(Duration.from_ms((7h.ms() - since_midnight).floor_mod(24h.ms())))
+  tab.click("My own day")
+  tab
+}
+
+// It's March 2, with a cabin every 10 minutes until 17:05, and 20 minutes' notice.
+pub fn open_empty_day(capacity: Int = 6) -> BrowserTab {
+  tab = open_setup()
+  tab.type("Last cabin down", "17:05")
+  tab.type("Minutes between cabins", "10")
+  tab.type("Cabin capacity", "{capacity}")
+  tab.type("Minutes for people to come when called", "20")
+  tab.click("Start counting")
+  expect shown(tab, "h1") == "Nobody needs a ride down"
+  tab
+}
+
+// That day, with 13 people up top.
+pub fn open_own_day(capacity: Int = 6) -> BrowserTab {
+  tab = open_empty_day(capacity)
+  tap_in(tab, 13, "got off")
+  tab.click("Confirm arrival")
+  tab
 }
