@@ -269,17 +269,15 @@ pub fn Day.fix_timetable(edit self, now: Minute, timetable: Timetable) {
   // However many mends there are, none keeps the line open past the time that she ordered.
   claim if has_order { @service().last_cabin <= ordered }
 
-  // It's refused only on a closed day, or if a departure or an order wouldn't fit its cabin.
-  spec fits_log = every entry in old @log {
-    match entry.event {
-      :trip(trip) if trip.tally.kind == :departure =>
-        trip.tally.riders <= timetable.service.capacity
-      :order(service) => service.capacity <= timetable.service.capacity
-      else => true
-    }
-  }
-
+  // It's refused only on a closed day, or if a departure carried more than the cabin would take.
+  spec rated = timetable.service.capacity
+  spec fits_log = every entry in old @log { entry.riders(:departure) <= rated }
   claim succeeds == (fits_log and not old @is_closed())
+
+  // The load in force is then the smaller of the latest order's and the mended one.
+  claim if succeeds {
+    @service().capacity == min(service_after(old @log, timetable.service).capacity, rated)
+  }
 
   if @is_closed() { fail Refusal.closed }
   if @log.any(entry => capacity_needed(entry) > timetable.service.capacity) {
