@@ -41,6 +41,8 @@ phone's clock. The two are saved apart.
 - **Timetable** mends a typing mistake, so it applies to the whole day, and isn't logged. Raise the
   capacity there from 6 to 60, and a departure that was confirmed as 6 can be fixed to 11, unless it
   left under an order. The capacity then can't go back below 11. A real change is an order.
+- The capacity can be mended to below an order's. The order stays in the log as written, and the
+  smaller of the two is in force.
 - Mending the last cabin to before an order's brings that forward too, and logs a new order, unless
   the old one ran later than the timetable. A mend never makes an order's last cabin later.
 - The forecast is for those who are up top now, and doesn't guess at later arrivals. It fills the
@@ -87,14 +89,13 @@ pass it the right day and time, and show its answers, is only tested.
 - After a fix, it's at least those who have come up since any later point in the log, less those who
   have gone or been corrected away since. The chart can still dip below zero between a fixed trip and
   the correction that makes up for it.
-- A departure can't be confirmed above the capacity in force at that moment, which is the latest
-  order's, or else the timetable's.
-- Afterward, however it's fixed, it stays within the latest order before it. If there was none, it
-  stays within the timetable's capacity as that now stands, which may have been mended since. No order
-  is above the timetable's capacity.
+- A departure can't be confirmed above the capacity in force at that moment, which is the smaller of
+  the latest order's and the timetable's.
+- Afterward, however it's fixed, it stays within the latest order before it, and within the
+  timetable's capacity as that now stands, which may have been mended since.
 - Recording adds one entry and changes no other. Fixing a trip changes that trip alone, and keeps its
   time and its first figures. A refusal changes nothing.
-- Mending the timetable changes no entry, and adds at most one order, with the same loads as before.
+- Mending the timetable changes no entry, and adds at most one order, for the load then in force.
   The mended last cabin is then in force, unless she had ordered an earlier one, or one later than
   the old timetable's.
 - On an open day, each of these is refused for the reasons given, and no other:
@@ -103,7 +104,7 @@ pass it the right day and time, and show its answers, is only tested.
   - a fix, also if it would cancel out people who came up later;
   - a correction, if the count would go below zero;
   - an order, if it's above the timetable's capacity;
-  - a mended timetable, if a departure or an order in the log is above its capacity;
+  - a mended timetable, if a departure in the log is above its capacity;
   - a closing, if the pad has a count, or anyone is unaccounted for with no explanation.
 - A closed day has nobody unaccounted for, or has an explanation. It can be reopened, which is
   logged, and until then it takes no other entry, no fix, no timetable and no count on the pad.

@@ -27,10 +27,8 @@ pub type Day { pub readonly timetable: Timetable, pub readonly log: List<Entry> 
   claim every i in 0..@log.size {
     @log[i].riders(:departure) <= service_after(@log[..i], @timetable.service).capacity
   }
-  // No order lets a cabin take more than it was built for.
-  claim every entry in @log {
-    if entry.event is :order(service) { service.capacity <= @timetable.service.capacity }
-  }
+  // No departure is above what the cabin was built for, whatever an order says.
+  claim every entry in @log { entry.riders(:departure) <= @timetable.service.capacity }
   // A count below zero would hide the next people to arrive.
   claim up_top(@log) >= 0
   // A closed day has nobody unaccounted for, or says why.
@@ -69,14 +67,22 @@ pub fn Day.up_top(self) -> Int {
   up_top(@log)
 }
 
-pub fn Day.service(self) -> Service {
-  claim result == service_after(@log, @timetable.service)
+// An order stays in the log as it was written, so its load can be above a mended capacity.
+fn in_force(log: [Entry], timetable: Timetable) -> Service {
+  ordered = service_after(log, timetable.service)
+  Service { ..ordered, capacity: min(ordered.capacity, timetable.service.capacity) }
+}
 
-  service_after(@log, @timetable.service)
+pub fn Day.service(self) -> Service {
+  spec ordered = service_after(@log, @timetable.service)
+  claim result.last_cabin == ordered.last_cabin
+  claim result.capacity == min(ordered.capacity, @timetable.service.capacity)
+
+  in_force(@log, @timetable)
 }
 
 pub fn Day.capacity_at(self, index: Size) -> Capacity {
-  service_after(@log[..index], @timetable.service).capacity
+  in_force(@log[..index], @timetable).capacity
 }
 
 pub fn Day.closing(self) -> Closing? { closing_of(@log) }
@@ -222,7 +228,8 @@ pub fn Day.fix_trip(edit self, index: Size, tally: Tally) {
 
   // A fix isn't refused because loads were made lighter after the trip.
   claim if not old @is_closed() and (old @log).get(index)?.tally() is some(recorded) {
-    limit = service_after((old @log)[..index], @timetable.service).capacity
+    ordered = service_after((old @log)[..index], @timetable.service)
+    limit = min(ordered.capacity, @timetable.service.capacity)
     count = old @up_top() - recorded.change() + tally.change()
     fails
       == ((tally.kind == :departure and tally.riders > limit)
@@ -252,8 +259,13 @@ pub fn Day.fix_timetable(edit self, now: Minute, timetable: Timetable) {
   claim if fails { identical(self, old self) }
   claim @timetable == if succeeds { timetable } else { old @timetable }
 
+  // The load in force is then the smaller of the latest order's and the mended one.
+  spec rated = timetable.service.capacity
+  spec load = min(service_after(old @log, timetable.service).capacity, rated)
+  claim if succeeds { @service().capacity == load }
+
   // No entry changes. If the last cabin of an order has to move, a new order says so.
-  spec reissued = Service { ..old @service(), last_cabin: timetable.service.last_cabin }
+  spec reissued = Service { capacity: load, last_cabin: timetable.service.last_cabin }
   claim @log == old @log
     or @log == old @log + [Entry { at: max(now, old @last_entry_at()), event: :order(reissued) }]
 
@@ -270,17 +282,11 @@ pub fn Day.fix_timetable(edit self, now: Minute, timetable: Timetable) {
   claim if has_order { @service().last_cabin <= ordered }
 
   // It's refused only on a closed day, or if a departure carried more than the cabin would take.
-  spec rated = timetable.service.capacity
   spec fits_log = every entry in old @log { entry.riders(:departure) <= rated }
   claim succeeds == (fits_log and not old @is_closed())
 
-  // The load in force is then the smaller of the latest order's and the mended one.
-  claim if succeeds {
-    @service().capacity == min(service_after(old @log, timetable.service).capacity, rated)
-  }
-
   if @is_closed() { fail Refusal.closed }
-  if @log.any(entry => capacity_needed(entry) > timetable.service.capacity) {
+  if @log.any(entry => entry.riders(:departure) > timetable.service.capacity) {
     fail Refusal.cabin_too_small
   }
 
@@ -292,11 +298,7 @@ pub fn Day.fix_timetable(edit self, now: Minute, timetable: Timetable) {
 // An order for lighter loads repeats the timetable's last cabin, mistyped or not. So unless it was
 // meant to keep the line open late, an order ends no later than the mended timetable.
 pub fn Day.service_if_mended(self, timetable: Timetable) -> Service {
-  service = service_after(@log, timetable.service)
+  service = in_force(@log, timetable)
   if service.last_cabin > @timetable.service.last_cabin { return service }
   Service { ..service, last_cabin: min(service.last_cabin, timetable.service.last_cabin) }
-}
-
-fn capacity_needed(entry: Entry) -> Int {
-  if entry.event is :order(service) { service.capacity } else { entry.riders(:departure) }
 }

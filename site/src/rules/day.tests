@@ -124,12 +124,22 @@ test "a mended timetable moves the limit of earlier departures, but not of those
   expect day.fix_trip(1, departure_of(12)) fails Refusal.over_capacity(11)
 }
 
-test "a timetable can't be mended to below an order, but can to below an arrival" {
+test "a timetable can be mended to below an order or an arrival, and the order outlasts that" {
   var day = new_day()
   for event in [trip(:arrival, 20), limit(10)] { day.record(600, event) }
-  expect day.fix_timetable(601, rated_for(9)) fails Refusal.cabin_too_small
-  day.fix_timetable(601, rated_for(10))
-  expect day.timetable == rated_for(10)
+  day.fix_timetable(601, rated_for(9))
+  expect day.timetable == rated_for(9) and day.log[1].event == limit(10)
+  expect day.record(602, trip(:departure, 10)) fails Refusal.over_capacity(9)
+  day.fix_timetable(603, rated_for(24))
+  expect day.service().capacity == 10
+}
+
+test "an order that a mend brings forward names no load above the mended capacity" {
+  var day = new_day()
+  day.record(600, limit(10))
+  service = Service { capacity: 6, last_cabin: 900 }
+  day.fix_timetable(601, Timetable { ..day.timetable, service })
+  expect day.log[0].event == limit(10) and day.log.last()?.event == :order(service)
 }
 
 test "fixing an early trip can't cancel out people who came up after the last departure" {

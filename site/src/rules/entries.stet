@@ -110,7 +110,7 @@ pub fn up_top(log: [Entry]) -> Int {
   log.sum(entry => entry.change())
 }
 
-// The service in force after these entries is the latest order, or else what the day opened with.
+// The latest order among these entries, or else what the day opened with.
 pub fn service_after(log: [Entry], opening: Service) -> Service {
   for entry in reverse log {
     if entry.event is :order(service) { return service }
