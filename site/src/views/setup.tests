@@ -1,5 +1,5 @@
 import test_tabs { BrowserTab, css }
-import ../steps { open_own_day, shown, tap_in, up_top }
+import ../steps { open_empty_day, open_own_day, shown, tap_in, up_top }
 
 with test_tabs
 
@@ -55,4 +55,35 @@ test "a departure under an order limits a mend, and the mend then limits its fix
   expect shown(tab, ".refusal") == "Too many: the limit for this cabin is 6."
   for step in ["Cancel", "Report"] { tab.click(step) }
   expect up_top(tab) == "7" and shown(tab, ".summary").contains("and 1 left full.")
+}
+
+test "a mend is in the log, the report's notes and the download, unless it changed nothing" {
+  tab = open_own_day()
+  tab.click("Timetable")
+  tab.type("Cabin capacity", "60")
+  tab.type("Minutes for people to come when called", "30")
+  for step in ["Save", "Departure"] { tab.click(step) }
+  tap_in(tab, 10, "got on")
+  for step in ["Confirm departure", "Timetable", "Save"] { tab.click(step) }
+  tab.reload()
+
+  changes = "capacity from 6 to 60, notice from 20 to 30 minutes"
+  tab.click("Log")
+  expect tab.texts(css("tbody tr")) == [
+    "16:00 Departure 10 got on 3 Fix",
+    "16:00 Timetable mended {changes} 13",
+    "16:00 Arrival 13 got off 13 Fix",
+  ]
+  for step in ["Report", "Download"] { tab.click(step) }
+  expect shown(tab, ".notes li") == "16:00 Timetable mended: {changes}"
+  expect tab.downloads()[0].text().contains("\n16:00 Timetable mended: {changes}\n")
+}
+
+test "a mend before the day's first entry isn't logged" {
+  tab = open_empty_day()
+  mend_capacity(tab, 60)
+  tab.click("What if")
+  expect shown(tab, ".dial output") == "17:05 | 60"
+  tab.click("Log")
+  expect tab.is_visible("Nothing has been recorded yet.")
 }
