@@ -3,8 +3,8 @@ import json { Json }
 import page
 import storage
 import time
-import ./rules/day { Day, Timetable }
-import ./rules/entries { Closing, Event, Kind, Tally }
+import ./rules/day { Day }
+import ./rules/entries { Closing, Event, Kind, Tally, Timetable }
 import ./rules/minutes { Minute, hm }
 import ./rules/sample { Sample, final_minute }
 import ./rules/shift { Shift, Unsigned }

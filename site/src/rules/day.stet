@@ -1,15 +1,8 @@
 // One day at the top station. Other files can read a Day, but can only change it by the methods
 // here, so its claims hold whatever the page does.
 import json { Json }
-import ./entries { Capacity, Closing, Entry, Event, Service, Tally, Trip, service_after, up_top }
+import ./entries { Capacity, Closing, Entry, Event, Mend, Service, Tally, Timetable, Trip, service_after, up_top }
 import ./minutes { Minute }
-
-pub type Interval = Int where 2 <= it <= 60, "Cabins leave every 2 to 60 minutes."
-pub type Notice = Int where 0 <= it <= 120, "Allow from 0 to 120 minutes."
-
-// Departures are `interval` apart, counted back from the last cabin. `notice` is how long people
-// take to reach the station once they're called.
-pub data Timetable { opens: Minute, interval: Interval, notice: Notice, service: Service }
 
 pub type Refusal =
   | over_capacity(capacity: Int)
@@ -38,6 +31,8 @@ pub type Day { pub readonly timetable: Timetable, pub readonly log: List<Entry> 
   claim every i in 1..@log.size { @log[i - 1].at <= @log[i].at }
   // Any entry after a closing opens the day again, so the only one that may follow says so.
   claim every method { stays_closed_or_reopens(old self, self) }
+  // Once the day has an entry, its timetable can't change without a trace, and the trace stays.
+  claim every method { logs_and_keeps_mends(old self, self) }
 
 pub Day is Json
 
@@ -48,6 +43,14 @@ spec fn stays_closed_or_reopens(before: Day, after: Day) -> Bool {
       or (after.log.last() is some(added)
         and added.event is :reopening
         and after.log == before.log + [added]))
+}
+
+spec fn logs_and_keeps_mends(before: Day, after: Day) -> Bool {
+  mend = Event.mend(Mend { was: before.timetable, became: after.timetable })
+  (before.log.is_empty()
+    or after.timetable == before.timetable
+    or after.log.get(before.log.size)?.event == mend)
+    and every i, entry in before.log { entry.event is not :mend(_) or after.log.get(i) == entry }
 }
 
 fn closing_of(log: [Entry]) -> Closing? {

@@ -39,9 +39,18 @@ pub data Correction { change: Adjustment, reason: Words, signed_by: Words }
 // How the line is being run.
 pub data Service { capacity: Capacity, last_cabin: Minute }
 
+pub type Interval = Int where 2 <= it <= 60, "Cabins leave every 2 to 60 minutes."
+pub type Notice = Int where 0 <= it <= 120, "Allow from 0 to 120 minutes."
+
+// Departures are `interval` apart, counted back from the last cabin. `notice` is how long people
+// take to reach the station once they're called.
+pub data Timetable { opens: Minute, interval: Interval, notice: Notice, service: Service }
+
+pub data Mend { was: Timetable, became: Timetable }
+
 pub data Closing { explanation: Words?, signed_by: Words }
 
-pub type Event = trip(Trip) | correction(Correction) | order(Service) | closing(Closing) | reopening
+pub type Event = trip(Trip) | correction(Correction) | order(Service) | closing(Closing) | reopening | mend(Mend)
 
 pub data Entry { at: Minute, event: Event }
 pub Entry is Json

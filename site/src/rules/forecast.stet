@@ -1,6 +1,6 @@
 // Whether everyone will get down, and how long the call can be left.
-import ./day { Day, Interval, Notice }
-import ./entries { Capacity, Service }
+import ./day { Day }
+import ./entries { Capacity, Interval, Notice, Service }
 import ./minutes { Minute }
 
 pub data Cabin { at: Int, riders: Int }

@@ -1,5 +1,4 @@
-import ./day { Timetable }
-import ./entries { Headcount, Kind, Tally, Trip }
+import ./entries { Headcount, Kind, Tally, Timetable, Trip }
 import ./minutes { hm }
 
 const usual = Service { capacity: 20, last_cabin: hm(17, 0) }

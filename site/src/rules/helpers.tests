@@ -1,5 +1,5 @@
-import ./day { Day, Timetable }
-import ./entries { Event, Headcount, Kind, Service, Tally, Trip }
+import ./day { Day }
+import ./entries { Event, Headcount, Kind, Service, Tally, Timetable, Trip }
 import ./minutes { hm }
 
 pub fn new_day() -> Day {

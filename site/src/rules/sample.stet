@@ -1,8 +1,8 @@
 // A busy day to practice on. As its clock moves on, a colleague records the trips, through the same
 // rules as anyone else.
 import json { Json }
-import ./day { Day, Timetable }
-import ./entries { Correction, Event, Headcount, Kind, Service, Tally, Trip }
+import ./day { Day }
+import ./entries { Correction, Event, Headcount, Kind, Service, Tally, Timetable, Trip }
 import ./forecast { forecast }
 import ./minutes { Minute, hm }
 import ./shift { Shift }

@@ -1,6 +1,6 @@
 // The words for entries and refusals, which the pad, the log and the report share.
 import ./day { Refusal }
-import ./entries { Event, Kind, Service, Tally }
+import ./entries { Event, Kind, Mend, Service, Tally }
 import ./headline { people }
 import ./minutes { clock_text }
 
@@ -28,6 +28,7 @@ pub fn event_name(event: Event) -> Str {
     :order(_) => "Order"
     :closing(_) => "Closed"
     :reopening => "Reopened"
+    :mend(_) => "Timetable mended"
   }
 }
 
@@ -45,7 +46,28 @@ pub fn event_text(event: Event) -> Text {
       "“{explanation}”, signed {closing.signed_by}"
     }
     :reopening => "the tally goes on"
+    :mend(mend) => mend_text(mend)
   }
+}
+
+fn mend_text(mend: Mend) -> Text {
+  (was, became) = (mend.was, mend.became)
+  changes = [
+    change_text("opening", clock_text(was.opens), clock_text(became.opens)),
+    change_text(
+      "last cabin",
+      clock_text(was.service.last_cabin),
+      clock_text(became.service.last_cabin),
+    ),
+    change_text("time between cabins", "{was.interval}", "{became.interval}", unit: " minutes"),
+    change_text("capacity", "{was.service.capacity}", "{became.service.capacity}"),
+    change_text("notice", "{was.notice}", "{became.notice}", unit: " minutes"),
+  ]
+  changes.filter_map(change => change).join(", ")
+}
+
+fn change_text(field: Str, was: Str, became: Str, unit: Str = "") -> Text? {
+  if was == became { none } else { "{field} from {was} to {became}{unit}" }
 }
 
 fn tally_text(tally: Tally) -> Text {

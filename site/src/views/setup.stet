@@ -1,8 +1,7 @@
 import time { TimeOfDay }
 import widgets/dialog
 import ../desk
-import ../rules/day { Interval, Notice, Timetable }
-import ../rules/entries { Capacity, Service }
+import ../rules/entries { Capacity, Interval, Notice, Service, Timetable }
 import ../rules/minutes { Minute, hm }
 import ../rules/wording { explain, service_text }
 
