@@ -38,9 +38,11 @@ phone's clock. The two are saved apart.
 - For the same reason, a fix can't cancel out people who came up later. If it would have more going
   down than were up top at some point, it waits until a later correction adds them.
 - An arrival above the capacity is accepted, since those people are up top regardless.
-- **Timetable** mends a typing mistake, so it applies to the whole day, and isn't logged. Raise the
-  capacity there from 6 to 60, and a departure that was confirmed as 6 can be fixed to 11, unless it
-  left under an order. The capacity then can't go back below 11. A real change is an order.
+- **Timetable** mends a typing mistake, so it applies to the whole day. Raise the capacity there from
+  6 to 60, and a departure that was confirmed as 6 can be fixed to 11, unless it left under an order.
+  The capacity then can't go back below 11. A real change is an order.
+- Once the day has an entry, a mend is logged with the old and new value of each field that changed.
+  It's in the report's notes and the download too.
 - The capacity can be mended to below an order's. The order stays in the log as written, and the
   smaller of the two is in force.
 - Mending the last cabin to before an order's brings that forward too, and logs a new order, unless
@@ -95,7 +97,10 @@ pass it the right day and time, and show its answers, is only tested.
   timetable's capacity as that now stands, which may have been mended since.
 - Recording adds one entry and changes no other. Fixing a trip changes that trip alone, and keeps its
   time and its first figures. A refusal changes nothing.
-- Mending the timetable changes no entry, and adds at most one order, for the load then in force.
+- Once the day has an entry, nothing changes its timetable without logging the old one and the new.
+  That entry never changes, and is among those picked for the report's notes. A save that changes
+  nothing logs nothing.
+- Mending the timetable changes no entry, and may also add one order, for the load then in force.
   The mended last cabin is then in force, unless she had ordered an earlier one, or one later than
   the old timetable's.
 - On an open day, each of these is refused for the reasons given, and no other:

@@ -370,7 +370,11 @@ test "Fix holds a departure to the timetable as it has been mended" {
   for step in ["Cancel", "Timetable"] { tab.click(step) }
   tab.type("Cabin capacity", "60")
   for step in ["Save", "Fix the 16:00 departure", "Five more got on", "Save"] { tab.click(step) }
-  expect tab.texts(css(".entry")) == ["Departure 11 got on (was 6 got on)", "Arrival 13 got off"]
+  expect tab.texts(css(".entry")) == [
+    "Timetable mended capacity from 6 to 60",
+    "Departure 11 got on (was 6 got on)",
+    "Arrival 13 got off",
+  ]
 
   tab.click("Timetable")
   tab.type("Cabin capacity", "6")

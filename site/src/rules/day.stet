@@ -1,7 +1,9 @@
 // One day at the top station. Other files can read a Day, but can only change it by the methods
 // here, so its claims hold whatever the page does.
 import json { Json }
-import ./entries { Capacity, Closing, Entry, Event, Mend, Service, Tally, Timetable, Trip, service_after, up_top }
+import ./entries {
+  Capacity, Closing, Entry, Event, Mend, Service, Tally, Timetable, Trip, service_after, up_top,
+}
 import ./minutes { Minute }
 
 pub type Refusal =
@@ -48,8 +50,8 @@ spec fn stays_closed_or_reopens(before: Day, after: Day) -> Bool {
 spec fn logs_and_keeps_mends(before: Day, after: Day) -> Bool {
   mend = Event.mend(Mend { was: before.timetable, became: after.timetable })
   (before.log.is_empty()
-    or after.timetable == before.timetable
-    or after.log.get(before.log.size)?.event == mend)
+      or after.timetable == before.timetable
+      or after.log.get(before.log.size)?.event == mend)
     and every i, entry in before.log { entry.event is not :mend(_) or after.log.get(i) == entry }
 }
 
@@ -267,10 +269,17 @@ pub fn Day.fix_timetable(edit self, now: Minute, timetable: Timetable) {
   spec load = min(service_after(old @log, timetable.service).capacity, rated)
   claim if succeeds { @service().capacity == load }
 
-  // No entry changes. If the last cabin of an order has to move, a new order says so.
+  // No entry changes. Once there's one, a mend that changes anything is logged. If the last cabin
+  // of an order has to move, a new order says so.
+  spec at = max(now, old @last_entry_at())
+  spec logged = Entry { at, event: :mend(Mend { was: old @timetable, became: timetable }) }
   spec reissued = Service { capacity: load, last_cabin: timetable.service.last_cabin }
-  claim @log == old @log
-    or @log == old @log + [Entry { at: max(now, old @last_entry_at()), event: :order(reissued) }]
+  claim if fails or (old @log).is_empty() or timetable == old @timetable {
+    @log == old @log
+  } else {
+    @log == old @log + [logged]
+      or @log == old @log + [logged, Entry { at, event: :order(reissued) }]
+  }
 
   // No cabin is promised after the mended last one, unless she has ordered the line to run late.
   spec has_order = old @log.any(entry => entry.event is :order(_))
@@ -294,7 +303,11 @@ pub fn Day.fix_timetable(edit self, now: Minute, timetable: Timetable) {
   }
 
   service = @service_if_mended(timetable)
-  @timetable = timetable
+  was = replace(edit @timetable, timetable)
+  if was != timetable and not @log.is_empty() {
+    @record(now, :mend(Mend { was, became: timetable }))
+  }
+
   if @service() != service { @record(now, :order(service)) }
 }
 
