@@ -73,7 +73,7 @@ view TallyScreen() {
   live plan = forecast(desk.day, desk.day.service(), desk.now)
 
   <div class="spread">
-    <Story day={desk.day} plan={@plan} now={desk.now}/>
+    <Story shift={desk.shift} plan={@plan} now={desk.now}/>
     <Pad/>
     if not desk.day.is_closed() {
       <Cabins plan={@plan} rated={desk.day.timetable.service.capacity}/>

@@ -50,7 +50,13 @@ pub data Mend { was: Timetable, became: Timetable }
 
 pub data Closing { explanation: Words?, signed_by: Words }
 
-pub type Event = trip(Trip) | correction(Correction) | order(Service) | closing(Closing) | reopening | mend(Mend)
+pub type Event =
+  | trip(Trip)
+  | correction(Correction)
+  | order(Service)
+  | closing(Closing)
+  | reopening
+  | mend(Mend)
 
 pub data Entry { at: Minute, event: Event }
 pub Entry is Json

@@ -3,15 +3,16 @@ import ./day { Day }
 import ./entries { Service }
 import ./forecast { Forecast, forecast, is_to_come }
 import ./minutes { Minute, clock_text }
+import ./shift { Shift }
 
 pub type Tone = calm | urgent | alarm
 
 // The deck is the smaller sentence under a newspaper's headline.
 pub data Headline { title: Text, deck: Text, tone: Tone = :calm }
 
-pub fn headline(day: Day, plan: Forecast, now: Minute) -> Headline {
-  spec is_open = not day.is_closed()
-  spec is_anyone_stranded = if is_open { plan.left_over > 0 } else { day.up_top() > 0 }
+pub fn headline(shift: Shift, plan: Forecast, now: Minute) -> Headline {
+  spec is_open = not shift.day.is_closed()
+  spec is_anyone_stranded = if is_open { plan.left_over > 0 } else { shift.day.up_top() > 0 }
   spec is_call_due = is_open and plan.call_at is some(call) and call <= now
   claim (result.tone == :alarm) == is_anyone_stranded
   claim (result.tone == :calm) == (not is_anyone_stranded and not is_call_due)
@@ -34,7 +35,15 @@ pub fn headline(day: Day, plan: Forecast, now: Minute) -> Headline {
     }
   }
 
-  if day.is_closed() { return closed(day) }
+  // It never says that nobody needs a ride while someone on the pad does.
+  claim every tally in shift.unconfirmed {
+    if (tally.kind == :arrival and tally.riders > tally.walking_down)
+        or (tally.kind == :on_foot and tally.riders > 0) {
+      result.title != "Nobody needs a ride down"
+    }
+  }
+
+  if shift.day.is_closed() { return closed(shift.day) }
   if plan.left_over > 0 { return short_of_seats(plan) }
 
   last_cabin = clock_text(plan.service.last_cabin)
@@ -65,11 +74,12 @@ pub fn headline(day: Day, plan: Forecast, now: Minute) -> Headline {
 
 // The harm is that she waits on a calm headline, and someone is left behind. So if it's calm, the
 // last few cabins can take everyone, and none of them has gone or leaves within the notice.
-pub proof fn calm_means_there_is_time(day: Day, service: Service, now: Minute) {
+pub proof fn calm_means_there_is_time(shift: Shift, service: Service, now: Minute) {
+  spec day = shift.day
   spec cabins_needed = day.up_top().ceil_div(service.capacity)
   spec first_needed = service.last_cabin - (cabins_needed - 1) * day.timetable.interval
   claim if forecast(day, service, now) returns plan
-      and headline(day, plan, now) returns words
+      and headline(shift, plan, now) returns words
       and words.tone == :calm
       and day.up_top() > 0 {
     not day.is_closed()

@@ -10,7 +10,7 @@ fn day_with(crowd: Headcount) -> Day {
 }
 
 fn read_at(day: Day, now: Minute) -> Headline {
-  headline(day, forecast(day, day.service(), now), now)
+  headline(Shift { day }, forecast(day, day.service(), now), now)
 }
 
 fn tone_and_title(crowd: Headcount, now: Minute) -> Text {

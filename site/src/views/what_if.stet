@@ -40,7 +40,7 @@ pub view WhatIfScreen() {
 
   <div class="spread what-if">
     <Story
-      day={desk.day}
+      shift={desk.shift}
       plan={@plan}
       now={desk.now}
       kicker={if @is_trial { "Only a trial: nothing has changed" } else { "As things stand" }}
