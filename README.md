@@ -47,6 +47,10 @@ phone's clock. The two are saved apart.
   smaller of the two is in force.
 - Mending the last cabin to before an order's brings that forward too, and logs a new order, unless
   the old one ran later than the timetable. A mend never makes an order's last cabin later.
+- Those "on the pad" are an unconfirmed arrival's riders less those of them walking down, never below
+  zero, plus unconfirmed walkers who want a ride. Tally and What if say how many, under the headline.
+  With nobody else up top, the headline asks her to confirm them. The count and the forecast leave
+  them out.
 - The forecast is for those who are up top now, and doesn't guess at later arrivals. It fills the
   last cabins, and the call comes the timetable's notice before the first of those.
 - Departures are evenly spaced, counted back from the last cabin. A recorded one uses up the nearest.
@@ -134,8 +138,10 @@ pass it the right day and time, and show its answers, is only tested.
 **The headline**
 
 - On an open day it's an alarm just when someone won't fit, and says how many. Otherwise it says to
-  call now if the call is due, and it's calm only if neither is so. On a closed day it's an alarm just
-  when someone is unaccounted for.
+  confirm those on the pad if nobody else is up top, or to call now if the call is due. It's calm only
+  if none of those is so. On a closed day it's an alarm just when someone is unaccounted for.
+- It never says that nobody needs a ride while someone on the pad does. How many are on the pad, and
+  the warning that says so, are only tested.
 - If it's calm, the cabins that leave more than the notice from now can take everyone up top. During
   a trial, those are the trial's cabins. People who are still on the pad aren't counted.
 - A real day's time is the phone's, as it was last read, or its last entry's if that's later. Once its

@@ -14,11 +14,22 @@ pub fn headline(shift: Shift, plan: Forecast, now: Minute) -> Headline {
   spec is_open = not shift.day.is_closed()
   spec is_anyone_stranded = if is_open { plan.left_over > 0 } else { shift.day.up_top() > 0 }
   spec is_call_due = is_open and plan.call_at is some(call) and call <= now
+  spec is_nobody_counted = not is_anyone_stranded and (not is_open or plan.call_at is none)
+  spec is_everyone_on_the_pad = is_nobody_counted and shift.on_the_pad() > 0
   claim (result.tone == :alarm) == is_anyone_stranded
-  claim (result.tone == :calm) == (not is_anyone_stranded and not is_call_due)
+  claim (result.tone == :calm)
+    == (not is_anyone_stranded and not is_call_due and not is_everyone_on_the_pad)
 
   // The words say what the color does.
-  claim if result.tone == :urgent { result.title == "Start calling people in now" }
+  claim if result.tone == :urgent {
+    result.title
+      == if is_everyone_on_the_pad {
+        "Confirm the {shift.on_the_pad()} on the pad"
+      } else {
+        "Start calling people in now"
+      }
+  }
+
   claim if is_open and result.tone == :alarm {
     result.title
       == if plan.cabins.is_empty() {
@@ -43,11 +54,18 @@ pub fn headline(shift: Shift, plan: Forecast, now: Minute) -> Headline {
     }
   }
 
-  if shift.day.is_closed() { return closed(shift.day) }
+  on_the_pad = shift.on_the_pad()
+  if shift.day.is_closed() {
+    // The sample's clock can be dragged back to a closing, and the pad stays as it is.
+    if on_the_pad > 0 and shift.day.up_top() == 0 { return unconfirmed(on_the_pad, plan) }
+    return closed(shift.day)
+  }
+
   if plan.left_over > 0 { return short_of_seats(plan) }
 
   last_cabin = clock_text(plan.service.last_cabin)
   call_at = plan.call_at else {
+    if on_the_pad > 0 { return unconfirmed(on_the_pad, plan) }
     deck = if plan.cabins.is_empty() {
       "The last cabin has gone. Close the day under Report."
     } else {
@@ -109,6 +127,16 @@ fn short_of_seats(plan: Forecast) -> Headline {
     title: "Call them in now: {plan.left_over} won’t fit",
     deck: "The cabins left can take {plan.seats()} of the {plan.crowd} up top. {remedy}",
     tone: :alarm,
+  }
+}
+
+fn unconfirmed(on_the_pad: Int, plan: Forecast) -> Headline {
+  last_cabin = clock_text(plan.service.last_cabin)
+  leaves = if plan.cabins.is_empty() { "has gone" } else { "leaves at {last_cabin}" }
+  Headline {
+    title: "Confirm the {on_the_pad} on the pad",
+    deck: "They need a ride down. The last cabin {leaves}.",
+    tone: :urgent,
   }
 }
 

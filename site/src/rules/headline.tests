@@ -1,4 +1,4 @@
-import ./entries { Closing, Headcount }
+import ./entries { Closing, Headcount, Tally }
 import ./helpers { new_day, trip }
 import ./minutes { hm }
 
@@ -58,4 +58,12 @@ test "a closed day is calm only if everyone is accounted for" {
   day.record(hm(12, 0), :closing(Closing { explanation: "Storm", signed_by: "AB" }))
   expect read_at(day, hm(13, 0))
     == Headline { title, deck: "The day was signed off at 12:00.", tone }
+}
+
+test "a sample that's dragged back to its closing still owns up to those on the pad" {
+  var day = day_with(0)
+  day.record(hm(12, 0), :closing(Closing { explanation: none, signed_by: "AB" }))
+  shift = Shift { day, unconfirmed: [Tally { kind: :on_foot, riders: 2 }] }
+  plan = forecast(day, day.service(), hm(12, 5))
+  expect headline(shift, plan, hm(12, 5)).title == "Confirm the 2 on the pad"
 }

@@ -24,6 +24,15 @@ pub fn Shift.draft(self, kind: Kind) -> Tally {
   @unconfirmed.first_where(tally => tally.kind == kind) else Tally { kind }
 }
 
+// Those who need a ride, and aren't in the count until they're confirmed.
+pub fn Shift.on_the_pad(self) -> Int {
+  @unconfirmed.sum(tally => match tally.kind {
+    :arrival => max(0, tally.riders - tally.walking_down)
+    :on_foot => tally.riders
+    :departure => 0
+  })
+}
+
 // A closed day takes no count, since its report would leave those people out.
 pub fn Shift.set_draft(edit self, tally: Tally) {
   claim fails == old @day.is_closed()

@@ -63,5 +63,8 @@ test "the pad and the log agree with three plain counters" (presses: List<Press>
     expect shift.unconfirmed.size == pad.count(tally => tally.riders + tally.walking_down > 0)
     expect shift.day.log.filter_map(entry => entry.tally()) == logged
     expect shift.day.up_top() == crowd
+
+    (arrival, walkers) = (pad[Int(Kind.arrival)], pad[Int(Kind.on_foot)])
+    expect shift.on_the_pad() == max(0, arrival.riders - arrival.walking_down) + walkers.riders
   }
 }

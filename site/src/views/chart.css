@@ -4,7 +4,7 @@
 /* On a phone the chart takes what the buttons leave of the screen. */
 .plot {
   position: relative;
-  height: clamp(4rem, 100svh - 39.5rem, 10rem);
+  height: clamp(4rem, 100svh - 40.25rem, 10rem);
   border-bottom: 1.5px solid var(--ink);
 }
 
@@ -76,7 +76,7 @@ svg { position: absolute; inset: 0; width: 100%; height: 100%; overflow: visible
 .falling b { font-size: 1.5em }
 
 @media (max-height: 44rem) {
-  .plot { height: max(4rem, 100svh - 36rem) }
+  .plot { height: max(3.5rem, 100svh - 36.5rem) }
 }
 
 @media (min-width: 56rem) {

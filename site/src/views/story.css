@@ -10,9 +10,15 @@ h1 {
 h1[data-tone="urgent"] { color: var(--ochre) }
 h1[data-tone="alarm"] { color: var(--red) }
 
-.deck {
-  min-height: 2.5em;
-  margin: 0.2rem 0 0.3rem;
-  color: var(--soft-ink);
-  font: clamp(min(1rem, 4.4cqi), 2.8cqi, 1.25rem)/1.25 var(--font-heading);
+.under-headline {
+  display: grid;
+  margin-top: 0.15rem;
+  font: clamp(min(1rem, 4.4cqi), 2.8cqi, 1.25rem)/1.2 var(--font-heading);
 }
+
+.deck { min-height: 2.4em; margin: 0; color: var(--soft-ink) }
+
+/* The warning's line is always there, for the same reason. While it's blank, it's below the deck. */
+.pad-line { height: 1.2em }
+.pad-line.unused { order: 1 }
+.on-pad { margin: 0; color: var(--ochre); font-weight: 700 }
