@@ -280,16 +280,33 @@ fn filed_titles(tab: BrowserTab) -> List<Text> {
 }
 
 // Each day has as many riders as it's days old, which tells their reports apart.
-fn store_earlier_days(tab: BrowserTab, count: Int) {
-  var days = List<StationDay>()
-  for age in 1..=count {
-    var filed = new_day()
-    filed.record(600, trip(:arrival, age, walking_down: age))
-    filed.record(1020, :closing(Closing { explanation: none, signed_by: "AK" }))
-    days.push(StationDay { date: time.date(Clock.now() - 24h * age), shift: Shift { day: filed } })
-  }
+fn saved_report(age: Int) -> Text {
+  var filed = new_day()
+  filed.record(600, trip(:arrival, age, walking_down: age))
+  filed.record(1020, :closing(Closing { explanation: none, signed_by: "AK" }))
+  json.encode(StationDay { date: time.date(Clock.now() - 24h * age), shift: Shift { day: filed } })
+}
 
-  tab.store(:unsent, "archive", json.encode(Archive { days }))
+fn store_reports(tab: BrowserTab, reports: [Text], key: Str = "archive") {
+  tab.store(:unsent, key, `{"days":[` + reports.join(",") + `]}`)
+}
+
+fn store_earlier_days(tab: BrowserTab, count: Int) {
+  store_reports(tab, List.filled_by(count, i => saved_report(i + 1)))
+}
+
+fn three_with_middle_damaged() -> List<Text> {
+  [saved_report(1), saved_report(2).replace("arrival", "departure"), saved_report(3)]
+}
+
+// How many rode up, by each filed report that opens after a reload.
+fn riders_filed(tab: BrowserTab) -> List<Int> {
+  filed_titles(tab).filter_map(title => title.cut(' ').0.to_int())
+}
+
+fn start_next_day(tab: BrowserTab) {
+  sign_off(tab, "Went down by road")
+  for step in ["Start a new day", "Start counting"] { tab.click(step) }
 }
 
 test "the 60 newest reports are kept, and only the 61st pushes one out" {
@@ -319,6 +336,26 @@ test "filed reports that can't be read don't vanish without a word" {
   tab.reload()
   expect shown(tab, ".refusal") == "The reports that were filed on this phone couldn’t be read."
   expect up_top(tab) == "13"
+}
+
+test "one damaged report hides no other, before or after the next is filed" {
+  tab = open_own_day()
+  store_reports(tab, three_with_middle_damaged())
+  expect riders_filed(tab) == [1, 3]
+  expect shown(tab, ".refusal") == "1 filed report can’t be read."
+  tab.reload()
+  start_next_day(tab)
+  expect riders_filed(tab) == [13, 1, 3]
+  expect shown(tab, ".refusal") == "1 filed report can’t be read."
+}
+
+test "reports that an earlier release set aside with a damaged one are listed again" {
+  tab = open_own_day()
+  store_reports(tab, [saved_report(4), "null"], key: "archive.unread")
+  store_reports(tab, three_with_middle_damaged(), key: "archive.unread.2")
+  start_next_day(tab)
+  expect riders_filed(tab) == [13, 1, 3, 4]
+  expect shown(tab, ".refusal") == "2 filed reports can’t be read."
 }
 
 test "a new day doesn't replace one that another tab has just reopened" {
