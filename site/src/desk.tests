@@ -349,6 +349,25 @@ test "one damaged report hides no other, before or after the next is filed" {
   expect shown(tab, ".refusal") == "1 filed report can’t be read."
 }
 
+test "whichever reports are damaged, and however, the others open" {
+  set_time_limit(120s)
+  tab = open_own_day()
+  ages = [1, 2, 3]
+  hit: List<Int> = each([1], [2], [3], [1, 3])
+  whole = saved_report(9)
+  for damaged in [
+    whole.replace("arrival", "departure"),
+    whole.replace("log", "lug"),
+    "null",
+    whole[..90],
+    whole[90..],
+  ] {
+    store_reports(tab, ages.map(age => if hit.has(age) { damaged } else { saved_report(age) }))
+    expect riders_filed(tab) == ages.filter(age => not hit.has(age))
+    expect shown(tab, ".refusal").starts_with("{hit.size} filed report")
+  }
+}
+
 test "reports that an earlier release set aside with a damaged one are listed again" {
   tab = open_own_day()
   store_reports(tab, [saved_report(4), "null"], key: "archive.unread")
