@@ -59,6 +59,8 @@ phone's clock. The two are saved apart.
 - A cleared count can be brought back for a few seconds, but not once the day is closed.
 - The pad and the sign-off form are saved with their day as she goes. An open dialog, a trial or an
   Undo ends at a reload, or when another day is shown, even from another tab.
+- A damaged report hides no other. The page says how many can't be read, and they take none of the 60
+  places. Reports that an earlier release hid for that reason are listed again, after the rest.
 - A new day doesn't start until the last one's report is filed, so a full browser holds it up. A page
   gets about 5 MB, which 60 days of 1,000 entries each would fill.
 - Dragging the sample's clock back undoes a closing too. If a fix has left the count at that time
@@ -149,15 +151,16 @@ pass it the right day and time, and show its answers, is only tested.
 
 **The filed reports**
 
-- Filing puts a day first, keeps at most 60, and loses no other day among the newest 59. If that day
-  was the last one filed, its earlier report goes, unless it was started before days had ids.
+- Filing puts a day first, keeps at most 60 plus one for each that's damaged, and loses no other day
+  that those places have room for. If that day was the last one filed, its earlier report goes, unless
+  it was started before days had ids.
 
 One proof is about the screens: none of them can use `desk.record` to log a trip or a closing around
 the pad. It assumes that a page behaves as Stet's experimental model says.
 
 ## What's checked as it runs
 
-- A saved day is checked against the log's rules as it's read. If her own day or the filed reports
+- A saved day is checked against the log's rules as it's read. If her own day or a filed report
   can't be read, the page says so.
 - A reason, a signature or an explanation has to have a letter in it. Finding one is only tested, and
   nothing checks that the words make sense.

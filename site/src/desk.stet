@@ -3,22 +3,19 @@ import json { Json }
 import page
 import storage
 import time
+import ./filing
 import ./rules/day { Day }
 import ./rules/entries { Closing, Event, Kind, Tally, Timetable }
 import ./rules/minutes { Minute, hm }
 import ./rules/sample { Sample, final_minute }
 import ./rules/shift { Shift, Unsigned }
-import ./rules/station_day { LocalTime, StationDay, file_report }
-
-data Archive { days: List<StationDay> = [] }
-Archive is Json
+import ./rules/station_day { LocalTime, StationDay }
 
 data Station { current: StationDay? = none }
 Station is Json
 
 // The `:unsent` area outlasts a browser that's killed, as a phone's may be in a pocket.
 live station = storage.slot("station", Station {}, area: :unsent)
-live archive = storage.slot("archive", Archive {}, area: :unsent)
 live practice = storage.slot("sample", Sample())
 live prefers_sample = storage.slot("prefers-sample", false)
 
@@ -26,9 +23,7 @@ pub var phone = read_phone_clock()
 pub var is_playing = false
 
 pub live station_day = @station.value.current
-pub live earlier_days = @archive.value.days
 pub live is_station_unreadable = @station.is_unreadable
-pub live is_archive_unreadable = @archive.is_unreadable
 
 // This is none while the sample is showing.
 pub live real_day: StationDay? = if @prefers_sample.value { none } else { @station_day }
@@ -83,8 +78,7 @@ pub fn start_day(timetable: Timetable) {
   show_sample(false)
   if @station_day is some(previous) {
     if not previous.shift.day.is_closed() { return }
-    @archive.change(saved => file_report(edit saved.days, previous))
-    if @archive.has_failed { return }
+    if not filing.file(previous) { return }
   }
 
   @phone = read_phone_clock()

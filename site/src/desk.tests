@@ -334,7 +334,7 @@ test "filed reports that can't be read don't vanish without a word" {
   saved = tab.stored(:unsent, "archive") else panic("nothing was saved")
   tab.store(:unsent, "archive", saved.replace("arrival", "departure"))
   tab.reload()
-  expect shown(tab, ".refusal") == "The reports that were filed on this phone couldn’t be read."
+  expect shown(tab, ".refusal") == "2 filed reports can’t be read."
   expect up_top(tab) == "13"
 }
 

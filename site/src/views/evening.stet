@@ -2,6 +2,8 @@ import browser
 import icons { Icon }
 import locale
 import ../desk
+import ../filing
+import ../rules/archive { Filed }
 import ../rules/day { Day }
 import ../rules/forecast { forecast }
 import ../rules/minutes { Minute, clock_text }
@@ -14,24 +16,35 @@ import ./sign_off { SignOff }
 pub view ReportScreen() {
   var days_back: Size? = none
 
-  if not desk.earlier_days.is_empty() and desk.real_day is not none {
+  if not filing.reports.is_empty() and desk.real_day is not none {
     <select class="editions screen-only" aria-label="Which day" value={edit @days_back}>
       <option value="">"The current day"</option>
-      for i, earlier in desk.earlier_days key i {
-        <option value="{i}">{locale.date(earlier.date, :full)}</option>
+      for i, earlier in filing.reports key i {
+        <option value="{i}">{edition_name(earlier)}</option>
       }
     </select>
   }
-  if desk.real_day is not none
-      and @days_back is some(i)
-      and desk.earlier_days.get(i) is some(filed) {
-    day = filed.shift.day
-    <Report day={day} now={day.last_entry_at()} dateline={locale.date(filed.date)}>
-      <p class="note">"This report has been filed, and can’t be changed."</p>
-    </Report>
+  if desk.real_day is not none and @days_back is some(i) and filing.reports.get(i) is some(filed) {
+    <FiledReport filed={filed}/>
   } else {
     dateline = desk.real_day.map(today => locale.date(today.date)) else "sample day"
     <Report day={desk.day} now={desk.now} dateline={dateline}><SignOff/></Report>
+  }
+}
+
+fn edition_name(filed: Filed) -> Text {
+  date = filed.date().map(date => locale.date(date, :full)) else "Unknown date"
+  if filed.day is none { "{date} (can’t be read)" } else { date }
+}
+
+view FiledReport(filed: Filed) {
+  if filed.day is some(earlier) {
+    day = earlier.shift.day
+    <Report day={day} now={day.last_entry_at()} dateline={locale.date(earlier.date)}>
+      <p class="note">"This report has been filed, and can’t be changed."</p>
+    </Report>
+  } else {
+    <p class="empty">"This report is damaged, and can’t be read."</p>
   }
 }
 

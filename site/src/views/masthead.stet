@@ -3,6 +3,7 @@ import locale
 import time
 import widgets/dialog
 import ../desk
+import ../filing
 import ../rules/minutes { clock_text }
 import ../rules/sample { final_minute, first_minute }
 import ./setup { SetupDialog }
@@ -38,12 +39,14 @@ pub view Masthead() {
 }
 
 view Warnings() {
+  live damaged = filing.reports.count(filed => filed.day is none)
+
   if desk.is_station_unreadable {
     <p class="refusal" role="alert">"The day that was saved on this phone couldn’t be read."</p>
   }
-  if desk.is_archive_unreadable {
+  if @damaged > 0 {
     <p class="refusal" role="alert">
-      "The reports that were filed on this phone couldn’t be read."
+      "{@damaged.with_noun("filed report", "filed reports")} can’t be read."
     </p>
   }
   if desk.real_day is some(open) and open.date < desk.phone.date and not desk.day.is_closed() {
