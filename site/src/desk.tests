@@ -377,6 +377,45 @@ test "reports that an earlier release set aside with a damaged one are listed ag
   expect shown(tab, ".refusal") == "2 filed reports can’t be read."
 }
 
+fn begin_deleting(tab: BrowserTab, option: Int) {
+  tab.type("Which day", "{option}")
+  tab.click("Delete this report")
+}
+
+test "a filed report, readable or not, is deleted after a confirmation that names it" {
+  tab = open_own_day()
+  store_reports(tab, three_with_middle_damaged(), key: each("archive", "archive.unread"))
+  start_next_day(tab)
+  expect not tab.is_visible("Delete this report")
+  begin_deleting(tab, 3)
+  expect tab.is_visible("Delete the report for Saturday, February 27, 2027?")
+  expect tab.has_text(css("dialog"), "3 rode up, and everyone is accounted for")
+  tab.click("Cancel")
+  expect riders_filed(tab) == [13, 1, 3]
+
+  begin_deleting(tab, 3)
+  tab.click("Delete")
+  begin_deleting(tab, 2)
+  expect tab.is_visible("Delete the damaged report for Sunday, February 28, 2027?")
+  tab.click("Delete")
+  expect shown(tab, "h1") == "0 rode up, and 0 are still up top"
+  expect riders_filed(tab) == [13, 1] and shown(tab, ".refusal") == ""
+}
+
+const no_room =
+  "There’s no room on this phone for a new day. Download and delete old reports under Report."
+
+test "with no room for a new day, she's told to download and delete old reports" {
+  tab = open_own_day()
+  store_earlier_days(tab, 3)
+  sign_off(tab, "Went down by road")
+  tab.set_storage_full(true)
+  for step in ["Start a new day", "Start counting"] { tab.click(step) }
+  expect shown(tab, ".refusal") == no_room
+  tab.click("Cancel")
+  expect riders_filed(tab) == [1, 2, 3]
+}
+
 test "a new day doesn't replace one that another tab has just reopened" {
   tab = open_own_day()
   still_open = tab.stored(:unsent, "station")
