@@ -416,6 +416,38 @@ test "with no room for a new day, she's told to download and delete old reports"
   expect riders_filed(tab) == [1, 2, 3]
 }
 
+type Before = closed_day | unsaved_closing | no_day | damaged_day
+
+test "whatever came before, a start with no room loses nothing, and leads to the old reports" {
+  set_time_limit(120s)
+  before = each(Before.all)
+  tab = open_own_day()
+  store_earlier_days(tab, 60)
+  tab.set_storage_full(before == :unsaved_closing)
+  match before {
+    :closed_day | :unsaved_closing => sign_off(tab, "Went down by road")
+    :no_day => tab.store(:unsent, "station", none)
+    :damaged_day => tab.store(:unsent, "station", "damaged")
+  }
+
+  tab.click("Report")
+  tab.set_storage_full(true)
+  (title, archive) = (shown(tab, "h1"), tab.stored(:unsent, "archive"))
+  start = if before is :no_day | :damaged_day { "My own day" } else { "Start a new day" }
+  for step in [start, "Start counting"] { tab.click(step) }
+  expect shown(tab, "dialog .refusal") == no_room
+  tab.click("Cancel")
+  expect shown(tab, "h1") == title and tab.stored(:unsent, "archive") == archive
+
+  begin_deleting(tab, 30)
+  tab.set_storage_full(false)
+  tab.click("Delete")
+  expect tab.count(css(".editions option")) == 1 + 59
+  for step in [start, "Start counting"] { tab.click(step) }
+  expect shown(tab, "h1") == "0 rode up, and 0 are still up top"
+  expect tab.texts(css(".editions option")).last() == "Friday, January 1, 2027"
+}
+
 test "a new day doesn't replace one that another tab has just reopened" {
   tab = open_own_day()
   still_open = tab.stored(:unsent, "station")
