@@ -26,7 +26,7 @@ phone's clock. The two are saved apart.
   screen, switch days or mend the timetable.
 - **Log.** See how the count adds up, fix or strike out a trip, or sign a correction.
 - **Report.** Close the day, and print or download its report. A day can be reopened until the next
-  one starts. The 60 before it stay on the phone.
+  one starts. The 60 before it stay on the phone, and each can be deleted there.
 
 ## Where the brief was silent
 
@@ -61,8 +61,11 @@ phone's clock. The two are saved apart.
   Undo ends at a reload, or when another day is shown, even from another tab.
 - A damaged report hides no other. The page says how many can't be read, and they take none of the 60
   places. Reports that an earlier release hid for that reason are listed again, after the rest.
-- A new day doesn't start until the last one's report is filed, so a full browser holds it up. A page
-  gets about 5 MB, which 60 days of 1,000 entries each would fill.
+- A new day doesn't start until the last one's report is filed, so a full browser holds it up. The page
+  then tells her to download and delete old reports, and deletes none itself. It gets about 5 MB,
+  which 60 days of 1,000 entries each would fill.
+- Any filed report, readable or not, can be deleted after a confirmation that names it. The current
+  day can't be.
 - Dragging the sample's clock back undoes a closing too. If a fix has left the count at that time
   below zero, or a closing unexplained, the earlier entries that no longer fit go as well.
 
@@ -154,9 +157,12 @@ pass it the right day and time, and show its answers, is only tested.
 - Filing puts a day first, keeps at most 60 plus one for each that's damaged, and loses no other day
   that those places have room for. If that day was the last one filed, its earlier report goes, unless
   it was started before days had ids.
+- Deleting takes out the one report that was chosen, and leaves the others in order. Reading the list
+  from the browser and writing it back are only tested.
 
-One proof is about the screens: none of them can use `desk.record` to log a trip or a closing around
-the pad. It assumes that a page behaves as Stet's experimental model says.
+Two proofs are about the screens: none of them can use `desk.record` to log a trip or a closing around
+the pad, and none calls `filing.delete` until she has said yes to a question. Both assume that a page
+behaves as Stet's experimental model says.
 
 ## What's checked as it runs
 

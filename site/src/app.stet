@@ -4,6 +4,7 @@ import widgets/dialog
 import widgets/tabs
 import widgets/toasts
 import ./desk
+import ./filing
 import ./rules/forecast { forecast }
 import ./views/cabins { Cabins }
 import ./views/evening { ReportScreen }
@@ -16,6 +17,9 @@ import ./views/what_if { WhatIfScreen }
 
 // A summit may have no signal, so the page opens without one once it has been visited.
 const config = site.Config { offline: site.Offline { files: ["icon.svg"] } }
+
+// No screen deletes a filed report without asking her.
+claim before filing.delete(_) { dialog.confirm returned true }
 
 table Screen | label: Str {
   tally      | "Tally"

@@ -71,6 +71,8 @@ pub fn set_unsigned(form: Unsigned) { change_shift((edit it, _) => it.unsigned =
 
 pub fn close(closing: Closing) { change_shift((edit it, at) => it.close(closing, at)) }
 
+pub data NoRoom {}
+
 // An open day is never replaced, since that would be a way around explaining who was left.
 // Nor is a closed one, until its report is safely filed.
 pub fn start_day(timetable: Timetable) {
@@ -78,10 +80,11 @@ pub fn start_day(timetable: Timetable) {
   show_sample(false)
   if @station_day is some(previous) {
     if not previous.shift.day.is_closed() { return }
-    if not filing.file(previous) { return }
+    if not filing.file(previous) { fail NoRoom {} }
   }
 
   @phone = read_phone_clock()
+  before = copy @station.value
   @station.set(Station {
     current: StationDay {
       id: page.uuid(),
@@ -89,6 +92,13 @@ pub fn start_day(timetable: Timetable) {
       shift: Shift { day: Day(timetable) },
     },
   })
+
+  // With no report to delete, it's better to count on, under the slot's notice that nothing is
+  // saved.
+  if @station.has_failed and not filing.reports.is_empty() {
+    @station.set(before)
+    fail NoRoom {}
+  }
 }
 
 pub fn show_sample(is_shown: Bool) {

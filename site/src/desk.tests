@@ -239,7 +239,7 @@ test "a closed day's report is filed when the next begins, and not lost if the p
   tab = open_own_day()
   sign_off(tab, "Went down by road")
   tab.set_storage_full(true)
-  for step in ["Start a new day", "Start counting"] { tab.click(step) }
+  for step in ["Start a new day", "Start counting", "Cancel"] { tab.click(step) }
   expect shown(tab, "h1") == "13 rode up, and 13 are unaccounted for"
 
   tab.set_storage_full(false)
@@ -255,9 +255,14 @@ test "a day that's reopened after a failed start is filed once, as it was last s
   tab = open_setup()
   tab.click("Start counting")
   sign_off(tab, "")
-  tab.set_storage_full(true)
+  closed = tab.stored(:unsent, "station")
+
+  // Either the report found no room, or it was filed and the new day was never saved.
+  is_full = each(true, false)
+  tab.set_storage_full(is_full)
   for step in ["Start a new day", "Start counting"] { tab.click(step) }
   tab.set_storage_full(false)
+  if is_full { tab.click("Cancel") } else { tab.store(:unsent, "station", closed) }
   for step in ["Reopen the day", "Tally", "Five more got off", "Confirm arrival"] {
     tab.click(step)
   }
@@ -402,6 +407,22 @@ test "a filed report, readable or not, is deleted after a confirmation that name
   expect riders_filed(tab) == [13, 1] and shown(tab, ".refusal") == ""
 }
 
+test "a deletion takes the report that it named, though another tab has changed the list unheard" {
+  tab = open_own_day()
+  store_earlier_days(tab, 4)
+  longer = tab.stored(:unsent, "archive")
+  store_reports(tab, [saved_report(2), saved_report(3), saved_report(4)])
+  other = open_in_japan()
+  for each_tab in [tab, other] { each_tab.click("Report") }
+  begin_deleting(other, 2)
+  begin_deleting(tab, 1)
+  tab.store(:unsent, "archive", longer, is_heard: false)
+  tab.click("Delete")
+  expect riders_filed(tab) == [1, 2, 4]
+  other.click("Delete")
+  expect riders_filed(tab) == [1, 2]
+}
+
 const no_room =
   "There’s no room on this phone for a new day. Download and delete old reports under Report."
 
@@ -427,7 +448,10 @@ test "whatever came before, a start with no room loses nothing, and leads to the
   match before {
     :closed_day | :unsaved_closing => sign_off(tab, "Went down by road")
     :no_day => tab.store(:unsent, "station", none)
-    :damaged_day => tab.store(:unsent, "station", "damaged")
+    :damaged_day => {
+      tab.store(:unsent, "station", "damaged")
+      tab.reload()
+    }
   }
 
   tab.click("Report")

@@ -1,7 +1,7 @@
 // The filed reports. They aren't in a slot, since that takes a whole text or none of it, and goes
 // on showing a change that it had no room to save.
 import storage
-import ./rules/archive { Filed, file_report, read_reports, write_reports }
+import ./rules/archive { Filed, delete_report, file_report, read_reports, write_reports }
 import ./rules/station_day { StationDay }
 
 const archive_key = "archive"
@@ -25,7 +25,8 @@ fn read_all() -> List<Filed> { keys().flat_map(key => load(key)) }
 fn load(key: Str) -> List<Filed> { read_reports(Storage.get(:unsent, key) else return []) }
 
 fn save(key: Str, filed: [Filed]) -> Bool {
-  is_saved = Storage.set(:unsent, key, write_reports(filed))
+  text: Text? = if filed.is_empty() { none } else { write_reports(filed) }
+  is_saved = Storage.set(:unsent, key, text)
   read_again()
   is_saved
 }
@@ -35,4 +36,15 @@ pub fn file(closed: StationDay) -> Bool {
   var filed = load(archive_key)
   file_report(edit filed, closed)
   save(archive_key, filed)
+}
+
+// Returns false if the browser refuses the change.
+pub fn delete(report: Filed) -> Bool {
+  for key in keys() {
+    var filed = load(key)
+    if delete_report(edit filed, report.text) { return save(key, filed) }
+  }
+
+  read_again()
+  true
 }

@@ -100,3 +100,14 @@ pub fn file_report(edit filed: List<Filed>, closed: StationDay) {
   if is_refiled { filed[0] = newest } else { filed.insert(0, newest) }
   filed.truncate(kept)
 }
+
+// It's found by its text, since another tab may have moved it. Returns false if it isn't here.
+pub fn delete_report(edit filed: List<Filed>, text: Str) -> Bool {
+  claim result == (old filed).any(report => report.text == text)
+  claim filed.size == old filed.size - (if result { 1 } else { 0 })
+  claim filed.filter(report => report.text != text) == (old filed).filter(report => report.text != text)
+
+  index = filed.find_where(report => report.text == text) else return false
+  _ = filed.remove(index)
+  true
+}

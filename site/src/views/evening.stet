@@ -1,6 +1,8 @@
 import browser
 import icons { Icon }
 import locale
+import widgets/dialog
+import widgets/toasts
 import ../desk
 import ../filing
 import ../rules/archive { Filed }
@@ -16,7 +18,17 @@ import ./sign_off { SignOff }
 pub view ReportScreen() {
   var days_back: Size? = none
 
-  if not filing.reports.is_empty() and desk.real_day is not none {
+  // They're kept off the sample, unless she has no day of her own, and may need room to start one.
+  live shows_filed = desk.real_day is not none or desk.station_day is none
+
+  // Otherwise another report would slide into the place of the one that she was reading.
+  task return_to_current_day {
+    restart on filing.reports
+
+    @days_back = none
+  }
+
+  if @shows_filed and not filing.reports.is_empty() {
     <select class="editions screen-only" aria-label="Which day" value={edit @days_back}>
       <option value="">"The current day"</option>
       for i, earlier in filing.reports key i {
@@ -24,7 +36,7 @@ pub view ReportScreen() {
       }
     </select>
   }
-  if desk.real_day is not none and @days_back is some(i) and filing.reports.get(i) is some(filed) {
+  if @shows_filed and @days_back is some(i) and filing.reports.get(i) is some(filed) {
     <FiledReport filed={filed}/>
   } else {
     dateline = desk.real_day.map(today => locale.date(today.date)) else "sample day"
@@ -32,20 +44,47 @@ pub view ReportScreen() {
   }
 }
 
+fn date_text(filed: Filed) -> Text {
+  filed.date().map(date => locale.date(date, :full)) else "an unknown date"
+}
+
 fn edition_name(filed: Filed) -> Text {
-  date = filed.date().map(date => locale.date(date, :full)) else "Unknown date"
-  if filed.day is none { "{date} (can’t be read)" } else { date }
+  if filed.day is none { "Damaged: {date_text(filed)}" } else { date_text(filed) }
 }
 
 view FiledReport(filed: Filed) {
   if filed.day is some(earlier) {
     day = earlier.shift.day
     <Report day={day} now={day.last_entry_at()} dateline={locale.date(earlier.date)}>
-      <p class="note">"This report has been filed, and can’t be changed."</p>
+      <div class="stack">
+        <p class="note">"This report has been filed, and can’t be changed."</p>
+        <DeleteButton filed={filed}/>
+      </div>
     </Report>
   } else {
-    <p class="empty">"This report is damaged, and can’t be read."</p>
+    <div class="stack">
+      <p class="empty">"This report is damaged, and can’t be read."</p>
+      <DeleteButton filed={filed}/>
+    </div>
   }
+}
+
+view DeleteButton(filed: Filed) {
+  action ask_to_delete(chosen: Filed) {
+    skip if running
+
+    (name, detail) = match chosen.day {
+      some(earlier) => ("report", "It says that {report.title(earlier.shift.day)}. To keep a copy, download it first.")
+      none => ("damaged report", Text("It can’t be brought back."))
+    }
+
+    question = "Delete the {name} for {date_text(chosen)}?"
+    if await dialog.confirm(question, detail, accept: "Delete", is_destructive: true) {
+      if not filing.delete(chosen) { toasts.show("This browser wouldn’t delete the report.") }
+    }
+  }
+
+  <button class="large" on.click={ask_to_delete(filed)}>"Delete this report"</button>
 }
 
 view Report(day: Day, now: Minute, dateline: Str, children: view()) {

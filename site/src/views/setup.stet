@@ -40,7 +40,10 @@ pub view SetupDialog(previous: Timetable, on.close) {
             return
           }
         } else {
-          desk.start_day(timetable)
+          desk.start_day(timetable) catch _ {
+            @problem = "There’s no room on this phone for a new day. Download and delete old reports under Report."
+            return
+          }
         }
 
         on.close()
