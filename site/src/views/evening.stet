@@ -74,7 +74,10 @@ view DeleteButton(filed: Filed) {
     skip if running
 
     (name, detail) = match chosen.day {
-      some(earlier) => ("report", "It says that {report.title(earlier.shift.day)}. To keep a copy, download it first.")
+      some(earlier) => (
+        "report",
+        "It says that {report.title(earlier.shift.day)}. To keep a copy, download it first.",
+      )
       none => ("damaged report", Text("It can’t be brought back."))
     }
 

@@ -1,5 +1,5 @@
-import test_tabs { css, open_tab }
-import ../steps { set_clock, shown, sign_off, tap_in }
+import test_tabs { BrowserTab, css, open_tab, wait }
+import ../steps { open_in_japan, open_own_day, set_clock, shown, sign_off, tap_in }
 
 with test_tabs
 
@@ -103,4 +103,48 @@ test "the printed report keeps its figures and signature, and has no buttons" {
   expect shown(tab, "blockquote > *") == "“At the hut” | Closed at 17:40, and signed by AK"
   expect shown(tab, ".ledger dd") == "443 | +38 | −442 | −34 | −3 | 2"
   expect not tab.is_visible(css("button"))
+}
+
+// It's 09:00 on March 3, and March 2 is still open, with 13 up top.
+fn open_next_morning() -> BrowserTab {
+  open_own_day().close()
+  wait(17h)
+  open_in_japan()
+}
+
+fn correct(tab: BrowserTab, presses: [Str]) {
+  for step in ["Log", "Correct the count"] { tab.click(step) }
+  for step in presses { tab.click(step) }
+  tab.type("Reason", "By road")
+  tab.type("Signed by", "AK")
+  tab.click("Sign")
+}
+
+test "a day that's signed the next morning says when, and is still its own day's report" {
+  tab = open_next_morning()
+  correct(tab, ["−5", "−5", "−5"])
+  wait(2m)
+  sign_off(tab, "")
+  tab.reload()
+  expect shown(tab, ".deck") == "The day was signed off on March 3, 09:02."
+  tab.click("Log")
+  expect shown(tab, "tbody tr > :first-child") == "March 3, 09:02 | March 3, 09:00 | 16:00"
+
+  for step in ["Report", "Download"] { tab.click(step) }
+  expect shown(tab, "article .kicker") == "Evening report, Mar 2, 2027"
+  expect shown(tab, "blockquote") == "Closed on March 3, 09:02, and signed by AK"
+  expect shown(tab, ".notes li") == "March 3, 09:00 Correction: −13, “By road”, signed AK"
+  expect (tab.attribute(css(".recorded .line"), "d") else "").ends_with("H1439V0")
+  expect tab.downloads()[0].text().ends_with("""
+
+    16:00 Arrival: 13 got off
+    March 3, 09:00 Correction: −13, “By road”, signed AK
+    March 3, 09:02 Closed: signed AK
+
+    """)
+
+  for step in ["Start a new day", "Start counting"] { tab.click(step) }
+  tab.type("Which day", "0")
+  expect shown(tab, "article .kicker, blockquote")
+    == "Evening report, Mar 2, 2027 | Closed on March 3, 09:02, and signed by AK"
 }
