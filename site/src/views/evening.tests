@@ -148,3 +148,37 @@ test "a day that's signed the next morning says when, and is still its own day's
   expect shown(tab, "article .kicker, blockquote")
     == "Evening report, Mar 2, 2027 | Closed on March 3, 09:02, and signed by AK"
 }
+
+test "every kind of entry on a later date has that date and the phone's time, wherever it's written" {
+  tab = open_next_morning()
+  for step in ["Five more got off", "Confirm arrival", "Departure"] { tab.click(step) }
+  expect shown(tab, ".last-entry") == "Last entry, March 3, 09:00. Arrival: 5 got off."
+  wait(1m)
+  for step in ["Five more got on", "Confirm departure"] { tab.click(step) }
+  wait(1m)
+  for step in ["Fix the March 3, 09:01 departure", "One more got on", "Save"] { tab.click(step) }
+  for step in ["Walkers", "One more wanting a ride", "Confirm walkers"] { tab.click(step) }
+  for step in ["What if", "Half loads", "Put in force", "Give the order", "Timetable"] {
+    tab.click(step)
+  }
+
+  tab.type("Last cabin down", "16:55")
+  tab.click("Save")
+  correct(tab, ["−1"])
+  sign_off(tab, "At the hut")
+  tab.click("Reopen the day")
+  sign_off(tab, "At the hut")
+  expect shown(tab, ".summary")
+    == "The summit was busiest on March 3, 09:00, with 18 people to bring down. "
+      + "In all, 1 departure carried 6 people, and 1 left full. The latest went on March 3, 09:01."
+
+  tab.click("Download")
+  expect not tab.downloads()[0].text().contains("23:59")
+  for screen in ["Report", "Tally", "Log"] {
+    tab.click(screen)
+    expect not shown(tab, "main").contains("23:59")
+  }
+
+  expect shown(tab, "tbody tr > :first-child")
+    == "March 3, 09:02 | ".repeat(8) + "March 3, 09:01 | March 3, 09:00 | 16:00"
+}
