@@ -56,6 +56,9 @@ phone's clock. The two are saved apart.
 - Departures are evenly spaced, counted back from the last cabin. A recorded one uses up the nearest.
 - A day can't be closed with a count left on the pad, or replaced until it's closed. Its clock stops
   at 23:59, so a line that runs past midnight isn't supported.
+- An entry that's made on a later date has that date and the phone's time, as in "March 3, 09:00",
+  wherever its time is written. The report is still its own day's, and the chart and the forecast still
+  end at 23:59.
 - A cleared count can be brought back for a few seconds, but not once the day is closed.
 - The pad and the sign-off form are saved with their day as she goes. An open dialog, a trial or an
   Undo ends at a reload, or when another day is shown, even from another tab.

@@ -6,10 +6,10 @@ import time
 import ./filing
 import ./rules/day { Day }
 import ./rules/entries { Closing, Event, Kind, Tally, Timetable }
-import ./rules/minutes { Minute, hm }
+import ./rules/minutes { LocalTime, Minute, hm }
 import ./rules/sample { Sample, final_minute }
 import ./rules/shift { Shift, Unsigned }
-import ./rules/station_day { LocalTime, StationDay }
+import ./rules/station_day { StationDay }
 
 data Station { current: StationDay? = none }
 Station is Json
@@ -36,40 +36,45 @@ pub live day = @shift.day
 pub live now: Minute = @real_day?.now(@phone) else @practice.value.clock
 
 // Changes whichever day is showing.
-fn change_shift<E>(change: pure fn(edit Shift, Minute) fails E) {
+fn change_shift<E>(change: pure fn(edit Shift, Minute, LocalTime?) fails E) {
   @phone = read_phone_clock()
   at = @now
+  late = @real_day?.late(@phone)
   if @real_day is none {
-    @practice.change(saved => change(edit saved.shift, at))
+    @practice.change(saved => change(edit saved.shift, at, late))
   } else {
     @station.change(saved => if edit saved.current is some(current) {
-      change(edit current.shift, at)
+      change(edit current.shift, at, late)
     })
   }
 }
 
-pub fn set_draft(tally: Tally) { change_shift((edit it, _) => it.set_draft(tally)) }
+pub fn set_draft(tally: Tally) { change_shift((edit it, _, _) => it.set_draft(tally)) }
 
-pub fn confirm(kind: Kind) { change_shift((edit it, at) => it.confirm(kind, at)) }
+pub fn confirm(kind: Kind) {
+  change_shift((edit it, at, late) => it.confirm(kind, at, late: late))
+}
 
 // Trips and closings go by `confirm` and `close`, so that no screen can get around the pad.
 pub fn record(event: Event) {
   proved require event is :correction(_) | :order(_) | :reopening
 
-  change_shift((edit it, at) => it.day.record(at, event))
+  change_shift((edit it, at, late) => it.day.record(at, event, late: late))
 }
 
 pub fn fix_trip(index: Size, tally: Tally) {
-  change_shift((edit it, _) => it.day.fix_trip(index, tally))
+  change_shift((edit it, _, _) => it.day.fix_trip(index, tally))
 }
 
 pub fn fix_timetable(timetable: Timetable) {
-  change_shift((edit it, at) => it.day.fix_timetable(at, timetable))
+  change_shift((edit it, at, late) => it.day.fix_timetable(at, timetable, late: late))
 }
 
-pub fn set_unsigned(form: Unsigned) { change_shift((edit it, _) => it.unsigned = copy form) }
+pub fn set_unsigned(form: Unsigned) { change_shift((edit it, _, _) => it.unsigned = copy form) }
 
-pub fn close(closing: Closing) { change_shift((edit it, at) => it.close(closing, at)) }
+pub fn close(closing: Closing) {
+  change_shift((edit it, at, late) => it.close(closing, at, late: late))
+}
 
 pub data NoRoom {}
 

@@ -105,7 +105,8 @@ pub fn file_report(edit filed: List<Filed>, closed: StationDay) {
 pub fn delete_report(edit filed: List<Filed>, text: Str) -> Bool {
   claim result == (old filed).any(report => report.text == text)
   claim filed.size == old filed.size - (if result { 1 } else { 0 })
-  claim filed.filter(report => report.text != text) == (old filed).filter(report => report.text != text)
+  claim filed.filter(report => report.text != text)
+    == (old filed).filter(report => report.text != text)
 
   index = filed.find_where(report => report.text == text) else return false
   _ = filed.remove(index)

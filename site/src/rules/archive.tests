@@ -1,12 +1,16 @@
 import ./entries { Closing }
 import ./helpers { new_day, trip }
+import ./minutes { LocalTime }
 import ./shift { Shift }
 
-// Its remarks look like the start of a report. Days from before there were ids have none.
+// Its remarks and its late closing look like the start of a report. Days from before there were ids
+// have none.
 fn closed_day(number: Int) -> StationDay {
   var day = new_day()
   day.record(600, trip(:arrival, number))
-  day.record(1020, :closing(Closing { explanation: `Über {"id":"x"},{"date":`, signed_by: "AB" }))
+  closing = Closing { explanation: `Über {"id":"x"},{"date":`, signed_by: "AB" }
+  late = LocalTime { date: time.Date.from_day_number(20_001 + number), minute: 540 }
+  day.record(1439, :closing(closing), late: late)
   id: Text? = if number % 2 == 0 { "day-{number}" } else { none }
   StationDay { id, date: time.Date.from_day_number(20_000 + number), shift: Shift { day } }
 }

@@ -4,7 +4,7 @@ import json { Json }
 import ./entries {
   Capacity, Closing, Entry, Event, Mend, Service, Tally, Timetable, Trip, service_after, up_top,
 }
-import ./minutes { Minute }
+import ./minutes { LocalTime, Minute }
 
 pub type Refusal =
   | over_capacity(capacity: Int)
@@ -143,10 +143,10 @@ fn objection_to_count(count: Int) -> Refusal? {
 }
 
 // If the clock has been put back, the entry takes the time of the one before it.
-pub fn Day.record(edit self, now: Minute, event: Event) {
+pub fn Day.record(edit self, now: Minute, event: Event, late: LocalTime? = none) {
   claim if fails { identical(self, old self) }
   claim if succeeds {
-    @log == old @log + [Entry { at: max(now, old @last_entry_at()), event }]
+    @log == old @log + [Entry { at: max(now, old @last_entry_at()), event, late }]
   }
 
   claim @timetable == old @timetable
@@ -178,7 +178,7 @@ pub fn Day.record(edit self, now: Minute, event: Event) {
   claim if event is :reopening { succeeds == old @is_closed() }
 
   if @objection_to(event) is some(refusal) { fail refusal }
-  @log.push(Entry { at: max(now, @last_entry_at()), event })
+  @log.push(Entry { at: max(now, @last_entry_at()), event, late })
 }
 
 pub fn Day.objection_to_fix(self, index: Size, tally: Tally) -> Refusal? {
@@ -216,7 +216,9 @@ pub fn Day.fix_trip(edit self, index: Size, tally: Tally) {
   // Fixing one trip leaves every other entry alone.
   claim every i in 0..@log.size { i == index or @log[i] == (old @log)[i] }
   claim if succeeds {
-    @log[index].tally() == tally and @log[index].at == (old @log)[index].at
+    @log[index].tally() == tally
+      and @log[index].at == (old @log)[index].at
+      and @log[index].late == (old @log)[index].late
   }
 
   claim if old @is_closed() or (old @log).get(index)?.event is not some(:trip(_)) { fails }
@@ -246,7 +248,7 @@ pub fn Day.fix_trip(edit self, index: Size, tally: Tally) {
   :trip(trip) = @log[index].event else fail Refusal.not_a_trip
   first = trip.original else trip.tally
   fixed = Trip { tally, original: if first == tally { none } else { first } }
-  @log[index] = Entry { at: @log[index].at, event: :trip(fixed) }
+  @log[index].event = :trip(fixed)
 }
 
 // A correction that adds people doesn't say when they came, so they aren't among those who came.
@@ -260,7 +262,7 @@ spec fn first_figures(entry: Entry) -> Tally? {
 
 // This mends a timetable that was entered wrongly. It's taken to have been so since the morning, so
 // it also moves the limit for fixing an earlier departure. A change during the day is an order.
-pub fn Day.fix_timetable(edit self, now: Minute, timetable: Timetable) {
+pub fn Day.fix_timetable(edit self, now: Minute, timetable: Timetable, late: LocalTime? = none) {
   claim if fails { identical(self, old self) }
   claim @timetable == if succeeds { timetable } else { old @timetable }
 
@@ -272,13 +274,13 @@ pub fn Day.fix_timetable(edit self, now: Minute, timetable: Timetable) {
   // No entry changes. Once there's one, a mend that changes anything is logged. If the last cabin
   // of an order has to move, a new order says so.
   spec at = max(now, old @last_entry_at())
-  spec logged = Entry { at, event: :mend(Mend { was: old @timetable, became: timetable }) }
+  spec logged = Entry { at, event: :mend(Mend { was: old @timetable, became: timetable }), late }
   spec reissued = Service { capacity: load, last_cabin: timetable.service.last_cabin }
   claim if fails or (old @log).is_empty() or timetable == old @timetable {
     @log == old @log
   } else {
     @log == old @log + [logged]
-      or @log == old @log + [logged, Entry { at, event: :order(reissued) }]
+      or @log == old @log + [logged, Entry { at, event: :order(reissued), late }]
   }
 
   // No cabin is promised after the mended last one, unless she has ordered the line to run late.
@@ -305,10 +307,10 @@ pub fn Day.fix_timetable(edit self, now: Minute, timetable: Timetable) {
   service = @service_if_mended(timetable)
   was = replace(edit @timetable, timetable)
   if was != timetable and not @log.is_empty() {
-    @record(now, :mend(Mend { was, became: timetable }))
+    @record(now, :mend(Mend { was, became: timetable }), late: late)
   }
 
-  if @service() != service { @record(now, :order(service)) }
+  if @service() != service { @record(now, :order(service), late: late) }
 }
 
 // An order for lighter loads repeats the timetable's last cabin, mistyped or not. So unless it was

@@ -2,7 +2,7 @@
 // capacity in force is stored anywhere: both are worked out from the entries.
 import json { Json }
 import unicode
-import ./minutes { Minute }
+import ./minutes { LocalTime, Minute, time_text, when_text }
 
 pub const max_headcount = 999
 
@@ -58,8 +58,13 @@ pub type Event =
   | reopening
   | mend(Mend)
 
-pub data Entry { at: Minute, event: Event }
+// `at` is by the day's clock, which stops at 23:59. On a later date, `late` is what the phone said.
+pub data Entry { at: Minute, event: Event, late: LocalTime? = none }
 pub Entry is Json
+
+pub fn Entry.time(self) -> Text { time_text(@at, @late) }
+
+pub fn Entry.when(self) -> Text { when_text(@at, @late) }
 
 pub fn Tally.is_empty(self) -> Bool { @riders == 0 and @walking_down == 0 }
 

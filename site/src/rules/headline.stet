@@ -141,7 +141,7 @@ fn unconfirmed(on_the_pad: Int, plan: Forecast) -> Headline {
 }
 
 fn closed(day: Day) -> Headline {
-  deck = "The day was signed off at {clock_text(day.last_entry_at())}."
+  deck = "The day was signed off {day.log[day.log.size - 1].when()}."
   if day.up_top() == 0 { return Headline { title: "Everyone is accounted for", deck } }
   Headline { title: "Closed with {day.up_top()} unaccounted for", deck, tone: :alarm }
 }

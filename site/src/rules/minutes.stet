@@ -1,8 +1,11 @@
 // Times of day, counted in minutes from midnight.
+import time
 
 pub const last_minute = 24 * 60 - 1
 
 pub type Minute = Int where 0 <= it <= last_minute
+
+pub data LocalTime { date: time.Date, minute: Minute }
 
 pub fn hm(hour: Int, minute: Int) -> Minute { hour * 60 + minute }
 
@@ -10,6 +13,17 @@ pub fn hm(hour: Int, minute: Int) -> Minute { hour * 60 + minute }
 pub fn clock_text(at: Int) -> Text {
   if at > last_minute { return "past midnight" }
   "{(at / 60).zero_pad(2)}:{(at % 60).zero_pad(2)}"
+}
+
+// An entry's time, which has a date if it was made after its day's.
+pub fn time_text(at: Int, late: LocalTime?) -> Text {
+  phone = late else return clock_text(at)
+  "{time.month_names[phone.date.month - 1]} {phone.date.day}, {clock_text(phone.minute)}"
+}
+
+// The same, for use in a sentence.
+pub fn when_text(at: Int, late: LocalTime?) -> Text {
+  if late is none { "at {time_text(at, late)}" } else { "on {time_text(at, late)}" }
 }
 
 expect clock_text(hm(9, 5)) == "09:05"

@@ -1,9 +1,10 @@
 // What the chart draws, in minutes and people.
 import ./day { Day }
 import ./forecast { Cabin, Forecast }
-import ./minutes { Minute, last_minute }
+import ./minutes { LocalTime, Minute, last_minute }
 
-pub data Point { at: Int, count: Int }
+// `late` is as in an Entry. It isn't drawn, but the report gives it as the time of the peak.
+pub data Point { at: Int, count: Int, late: LocalTime? = none }
 
 // Each line is a staircase: a point's count holds until the next point. `planned` goes on from
 // `recorded` to the last cabin, and `extra` from there until the summit is empty.
@@ -22,8 +23,11 @@ pub fn crowd_through(day: Day) -> List<Point> {
   var points = List<Point>(), count = 0
   for entry in day.log {
     count += entry.change()
-    if points.last()?.at == entry.at { _ = points.pop() }
-    points.push(Point { at: entry.at, count })
+    if points.last() is some(last) and last.at == entry.at and last.late == entry.late {
+      _ = points.pop()
+    }
+
+    points.push(Point { at: entry.at, count, late: entry.late })
   }
 
   points

@@ -2,7 +2,7 @@
 import ./day { Day }
 import ./entries { Entry, totals }
 import ./headline { people }
-import ./minutes { clock_text }
+import ./minutes { when_text }
 import ./plot { peak }
 import ./wording { event_name, event_text, signed }
 
@@ -23,7 +23,7 @@ pub fn summary(day: Day) -> Text {
   var sentences = List<Text>()
   if peak(day) is some(top) {
     sentences.push(
-      "The summit was busiest at {clock_text(top.at)}, with {people(top.count)} to bring down."
+      "The summit was busiest {when_text(top.at, top.late)}, with {people(top.count)} to bring down."
     )
   }
 
@@ -33,7 +33,7 @@ pub fn summary(day: Day) -> Text {
     sentences.push(
       "In all, {trips} carried {people(totals(day.log).rode_down)}, and {full_cabins(day)} left full."
     )
-    sentences.push("The latest went at {clock_text(last.at)}.")
+    sentences.push("The latest went {last.when()}.")
   } else {
     sentences.push("Nobody has ridden down.")
   }
@@ -75,7 +75,7 @@ pub fn ledger(day: Day) -> List<(Text, Text)> {
 pub fn as_text(day: Day, dateline: Str) -> Text {
   sums = ledger(day).map(((label, figure)) => "{label}: {figure}").join("\n")
   log = day.log.map(
-    entry => "{clock_text(entry.at)} {event_name(entry.event)}: {event_text(entry.event)}\n"
+    entry => "{entry.time()} {event_name(entry.event)}: {event_text(entry.event)}\n"
   )
   "Still on the Mountain, {dateline}\n\n{title(day)}\n{summary(day)}\n\n{sums}\n\n{log.join("")}"
 }

@@ -2,7 +2,7 @@
 import json { Json }
 import ./day { Day, Refusal }
 import ./entries { Closing, Entry, Event, Kind, Tally, Trip }
-import ./minutes { Minute }
+import ./minutes { LocalTime, Minute }
 
 // The sign-off form, as it stands.
 pub data Unsigned { explanation: Text = "", name: Text = "" }
@@ -47,7 +47,7 @@ pub fn Shift.set_draft(edit self, tally: Tally) {
 }
 
 // The count is cleared in the same step, so a second press records nothing.
-pub fn Shift.confirm(edit self, kind: Kind, now: Minute) {
+pub fn Shift.confirm(edit self, kind: Kind, now: Minute, late: LocalTime? = none) {
   spec tapped = old @draft(kind)
   spec has_anyone = tapped.riders > 0 or tapped.walking_down > 0
   spec event = Event.trip(Trip { tally: tapped, original: none })
@@ -58,7 +58,7 @@ pub fn Shift.confirm(edit self, kind: Kind, now: Minute) {
 
   // The count goes from the pad to the log, once and as it was tapped.
   claim if succeeds and has_anyone {
-    @day.log == old @day.log + [Entry { at: max(now, old @day.last_entry_at()), event }]
+    @day.log == old @day.log + [Entry { at: max(now, old @day.last_entry_at()), event, late }]
       and @unconfirmed.all(tally => tally.kind != kind)
   }
 
@@ -67,12 +67,12 @@ pub fn Shift.confirm(edit self, kind: Kind, now: Minute) {
 
   tally = @draft(kind)
   if tally.is_empty() { return }
-  @day.record(now, :trip(Trip { tally }))
+  @day.record(now, :trip(Trip { tally }), late: late)
   @set_draft(Tally { kind })
 }
 
 // People who are still on the pad aren't in the count, so closing would lose them unexplained.
-pub fn Shift.close(edit self, closing: Closing, now: Minute) {
+pub fn Shift.close(edit self, closing: Closing, now: Minute, late: LocalTime? = none) {
   claim if succeeds { @day.is_closed() and (old @unconfirmed).is_empty() }
   claim fails
     == (old @day.is_closed()
@@ -81,10 +81,10 @@ pub fn Shift.close(edit self, closing: Closing, now: Minute) {
   claim if fails { identical(self, old self) }
   claim if succeeds {
     at = max(now, old @day.last_entry_at())
-    @day.log == old @day.log + [Entry { at, event: :closing(closing) }]
+    @day.log == old @day.log + [Entry { at, event: :closing(closing), late }]
   }
 
   if @unconfirmed.first() is some(tally) { fail StillOnThePad { kind: tally.kind } }
-  @day.record(now, :closing(closing))
+  @day.record(now, :closing(closing), late: late)
   @unsigned = Unsigned {}
 }

@@ -1,10 +1,8 @@
 // A real day at the attendant's own station, which runs by her phone's clock.
 import json { Json }
 import time
-import ./minutes { Minute, last_minute }
+import ./minutes { LocalTime, Minute, last_minute }
 import ./shift { Shift }
-
-pub data LocalTime { date: time.Date, minute: Minute }
 
 // The id tells two days of one date apart. A day that an earlier release saved has none.
 pub data StationDay { id: Text? = none, date: time.Date, shift: Shift }
@@ -24,4 +22,9 @@ pub fn StationDay.now(self, phone: LocalTime) -> Minute {
 
   if phone.date > @date { return last_minute }
   max(phone.minute, @shift.day.last_entry_at())
+}
+
+// What an entry needs beside `now`, to say when it was really made.
+pub fn StationDay.late(self, phone: LocalTime) -> LocalTime? {
+  if phone.date > @date { phone } else { none }
 }

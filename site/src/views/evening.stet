@@ -8,7 +8,7 @@ import ../filing
 import ../rules/archive { Filed }
 import ../rules/day { Day }
 import ../rules/forecast { forecast }
-import ../rules/minutes { Minute, clock_text }
+import ../rules/minutes { Minute }
 import ../rules/report
 import ../rules/wording { event_name, event_text }
 import ./chart { Chart }
@@ -114,12 +114,11 @@ view Report(day: Day, now: Minute, dateline: Str, children: view()) {
 
 view Signature(day: Day) {
   closing = day.closing() else return
+  signed = day.log.last() else return
 
   <blockquote class.unaccounted={day.up_top() > 0}>
     if closing.explanation is some(explanation) { <p>"“{explanation}”"</p> }
-    <footer class="note">
-      "Closed at {clock_text(day.last_entry_at())}, and signed by {closing.signed_by}"
-    </footer>
+    <footer class="note">"Closed {signed.when()}, and signed by {closing.signed_by}"</footer>
   </blockquote>
 }
 
@@ -130,7 +129,7 @@ view Notes(day: Day) {
   if @notes.is_empty() { <p class="note">"There were none."</p> }
   <ul class="notes">
     for i, entry in @notes key i {
-      <li><b>"{clock_text(entry.at)} {event_name(entry.event)}: "</b>{event_text(entry.event)}</li>
+      <li><b>"{entry.time()} {event_name(entry.event)}: "</b>{event_text(entry.event)}</li>
     }
   </ul>
 }

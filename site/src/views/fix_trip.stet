@@ -1,7 +1,6 @@
 import widgets/dialog
 import ../desk
 import ../rules/entries { Entry, Tally }
-import ../rules/minutes { clock_text }
 import ../rules/wording { event_name, explain }
 import ./counters { Counters, KindPicker }
 
@@ -9,7 +8,7 @@ import ./counters { Counters, KindPicker }
 var chosen: (Size, Entry)? = none
 
 fn title(entry: Entry) -> Text {
-  "Fix the {clock_text(entry.at)} {event_name(entry.event).lower_ascii()}"
+  "Fix the {entry.time()} {event_name(entry.event).lower_ascii()}"
 }
 
 pub view FixButton(index: Size) {

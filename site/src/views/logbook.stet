@@ -2,7 +2,6 @@ import fields
 import extra/data_table
 import ../desk
 import ../rules/entries { Entry }
-import ../rules/minutes { clock_text }
 import ../rules/wording { event_name, event_text }
 import ./correction { CorrectionButton }
 import ./fix_trip { FixButton }
@@ -16,7 +15,7 @@ fn newest_first(log: [Entry]) -> List<Line> {
   for index, entry in log {
     up_top += entry.change()
     (name, detail) = (event_name(entry.event), event_text(entry.event))
-    lines.push(Line { index, time: clock_text(entry.at), name, detail, up_top })
+    lines.push(Line { index, time: entry.time(), name, detail, up_top })
   }
 
   lines.reversed()

@@ -1,7 +1,6 @@
 import widgets/toasts
 import ../desk
 import ../rules/entries { Kind, Tally, Trip }
-import ../rules/minutes { clock_text }
 import ../rules/wording { event_name, event_text, explain, kind_name }
 import ./counters { Counters, KindPicker }
 import ./fix_trip { FixButton }
@@ -71,7 +70,7 @@ view LastEntry() {
   if desk.day.log.last() is some(entry) {
     <div class="latest">
       <p class="note last-entry" role="status">
-        "Last entry, {clock_text(entry.at)}. {event_name(entry.event)}: {event_text(entry.event)}."
+        "Last entry, {entry.time()}. {event_name(entry.event)}: {event_text(entry.event)}."
       </p>
       <FixButton index={desk.day.log.size - 1}/>
     </div>
