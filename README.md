@@ -7,10 +7,10 @@ keeps its data in the browser, and opens without a signal once it has been visit
 It's written in Stet, whose pages are experimental. It has been tried only in Chromium, and not on a
 real phone.
 
-    stet run --watch    # serves it at http://127.0.0.1:8080 (needs Node 22.15 or later)
-    stet test           # runs the tests, a few of which need Chromium
-    stet prove          # proves the claims
-    stet release        # writes the site to site/dist
+    stet run --watch     # serves it at http://127.0.0.1:8080 (needs Node 22.15 or later)
+    stet test --scripts  # runs the tests, a few of which need Chromium
+    stet prove           # proves the claims
+    stet release         # writes the site to site/dist
 
 ## Using it
 
@@ -182,9 +182,10 @@ behaves as Stet's experimental model says.
   tabs at once, the fit on a phone, and what's printed.
 - That an open day is never replaced, that a closed one is filed before the next starts, and that
   nothing that's begun on one day reaches another.
+- That anyone who wouldn't fit is red, and that the page opens without a signal. test/built_site.mjs
+  tries both on the built site.
 
-No test sees a color, such as the red of those who wouldn't fit. That, opening offline and the printed
-layout are only checked by hand.
+Other colors and the printed layout are only checked by hand.
 
 ## The code
 

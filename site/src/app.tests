@@ -1,5 +1,5 @@
 import test_tabs { css, open_tab, role, wait }
-import ./steps { set_clock, shown }
+import ./steps { open_own_day, set_clock, shown, up_top }
 
 with test_tabs
 
@@ -55,6 +55,13 @@ test "a phone shows the headline, the chart and every button at once" {
     tab.click(screen)
     expect not tab.overflows_horizontally(css("html"))
   }
+}
+
+test "with the signal gone, a reload still opens her day" {
+  tab = open_own_day()
+  tab.set_network(:offline)
+  tab.reload()
+  expect up_top(tab) == "13"
 }
 
 test "no run of presses breaks the page" {
