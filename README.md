@@ -46,7 +46,8 @@ phone's clock. The two are saved apart.
 - The capacity can be mended to below an order's. The order stays in the log as written, and the
   smaller of the two is in force.
 - Mending the last cabin to before an order's brings that forward too, and logs a new order, unless
-  the old one ran later than the timetable. A mend never makes an order's last cabin later.
+  the old one ran later than the timetable. The new order is for the load then in force. A mend never
+  makes an order's last cabin later.
 - Those "on the pad" are an unconfirmed arrival's riders less those of them walking down, never below
   zero, plus unconfirmed walkers who want a ride. Tally and What if say how many, under the headline.
   With nobody else up top, the headline asks her to confirm them. The count and the forecast leave
@@ -63,33 +64,25 @@ phone's clock. The two are saved apart.
 - The pad and the sign-off form are saved with their day as she goes. An open dialog, a trial or an
   Undo ends at a reload, or when another day is shown, even from another tab.
 - A damaged report hides no other. The page says how many can't be read, and they take none of the 60
-  places. Reports that an earlier release hid for that reason are listed again, after the rest.
+  places. Reports that an earlier release hid for that reason are listed again, after the rest, and
+  stay until she deletes them.
 - A new day doesn't start until the last one's report is filed, so a full browser holds it up. The page
   then tells her to download and delete old reports, and deletes none itself. It gets about 5 MB,
-  which 60 days of 1,000 entries each would fill.
+  which 60 days of 1,000 entries each would fill. A first day, with no report to delete, starts anyway,
+  under a notice that it isn't being saved.
 - Any filed report, readable or not, can be deleted after a confirmation that names it. The current
   day can't be.
+
+## Limits
+
+- The notice is her only margin. The call allows for nobody else arriving, so a group that does can
+  turn a calm headline straight to red. Once the call is overdue, the forecast also fills cabins that
+  leave sooner than people could reach them.
 - Dragging the sample's clock back undoes a closing too. If a fix has left the count at that time
   below zero, or a closing unexplained, the earlier entries that no longer fit go as well.
-
-## Questions for the owner
-
-Each of these can mislead her or a reader of her report, and the brief doesn't settle it.
-
-1. **Should a mended capacity be logged?** She can raise it from 6 to 60 and confirm 10, and the
-   report's notes say nothing. And once any order has repeated a mistyped 60, Timetable won't lower
-   it, so she has to order lighter loads.
-2. **Should the headline count the pad?** If she forgets to confirm an arrival, it can say that nobody
-   needs a ride while the last cabin leaves. Only closing stops her.
-3. **Should the call leave a margin?** It allows for nobody else arriving, so a group that does can
-   turn a calm headline straight to red. Once the call is overdue, the forecast also fills cabins that
-   leave sooner than people could reach them.
-4. **Should entries have dates?** A day that's signed the next morning says "Closed at 23:59". And an
-   entry that's made while the phone's clock is ahead holds the day at that time until it catches up.
-5. **Should she be able to delete or rescue filed reports?** A full browser blocks a new day, and one
-   damaged report hides them all.
-6. **Should the sample refuse to go back to a time when its count was below zero?** It drops the
-   departures that don't fit, as above.
+- An entry that's made while the phone's clock is ahead holds the day at that time until it catches
+  up, and the entries made meanwhile take that time. If its date was ahead, that's 23:59.
+- One tab should do the counting. A tab that hasn't yet heard another's tap overwrites that count.
 
 ## What's proved
 
@@ -108,7 +101,7 @@ pass it the right day and time, and show its answers, is only tested.
 - Afterward, however it's fixed, it stays within the latest order before it, and within the
   timetable's capacity as that now stands, which may have been mended since.
 - Recording adds one entry and changes no other. Fixing a trip changes that trip alone, and keeps its
-  time and its first figures. A refusal changes nothing.
+  time, any later date and its first figures. A refusal changes nothing.
 - Once the day has an entry, nothing changes its timetable without logging the old one and the new.
   That entry never changes, and is among those picked for the report's notes. A save that changes
   nothing logs nothing.
@@ -178,10 +171,11 @@ behaves as Stet's experimental model says.
 
 - All else that's drawn or worded: how a time is written, a closed day's headline, the sentence under
   the headline, the chart, the cabins, the log and the report.
-- The buttons and forms, Undo, reading the phone's clock, the sample day and its clock, saving, two
-  tabs at once, the fit on a phone, and what's printed.
+- The buttons and forms, Undo, reading the phone's clock and dating an entry by it, the sample day and
+  its clock, saving, two tabs at once, the fit on a phone, and what's printed.
 - That an open day is never replaced, that a closed one is filed before the next starts, and that
   nothing that's begun on one day reaches another.
+- That a damaged report hides no other, and that a start with no room deletes none.
 - That anyone who wouldn't fit is red, and that the page opens without a signal. test/built_site.mjs
   tries both on the built site.
 
@@ -190,7 +184,8 @@ Other colors and the printed layout are only checked by hand.
 ## The code
 
 site/src/rules has the rules and the wording, with no vars or views. Start at entries.stet and
-day.stet. site/src/desk.stet has the state, and site/src/views has the screens.
+day.stet. site/src/desk.stet has the state, site/src/filing.stet has the filed reports, and
+site/src/views has the screens.
 
 The page uses Stet's look, icons, dialog, tabs, toasts and data_table. It leaves out extra/undo, since
 a log should show its fixes and not forget them, and tooltips and shortcuts, since a gloved thumb has

@@ -7,7 +7,7 @@ import ./correction { CorrectionButton }
 import ./fix_trip { FixButton }
 import ./ledger { Ledger }
 
-data Line { index: Size, time: Text, name: Text, detail: Text, up_top: Int }
+data Line { index: Size, time: Text, is_dated: Bool, name: Text, detail: Text, up_top: Int }
 pub Line is fields.Fields
 
 fn newest_first(log: [Entry]) -> List<Line> {
@@ -15,7 +15,8 @@ fn newest_first(log: [Entry]) -> List<Line> {
   for index, entry in log {
     up_top += entry.change()
     (name, detail) = (event_name(entry.event), event_text(entry.event))
-    lines.push(Line { index, time: entry.time(), name, detail, up_top })
+    is_dated = entry.late is not none
+    lines.push(Line { index, time: entry.time(), is_dated, name, detail, up_top })
   }
 
   lines.reversed()
@@ -54,7 +55,7 @@ view LogTable() {
     >
       view cell(line, field) {
         match field {
-          "time" => "{line.time}"
+          "time" => <span class.dated={line.is_dated}>{line.time}</span>
           "name" => <p class="entry"><b>"{line.name} "</b>{line.detail}</p>
           "up_top" => <span class="running">"{line.up_top}"</span>
           else => <FixButton index={line.index}/>

@@ -1,5 +1,5 @@
-import test_tabs { css, open_tab }
-import ../steps { set_clock, shown, tap_in, up_top }
+import test_tabs { css, open_tab, wait }
+import ../steps { open_in_japan, open_own_day, set_clock, shown, tap_in, up_top }
 
 with test_tabs
 
@@ -78,4 +78,21 @@ test "a fix is dropped if another tab takes its trip away" {
   expect first.is_visible("Save")
   set_clock(second, 10, 0)
   expect not first.is_visible("Save") and up_top(first) == "30"
+}
+
+test "on a phone, the longest date leaves room to read the entries" {
+  set_time_limit(120s)
+  open_own_day().close()
+  wait(24h * 205)
+  tab = open_in_japan()
+  tab.resize(360, 640)
+
+  // The column is only as wide as its words need, so this entry is a long one.
+  for step in ["One more got off", "One more of them walking down", "Confirm arrival", "Log"] {
+    tab.click(step)
+  }
+
+  expect tab.is_visible("September 23, 16:00")
+  expect tab.bounding_boxes(css(".entry")).map(box => box.width >= 90.0) == [true, true]
+  expect not tab.overflows_horizontally(css("html"))
 }
