@@ -9,7 +9,7 @@ import { tmpdir } from "node:os";
 import { extname, join } from "node:path";
 import { setTimeout as sleep } from "node:timers/promises";
 
-const { SITE, PORT, CHROME, CHROME_PATH } = process.env;
+const { SITE, CHROME, CHROME_PATH } = process.env;
 const types = { ".html": "text/html", ".js": "text/javascript", ".css": "text/css" };
 
 const server = createServer((request, response) => {
@@ -20,7 +20,9 @@ const server = createServer((request, response) => {
   } catch {
     response.writeHead(404).end();
   }
-}).listen(PORT, "127.0.0.1");
+}).listen(0, "127.0.0.1");
+await once(server, "listening");
+const url = `http://127.0.0.1:${server.address().port}/`;
 
 // It loads only this site, and Chromium's sandbox won't start in a container.
 const profile = mkdtempSync(join(tmpdir(), "summit-"));
@@ -76,7 +78,7 @@ const type = (label, value) => until((label, value) => {
 async function openAt(time) {
   const source = `Date.now = () => ${Date.parse(`2027-03-02T${time}Z`)}`;
   await send("Page.addScriptToEvaluateOnNewDocument", { source });
-  await send("Page.navigate", { url: `http://127.0.0.1:${PORT}/` });
+  await send("Page.navigate", { url });
 }
 
 async function redFigures(selector) {
