@@ -19,14 +19,42 @@ back, and the later entries go, yours included. **My own day** takes your timeta
 phone's clock. The two are saved apart.
 
 - **Tally.** Choose Arrival, Departure or Walkers, tap once for each person, and confirm. The second
-  counter marks those who will walk down. Below are the remaining cabins, with anyone who wouldn't
+  counter marks those who will walk down. A departure names its cabin, and the arrows under Confirm
+  step it. Below are any holds, each with its Lift, and the remaining cabins, with anyone who wouldn't
   fit standing outside in red.
-- **What if.** Try an earlier last cabin or lighter loads, and the chart marks the extra trips.
-  Nothing changes until you put it in force, which logs an order. A trial ends if you leave the
-  screen, switch days or mend the timetable.
+- **What if.** Try an earlier last cabin, lighter loads or a hold, and the chart marks the extra trips.
+  Nothing changes until you put it in force, which logs an order, a hold or both. A trial ends if you
+  leave the screen, switch days or mend the timetable.
 - **Log.** See how the count adds up, fix or strike out a trip, or sign a correction.
 - **Report.** Close the day, and print or download its report. A day can be reopened until the next
   one starts. The 60 before it stay on the phone, and each can be deleted there.
+
+## Cabins and holds
+
+- At a departure's first rider, the pad names the nearest cabin that's neither used up nor held, the
+  earlier on a tie. For this the timetable's pace runs all day. The name stays with the count, and she
+  can step it, on the pad or in Fix, to any cabin that no other departure has.
+- A confirmed departure uses up its cabin and those before it. It has no name if it has no riders, was
+  saved before there were names, is made on a later date, or finds no cabin left before midnight. With
+  riders and no name, or a name that a mend has taken off the pace, it uses up the cabin nearest its
+  own time.
+- A cabin with riders on the pad stays in the forecast until it's a whole interval late, unless it's
+  used up. A late cabin isn't counted while a hold is on.
+- Until a timed hold ends or is lifted, the cabins at or after its start and before its end are held.
+  The seats, the call and the extra trips skip them. Holds may overlap, and outlast orders and mends.
+- Under a hold until further notice, the cabins are worked out as if the line restarted now. With
+  anyone up top, the headline says when it has to restart, or how many won't fit even so.
+- While a hold is on, a departure with riders waits on the pad, unless its cabin was due before that
+  hold began. The sample's colleague then counts only walkers.
+- Holding the line and lifting a hold are logged, and are in the report's notes and the download.
+
+These must always hold:
+
+- The headline is never calm if getting everyone down needs a cabin that's held, late or used up, or if
+  anyone is up top during a hold until further notice.
+- No two departures name the same cabin.
+- Holding the line, lifting a hold or changing a departure's cabin never changes the number up top, or
+  another entry.
 
 ## Where the brief was silent
 
@@ -54,7 +82,7 @@ phone's clock. The two are saved apart.
   them out.
 - The forecast is for those who are up top now, and doesn't guess at later arrivals. It fills the
   last cabins, and the call comes the timetable's notice before the first of those.
-- Departures are evenly spaced, counted back from the last cabin. A recorded one uses up the nearest.
+- Departures are evenly spaced, counted back from the last cabin.
 - A day can't be closed with a count left on the pad, or replaced until it's closed. Its clock stops
   at 23:59, so a line that runs past midnight isn't supported.
 - An entry that's made on a later date has that date and the phone's time, as in "March 3, 09:00",
