@@ -5,6 +5,7 @@ import ./entries {
   Capacity, Closing, Entry, Event, Mend, Service, Tally, Timetable, Trip, service_after, up_top,
 }
 import ./minutes { LocalTime, Minute }
+import ./pace { Pace }
 
 pub type Refusal =
   | over_capacity(capacity: Int)
@@ -16,6 +17,7 @@ pub type Refusal =
   | not_closed
   | not_a_trip
   | cabin_too_small
+  | cabin_taken(cabin: Minute)
 
 pub type Day { pub readonly timetable: Timetable, pub readonly log: List<Entry> }
   // No departure is above the latest order before it, or with none, the timetable as it now stands.
@@ -24,6 +26,12 @@ pub type Day { pub readonly timetable: Timetable, pub readonly log: List<Entry> 
   }
   // No departure is above what the cabin was built for, whatever an order says.
   claim every entry in @log { entry.riders(:departure) <= @timetable.service.capacity }
+  // No two departures name the same cabin.
+  claim every i, entry in @log {
+    if entry.cabin() is some(cabin) {
+      every earlier in 0..i { @log[earlier].cabin() != cabin }
+    }
+  }
   // A count below zero would hide the next people to arrive.
   claim up_top(@log) >= 0
   // A closed day has nobody unaccounted for, or says why.
@@ -86,6 +94,12 @@ pub fn Day.service(self) -> Service {
   in_force(@log, @timetable)
 }
 
+pub fn Day.pace(self, service: Service) -> Pace {
+  Pace { last_cabin: service.last_cabin, interval: @timetable.interval }
+}
+
+pub fn Day.is_taken(self, cabin: Minute) -> Bool { @log.any(entry => entry.cabin() == cabin) }
+
 pub fn Day.capacity_at(self, index: Size) -> Capacity {
   in_force(@log[..index], @timetable).capacity
 }
@@ -121,6 +135,7 @@ pub fn Day.objection_to(self, event: Event) -> Refusal? {
   match event {
     :trip(trip) => {
       if objection_to_tally(trip.tally, @service().capacity) is some(refusal) { return refusal }
+      if trip.tally.cabin is some(cabin) and @is_taken(cabin) { return :cabin_taken(cabin) }
       objection_to_count(@up_top() + trip.tally.change())
     }
     :correction(correction) => objection_to_count(@up_top() + correction.change)
@@ -153,12 +168,13 @@ pub fn Day.record(edit self, now: Minute, event: Event, late: LocalTime? = none)
 
   claim fails == (old @objection_to(event) is not none)
 
-  // A trip is refused for these four reasons, and no other.
+  // A trip is refused for these reasons, and no other.
   claim if event is :trip(trip) {
     fails
       == (old @is_closed()
         or (trip.tally.kind == :departure and trip.tally.riders > old @service().capacity)
         or (trip.tally.kind == :arrival and trip.tally.walking_down > trip.tally.riders)
+        or (trip.tally.cabin is some(cabin) and any entry in old @log { entry.cabin() == cabin })
         or old @up_top() + trip.tally.change() < 0)
   }
 
@@ -185,6 +201,10 @@ pub fn Day.objection_to_fix(self, index: Size, tally: Tally) -> Refusal? {
   if @is_closed() { return :closed }
   recorded = @log.get(index)?.tally() else return :not_a_trip
   if objection_to_tally(tally, @capacity_at(index)) is some(refusal) { return refusal }
+  if tally.cabin is some(cabin) and recorded.cabin != cabin and @is_taken(cabin) {
+    return :cabin_taken(cabin)
+  }
+
   count = @up_top() - recorded.change() + tally.change()
   shortfall = fewest_left_by(@log[index + 1..]) - count
   if shortfall > 0 { :gone_uncounted(shortfall) } else { none }
@@ -223,6 +243,13 @@ pub fn Day.fix_trip(edit self, index: Size, tally: Tally) {
 
   claim if old @is_closed() or (old @log).get(index)?.event is not some(:trip(_)) { fails }
 
+  // Changing only its cabin leaves the number up top alone.
+  claim if (old @log).get(index)?.tally() is some(was)
+      and (was.kind, was.riders, was.walking_down)
+        == (tally.kind, tally.riders, tally.walking_down) {
+    up_top(@log) == up_top(old @log)
+  }
+
   // However often a trip is fixed, the log still has its first figures.
   claim if succeeds {
     first_figures(@log[index]) == first_figures((old @log)[index])
@@ -241,6 +268,8 @@ pub fn Day.fix_trip(edit self, index: Size, tally: Tally) {
     fails
       == ((tally.kind == :departure and tally.riders > limit)
         or (tally.kind == :arrival and tally.walking_down > tally.riders)
+        or (tally.cabin is some(cabin)
+          and any i, other in old @log { i != index and other.cabin() == cabin })
         or any since in index + 1..=@log.size { count < came_less_went((old @log)[since..]) })
   }
 

@@ -1,5 +1,5 @@
 import ./entries { Correction, Headcount }
-import ./helpers { new_day, trip }
+import ./helpers { departure_on, new_day, trip }
 
 fn limit(capacity: Capacity) -> Event { :order(Service { capacity, last_cabin: 1020 }) }
 
@@ -178,4 +178,16 @@ test "mistyping the last cabin and putting it back doesn't lift a wind order" {
   day.fix_timetable(601, Timetable { ..usual, service: Service { capacity: 24, last_cabin: 900 } })
   day.fix_timetable(602, usual)
   expect day.service().last_cabin <= 960
+}
+
+test "no two departures name one cabin, and one that's struck out gives its cabin up" {
+  var day = new_day()
+  for event in [trip(:arrival, 9), departure_on(600), departure_on(615)] { day.record(610, event) }
+  first_cabin = Tally { kind: :departure, riders: 2, cabin: 600 }
+  expect day.record(611, departure_on(600)) fails Refusal.cabin_taken(600)
+  expect day.fix_trip(2, first_cabin) fails Refusal.cabin_taken(600)
+  day.fix_trip(1, first_cabin)
+  day.fix_trip(1, departure_of(0))
+  day.fix_trip(2, first_cabin)
+  expect day.log.filter_map(entry => entry.cabin()) == [600]
 }

@@ -27,7 +27,13 @@ pub type Kind = arrival | departure | on_foot
 
 // On an arrival, `riders` got off, and on a departure they got on. On foot, they're walkers who
 // have turned up wanting a ride. `walking_down` are people who were counted, but won't need a seat.
-pub data Tally { kind: Kind, riders: Headcount = 0, walking_down: Headcount = 0 }
+// `cabin` names the one that a departure's riders got on, by the time that it was due.
+pub data Tally {
+  kind: Kind,
+  riders: Headcount = 0,
+  walking_down: Headcount = 0,
+  cabin: Minute? = none,
+} where cabin is none or (kind == :departure and riders > 0)
 
 // A trip that has been fixed remembers how it was first recorded.
 pub data Trip { tally: Tally, original: Tally? = none }
@@ -68,9 +74,16 @@ pub fn Entry.when(self) -> Text { when_text(@at, @late) }
 
 pub fn Tally.is_empty(self) -> Bool { @riders == 0 and @walking_down == 0 }
 
+pub fn Tally.takes_a_cabin(self) -> Bool { @kind == :departure and @riders > 0 }
+
+// The name goes with the last rider.
+pub fn Tally.with_riders(self, riders: Headcount) -> Tally {
+  Tally { ..self, riders, cabin: if riders > 0 { @cabin } else { none } }
+}
+
 pub fn Tally.plus(self, more: Tally) -> Tally {
   Tally {
-    kind: @kind,
+    ..self,
     riders: min(@riders + more.riders, max_headcount),
     walking_down: min(@walking_down + more.walking_down, max_headcount),
   }
@@ -96,6 +109,10 @@ pub fn Entry.change(self) -> Int {
 
 pub fn Entry.tally(self) -> Tally? {
   if @event is :trip(trip) { trip.tally } else { none }
+}
+
+pub fn Entry.cabin(self) -> Minute? {
+  if @event is :trip(trip) { trip.tally.cabin } else { none }
 }
 
 // This is 0 for anything but a trip of that kind.

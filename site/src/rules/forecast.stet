@@ -2,6 +2,7 @@
 import ./day { Day }
 import ./entries { Capacity, Interval, Notice, Service }
 import ./minutes { Minute }
+import ./pace { is_used_up }
 
 pub data Cabin { at: Int, riders: Int }
 
@@ -72,7 +73,8 @@ pub fn forecast(day: Day, service: Service, now: Minute) -> Forecast {
   }
 
   interval = day.timetable.interval
-  first = first_departure(next_boarding(day, now), service.last_cabin, interval)
+  line = day.pace(service)
+  first = line.first_from(max(max(now, day.timetable.opens), line.unused_from(day.log)))
   count = max(0, (service.last_cabin - first).floor_div(interval) + 1)
   crowd = day.up_top()
   seated = min(crowd, count * service.capacity)
@@ -91,27 +93,12 @@ pub fn forecast(day: Day, service: Service, now: Minute) -> Forecast {
 
 spec fn riders(cabins: [Cabin]) -> Int { cabins.sum(cabin => cabin.riders) }
 
-// Whether a cabin could still leave at this time, if the line ran on. One that has taken people
-// down rules out every time up to half an interval after it.
+// Whether a cabin could still leave at this time, if the line ran on.
 pub spec fn is_to_come(day: Day, service: Service, now: Minute, at: Int) -> Bool {
   (service.last_cabin - at).floor_mod(day.timetable.interval) == 0
     and at >= now
     and at >= day.timetable.opens
-    and every entry in day.log {
-      if entry.riders(:departure) > 0 { 2 * (at - entry.at) > day.timetable.interval }
-    }
-}
-
-// A recorded departure uses up the nearest one in the timetable. Otherwise a cabin that left a
-// minute early would have its seats counted again.
-fn next_boarding(day: Day, now: Minute) -> Int {
-  earliest = max(now, day.timetable.opens)
-  gone = day.log.last_where(entry => entry.riders(:departure) > 0) else return earliest
-  max(earliest, gone.at + day.timetable.interval / 2 + 1)
-}
-
-fn first_departure(earliest: Int, last_cabin: Minute, interval: Interval) -> Int {
-  last_cabin - (last_cabin - earliest).floor_div(interval) * interval
+    and not is_used_up(day.log, day.pace(service), at)
 }
 
 // Seats the people in the last few of `count` cabins. Any spare seats are in the very last one,

@@ -1,4 +1,5 @@
 import ./entries { Headcount, Kind, Tally, Timetable, Trip }
+import ./helpers { departure_on }
 import ./minutes { hm }
 
 const usual = Service { capacity: 20, last_cabin: hm(17, 0) }
@@ -136,4 +137,26 @@ test "at every interval, a departure uses up the nearest cabin and no other" {
         == [due + interval, usual.last_cabin]
     }
   }
+}
+
+fn cabins_left(day: Day, now: Minute) -> List<Int> {
+  forecast(day, day.service(), now).cabins.map(cabin => cabin.at)
+}
+
+test "a departure uses up the cabin that it names and those before it, whenever it's confirmed" {
+  var day = day_with(45)
+  day.record(hm(16, 14), departure_on(hm(16, 0)))
+  expect cabins_left(day, hm(16, 14)).first() == hm(16, 15)
+  day.record(hm(16, 14), departure_on(hm(16, 45)))
+  day.record(hm(16, 14), departure_on(hm(15, 0)))
+  expect cabins_left(day, hm(16, 14)) == [hm(17, 0)]
+}
+
+test "a departure whose cabin is mended off the pace uses up the one nearest its own time" {
+  var day = day_with(45)
+  day.record(hm(16, 28), departure_on(hm(16, 15)))
+  day.fix_timetable(hm(16, 28), Timetable { ..day.timetable, interval: 10 })
+  expect cabins_left(day, hm(16, 28)).first() == hm(16, 40)
+  day.fix_timetable(hm(16, 28), Timetable { ..day.timetable, interval: 5 })
+  expect cabins_left(day, hm(16, 28)).first() == hm(16, 30)
 }

@@ -1,6 +1,6 @@
 import ./day { Day }
 import ./entries { Event, Headcount, Kind, Service, Tally, Timetable, Trip }
-import ./minutes { hm }
+import ./minutes { Minute, hm }
 
 pub fn new_day() -> Day {
   service = Service { capacity: 24, last_cabin: hm(17, 0) }
@@ -9,4 +9,8 @@ pub fn new_day() -> Day {
 
 pub fn trip(kind: Kind, riders: Headcount, walking_down: Headcount = 0) -> Event {
   :trip(Trip { tally: Tally { kind, riders, walking_down } })
+}
+
+pub fn departure_on(cabin: Minute, riders: Headcount = 1) -> Event {
+  :trip(Trip { tally: Tally { kind: :departure, riders, cabin } })
 }

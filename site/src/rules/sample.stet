@@ -88,7 +88,9 @@ fn work_cabin(edit day: Day, at: Minute) {
   count(edit day, at, Tally { kind: :on_foot, riders: walkers[quarter] })
   queue = if is_emptying { service.capacity } else { min(down[quarter], service.capacity) }
   riders = min(queue, max(0, day.up_top() - stragglers))
-  count(edit day, at, Tally { kind: :departure, riders })
+  if riders > 0 {
+    count(edit day, at, Tally { kind: :departure, riders, cabin: at })
+  }
 }
 
 fn count(edit day: Day, at: Minute, tally: Tally) {
@@ -98,6 +100,7 @@ fn count(edit day: Day, at: Minute, tally: Tally) {
 
 // Whether the visitor has already tallied this cabin.
 fn is_counted(day: Day, at: Minute, kind: Kind) -> Bool {
+  if kind == :departure { return at < day.pace(day.service()).unused_from(day.log) }
   day.log.any(entry => entry.tally()?.kind == kind and at - entry.at <= timetable.interval / 2)
 }
 

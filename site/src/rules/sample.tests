@@ -1,3 +1,5 @@
+import ./helpers { departure_on }
+
 test "the sample opens busy, and ends with two people missing" {
   var sample = Sample()
   expect sample.shift.day.up_top() == 399 - 32 + 26 - 217 - 3
@@ -41,4 +43,13 @@ test "going back keeps every earlier trip, even if a fix has taken the morning b
   // At 09:50 the only trip left with anyone in it is a departure, which can't stand alone.
   sample.set_clock(hm(9, 50))
   expect sample.shift.day.log == morning[..4]
+}
+
+test "the colleague goes by the cabin that the visitor named, and not by when" {
+  (named, hers) = each((hm(9, 30), hm(14, 45)), (hm(14, 45), hm(15, 0)), (hm(15, 0), hm(15, 15)))
+  var sample = Sample()
+  sample.shift.day.record(sample.clock, departure_on(named))
+  sample.set_clock(hm(15, 15))
+  later = sample.shift.day.log.filter(entry => entry.at > hm(14, 40))
+  expect later.filter_map(entry => entry.cabin()).first() == hers
 }

@@ -73,7 +73,11 @@ fn change_text(field: Str, was: Str, became: Str, unit: Str = "") -> Text? {
 fn tally_text(tally: Tally) -> Text {
   if tally.is_empty() { return "struck out" }
   var parts = List<Text>()
-  if tally.riders > 0 { parts.push("{tally.riders} {riders_label(tally.kind)}") }
+  cabin = tally.cabin.map(due => " the {clock_text(due)}") else ""
+  if tally.riders > 0 {
+    parts.push("{tally.riders} {riders_label(tally.kind)}{cabin}")
+  }
+
   if tally.walking_down > 0 {
     parts.push("{tally.walking_down} {walking_label(tally.kind)}")
   }
@@ -100,6 +104,8 @@ pub fn explain(refusal: Refusal) -> Text {
     :closed => "The day is closed. To go on, reopen it under Report."
     :not_closed => "The day is already open."
     :cabin_too_small => "The log already has a larger load. For lighter ones, use What if."
+    :cabin_taken(cabin) =>
+      "Another departure has the {clock_text(cabin)}. Step to a different cabin."
     :not_a_trip => "That trip is no longer in the log."
   }
 }

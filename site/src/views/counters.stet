@@ -34,7 +34,7 @@ pub view Counters(tally: Tally, capacity: Int, on.count: Tally) {
       count={tally.riders}
       limit={if tally.kind == :departure { some(capacity) } else { none }}
       is_main={true}
-      on.count={on.count(Tally { ..tally, riders: value })}
+      on.count={on.count(tally.with_riders(value))}
     />
     <Counter
       label={walking_label(tally.kind)}

@@ -87,7 +87,7 @@ test "the report lists fixes and orders, and a cabin is full by the limit of its
 
   set_clock(tab, 15, 0)
   expect tab.texts(css(".notes li"))[1..] == [
-    "14:30 Departure: 13 got on (was 14 got on)",
+    "14:30 Departure: 13 got on the 14:30 (was 14 got on the 14:30)",
     "14:40 Order: 12 to a cabin, last cabin at 17:30",
   ]
   expect shown(tab, ".summary").contains("22 departures carried 240 people, and 2 left full.")

@@ -53,7 +53,7 @@ view FixForm(index: Size, recorded: Tally) {
   }
 
   <form on.submit={save()}>
-    <KindPicker kind={@tally.kind} on.pick={@tally.kind = value}/>
+    <KindPicker kind={@tally.kind} on.pick={@tally = Tally { ..@tally, kind: value, cabin: none }}/>
     <Counters tally={@tally} capacity={desk.day.capacity_at(index)} on.count={@tally = value}/>
     if @objection is some(refusal) {
       <p class="refusal" role="alert">{explain(refusal)}</p>

@@ -9,7 +9,7 @@ test "the ledger and the log add up to the number up top" {
   expect shown(tab, ".ledger dd") == "399 | +26 | −217 | −32 | −3 | 173"
   set_clock(tab, 9, 50)
   expect tab.texts(css(".entry")) == [
-    "Departure 1 got on",
+    "Departure 1 got on the 09:45",
     "Arrival 9 got off",
     "Arrival 7 got off, 1 of them walking down",
     "Arrival 6 got off",
@@ -69,7 +69,8 @@ test "the last trip can be struck out from the pad" {
   tab = open_tab("/")
   for step in ["Fix the 14:30 departure", "Strike out", "Save"] { tab.click(step) }
   expect up_top(tab) == "187"
-  expect shown(tab, ".last-entry") == "Last entry, 14:30. Departure: struck out (was 14 got on)."
+  expect shown(tab, ".last-entry")
+    == "Last entry, 14:30. Departure: struck out (was 14 got on the 14:30)."
 }
 
 test "a fix is dropped if another tab takes its trip away" {
