@@ -89,6 +89,7 @@ dialog footer button, .confirm-buttons button { flex: auto; min-height: 3.5rem }
 @media (max-height: 44rem) {
   [role="tab"] { flex-direction: row; gap: 0.3rem; height: 2.75rem }
   button.large { min-height: 3rem }
+  .spread { padding-top: 0.4rem }
 }
 
 @media screen and (min-width: 56rem) {

@@ -34,12 +34,13 @@ pub live which_day = @real_day.map(own => (own.date, own.id))
 pub live shift = @real_day?.shift else @practice.value.shift
 pub live day = @shift.day
 pub live now: Minute = @real_day?.now(@phone) else @practice.value.clock
+pub live later_date: LocalTime? = @real_day?.late(@phone)
 
 // Changes whichever day is showing.
 fn change_shift<E>(change: pure fn(edit Shift, Minute, LocalTime?) fails E) {
   @phone = read_phone_clock()
   at = @now
-  late = @real_day?.late(@phone)
+  late = @later_date
   if @real_day is none {
     @practice.change(saved => change(edit saved.shift, at, late))
   } else {
@@ -49,7 +50,9 @@ fn change_shift<E>(change: pure fn(edit Shift, Minute, LocalTime?) fails E) {
   }
 }
 
-pub fn set_draft(tally: Tally) { change_shift((edit it, _, _) => it.set_draft(tally)) }
+pub fn set_draft(tally: Tally) {
+  change_shift((edit it, at, late) => it.tap(tally, at, late: late))
+}
 
 pub fn confirm(kind: Kind) {
   change_shift((edit it, at, late) => it.confirm(kind, at, late: late))

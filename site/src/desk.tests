@@ -523,7 +523,7 @@ test "Fix holds a departure to the timetable as it has been mended" {
   for step in ["Save", "Fix the 16:00 departure", "Five more got on", "Save"] { tab.click(step) }
   expect tab.texts(css(".entry")) == [
     "Timetable mended capacity from 6 to 60",
-    "Departure 11 got on (was 6 got on)",
+    "Departure 11 got on the 15:55 (was 6 got on the 15:55)",
     "Arrival 13 got off",
   ]
 

@@ -58,3 +58,16 @@ pub fn open_own_day(capacity: Int = 6) -> BrowserTab {
   tab.click("Confirm arrival")
   tab
 }
+
+// Waits until the page has seen that time on the phone's clock, later on the same day.
+pub fn wait_until(hour: Int, minute: Int) {
+  in_japan = time.time_of_day(Clock.now() + 9h).ms_since_midnight()
+  wait(1m * hm(hour, minute) + 10s - Duration.from_ms(in_japan))
+}
+
+pub fn tap_departure(tab: BrowserTab, riders: Int) {
+  tab.click("Departure")
+  tap_in(tab, riders, "got on")
+}
+
+pub fn named_cabin(tab: BrowserTab) -> Text { shown(tab, ".cabin-picker output") }

@@ -81,9 +81,13 @@ pub fn Tally.with_riders(self, riders: Headcount) -> Tally {
   Tally { ..self, riders, cabin: if riders > 0 { @cabin } else { none } }
 }
 
+// If both name a cabin, this one's is kept.
 pub fn Tally.plus(self, more: Tally) -> Tally {
+  require more.kind == @kind
+
   Tally {
-    ..self,
+    kind: @kind,
+    cabin: if @cabin is none { more.cabin } else { @cabin },
     riders: min(@riders + more.riders, max_headcount),
     walking_down: min(@walking_down + more.walking_down, max_headcount),
   }

@@ -1,6 +1,6 @@
 // The times at which cabins are due, and which of them the log has used up.
 import ./entries { Entry, Interval }
-import ./minutes { Minute }
+import ./minutes { Minute, last_minute }
 
 // It's counted from the last cabin, and runs on before opening and after closing.
 pub data Pace { last_cabin: Minute, interval: Interval }
@@ -9,6 +9,16 @@ pub fn Pace.has(self, at: Minute) -> Bool { (@last_cabin - at).floor_mod(@interv
 
 pub fn Pace.first_from(self, earliest: Int) -> Int {
   @last_cabin - (@last_cabin - earliest).floor_div(@interval) * @interval
+}
+
+pub fn Pace.all_day(self) -> List<Minute> {
+  var times = List<Minute>(), at = @first_from(0)
+  while at <= last_minute {
+    times.push(at)
+    at += @interval
+  }
+
+  times
 }
 
 // A departure uses up its cabin and those before it. If it names none on this pace, its cabin is

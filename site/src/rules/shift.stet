@@ -3,6 +3,7 @@ import json { Json }
 import ./day { Day, Refusal }
 import ./entries { Closing, Entry, Event, Kind, Tally, Trip }
 import ./minutes { LocalTime, Minute }
+import ./naming { nearest_cabin }
 
 // The sign-off form, as it stands.
 pub data Unsigned { explanation: Text = "", name: Text = "" }
@@ -22,6 +23,16 @@ pub fn Shift.draft(self, kind: Kind) -> Tally {
   }
 
   @unconfirmed.first_where(tally => tally.kind == kind) else Tally { kind }
+}
+
+// The count as it would be logged. On a later date it's no longer for one of this day's cabins.
+pub fn Shift.to_confirm(self, kind: Kind, late: LocalTime?) -> Tally {
+  spec tapped = @draft(kind)
+  claim (result.kind, result.riders, result.walking_down)
+    == (kind, tapped.riders, tapped.walking_down)
+  claim result.cabin == if late is none { tapped.cabin } else { none }
+
+  if late is none { @draft(kind) } else { Tally { ..@draft(kind), cabin: none } }
 }
 
 // Those who need a ride, and aren't in the count until they're confirmed.
@@ -46,9 +57,19 @@ pub fn Shift.set_draft(edit self, tally: Tally) {
   if not tally.is_empty() { @unconfirmed.push(tally) }
 }
 
+// A departure's first rider gives it its cabin.
+pub fn Shift.tap(edit self, tally: Tally, now: Minute, late: LocalTime? = none) {
+  is_first_rider = tally.takes_a_cabin() and not @draft(:departure).takes_a_cabin()
+  if is_first_rider and tally.cabin is none and late is none {
+    @set_draft(Tally { ..tally, cabin: nearest_cabin(@day, now) })
+  } else {
+    @set_draft(tally)
+  }
+}
+
 // The count is cleared in the same step, so a second press records nothing.
 pub fn Shift.confirm(edit self, kind: Kind, now: Minute, late: LocalTime? = none) {
-  spec tapped = old @draft(kind)
+  spec tapped = old @to_confirm(kind, late)
   spec has_anyone = tapped.riders > 0 or tapped.walking_down > 0
   spec event = Event.trip(Trip { tally: tapped, original: none })
 
@@ -65,7 +86,7 @@ pub fn Shift.confirm(edit self, kind: Kind, now: Minute, late: LocalTime? = none
   claim every other: Kind { other == kind or @draft(other) == old @draft(other) }
   claim @day.timetable == old @day.timetable
 
-  tally = @draft(kind)
+  tally = @to_confirm(kind, late)
   if tally.is_empty() { return }
   @day.record(now, :trip(Trip { tally }), late: late)
   @set_draft(Tally { kind })

@@ -1,7 +1,9 @@
 import widgets/toasts
 import ../desk
 import ../rules/entries { Kind, Tally, Trip }
+import ../rules/naming { free_cabins }
 import ../rules/wording { event_name, event_text, explain, kind_name }
+import ./cabin_picker { CabinPicker }
 import ./counters { Counters, KindPicker }
 import ./fix_trip { FixButton }
 
@@ -9,7 +11,7 @@ import ./fix_trip { FixButton }
 var kind = Kind.arrival
 
 pub view Pad() {
-  live draft = desk.shift.draft(@kind)
+  live draft = desk.shift.to_confirm(@kind, desk.later_date)
   live objection = desk.day.objection_to(:trip(Trip { tally: @draft }))
 
   <section class="pad" aria-label="Tally pad">
@@ -34,8 +36,19 @@ pub view Pad() {
           "Confirm {kind_name(@kind).lower_ascii()}"
         </button>
       </div>
+      if @draft.cabin is some(cabin) {
+        <CabinPicker
+          cabin={cabin}
+          free={free_cabins(desk.day)}
+          on.pick={desk.set_draft(Tally { ..@draft, cabin: value })}
+        >
+          if @objection is some(refusal) {
+            <p class="refusal between-steps" role="alert">{explain(refusal)}</p>
+          }
+        </CabinPicker>
+      }
     </fieldset>
-    if @objection is some(refusal) {
+    if @draft.cabin is none and @objection is some(refusal) {
       <p class="refusal" role="alert">{explain(refusal)}</p>
     } else {
       <LastEntry/>
@@ -55,7 +68,7 @@ action clear(draft: Tally) {
 
   desk.set_draft(Tally { kind: draft.kind })
   if await toasts.show_with_button("The count was cleared.", "Undo") {
-    desk.set_draft(desk.shift.draft(draft.kind).plus(draft))
+    desk.set_draft(draft.plus(desk.shift.draft(draft.kind)))
   }
 }
 

@@ -70,7 +70,7 @@ test "a mend is in the log, the report's notes and the download, unless it chang
   changes = "capacity from 6 to 60, notice from 20 to 30 minutes"
   tab.click("Log")
   expect tab.texts(css("tbody tr")) == [
-    "16:00 Departure 10 got on 3 Fix",
+    "16:00 Departure 10 got on the 15:55 3 Fix",
     "16:00 Timetable mended {changes} 13",
     "16:00 Arrival 13 got off 13 Fix",
   ]
