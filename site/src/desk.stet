@@ -36,6 +36,9 @@ pub live day = @shift.day
 pub live now: Minute = @real_day?.now(@phone) else @practice.value.clock
 pub live later_date: LocalTime? = @real_day?.late(@phone)
 
+// The cabin that has riders on the pad.
+pub live boarding: Minute? = @shift.to_confirm(:departure, @later_date).cabin
+
 // Changes whichever day is showing.
 fn change_shift<E>(change: pure fn(edit Shift, Minute, LocalTime?) fails E) {
   @phone = read_phone_clock()

@@ -1,16 +1,34 @@
 // Which cabin a departure names at first, and which it can be stepped to.
 import ./day { Day }
 import ./minutes { Minute }
+import ./entries { Entry }
 
 // This is none if no cabin is left before midnight.
-pub fn nearest_cabin(day: Day, now: Minute) -> Minute? {
-  line = day.pace(day.service())
-  unused_from = line.unused_from(day.log)
-  line.all_day().filter(at => at >= unused_from).min_by(at => ((at - now).abs(), at))
+pub fn nearest_cabin(day: Day, now: Minute) -> Minute? { nearest_after(day, day.log, now) }
+
+// The cabin that a trip names if a fix gives it riders going down.
+pub fn cabin_if_fixed(day: Day, index: Size) -> Minute? {
+  entry = day.log[index]
+  :trip(trip) = entry.event else return none
+  if trip.tally.takes_a_cabin() or entry.late is not none { return trip.tally.cabin }
+
+  // One that was struck out comes back as it first was, unless another has taken its cabin.
+  if trip.original is some(first) and first.takes_a_cabin() {
+    cabin = try first.cabin
+    if not day.is_taken(cabin) { return cabin }
+  }
+
+  nearest_after(day, day.log[..index], entry.at)
 }
 
-// The cabins that no departure in the log has, in order.
-pub fn free_cabins(day: Day) -> List<Minute> {
+fn nearest_after(day: Day, earlier: [Entry], now: Minute) -> Minute? {
+  unused_from = day.pace(day.service()).unused_from(earlier)
+  free_cabins(day).filter(at => at >= unused_from).min_by(at => ((at - now).abs(), at))
+}
+
+// The cabins that no departure in the log has, in order. `except` is the place of one being fixed.
+pub fn free_cabins(day: Day, except: Size? = none) -> List<Minute> {
+  own = if except is some(index) { day.log.get(index)?.cabin() } else { none }
   taken = Set.of(day.log.filter_map(entry => entry.cabin()))
-  day.pace(day.service()).all_day().filter(at => not taken.has(at))
+  day.pace(day.service()).all_day().filter(at => own == at or not taken.has(at))
 }

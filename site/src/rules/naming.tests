@@ -1,5 +1,7 @@
+import time
+import ./entries { Tally }
 import ./helpers { departure_on, new_day, trip }
-import ./minutes { hm }
+import ./minutes { LocalTime, hm }
 
 // Cabins leave every 15 minutes, from 09:00 to 17:00.
 fn named_after(used: Minute?, now: Minute) -> Minute? {
@@ -18,4 +20,28 @@ test named_after {
   hm(12, 0), hm(12, 0)   => hm(12, 15)
   hm(13, 0), hm(12, 0)   => hm(13, 15)
   hm(23, 45), hm(23, 50) => none
+}
+
+test "a trip that's fixed into a departure is named as of its own time" {
+  var day = new_day()
+  day.record(hm(10, 0), trip(:arrival, 9))
+  day.record(hm(10, 1), departure_on(hm(9, 30)))
+  day.record(hm(12, 0), departure_on(hm(12, 0)))
+  expect cabin_if_fixed(day, 0) == hm(10, 0)
+  day.fix_trip(1, Tally { kind: :departure })
+  expect cabin_if_fixed(day, 1) == hm(9, 30)
+  for cabin in [hm(9, 30), hm(10, 0)] { day.record(hm(12, 0), departure_on(cabin)) }
+  expect cabin_if_fixed(day, 1) == hm(10, 15)
+}
+
+test "a fix names no departure from before there were names, and no trip on a later date" {
+  var day = new_day()
+  for event in [trip(:arrival, 9), trip(:departure, 1), trip(:departure, 1)] {
+    day.record(600, event)
+  }
+
+  day.fix_trip(2, Tally { kind: :departure })
+  late = LocalTime { date: time.Date.from_day_number(20_000), minute: 540 }
+  day.record(1439, trip(:arrival, 1), late: late)
+  expect cabin_if_fixed(day, each(1, 2, 3)) is none
 }

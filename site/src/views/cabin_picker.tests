@@ -73,3 +73,45 @@ test "on a small phone, the steps suit a glove, and they and a refusal are in si
     expect box.y + box.height <= tab.bounding_box(role(:tab, "Tally")).y
   }
 }
+
+test "a late departure uses up its own cabin, which Fix can step or strike out" {
+  tab = open_own_day()
+  wait_until(16, 45)
+  tap_departure(tab, 6)
+  tab.click("Confirm departure")
+  wait_until(17, 0)
+  tap_departure(tab, 6)
+  expect named_cabin(tab) == "The 16:55 cabin"
+  tab.click("Confirm departure")
+  expect shown(tab, ".last-entry, .cabin")
+    == "Last entry, 17:00. Departure: 6 got on the 16:55. | 17:05 1/6"
+
+  tab.click("Fix the 17:00 departure")
+  for (step, cabin) in [("Earlier", "16:35"), ("Later", "16:55"), ("Later", "17:05")] {
+    tab.click("{step} cabin")
+    expect named_cabin(tab) == "The {cabin} cabin"
+  }
+
+  tab.click("Save")
+  expect shown(tab, "h1") == "1 still on the mountain"
+  expect shown(tab, ".last-entry")
+    == "Last entry, 17:00. Departure: 6 got on the 17:05 (was 6 got on the 16:55)."
+  for step in ["Fix the 17:00 departure", "Strike out"] { tab.click(step) }
+  expect named_cabin(tab) == ""
+  tab.click("Save")
+  expect shown(tab, "h1") == "Call them in now: 1 won’t fit" and up_top(tab) == "7"
+}
+
+test "Fix steps over the cabin that's on the pad, and keeps its own through a slip" {
+  tab = open_own_day()
+  tap_departure(tab, 1)
+  for step in ["Confirm departure", "One more got on", "Log", "Fix the 16:00 departure"] {
+    tab.click(step)
+  }
+
+  for step in ["Later cabin", "Arrival", "Departure", "One fewer got on", "One more got on"] {
+    tab.click(step)
+  }
+
+  expect named_cabin(tab) == "The 16:15 cabin"
+}

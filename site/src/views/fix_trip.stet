@@ -1,7 +1,9 @@
 import widgets/dialog
 import ../desk
 import ../rules/entries { Entry, Tally }
+import ../rules/naming { cabin_if_fixed, free_cabins }
 import ../rules/wording { event_name, explain }
+import ./cabin_picker { CabinPicker }
 import ./counters { Counters, KindPicker }
 
 // The trip that's being fixed, and its place in the log.
@@ -43,7 +45,11 @@ pub view FixDialog() {
 }
 
 view FixForm(index: Size, recorded: Tally) {
-  var tally = recorded
+  // The cabin is kept apart, so that a slip onto Strike out or another kind doesn't lose it.
+  var figures = Tally { ..recorded, cabin: none }
+  var cabin = cabin_if_fixed(desk.day, index)
+  live tally = if @figures.takes_a_cabin() { Tally { ..@figures, cabin: @cabin } } else { @figures }
+  live free = free_cabins(desk.day, except: index).filter(at => desk.boarding != at)
   live objection = desk.day.objection_to_fix(index, @tally)
   live up_top = desk.day.up_top() - recorded.change() + @tally.change()
 
@@ -53,15 +59,20 @@ view FixForm(index: Size, recorded: Tally) {
   }
 
   <form on.submit={save()}>
-    <KindPicker kind={@tally.kind} on.pick={@tally = Tally { ..@tally, kind: value, cabin: none }}/>
-    <Counters tally={@tally} capacity={desk.day.capacity_at(index)} on.count={@tally = value}/>
+    <KindPicker kind={@tally.kind} on.pick={@figures.kind = value}/>
+    <Counters tally={@tally} capacity={desk.day.capacity_at(index)} on.count={@figures = Tally { ..value, cabin: none }}/>
+    if @cabin is some(cabin) {
+      <div class.unnamed={@tally.cabin is none}>
+        <CabinPicker cabin={cabin} free={@free} on.pick={@cabin = value}></CabinPicker>
+      </div>
+    }
     if @objection is some(refusal) {
       <p class="refusal" role="alert">{explain(refusal)}</p>
     } else {
       <p class="note" role="status">"That leaves {@up_top} up top. No other trip changes."</p>
     }
     <footer>
-      <button type="button" class="large" on.click={@tally = Tally { kind: @tally.kind }}>
+      <button type="button" class="large" on.click={@figures = Tally { kind: @tally.kind }}>
         "Strike out"
       </button>
       <button type="button" class="large" on.click={@chosen = none}>"Cancel"</button>
