@@ -74,7 +74,7 @@ view ScreenLabel(screen: Screen) {
 }
 
 view TallyScreen() {
-  live plan = forecast(desk.day, desk.day.service(), desk.now)
+  live plan = forecast(desk.day, desk.day.service(), desk.now, boarding: desk.boarding)
 
   <div class="spread">
     <Story shift={desk.shift} plan={@plan} now={desk.now}/>

@@ -17,8 +17,9 @@ pub data Forecast {
   call_at: Int?,
 }
 
-// `service` is the one in force, or one that's being tried.
-pub fn forecast(day: Day, service: Service, now: Minute) -> Forecast {
+// `service` is the one in force, or one that's being tried. `boarding` is the cabin that has riders
+// on the pad.
+pub fn forecast(day: Day, service: Service, now: Minute, boarding: Minute? = none) -> Forecast {
   claim result.crowd == day.up_top() and result.service == service
 
   // Everyone is in a cabin or left over, and nobody is left over while there's a seat.
@@ -27,13 +28,15 @@ pub fn forecast(day: Day, service: Service, now: Minute) -> Forecast {
 
   // No seat is promised in a cabin that's overloaded, has gone, or leaves after closing.
   claim every cabin in result.cabins {
-    0 <= cabin.riders <= service.capacity and now <= cabin.at <= service.last_cabin
+    0 <= cabin.riders <= service.capacity
+      and (now <= cabin.at or boarding == cabin.at)
+      and cabin.at <= service.last_cabin
   }
 
   // The cabins run from the first departure that's still to come, to the last of the day.
-  claim every cabin in result.cabins { is_to_come(day, service, now, cabin.at) }
+  claim every cabin in result.cabins { is_to_come(day, service, now, boarding, cabin.at) }
   spec before_first = service.last_cabin - result.cabins.size * day.timetable.interval
-  claim not is_to_come(day, service, now, before_first)
+  claim not is_to_come(day, service, now, boarding, before_first)
   claim if result.cabins.last() is some(cabin) { cabin.at == service.last_cabin }
 
   // No departure is counted twice, and none is skipped.
@@ -50,8 +53,8 @@ pub fn forecast(day: Day, service: Service, now: Minute) -> Forecast {
   claim if result.extra_trips.first() is some(trip) {
     sooner = trip.at - day.timetable.interval
     trip.at > service.last_cabin
-      and is_to_come(day, service, now, trip.at)
-      and (sooner == service.last_cabin or not is_to_come(day, service, now, sooner))
+      and is_to_come(day, service, now, boarding, trip.at)
+      and (sooner == service.last_cabin or not is_to_come(day, service, now, boarding, sooner))
   }
 
   claim every i in 1..result.extra_trips.size {
@@ -74,7 +77,12 @@ pub fn forecast(day: Day, service: Service, now: Minute) -> Forecast {
 
   interval = day.timetable.interval
   line = day.pace(service)
-  first = line.first_from(max(max(now, day.timetable.opens), line.unused_from(day.log)))
+  earliest = match boarding {
+    some(due) if due < now < due + interval and line.has(due) => due
+    else => now
+  }
+
+  first = line.first_from(max(max(earliest, day.timetable.opens), line.unused_from(day.log)))
   count = max(0, (service.last_cabin - first).floor_div(interval) + 1)
   crowd = day.up_top()
   seated = min(crowd, count * service.capacity)
@@ -94,9 +102,15 @@ pub fn forecast(day: Day, service: Service, now: Minute) -> Forecast {
 spec fn riders(cabins: [Cabin]) -> Int { cabins.sum(cabin => cabin.riders) }
 
 // Whether a cabin could still leave at this time, if the line ran on.
-pub spec fn is_to_come(day: Day, service: Service, now: Minute, at: Int) -> Bool {
+pub spec fn is_to_come(
+  day: Day,
+  service: Service,
+  now: Minute,
+  boarding: Minute?,
+  at: Int,
+) -> Bool {
   (service.last_cabin - at).floor_mod(day.timetable.interval) == 0
-    and at >= now
+    and (at >= now or (boarding == at and now - at < day.timetable.interval))
     and at >= day.timetable.opens
     and not is_used_up(day.log, day.pace(service), at)
 }

@@ -160,3 +160,20 @@ test "a departure whose cabin is mended off the pace uses up the one nearest its
   day.fix_timetable(hm(16, 28), Timetable { ..day.timetable, interval: 5 })
   expect cabins_left(day, hm(16, 28)).first() == hm(16, 30)
 }
+
+fn first_cabin_while_boarding(boarding: Minute, used: Minute, now: Minute) -> Int? {
+  var day = day_with(45)
+  day.record(0, departure_on(used))
+  plan = forecast(day, usual, now, boarding: boarding)
+  (plan.cabins + plan.extra_trips).first()?.at
+}
+
+test first_cabin_while_boarding {
+  hm(16, 0), 0, hm(16, 14)        => hm(16, 0)
+  hm(16, 0), 0, hm(16, 15)        => hm(16, 15)
+  hm(16, 0), hm(16, 0), hm(16, 1) => hm(16, 15)
+  hm(15, 59), 0, hm(16, 1)        => hm(16, 15)
+  hm(16, 45), 0, hm(16, 1)        => hm(16, 15)
+  hm(8, 45), 0, hm(8, 46)         => hm(9, 0)
+  hm(17, 15), 0, hm(17, 16)       => hm(17, 15)
+}

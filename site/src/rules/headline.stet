@@ -92,20 +92,27 @@ pub fn headline(shift: Shift, plan: Forecast, now: Minute) -> Headline {
 
 // The harm is that she waits on a calm headline, and someone is left behind. So if it's calm, the
 // last few cabins can take everyone, and none of them has gone or leaves within the notice.
-pub proof fn calm_means_there_is_time(shift: Shift, service: Service, now: Minute) {
+pub proof fn calm_means_there_is_time(
+  shift: Shift,
+  service: Service,
+  now: Minute,
+  boarding: Minute?,
+) {
   spec day = shift.day
   spec cabins_needed = day.up_top().ceil_div(service.capacity)
   spec first_needed = service.last_cabin - (cabins_needed - 1) * day.timetable.interval
-  claim if forecast(day, service, now) returns plan
+  claim if forecast(day, service, now, boarding: boarding) returns plan
       and headline(shift, plan, now) returns words
       and words.tone == :calm
       and day.up_top() > 0 {
     not day.is_closed()
-      and is_to_come(day, service, now, first_needed)
+      and is_to_come(day, service, now, none, first_needed)
       and now + day.timetable.notice < first_needed
   }
 
-  if forecast(day, service, now) returns plan and plan.left_over == 0 and day.up_top() > 0 {
+  if forecast(day, service, now, boarding: boarding) returns plan
+      and plan.left_over == 0
+      and day.up_top() > 0 {
     cabin = plan.cabins[plan.cabins.size - cabins_needed]
 
     // The cabins are evenly spaced, so this is the one that the claim is about.

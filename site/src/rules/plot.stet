@@ -54,13 +54,13 @@ pub fn plot(day: Day, plan: Forecast, now: Minute) -> Plot {
   Plot { times: time_axis(start, end), counts: count_axis(recorded), recorded, planned, extra }
 }
 
-// The chart stops at midnight, even if the trips would go on.
+// The chart stops at midnight, even if the trips would go on. A late cabin is drawn as leaving now.
 fn descent(from: Point, cabins: [Cabin]) -> List<Point> {
   var points: List<Point> = [from], count = from.count
   for cabin in cabins {
     if cabin.at > last_minute { return points + [Point { at: last_minute, count }] }
     count -= cabin.riders
-    points.push(Point { at: cabin.at, count })
+    points.push(Point { at: max(cabin.at, from.at), count })
   }
 
   points

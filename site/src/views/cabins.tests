@@ -1,5 +1,5 @@
 import test_tabs { css, open_tab }
-import ../steps { set_clock, shown }
+import ../steps { named_cabin, open_own_day, set_clock, shown, tap_departure, wait_until }
 
 with test_tabs
 
@@ -28,4 +28,36 @@ test "those who missed the last cabin stand outside" {
   expect tab.count(css(".cabin")) == 0 and tab.count(css(".left-over .figure")) == 2
   expect shown(tab, ".left-over p")
     == "2 people left on the platform. That’s 1 extra trip, until 17:45."
+}
+
+test "a cabin that's being loaded is counted until it's a whole interval late" {
+  tab = open_own_day()
+  wait_until(16, 44)
+  tap_departure(tab, 6)
+  for minute in [46, 54] {
+    wait_until(16, minute)
+    if minute == 54 { tab.reload() }
+    for screen in ["What if", "Tally"] {
+      tab.click(screen)
+      expect shown(tab, "h1, .cabin, .left-over")
+        == "Start calling people in now | 16:45 6/6 | 16:55 6/6 | 17:05 1/6"
+    }
+
+    tab.click("Departure")
+    expect named_cabin(tab) == "The 16:45 cabin"
+  }
+
+  tab.click("Report")
+  expect tab.attribute(css(".planned .line"), "d") == "M1014 13H1014V7H1015V1H1025V0"
+  tab.click("Tally")
+  wait_until(16, 55)
+  expect shown(tab, "h1") == "Call them in now: 1 won’t fit"
+}
+
+test "with an empty pad, a cabin isn't counted a minute late" {
+  tab = open_own_day()
+  wait_until(16, 46)
+  tap_departure(tab, 6)
+  tab.click("Clear")
+  expect shown(tab, "h1") == "Call them in now: 1 won’t fit"
 }

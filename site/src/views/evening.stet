@@ -40,7 +40,7 @@ pub view ReportScreen() {
     <FiledReport filed={filed}/>
   } else {
     dateline = desk.real_day.map(today => locale.date(today.date)) else "sample day"
-    <Report day={desk.day} now={desk.now} dateline={dateline}><SignOff/></Report>
+    <Report day={desk.day} now={desk.now} boarding={desk.boarding} dateline={dateline}><SignOff/></Report>
   }
 }
 
@@ -90,7 +90,7 @@ view DeleteButton(filed: Filed) {
   <button class="large" on.click={ask_to_delete(filed)}>"Delete this report"</button>
 }
 
-view Report(day: Day, now: Minute, dateline: Str, children: view()) {
+view Report(day: Day, now: Minute, dateline: Str, children: view(), boarding: Minute? = none) {
   <article class="spread">
     <header>
       <p class="kicker">
@@ -99,7 +99,7 @@ view Report(day: Day, now: Minute, dateline: Str, children: view()) {
       <h1 class="page-head">{report.title(day)}</h1>
       <p class="summary">{report.summary(day)}</p>
       <Signature day={day}/>
-      <Chart day={day} plan={forecast(day, day.service(), now)} now={now}/>
+      <Chart day={day} plan={forecast(day, day.service(), now, boarding: boarding)} now={now}/>
     </header>
     <section class="stack">
       <Ledger day={day}/>

@@ -13,7 +13,7 @@ pub view WhatIfScreen() {
   var trial: Service? = none
   live service = @trial else desk.day.service()
   live is_trial = @service != desk.day.service()
-  live plan = forecast(desk.day, @service, desk.now)
+  live plan = forecast(desk.day, @service, desk.now, boarding: desk.boarding)
 
   action put_in_force(order: Service) {
     skip if running
