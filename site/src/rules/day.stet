@@ -2,8 +2,10 @@
 // here, so its claims hold whatever the page does.
 import json { Json }
 import ./entries {
-  Capacity, Closing, Entry, Event, Mend, Service, Tally, Timetable, Trip, service_after, up_top,
+  Capacity, Closing, Entry, Event, Hold, Mend, Service, Tally, Timetable, Trip, service_after,
+  up_top,
 }
+import ./holds { from_now_on, is_on, standing_holds }
 import ./minutes { LocalTime, Minute }
 import ./pace { Pace }
 
@@ -18,6 +20,8 @@ pub type Refusal =
   | not_a_trip
   | cabin_too_small
   | cabin_taken(cabin: Minute)
+  | line_held
+  | hold_over
 
 pub type Day { pub readonly timetable: Timetable, pub readonly log: List<Entry> }
   // No departure is above the latest order before it, or with none, the timetable as it now stands.
@@ -100,6 +104,9 @@ pub fn Day.pace(self, service: Service) -> Pace {
 
 pub fn Day.is_taken(self, cabin: Minute) -> Bool { @log.any(entry => entry.cabin() == cabin) }
 
+// The holds that are on or to come.
+pub fn Day.holds(self, now: Minute) -> List<Hold> { standing_holds(@log, now) }
+
 pub fn Day.capacity_at(self, index: Size) -> Capacity {
   in_force(@log[..index], @timetable).capacity
 }
@@ -124,7 +131,7 @@ pub fn Day.until(self, time: Minute) -> Day? {
 }
 
 // Says why `record` would refuse this event, so that the page can say so before anyone tries.
-pub fn Day.objection_to(self, event: Event) -> Refusal? {
+pub fn Day.objection_to(self, now: Minute, event: Event) -> Refusal? {
   if event is :reopening {
     return if @is_closed() { none } else { :not_closed }
   }
@@ -132,17 +139,28 @@ pub fn Day.objection_to(self, event: Event) -> Refusal? {
   if @is_closed() { return :closed }
 
   rated = @timetable.service.capacity
+  at = max(now, @last_entry_at())
   match event {
     :trip(trip) => {
       if objection_to_tally(trip.tally, @service().capacity) is some(refusal) { return refusal }
       if trip.tally.cabin is some(cabin) and @is_taken(cabin) { return :cabin_taken(cabin) }
+      if trip.tally.takes_a_cabin() and @holds(at).any(hold => stops(hold, trip.tally.cabin, at)) {
+        return :line_held
+      }
+
       objection_to_count(@up_top() + trip.tally.change())
     }
     :correction(correction) => objection_to_count(@up_top() + correction.change)
     :order(service) if service.capacity > rated => :over_capacity(rated)
     :closing(closing) if @up_top() > 0 and closing.explanation is none => :unexplained(@up_top())
+    :lift(hold) if not @holds(at).has(hold) => :hold_over
     else => none
   }
+}
+
+// A cabin that was due before the hold began may have left in time, and be confirmed late.
+fn stops(hold: Hold, cabin: Minute?, now: Minute) -> Bool {
+  is_on(hold, now) and not (cabin is some(due) and due < hold.from)
 }
 
 fn objection_to_tally(tally: Tally, capacity: Capacity) -> Refusal? {
@@ -166,15 +184,21 @@ pub fn Day.record(edit self, now: Minute, event: Event, late: LocalTime? = none)
 
   claim @timetable == old @timetable
 
-  claim fails == (old @objection_to(event) is not none)
+  claim fails == (old @objection_to(now, event) is not none)
 
   // A trip is refused for these reasons, and no other.
+  spec at = max(now, old @last_entry_at())
   claim if event is :trip(trip) {
+    is_held_back = any hold in standing_holds(old @log, at) {
+      hold.from <= at and hold.from <= (trip.tally.cabin else at)
+    }
+
     fails
       == (old @is_closed()
         or (trip.tally.kind == :departure and trip.tally.riders > old @service().capacity)
         or (trip.tally.kind == :arrival and trip.tally.walking_down > trip.tally.riders)
         or (trip.tally.cabin is some(cabin) and any entry in old @log { entry.cabin() == cabin })
+        or (trip.tally.kind == :departure and trip.tally.riders > 0 and is_held_back)
         or old @up_top() + trip.tally.change() < 0)
   }
 
@@ -192,9 +216,34 @@ pub fn Day.record(edit self, now: Minute, event: Event, late: LocalTime? = none)
   }
 
   claim if event is :reopening { succeeds == old @is_closed() }
+  claim if event is :hold(_) { fails == old @is_closed() }
+  claim if event is :lift(hold) {
+    fails == (old @is_closed() or not standing_holds(old @log, at).has(hold))
+  }
 
-  if @objection_to(event) is some(refusal) { fail refusal }
+  claim if event is :hold(_) | :lift(_) { up_top(@log) == up_top(old @log) }
+
+  if @objection_to(now, event) is some(refusal) { fail refusal }
   @log.push(Entry { at: max(now, @last_entry_at()), event, late })
+}
+
+// Logs as much of the hold as is still to come.
+pub fn Day.hold_line(edit self, now: Minute, tried: Hold, late: LocalTime? = none) {
+  spec start = max(now, old @last_entry_at())
+  claim fails == (old @is_closed() or (tried.until is some(end) and end <= start))
+  claim if fails { identical(self, old self) }
+  claim up_top(@log) == up_top(old @log)
+  claim if succeeds {
+    @log.last() is some(added)
+      and @log == old @log + [added]
+      and added.event is :hold(hold)
+      and hold.until == tried.until
+      and hold.from == if tried.until is none { start } else { max(start, tried.from) }
+  }
+
+  rest = from_now_on(tried, max(now, @last_entry_at())) else fail Refusal.hold_over
+  number = @log.count(entry => entry.event is :hold(_))
+  @record(now, :hold(Hold { ..rest, number }), late: late)
 }
 
 pub fn Day.objection_to_fix(self, index: Size, tally: Tally) -> Refusal? {

@@ -56,6 +56,10 @@ pub data Mend { was: Timetable, became: Timetable }
 
 pub data Closing { explanation: Words?, signed_by: Words }
 
+// With no `until`, it lasts until further notice. `number` tells two of the same times apart.
+pub data Hold { from: Minute, until: Minute?, number: Size = 0 }
+  where not (until is some(end) and end <= from)
+
 pub type Event =
   | trip(Trip)
   | correction(Correction)
@@ -63,6 +67,8 @@ pub type Event =
   | closing(Closing)
   | reopening
   | mend(Mend)
+  | hold(Hold)
+  | lift(Hold)
 
 // `at` is by the day's clock, which stops at 23:59. On a later date, `late` is what the phone said.
 pub data Entry { at: Minute, event: Event, late: LocalTime? = none }

@@ -1,5 +1,6 @@
 // Which cabin a departure names at first, and which it can be stepped to.
 import ./day { Day }
+import ./holds { is_held, standing_holds }
 import ./minutes { Minute }
 import ./entries { Entry }
 
@@ -23,7 +24,9 @@ pub fn cabin_if_fixed(day: Day, index: Size) -> Minute? {
 
 fn nearest_after(day: Day, earlier: [Entry], now: Minute) -> Minute? {
   unused_from = day.pace(day.service()).unused_from(earlier)
-  free_cabins(day).filter(at => at >= unused_from).min_by(at => ((at - now).abs(), at))
+  standing = standing_holds(earlier, now)
+  left = free_cabins(day).filter(at => at >= unused_from and not is_held(standing, at))
+  left.min_by(at => ((at - now).abs(), at))
 }
 
 // The cabins that no departure in the log has, in order. `except` is the place of one being fixed.

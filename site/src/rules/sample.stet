@@ -4,6 +4,7 @@ import json { Json }
 import ./day { Day }
 import ./entries { Correction, Event, Headcount, Kind, Service, Tally, Timetable, Trip }
 import ./forecast { forecast }
+import ./holds { is_on }
 import ./minutes { Minute, hm }
 import ./shift { Shift }
 
@@ -71,7 +72,7 @@ fn rewound(day: Day, to: Minute) -> Day {
 }
 
 // The colleague follows any order in force. Once the seats are needed she fills every cabin, and
-// has the valley send nobody else up.
+// has the valley send nobody else up. During a hold she counts only walkers.
 fn work_cabin(edit day: Day, at: Minute) {
   service = day.service()
   if at > service.last_cabin { return }
@@ -79,7 +80,8 @@ fn work_cabin(edit day: Day, at: Minute) {
   (up, walking, walkers, down) = traffic(at / 60)
   quarter = at % 60 / timetable.interval
   is_emptying = forecast(day, service, at).cabins.first() is some(next) and next.riders > 0
-  if not is_emptying {
+  is_running = not day.holds(at).any(hold => is_on(hold, at))
+  if is_running and not is_emptying {
     arriving = min(up[quarter], service.capacity)
     walking_down = min(walking[quarter], arriving)
     count(edit day, at, Tally { kind: :arrival, riders: arriving, walking_down })
@@ -88,7 +90,7 @@ fn work_cabin(edit day: Day, at: Minute) {
   count(edit day, at, Tally { kind: :on_foot, riders: walkers[quarter] })
   queue = if is_emptying { service.capacity } else { min(down[quarter], service.capacity) }
   riders = min(queue, max(0, day.up_top() - stragglers))
-  if riders > 0 {
+  if is_running and riders > 0 {
     count(edit day, at, Tally { kind: :departure, riders, cabin: at })
   }
 }

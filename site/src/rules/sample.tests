@@ -1,3 +1,4 @@
+import ./entries { Hold }
 import ./helpers { departure_on }
 
 test "the sample opens busy, and ends with two people missing" {
@@ -52,4 +53,16 @@ test "the colleague goes by the cabin that the visitor named, and not by when" {
   sample.set_clock(hm(15, 15))
   later = sample.shift.day.log.filter(entry => entry.at > hm(14, 40))
   expect later.filter_map(entry => entry.cabin()).first() == hers
+}
+
+test "until a hold is lifted, the colleague counts only walkers" {
+  var sample = Sample()
+  hold = Hold { from: sample.clock, until: none }
+  sample.shift.day.hold_line(sample.clock, hold)
+  sample.set_clock(hm(15, 20))
+  sample.shift.day.record(sample.clock, :lift(hold))
+  sample.set_clock(hm(15, 30))
+  later = sample.shift.day.log.filter(entry => entry.at > hm(14, 40))
+  expect later.filter_map(entry => entry.tally()?.kind)
+    == [:on_foot, :on_foot, :arrival, :departure]
 }

@@ -74,7 +74,7 @@ pub fn Shift.confirm(edit self, kind: Kind, now: Minute, late: LocalTime? = none
   spec event = Event.trip(Trip { tally: tapped, original: none })
 
   // It's refused only for a reason that the pad shows, and then the count stays there.
-  claim fails == (has_anyone and (old @day).objection_to(event) is not none)
+  claim fails == (has_anyone and (old @day).objection_to(now, event) is not none)
   claim if fails or not has_anyone { identical(self, old self) }
 
   // The count goes from the pad to the log, once and as it was tapped.

@@ -1,6 +1,6 @@
 // The words for entries and refusals, which the pad, the log and the report share.
 import ./day { Refusal }
-import ./entries { Event, Kind, Mend, Service, Tally }
+import ./entries { Event, Hold, Kind, Mend, Service, Tally }
 import ./headline { people }
 import ./minutes { clock_text }
 
@@ -29,6 +29,8 @@ pub fn event_name(event: Event) -> Str {
     :closing(_) => "Closed"
     :reopening => "Reopened"
     :mend(_) => "Timetable mended"
+    :hold(_) => "Line held"
+    :lift(_) => "Hold lifted"
   }
 }
 
@@ -47,7 +49,15 @@ pub fn event_text(event: Event) -> Text {
     }
     :reopening => "the tally goes on"
     :mend(mend) => mend_text(mend)
+    :hold(hold) => hold_text(hold)
+    :lift(hold) => "it was {hold_text(hold)}"
   }
+}
+
+// One that lasts until further notice began at its entry's time, which may be on a later date.
+pub fn hold_text(hold: Hold) -> Text {
+  end = hold.until else return "until further notice"
+  "from {clock_text(hold.from)} until {clock_text(end)}"
 }
 
 fn mend_text(mend: Mend) -> Text {
@@ -106,6 +116,8 @@ pub fn explain(refusal: Refusal) -> Text {
     :cabin_too_small => "The log already has a larger load. For lighter ones, use What if."
     :cabin_taken(cabin) =>
       "Another departure has the {clock_text(cabin)}. Step to a different cabin."
+    :line_held => "The line is held. They wait on the pad until the hold ends or is lifted."
+    :hold_over => "That hold is already over."
     :not_a_trip => "That trip is no longer in the log."
   }
 }

@@ -12,7 +12,7 @@ var kind = Kind.arrival
 
 pub view Pad() {
   live draft = desk.shift.to_confirm(@kind, desk.later_date)
-  live objection = desk.day.objection_to(:trip(Trip { tally: @draft }))
+  live objection = desk.day.objection_to(desk.now, :trip(Trip { tally: @draft }))
 
   <section class="pad" aria-label="Tally pad">
     <fieldset disabled={desk.day.is_closed()}>
