@@ -1,4 +1,4 @@
-import ./entries { Headcount, Kind, Tally, Timetable, Trip }
+import ./entries { Headcount, Interval, Kind, Tally, Timetable, Trip }
 import ./helpers { departure_on }
 import ./minutes { hm }
 
@@ -176,4 +176,22 @@ test first_cabin_while_boarding {
   hm(16, 45), 0, hm(16, 1)        => hm(16, 15)
   hm(8, 45), 0, hm(8, 46)         => hm(9, 0)
   hm(17, 15), 0, hm(17, 16)       => hm(17, 15)
+}
+
+test "the seats, the call and the extra trips skip held cabins" {
+  var day = day_with(45)
+  day.hold_line(hm(16, 0), Hold { from: hm(16, 30), until: hm(17, 0) })
+  plan = forecast(day, usual, hm(16, 0))
+  expect plan.needed_cabins().map(cabin => cabin.at) == [hm(16, 0), hm(16, 15), hm(17, 0)]
+  expect plan.call_at == hm(15, 50) and plan.held == [hm(16, 30), hm(16, 45)]
+
+  trial = forecast(day, usual, hm(16, 16), tried: Hold { from: hm(17, 20), until: hm(17, 40) })
+  expect trial.extra_trips.map(trip => trip.at) == [hm(17, 15), hm(17, 45)]
+}
+
+test "a late cabin isn't counted once a hold is on" {
+  var day = day_with(45)
+  day.hold_line(hm(16, 46), Hold { from: hm(16, 47), until: hm(16, 49) })
+  (minute, left) = each((46, 2), (47, 1), (49, 2))
+  expect forecast(day, usual, hm(16, minute), boarding: hm(16, 45)).cabins.size == left
 }

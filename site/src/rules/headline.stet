@@ -1,8 +1,10 @@
 // The forecast in plain words.
 import ./day { Day }
-import ./entries { Service }
-import ./forecast { Forecast, forecast, is_to_come }
+import ./entries { Hold, Service }
+import ./forecast { Forecast, forecast }
+import ./holds { is_unlifted }
 import ./minutes { Minute, clock_text }
+import ./pace { is_due, is_used_up }
 import ./shift { Shift }
 
 pub type Tone = calm | urgent | alarm
@@ -14,14 +16,24 @@ pub fn headline(shift: Shift, plan: Forecast, now: Minute) -> Headline {
   spec is_open = not shift.day.is_closed()
   spec is_anyone_stranded = if is_open { plan.left_over > 0 } else { shift.day.up_top() > 0 }
   spec is_call_due = is_open and plan.call_at is some(call) and call <= now
+  spec is_stopped = any hold in plan.holds { hold.until is none }
+  spec is_restart_needed = is_open and is_stopped and plan.call_at is not none
   spec is_nobody_counted = not is_anyone_stranded and (not is_open or plan.call_at is none)
   spec is_everyone_on_the_pad = is_nobody_counted and shift.on_the_pad() > 0
   claim (result.tone == :alarm) == is_anyone_stranded
   claim (result.tone == :calm)
-    == (not is_anyone_stranded and not is_call_due and not is_everyone_on_the_pad)
+    == (not is_anyone_stranded
+      and not is_call_due
+      and not is_restart_needed
+      and not is_everyone_on_the_pad)
 
   // The words say what the color does.
-  claim if result.tone == :urgent {
+  claim if result.tone == :urgent and is_restart_needed {
+    plan.cabins.first_where(cabin => cabin.riders > 0) is some(first)
+      and result.title == "Line held: restart by {clock_text(first.at)}"
+  }
+
+  claim if result.tone == :urgent and not is_restart_needed {
     result.title
       == if is_everyone_on_the_pad {
         "Confirm the {shift.on_the_pad()} on the pad"
@@ -32,7 +44,9 @@ pub fn headline(shift: Shift, plan: Forecast, now: Minute) -> Headline {
 
   claim if is_open and result.tone == :alarm {
     result.title
-      == if plan.cabins.is_empty() {
+      == if is_stopped {
+        "Line held: {plan.left_over} won’t fit"
+      } else if plan.cabins.is_empty() {
         "{plan.crowd} still on the mountain"
       } else {
         "Call them in now: {plan.left_over} won’t fit"
@@ -63,26 +77,14 @@ pub fn headline(shift: Shift, plan: Forecast, now: Minute) -> Headline {
 
   if plan.left_over > 0 { return short_of_seats(plan) }
 
-  last_cabin = clock_text(plan.service.last_cabin)
   call_at = plan.call_at else {
     if on_the_pad > 0 { return unconfirmed(on_the_pad, plan) }
-    deck = if plan.cabins.is_empty() {
-      "The last cabin has gone. Close the day under Report."
-    } else {
-      "Tally each cabin as it arrives. The last one down leaves at {last_cabin}."
-    }
-
-    return Headline { title: "Nobody needs a ride down", deck }
+    return Headline { title: "Nobody needs a ride down", deck: empty_summit_text(plan) }
   }
 
-  needed = plan.needed_cabins()
-  cabins = if needed.size == 1 {
-    "the last cabin, at {last_cabin}"
-  } else {
-    "the last {needed.size} cabins, from {clock_text(needed[0].at)} to {last_cabin}"
-  }
+  if plan.awaits_restart() { return restart_by(plan, call_at, now) }
 
-  deck = "Bringing {people(plan.crowd)} down takes {cabins}."
+  deck = "Bringing {people(plan.crowd)} down takes {needed_cabins_text(plan)}."
   if now >= call_at {
     return Headline { title: "Start calling people in now", deck, tone: :urgent }
   }
@@ -91,43 +93,73 @@ pub fn headline(shift: Shift, plan: Forecast, now: Minute) -> Headline {
 }
 
 // The harm is that she waits on a calm headline, and someone is left behind. So if it's calm, the
-// last few cabins can take everyone, and none of them has gone or leaves within the notice.
+// line isn't held until further notice, and everyone has a seat in a cabin that isn't held or used
+// up, and isn't due within the notice.
 pub proof fn calm_means_there_is_time(
   shift: Shift,
   service: Service,
   now: Minute,
   boarding: Minute?,
+  tried: Hold?,
 ) {
   spec day = shift.day
-  spec cabins_needed = day.up_top().ceil_div(service.capacity)
-  spec first_needed = service.last_cabin - (cabins_needed - 1) * day.timetable.interval
-  claim if forecast(day, service, now, boarding: boarding) returns plan
+  claim if forecast(day, service, now, boarding: boarding, tried: tried) returns plan
       and headline(shift, plan, now) returns words
       and words.tone == :calm
       and day.up_top() > 0 {
     not day.is_closed()
-      and is_to_come(day, service, now, none, first_needed)
-      and now + day.timetable.notice < first_needed
+      and plan.cabins.sum(cabin => cabin.riders) == day.up_top()
+      and (every i in 1..plan.cabins.size { plan.cabins[i - 1].at < plan.cabins[i].at })
+      and (every cabin in plan.cabins {
+        if cabin.riders > 0 {
+          cabin.riders <= service.capacity
+            and is_due(day.pace(service), cabin.at)
+            and day.timetable.opens <= cabin.at <= service.last_cabin
+            and now + day.timetable.notice < cabin.at
+            and not is_used_up(day.log, day.pace(service), cabin.at)
+        }
+      })
+      and every hold: Hold {
+        if is_unlifted(day.log, hold) or tried == hold {
+          hold.until is some(end) and every cabin in plan.cabins {
+            cabin.riders == 0 or not (hold.from <= cabin.at < end)
+          }
+        }
+      }
   }
+}
 
-  if forecast(day, service, now, boarding: boarding) returns plan
-      and plan.left_over == 0
-      and day.up_top() > 0 {
-    cabin = plan.cabins[plan.cabins.size - cabins_needed]
+fn needed_cabins_text(plan: Forecast) -> Text {
+  needed = plan.needed_cabins()
+  (first, last) = (clock_text(needed[0].at), clock_text(needed[needed.size - 1].at))
+  not_held = if plan.held.any(at => at > needed[0].at) { " not held" } else { "" }
+  if needed.size == 1 { return "the last cabin{not_held}, at {last}" }
+  "the last {needed.size} cabins{not_held}, from {first} to {last}"
+}
 
-    // The cabins are evenly spaced, so this is the one that the claim is about.
-    prove cabin.at == first_needed
-
-    // That cabin has people in it, so the forecast's call comes the full notice before it.
-    prove cabin.riders > 0
+fn restart_by(plan: Forecast, call_at: Int, now: Minute) -> Headline {
+  first = plan.cabins.first_where(cabin => cabin.riders > 0) else panic("a call needs a cabin")
+  when = if now >= call_at { "now" } else { "at {clock_text(call_at)}" }
+  Headline {
+    title: "Line held: restart by {clock_text(first.at)}",
+    deck: "Start calling people in {when}. That’s worked out as if the line restarted now.",
+    tone: :urgent,
   }
 }
 
 fn short_of_seats(plan: Forecast) -> Headline {
+  if plan.awaits_restart() {
+    return Headline {
+      title: "Line held: {plan.left_over} won’t fit",
+      deck: "Call them in now. Even if the line restarted now, it would take {extra_trips_text(plan)}.",
+      tone: :alarm,
+    }
+  }
+
   remedy = "It would take {extra_trips_text(plan)}."
   if plan.cabins.is_empty() {
     title = "{plan.crowd} still on the mountain"
-    return Headline { title, deck: "The last cabin has gone. {remedy}", tone: :alarm }
+    return Headline { title, deck: "{last_cabin_text(plan)} {remedy}", tone: :alarm }
   }
 
   Headline {
@@ -138,12 +170,26 @@ fn short_of_seats(plan: Forecast) -> Headline {
 }
 
 fn unconfirmed(on_the_pad: Int, plan: Forecast) -> Headline {
-  last_cabin = clock_text(plan.service.last_cabin)
-  leaves = if plan.cabins.is_empty() { "has gone" } else { "leaves at {last_cabin}" }
   Headline {
     title: "Confirm the {on_the_pad} on the pad",
-    deck: "They need a ride down. The last cabin {leaves}.",
+    deck: "They need a ride down. {last_cabin_text(plan)}",
     tone: :urgent,
+  }
+}
+
+fn empty_summit_text(plan: Forecast) -> Text {
+  if plan.awaits_restart() or plan.is_last_cabin_held() { return last_cabin_text(plan) }
+  last = plan.cabins.last() else return "The last cabin has gone. Close the day under Report."
+  "Tally each cabin as it arrives. The last one down leaves at {clock_text(last.at)}."
+}
+
+fn last_cabin_text(plan: Forecast) -> Text {
+  if plan.awaits_restart() { return "The line is held until further notice." }
+  match (plan.cabins.last(), plan.is_last_cabin_held()) {
+    (some(last), false) => "The last cabin leaves at {clock_text(last.at)}."
+    (some(last), true) => "The last cabin not held leaves at {clock_text(last.at)}."
+    (none, false) => "The last cabin has gone."
+    (none, true) => "A hold stops every cabin that’s left."
   }
 }
 

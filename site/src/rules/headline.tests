@@ -1,4 +1,4 @@
-import ./entries { Closing, Headcount, Tally }
+import ./entries { Closing, Headcount, Hold, Tally }
 import ./helpers { new_day, trip }
 import ./minutes { hm }
 
@@ -66,4 +66,36 @@ test "a sample that's dragged back to its closing still owns up to those on the 
   shift = Shift { day, unconfirmed: [Tally { kind: :on_foot, riders: 2 }] }
   plan = forecast(day, day.service(), hm(12, 5))
   expect headline(shift, plan, hm(12, 5)).title == "Confirm the 2 on the pad"
+}
+
+// The hold begins at 16:40.
+fn words_under_hold(crowd: Headcount, until: Minute?, now: Minute) -> Text {
+  var day = day_with(crowd)
+  day.hold_line(min(now, hm(16, 40)), Hold { from: hm(16, 40), until })
+  words = read_at(day, now)
+  "{words.tone.name}: {words.title}. {words.deck}"
+}
+
+test "under a timed hold, no held cabin is said to leave or to have gone" {
+  expect words_under_hold(0, hm(17, 20), hm(16, 0))
+    == "calm: Nobody needs a ride down. The last cabin not held leaves at 16:30."
+  expect words_under_hold(0, hm(17, 20), hm(16, 31))
+    == "calm: Nobody needs a ride down. A hold stops every cabin that’s left."
+  expect words_under_hold(1, hm(17, 20), hm(16, 0))
+    == "calm: Start calling people in at 16:15. "
+      + "Bringing 1 person down takes the last cabin not held, at 16:30."
+  expect words_under_hold(1, hm(17, 20), hm(17, 10))
+    == "alarm: 1 still on the mountain. "
+      + "A hold stops every cabin that’s left. It would take 1 extra trip, until 17:30."
+}
+
+test "under a hold until further notice, it's calm only if nobody is up top" {
+  expect words_under_hold(0, none, hm(16, 40))
+    == "calm: Nobody needs a ride down. The line is held until further notice."
+  expect words_under_hold(1, none, hm(16, 40))
+    == "urgent: Line held: restart by 17:00. "
+      + "Start calling people in at 16:45. That’s worked out as if the line restarted now."
+  expect words_under_hold(1, none, hm(17, 1))
+    == "alarm: Line held: 1 won’t fit. "
+      + "Call them in now. Even if the line restarted now, it would take 1 extra trip, until 17:15."
 }

@@ -5,9 +5,14 @@ import ./minutes { Minute, last_minute }
 // It's counted from the last cabin, and runs on before opening and after closing.
 pub data Pace { last_cabin: Minute, interval: Interval }
 
+pub spec fn is_due(pace: Pace, at: Int) -> Bool { (pace.last_cabin - at).floor_mod(pace.interval) == 0 }
+
 pub fn Pace.has(self, at: Minute) -> Bool { (@last_cabin - at).floor_mod(@interval) == 0 }
 
 pub fn Pace.first_from(self, earliest: Int) -> Int {
+  claim result >= earliest and is_due(self, result)
+  claim every sooner in earliest..result { not is_due(self, sooner) }
+
   @last_cabin - (@last_cabin - earliest).floor_div(@interval) * @interval
 }
 
