@@ -5,7 +5,7 @@ import storage
 import time
 import ./filing
 import ./rules/day { Day }
-import ./rules/entries { Closing, Event, Kind, Tally, Timetable }
+import ./rules/entries { Closing, Event, Hold, Kind, Tally, Timetable }
 import ./rules/minutes { LocalTime, Minute, hm }
 import ./rules/sample { Sample, final_minute }
 import ./rules/shift { Shift, Unsigned }
@@ -63,9 +63,13 @@ pub fn confirm(kind: Kind) {
 
 // Trips and closings go by `confirm` and `close`, so that no screen can get around the pad.
 pub fn record(event: Event) {
-  proved require event is :correction(_) | :order(_) | :reopening
+  proved require event is :correction(_) | :order(_) | :lift(_) | :reopening
 
   change_shift((edit it, at, late) => it.day.record(at, event, late: late))
+}
+
+pub fn hold_line(tried: Hold) {
+  change_shift((edit it, at, late) => it.day.hold_line(at, tried, late: late))
 }
 
 pub fn fix_trip(index: Size, tally: Tally) {

@@ -1,6 +1,6 @@
 // When the line is held. Like the count, that's worked out from the log.
 import ./entries { Entry, Hold }
-import ./minutes { Minute }
+import ./minutes { Minute, last_minute }
 
 // Whether this hold was put in force, and hasn't been lifted since.
 pub spec fn is_unlifted(log: [Entry], hold: Hold) -> Bool {
@@ -41,4 +41,20 @@ pub fn is_held(holds: [Hold], cabin: Int) -> Bool {
 pub fn from_now_on(hold: Hold, now: Minute) -> Hold? {
   if has_ended(hold, now) { return none }
   Hold { ..hold, from: if hold.until is none { now } else { max(hold.from, now) } }
+}
+
+// A start that's stepped past the end takes the whole hold along.
+pub fn step_start(hold: Hold, minutes: Int, now: Minute) -> Hold {
+  end = hold.until else return hold
+  from = min(max(hold.from + minutes, now), last_minute - 1)
+  Hold {
+    ..hold,
+    from,
+    until: if from < end { end } else { min(from + end - hold.from, last_minute) },
+  }
+}
+
+pub fn step_end(hold: Hold, minutes: Int) -> Hold {
+  end = hold.until else return hold
+  Hold { ..hold, until: (end + minutes).clamp(hold.from + 1, last_minute) }
 }

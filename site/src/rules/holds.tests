@@ -69,3 +69,11 @@ test named_under_hold {
   631, 631  => 630
   none, 615 => 615
 }
+
+test "a hold that's being tried stays between now and midnight, and lasts at least a minute" {
+  hold = Hold { from: 600, until: 630 }
+  expect step_start(hold, -10, 597) == Hold { from: 597, until: 630 }
+  expect step_start(hold, 60, 597) == Hold { from: 660, until: 690 }
+  expect step_start(hold, 999, 597) == Hold { from: 1438, until: 1439 }
+  expect step_end(hold, -60).until == 601 and step_end(hold, 999).until == 1439
+}

@@ -1,4 +1,5 @@
-.departures { display: grid; gap: 0.4rem; align-content: start }
+/* If the page shrank as cabins dropped out, it would scroll the buttons above from under her thumb. */
+.departures { display: grid; gap: 0.4rem; align-content: start; min-height: 20rem }
 .link { justify-self: start; min-height: 2.5rem }
 
 .cabins {

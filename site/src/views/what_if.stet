@@ -1,27 +1,40 @@
-// Trying an early closure or lighter loads. A trial ends when she leaves this screen, so the tally
-// never shows a forecast that isn't in force.
+// Trying an early closure, lighter loads or a hold. A trial ends when she leaves this screen, so
+// the tally never shows a forecast that isn't in force.
 import widgets/dialog
+import widgets/toasts
 import ../desk
-import ../rules/entries { Service }
+import ../rules/entries { Hold, Service }
 import ../rules/forecast { forecast }
+import ../rules/holds { from_now_on }
 import ../rules/minutes { Minute, clock_text, last_minute }
-import ../rules/wording { explain, service_text }
+import ../rules/wording { explain, hold_text, service_text }
 import ./cabins { Cabins }
+import ./hold_trial { HoldTrial }
 import ./story { Story }
 
 pub view WhatIfScreen() {
   var trial: Service? = none
+  var tried_hold: Hold? = none
   live service = @trial else desk.day.service()
-  live is_trial = @service != desk.day.service()
-  live plan = forecast(desk.day, @service, desk.now, boarding: desk.boarding)
+  live order: Service? = if @service == desk.day.service() { none } else { @service }
+  live hold: Hold? = if @tried_hold is some(tried) { from_now_on(tried, desk.now) } else { none }
+  live is_trial = @order is not none or @hold is not none
+  live plan = forecast(desk.day, @service, desk.now, boarding: desk.boarding, tried: @hold)
 
-  action put_in_force(order: Service) {
+  action put_in_force(new_order: Service?, new_hold: Hold?) {
     skip if running
 
-    detail = "From now on it's {service_text(order)}. Earlier trips keep the limit that they had."
-    if await dialog.confirm("Put this in force?", detail, accept: "Give the order") {
-      desk.record(:order(order))
+    accept = if new_order is none { "Hold the line" } else { "Give the order" }
+    if await dialog.confirm("Put this in force?", detail(new_order, new_hold), accept: accept) {
+      if new_order is some(order) { desk.record(:order(order)) }
+
+      // The hold may have run out while she was being asked.
+      if new_hold is some(hold) {
+        desk.hold_line(hold) catch refusal { toasts.show(explain(refusal)) }
+      }
+
       @trial = none
+      @tried_hold = none
     }
   }
 
@@ -31,6 +44,7 @@ pub view WhatIfScreen() {
 
     put_in_force.stop()
     @trial = none
+    @tried_hold = none
   }
 
   if desk.day.is_closed() {
@@ -47,13 +61,24 @@ pub view WhatIfScreen() {
     />
     <section class="controls" aria-label="Try a change">
       <Dials service={@service} on.pick={@trial = value}/>
-      <Presets service={@service} on.pick={@trial = value}/>
-      <button class="large primary" disabled={not @is_trial} on.click={put_in_force(@service)}>
+      <Presets service={@service} on.pick={@trial = value} on.as_usual={@tried_hold = none}/>
+      <HoldTrial hold={@hold} now={desk.now} on.pick={@tried_hold = value}/>
+      <button class="large primary" disabled={not @is_trial} on.click={put_in_force(@order, @hold)}>
         "Put in force"
       </button>
     </section>
     <Cabins plan={@plan} rated={@rated}/>
   </div>
+}
+
+fn detail(order: Service?, hold: Hold?) -> Text {
+  sentences = [
+    order.map(
+      service => "From now on it's {service_text(service)}. Earlier trips keep the limit that they had."
+    ),
+    hold.map(tried => "The line will be held {hold_text(tried)}."),
+  ]
+  sentences.filter_map(sentence => sentence).join(" ")
 }
 
 live rated = desk.day.timetable.service.capacity
@@ -100,8 +125,13 @@ view Dial(
   </div>
 }
 
-view Presets(service: Service, on.pick: Service) {
+view Presets(service: Service, on.pick: Service, on.as_usual) {
   live before_wind = last_departure_by(desk.now + 60, service.last_cabin, @interval)
+
+  fn back_to_usual() {
+    on.pick(desk.day.timetable.service)
+    on.as_usual()
+  }
 
   <div class="presets">
     <button
@@ -113,7 +143,7 @@ view Presets(service: Service, on.pick: Service) {
     <button on.click={on.pick(Service { ..service, capacity: max(1, @rated / 2) })}>
       "Half loads"
     </button>
-    <button on.click={on.pick(desk.day.timetable.service)}>"As usual"</button>
+    <button on.click={back_to_usual()}>"As usual"</button>
   </div>
 }
 
