@@ -162,6 +162,7 @@ table Unfinished | steps: Str                        | sign: Str {
   fix            | "Fix the 16:00 arrival"           | "Strike out"
   trial          | "What if,Half loads"              | "Only a trial: nothing has changed"
   order          | "What if,Half loads,Put in force" | "Give the order"
+  lift           | "What if,Timed hold,Put in force,Hold the line,Tally,Lift the hold from 16:00 until 16:30" | "Lift this hold?"
   clear          | "One more got off,Clear"          | "Undo"
 }
 

@@ -6,6 +6,7 @@ import ../rules/wording { event_name, event_text, explain, kind_name }
 import ./cabin_picker { CabinPicker }
 import ./counters { Counters, KindPicker }
 import ./fix_trip { FixButton }
+import ./hold_list { HoldList }
 
 // This outlasts a visit to another tab, so that she comes back to the count she left.
 var kind = Kind.arrival
@@ -53,6 +54,7 @@ pub view Pad() {
     } else {
       <LastEntry/>
     }
+    <HoldList/>
     if desk.real_day is none {
       <p class="note">
         "This is a sample day. Drag its clock on, and a colleague keeps the tally. "
