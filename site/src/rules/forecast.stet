@@ -223,6 +223,13 @@ pub fn Forecast.needed_cabins(self) -> List<Cabin> { @cabins.filter(cabin => cab
 
 pub fn Forecast.seats(self) -> Int { @cabins.size * @service.capacity }
 
+// The held cabins between this one and the one before it. `index` may be one past the last.
+pub fn Forecast.held_before(self, index: Size) -> List<Minute> {
+  after = if index == 0 { -1 } else { @cabins[index - 1].at }
+  before = @cabins.get(index)?.at else (@service.last_cabin + 1)
+  @held.filter(at => after < at < before)
+}
+
 pub fn Forecast.is_last_cabin_held(self) -> Bool { @held.last() == @service.last_cabin }
 
 // Under a hold until further notice, the forecast is as if the line restarted now.

@@ -1,5 +1,6 @@
 // What the chart draws, in minutes and people.
 import ./day { Day }
+import ./entries { Hold }
 import ./forecast { Cabin, Forecast }
 import ./minutes { LocalTime, Minute, last_minute }
 
@@ -12,9 +13,12 @@ pub data Plot {
   recorded: List<Point>,
   planned: List<Point>,
   extra: List<Point>,
+  held: List<Band>,
   times: Axis,
   counts: Axis,
 }
+
+pub data Band { from: Int, until: Int }
 
 pub data Axis { low: Int, high: Int, step: Int } where low < high and step > 0
 
@@ -51,7 +55,30 @@ pub fn plot(day: Day, plan: Forecast, now: Minute) -> Plot {
 
   last_cabin = max(day.timetable.service.last_cabin, plan.service.last_cabin)
   end = max(last_cabin, extra.last()?.at else present.at)
-  Plot { times: time_axis(start, end), counts: count_axis(recorded), recorded, planned, extra }
+  held = hold_bands(day, plan.holds, present.at)
+  times = time_axis(start, max(end, held.map(band => band.until).max() else 0))
+  Plot { times, counts: count_axis(recorded), recorded, planned, extra, held }
+}
+
+// Each hold as far as it lasted, or as it's planned if it's still `standing`. None outlasts the
+// closing, and one that was lifted before it began has no band.
+fn hold_bands(day: Day, standing: [Hold], now: Int) -> List<Band> {
+  var bands = List<Band>()
+  for entry in day.log {
+    if entry.event is :hold(hold) and not standing.has(hold) {
+      lifted = day.log.first_where(other => other.event == :lift(hold))
+      until = lifted?.at else (hold.until else panic("only a lift ends this hold"))
+      if hold.from < until { bands.push(Band { from: hold.from, until }) }
+    }
+  }
+
+  bands += standing.map(hold => Band {
+    from: hold.from,
+    until: hold.until else max(hold.from, now),
+  })
+
+  if not day.is_closed() { return bands }
+  bands.filter(band => band.from < now).map(band => Band { ..band, until: min(band.until, now) })
 }
 
 // The chart stops at midnight, even if the trips would go on. A late cabin is drawn as leaving now.

@@ -1,4 +1,4 @@
-import ./entries { Event, Service }
+import ./entries { Closing, Event, Service }
 import ./forecast { forecast }
 import ./helpers { new_day, trip }
 
@@ -28,5 +28,25 @@ test "every point of any day is inside the axes" (
     expect drawn.counts.low <= point.count <= drawn.counts.high
   }
 
+  for band in drawn.held { expect band.from <= band.until <= drawn.times.high }
   expect 1 <= drawn.counts.ticks().size <= 6
+}
+
+fn bands_at(day: Day, now: Minute) -> List<(Int, Int)> {
+  plot(day, forecast(day, day.service(), now), now).held
+    .map(band => (band.from, band.until))
+    .sorted()
+}
+
+test "each hold is shaded until it ended or was lifted, or the day closed" {
+  var day = new_day()
+  for (from, until) in [(600, 610), (605, 700), (650, 660), (690, 720), (800, 810)] {
+    day.hold_line(600, Hold { from, until })
+  }
+
+  for hold in day.holds(620)[..2] { day.record(620, :lift(hold)) }
+  day.hold_line(630, Hold { from: 630, until: none })
+  expect bands_at(day, 640) == [(600, 610), (605, 620), (630, 640), (690, 720), (800, 810)]
+  day.record(700, :closing(Closing { explanation: none, signed_by: "AB" }))
+  expect bands_at(day, each(700, 900)) == [(600, 610), (605, 620), (630, 700), (690, 700)]
 }

@@ -13,10 +13,22 @@
 
 /* The line's two cabins take turns, and each has its color. */
 .cabin { --paint: var(--blue); margin: 0 }
-.cabin:nth-last-child(even) { --paint: light-dark(#c48f1e, #e5b044) }
+.cabin:nth-last-child(even of .cabin) { --paint: light-dark(#c48f1e, #e5b044) }
 .cabin svg { display: block; width: 100% }
 .cabin p { margin: 0; color: var(--soft-ink); font-size: 0.78rem; text-align: center }
 .cabin b { color: var(--ink) }
+
+.gap {
+  display: grid;
+  place-content: center;
+  margin: 0 0.2rem;
+  padding: 0.4rem;
+  border: 2px dashed var(--ochre);
+  border-radius: 0.5rem;
+  background: var(--ochre-wash);
+  font-size: 0.78rem;
+  text-align: center;
+}
 
 .cable { stroke: var(--ink); stroke-width: 1 }
 .hanger { fill: none; stroke: var(--ink); stroke-width: 2.5; stroke-linecap: round }

@@ -2,7 +2,7 @@
 import ../rules/entries { Capacity }
 import ../rules/forecast { Cabin, Forecast }
 import ../rules/headline { extra_trips_text, people }
-import ../rules/minutes { clock_text }
+import ../rules/minutes { Minute, clock_text }
 
 // A morning has dozens of departures to spare, and they would push the full ones out of sight.
 const most_spare_shown = 4
@@ -18,6 +18,9 @@ pub view Cabins(plan: Forecast, rated: Capacity) {
 
   <section class="departures">
     <h2 class="section-head">"The way down"</h2>
+    if plan.awaits_restart() {
+      <p class="gap">"The line is held. These are worked out as if it restarted now."</p>
+    }
     <p class="note">{caption(plan)}</p>
     if @folded > 0 {
       <button class="link" aria-expanded={@shows_all} on.click={@shows_all = not @shows_all}>
@@ -26,7 +29,9 @@ pub view Cabins(plan: Forecast, rated: Capacity) {
       </button>
     }
     <ol class="cabins">
-      for cabin in plan.cabins[if @shows_all { 0 } else { @folded }..] key cabin.at {
+      for i, cabin in plan.cabins key cabin.at {
+        if i < @folded and not @shows_all { continue }
+        <Gap held={plan.held_before(i)}/>
         <li class="cabin" class.spare={cabin.riders == 0}>
           <CabinPicture riders={cabin.riders} rated={rated}/>
           <p>
@@ -35,6 +40,7 @@ pub view Cabins(plan: Forecast, rated: Capacity) {
           </p>
         </li>
       }
+      <Gap held={plan.held_before(plan.cabins.size)}/>
     </ol>
     if plan.left_over > 0 { <LeftOver plan={plan}/> }
   </section>
@@ -45,6 +51,18 @@ fn caption(plan: Forecast) -> Text {
   departures = plan.cabins.size.with_noun("departure", "departures")
   "{departures} left, with room for {plan.seats()}. "
     + "Each figure is someone who is up top now, leaving as late as they can."
+}
+
+view Gap(held: [Minute]) {
+  first = held.first() else return
+
+  <li class="gap">
+    <b>
+      {clock_text(first)}
+      if held.size > 1 { " to {clock_text(held[held.size - 1])}" }
+    </b>
+    " held"
+  </li>
 }
 
 view CabinPicture(riders: Int, rated: Capacity) {

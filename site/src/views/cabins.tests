@@ -1,5 +1,9 @@
 import test_tabs { css, open_tab }
-import ../steps { named_cabin, open_own_day, set_clock, shown, tap_departure, wait_until }
+import ../rules/minutes { hm }
+import ../steps {
+  named_cabin, open_own_day, put_hold_in_force, set_clock, shown, tap_departure, try_hold,
+  wait_until,
+}
 
 with test_tabs
 
@@ -60,4 +64,18 @@ test "with an empty pad, a cabin isn't counted a minute late" {
   tap_departure(tab, 6)
   tab.click("Clear")
   expect shown(tab, "h1") == "Call them in now: 1 won’t fit"
+}
+
+test "the rows mark each gap in its place, for a hold in force or one that's tried" {
+  tab = open_own_day()
+  try_hold(tab, hm(16, 30), hm(16, 50))
+  put_hold_in_force(tab)
+  expect shown(tab, ".cabins li")
+    == "16:05 spare | 16:15 spare | 16:25 6/6 | 16:35 to 16:45 held | 16:55 6/6 | 17:05 1/6"
+  try_hold(tab, hm(17, 0), hm(17, 30))
+  expect shown(tab, ".cabins li")
+    == "16:05 spare | 16:15 6/6 | 16:25 6/6 | 16:35 to 16:45 held | 16:55 1/6 | 17:05 held"
+  expect tab.count(css(".chart .held")) == 2
+  tab.click("Hold until further notice")
+  expect tab.is_visible("The line is held. These are worked out as if it restarted now.")
 }

@@ -25,6 +25,8 @@ svg { position: absolute; inset: 0; width: 100%; height: 100%; overflow: visible
   opacity: 0.25;
 }
 
+.held { position: absolute; inset-block: 0; min-width: 2px; background: var(--ochre); opacity: 0.3 }
+
 .count-tick, .time-tick { position: absolute; color: var(--soft-ink); font-size: 0.92em }
 .count-tick { inset-inline: 0; border-bottom: 1px solid color-mix(in srgb, var(--ink) 11%, transparent) }
 .time-tick {

@@ -12,6 +12,7 @@ pub view Chart(day: Day, plan: Forecast, now: Minute) {
   <figure class="chart" aria-label="People up top through the day">
     <div class="plot">
       <Lines drawn={@drawn}/>
+      <HoldBands drawn={@drawn}/>
       <Axes times={@drawn.times} counts={@drawn.counts}/>
       <Flags drawn={@drawn} plan={plan} now={now}/>
       <Marks drawn={@drawn} day={day}/>
@@ -40,6 +41,19 @@ view Series(name: Literal, points: [Point]) {
     <path class="area" d={area_under(points)}/>
     <path class="line" d={staircase(points)}/>
   </g>
+}
+
+view HoldBands(drawn: Plot) {
+  for i, band in drawn.held key i {
+    (left, right) = (drawn.times.percent(band.from), drawn.times.percent(band.until))
+    <div
+      class="held"
+      role="img"
+      aria-label="Held {clock_text(band.from)} to {clock_text(band.until)}"
+      style.left="{left}%"
+      style.width="{right - left}%"
+    ></div>
+  }
 }
 
 view Axes(times: Axis, counts: Axis) {

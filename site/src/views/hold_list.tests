@@ -61,6 +61,12 @@ test "a hold until further notice says when to restart, and keeps a departure on
   lifted = "16:48 Hold lifted: it was until further notice"
   expect shown(tab, ".notes li") == "16:10 Line held: until further notice | {lifted}"
   expect tab.downloads()[0].text().contains(lifted)
+
+  // The chart spans 505 minutes from 09:00.
+  (area, band) = (tab.bounding_box(css(".chart svg")), tab.bounding_box(css(".chart .held")))
+  expect tab.attribute(css(".chart .held"), "aria-label") == "Held 16:10 to 16:48"
+  expect (band.x - area.x - area.width * 430.0 / 505.0).abs() < 0.5
+  expect (band.width - area.width * 38.0 / 505.0).abs() < 0.5
 }
 
 test "a cabin that was due before a hold is confirmed, and each hold stands by itself" {
