@@ -151,7 +151,7 @@ fn short_of_seats(plan: Forecast) -> Headline {
   if plan.awaits_restart() {
     return Headline {
       title: "Line held: {plan.left_over} won’t fit",
-      deck: "Call them in now. Even if the line restarted now, it would take {extra_trips_text(plan)}.",
+      deck: "Call them in now. Even with a restart now, it would take {extra_trips_text(plan)}.",
       tone: :alarm,
     }
   }

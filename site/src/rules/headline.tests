@@ -97,5 +97,5 @@ test "under a hold until further notice, it's calm only if nobody is up top" {
       + "Start calling people in at 16:45. That’s worked out as if the line restarted now."
   expect words_under_hold(1, none, hm(17, 1))
     == "alarm: Line held: 1 won’t fit. "
-      + "Call them in now. Even if the line restarted now, it would take 1 extra trip, until 17:15."
+      + "Call them in now. Even with a restart now, it would take 1 extra trip, until 17:15."
 }

@@ -64,7 +64,15 @@ test "on a small phone, the steps suit a glove, and they and a refusal are in si
   set_time_limit(120s)
   tab = open_own_day()
   tab.resize(360, 640)
-  tap_departure(tab, 6)
+
+  // One more is then above the capacity, or takes the count below zero.
+  (earlier, riders) = each((0, 6), (2, 1))
+  for _ in 0..earlier {
+    tap_departure(tab, 6)
+    tab.click("Confirm departure")
+  }
+
+  tap_departure(tab, riders)
   steps = tab.bounding_boxes(css(".cabin-picker button"))
   expect steps.map(box => box.width >= 48.0 and box.height >= 48.0) == [true, true]
   tab.click("One more got on")

@@ -4,6 +4,7 @@ import widgets/toasts
 import ../desk
 import ../rules/entries { Hold }
 import ../rules/holds { is_on }
+import ../rules/minutes { clock_text }
 import ../rules/wording { explain, hold_text }
 
 pub view HoldList() {
@@ -32,6 +33,7 @@ pub view HoldList() {
         <b>
           if is_on(hold, desk.now) { "Line held " } else { "Hold to come " }
         </b>
+        if hold.until is none and desk.later_date is none { "from {clock_text(hold.from)} " }
         {hold_text(hold)}
       </p>
       <button

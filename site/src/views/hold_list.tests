@@ -1,4 +1,4 @@
-import test_tabs { BrowserTab, css, role }
+import test_tabs { BrowserTab, css, role, wait }
 import ../rules/minutes { hm }
 import ../steps {
   named_cabin, open_in_japan, open_own_day, put_hold_in_force, shown, tap_departure, tap_in,
@@ -33,7 +33,7 @@ test "a hold until further notice says when to restart, and keeps a departure on
   wait_until(16, 10)
   hold_until_further_notice(tab)
   expect shown(tab, "h1, .standing-hold p")
-    == "Line held: restart by 16:45 | Line held until further notice"
+    == "Line held: restart by 16:45 | Line held from 16:10 until further notice"
   expect shown(tab, ".deck").starts_with("Start calling people in at 16:25.")
   expect tab.attribute(css("h1"), "data-tone") == "urgent" and button_places(tab) == places
   wait_until(16, 45)
@@ -102,4 +102,17 @@ test "a hold that two tabs lift at once is lifted once" {
   lift(open_in_japan(), "until further notice")
   for step in ["Lift the hold", "Report"] { tab.click(step) }
   expect tab.is_visible("That hold is already over.") and tab.count(css(".notes li")) == 2
+}
+
+test "a hold on a later date is given no false time" {
+  open_own_day().close()
+  wait(17h)
+  tab = open_in_japan()
+  hold_until_further_notice(tab)
+  expect shown(tab, ".last-entry, .standing-hold p")
+    == "Last entry, March 3, 09:00. Line held: until further notice. | Line held until further notice"
+  wait(2m)
+  lift(tab, "until further notice")
+  expect shown(tab, ".last-entry")
+    == "Last entry, March 3, 09:02. Hold lifted: it was until further notice."
 }
