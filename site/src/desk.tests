@@ -551,3 +551,35 @@ test "a long day of the largest cabins still adds up" {
   expect tab.count(css(".cabin .figure")) == 1501
   expect shown(tab, "h1") == "Start calling people in at 17:33"
 }
+
+test "a day that was saved before cabins had names opens as it was, and its departures get none" {
+  tab = open_own_day()
+  departure = `{"kind":"departure","riders":3,"walking_down":0}`
+  saved =
+    `{"current":{"id":"f0a8375f","date":"2027-03-02","shift":{"day":{"timetable":{"opens":540,`
+      + `"interval":10,"notice":20,"service":{"capacity":6,"last_cabin":1025}},"log":[`
+      + `{"at":960,"event":{"trip":{"tally":{"kind":"arrival","riders":13,"walking_down":0}}}},`
+      + `{"at":960,"event":{"trip":{"tally":`
+      + departure
+      + `}}}]},`
+      + `"unconfirmed":[`
+      + departure
+      + `],"unsigned":{"explanation":"","name":""}}}}`
+  tab.store(:unsent, "station", saved)
+  tab.reload()
+  expect up_top(tab) == "10" and tab.texts(css(".cabin"))[0] == "16:15 spare"
+  for step in [
+    "Fix the 16:00 departure",
+    "One fewer got on",
+    "Save",
+    "Departure",
+    "One more got on",
+    "Confirm departure",
+    "Log",
+  ] {
+    tab.click(step)
+  }
+
+  expect shown(tab, ".entry")
+    == "Departure 4 got on | Departure 2 got on (was 3 got on) | Arrival 13 got off"
+}
