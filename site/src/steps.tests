@@ -76,7 +76,8 @@ pub fn named_cabin(tab: BrowserTab) -> Text { shown(tab, ".cabin-picker output")
 pub fn try_hold(tab: BrowserTab, from: Int, until: Int) {
   for step in ["What if", "Timed hold"] { tab.click(step) }
   for i, (label, wanted) in [("Hold from", from), ("Hold until", until)] {
-    reading = tab.texts(css(".time-dial output"))[i].replace(":", "").to_int() else panic("it isn't a time")
+    reading =
+      tab.texts(css(".time-dial output"))[i].replace(":", "").to_int() else panic("it isn't a time")
     gap = wanted - hm(reading / 100, reading % 100)
     sign = if gap < 0 { "−" } else { "+" }
     for _ in 0..gap.abs() / 10 { tab.click("{label} {sign}10 min") }

@@ -31,6 +31,7 @@ pub type Day { pub readonly timetable: Timetable, pub readonly log: List<Entry> 
   // No departure is above what the cabin was built for, whatever an order says.
   claim every entry in @log { entry.riders(:departure) <= @timetable.service.capacity }
   // No two departures name the same cabin.
+  // allow(slow-guard): a browser that's full of 1,000-entry days opens about 0.15 s later for it.
   claim every i, entry in @log {
     if entry.cabin() is some(cabin) {
       every earlier in 0..i { @log[earlier].cabin() != cabin }

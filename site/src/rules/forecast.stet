@@ -101,6 +101,12 @@ pub fn forecast(
 
   unused_from = max(day.timetable.opens, line.unused_from(day.log))
   earliest = max(unused_from, earliest_counted(line, holds, now, boarding))
+
+  // What's still to come is just what runs from then on.
+  prove every at: Int {
+    is_to_come(day, service, now, boarding, holds, at) == (at >= earliest and runs(line, holds, at))
+  }
+
   times = running_times(line, holds, earliest)
   crowd = day.up_top()
   seated = min(crowd, times.size * service.capacity)
@@ -166,10 +172,24 @@ fn next_running(line: Pace, holds: [Hold], earliest: Int) -> Int {
   at
 }
 
+// Whether `times` has the cabins that run in `from..until`, in order.
+spec fn lists_running(line: Pace, holds: [Hold], times: [Int], from: Int, until: Int) -> Bool {
+  (every at in times { from <= at < until and runs(line, holds, at) })
+    and (every at in from..until {
+      if runs(line, holds, at) { times.has(at) }
+    })
+    and every i in 1..times.size { times[i - 1] < times[i] }
+}
+
 // The cabins that run from `earliest` to the last of the day.
 fn running_times(line: Pace, holds: [Hold], earliest: Int) -> List<Int> {
+  claim lists_running(line, holds, result, earliest, line.last_cabin + 1)
+
   var times = List<Int>(), at = next_running(line, holds, earliest)
   while at <= line.last_cabin {
+    invariant at >= earliest and runs(line, holds, at)
+    invariant lists_running(line, holds, times, earliest, min(at, line.last_cabin + 1))
+
     times.push(at)
     at = next_running(line, holds, at + 1)
   }
@@ -179,8 +199,21 @@ fn running_times(line: Pace, holds: [Hold], earliest: Int) -> List<Int> {
 
 // The first `count` that could run from `earliest` on.
 fn extra_times(line: Pace, holds: [Hold], earliest: Int, count: Int) -> List<Int> {
+  claim result.size == max(0, count)
+  claim lists_running(
+    line,
+    holds,
+    result,
+    earliest,
+    if result.last() is some(last) { last + 1 } else { earliest },
+  )
+
   var times = List<Int>(), at = next_running(line, holds, earliest)
   while times.size < count {
+    invariant at >= earliest and runs(line, holds, at)
+    invariant lists_running(line, holds, times, earliest, at)
+    invariant every time in times { time <= times[times.size - 1] }
+
     times.push(at)
     at = next_running(line, holds, at + 1)
   }

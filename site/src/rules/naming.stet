@@ -2,10 +2,30 @@
 import ./day { Day }
 import ./holds { is_held, standing_holds }
 import ./minutes { Minute }
+import ./pace { is_due, is_used_up }
 import ./entries { Entry }
 
-// This is none if no cabin is left before midnight.
-pub fn nearest_cabin(day: Day, now: Minute) -> Minute? { nearest_after(day, day.log, now) }
+// The nearest that's neither used up nor held, and the earlier on a tie. It's none if no
+// cabin is left before midnight.
+pub fn nearest_cabin(day: Day, now: Minute) -> Minute? {
+  claim if result is some(cabin) { is_left(day, now, cabin) }
+  claim every other: Minute {
+    if is_left(day, now, other) {
+      result is some(cabin)
+        and ((cabin - now).abs() < (other - now).abs()
+          or ((cabin - now).abs() == (other - now).abs() and cabin <= other))
+    }
+  }
+
+  nearest_after(day, day.log, now)
+}
+
+spec fn is_left(day: Day, now: Minute, cabin: Minute) -> Bool {
+  line = day.pace(day.service())
+  is_due(line, cabin)
+    and not is_used_up(day.log, line, cabin)
+    and not is_held(day.holds(now), cabin)
+}
 
 // The cabin that a trip names if a fix gives it riders going down.
 pub fn cabin_if_fixed(day: Day, index: Size) -> Minute? {

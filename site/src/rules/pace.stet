@@ -5,7 +5,9 @@ import ./minutes { Minute, last_minute }
 // It's counted from the last cabin, and runs on before opening and after closing.
 pub data Pace { last_cabin: Minute, interval: Interval }
 
-pub spec fn is_due(pace: Pace, at: Int) -> Bool { (pace.last_cabin - at).floor_mod(pace.interval) == 0 }
+pub spec fn is_due(pace: Pace, at: Int) -> Bool {
+  (pace.last_cabin - at).floor_mod(pace.interval) == 0
+}
 
 pub fn Pace.has(self, at: Minute) -> Bool { (@last_cabin - at).floor_mod(@interval) == 0 }
 
@@ -17,10 +19,15 @@ pub fn Pace.first_from(self, earliest: Int) -> Int {
 }
 
 pub fn Pace.all_day(self) -> List<Minute> {
+  claim every at: Minute { result.has(at) == is_due(self, at) }
+
   var times = List<Minute>(), at = @first_from(0)
   while at <= last_minute {
+    invariant at >= 0 and is_due(self, at)
+    invariant every due: Minute { times.has(due) == (due < at and is_due(self, due)) }
+
     times.push(at)
-    at += @interval
+    at = @first_from(at + 1)
   }
 
   times

@@ -52,7 +52,9 @@ fn full_cabins(day: Day) -> Int {
 
 // Everything in the log but the ordinary trips, and the final closing, which has its own place.
 pub fn notable_entries(day: Day) -> List<Entry> {
-  claim every entry in day.log { if entry.event is :mend(_) | :hold(_) | :lift(_) { result.has(entry) } }
+  claim every entry in day.log {
+    if entry.event is :mend(_) | :hold(_) | :lift(_) { result.has(entry) }
+  }
 
   end = if day.is_closed() { day.log.size - 1 } else { day.log.size }
   day.log[..end].filter(entry => not (entry.event is :trip(trip) and trip.original is none))

@@ -59,6 +59,15 @@ pub fn Shift.set_draft(edit self, tally: Tally) {
 
 // A departure's first rider gives it its cabin.
 pub fn Shift.tap(edit self, tally: Tally, now: Minute, late: LocalTime? = none) {
+  claim fails == old @day.is_closed()
+  claim identical(@day, old @day)
+  claim every other: Kind { other == tally.kind or @draft(other) == old @draft(other) }
+  claim if succeeds {
+    kept = @draft(tally.kind)
+    (kept.riders, kept.walking_down) == (tally.riders, tally.walking_down)
+      and (tally.cabin is none or kept.cabin == tally.cabin)
+  }
+
   is_first_rider = tally.takes_a_cabin() and not @draft(:departure).takes_a_cabin()
   if is_first_rider and tally.cabin is none and late is none {
     @set_draft(Tally { ..tally, cabin: nearest_cabin(@day, now) })

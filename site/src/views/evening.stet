@@ -40,7 +40,9 @@ pub view ReportScreen() {
     <FiledReport filed={filed}/>
   } else {
     dateline = desk.real_day.map(today => locale.date(today.date)) else "sample day"
-    <Report day={desk.day} now={desk.now} boarding={desk.boarding} dateline={dateline}><SignOff/></Report>
+    <Report day={desk.day} now={desk.now} boarding={desk.boarding} dateline={dateline}>
+      <SignOff/>
+    </Report>
   }
 }
 

@@ -60,7 +60,11 @@ view FixForm(index: Size, recorded: Tally) {
 
   <form on.submit={save()}>
     <KindPicker kind={@tally.kind} on.pick={@figures.kind = value}/>
-    <Counters tally={@tally} capacity={desk.day.capacity_at(index)} on.count={@figures = Tally { ..value, cabin: none }}/>
+    <Counters
+      tally={@tally}
+      capacity={desk.day.capacity_at(index)}
+      on.count={@figures = Tally { ..value, cabin: none }}
+    />
     if @cabin is some(cabin) {
       <div class.unnamed={@tally.cabin is none}>
         <CabinPicker cabin={cabin} free={@free} on.pick={@cabin = value}></CabinPicker>
