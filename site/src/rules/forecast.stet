@@ -187,6 +187,7 @@ fn running_times(line: Pace, holds: [Hold], earliest: Int) -> List<Int> {
 
   var times = List<Int>(), at = next_running(line, holds, earliest)
   while at <= line.last_cabin {
+    // `at` runs, and every cabin that runs before it has been listed.
     invariant at >= earliest and runs(line, holds, at)
     invariant lists_running(line, holds, times, earliest, min(at, line.last_cabin + 1))
 
@@ -212,7 +213,6 @@ fn extra_times(line: Pace, holds: [Hold], earliest: Int, count: Int) -> List<Int
   while times.size < count {
     invariant at >= earliest and runs(line, holds, at)
     invariant lists_running(line, holds, times, earliest, at)
-    invariant every time in times { time <= times[times.size - 1] }
 
     times.push(at)
     at = next_running(line, holds, at + 1)

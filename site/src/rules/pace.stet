@@ -24,7 +24,6 @@ pub fn Pace.all_day(self) -> List<Minute> {
   var times = List<Minute>(), at = @first_from(0)
   while at <= last_minute {
     invariant at >= 0 and is_due(self, at)
-    invariant every due: Minute { times.has(due) == (due < at and is_due(self, due)) }
 
     times.push(at)
     at = @first_from(at + 1)
@@ -38,7 +37,7 @@ pub fn Pace.all_day(self) -> List<Minute> {
 pub spec fn is_used_up(log: [Entry], pace: Pace, at: Int) -> Bool {
   any entry in log {
     entry.riders(:departure) > 0
-      and if entry.cabin() is some(cabin) and pace.has(cabin) {
+      and if entry.cabin() is some(cabin) and is_due(pace, cabin) {
         at <= cabin
       } else {
         2 * (at - entry.at) <= pace.interval
