@@ -2,7 +2,7 @@
 import ./day { Day }
 import ./holds { is_held, standing_holds }
 import ./minutes { Minute }
-import ./pace { is_due, is_used_up }
+import ./pace { Pace, is_due, is_used_up }
 import ./entries { Entry }
 
 // The nearest that's neither used up nor held, and the earlier on a tie. It's none if no
@@ -17,7 +17,8 @@ pub fn nearest_cabin(day: Day, now: Minute) -> Minute? {
     }
   }
 
-  nearest_after(day, day.log, now)
+  line = day.pace(day.service())
+  nearest_of(line.all_day(), line, day.log, now)
 }
 
 spec fn is_left(day: Day, now: Minute, cabin: Minute) -> Bool {
@@ -27,8 +28,9 @@ spec fn is_left(day: Day, now: Minute, cabin: Minute) -> Bool {
     and not is_held(day.holds(now), cabin)
 }
 
-// The cabin that a trip names if a fix gives it riders going down.
-pub fn cabin_if_fixed(day: Day, index: Size) -> Minute? {
+// The cabin that a trip names if a fix gives it riders going down. `boarding` is the one that the
+// departure on the pad has.
+pub fn cabin_if_fixed(day: Day, index: Size, boarding: Minute? = none) -> Minute? {
   entry = day.log[index]
   :trip(trip) = entry.event else return none
   if trip.tally.takes_a_cabin() or entry.late is not none { return trip.tally.cabin }
@@ -36,16 +38,17 @@ pub fn cabin_if_fixed(day: Day, index: Size) -> Minute? {
   // One that was struck out comes back as it first was, unless another has taken its cabin.
   if trip.original is some(first) and first.takes_a_cabin() {
     cabin = try first.cabin
-    if not day.is_taken(cabin) { return cabin }
+    if not day.is_taken(cabin) and boarding != cabin { return cabin }
   }
 
-  nearest_after(day, day.log[..index], entry.at)
+  free = free_cabins(day).filter(at => boarding != at)
+  nearest_of(free, day.pace(day.service()), day.log[..index], entry.at)
 }
 
-fn nearest_after(day: Day, earlier: [Entry], now: Minute) -> Minute? {
-  unused_from = day.pace(day.service()).unused_from(earlier)
+fn nearest_of(cabins: [Minute], line: Pace, earlier: [Entry], now: Minute) -> Minute? {
+  unused_from = line.unused_from(earlier)
   standing = standing_holds(earlier, now)
-  left = free_cabins(day).filter(at => at >= unused_from and not is_held(standing, at))
+  left = cabins.filter(at => at >= unused_from and not is_held(standing, at))
   left.min_by(at => ((at - now).abs(), at))
 }
 

@@ -123,3 +123,21 @@ test "Fix steps over the cabin that's on the pad, and keeps its own through a sl
 
   expect named_cabin(tab) == "The 16:15 cabin"
 }
+
+test "a departure that was struck out doesn't take its cabin back from the pad" {
+  tab = open_own_day()
+  tap_departure(tab, 1)
+  for step in [
+    "Confirm departure",
+    "Fix the 16:00 departure",
+    "Strike out",
+    "Save",
+    "One more got on",
+  ] {
+    tab.click(step)
+  }
+
+  expect named_cabin(tab) == "The 15:55 cabin"
+  for step in ["Log", "Fix the 16:00 departure", "One more got on"] { tab.click(step) }
+  expect named_cabin(tab) == "The 16:05 cabin"
+}

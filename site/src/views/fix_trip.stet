@@ -47,7 +47,7 @@ pub view FixDialog() {
 view FixForm(index: Size, recorded: Tally) {
   // The cabin is kept apart, so that a slip onto Strike out or another kind doesn't lose it.
   var figures = Tally { ..recorded, cabin: none }
-  var cabin = cabin_if_fixed(desk.day, index)
+  var cabin = cabin_if_fixed(desk.day, index, boarding: desk.boarding)
   live tally = if @figures.takes_a_cabin() { Tally { ..@figures, cabin: @cabin } } else { @figures }
   live free = free_cabins(desk.day, except: index).filter(at => desk.boarding != at)
   live objection = desk.day.objection_to_fix(index, @tally)
