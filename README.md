@@ -82,7 +82,16 @@ These must always hold:
   them out.
 - The forecast is for those who are up top now, and doesn't guess at later arrivals. It fills the
   last cabins, and the call comes the timetable's notice before the first of those.
-- Departures are evenly spaced, counted back from the last cabin.
+- Departures are evenly spaced, counted back from the last cabin that's in force.
+- A departure with no name can't be stepped, and waits out any hold that's on. A count that's left on
+  the pad overnight loses its name. Undo brings a cleared count back with its own.
+- Fix leaves the pad's cabin alone. But Undo or the sample's colleague can leave the pad naming a cabin
+  that the log has, and that count then waits until she steps it.
+- If Fix gives a struck-out departure riders again, it has its first cabin if that's free. Otherwise, as
+  for a trip that becomes a departure, it's named as the pad would have at its time, among the free ones.
+- A cabin before opening can be named, but is never in the forecast.
+- A hold that's being tried starts no earlier than now, and lapses at its end. Lifting one asks first.
+- A hold outlasts a closing that's undone, but a closed day's chart shades none beyond the closing.
 - A day can't be closed with a count left on the pad, or replaced until it's closed. Its clock stops
   at 23:59, so a line that runs past midnight isn't supported.
 - An entry that's made on a later date has that date and the phone's time, as in "March 3, 09:00",
@@ -110,6 +119,8 @@ These must always hold:
   below zero, or a closing unexplained, the earlier entries that no longer fit go as well.
 - An entry that's made while the phone's clock is ahead holds the day at that time until it catches
   up, and the entries made meanwhile take that time. If its date was ahead, that's 23:59.
+- Once a hold has ended or been lifted, its cabins are no longer held. So just after it, the pad can
+  name one that never ran, and the forecast counts that as a late cabin while it has riders.
 - One tab should do the counting. A tab that hasn't yet heard another's tap overwrites that count.
 
 ## What's proved
@@ -128,8 +139,11 @@ pass it the right day and time, and show its answers, is only tested.
   the latest order's and the timetable's.
 - Afterward, however it's fixed, it stays within the latest order before it, and within the
   timetable's capacity as that now stands, which may have been mended since.
+- No two departures in the log name the same cabin.
 - Recording adds one entry and changes no other. Fixing a trip changes that trip alone, and keeps its
   time, any later date and its first figures. A refusal changes nothing.
+- Holding the line, lifting a hold or fixing only a departure's cabin leaves the number up top alone.
+  Each hold and lift is among the entries picked for the report's notes.
 - Once the day has an entry, nothing changes its timetable without logging the old one and the new.
   That entry never changes, and is among those picked for the report's notes. A save that changes
   nothing logs nothing.
@@ -139,6 +153,9 @@ pass it the right day and time, and show its answers, is only tested.
 - On an open day, each of these is refused for the reasons given, and no other:
   - a trip or its fix, if a departure is over capacity, more of an arrival would walk down than got
     off, or the count would go below zero;
+  - a departure or its fix, also if another in the log has its cabin;
+  - a departure with riders, also if a hold is on, and it names no cabin due before that hold began;
+  - a hold, if it has already ended, and a lift, if its hold isn't on or to come;
   - a fix, also if it would cancel out people who came up later;
   - a correction, if the count would go below zero;
   - an order, if it's above the timetable's capacity;
@@ -149,30 +166,37 @@ pass it the right day and time, and show its answers, is only tested.
 
 **The pad**
 
-- Confirming logs a count once, as it stood on the pad, and clears it. If it's refused, it stays
-  there. Neither changing nor confirming one kind of count touches the other two.
+- Confirming logs a count once, as it stood on the pad, and clears it. On a later date it's logged
+  without its cabin. If it's refused, it stays there. Neither changing nor confirming one kind of count
+  touches the other two.
+- The cabin that's picked for a new departure is the nearest that's neither used up nor held, the
+  earlier on a tie, and there's one if any is left before midnight. That it's picked at the first rider
+  and stays with the count, and stepping it, are only tested.
 
 **The forecast**
 
 - Its cabins are the departures still to come, up to the last cabin, each once and with none missed.
-  One is still to come unless it's in the past, it's before the line opens, or a cabin that took people
-  down left after it or up to half an interval before.
+  One is still to come unless it's before the line opens, used up, held or in the past. The pad's cabin
+  may be less than an interval in the past, if no hold is on. The minute at which a hold comes on or
+  ends is only tested.
 - Everyone is in a cabin or left over. No cabin is overloaded, and nobody is left over while one has
   a seat.
-- The extra trips take all who are left over, and one fewer wouldn't. They keep the timetable's pace,
-  from its first time that's after the last cabin and still to come.
+- The extra trips take all who are left over, and one fewer wouldn't. They take each time on the
+  timetable's pace that's after the last cabin and still to come, with none missed.
 - There's a call if anyone has a seat. It gives the full notice before every cabin that's needed, and
   a minute later wouldn't.
 
 **The headline**
 
 - On an open day it's an alarm just when someone won't fit, and says how many. Otherwise it says to
-  confirm those on the pad if nobody else is up top, or to call now if the call is due. It's calm only
-  if none of those is so. On a closed day it's an alarm just when someone is unaccounted for.
+  confirm those on the pad if nobody else is up top, to restart by the first cabin needed if the line
+  is held until further notice, or to call now if the call is due. It's calm only if none of those is
+  so. On a closed day it's an alarm just when someone is unaccounted for.
 - It never says that nobody needs a ride while someone on the pad does. How many are on the pad, and
   the warning that says so, are only tested.
-- If it's calm, the cabins that leave more than the notice from now can take everyone up top. During
-  a trial, those are the trial's cabins. People who are still on the pad aren't counted.
+- If it's calm with anyone up top, there's no hold until further notice, and everyone has a seat in a
+  cabin that isn't held or used up, and is due more than the notice from now. During a trial, those are
+  the trial's cabins. Arrivals and walkers who are still on the pad aren't counted.
 - A real day's time is the phone's, as it was last read, or its last entry's if that's later. Once its
   date has passed, it's 23:59.
 
@@ -203,6 +227,7 @@ behaves as Stet's experimental model says.
   its clock, saving, two tabs at once, the fit on a phone, and what's printed.
 - That an open day is never replaced, that a closed one is filed before the next starts, and that
   nothing that's begun on one day reaches another.
+- How far each hold is shaded, and where the rows mark its gap.
 - That a damaged report hides no other, and that a start with no room deletes none.
 - That anyone who wouldn't fit is red, and that the page opens without a signal. test/built_site.mjs
   tries both on the built site.
@@ -212,10 +237,11 @@ Other colors and the printed layout are only checked by hand.
 ## The code
 
 site/src/rules has the rules and the wording, with no vars or views. Start at entries.stet and
-day.stet. site/src/desk.stet has the state, site/src/filing.stet has the filed reports, and
-site/src/views has the screens.
+day.stet. afternoon.tests there compares cabins and holds with a slow model. site/src/desk.stet has the
+state, site/src/filing.stet has the filed reports, and site/src/views has the screens.
 
 The page uses Stet's look, icons, dialog, tabs, toasts and data_table. It leaves out extra/undo, since
 a log should show its fixes and not forget them, and tooltips and shortcuts, since a gloved thumb has
-no hover or keys. The six-line sum is a description list and not a data table, as it has no columns
-to name or sort.
+no hover or keys. A hold is set by buttons and not by range_slider, which a glove can't drag to the
+minute. The six-line sum is a description list and not a data table, as it has no columns to name or
+sort.
