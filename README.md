@@ -25,7 +25,7 @@ phone's clock. The two are saved apart.
 - **What if.** Try an earlier last cabin, lighter loads or a hold, and the chart marks the extra trips.
   Nothing changes until you put it in force, which logs an order, a hold or both. A trial ends if you
   leave the screen, switch days or mend the timetable.
-- **Log.** See how the count adds up, fix or strike out a trip, or sign a correction.
+- **Log.** See how the count adds up, fix or strike out a trip, add a missed one, or sign a correction.
 - **Report.** Close the day, and print or download its report. A day can be reopened until the next
   one starts. The 60 before it stay on the phone, and each can be deleted there.
 
@@ -55,6 +55,20 @@ These must always hold:
 - No two departures name the same cabin.
 - Holding the line, lifting a hold or changing a departure's cabin never changes the number up top, or
   another entry.
+
+## Missed trips
+
+- On an open day, Log can add a trip at any minute of that day up to now. Before it's saved, it says
+  how many it leaves up top, or why it's refused. It goes in after any entries of the same minute.
+- A departure is named as the pad would have named it then, among the cabins that no other departure
+  has, in the log or on the pad. She can step it, and changing the time names it afresh.
+- The log, the report's notes and the download say when it was added. Fix treats it like any other.
+- On the sample, it goes when the clock is dragged back before the trip's own time.
+
+These must always hold:
+
+- Adding a missed trip changes no other entry, and no count on the pad.
+- However it's fixed afterward, an added trip still says when it was added.
 
 ## Where the brief was silent
 
@@ -92,6 +106,12 @@ These must always hold:
 - A cabin before opening can be named, but is never in the forecast.
 - A hold that's being tried starts no earlier than now, and lapses at its end. Lifting one asks first.
 - A hold outlasts a closing that's undone, but a closed day's chart shades none beyond the closing.
+- A missed departure is held to the capacity of its own time. If a hold was on then, it's refused
+  unless its cabin was due before that hold began. A later order or hold doesn't stop it.
+- Like a fix, a missed trip can't cancel out people who came up later, and waits for a correction.
+- A missed trip can be put in a spell when the day was closed, once it has been reopened. Drag the
+  sample's clock back into that spell, and the day is closed again, without the trip.
+- A missed trip at 23:59 goes before the entries that were made on a later date.
 - A day can't be closed with a count left on the pad, or replaced until it's closed. Its clock stops
   at 23:59, so a line that runs past midnight isn't supported.
 - An entry that's made on a later date has that date and the phone's time, as in "March 3, 09:00",
