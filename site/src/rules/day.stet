@@ -2,8 +2,8 @@
 // here, so its claims hold whatever the page does.
 import json { Json }
 import ./entries {
-  Capacity, Closing, Entry, Event, Hold, Mend, Service, Tally, Timetable, Trip, service_after,
-  up_top,
+  Added, Capacity, Closing, Entry, Event, Hold, Mend, Service, Tally, Timetable, Trip,
+  service_after, up_top,
 }
 import ./holds { from_now_on, is_on, standing_holds }
 import ./minutes { LocalTime, Minute }
@@ -22,6 +22,9 @@ pub type Refusal =
   | cabin_taken(cabin: Minute)
   | line_held
   | hold_over
+  | nobody_counted
+  | time_to_come
+  | line_was_held
 
 pub type Day { pub readonly timetable: Timetable, pub readonly log: List<Entry> }
   // No departure is above the latest order before it, or with none, the timetable as it now stands.
@@ -65,7 +68,16 @@ spec fn logs_and_keeps_mends(before: Day, after: Day) -> Bool {
   (before.log.is_empty()
       or after.timetable == before.timetable
       or after.log.get(before.log.size)?.event == mend)
-    and every i, entry in before.log { entry.event is not :mend(_) or after.log.get(i) == entry }
+    and (gains_a_missed_trip(before.log, after.log)
+      or every i, entry in before.log { entry.event is not :mend(_) or after.log.get(i) == entry })
+}
+
+spec fn gains_a_missed_trip(before: [Entry], after: [Entry]) -> Bool {
+  any i in 0..=before.size {
+    after.get(i) is some(entry)
+      and entry.added() is not none
+      and after == before[..i] + [entry] + before[i..]
+  }
 }
 
 fn closing_of(log: [Entry]) -> Closing? {
@@ -326,7 +338,7 @@ pub fn Day.fix_trip(edit self, index: Size, tally: Tally) {
   if @objection_to_fix(index, tally) is some(refusal) { fail refusal }
   :trip(trip) = @log[index].event else fail Refusal.not_a_trip
   first = trip.original else trip.tally
-  fixed = Trip { tally, original: if first == tally { none } else { first } }
+  fixed = Trip { ..trip, tally, original: if first == tally { none } else { first } }
   @log[index].event = :trip(fixed)
 }
 
@@ -337,6 +349,35 @@ spec fn came_less_went(entries: [Entry]) -> Int {
 
 spec fn first_figures(entry: Entry) -> Tally? {
   if entry.event is :trip(trip) { trip.original else trip.tally } else { none }
+}
+
+// Where a missed trip goes in the log. An entry of a later date is after it, even at 23:59.
+pub fn Day.place_for(self, at: Minute) -> Size {
+  last = @log.find_last_where(entry => entry.at < at or (entry.at == at and entry.late is none))
+  if last is some(index) { index + 1 } else { 0 }
+}
+
+// It's judged by the orders and holds of its own time, and like a fix, by who has come up since.
+pub fn Day.objection_to_missed(self, at: Minute, tally: Tally, now: Minute) -> Refusal? {
+  if @is_closed() { return :closed }
+  if tally.is_empty() { return :nobody_counted }
+  if at > now { return :time_to_come }
+
+  index = @place_for(at)
+  if objection_to_tally(tally, @capacity_at(index)) is some(refusal) { return refusal }
+  if tally.cabin is some(cabin) and @is_taken(cabin) { return :cabin_taken(cabin) }
+  if tally.takes_a_cabin()
+      and standing_holds(@log[..index], at).any(hold => stops(hold, tally.cabin, at)) {
+    return :line_was_held
+  }
+
+  shortfall = fewest_left_by(@log[index..]) - (@up_top() + tally.change())
+  if tally.change() < 0 and shortfall > 0 { :gone_uncounted(shortfall) } else { none }
+}
+
+pub fn Day.add_missed(edit self, at: Minute, tally: Tally, added: Added) {
+  if @objection_to_missed(at, tally, added.at) is some(refusal) { fail refusal }
+  @log.insert(@place_for(at), Entry { at, event: :trip(Trip { tally, added }) })
 }
 
 // This mends a timetable that was entered wrongly. It's taken to have been so since the morning, so

@@ -35,8 +35,11 @@ pub data Tally {
   cabin: Minute? = none,
 } where cabin is none or (kind == :departure and riders > 0)
 
+// When a missed trip was put in the log. `at` and `late` are as in an Entry.
+pub data Added { at: Minute, late: LocalTime? = none }
+
 // A trip that has been fixed remembers how it was first recorded.
-pub data Trip { tally: Tally, original: Tally? = none }
+pub data Trip { tally: Tally, original: Tally? = none, added: Added? = none }
 
 // A correction is signed in both senses: it's a plus or a minus, and it bears a name.
 pub type Adjustment = Int where -max_headcount <= it <= max_headcount and it != 0
@@ -123,6 +126,10 @@ pub fn Entry.tally(self) -> Tally? {
 
 pub fn Entry.cabin(self) -> Minute? {
   if @event is :trip(trip) { trip.tally.cabin } else { none }
+}
+
+pub fn Entry.added(self) -> Added? {
+  if @event is :trip(trip) { trip.added } else { none }
 }
 
 // This is 0 for anything but a trip of that kind.

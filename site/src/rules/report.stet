@@ -57,7 +57,9 @@ pub fn notable_entries(day: Day) -> List<Entry> {
   }
 
   end = if day.is_closed() { day.log.size - 1 } else { day.log.size }
-  day.log[..end].filter(entry => not (entry.event is :trip(trip) and trip.original is none))
+  day.log[..end].filter(
+    entry => not (entry.event is :trip(trip) and trip.original is none and trip.added is none)
+  )
 }
 
 // The sum behind the number up top, which is its last line.

@@ -1,4 +1,4 @@
-import ./entries { Closing, Event }
+import ./entries { Added, Closing, Event, Tally }
 import ./helpers { new_day, trip }
 
 test "the notes keep a closing that was undone, and leave out only the final one" {
@@ -9,4 +9,17 @@ test "the notes keep a closing that was undone, and leave out only the final one
   expect notable_entries(day).map(entry => entry.event) == [closing, :reopening]
   day.record(1030, closing)
   expect notable_entries(day).map(entry => entry.event) == [closing, :reopening]
+}
+
+test "however a missed trip is fixed, the notes say when it was added" {
+  var day = new_day()
+  day.add_missed(600, Tally { kind: :arrival, riders: 4 }, Added { at: 720 })
+  for (tally, text) in [
+    (Tally { kind: :on_foot, riders: 3 }, "3 wanting a ride (was 4 got off; added at 12:00)"),
+    (Tally { kind: :on_foot }, "struck out (was 4 got off; added at 12:00)"),
+    (Tally { kind: :arrival, riders: 4 }, "4 got off (added at 12:00)"),
+  ] {
+    day.fix_trip(0, tally)
+    expect notable_entries(day).map(entry => event_text(entry.event)) == [text]
+  }
 }

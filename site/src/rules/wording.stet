@@ -1,8 +1,8 @@
 // The words for entries and refusals, which the pad, the log and the report share.
 import ./day { Refusal }
-import ./entries { Event, Hold, Kind, Mend, Service, Tally }
+import ./entries { Event, Hold, Kind, Mend, Service, Tally, Trip }
 import ./headline { people }
-import ./minutes { clock_text }
+import ./minutes { clock_text, when_text }
 
 pub table kind_name(kind: Kind) -> Str {
   :arrival   => "Arrival"
@@ -36,10 +36,7 @@ pub fn event_name(event: Event) -> Str {
 
 pub fn event_text(event: Event) -> Text {
   match event {
-    :trip(trip) => {
-      original = trip.original else return tally_text(trip.tally)
-      "{tally_text(trip.tally)} (was {tally_text(original)})"
-    }
+    :trip(trip) => trip_text(trip)
     :correction(correction) =>
       "{signed(correction.change)}, “{correction.reason}”, signed {correction.signed_by}"
     :order(service) => service_text(service)
@@ -80,6 +77,17 @@ fn change_text(field: Str, was: Str, became: Str, unit: Str = "") -> Text? {
   if was == became { none } else { "{field} from {was} to {became}{unit}" }
 }
 
+fn trip_text(trip: Trip) -> Text {
+  figures = tally_text(trip.tally)
+  was = trip.original.map(first => "was {tally_text(first)}")
+  added = trip.added.map(made => "added {when_text(made.at, made.late)}")
+  match (was, added) {
+    (none, none) => figures
+    (some(remark), none) | (none, some(remark)) => "{figures} ({remark})"
+    (some(first), some(second)) => "{figures} ({first}; {second})"
+  }
+}
+
 fn tally_text(tally: Tally) -> Text {
   if tally.is_empty() { return "struck out" }
   var parts = List<Text>()
@@ -118,6 +126,10 @@ pub fn explain(refusal: Refusal) -> Text {
       "Another departure has the {clock_text(cabin)}. Step to a different cabin."
     :line_held => "The line is held. They wait on the pad until the hold ends or is lifted."
     :hold_over => "That hold is already over."
+    :nobody_counted => "Count at least one person."
+    :time_to_come => "That time hasn’t come yet."
+    :line_was_held =>
+      "The line was held then. Change the time, or step to a cabin due before the hold."
     :not_a_trip => "That trip is no longer in the log."
   }
 }
