@@ -134,9 +134,15 @@ pub fn Day.is_closed(self) -> Bool {
 
 pub fn Day.last_entry_at(self) -> Minute { @log.last()?.at else 0 }
 
-// The day as it stood at that time. It's none if a later fix has left that part breaking a rule.
+// The day as it stood at that time. It's none if a later fix or a missed trip has left that part
+// breaking a rule.
 pub fn Day.until(self, time: Minute) -> Day? {
-  end = @log.find_where(entry => entry.at > time) else @log.size
+  var end = @log.find_where(entry => entry.at > time) else @log.size
+
+  // Without the reopening that let it in, a missed trip after a closing would open the day unsaid.
+  last_made = @log[..end].find_last_where(entry => entry.added() is none)
+  if last_made is some(index) and @log[index].event is :closing(_) { end = index + 1 }
+
   count = up_top(@log[..end])
   is_unexplained = closing_of(@log[..end]) is some(closing) and closing.explanation is none
   if count < 0 or (count > 0 and is_unexplained) { return none }

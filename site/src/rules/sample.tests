@@ -1,4 +1,4 @@
-import ./entries { Hold }
+import ./entries { Added, Closing, Hold }
 import ./helpers { departure_on }
 
 test "the sample opens busy, and ends with two people missing" {
@@ -65,4 +65,28 @@ test "until a hold is lifted, the colleague counts only walkers" {
   later = sample.shift.day.log.filter(entry => entry.at > hm(14, 40))
   expect later.filter_map(entry => entry.tally()?.kind)
     == [:on_foot, :on_foot, :arrival, :departure]
+}
+
+test "a missed trip stays until the clock goes back before its own time" {
+  var sample = Sample()
+  added = Added { at: sample.clock }
+  sample.shift.day.add_missed(hm(13, 5), Tally { kind: :on_foot, riders: 3 }, added)
+  sample.set_clock(hm(13, 5))
+  expect sample.shift.day.log.last()?.added() == added
+  for to in [hm(13, 4), hm(14, 40)] { sample.set_clock(to) }
+  expect sample == Sample()
+}
+
+test "going back to when the day was closed closes it again, though a trip was added there" {
+  var sample = Sample()
+  sample.shift.close(Closing { explanation: "Only practicing", signed_by: "AB" }, sample.clock)
+  closed = copy sample.shift.day
+  sample.set_clock(hm(14, 44))
+  sample.shift.day.record(hm(14, 43), :reopening)
+  added = Added { at: sample.clock }
+  sample.shift.day.add_missed(hm(14, 41), Tally { kind: :on_foot, riders: 3 }, added)
+  sample.set_clock(hm(14, 43))
+  expect sample.shift.day.up_top() == 176
+  sample.set_clock(hm(14, 42))
+  expect sample.shift.day == closed
 }
