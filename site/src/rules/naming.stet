@@ -41,8 +41,17 @@ pub fn cabin_if_fixed(day: Day, index: Size, boarding: Minute? = none) -> Minute
     if not day.is_taken(cabin) and boarding != cabin { return cabin }
   }
 
+  cabin_as_of(day, index, entry.at, boarding)
+}
+
+pub fn cabin_if_missed(day: Day, at: Minute, boarding: Minute?) -> Minute? {
+  cabin_as_of(day, day.place_for(at), at, boarding)
+}
+
+// What the pad would have named at that place in the log, among the cabins that are free now.
+fn cabin_as_of(day: Day, index: Size, time: Minute, boarding: Minute?) -> Minute? {
   free = free_cabins(day).filter(at => boarding != at)
-  nearest_of(free, day.pace(day.service()), day.log[..index], entry.at)
+  nearest_of(free, day.pace(day.service()), day.log[..index], time)
 }
 
 fn nearest_of(cabins: [Minute], line: Pace, earlier: [Entry], now: Minute) -> Minute? {

@@ -1,5 +1,5 @@
 import time
-import ./entries { Tally }
+import ./entries { Hold, Tally }
 import ./helpers { departure_on, new_day, trip }
 import ./minutes { LocalTime, hm }
 
@@ -44,4 +44,23 @@ test "a fix names no departure from before there were names, and no trip on a la
   late = LocalTime { date: time.Date.from_day_number(20_000), minute: 540 }
   day.record(1439, trip(:arrival, 1), late: late)
   expect cabin_if_fixed(day, each(1, 2, 3)) is none
+}
+
+// The 11:00 and the 13:00 have gone, and the 12:00 was held.
+fn named_if_missed(at: Minute, boarding: Minute?) -> Minute? {
+  var day = new_day()
+  day.record(hm(10, 0), trip(:arrival, 9))
+  day.record(hm(11, 0), departure_on(hm(11, 0)))
+  day.hold_line(hm(11, 55), Hold { from: hm(12, 0), until: hm(12, 10) })
+  day.record(hm(13, 0), departure_on(hm(13, 0)))
+  cabin_if_missed(day, at, boarding)
+}
+
+test named_if_missed {
+  hm(10, 31), none       => hm(10, 30)
+  hm(10, 31), hm(10, 30) => hm(10, 45)
+  hm(10, 59), none       => hm(10, 45)
+  hm(11, 0), none        => hm(11, 15)
+  hm(11, 54), none       => hm(12, 0)
+  hm(11, 55), none       => hm(11, 45)
 }

@@ -1,7 +1,7 @@
 // A day, with what has been tapped or written for it but isn't yet in its log.
 import json { Json }
 import ./day { Day, Refusal }
-import ./entries { Closing, Entry, Event, Kind, Tally, Trip }
+import ./entries { Added, Closing, Entry, Event, Kind, Tally, Trip }
 import ./minutes { LocalTime, Minute }
 import ./naming { nearest_cabin }
 
@@ -99,6 +99,20 @@ pub fn Shift.confirm(edit self, kind: Kind, now: Minute, late: LocalTime? = none
   if tally.is_empty() { return }
   @day.record(now, :trip(Trip { tally }), late: late)
   @set_draft(Tally { kind })
+}
+
+// A missed departure can't have the cabin that's being loaded, or that count couldn't be confirmed.
+pub fn Shift.objection_to_missed(self, at: Minute, tally: Tally, added: Added) -> Refusal? {
+  if tally.cabin is some(cabin) and @to_confirm(:departure, added.late).cabin == cabin {
+    return :cabin_taken(cabin)
+  }
+
+  @day.objection_to_missed(at, tally, added.at)
+}
+
+pub fn Shift.add_missed(edit self, at: Minute, tally: Tally, added: Added) {
+  if @objection_to_missed(at, tally, added) is some(refusal) { fail refusal }
+  @day.add_missed(at, tally, added)
 }
 
 // People who are still on the pad aren't in the count, so closing would lose them unexplained.

@@ -1,5 +1,5 @@
 import ./day { Refusal }
-import ./helpers { new_day }
+import ./helpers { new_day, trip }
 
 test "a count is recorded once, and the other counts wait their turn" {
   var shift = Shift { day: new_day() }
@@ -67,4 +67,14 @@ test "the pad and the log agree with three plain counters" (presses: List<Press>
     (arrival, walkers) = (pad[Int(Kind.arrival)], pad[Int(Kind.on_foot)])
     expect shift.on_the_pad() == max(0, arrival.riders - arrival.walking_down) + walkers.riders
   }
+}
+
+test "a missed departure leaves the pad its count and its cabin" {
+  var shift = Shift { day: new_day() }
+  shift.day.record(600, trip(:arrival, 9))
+  (loading, added) = (Tally { kind: :departure, riders: 3, cabin: 630 }, Added { at: 630 })
+  shift.set_draft(loading)
+  expect shift.add_missed(620, loading, added) fails Refusal.cabin_taken(630)
+  shift.add_missed(620, Tally { ..loading, cabin: 615 }, added)
+  expect shift.unconfirmed == [loading] and shift.day.up_top() == 6
 }
