@@ -1,8 +1,8 @@
 // The buttons for trying a hold.
 import ../rules/entries { Hold }
 import ../rules/holds { step_end, step_start }
-import ../rules/minutes { Minute, clock_text, last_minute }
-import ../rules/wording { signed }
+import ../rules/minutes { Minute, last_minute }
+import ./time_dial { TimeDial }
 
 const usual_length = 30
 
@@ -31,15 +31,4 @@ pub view HoldTrial(hold: Hold?, now: Minute, on.pick: Hold?) {
     <TimeDial label="Hold from" at={tried.from} on.step={on.pick(step_start(tried, value, now))}/>
     <TimeDial label="Hold until" at={end} on.step={on.pick(step_end(tried, value))}/>
   }
-}
-
-view TimeDial(label: Str, at: Minute, on.step: Int) {
-  <div class="time-dial" role="group" aria-label={label}>
-    <p><span class="kicker">{label}</span><output>{clock_text(at)}</output></p>
-    for minutes in [-60, -10, -1, 1, 10, 60] {
-      <button class="large" aria-label="{label} {signed(minutes)} min" on.click={on.step(minutes)}>
-        {signed(minutes)}
-      </button>
-    }
-  </div>
 }
