@@ -5,7 +5,7 @@ import storage
 import time
 import ./filing
 import ./rules/day { Day }
-import ./rules/entries { Closing, Event, Hold, Kind, Tally, Timetable }
+import ./rules/entries { Added, Closing, Event, Hold, Kind, Tally, Timetable }
 import ./rules/minutes { LocalTime, Minute, hm }
 import ./rules/sample { Sample, final_minute }
 import ./rules/shift { Shift, Unsigned }
@@ -61,7 +61,7 @@ pub fn confirm(kind: Kind) {
   change_shift((edit it, at, late) => it.confirm(kind, at, late: late))
 }
 
-// Trips and closings go by `confirm` and `close`, so that no screen can get around the pad.
+// Trips and closings go by `confirm`, `add_missed` and `close`, which mind what's on the pad.
 pub fn record(event: Event) {
   proved require event is :correction(_) | :order(_) | :lift(_) | :reopening
 
@@ -74,6 +74,10 @@ pub fn hold_line(tried: Hold) {
 
 pub fn fix_trip(index: Size, tally: Tally) {
   change_shift((edit it, _, _) => it.day.fix_trip(index, tally))
+}
+
+pub fn add_missed(trip_at: Minute, tally: Tally) {
+  change_shift((edit it, at, late) => it.add_missed(trip_at, tally, Added { at, late }))
 }
 
 pub fn fix_timetable(timetable: Timetable) {

@@ -160,6 +160,7 @@ table Unfinished | steps: Str                        | sign: Str {
   timetable      | "Timetable"                       | "Today’s timetable"
   correction     | "Log,Correct the count"           | "Sign a correction"
   fix            | "Fix the 16:00 arrival"           | "Strike out"
+  missed_trip    | "Log,Add a missed trip"           | "A missed trip"
   trial          | "What if,Half loads"              | "Only a trial: nothing has changed"
   order          | "What if,Half loads,Put in force" | "Give the order"
   lift           | "What if,Timed hold,Put in force,Hold the line,Tally,Lift the hold from 16:00 until 16:30" | "Lift this hold?"

@@ -75,14 +75,17 @@ pub fn named_cabin(tab: BrowserTab) -> Text { shown(tab, ".cabin-picker output")
 // Sets a timed hold on What if, by its buttons.
 pub fn try_hold(tab: BrowserTab, from: Int, until: Int) {
   for step in ["What if", "Timed hold"] { tab.click(step) }
-  for i, (label, wanted) in [("Hold from", from), ("Hold until", until)] {
-    reading =
-      tab.texts(css(".time-dial output"))[i].replace(":", "").to_int() else panic("it isn't a time")
-    gap = wanted - hm(reading / 100, reading % 100)
-    sign = if gap < 0 { "−" } else { "+" }
-    for _ in 0..gap.abs() / 10 { tab.click("{label} {sign}10 min") }
-    for _ in 0..gap.abs() % 10 { tab.click("{label} {sign}1 min") }
-  }
+  dial_time(tab, "Hold from", from)
+  dial_time(tab, "Hold until", until)
+}
+
+pub fn dial_time(tab: BrowserTab, label: Str, wanted: Int) {
+  dial = shown(tab, ".time-dial[aria-label='{label}'] output")
+  reading = dial.replace(":", "").to_int() else panic("it isn't a time")
+  gap = wanted - hm(reading / 100, reading % 100)
+  sign = if gap < 0 { "−" } else { "+" }
+  for _ in 0..gap.abs() / 10 { tab.click("{label} {sign}10 min") }
+  for _ in 0..gap.abs() % 10 { tab.click("{label} {sign}1 min") }
 }
 
 pub fn put_hold_in_force(tab: BrowserTab) {

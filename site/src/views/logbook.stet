@@ -6,6 +6,7 @@ import ../rules/wording { event_name, event_text }
 import ./correction { CorrectionButton }
 import ./fix_trip { FixButton }
 import ./ledger { Ledger }
+import ./missed_trip { MissedTripButton }
 
 data Line { index: Size, time: Text, is_dated: Bool, name: Text, detail: Text, up_top: Int }
 pub Line is fields.Fields
@@ -26,10 +27,13 @@ pub view LogScreen() {
   <div class="spread">
     <header>
       <h1 class="page-head">"How the count adds up"</h1>
-      <p class="note">"If a trip was miscounted, fix it. For anything else, sign a correction."</p>
+      <p class="note">
+        "Fix a miscounted trip, or add a missed one. For anything else, sign a correction."
+      </p>
     </header>
     <section class="stack">
       <Ledger day={desk.day}/>
+      if not desk.day.is_closed() { <MissedTripButton/> }
       <CorrectionButton/>
     </section>
     <LogTable/>
