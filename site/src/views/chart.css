@@ -25,7 +25,12 @@ svg { position: absolute; inset: 0; width: 100%; height: 100%; overflow: visible
   opacity: 0.25;
 }
 
-.held { position: absolute; inset-block: 0; min-width: 2px; background: var(--ochre); opacity: 0.3 }
+.held { position: absolute; inset-block: 0; min-width: 2px }
+.held, .hold-key::before { background: var(--ochre); opacity: 0.3 }
+
+.hold-key { inset: -3.5rem auto auto 0; display: flex; gap: 0.25rem; color: var(--soft-ink); font-size: 0.92em }
+.hold-key.right { inset-inline: auto 0 }
+.hold-key::before { content: ""; width: 0.75rem }
 
 .count-tick, .time-tick { position: absolute; color: var(--soft-ink); font-size: 0.92em }
 .count-tick { inset-inline: 0; border-bottom: 1px solid color-mix(in srgb, var(--ink) 11%, transparent) }

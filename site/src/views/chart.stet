@@ -88,6 +88,12 @@ view Flags(drawn: Plot, plan: Forecast, now: Minute) {
     label = if call_at > now { "Call in {clock_text(call_at)}" } else { "Call in now" }
     <Flag kind="call" x={drawn.times.percent(max(call_at, now))} is_high={false} label={label}/>
   }
+
+  // A band is too narrow for words, so it has a key in the top row, away from the high flag.
+  if not drawn.held.is_empty() {
+    high_x = drawn.times.percent(drawn.extra.last()?.at else last_cabin)
+    <p class="hold-key" class.right={high_x < 78.0}>"Line held"</p>
+  }
 }
 
 view Flag(kind: Literal, x: F64, is_high: Bool, label: Str) {

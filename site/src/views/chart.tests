@@ -1,5 +1,5 @@
 import test_tabs { css, open_tab }
-import ../steps { set_clock, shown }
+import ../steps { open_own_day, put_hold_in_force, set_clock, shown }
 
 with test_tabs
 
@@ -70,4 +70,26 @@ test "once the call is due, its flag says so and keeps up with the clock" {
   expect shown(tab, ".flag.call") == "Call in now"
   width = tab.bounding_box(css(".chart svg")).width
   expect is_near(tab.bounding_box(css(".flag.call")).width, width * F64(360 + minute) / 530.0)
+}
+
+test "a hold's shading has a key, which covers no label wherever the flags stand" {
+  set_time_limit(120s)
+  tab = open_own_day()
+  expect shown(tab, ".hold-key") == ""
+  for step in ["What if", "Timed hold"] { tab.click(step) }
+  put_hold_in_force(tab)
+  tab.resize(360, 640)
+  for (opens, last_cabin) in [
+    ("16:00", "16:05"), ("16:00", "17:30"), ("16:00", "17:35"), ("15:20", "16:05"),
+    ("09:00", "10:00"), ("09:00", "23:55"),
+  ] {
+    tab.click("Timetable")
+    tab.type("Line opens", opens)
+    tab.type("Last cabin down", last_cabin)
+    tab.click("Save")
+    expect shown(tab, ".hold-key") == "Line held"
+    key = tab.bounding_box(css(".hold-key"))
+    labels = tab.bounding_boxes(css(".flag span, .mark span, .count-tick, .time-tick"))
+    expect labels.size > 3 and not labels.any(label => label.overlaps(key))
+  }
 }
