@@ -3,6 +3,5 @@
 .cabin-picker > div { align-self: center; text-align: center }
 output { display: block; font-weight: 700; line-height: 1.15 }
 
-/* Whatever comes after the name runs on from it, to take fewer lines. */
-.cabin-picker > div { line-height: 0 }
-output:not(:last-child) { display: inline; margin-inline-end: 0.3em; font-size: 0.75rem }
+/* The name keeps its own line, and shrinks to leave room for whatever comes under it. */
+output:not(:last-child) { margin-bottom: 1px; font-size: 0.75rem; line-height: 1 }

@@ -69,6 +69,23 @@ test "a hold until further notice says when to restart, and keeps a departure on
   expect (band.width - area.width * 38.0 / 505.0).abs() < 0.5
 }
 
+test "on a small phone, a hold's key covers no label, and a refusal is under its cabin's name" {
+  set_time_limit(120s)
+  tab = open_own_day()
+  tab.resize(360, 640)
+  places = button_places(tab)
+  wait_until(16, 10)
+  hold_until_further_notice(tab)
+  wait_until(16, 47)
+  tap_departure(tab, 6)
+  expect shown(tab, ".hold-key") == "Line held" and button_places(tab) == places
+  key = tab.bounding_box(css(".hold-key"))
+  labels = tab.bounding_boxes(css(".chart span, .deck"))
+  expect labels.size == 10 and not labels.any(label => label.overlaps(key))
+  name = tab.bounding_box(css(".cabin-picker output"))
+  expect name.y + name.height < tab.bounding_box(css(".refusal")).y
+}
+
 test "a cabin that was due before a hold is confirmed, and each hold stands by itself" {
   tab = open_own_day()
   wait_until(16, 4)

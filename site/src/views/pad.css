@@ -7,4 +7,4 @@ fieldset { min-width: 0; margin: 0; padding: 0; border: 0 }
 .latest { display: flex; align-items: center; justify-content: space-between; gap: 0.75rem; overflow-wrap: anywhere }
 
 /* A small phone has one row left under Confirm, so a refusal shares it with the cabin's name. */
-.refusal.between-steps { display: inline; font-size: 0.75rem; line-height: 1.15 }
+.refusal.between-steps { font-size: 0.75rem; font-weight: 400; line-height: 1.03 }
