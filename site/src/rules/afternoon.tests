@@ -1,13 +1,13 @@
-// Plays out afternoons of departures and holds, beside a slow model that shares no code with the
-// rules.
+// Plays out afternoons of departures, missed trips and holds, beside a slow model that shares no
+// code with the rules.
 import json
 import ./day { Day }
-import ./entries { Hold, Service, Tally, Timetable }
+import ./entries { Added, Hold, Service, Tally, Timetable }
 import ./forecast { forecast }
 import ./headline { Tone, headline }
 import ./helpers { trip }
 import ./minutes { Minute }
-import ./naming { free_cabins }
+import ./naming { cabin_if_missed, free_cabins }
 import ./shift { Shift }
 
 const capacity = 2
@@ -15,13 +15,15 @@ const capacity = 2
 data Departure { at: Int, cabin: Int? }
 data Stoppage { from: Int, until: Int? }
 
-// `holds` has only those that aren't over. Each departure takes one rider.
+// `holds` has only those that aren't over, and `past_holds` has them as each minute ended. Each
+// departure takes one rider.
 data Model {
   now: Minute,
   timetable: Timetable,
   crowd: Int,
   gone: List<Departure> = [],
   holds: List<Stoppage> = [],
+  past_holds: Map<Int, List<Stoppage>> = Map(),
   is_loading: Bool = false,
   named: Int? = none,
 }
@@ -61,6 +63,7 @@ type Step =
   | tap
   | step_cabin(is_later: Bool)
   | confirm
+  | add_missed(minutes_ago: Few)
   | hold(starts_in: Few, length: Few)
   | stop_line
   | lift(Few)
@@ -71,6 +74,10 @@ fn play(edit shift: Shift, edit model: Model, step: Step) {
   match step {
     :wait(minutes) => {
       later = min(now + minutes, 1439)
+      for minute in now..later {
+        model.past_holds[minute] = model.holds.filter(hold => minute < (hold.until else 9999))
+      }
+
       model.now = later
       model.holds.retain(hold => later < (hold.until else 9999))
     }
@@ -104,6 +111,7 @@ fn play(edit shift: Shift, edit model: Model, step: Step) {
       model.is_loading = false
       model.named = none
     }
+    :add_missed(minutes_ago) => add_missed(edit shift, edit model, now - minutes_ago)
     :hold(starts_in, length) => {
       (from, until) = (now + starts_in, now + starts_in + length + 1)
       if until > 1439 { return }
@@ -125,6 +133,26 @@ fn play(edit shift: Shift, edit model: Model, step: Step) {
       shift.day.fix_timetable(now, model.timetable)
     }
   }
+}
+
+fn add_missed(edit shift: Shift, edit model: Model, time: Minute) {
+  named = cabin_if_missed(shift.day, time, shift.draft(:departure).cabin)
+  tally = Tally { kind: :departure, riders: 1, cabin: named }
+  shift.add_missed(time, tally, Added { at: model.now }) catch _ {}
+
+  var then = Model { ..model, gone: model.gone.filter(other => other.at <= time) }
+  if time < model.now { then.holds = model.past_holds.get(time) else [] }
+  cabin = then.unused_and_unheld()
+    .filter(at => at <= 1439 and model.named != at and model.gone.all(other => other.cabin != at))
+    .min_by(at => ((at - time).abs(), at))
+  expect named.map(at => Int(at)) == cabin
+
+  // Everyone came up a minute before the line opened.
+  is_stopped = then.holds.any(hold => hold.from <= time and hold.from <= (cabin else 9999))
+  if is_stopped or model.crowd == 0 or time < model.timetable.opens - 1 { return }
+  model.gone.push(Departure { at: time, cabin })
+  model.gone.sort_by(departure => departure.at)
+  model.crowd -= 1
 }
 
 test "any afternoon agrees with the model" (steps: List<Step>, crowd: Few, is_near_midnight: Bool) {
@@ -158,5 +186,10 @@ test "any afternoon agrees with the model" (steps: List<Step>, crowd: Few, is_ne
     expect headline(shift, plan, model.now).tone == tone
   }
 
+  departures = shift.day.log.filter(entry => entry.riders(:departure) > 0)
+  logged =
+    departures.map(entry => Departure { at: entry.at, cabin: entry.cabin().map(at => Int(at)) })
+
+  expect logged == model.gone
   expect json.try_decode<Shift>(json.encode(shift)) == shift
 }
