@@ -3,7 +3,7 @@
 import json { Json }
 import ./entries {
   Added, Capacity, Closing, Entry, Event, Hold, Mend, Service, Tally, Timetable, Trip,
-  service_after, up_top,
+  service_after, trip_changes_no_order, up_top,
 }
 import ./holds { from_now_on, is_on, standing_holds }
 import ./minutes { LocalTime, Minute }
@@ -323,6 +323,9 @@ pub fn Day.fix_trip(edit self, index: Size, tally: Tally) {
     first_figures(@log[index]) == first_figures((old @log)[index])
   }
 
+  // However a missed trip is fixed, the log still has when it was added.
+  claim every i, entry in @log { entry.added() == (old @log)[i].added() }
+
   // Whoever has come up since that trip, or since any later entry, is counted until they've gone.
   claim if succeeds {
     every since in index + 1..=@log.size { up_top(@log) >= came_less_went((old @log)[since..]) }
@@ -359,6 +362,12 @@ spec fn first_figures(entry: Entry) -> Tally? {
 
 // Where a missed trip goes in the log. An entry of a later date is after it, even at 23:59.
 pub fn Day.place_for(self, at: Minute) -> Size {
+  claim result <= @log.size
+  claim every i in 0..result { @log[i].at <= at }
+  claim every i in result..@log.size {
+    @log[i].at > at or (@log[i].at == at and @log[i].late is not none)
+  }
+
   last = @log.find_last_where(entry => entry.at < at or (entry.at == at and entry.late is none))
   if last is some(index) { index + 1 } else { 0 }
 }
@@ -382,8 +391,53 @@ pub fn Day.objection_to_missed(self, at: Minute, tally: Tally, now: Minute) -> R
 }
 
 pub fn Day.add_missed(edit self, at: Minute, tally: Tally, added: Added) {
+  claim if fails { identical(self, old self) }
+  claim @timetable == old @timetable
+
+  // The trip goes in at its own time, and every other entry stays as it was, and in its order.
+  spec index = old @place_for(at)
+  spec earlier = (old @log)[..index]
+  spec missed = Entry { at, event: :trip(Trip { tally, original: none, added }), late: none }
+  claim if succeeds { @log == earlier + [missed] + (old @log)[index..] }
+  claim if succeeds { up_top(@log) == up_top(old @log) + tally.change() }
+
+  // It takes nobody out of the count who came up after it.
+  claim if up_top(@log) < up_top(old @log) {
+    every since in index..=old @log.size { up_top(@log) >= came_less_went((old @log)[since..]) }
+  }
+
+  // It's refused for these reasons, and no other. So no later order or hold stops it.
+  spec usual = old @timetable.service
+  spec limit = min(service_after(earlier, usual).capacity, usual.capacity)
+  spec was_held_back = any hold in standing_holds(earlier, at) {
+    hold.from <= at and hold.from <= (tally.cabin else at)
+  }
+
+  spec is_anyone_lost = any since in index..=old @log.size {
+    old @up_top() + tally.change() < came_less_went((old @log)[since..])
+  }
+
+  claim fails
+    == (old @is_closed()
+      or tally.riders + tally.walking_down == 0
+      or at > added.at
+      or (tally.kind == :departure and tally.riders > limit)
+      or (tally.kind == :arrival and tally.walking_down > tally.riders)
+      or (tally.cabin is some(cabin) and any entry in old @log { entry.cabin() == cabin })
+      or (tally.kind == :departure and tally.riders > 0 and was_held_back)
+      or (tally.change() < 0 and is_anyone_lost))
+
   if @objection_to_missed(at, tally, added.at) is some(refusal) { fail refusal }
   @log.insert(@place_for(at), Entry { at, event: :trip(Trip { tally, added }) })
+
+  // Each later departure is still under the order that it left under.
+  prove every i in index + 1..@log.size {
+    service_after(@log[..i], usual) == service_after((old @log)[..i - 1], usual)
+  } by {
+    trip_changes_no_order((old @log)[..i - 1], @log[..i], index, usual)
+  }
+
+  prove every i in 0..=index { @log[..i] == (old @log)[..i] }
 }
 
 // This mends a timetable that was entered wrongly. It's taken to have been so since the morning, so

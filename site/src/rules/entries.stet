@@ -180,3 +180,11 @@ pub proof fn latest_order_is_in_force(log: [Entry], opening: Service) {
     if is_latest and entry.event is :order(service) { service_after(log, opening) == service }
   }
 }
+
+// Putting a trip in the log leaves the same order in force.
+pub proof fn trip_changes_no_order(before: [Entry], after: [Entry], index: Size, opening: Service) {
+  require index <= before.size and after.size == before.size + 1
+  require after[index].event is :trip(_)
+  require after[..index] == before[..index] and after[index + 1..] == before[index..]
+  claim service_after(after, opening) == service_after(before, opening)
+}

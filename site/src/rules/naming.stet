@@ -45,7 +45,26 @@ pub fn cabin_if_fixed(day: Day, index: Size, boarding: Minute? = none) -> Minute
 }
 
 pub fn cabin_if_missed(day: Day, at: Minute, boarding: Minute?) -> Minute? {
+  claim if result is some(cabin) { was_left(day, at, boarding, cabin) }
+  claim every other: Minute {
+    if was_left(day, at, boarding, other) {
+      result is some(cabin)
+        and ((cabin - at).abs() < (other - at).abs()
+          or ((cabin - at).abs() == (other - at).abs() and cabin <= other))
+    }
+  }
+
   cabin_as_of(day, day.place_for(at), at, boarding)
+}
+
+spec fn was_left(day: Day, at: Minute, boarding: Minute?, cabin: Minute) -> Bool {
+  line = day.pace(day.service())
+  earlier = day.log[..day.place_for(at)]
+  is_due(line, cabin)
+    and not is_used_up(earlier, line, cabin)
+    and not is_held(standing_holds(earlier, at), cabin)
+    and boarding != cabin
+    and every entry in day.log { entry.cabin() != cabin }
 }
 
 // What the pad would have named at that place in the log, among the cabins that are free now.

@@ -56,6 +56,8 @@ pub fn notable_entries(day: Day) -> List<Entry> {
     if entry.event is :mend(_) | :hold(_) | :lift(_) { result.has(entry) }
   }
 
+  claim every entry in day.log { entry.added() is none or result.has(entry) }
+
   end = if day.is_closed() { day.log.size - 1 } else { day.log.size }
   day.log[..end].filter(
     entry => not (entry.event is :trip(trip) and trip.original is none and trip.added is none)

@@ -111,6 +111,20 @@ pub fn Shift.objection_to_missed(self, at: Minute, tally: Tally, added: Added) -
 }
 
 pub fn Shift.add_missed(edit self, at: Minute, tally: Tally, added: Added) {
+  // No count on the pad changes.
+  claim identical(self, Shift { ..old self, day: @day })
+  claim if fails { identical(self, old self) }
+
+  spec index = old @day.place_for(at)
+  spec missed = Entry { at, event: :trip(Trip { tally, original: none, added }), late: none }
+  claim if succeeds {
+    @day.log == (old @day.log)[..index] + [missed] + (old @day.log)[index..]
+  }
+
+  spec has_pads_cabin =
+    added.late is none and tally.cabin is not none and tally.cabin == old @draft(:departure).cabin
+  claim fails == (has_pads_cabin or (old @day).objection_to_missed(at, tally, added.at) is not none)
+
   if @objection_to_missed(at, tally, added) is some(refusal) { fail refusal }
   @day.add_missed(at, tally, added)
 }

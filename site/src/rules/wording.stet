@@ -35,6 +35,11 @@ pub fn event_name(event: Event) -> Str {
 }
 
 pub fn event_text(event: Event) -> Text {
+  // Fixed, struck out or neither, a missed trip says when it was added.
+  claim if event is :trip(trip) and trip.added is some(made) {
+    result.ends_with("added {when_text(made.at, made.late)})")
+  }
+
   match event {
     :trip(trip) => trip_text(trip)
     :correction(correction) =>
