@@ -135,12 +135,16 @@ These must always hold:
 - The notice is her only margin. The call allows for nobody else arriving, so a group that does can
   turn a calm headline straight to red. Once the call is overdue, the forecast also fills cabins that
   leave sooner than people could reach them.
-- Dragging the sample's clock back undoes a closing too. If a fix has left the count at that time
-  below zero, or a closing unexplained, the earlier entries that no longer fit go as well.
+- Dragging the sample's clock back undoes a closing too. If a fix or a missed trip has left the count
+  at that time below zero, or a closing unexplained, the earlier entries that no longer fit go as well.
 - An entry that's made while the phone's clock is ahead holds the day at that time until it catches
   up, and the entries made meanwhile take that time. If its date was ahead, that's 23:59.
 - Once a hold has ended or been lifted, its cabins are no longer held. So just after it, the pad can
   name one that never ran, and the forecast counts that as a late cabin while it has riders.
+- Adding a missed trip leaves alone any correction that she signed to make up for it. That takes
+  another correction to undo.
+- If the cabins around its time are all taken, as on the sample, a missed departure is named for one
+  that's still to come, and uses it up unless she steps it.
 - One tab should do the counting. A tab that hasn't yet heard another's tap overwrites that count.
 
 ## What's proved
@@ -162,6 +166,11 @@ pass it the right day and time, and show its answers, is only tested.
 - No two departures in the log name the same cabin.
 - Recording adds one entry and changes no other. Fixing a trip changes that trip alone, and keeps its
   time, any later date and its first figures. A refusal changes nothing.
+- Adding a missed trip puts in one entry, at its own time and after the others of that minute. It
+  changes no other entry, and no count on the pad. If it lowers the number up top, that's still at least
+  those who have come up since, less those who have gone, as after a fix.
+- However it's fixed, a missed trip keeps when it was added, its words end by saying so, and it's among
+  the entries picked for the report's notes.
 - Holding the line, lifting a hold or fixing only a departure's cabin leaves the number up top alone.
   Each hold and lift is among the entries picked for the report's notes.
 - Once the day has an entry, nothing changes its timetable without logging the old one and the new.
@@ -177,6 +186,8 @@ pass it the right day and time, and show its answers, is only tested.
   - a departure with riders, also if a hold is on, and it names no cabin due before that hold began;
   - a hold, if it has already ended, and a lift, if its hold isn't on or to come;
   - a fix, also if it would cancel out people who came up later;
+  - a missed trip, as any trip is, but by the capacity and holds of its own time, and also if nobody is
+    counted, its time hasn't come, it has the pad's cabin, or it would cancel out people who came up later;
   - a correction, if the count would go below zero;
   - an order, if it's above the timetable's capacity;
   - a mended timetable, if a departure in the log is above its capacity;
@@ -192,6 +203,8 @@ pass it the right day and time, and show its answers, is only tested.
 - The cabin that's picked for a new departure is the nearest that's neither used up nor held, the
   earlier on a tie, and there's one if any is left before midnight. That it's picked at the first rider
   and stays with the count, and stepping it, are only tested.
+- A missed departure's is picked the same way, by the departures and holds before it, among the cabins
+  that neither the log nor the pad has. Naming it afresh when the time changes is only tested.
 
 **The forecast**
 
@@ -247,7 +260,8 @@ behaves as Stet's experimental model says.
   its clock, saving, two tabs at once, the fit on a phone, and what's printed.
 - That an open day is never replaced, that a closed one is filed before the next starts, and that
   nothing that's begun on one day reaches another.
-- How far each hold is shaded, and where the rows mark its gap.
+- How far each hold is shaded, the chart's key to that, and where the rows mark its gap.
+- That a missed trip at 23:59 goes before a later date's entries.
 - That a damaged report hides no other, and that a start with no room deletes none.
 - That anyone who wouldn't fit is red, and that the page opens without a signal. test/built_site.mjs
   tries both on the built site.
@@ -257,11 +271,12 @@ Other colors and the printed layout are only checked by hand.
 ## The code
 
 site/src/rules has the rules and the wording, with no vars or views. Start at entries.stet and
-day.stet. afternoon.tests there compares cabins and holds with a slow model. site/src/desk.stet has the
-state, site/src/filing.stet has the filed reports, and site/src/views has the screens.
+day.stet. afternoon.tests there compares cabins, holds and missed departures with a slow model.
+site/src/desk.stet has the state, site/src/filing.stet has the filed reports, and site/src/views has the
+screens.
 
 The page uses Stet's look, icons, dialog, tabs, toasts and data_table. It leaves out extra/undo, since
 a log should show its fixes and not forget them, and tooltips and shortcuts, since a gloved thumb has
-no hover or keys. A hold is set by buttons and not by range_slider, which a glove can't drag to the
-minute. The six-line sum is a description list and not a data table, as it has no columns to name or
-sort.
+no hover or keys. The time of a hold or a missed trip is set by buttons and not by range_slider, which a
+glove can't drag to the minute. The six-line sum is a description list and not a data table, as it has
+no columns to name or sort.
