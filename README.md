@@ -149,51 +149,61 @@ These must always hold:
 
 ## What's proved
 
-These hold for every input, of the code in site/src/rules, for calls that return. That the screens
-pass it the right day and time, and show its answers, is only tested.
+These hold for every input to the code in site/src/rules, unless it crashes or never finishes. All of
+them rest on a few things that are only tested:
 
-**The log**
+- that the screens pass the rules the right day and time, and show their answers;
+- that a day or a report is saved, and read back as it was;
+- the minute at which a hold comes on or ends, and taking the cabins' spacing from the timetable.
+
+They don't cover dragging the sample's clock back, which takes entries out of its log.
+
+**The count**
 
 - The number up top is those who rode up and the walkers who wanted a ride, less those who rode or
   chose to walk down, plus or minus the corrections. It's never below zero.
-- After a fix, it's at least those who have come up since any later point in the log, less those who
-  have gone or been corrected away since. The chart can still dip below zero between a fixed trip and
-  the correction that makes up for it.
-- A departure can't be confirmed above the capacity in force at that moment, which is the smaller of
-  the latest order's and the timetable's.
-- Afterward, however it's fixed, it stays within the latest order before it, and within the
-  timetable's capacity as that now stands, which may have been mended since.
+- A fix or a missed trip can't cancel out people who came up after it. A later correction that adds
+  people can make room for one, and the chart and the log's running count may then dip below zero until
+  that correction. Nothing checks whether a correction already allowed for the same people.
+- Holding the line, lifting a hold or fixing only a departure's cabin leaves the number up top alone.
+
+**The log**
+
+- A departure can't be confirmed above the capacity then in force, which is the smaller of the latest
+  order's and the timetable's.
+- However it's fixed, it stays within the order that it left under, and within the timetable's capacity.
+  If that has been mended since, the mended one applies.
 - No two departures in the log name the same cabin.
 - Recording adds one entry and changes no other. Fixing a trip changes that trip alone, and keeps its
-  time, any later date and its first figures. A refusal changes nothing.
+  time, its date and its first figures. A refusal changes nothing.
 - Adding a missed trip puts in one entry, at its own time and after the others of that minute. It
-  changes no other entry, and no count on the pad. If it lowers the number up top, that's still at least
-  those who have come up since, less those who have gone, as after a fix.
-- However it's fixed, a missed trip keeps when it was added, its words end by saying so, and it's among
-  the entries picked for the report's notes.
-- Holding the line, lifting a hold or fixing only a departure's cabin leaves the number up top alone.
-  Each hold and lift is among the entries picked for the report's notes.
-- Once the day has an entry, nothing changes its timetable without logging the old one and the new.
-  That entry never changes, and is among those picked for the report's notes. A save that changes
-  nothing logs nothing.
-- Mending the timetable changes no entry, and may also add one order, for the load then in force.
-  The mended last cabin is then in force, unless she had ordered an earlier one, or one later than
-  the old timetable's.
-- On an open day, each of these is refused for the reasons given, and no other:
-  - a trip or its fix, if a departure is over capacity, more of an arrival would walk down than got
-    off, or the count would go below zero;
-  - a departure or its fix, also if another in the log has its cabin;
-  - a departure with riders, also if a hold is on, and it names no cabin due before that hold began;
-  - a hold, if it has already ended, and a lift, if its hold isn't on or to come;
-  - a fix, also if it would cancel out people who came up later;
-  - a missed trip, as any trip is, but by the capacity and holds of its own time, and also if nobody is
-    counted, its time hasn't come, it has the pad's cabin, or it would cancel out people who came up later;
-  - a correction, if the count would go below zero;
-  - an order, if it's above the timetable's capacity;
-  - a mended timetable, if a departure in the log is above its capacity;
-  - a closing, if the pad has a count, or anyone is unaccounted for with no explanation.
+  changes no other entry, and no count on the pad. However it's fixed, it still says when it was added.
+- Once the day has an entry, each mend of the timetable is logged with the old one and the new, and that
+  entry never changes. A save that changes nothing logs nothing.
+- A mend changes no earlier entry. It puts the mended last cabin in force, which may log one order, for
+  the same load. But if the latest order ends earlier than that, or later than the old timetable, its
+  last cabin stands. An order for lighter loads has a last cabin too.
+- Every missed trip, hold, lift and mend is picked for the report's notes.
 - A closed day has nobody unaccounted for, or has an explanation. It can be reopened, which is
   logged, and until then it takes no other entry, no fix, no timetable and no count on the pad.
+
+**Refusals**
+
+On an open day, the rules refuse each of these just when it says here. Which reason she's shown is only
+tested, as are a form's own checks, such as for a blank field.
+
+- Any trip, whether it's confirmed, fixed or added later: if a departure is over the capacity of its
+  time or has another's cabin, more of an arrival would walk down than got off, or the count would go
+  below zero.
+- A confirmed or missed departure with riders: also if a hold is on at its time, unless its cabin was
+  due before that hold began. A fix isn't checked against holds.
+- A fix or a missed trip: also if it would cancel out people who came up later.
+- A missed trip: also if nobody is counted, its time hasn't come, or it has the pad's cabin.
+- A hold: if it has already ended. A lift: if its hold isn't on or to come.
+- A correction: if the count would go below zero.
+- An order: if it's above the timetable's capacity.
+- A mended timetable: if a departure in the log is above its capacity.
+- A closing: if the pad has a count, or anyone is unaccounted for with no explanation.
 
 **The pad**
 
@@ -201,49 +211,56 @@ pass it the right day and time, and show its answers, is only tested.
   without its cabin. If it's refused, it stays there. Neither changing nor confirming one kind of count
   touches the other two.
 - The cabin that's picked for a new departure is the nearest that's neither used up nor held, the
-  earlier on a tie, and there's one if any is left before midnight. That it's picked at the first rider
-  and stays with the count, and stepping it, are only tested.
-- A missed departure's is picked the same way, by the departures and holds before it, among the cabins
-  that neither the log nor the pad has. Naming it afresh when the time changes is only tested.
+  earlier on a tie, and there's one if any is left before midnight.
+- A missed departure's is picked the same way, as of its own time, among the cabins that neither the log
+  nor the pad has. That can be one that's still to come.
+- When a cabin is picked, that it stays with the count, stepping it, and the one that Fix picks are only
+  tested.
 
 **The forecast**
 
-- Its cabins are the departures still to come, up to the last cabin, each once and with none missed.
-  One is still to come unless it's before the line opens, used up, held or in the past. The pad's cabin
-  may be less than an interval in the past, if no hold is on. The minute at which a hold comes on or
-  ends is only tested.
+It's for those in the count, so it leaves out arrivals and walkers who are still on the pad. Under a hold
+until further notice, it's as if the line restarted now.
+
+- It has each cabin that's still to come, once, up to the last. That leaves out any that's before the
+  line opens, used up, held or in the past. The pad's cabin counts until it's a whole interval late, if
+  no hold is on.
 - Everyone is in a cabin or left over. No cabin is overloaded, and nobody is left over while one has
   a seat.
-- The extra trips take all who are left over, and one fewer wouldn't. They take each time on the
-  timetable's pace that's after the last cabin and still to come, with none missed.
-- There's a call if anyone has a seat. It gives the full notice before every cabin that's needed, and
-  a minute later wouldn't.
+- The extra trips take all who are left over, and one fewer wouldn't. They're the first cabins that could
+  still run after the last, at the same spacing.
+- If anyone has a seat, the call is at the last minute that gives the full notice before every cabin
+  that's needed. That minute may have passed. Those seats still count then, even if people can't reach
+  them in time.
 
 **The headline**
 
-- On an open day it's an alarm just when someone won't fit, and says how many. Otherwise it says to
-  confirm those on the pad if nobody else is up top, to restart by the first cabin needed if the line
-  is held until further notice, or to call now if the call is due. It's calm only if none of those is
-  so. On a closed day it's an alarm just when someone is unaccounted for.
+- On an open day it's an alarm just when the forecast leaves someone over, and says how many. On a closed
+  day it's an alarm just when someone is unaccounted for.
+- Otherwise an open day's is calm, unless it has one of these to say: confirm those on the pad, if nobody
+  else is up top; restart by the first cabin that's needed, if the line is held until further notice; or
+  call now, if the call is due.
 - It never says that nobody needs a ride while someone on the pad does. How many are on the pad, and
   the warning that says so, are only tested.
-- If it's calm with anyone up top, there's no hold until further notice, and everyone has a seat in a
-  cabin that isn't held or used up, and is due more than the notice from now. During a trial, those are
-  the trial's cabins. Arrivals and walkers who are still on the pad aren't counted.
+- If it's calm with anyone up top, there's no hold until further notice, and everyone in the count has a
+  seat in a cabin that isn't held or used up, and is due more than the notice from now. During a trial,
+  those are the trial's cabins.
 - A real day's time is the phone's, as it was last read, or its last entry's if that's later. Once its
   date has passed, it's 23:59.
 
 **The filed reports**
 
-- Filing puts a day first, keeps at most 60 plus one for each that's damaged, and loses no other day
-  that those places have room for. If that day was the last one filed, its earlier report goes, unless
-  it was started before days had ids.
-- Deleting takes out the one report that was chosen, and leaves the others in order. Reading the list
-  from the browser and writing it back are only tested.
+- Filing puts a day first, and keeps the 59 before it, and one more for each that's damaged. Any older
+  ones go. Filing the same day twice running replaces its report, unless an early release started it.
+- Deleting takes out the one report that was chosen, and leaves the others in order.
 
-Two proofs are about the screens: none of them can use `desk.record` to log a trip or a closing around
-the pad, and none calls `filing.delete` until she has said yes to a question. Both assume that a page
-behaves as Stet's experimental model says.
+**The screens**
+
+These two assume that a page behaves as Stet's experimental model says.
+
+- No screen can log a trip or a closing by `desk.record`, which doesn't look at the pad.
+- No screen deletes a filed report until she has said yes to a question. That the question was about that
+  report is only tested.
 
 ## What's checked as it runs
 
