@@ -73,3 +73,65 @@ I saw each of these. Most are in README.md, and look deliberate.
 
 The pad can also name a cabin whose hold has just ended, which turned "1 won't fit" into "Start calling
 people in now" at one tap. The owner has already said that this stands.
+
+## 2027-01-08, a second look, at 7b31b1d
+
+The code hasn't changed since the review above, so its three bugs are still open. I drove the built page
+in Chromium, where that review didn't go. Its default day applies here too. These all held:
+
+- Printing a filed report to PDF, in light and dark, and downloading it.
+- Six time zones, a change of zone, and a change to summer time with the page open.
+- A killed browser, a frozen tab, blocked storage, a server that hangs or fails, and an upgrade from the
+  last release during a day.
+- Quick touches on the pad, odd numbers typed in the timetable, editing in the middle of an explanation,
+  and fixing a trip on the log's second page.
+- 450 random charts at each of three phone sizes. No flag, count or hold's key covered another, and the
+  pad never moved.
+- 60 sessions of 700 random steps, with cabins for 1 to 250, 2 to 60 minutes apart, and times around
+  midnight. I looked only for errors, overflow and a report that changed at a reload.
+- 2,800 up top at a quarter of the speed. A tap on the pad took at most 0.13 seconds.
+
+I didn't try a real phone, another browser or a screen reader.
+
+### Bugs
+
+**1. After Clear, its notice covers the counting buttons, and a recount comes out wrong.**
+
+- Input: at 360 by 640, she scrolls Tally down 230 pixels, which shows the pad and the first row of cabins
+  together. She taps 8 arriving, taps Clear, and at once taps 6 times where the big button says "+1".
+- Right answer: 6 on the pad. She taps once for each person, and Clear is how she starts a count again.
+- What it did: "The count was cleared" lay over the whole row, with Undo where "+1" had been. The first
+  tap brought back the 8, and the pad had 13. With her thumb in the middle of the button, all 6 taps were
+  lost, and the notice stayed 10 seconds more. She can see it, if she's looking at the phone.
+- It needs no scrolling in Log. She taps 4 arriving, clears them, and opens "Add a missed trip" within 10
+  seconds. The notice hides that dialog's count, and 4 taps on its "+1" counted nobody.
+
+**The earlier bug 1 doesn't need a full browser.** Leave a tab of the last release (1f77534) open, with 13
+up top. In a new tab at 16:20, add a missed departure of 6, and close that tab. The old tab's first tap
+brings "Your changes couldn't be saved". After Dismiss, it took two arrivals of 6 with no notice, and showed
+19 and "Start calling people in now". A reload showed 7, and a calm "at 16:35". That tab ran the old code,
+so I don't count it as a new bug, but whoever fixes the earlier one should try it.
+
+### For the owner to decide
+
+I saw each of these. They follow from README.md's rules, and look deliberate.
+
+1. **Should the page say when the phone's clock is behind the log?** With 13 up top at 16:00, the clock
+   resets to January 1, 2000, as it might after a flat battery. The page stays at "Mar 2, 2027 16:00". 70
+   minutes later, after the last cabin, it still calmly says "Start calling people in at 16:25".
+2. **Should a second count for one cabin be named for the next?** With 15 up top at 16:55, she confirms 6,
+   and then 3 who squeeze in after them. Those are named the 17:05, so a cabin for 6 leaves with 9 and no
+   refusal. The page then says "The last cabin has gone", 10 minutes before it leaves.
+3. **Should a stray tap keep its cabin for good?** She taps one departing at 16:04 and leaves it, and holds
+   the line until further notice at 16:10. At 16:35 she taps 5 more, and can confirm them during the hold,
+   as "6 got on the 16:05".
+4. **Should half loads stay half after a mend?** The capacity is mistyped as 60, and she orders "Half
+   loads", which is 30. Once it's mended to 6, full cabins are confirmed, and 13 people get a calm call at
+   16:25, where cabins of 3 need it at 16:05. The dialog does say "6 to a cabin".
+5. **Should an open day's report mention the pad?** With 5 arrivals unconfirmed and nobody else up top, the
+   report and its download say "0 are still up top". The download doesn't say that the day is still open.
+6. **Should a fix say when it was made, as a missed trip does?** She closes with 1 up top, explains "One
+   man walked down", reopens, and at 16:30 fixes the arrival from 1 to 6. The report lists the 6 before
+   that signed closing, and nothing shows that she signed for 1.
+7. **Should she be told before the oldest report goes?** With 60 filed, starting a day deleted January 1's
+   without a word. Deleting one by hand asks first, and suggests a download.
