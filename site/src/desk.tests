@@ -1,7 +1,9 @@
-import test_tabs { BrowserTab, css, wait }
+import test_tabs { BrowserTab, css, role, wait }
 import ./rules/entries { Closing, Service }
 import ./rules/helpers { new_day, trip }
-import ./steps { open_in_japan, open_own_day, open_setup, shown, sign_off, tap_in, up_top }
+import ./steps {
+  open_in_japan, open_own_day, open_setup, shown, sign_off, tap_in, up_top, wait_until,
+}
 
 with test_tabs
 
@@ -583,4 +585,48 @@ test "a day that was saved before cabins had names opens as it was, and its depa
 
   expect shown(tab, ".entry")
     == "Departure 4 got on | Departure 2 got on (was 3 got on) | Arrival 13 got off"
+}
+
+fn screens_that_warn(tab: BrowserTab) -> Int {
+  var warned = 0
+  for screen in ["What if", "Log", "Report", "Tally"] {
+    tab.click(screen)
+    if tab.texts(role(:alert)).any(words => words.starts_with("Your own day isn’t saved.")) {
+      warned += 1
+    }
+  }
+
+  warned
+}
+
+fn make_room(tab: BrowserTab) {
+  tab.click("Report")
+  begin_deleting(tab, 0)
+  tab.set_storage_full(false)
+  tab.click("Delete")
+}
+
+test "on a full phone, every screen says that the day isn't saved, until a deletion saves it" {
+  tab = open_own_day()
+  store_earlier_days(tab, 3)
+  tab.set_storage_full(true)
+  for step in ["One more got off", "Confirm arrival"] { tab.click(step) }
+  wait_until(16, 10)
+  tap_in(tab, 6, "got off")
+  tab.click("Confirm arrival")
+  wait_until(16, 20)
+  is_closed = each(false, true)
+  if is_closed { sign_off(tab, "Went down by road") }
+  expect screens_that_warn(tab) == 4
+
+  make_room(tab)
+  expect screens_that_warn(tab) == 0
+  tab.reload()
+  if is_closed {
+    tab.click("Report")
+    expect shown(tab, "h1, blockquote p")
+      == "20 rode up, and 20 are unaccounted for | “Went down by road”"
+  } else {
+    expect up_top(tab) == "20" and shown(tab, "h1") == "Start calling people in now"
+  }
 }
