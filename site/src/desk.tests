@@ -630,3 +630,60 @@ test "on a full phone, every screen says that the day isn't saved, until a delet
     expect up_top(tab) == "20" and shown(tab, "h1") == "Start calling people in now"
   }
 }
+
+table Change | steps: Str {
+  tap        | "One more got off"
+  trip       | "One more got off,Confirm arrival"
+  fix        | "Fix the 16:00 arrival,One more got off,Save"
+  missed     | "Log,Add a missed trip,One more got off,Save"
+  order      | "What if,Half loads,Put in force,Give the order"
+  hold       | "What if,Timed hold,Put in force,Hold the line"
+  correction | "Log,Correct the count,+1,Reason=Asleep,Signed by=AK,Sign"
+  mend       | "Timetable,Cabin capacity=8,Save"
+  signature  | "Report,Signed by=AK"
+  closing    | "Report,What happened to the 13 people unaccounted for?=Road,Signed by=AK,Close the day"
+}
+
+type Remedy = deletion | deletion_in_another_tab | later_entry
+
+fn whole_day(tab: BrowserTab) -> Text {
+  tab.click("Tally")
+  pad = shown(tab, ".counter b")
+  tab.click("Log")
+  log = shown(tab, ".entry")
+  tab.click("Report")
+  "{pad}; {log}; {if tab.is_visible("Signed by") { tab.value("Signed by") } else { "" }}"
+}
+
+test "whatever she changes, the page warns for just as long as a new tab wouldn't have it" {
+  set_time_limit(120s)
+  (change, remedy) = (each(Change.all), each(Remedy.all))
+  tab = open_own_day()
+  store_earlier_days(tab, 3)
+  tab.set_storage_full(true)
+  for step in change.steps.split(',') {
+    match step.cut('=') {
+      (field, some(text)) => tab.type(field, text)
+      (button, none) => tab.click(button)
+    }
+  }
+
+  other = open_in_japan()
+  expect whole_day(other) != whole_day(tab) and screens_that_warn(tab) == 4
+  expect not tab.is_visible("Dismiss")
+
+  match remedy {
+    :deletion => make_room(tab)
+    :deletion_in_another_tab => make_room(other)
+    :later_entry => {
+      tab.set_storage_full(false)
+      if change == :closing {
+        for step in ["Report", "Reopen the day"] { tab.click(step) }
+      } else {
+        for step in ["Walkers", "One more wanting a ride", "Confirm walkers"] { tab.click(step) }
+      }
+    }
+  }
+
+  expect whole_day(open_in_japan()) == whole_day(tab) and screens_that_warn(tab) == 0
+}
