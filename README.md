@@ -70,6 +70,16 @@ These must always hold:
 - Adding a missed trip changes no other entry, and no count on the pad.
 - However it's fixed afterward, an added trip still says when it was added.
 
+## Warnings
+
+- While any of her own day is unsaved, every screen says so in place of the page's name, and the pad says
+  so by its last entry. Deleting a report, or a later change that finds room, saves it all and ends the
+  warning. An unsaved sample says so too, while it's showing.
+
+These must always hold:
+
+- Every entry in her log is saved, or the page says otherwise.
+
 ## Where the brief was silent
 
 - "Up top" means needing a ride. Someone marked as walking down leaves the count at once, and the
@@ -126,7 +136,7 @@ These must always hold:
 - A new day doesn't start until the last one's report is filed, so a full browser holds it up. The page
   then tells her to download and delete old reports, and deletes none itself. It gets about 5 MB,
   which 60 days of 1,000 entries each would fill. A first day, with no report to delete, starts anyway,
-  under a notice that it isn't being saved.
+  under the warning that it isn't being saved.
 - Any filed report, readable or not, can be deleted after a confirmation that names it. The current
   day can't be.
 
@@ -146,6 +156,9 @@ These must always hold:
 - If the cabins around its time are all taken, as on the sample, a missed departure is named for one
   that's still to come, and uses it up unless she steps it.
 - One tab should do the counting. A tab that hasn't yet heard another's tap overwrites that count.
+- What isn't saved is lost at a reload. If another tab saves the day meanwhile, or a newer release has saved
+  what this tab can't read, this tab saves nothing over it, and warns until it's reloaded. A tab that's
+  still running an earlier release gives only that release's one notice.
 
 ## What's proved
 
@@ -279,6 +292,7 @@ These two assume that a page behaves as Stet's experimental model says.
   nothing that's begun on one day reaches another.
 - How far each hold is shaded, the chart's key to that, and where the rows mark its gap.
 - That a missed trip at 23:59 goes before a later date's entries.
+- That the page warns for just as long as her day is unsaved.
 - That a damaged report hides no other, and that a start with no room deletes none.
 - That anyone who wouldn't fit is red, and that the page opens without a signal. test/built_site.mjs
   tries both on the built site.

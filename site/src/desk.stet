@@ -14,16 +14,19 @@ import ./rules/station_day { StationDay }
 data Station { current: StationDay? = none }
 Station is Json
 
-// The `:unsent` area outlasts a browser that's killed, as a phone's may be in a pocket.
-live station = storage.slot("station", Station {}, area: :unsent)
-live practice = storage.slot("sample", Sample())
-live prefers_sample = storage.slot("prefers-sample", false)
+// The `:unsent` area outlasts a browser that's killed, as a phone's may be in a pocket. A slot's
+// own notice can be dismissed for good, so the masthead says what isn't saved.
+live station = storage.slot("station", Station {}, area: :unsent, shows_notice: false)
+live practice = storage.slot("sample", Sample(), shows_notice: false)
+live prefers_sample = storage.slot("prefers-sample", false, shows_notice: false)
 
 pub var phone = read_phone_clock()
 pub var is_playing = false
 
 pub live station_day = @station.value.current
 pub live is_station_unreadable = @station.is_unreadable
+pub live is_station_unsaved = @station.has_failed and @station_day is not none
+pub live is_sample_unsaved = @practice.has_failed
 
 // This is none while the sample is showing.
 pub live real_day: StationDay? = if @prefers_sample.value { none } else { @station_day }
@@ -38,6 +41,23 @@ pub live later_date: LocalTime? = @real_day?.late(@phone)
 
 // The cabin that has riders on the pad.
 pub live boarding: Minute? = @shift.to_confirm(:departure, @later_date).cabin
+
+// A deleted report may have made room. Unlike `set`, `change` overwrites no other tab's save.
+task save_what_had_no_room {
+  restart on filing.reports
+
+  if @is_station_unsaved {
+    @station.change(_ => {})
+  }
+
+  if @prefers_sample.has_failed {
+    @prefers_sample.change(_ => {})
+  }
+
+  if @is_sample_unsaved {
+    @practice.change(_ => {})
+  }
+}
 
 // Changes whichever day is showing.
 fn change_shift<E>(change: pure fn(edit Shift, Minute, LocalTime?) fails E) {
@@ -112,8 +132,7 @@ pub fn start_day(timetable: Timetable) {
     },
   })
 
-  // With no report to delete, it's better to count on, under the slot's notice that nothing is
-  // saved.
+  // With no report to delete, it's better to count on, under the warning that nothing is saved.
   if @station.has_failed and not filing.reports.is_empty() {
     @station.set(before)
     fail NoRoom {}

@@ -680,10 +680,53 @@ test "whatever she changes, the page warns for just as long as a new tab wouldn'
       if change == :closing {
         for step in ["Report", "Reopen the day"] { tab.click(step) }
       } else {
-        for step in ["Walkers", "One more wanting a ride", "Confirm walkers"] { tab.click(step) }
+        for step in ["Walkers", "One more wanting a ride", "Confirm walkers", "Arrival"] {
+          tab.click(step)
+        }
       }
     }
   }
 
   expect whole_day(open_in_japan()) == whole_day(tab) and screens_that_warn(tab) == 0
+}
+
+test "the warning stays while her day can't be saved, whatever is deleted or shown" {
+  tab = open_own_day()
+  store_earlier_days(tab, 3)
+  saved = tab.stored(:unsent, "station") else panic("nothing was saved")
+  tab.set_storage_full(true)
+  tap_in(tab, 1, "got off")
+
+  // Another tab has counted meanwhile, or has saved what only a newer release can read.
+  theirs = each(saved.replace(`"riders":13`, `"riders":15`), saved.replace("trip", "flight"))
+  tab.set_storage_full(false)
+  tab.store(:unsent, "station", theirs)
+  tab.click("Confirm arrival")
+  make_room(tab)
+  expect screens_that_warn(tab) == 4 and tab.stored(:unsent, "station") == theirs
+  expect shown(tab, ".last-entry") == "Day not saved. Last entry, 16:00. Arrival: 1 got off."
+  tab.click("Sample day")
+  expect screens_that_warn(tab) == 4
+}
+
+test "with no room at all, the sample and a first day each say that they aren't saved" {
+  tab = open_in_japan()
+  tab.set_storage_full(true)
+  tap_in(tab, 1, "got off")
+  expect tab.texts(role(:alert)) == ["The sample isn’t saved."]
+  for step in ["My own day", "Start counting"] { tab.click(step) }
+  expect tab.texts(role(:alert)) == ["Your own day isn’t saved. Keep this page open."]
+}
+
+test "on a small phone, the warning that her day isn't saved covers no button, and moves none" {
+  set_time_limit(120s)
+  tab = open_own_day()
+  store_earlier_days(tab, 3)
+  tab.resize(360, 640)
+  buttons = tab.bounding_boxes(css("button"))
+  tab.set_storage_full(true)
+  tap_in(tab, 1, "got off")
+  warning = tab.bounding_box(role(:alert))
+  expect tab.bounding_boxes(css("button")) == buttons
+  expect warning.y >= 0.0 and not buttons.any(button => button.overlaps(warning))
 }

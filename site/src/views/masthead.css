@@ -9,6 +9,13 @@
 
 .name { margin: 0; font: italic 700 min(1.3rem, 5.6vw)/1.5 var(--font-heading); white-space: nowrap }
 
+.unsaved { margin: 0; color: var(--red); font-size: min(0.8rem, 3.5vw); line-height: 1.15 }
+.unsaved b { display: block; font-size: 1.2em }
+
+@media screen {
+  .unsaved + .name { display: none }
+}
+
 .other-day { border: 1.5px solid var(--ink); border-radius: 2rem; background: none; font-weight: 700 }
 .refusal { padding-top: 0.5rem }
 

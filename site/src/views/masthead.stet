@@ -23,7 +23,7 @@ pub view Masthead() {
   }
 
   <header class="masthead">
-    <p class="name">"Still on the Mountain"</p>
+    <Nameplate/>
     if desk.real_day is some(today) {
       <button class="other-day" on.click={desk.show_sample(true)}>"Sample day"</button>
       <StationClock date={today.date}/>
@@ -36,6 +36,19 @@ pub view Masthead() {
   if @is_setting_up {
     <SetupDialog previous={desk.day.timetable} on.close={@is_setting_up = false}/>
   }
+}
+
+// A save can fail at any tap, so its warning takes the name's place, and moves no button.
+view Nameplate() {
+  if desk.is_station_unsaved {
+    <p class="unsaved screen-only" role="alert">
+      <b>"Your own day isn’t saved. "</b>
+      if filing.reports.is_empty() { "Keep this page open." } else { "No room? Delete an old report." }
+    </p>
+  } else if desk.is_sample_unsaved and desk.real_day is none {
+    <p class="unsaved screen-only" role="alert"><b>"The sample isn’t saved."</b></p>
+  }
+  <p class="name">"Still on the Mountain"</p>
 }
 
 view Warnings() {

@@ -85,6 +85,10 @@ view LastEntry() {
   if desk.day.log.last() is some(entry) {
     <div class="latest">
       <p class="note last-entry" role="status">
+        // The masthead's warning may be scrolled out of sight.
+        if desk.real_day is not none and desk.is_station_unsaved {
+          <b class="not-saved">"Day not saved. "</b>
+        }
         "Last entry, {entry.time()}. {event_name(entry.event)}: {event_text(entry.event)}."
       </p>
       <FixButton index={desk.day.log.size - 1}/>
