@@ -1,5 +1,5 @@
-import test_tabs { css, open_tab, wait }
-import ../steps { set_clock, shown, tap_in, up_top }
+import test_tabs { BrowserTab, css, open_tab, wait }
+import ../steps { open_own_day, set_clock, shown, tap_in, up_top }
 
 with test_tabs
 
@@ -95,4 +95,49 @@ test "a count can be tapped, cleared, brought back and confirmed from the keyboa
   expect shown(tab, ".counter b") == "5 | 0" and not tab.is_visible("Undo")
   tab.press_in("Confirm arrival", "enter")
   expect up_top(tab) == "178"
+}
+
+// Tally shows the pad and the first row of cabins together.
+fn open_scrolled() -> BrowserTab {
+  tab = open_own_day()
+  tab.resize(360, 640)
+  tab.scroll_by(css("h1"), 0.0, 230.0)
+  wait(1s)
+  expect tab.bounding_box(css(".paper")).y == -230.0
+  tab
+}
+
+test "on a scrolled phone, a recount after Clear has just what she tapped, and Undo is in reach" {
+  set_time_limit(120s)
+  tab = open_scrolled()
+  tap_in(tab, 8, "got off")
+  big = tab.bounding_box("One more got off")
+  tab.click("Clear")
+  match each(some(big.width / 2.0), some(big.width - 25.0), none) {
+    some(x) => {
+      tab.point_at("One more got off", x, big.height / 2.0)
+      for _ in 0..6 {
+        tab.pointer_down()
+        tab.pointer_up()
+      }
+
+      expect shown(tab, ".counter b") == "6 | 0"
+    }
+    none => {
+      tab.click("Undo")
+      expect shown(tab, ".counter b") == "8 | 0"
+    }
+  }
+
+  expect tab.bounding_box("One more got off") == big
+}
+
+test "just after a Clear, a missed trip can be seen and counted" {
+  set_time_limit(120s)
+  tab = open_scrolled()
+  tap_in(tab, 4, "got off")
+  for step in ["Clear", "Log", "Add a missed trip"] { tab.click(step) }
+  tab.point_at(css(".main b"), 5.0, 5.0)
+  tap_in(tab, 4, "got off")
+  expect shown(tab, ".counter b") == "4 | 0"
 }
