@@ -21,6 +21,10 @@ const config = site.Config { offline: site.Offline { files: ["icon.svg"] } }
 // No screen deletes a filed report without asking her.
 claim before filing.delete(_) { dialog.confirm returned true }
 
+// A toast floats, so at some scroll it would lie over a count, on the pad or in a dialog.
+claim never uses toasts.show
+claim never uses toasts.show_with_button
+
 table Screen | label: Str {
   tally      | "Tally"
   what_if    | "What if"

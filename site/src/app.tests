@@ -1,5 +1,8 @@
 import test_tabs { css, open_tab, role, wait }
-import ./steps { open_own_day, set_clock, shown, up_top }
+import ./rules/minutes { hm }
+import ./steps {
+  open_in_japan, open_own_day, put_hold_in_force, set_clock, shown, try_hold, up_top,
+}
 
 with test_tabs
 
@@ -69,4 +72,44 @@ test "no run of presses breaks the page" {
   tab = open_tab("/")
   tab.click(each("Tally", "What if", "Log", "Report", "My own day"))
   tab.run_random_steps(40)
+}
+
+table Mishap     | words: Str {
+  lifted_twice   | "That hold is already over."
+  confirmed_late | "Something went wrong."
+  no_room        | "Your own day isn’t saved."
+}
+
+test "however Tally is scrolled, no notice lies over a count or its buttons" {
+  set_time_limit(120s)
+  (mishap, (width, height)) = (each(Mishap.all), each((360, 640), (640, 360)))
+  tab = open_own_day()
+  try_hold(tab, hm(16, 5), hm(16, 30))
+  put_hold_in_force(tab)
+  tab.resize(width, height)
+  match mishap {
+    :lifted_twice => {
+      other = open_in_japan()
+      for each_tab in [tab, other] { each_tab.click("Lift the hold from 16:05 until 16:30") }
+      for each_tab in [other, tab] { each_tab.click("Lift the hold") }
+    }
+    // The hold has begun, but the page last looked at the clock just before.
+    :confirmed_late => {
+      wait(4m + 58s)
+      tab.reload()
+      for step in ["Departure", "One more got on", "Later cabin"] { tab.click(step) }
+      wait(3s)
+      tab.click("Confirm departure")
+    }
+    :no_room => {
+      tab.set_storage_full(true)
+      tab.click("One more got off")
+    }
+  }
+
+  for pixels in [-2000.0] + List.filled(10, 60.0) {
+    tab.scroll_by(css("html"), 0.0, pixels)
+    notice = tab.bounding_box(css("[role=alert], .toast", showing: mishap.words))
+    expect not tab.bounding_boxes(css(".counter")).any(counter => counter.overlaps(notice))
+  }
 }
