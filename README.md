@@ -75,6 +75,8 @@ These must always hold:
 - While any of her own day is unsaved, every screen says so in place of the page's name, and the pad says
   so by its last entry. Deleting a report, or a later change that finds room, saves it all and ends the
   warning. An unsaved sample says so too, while it's showing.
+- No notice covers a count or its buttons, however the page is scrolled. Each is in the page's flow, and
+  Undo has a place of its own beside Clear.
 
 These must always hold:
 
@@ -127,7 +129,7 @@ These must always hold:
 - An entry that's made on a later date has that date and the phone's time, as in "March 3, 09:00",
   wherever its time is written. The report is still its own day's, and the chart and the forecast still
   end at 23:59.
-- A cleared count can be brought back for a few seconds, but not once the day is closed.
+- A cleared count can be brought back for ten seconds, the latest first, but not once the day is closed.
 - The pad and the sign-off form are saved with their day as she goes. An open dialog, a trial or an
   Undo ends at a reload, or when another day is shown, even from another tab.
 - A damaged report hides no other. The page says how many can't be read, and they take none of the 60
@@ -306,8 +308,9 @@ day.stet. afternoon.tests there compares cabins, holds and missed departures wit
 site/src/desk.stet has the state, site/src/filing.stet has the filed reports, and site/src/views has the
 screens.
 
-The page uses Stet's look, icons, dialog, tabs, toasts and data_table. It leaves out extra/undo, since
-a log should show its fixes and not forget them, and tooltips and shortcuts, since a gloved thumb has
-no hover or keys. The time of a hold or a missed trip is set by buttons and not by range_slider, which a
+The page uses Stet's look, icons, dialog, tabs and data_table. It leaves out toasts, since they float over
+the counts, extra/undo, since a log should show its fixes and not forget them, and tooltips and shortcuts,
+since a gloved thumb has no hover or keys.
+The time of a hold or a missed trip is set by buttons and not by range_slider, which a
 glove can't drag to the minute. The six-line sum is a description list and not a data table, as it has
 no columns to name or sort.

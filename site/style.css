@@ -63,10 +63,6 @@ dialog { width: 26rem; max-width: calc(100vw - 1rem); padding: 1rem; background:
 dialog h2 { font: 700 1.4rem/1.2 var(--font-heading) }
 dialog footer button, .confirm-buttons button { flex: auto; min-height: 3.5rem }
 
-/* Toasts lie over the chart, so they cover no buttons, and a tap that comes too late hits none. */
-.toasts { --toasts-inset: 9rem auto auto 1rem }
-.toasts button { min-width: 3rem; min-height: 3rem }
-
 .paper { max-width: 76rem; margin: 0 auto; padding: 0 1rem 5.5rem }
 
 /* On a phone the tabs are along the bottom, under the thumb. */
@@ -94,7 +90,6 @@ dialog footer button, .confirm-buttons button { flex: auto; min-height: 3.5rem }
 
 @media screen and (min-width: 56rem) {
   .paper { padding: 0 2rem 3rem }
-  .toasts { --toasts-inset: 16rem auto auto 4rem }
   [role="tablist"] { position: static; gap: 2rem; border-top: 0; background: none }
   [role="tab"] { flex: none; flex-direction: row; gap: 0.5rem; height: 2.75rem; font-size: 0.95rem }
   .spread { grid-template: auto 1fr / minmax(0, 1fr) 23rem; gap: 1.25rem 2.5rem; padding-top: 1.25rem }

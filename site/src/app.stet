@@ -40,7 +40,7 @@ view Page() {
     Window.scroll_to("top")
   }
 
-  <div class="paper" id="top">
+  <div class="paper" id="top" on.keydown={if event.key == "F8" { Window.focus("undo") }}>
     <Masthead/>
     <main>
       <tabs.Tabs
@@ -63,7 +63,6 @@ view Page() {
     </main>
     <FixDialog/>
     <dialog.ConfirmDialog/>
-    <toasts.ToastList/>
   </div>
 }
 

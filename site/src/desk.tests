@@ -69,9 +69,9 @@ test "nothing that's done on the sample reaches her own day" {
 
   tab.type(css("textarea"), "Only practicing")
   tab.click("My own day")
-  expect tab.value(css("textarea")) == "" and not tab.is_visible("Undo")
+  expect tab.value(css("textarea")) == ""
   tab.click("Tally")
-  expect up_top(tab) == "13" and shown(tab, ".counter b") == "0 | 0"
+  expect up_top(tab) == "13" and shown(tab, ".counter b") == "0 | 0" and not tab.is_visible("Undo")
 }
 
 test "a half-written explanation outlasts a slip onto the sample day" {
@@ -200,8 +200,9 @@ test "whatever is unfinished outlasts a trip, and ends when another day takes th
 test "a Clear can't be undone once the day is closed, or on the next one" {
   tab = open_own_day()
   for step in ["Five more got off", "Clear", "One more got off", "Clear"] { tab.click(step) }
-  expect tab.count("Undo") == 2
+  expect tab.count("Undo") == 1
   sign_off(tab, "Went down by road")
+  tab.click("Tally")
   expect tab.count("Undo") == 0
   for step in ["Start a new day", "Start counting", "Tally"] { tab.click(step) }
   expect tab.count("Undo") == 0 and shown(tab, ".counter b") == "0 | 0"

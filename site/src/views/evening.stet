@@ -2,7 +2,6 @@ import browser
 import icons { Icon }
 import locale
 import widgets/dialog
-import widgets/toasts
 import ../desk
 import ../filing
 import ../rules/archive { Filed }
@@ -11,6 +10,7 @@ import ../rules/forecast { forecast }
 import ../rules/minutes { Minute }
 import ../rules/report
 import ../rules/wording { event_name, event_text }
+import ./brief_notice { BriefNotice, brief_notice }
 import ./chart { Chart }
 import ./ledger { Ledger }
 import ./sign_off { SignOff }
@@ -72,6 +72,8 @@ view FiledReport(filed: Filed) {
 }
 
 view DeleteButton(filed: Filed) {
+  live notice = brief_notice()
+
   action ask_to_delete(chosen: Filed) {
     skip if running
 
@@ -85,11 +87,12 @@ view DeleteButton(filed: Filed) {
 
     question = "Delete the {name} for {date_text(chosen)}?"
     if await dialog.confirm(question, detail, accept: "Delete", is_destructive: true) {
-      if not filing.delete(chosen) { toasts.show("This browser wouldn’t delete the report.") }
+      if not filing.delete(chosen) { @notice.show("This browser wouldn’t delete the report.") }
     }
   }
 
   <button class="large" on.click={ask_to_delete(filed)}>"Delete this report"</button>
+  <BriefNotice notice={@notice}/>
 }
 
 view Report(day: Day, now: Minute, dateline: Str, children: view(), boarding: Minute? = none) {

@@ -1,13 +1,15 @@
 // The holds that are on or to come.
 import widgets/dialog
-import widgets/toasts
 import ../desk
 import ../rules/entries { Hold }
 import ../rules/holds { is_on }
 import ../rules/minutes { clock_text }
 import ../rules/wording { explain, hold_text }
+import ./brief_notice { BriefNotice, brief_notice }
 
 pub view HoldList() {
+  live notice = brief_notice()
+
   // She's asked first, or a double tap would also lift the hold that slides into this one's place.
   action lift(hold: Hold) {
     skip if running
@@ -17,7 +19,7 @@ pub view HoldList() {
       "It lasts {hold_text(hold)}.",
       accept: "Lift the hold",
     ) {
-      desk.record(:lift(hold)) catch refusal { toasts.show(explain(refusal)) }
+      desk.record(:lift(hold)) catch refusal { @notice.show(explain(refusal)) }
     }
   }
 
@@ -46,4 +48,5 @@ pub view HoldList() {
       </button>
     </div>
   }
+  <BriefNotice notice={@notice}/>
 }

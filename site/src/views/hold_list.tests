@@ -117,8 +117,10 @@ test "a hold that two tabs lift at once is lifted once" {
   hold_until_further_notice(tab)
   tab.click("Lift the hold until further notice")
   lift(open_in_japan(), "until further notice")
-  for step in ["Lift the hold", "Report"] { tab.click(step) }
-  expect tab.is_visible("That hold is already over.") and tab.count(css(".notes li")) == 2
+  tab.click("Lift the hold")
+  expect tab.is_visible("That hold is already over.")
+  tab.click("Report")
+  expect tab.count(css(".notes li")) == 2
 }
 
 test "a hold on a later date is given no false time" {

@@ -43,7 +43,11 @@ view Nameplate() {
   if desk.is_station_unsaved {
     <p class="unsaved screen-only" role="alert">
       <b>"Your own day isn’t saved. "</b>
-      if filing.reports.is_empty() { "Keep this page open." } else { "No room? Delete an old report." }
+      if filing.reports.is_empty() {
+        "Keep this page open."
+      } else {
+        "No room? Delete an old report."
+      }
     </p>
   } else if desk.is_sample_unsaved and desk.real_day is none {
     <p class="unsaved screen-only" role="alert"><b>"The sample isn’t saved."</b></p>

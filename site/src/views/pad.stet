@@ -1,4 +1,6 @@
-import widgets/toasts
+import icons { Icon }
+import notices { Notices }
+import page
 import ../desk
 import ../rules/entries { Kind, Tally, Trip }
 import ../rules/naming { free_cabins }
@@ -10,6 +12,10 @@ import ./hold_list { HoldList }
 
 // This outlasts a visit to another tab, so that she comes back to the count she left.
 var kind = Kind.arrival
+
+// The counts that Undo can bring back, with the latest last.
+data Cleared { id: Text, tally: Tally }
+var cleared: List<Cleared> = []
 
 pub view Pad() {
   live draft = desk.shift.to_confirm(@kind, desk.later_date)
@@ -28,6 +34,7 @@ pub view Pad() {
         on.count={desk.set_draft(value)}
       />
       <div class="finish">
+        <UndoButton/>
         <button class="large" disabled={@draft.is_empty()} on.click={clear(@draft)}>"Clear"</button>
         <button
           class="large primary"
@@ -55,6 +62,8 @@ pub view Pad() {
       <LastEntry/>
     }
     <HoldList/>
+    // Stet's own would float over the foot of the window.
+    <Notices class="refusal"/>
     if desk.real_day is none {
       <p class="note">
         "This is a sample day. Drag its clock on, and a colleague keeps the tally. "
@@ -69,16 +78,34 @@ action clear(draft: Tally) {
   overlap if running
 
   desk.set_draft(Tally { kind: draft.kind })
-  if await toasts.show_with_button("The count was cleared.", "Undo") {
-    desk.set_draft(draft.plus(desk.shift.draft(draft.kind)))
-  }
+  id = page.uuid()
+  @cleared.push(Cleared { id, tally: draft })
+  await sleep(10s)
+  @cleared.retain(count => count.id != id)
+}
+
+fn undo() {
+  latest = @cleared.pop() else return
+  desk.set_draft(latest.tally.plus(desk.shift.draft(latest.tally.kind)))
 }
 
 // A cleared count belongs to no other day, nor to this one once she has signed for it.
 task withdraw_undo {
   restart on desk.which_day, desk.day.is_closed()
 
-  clear.stop()
+  @cleared = []
+}
+
+// Its place is always kept, so it covers and moves nothing, and a tap that's too late hits nothing.
+view UndoButton() {
+  <p class="sr-only" role="status">
+    if not @cleared.is_empty() { "The count was cleared." }
+  </p>
+  if @cleared.is_empty() {
+    <span class="no-undo"><Icon name={icons.undo_2}/></span>
+  } else {
+    <button id="undo" class="large" on.click={undo()}>"Undo"</button>
+  }
 }
 
 view LastEntry() {

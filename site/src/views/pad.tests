@@ -66,6 +66,22 @@ test "undoing a Clear keeps the people who were counted since" {
   expect shown(tab, ".counter b") == "6 | 0"
 }
 
+test "Undo brings back the latest count first, and each for ten seconds" {
+  tab = open_tab("/")
+  for step in ["Five more got off", "Clear"] { tab.click(step) }
+  wait(6s)
+  for step in ["One more got off", "Clear", "Log", "Tally", "Undo"] { tab.click(step) }
+  expect shown(tab, ".counter b") == "1 | 0"
+  if each(true, false) {
+    tab.click("Undo")
+    expect shown(tab, ".counter b") == "6 | 0"
+  } else {
+    wait(5s)
+  }
+
+  expect not tab.is_visible("Undo")
+}
+
 test "on a phone, Undo suits a glove, and a tap that's too late for it hits no other control" {
   set_time_limit(120s)
   (width, height) = each((360, 640), (390, 780))

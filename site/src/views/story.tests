@@ -41,7 +41,7 @@ test "no button moves when the warning comes or goes" {
   set_time_limit(120s)
   tab = if each(true, false) { open_empty_day() } else { open_own_day() }
   tab.resize(360, 640)
-  buttons = css(".pad button")
+  buttons = css(".pad button:not(#undo)")
   places = tab.bounding_boxes(buttons)
   for (step, is_warned) in [("One more got off", true), ("Clear", false)] {
     tab.click(step)

@@ -1,13 +1,13 @@
 // Trying an early closure, lighter loads or a hold. A trial ends when she leaves this screen, so
 // the tally never shows a forecast that isn't in force.
 import widgets/dialog
-import widgets/toasts
 import ../desk
 import ../rules/entries { Hold, Service }
 import ../rules/forecast { forecast }
 import ../rules/holds { from_now_on }
 import ../rules/minutes { Minute, clock_text, last_minute }
 import ../rules/wording { explain, hold_text, service_text }
+import ./brief_notice { BriefNotice, brief_notice }
 import ./cabins { Cabins }
 import ./hold_trial { HoldTrial }
 import ./story { Story }
@@ -20,6 +20,7 @@ pub view WhatIfScreen() {
   live hold: Hold? = if @tried_hold is some(tried) { from_now_on(tried, desk.now) } else { none }
   live is_trial = @order is not none or @hold is not none
   live plan = forecast(desk.day, @service, desk.now, boarding: desk.boarding, tried: @hold)
+  live notice = brief_notice()
 
   action put_in_force(new_order: Service?, new_hold: Hold?) {
     skip if running
@@ -30,7 +31,7 @@ pub view WhatIfScreen() {
 
       // The hold may have run out while she was being asked.
       if new_hold is some(hold) {
-        desk.hold_line(hold) catch refusal { toasts.show(explain(refusal)) }
+        desk.hold_line(hold) catch refusal { @notice.show(explain(refusal)) }
       }
 
       @trial = none
@@ -66,6 +67,7 @@ pub view WhatIfScreen() {
       <button class="large primary" disabled={not @is_trial} on.click={put_in_force(@order, @hold)}>
         "Put in force"
       </button>
+      <BriefNotice notice={@notice}/>
     </section>
     <Cabins plan={@plan} rated={@rated}/>
   </div>
