@@ -88,6 +88,12 @@ pub fn dial_time(tab: BrowserTab, label: Str, wanted: Int) {
   for _ in 0..gap.abs() % 10 { tab.click("{label} {sign}1 min") }
 }
 
+pub fn count_missed(tab: BrowserTab, kind: Str, riders: Int, label: Str, at: Int) {
+  for step in ["Log", "Add a missed trip", kind] { tab.click(step) }
+  tap_in(tab, riders, label)
+  dial_time(tab, "Time", at)
+}
+
 pub fn put_hold_in_force(tab: BrowserTab) {
   for step in ["Put in force", "Hold the line", "Tally"] { tab.click(step) }
 }

@@ -1,17 +1,11 @@
 import test_tabs { BrowserTab, css, open_tab, wait }
 import ../rules/minutes { hm }
 import ../steps {
-  dial_time, named_cabin, open_in_japan, open_own_day, put_hold_in_force, set_clock, shown,
+  count_missed, dial_time, named_cabin, open_in_japan, open_own_day, put_hold_in_force, set_clock, shown,
   sign_off, tap_departure, tap_in, up_top, wait_until,
 }
 
 with test_tabs
-
-fn count_missed(tab: BrowserTab, kind: Str, riders: Int, label: Str, at: Int) {
-  for step in ["Log", "Add a missed trip", kind] { tab.click(step) }
-  tap_in(tab, riders, label)
-  dial_time(tab, "Time", at)
-}
 
 fn open_after_departure(riders: Int, hour: Int, minute: Int) -> BrowserTab {
   tab = open_own_day()

@@ -1,0 +1,68 @@
+import test_tabs { BrowserTab, css }
+import ../rules/minutes { hm }
+import ../steps { count_missed, open_own_day, shown, tap_departure, wait_until }
+
+with test_tabs
+
+fn correct(tab: BrowserTab, steps: [Str], reason: Str) {
+  for step in ["Log", "Correct the count"] { tab.click(step) }
+  for step in steps { tab.click(step) }
+  tab.type("Reason", reason)
+  tab.type("Signed by", "AK")
+  tab.click("Sign")
+}
+
+fn question(tab: BrowserTab) -> Text { shown(tab, "dialog.confirm p") }
+
+fn count(tab: BrowserTab) -> Text { shown(tab, ".ledger :last-child dd") }
+
+const advice =
+  "If you signed for the same people, saving counts them twice. Corrections stay as they are."
+
+test "a missed trip that a correction may have allowed for is saved only after a yes" {
+  tab = open_own_day()
+  wait_until(16, 10)
+  correct(tab, ["−5", "−1"], "Missed a cabin")
+  log = tab.texts(css(".entry"))
+  wait_until(16, 20)
+  count_missed(tab, "Departure", 6, "got on", each(hm(16, 5), hm(16, 10)))
+  tab.click("Save")
+  expect tab.is_visible("These people may be counted twice")
+  expect question(tab) == "16:10: −6, “Missed a cabin”, signed AK {advice}"
+  tab.click("Don’t save")
+  expect tab.texts(css(".entry")) == log and count(tab) == "7"
+
+  for step in ["Save", "Save anyway"] { tab.click(step) }
+  expect count(tab) == "1" and tab.count(css("dialog")) == 0
+  expect tab.texts(css(".entry")).filter(entry => not entry.starts_with("Departure")) == log
+}
+
+test "a missed trip that's after every correction is saved at once" {
+  tab = open_own_day()
+  wait_until(16, 10)
+  correct(tab, ["−5", "−1"], "Missed a cabin")
+  wait_until(16, 20)
+  count_missed(tab, "Departure", 6, "got on", hm(16, 11))
+  tab.click("Save")
+  expect count(tab) == "1"
+}
+
+test "a fix asks in the same way, unless it changes only the cabin" {
+  tab = open_own_day()
+  wait_until(16, 5)
+  tap_departure(tab, 1)
+  tab.click("Confirm departure")
+  wait_until(16, 10)
+  correct(tab, ["−5"], "Miscounted")
+  wait_until(16, 20)
+  (step, left) = each(("Five more got on", "2"), ("Strike out", "8"), ("Later cabin", "7"))
+  for press in ["Fix the 16:05 departure", step, "Save"] { tab.click(press) }
+  if step != "Later cabin" {
+    expect question(tab) == "16:10: −5, “Miscounted”, signed AK {advice}"
+    tab.click("Don’t save")
+    expect count(tab) == "7"
+    for press in ["Save", "Save anyway"] { tab.click(press) }
+  }
+
+  expect count(tab) == left and tab.count(css("dialog")) == 0
+}
