@@ -5,6 +5,7 @@ import widgets/tabs
 import widgets/toasts
 import ./desk
 import ./filing
+import ./rules/corrections { corrections_if_fixed, corrections_if_missed }
 import ./rules/forecast { forecast }
 import ./views/cabins { Cabins }
 import ./views/evening { ReportScreen }
@@ -20,6 +21,15 @@ const config = site.Config { offline: site.Offline { files: ["icon.svg"] } }
 
 // No screen deletes a filed report without asking her.
 claim before filing.delete(_) { dialog.confirm returned true }
+
+// Nor does one save a trip that a correction may already allow for.
+claim before desk.add_missed(at, tally) {
+  corrections_if_missed(_, at, tally) returned [] or dialog.confirm returned true
+}
+
+claim before desk.fix_trip(index, tally) {
+  corrections_if_fixed(_, index, tally) returned [] or dialog.confirm returned true
+}
 
 // A toast floats, so at some scroll it would lie over a count, on the pad or in a dialog.
 claim never uses toasts.show

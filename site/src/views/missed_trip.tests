@@ -1,8 +1,8 @@
 import test_tabs { BrowserTab, css, open_tab, wait }
 import ../rules/minutes { hm }
 import ../steps {
-  count_missed, dial_time, named_cabin, open_in_japan, open_own_day, put_hold_in_force, set_clock, shown,
-  sign_off, tap_departure, tap_in, up_top, wait_until,
+  count_missed, dial_time, named_cabin, open_in_japan, open_own_day, put_hold_in_force, set_clock,
+  shown, sign_off, tap_departure, tap_in, up_top, wait_until,
 }
 
 with test_tabs
