@@ -63,6 +63,9 @@ These must always hold:
 - A departure is named as the pad would have named it then, among the cabins that no other departure
   has, in the log or on the pad. She can step it, and changing the time names it afresh.
 - The log, the report's notes and the download say when it was added. Fix treats it like any other.
+- If a missed trip or a fix changes the number up top, she's first shown each correction that was signed at
+  or after the trip's time, and told that those people may be counted twice. It's saved only after a separate
+  yes, and the corrections stay as they are.
 - On the sample, it goes when the clock is dragged back before the trip's own time.
 
 These must always hold:
@@ -153,8 +156,8 @@ These must always hold:
   up, and the entries made meanwhile take that time. If its date was ahead, that's 23:59.
 - Once a hold has ended or been lifted, its cabins are no longer held. So just after it, the pad can
   name one that never ran, and the forecast counts that as a late cabin while it has riders.
-- Adding a missed trip leaves alone any correction that she signed to make up for it. That takes
-  another correction to undo.
+- If she saves a missed trip or a fix that a correction already allowed for, it takes another correction to
+  undo that.
 - If the cabins around its time are all taken, as on the sample, a missed departure is named for one
   that's still to come, and uses it up unless she steps it.
 - One tab should do the counting. A tab that hasn't yet heard another's tap overwrites that count.
@@ -179,7 +182,10 @@ They don't cover dragging the sample's clock back, which takes entries out of it
   chose to walk down, plus or minus the corrections. It's never below zero.
 - A fix or a missed trip can't cancel out people who came up after it. A later correction that adds
   people can make room for one, and the chart and the log's running count may then dip below zero until
-  that correction. Nothing checks whether a correction already allowed for the same people.
+  that correction. Only she can tell whether a correction already allowed for the same people.
+- For a missed trip that changes the number up top, the corrections that are picked to show her are just
+  those at or after its time. For such a fix, they include all that are later in the log or have the trip's
+  time, and none from earlier on the day's clock.
 - Holding the line, lifting a hold or fixing only a departure's cabin leaves the number up top alone.
 
 **The log**
@@ -271,11 +277,14 @@ until further notice, it's as if the line restarted now.
 
 **The screens**
 
-These two assume that a page behaves as Stet's experimental model says.
+These assume that a page behaves as Stet's experimental model says.
 
 - No screen can log a trip or a closing by `desk.record`, which doesn't look at the pad.
 - No screen deletes a filed report until she has said yes to a question. That the question was about that
   report is only tested.
+- No screen saves a missed trip or a fix unless no correction was picked for it, or she has said yes to a
+  question. That the question lists them, and goes if they change, is only tested.
+- No screen shows a toast. That no other notice covers a count is only tested.
 
 ## What's checked as it runs
 

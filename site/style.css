@@ -62,6 +62,7 @@ label :is(input, textarea) { min-height: 2.75rem; font-size: 1rem }
 dialog { width: 26rem; max-width: calc(100vw - 1rem); padding: 1rem; background: var(--background) }
 dialog h2 { font: 700 1.4rem/1.2 var(--font-heading) }
 dialog footer button, .confirm-buttons button { flex: auto; min-height: 3.5rem }
+dialog.confirm p { white-space: pre-line; overflow-wrap: anywhere }
 
 .paper { max-width: 76rem; margin: 0 auto; padding: 0 1rem 5.5rem }
 

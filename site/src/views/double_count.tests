@@ -1,6 +1,8 @@
-import test_tabs { BrowserTab, css }
+import test_tabs { BrowserTab, css, wait }
 import ../rules/minutes { hm }
-import ../steps { count_missed, open_own_day, shown, tap_departure, wait_until }
+import ../steps {
+  count_missed, open_in_japan, open_own_day, sign_off, shown, tap_departure, wait_until,
+}
 
 with test_tabs
 
@@ -28,7 +30,8 @@ test "a missed trip that a correction may have allowed for is saved only after a
   count_missed(tab, "Departure", 6, "got on", each(hm(16, 5), hm(16, 10)))
   tab.click("Save")
   expect tab.is_visible("These people may be counted twice")
-  expect question(tab) == "16:10: −6, “Missed a cabin”, signed AK {advice}"
+  expect question(tab) == "Correction at 16:10: −6, “Missed a cabin”, signed AK {advice}"
+  expect tab.is_focused("Don’t save")
   tab.click("Don’t save")
   expect tab.texts(css(".entry")) == log and count(tab) == "7"
 
@@ -58,11 +61,58 @@ test "a fix asks in the same way, unless it changes only the cabin" {
   (step, left) = each(("Five more got on", "2"), ("Strike out", "8"), ("Later cabin", "7"))
   for press in ["Fix the 16:05 departure", step, "Save"] { tab.click(press) }
   if step != "Later cabin" {
-    expect question(tab) == "16:10: −5, “Miscounted”, signed AK {advice}"
+    expect question(tab) == "Correction at 16:10: −5, “Miscounted”, signed AK {advice}"
     tab.click("Don’t save")
     expect count(tab) == "7"
     for press in ["Save", "Save anyway"] { tab.click(press) }
   }
 
   expect count(tab) == left and tab.count(css("dialog")) == 0
+}
+
+// Returns with the question showing.
+fn ask_about(is_fix: Bool) -> BrowserTab {
+  tab = open_own_day()
+  correct(tab, ["+1"], "Asleep")
+  tab.click(if is_fix { "Fix the 16:00 arrival" } else { "Add a missed trip" })
+  for step in ["One more got off", "Save"] { tab.click(step) }
+  expect question(tab) == "Correction at 16:00: +1, “Asleep”, signed AK {advice}"
+  tab
+}
+
+test "if another tab signs a correction meanwhile, she's asked again, about both" {
+  tab = ask_about(each(true, false))
+  correct(open_in_japan(), ["−5"], "Went by road")
+  expect question(tab) == "" and count(tab) == "9"
+  tab.click("Save")
+  expect question(tab)
+    == "Correction at 16:00: +1, “Asleep”, signed AK "
+      + "Correction at 16:00: −5, “Went by road”, signed AK {advice}"
+  tab.click("Save anyway")
+  expect count(tab) == "10"
+}
+
+test "the question outlasts another tab's trip, but not a closing or another day" {
+  tab = ask_about(each(true, false))
+  other = open_in_japan()
+  for step in ["One more got off", "Confirm arrival"] { other.click(step) }
+  expect tab.is_visible("Save anyway")
+  if each(true, false) { other.click("Sample day") } else { sign_off(other, "Went by road") }
+  expect not tab.is_visible("Save anyway")
+}
+
+test "on a phone, a double tap on Save isn't a yes, however long the question is" {
+  set_time_limit(120s)
+  tab = open_own_day()
+  tab.resize(360, 640)
+  for _ in 0..4 {
+    correct(tab, ["+1"], "W".repeat(60))
+    for step in ["Add a missed trip", "One more got off"] { tab.click(step) }
+    wait(1s)
+    tab.double_click("Save")
+    expect not tab.overflows_horizontally(css("dialog.confirm"))
+    for step in ["Don’t save", "Cancel"] { tab.click(step) }
+  }
+
+  expect count(tab) == "17"
 }

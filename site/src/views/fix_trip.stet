@@ -1,10 +1,12 @@
 import widgets/dialog
 import ../desk
+import ../rules/corrections { corrections_if_fixed }
 import ../rules/entries { Entry, Tally }
 import ../rules/naming { cabin_if_fixed, free_cabins }
 import ../rules/wording { event_name, explain }
 import ./cabin_picker { CabinPicker }
 import ./counters { Counters, KindPicker }
+import ./double_count { agrees_despite }
 
 // The trip that's being fixed, and its place in the log.
 var chosen: (Size, Entry)? = none
@@ -53,12 +55,24 @@ view FixForm(index: Size, recorded: Tally) {
   live objection = desk.day.objection_to_fix(index, @tally)
   live up_top = desk.day.up_top() - recorded.change() + @tally.change()
 
-  fn save() {
-    desk.fix_trip(index, @tally)
-    @chosen = none
+  action save(fixed: Tally) {
+    skip if running
+
+    if await agrees_despite(corrections_if_fixed(desk.day, index, fixed)) {
+      desk.fix_trip(index, fixed)
+      @chosen = none
+    }
   }
 
-  <form on.submit={save()}>
+  // Her yes is for this form, and the corrections that she was shown.
+  task drop_stale_question {
+    restart on @objection, corrections_if_fixed(desk.day, index, @tally)
+
+    on_exit(() => save.stop())
+    await sleep(forever)
+  }
+
+  <form on.submit={save(@tally)}>
     <KindPicker kind={@tally.kind} on.pick={@figures.kind = value}/>
     <Counters
       tally={@tally}

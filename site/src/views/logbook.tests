@@ -47,7 +47,9 @@ test "a fix that has more going down than were up top waits for the correction t
   for step in ["Cancel", "Correct the count", "+1", "+1"] { tab.click(step) }
   tab.type("Reason", "They slept at the hut")
   tab.type("Signed by", "AK")
-  for step in ["Sign", "Fix the 09:00 arrival", "Strike out", "Save"] { tab.click(step) }
+  for step in ["Sign", "Fix the 09:00 arrival", "Strike out", "Save", "Save anyway"] {
+    tab.click(step)
+  }
 
   // The six who came at 09:15 are still counted.
   expect shown(tab, ".running") == "6 | 4 | -2 | 0"

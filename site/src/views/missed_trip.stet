@@ -1,12 +1,14 @@
 // Adding a trip that she missed. It's counted apart from the pad, which keeps its own counts.
 import widgets/dialog
 import ../desk
+import ../rules/corrections { corrections_if_missed }
 import ../rules/entries { Added, Tally }
 import ../rules/minutes { Minute }
 import ../rules/naming { cabin_if_missed, free_cabins }
 import ../rules/wording { explain }
 import ./cabin_picker { CabinPicker }
 import ./counters { Counters, KindPicker }
+import ./double_count { agrees_despite }
 import ./time_dial { TimeDial }
 
 pub view MissedTripButton() {
@@ -48,12 +50,24 @@ view MissedTripForm(on.done) {
     @at = to
   }
 
-  fn save() {
-    desk.add_missed(@at, @tally)
-    on.done()
+  action save(time: Minute, trip: Tally) {
+    skip if running
+
+    if await agrees_despite(corrections_if_missed(desk.day, time, trip)) {
+      desk.add_missed(time, trip)
+      on.done()
+    }
   }
 
-  <form on.submit={save()}>
+  // Her yes is for this form, and the corrections that she was shown.
+  task drop_stale_question {
+    restart on @tally, @objection, corrections_if_missed(desk.day, @at, @tally)
+
+    on_exit(() => save.stop())
+    await sleep(forever)
+  }
+
+  <form on.submit={save(@at, @tally)}>
     <KindPicker kind={@tally.kind} on.pick={@figures.kind = value}/>
     <Counters
       tally={@figures}
