@@ -1,5 +1,6 @@
 #!/usr/bin/env node
-// Drives the built site in Chromium, for what a page test doesn't have: colors and a service worker.
+// Drives the built site in Chromium, for what a page test doesn't have: colors, a service worker
+// and a clock that jumps.
 import assert from "node:assert/strict";
 import { spawn } from "node:child_process";
 import { once } from "node:events";
@@ -105,6 +106,15 @@ async function startWithThirteen() {
   await see("Start calling people in at 16:25");
 }
 
+async function aClockThatResetsIsPointedOut() {
+  const setPhone = (local) => until((ms) => (Date.now = () => ms)(), Date.parse(`${local}Z`));
+  await setPhone("2000-01-01T00:00");
+  await see("It says January 1, 2000, 00:00, and the log has March 2, 16:00.");
+  await setPhone("2027-03-02T17:10");
+  await see("13 still on the mountain");
+  await until(() => !document.body.innerText.includes("behind the log"));
+}
+
 async function whoeverWontFitIsRed() {
   await openAt("16:46");
   await see("1 won’t fit");
@@ -132,6 +142,7 @@ try {
   ({ sessionId } = await send("Target.attachToTarget", { targetId, flatten: true }));
   await send("Page.enable");
   await startWithThirteen();
+  await aClockThatResetsIsPointedOut();
   await whoeverWontFitIsRed();
   await opensWithoutASignal();
 } finally {

@@ -1,0 +1,65 @@
+// A page test can't change the clock once a tab is open, so test/built_site.mjs does that.
+import clock { FakeClock }
+import test_tabs { BrowserTab, css, open_tab, wait }
+import time
+import ./steps { shown }
+
+with test_tabs, Clock = FakeClock()
+
+const thirteen_at_four = `{"at":960,"event":{"trip":{"tally":{"kind":"arrival","riders":13}}}}`
+
+const one_next_day = `{"at":1439,"late":{"date":"2027-03-03","minute":962},`
+  + `"event":{"trip":{"tally":{"kind":"arrival","riders":1}}}}`
+
+// The day is March 2, with a cabin for 6 every 10 minutes until 17:05, and 20 minutes' notice.
+fn open_when_phone_says(local: Str, log: [Str]) -> BrowserTab {
+  wanted = time.parse("{local}:00Z") else panic("it isn't a time")
+  Clock.jump_after(0s, wanted - Clock.now())
+  tab = open_tab("/")
+  saved = `{"current":{"date":"2027-03-02","shift":{"day":{"timetable":{"opens":540,"interval":10,`
+    + `"notice":20,"service":{"capacity":6,"last_cabin":1025}},"log":[`
+    + log.join(",")
+    + `]}}}}`
+  tab.store(:unsent, "station", saved)
+  tab.reload()
+  tab
+}
+
+// What Tally and What if both say.
+fn story(tab: BrowserTab) -> Text {
+  told = ["What if", "Tally"].map(screen => {
+    tab.click(screen)
+    "{tab.attribute(css("h1"), "data-tone") else ""}: {shown(tab, "h1, .clock-behind")}"
+  })
+
+  expect told[0] == told[1]
+  told[0]
+}
+
+fn behind(phone: Str, log: Str) -> Text {
+  "The phone’s clock is behind the log. It says {phone}, and the log has {log}."
+}
+
+const check_clock = "urgent: Check the phone’s clock"
+
+test "a clock that has reset is pointed out, and the headline isn't calm, then or later" {
+  tab = open_when_phone_says("2000-01-01T00:00", [thirteen_at_four])
+  expect story(tab) == "{check_clock} | {behind("January 1, 2000, 00:00", "March 2, 16:00")}"
+  wait(70m + 10s)
+  for _ in 0..2 {
+    expect story(tab) == "{check_clock} | {behind("January 1, 2000, 01:10", "March 2, 16:00")}"
+    tab.reload()
+  }
+}
+
+test "after an entry that was made while the date was ahead, the headline stays red" {
+  tab = open_when_phone_says("2027-03-02T16:05", [thirteen_at_four, one_next_day])
+  warning = behind("March 2, 16:05", "March 3, 16:02")
+  expect story(tab) == "alarm: 14 still on the mountain | {warning}"
+  expect shown(tab, ".clock time") == "23:59"
+
+  // The last entry is then no longer the latest.
+  for step in ["One more got off", "Confirm arrival"] { tab.click(step) }
+  expect shown(tab, ".last-entry") == "Last entry, 23:59. Arrival: 1 got off."
+  expect story(tab) == "alarm: 15 still on the mountain | {warning}"
+}
