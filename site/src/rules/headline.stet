@@ -3,9 +3,10 @@ import ./day { Day }
 import ./entries { Hold, Service }
 import ./forecast { Forecast, forecast }
 import ./holds { is_unlifted }
-import ./minutes { Minute, clock_text }
+import ./minutes { LocalTime, Minute, clock_text }
 import ./pace { is_due, is_used_up }
 import ./shift { Shift }
+import ./station_day { StationDay }
 
 pub type Tone = calm | urgent | alarm
 
@@ -126,6 +127,18 @@ pub proof fn calm_means_there_is_time(
           }
         }
       }
+  }
+}
+
+// That goes by the day's time, which can't be trusted while any entry is dated after the phone's.
+pub proof fn calm_means_no_entry_is_ahead(own: StationDay, phone: LocalTime, plan: Forecast) {
+  claim if headline(own.shift, plan, own.now(phone)) returns words
+      and words.tone == :calm
+      and not own.shift.day.is_closed() {
+    every entry in own.shift.day.log {
+      (date, minute) = (entry.late?.date else own.date, entry.late?.minute else entry.at)
+      date < phone.date or (date == phone.date and minute <= phone.minute)
+    }
   }
 }
 
