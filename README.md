@@ -80,10 +80,14 @@ These must always hold:
   warning. An unsaved sample says so too, while it's showing.
 - No notice covers a count or its buttons, however the page is scrolled. Each is in the page's flow, and
   Undo has a place of its own beside Clear.
+- On her own open day, while the phone's date and time are before the latest entry's, Tally and What if say
+  that its clock is behind the log, and give both. A calm headline becomes "Check the phone's clock", and an
+  urgent or red one stays. A missed trip goes by its own time here, and not by when it was added.
 
 These must always hold:
 
 - Every entry in her log is saved, or the page says otherwise.
+- The headline of her open day is never calm while the phone's clock is behind its log.
 
 ## Where the brief was silent
 
@@ -153,7 +157,9 @@ These must always hold:
 - Dragging the sample's clock back undoes a closing too. If a fix or a missed trip has left the count
   at that time below zero, or a closing unexplained, the earlier entries that no longer fit go as well.
 - An entry that's made while the phone's clock is ahead holds the day at that time until it catches
-  up, and the entries made meanwhile take that time. If its date was ahead, that's 23:59.
+  up, and the entries made meanwhile take that time. If its date was ahead, that's 23:59, so the
+  headline stays red with anyone up top, and only the clock's warning says why. A wrong clock that isn't
+  behind an entry goes unnoticed.
 - Once a hold has ended or been lifted, its cabins are no longer held. So just after it, the pad can
   name one that never ran, and the forecast counts that as a late cabin while it has riders.
 - If she saves a missed trip or a fix that a correction already allowed for, it takes another correction to
@@ -261,6 +267,8 @@ until further notice, it's as if the line restarted now.
 - Otherwise an open day's is calm, unless it has one of these to say: confirm those on the pad, if nobody
   else is up top; restart by the first cabin that's needed, if the line is held until further notice; or
   call now, if the call is due.
+- Nor is her own open day's ever calm while any entry is dated after the phone's clock. That changes no
+  other headline, and the time that's picked for the warning is the latest entry's.
 - It never says that nobody needs a ride while someone on the pad does. How many are on the pad, and
   the warning that says so, are only tested.
 - If it's calm with anyone up top, there's no hold until further notice, and everyone in the count has a

@@ -16,7 +16,14 @@ Station is Json
 
 // The `:unsent` area outlasts a browser that's killed, as a phone's may be in a pocket. A slot's
 // own notice can be dismissed for good, so the masthead says what isn't saved.
-live station = storage.slot("station", Station {}, area: :unsent, shows_notice: false)
+live station = storage.slot(
+  "station",
+  Station {},
+  area: :unsent,
+  shows_notice: false,
+  on.outside_change: catch_up(),
+)
+
 live practice = storage.slot("sample", Sample(), shows_notice: false)
 live prefers_sample = storage.slot("prefers-sample", false, shows_notice: false)
 
@@ -38,6 +45,7 @@ pub live shift = @real_day?.shift else @practice.value.shift
 pub live day = @shift.day
 pub live now: Minute = @real_day?.now(@phone) else @practice.value.clock
 pub live later_date: LocalTime? = @real_day?.late(@phone)
+pub live log_ahead: LocalTime? = @real_day?.log_ahead_of(@phone)
 
 // The cabin that has riders on the pad.
 pub live boarding: Minute? = @shift.to_confirm(:departure, @later_date).cabin
@@ -169,6 +177,9 @@ fn read_phone_clock() -> LocalTime {
   of_day = time.time_of_day(local)
   LocalTime { date: time.date(local), minute: hm(of_day.hour, of_day.minute) }
 }
+
+// Otherwise another tab's entry could be ahead of the clock, as this tab last read it.
+fn catch_up() { @phone = read_phone_clock() }
 
 task follow_phone_clock {
   run while @real_day is not none

@@ -1,8 +1,8 @@
 // A page test can't change the clock once a tab is open, so test/built_site.mjs does that.
 import clock { FakeClock }
-import test_tabs { BrowserTab, css, open_tab, wait }
+import test_tabs { BrowserTab, css, open_tab, role, wait }
 import time
-import ./steps { shown }
+import ./steps { shown, sign_off }
 
 with test_tabs, Clock = FakeClock()
 
@@ -62,4 +62,48 @@ test "after an entry that was made while the date was ahead, the headline stays 
   for step in ["One more got off", "Confirm arrival"] { tab.click(step) }
   expect shown(tab, ".last-entry") == "Last entry, 23:59. Arrival: 1 got off."
   expect story(tab) == "alarm: 15 still on the mountain | {warning}"
+}
+
+test "the warning goes by the date and the minute, and an urgent headline stays" {
+  (phone, expected) = each(
+    ("2027-03-02T15:59", "{check_clock} | {behind("March 2, 15:59", "March 2, 16:00")}"),
+    ("2027-03-02T16:00", Text("calm: Start calling people in at 16:25")),
+    (
+      "2026-03-02T16:30",
+      "urgent: Start calling people in now | {behind("March 2, 2026, 16:30", "March 2, 16:00")}",
+    ),
+    ("2027-03-03T09:00", Text("alarm: 13 still on the mountain")),
+  )
+  expect story(open_when_phone_says(phone, [thirteen_at_four])) == expected
+}
+
+test "an empty log, a closed day and the sample are never said to be ahead of the clock" {
+  has_entry = each(false, true)
+  tab = open_when_phone_says("2000-01-01T00:00", if has_entry { [thirteen_at_four] } else { [] })
+  expect tab.is_visible(css(".clock-behind")) == has_entry
+  tab.click("Sample day")
+  expect story(tab) == "calm: Start calling people in at 15:30"
+  tab.click("My own day")
+  sign_off(tab, "Went down by road")
+  tab.click("Tally")
+  expect not tab.is_visible(css(".clock-behind"))
+}
+
+test "an entry that another tab makes on the minute doesn't put this one's clock behind" {
+  tab = open_when_phone_says("2027-03-02T16:00", [thirteen_at_four])
+  wait(58s)
+  tab.reload()
+  wait(3s)
+  other = open_tab("/")
+  for step in ["One more got off", "Confirm arrival"] { other.click(step) }
+  expect shown(tab, ".last-entry") == "Last entry, 16:01. Arrival: 1 got off."
+  expect story(tab) == "calm: Start calling people in at 16:25"
+}
+
+test "on a small phone, Confirm is still in sight under the warning" {
+  set_time_limit(120s)
+  tab = open_when_phone_says("2000-09-30T00:00", [thirteen_at_four])
+  tab.resize(360, 640)
+  confirm = tab.bounding_box("Confirm arrival")
+  expect confirm.y + confirm.height <= tab.bounding_box(role(:tab, "Tally")).y
 }

@@ -93,6 +93,14 @@ pub fn headline(shift: Shift, plan: Forecast, now: Minute) -> Headline {
   Headline { title: "Start calling people in at {clock_text(call_at)}", deck }
 }
 
+// A clock that's behind the log can't say that there's time.
+pub fn allow_for_clock(words: Headline, log_ahead: LocalTime?) -> Headline {
+  claim if words.tone != :calm or log_ahead is none { result == words }
+
+  if words.tone != :calm or log_ahead is none { return words }
+  Headline { ..words, title: "Check the phone’s clock", tone: :urgent }
+}
+
 // The harm is that she waits on a calm headline, and someone is left behind. So if it's calm, the
 // line isn't held until further notice, and everyone has a seat in a cabin that isn't held or used
 // up, and isn't due within the notice.
@@ -133,7 +141,8 @@ pub proof fn calm_means_there_is_time(
 // That goes by the day's time, which can't be trusted while any entry is dated after the phone's.
 pub proof fn calm_means_no_entry_is_ahead(own: StationDay, phone: LocalTime, plan: Forecast) {
   claim if headline(own.shift, plan, own.now(phone)) returns words
-      and words.tone == :calm
+      and own.log_ahead_of(phone) returns log_ahead
+      and allow_for_clock(words, log_ahead).tone == :calm
       and not own.shift.day.is_closed() {
     every entry in own.shift.day.log {
       (date, minute) = (entry.late?.date else own.date, entry.late?.minute else entry.at)

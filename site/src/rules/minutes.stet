@@ -15,10 +15,16 @@ pub fn clock_text(at: Int) -> Text {
   "{(at / 60).zero_pad(2)}:{(at % 60).zero_pad(2)}"
 }
 
+// A date and time, with its year unless that's the one given.
+pub fn dated_text(local: LocalTime, usual_year: Int) -> Text {
+  year = if local.date.year == usual_year { "" } else { ", {local.date.year}" }
+  "{time.month_names[local.date.month - 1]} {local.date.day}{year}, {clock_text(local.minute)}"
+}
+
 // An entry's time, which has a date if it was made after its day's.
 pub fn time_text(at: Int, late: LocalTime?) -> Text {
   phone = late else return clock_text(at)
-  "{time.month_names[phone.date.month - 1]} {phone.date.day}, {clock_text(phone.minute)}"
+  dated_text(phone, phone.date.year)
 }
 
 // The same, for use in a sentence.

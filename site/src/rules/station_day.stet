@@ -1,6 +1,7 @@
 // A real day at the attendant's own station, which runs by her phone's clock.
 import json { Json }
 import time
+import ./entries { Entry }
 import ./minutes { LocalTime, Minute, last_minute }
 import ./shift { Shift }
 
@@ -27,4 +28,32 @@ pub fn StationDay.now(self, phone: LocalTime) -> Minute {
 // What an entry needs beside `now`, to say when it was really made.
 pub fn StationDay.late(self, phone: LocalTime) -> LocalTime? {
   if phone.date > @date { phone } else { none }
+}
+
+// The latest entry's date and time, if the day is open and the phone's clock is behind that. It
+// needn't be the last entry, as those that follow a wrong date don't take that date.
+pub fn StationDay.log_ahead_of(self, phone: LocalTime) -> LocalTime? {
+  spec log = @shift.day.log
+  claim (result is none)
+    == (@shift.day.is_closed() or every entry in log { not is_before(phone, @time_of(entry)) })
+  claim if result is some(latest) {
+    (any entry in log { @time_of(entry) == latest })
+      and every entry in log { not is_before(latest, @time_of(entry)) }
+  }
+
+  if @shift.day.is_closed() { return none }
+  var latest = copy phone
+  for entry in @shift.day.log {
+    if is_before(latest, @time_of(entry)) { latest = @time_of(entry) }
+  }
+
+  if latest == phone { none } else { latest }
+}
+
+fn StationDay.time_of(self, entry: Entry) -> LocalTime {
+  entry.late else LocalTime { date: @date, minute: entry.at }
+}
+
+fn is_before(one: LocalTime, other: LocalTime) -> Bool {
+  one.date < other.date or (one.date == other.date and one.minute < other.minute)
 }

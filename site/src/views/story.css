@@ -22,3 +22,5 @@ h1[data-tone="alarm"] { color: var(--red) }
 .pad-line { height: 1.2em }
 .pad-line.unused { order: 1 }
 .on-pad { margin: 0; color: var(--ochre); font-weight: 700 }
+
+.clock-behind { margin: 0.15rem 0 0; color: var(--red); font-size: min(0.9rem, 4cqi); line-height: 1.2 }

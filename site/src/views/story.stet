@@ -1,16 +1,18 @@
+import ../desk
 import ../rules/forecast { Forecast }
-import ../rules/headline { headline }
-import ../rules/minutes { Minute }
+import ../rules/headline { allow_for_clock, headline }
+import ../rules/minutes { Minute, dated_text }
 import ../rules/shift { Shift }
 import ./chart { Chart }
 
 pub view Story(shift: Shift, plan: Forecast, now: Minute, kicker: Str = "") {
-  live words = headline(shift, plan, now)
+  live words = allow_for_clock(headline(shift, plan, now), desk.log_ahead)
   live on_the_pad = shift.on_the_pad()
 
   <section class="story">
     if not kicker.is_empty() { <p class="kicker">{kicker}</p> }
     <h1 data-tone={@words.tone.name} aria-live="polite">{@words.title}</h1>
+    <ClockWarning/>
     <div class="under-headline">
       <div class="pad-line" class.unused={@on_the_pad == 0} role="status">
         if @on_the_pad > 0 {
@@ -21,4 +23,15 @@ pub view Story(shift: Shift, plan: Forecast, now: Minute, kicker: Str = "") {
     </div>
     <Chart day={shift.day} plan={plan} now={now}/>
   </section>
+}
+
+view ClockWarning() {
+  latest = desk.log_ahead else return
+  year = desk.real_day?.date.year else return
+
+  <p class="clock-behind">
+    // The times are left out of the alert, or a screen reader would give it again every minute.
+    <b role="alert">"The phone’s clock is behind the log."</b>
+    " It says {dated_text(desk.phone, year)}, and the log has {dated_text(latest, year)}."
+  </p>
 }
