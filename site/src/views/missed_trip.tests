@@ -89,6 +89,41 @@ test "a missed departure names no cabin that the log or the pad has, and leaves 
   expect up_top(tab) == "0"
 }
 
+test "a missed departure uses up no cabin that's still to come" {
+  tab = open_own_day()
+  tap_in(tab, 6, "got off")
+  tab.click("Confirm arrival")
+  wait_until(16, 35)
+  tap_departure(tab, 1)
+  tab.click("Confirm departure")
+  wait_until(16, 40)
+  count_missed(tab, "Departure", 2, "got on", hm(16, 36))
+  expect named_cabin(tab) == ""
+  for step in ["Save", "Tally"] { tab.click(step) }
+  expect shown(tab, "h1, .cabin")
+    == "Start calling people in now | 16:45 6/6 | 16:55 6/6 | 17:05 4/6"
+}
+
+test "a missed departure can name a cabin that's due just half an interval after it" {
+  tab = open_after_departure(6, 16, 15)
+  wait_until(16, 30)
+  count_missed(tab, "Departure", 1, "got on", hm(16, 20))
+  expect named_cabin(tab) == "The 16:25 cabin"
+  dial_time(tab, "Time", hm(16, 19))
+  expect named_cabin(tab) == ""
+}
+
+test "on the sample, a missed departure stops none of the colleague's" {
+  tab = open_tab("/")
+  count_missed(tab, "Departure", 3, "got on", hm(13, 5))
+  expect named_cabin(tab) == ""
+  for step in ["Save", "Tally"] { tab.click(step) }
+  expect up_top(tab) == "170"
+  set_clock(tab, 13, 10)
+  set_clock(tab, 14, 40)
+  expect up_top(tab) == "170" and shown(tab, "h1") == "Start calling people in at 15:30"
+}
+
 test "a missed trip needs a time that has come, someone in it, a Save and an open day" {
   tab = open_own_day()
   wait_until(16, 20)
