@@ -3,7 +3,7 @@ import ./day { Day }
 import ./holds { is_held, standing_holds }
 import ./minutes { Minute }
 import ./pace { Pace, is_due, is_used_up }
-import ./entries { Entry }
+import ./entries { Added, Entry, Tally, Trip }
 
 // The nearest that's neither used up nor held, and the earlier on a tie. It's none if no
 // cabin is left before midnight.
@@ -31,6 +31,13 @@ spec fn is_left(day: Day, now: Minute, cabin: Minute) -> Bool {
 // The cabin that a trip names if a fix gives it riders going down. `boarding` is the one that the
 // departure on the pad has.
 pub fn cabin_if_fixed(day: Day, index: Size, boarding: Minute? = none) -> Minute? {
+  // Unless the trip has had that name before, it takes no cabin that was still to come.
+  claim if result is some(cabin) and day.log[index].event is :trip(trip) {
+    trip.tally.cabin == cabin
+      or trip.original?.cabin == cabin
+      or 2 * (cabin - day.log[index].at) <= day.timetable.interval
+  }
+
   entry = day.log[index]
   :trip(trip) = entry.event else return none
   if trip.tally.takes_a_cabin() or entry.late is not none { return trip.tally.cabin }
@@ -55,6 +62,25 @@ pub fn cabin_if_missed(day: Day, at: Minute, boarding: Minute?) -> Minute? {
   }
 
   cabin_as_of(day, day.place_for(at), at, boarding)
+}
+
+// The harm is that the forecast loses a cabin that was still to come. Named or not, a missed
+// departure uses up none that's due more than half an interval after it, unless she steps it.
+pub proof fn missed_trip_spares_later_cabins(
+  day: Day,
+  at: Minute,
+  boarding: Minute?,
+  tally: Tally,
+  added: Added,
+) {
+  claim if cabin_if_missed(day, at, boarding) returns named and tally.cabin == named {
+    missed = Entry { at, event: :trip(Trip { tally, original: none, added }), late: none }
+    every due: Int {
+      if is_used_up([missed], day.pace(day.service()), due) {
+        2 * (due - at) <= day.timetable.interval
+      }
+    }
+  }
 }
 
 spec fn was_left(day: Day, at: Minute, boarding: Minute?, cabin: Minute) -> Bool {
