@@ -35,7 +35,7 @@ phone's clock. The two are saved apart.
   earlier on a tie. For this the timetable's pace runs all day. The name stays with the count, and she
   can step it, on the pad or in Fix, to any cabin that no other departure has.
 - A confirmed departure uses up its cabin and those before it. It has no name if it has no riders, was
-  saved before there were names, is made on a later date, or finds no cabin left before midnight. With
+  saved before there were names, is made on a later date, or finds no cabin left that it may take. With
   riders and no name, or a name that a mend has taken off the pace, it uses up the cabin nearest its
   own time.
 - A cabin with riders on the pad stays in the forecast until it's a whole interval late, unless it's
@@ -61,7 +61,8 @@ These must always hold:
 - On an open day, Log can add a trip at any minute of that day up to now. Before it's saved, it says
   how many it leaves up top, or why it's refused. It goes in after any entries of the same minute.
 - A departure is named as the pad would have named it then, among the cabins that no other departure
-  has, in the log or on the pad. She can step it, and changing the time names it afresh.
+  has, in the log or on the pad, and that are due no more than half an interval after it. If there's none,
+  it has no name. She can step a name, and changing the time names it afresh.
 - The log, the report's notes and the download say when it was added. Fix treats it like any other.
 - If a missed trip or a fix changes the number up top, she's first shown each correction that was signed at
   or after the trip's time, and told that those people may be counted twice. It's saved only after a separate
@@ -72,6 +73,7 @@ These must always hold:
 
 - Adding a missed trip changes no other entry, and no count on the pad.
 - However it's fixed afterward, an added trip still says when it was added.
+- Unless she steps it, a missed departure takes no cabin due more than half an interval after it.
 
 ## Warnings
 
@@ -121,7 +123,7 @@ These must always hold:
 - Fix leaves the pad's cabin alone. But Undo or the sample's colleague can leave the pad naming a cabin
   that the log has, and that count then waits until she steps it.
 - If Fix gives a struck-out departure riders again, it has its first cabin if that's free. Otherwise, as
-  for a trip that becomes a departure, it's named as the pad would have at its time, among the free ones.
+  for a trip that becomes a departure, it's named as a missed one would be.
 - A cabin before opening can be named, but is never in the forecast.
 - A hold that's being tried starts no earlier than now, and lapses at its end. Lifting one asks first.
 - A hold outlasts a closing that's undone, but a closed day's chart shades none beyond the closing.
@@ -164,8 +166,7 @@ These must always hold:
   name one that never ran, and the forecast counts that as a late cabin while it has riders.
 - If she saves a missed trip or a fix that a correction already allowed for, it takes another correction to
   undo that.
-- If the cabins around its time are all taken, as on the sample, a missed departure is named for one
-  that's still to come, and uses it up unless she steps it.
+- If the cabins around its time are all taken, a missed departure can be named for a much earlier one.
 - One tab should do the counting. A tab that hasn't yet heard another's tap overwrites that count.
 - What isn't saved is lost at a reload. If another tab saves the day meanwhile, or a newer release has saved
   what this tab can't read, this tab saves nothing over it, and warns until it's reloaded. A tab that's
@@ -240,8 +241,10 @@ tested, as are a form's own checks, such as for a blank field.
 - The cabin that's picked for a new departure is the nearest that's neither used up nor held, the
   earlier on a tie, and there's one if any is left before midnight.
 - A missed departure's is picked the same way, as of its own time, among the cabins that neither the log
-  nor the pad has. That can be one that's still to come.
-- When a cabin is picked, that it stays with the count, stepping it, and the one that Fix picks are only
+  nor the pad has, and that are due no more than half an interval after it. With that name or with none,
+  it uses up no cabin later than that.
+- Nor does Fix pick a later one, unless the trip has that name or first had it.
+- When a cabin is picked, that it stays with the count, stepping it, and which one Fix picks are only
   tested.
 
 **The forecast**

@@ -144,6 +144,7 @@ fn add_missed(edit shift: Shift, edit model: Model, time: Minute) {
   if time < model.now { then.holds = model.past_holds.get(time) else [] }
   cabin = then.unused_and_unheld()
     .filter(at => at <= 1439 and model.named != at and model.gone.all(other => other.cabin != at))
+    .filter(at => F64(at - time) <= F64(model.timetable.interval) / 2.0)
     .min_by(at => ((at - time).abs(), at))
   expect named.map(at => Int(at)) == cabin
 

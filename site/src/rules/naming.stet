@@ -87,6 +87,7 @@ spec fn was_left(day: Day, at: Minute, boarding: Minute?, cabin: Minute) -> Bool
   line = day.pace(day.service())
   earlier = day.log[..day.place_for(at)]
   is_due(line, cabin)
+    and 2 * (cabin - at) <= day.timetable.interval
     and not is_used_up(earlier, line, cabin)
     and not is_held(standing_holds(earlier, at), cabin)
     and boarding != cabin
@@ -94,8 +95,10 @@ spec fn was_left(day: Day, at: Minute, boarding: Minute?, cabin: Minute) -> Bool
 }
 
 // What the pad would have named at that place in the log, among the cabins that are free now.
+// One that was due much later would be used up while it may still be to come.
 fn cabin_as_of(day: Day, index: Size, time: Minute, boarding: Minute?) -> Minute? {
-  free = free_cabins(day).filter(at => boarding != at)
+  latest = time + day.timetable.interval / 2
+  free = free_cabins(day).filter(at => boarding != at and at <= latest)
   nearest_of(free, day.pace(day.service()), day.log[..index], time)
 }
 

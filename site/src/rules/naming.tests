@@ -31,7 +31,7 @@ test "a trip that's fixed into a departure is named as of its own time" {
   day.fix_trip(1, Tally { kind: :departure })
   expect cabin_if_fixed(day, 1) == hm(9, 30)
   for cabin in [hm(9, 30), hm(10, 0)] { day.record(hm(12, 0), departure_on(cabin)) }
-  expect cabin_if_fixed(day, 1) == hm(10, 15)
+  expect cabin_if_fixed(day, 1) == hm(9, 45)
 }
 
 test "a fix names no departure from before there were names, and no trip on a later date" {
@@ -58,9 +58,11 @@ fn named_if_missed(at: Minute, boarding: Minute?) -> Minute? {
 
 test named_if_missed {
   hm(10, 31), none       => hm(10, 30)
-  hm(10, 31), hm(10, 30) => hm(10, 45)
+  hm(10, 31), hm(10, 30) => hm(10, 15)
   hm(10, 59), none       => hm(10, 45)
-  hm(11, 0), none        => hm(11, 15)
+  hm(11, 0), none        => none
+  hm(11, 7), none        => none
+  hm(11, 8), none        => hm(11, 15)
   hm(11, 54), none       => hm(12, 0)
   hm(11, 55), none       => hm(11, 45)
 }

@@ -110,6 +110,27 @@ test "a late departure uses up its own cabin, which Fix can step or strike out" 
   expect shown(tab, "h1") == "Call them in now: 1 won’t fit" and up_top(tab) == "7"
 }
 
+test "a trip that's fixed into a departure has no name if only later cabins are left" {
+  tab = open_own_day()
+  wait_until(16, 35)
+  tap_departure(tab, 1)
+  for step in [
+    "Confirm departure",
+    "Arrival",
+    "One more got off",
+    "Confirm arrival",
+    "Log",
+    "Fix the 16:35 arrival",
+    "Departure",
+  ] {
+    tab.click(step)
+  }
+
+  expect named_cabin(tab) == ""
+  for step in ["Save", "Tally"] { tab.click(step) }
+  expect shown(tab, ".cabin") == "16:45 spare | 16:55 6/6 | 17:05 5/6"
+}
+
 test "Fix steps over the cabin that's on the pad, and keeps its own through a slip" {
   tab = open_own_day()
   tap_departure(tab, 1)
