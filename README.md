@@ -155,7 +155,7 @@ These must always hold:
 
 - The notice is her only margin. The call allows for nobody else arriving, so a group that does can
   turn a calm headline straight to red. Once the call is overdue, the forecast also fills cabins that
-  leave sooner than people could reach them.
+  leave sooner than people could reach them, so "won't fit" doesn't allow for the notice.
 - Dragging the sample's clock back undoes a closing too. If a fix or a missed trip has left the count
   at that time below zero, or a closing unexplained, the earlier entries that no longer fit go as well.
 - An entry that's made while the phone's clock is ahead holds the day at that time until it catches
@@ -167,6 +167,26 @@ These must always hold:
 - If she saves a missed trip or a fix that a correction already allowed for, it takes another correction to
   undo that.
 - If the cabins around its time are all taken, a missed departure can be named for a much earlier one.
+- If she confirms a departure in the first seconds of a hold, before the page's clock has caught up, it also
+  says "Something went wrong." The count stays on the pad.
+- A hold that was lifted late refuses a missed departure that really ran during it. She can add it at a time
+  or for a cabin before the hold, and if it has a name, step that in Fix, which doesn't look at holds.
+- Under an order, cabins are counted back from the order's last one. Mending the timetable's doesn't move
+  them unless it's earlier than that, and after an order only for lighter loads, a later one isn't in force.
+- "Half loads" is logged as a number. If the capacity is then mended down, it's no longer half.
+- A second count for one cabin is named for the next, which it uses up, and the two aren't held to one
+  cabin's capacity. She should fix the first instead.
+- A stray tap keeps its cabin for as long as it's on the pad, so riders who are added to it can be confirmed
+  during a later hold.
+- The report's busiest moment goes by the count at the end of each minute, so it can be below a figure in
+  the log.
+- An open day's report and its download leave out those on the pad, and the download doesn't say that the
+  day is open.
+- A fix doesn't say when it was made, so nothing shows that a closing was signed for other figures.
+- With 60 reports filed, starting a day deletes the oldest without asking.
+- On the sample, a missed trip in a spell when the day was closed goes if the clock is dragged anywhere into
+  that spell. And if the clock goes back and on again, a missed trip stands in for the colleague's of the same
+  kind, up to 7 minutes after it.
 - One tab should do the counting. A tab that hasn't yet heard another's tap overwrites that count.
 - What isn't saved is lost at a reload. If another tab saves the day meanwhile, or a newer release has saved
   what this tab can't read, this tab saves nothing over it, and warns until it's reloaded. A tab that's
