@@ -66,7 +66,9 @@ dialog.confirm p { white-space: pre-line; overflow-wrap: anywhere }
 
 .paper { max-width: 76rem; margin: 0 auto; padding: 0 1rem 5.5rem }
 
-/* On a phone the tabs are along the bottom, under the thumb. */
+/* On a phone the tabs are along the bottom, under the thumb. A notice is scrolled clear of them. */
+:root { scroll-padding-bottom: 4rem }
+
 [role="tablist"] {
   position: fixed;
   inset: auto 0 0;
