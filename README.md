@@ -80,8 +80,8 @@ These must always hold:
 - While any of her own day is unsaved, every screen says so in place of the page's name, and the pad says
   so by its last entry. Deleting a report, or a later change that finds room, saves it all and ends the
   warning. An unsaved sample says so too, while it's showing.
-- No notice covers a count or its buttons, however the page is scrolled. Each is in the page's flow, and
-  Undo has a place of its own beside Clear.
+- No notice covers a count or its buttons, however the page is scrolled. Tally draws each in its flow,
+  and Undo has a place of its own beside Clear.
 - On her own open day, while the phone's date and time are before the latest entry's, Tally and What if say
   that its clock is behind the log, and give both. A calm headline becomes "Check the phone's clock", and an
   urgent or red one stays. A missed trip goes by its own time here, and not by when it was added.
@@ -288,10 +288,10 @@ until further notice, it's as if the line restarted now.
 - On an open day it's an alarm just when the forecast leaves someone over, and says how many. On a closed
   day it's an alarm just when someone is unaccounted for.
 - Otherwise an open day's is calm, unless it has one of these to say: confirm those on the pad, if nobody
-  else is up top; restart by the first cabin that's needed, if the line is held until further notice; or
-  call now, if the call is due.
-- Nor is her own open day's ever calm while any entry is dated after the phone's clock. That changes no
-  other headline, and the time that's picked for the warning is the latest entry's.
+  else is up top; restart by the first cabin that's needed, if the line is held until further notice; call
+  now, if the call is due; or check the phone's clock.
+- Her own open day's is never calm while any entry is dated after the phone's clock. That check changes
+  no urgent or red one, and the time that's picked for the warning is the latest entry's.
 - It never says that nobody needs a ride while someone on the pad does. How many are on the pad, and
   the warning that says so, are only tested.
 - If it's calm with anyone up top, there's no hold until further notice, and everyone in the count has a
@@ -337,7 +337,7 @@ These assume that a page behaves as Stet's experimental model says.
 - That the page warns for just as long as her day is unsaved.
 - That a damaged report hides no other, and that a start with no room deletes none.
 - That anyone who wouldn't fit is red, and that the page opens without a signal. test/built_site.mjs
-  tries both on the built site.
+  tries both on the built site, and a clock that jumps.
 
 Other colors and the printed layout are only checked by hand.
 
@@ -350,7 +350,6 @@ screens.
 
 The page uses Stet's look, icons, dialog, tabs and data_table. It leaves out toasts, since they float over
 the counts, extra/undo, since a log should show its fixes and not forget them, and tooltips and shortcuts,
-since a gloved thumb has no hover or keys.
-The time of a hold or a missed trip is set by buttons and not by range_slider, which a
-glove can't drag to the minute. The six-line sum is a description list and not a data table, as it has
-no columns to name or sort.
+since a gloved thumb has no hover or keys. The time of a hold or a missed trip is set by buttons and not by
+range_slider, which a glove can't drag to the minute. The six-line sum is a description list and not a data
+table, as it has no columns to name or sort.
