@@ -171,6 +171,8 @@ These must always hold:
   says "Something went wrong." The count stays on the pad.
 - A hold that was lifted late refuses a missed departure that really ran during it. She can add it at a time
   or for a cabin before the hold, and if it has a name, step that in Fix, which doesn't look at holds.
+- A missed departure with no name, during a hold, is told to step to another cabin, though she can only
+  change its time.
 - Under an order, cabins are counted back from the order's last one. Mending the timetable's doesn't move
   them unless it's earlier than that, and after an order only for lighter loads, a later one isn't in force.
 - "Half loads" is logged as a number. If the capacity is then mended down, it's no longer half.
