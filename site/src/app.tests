@@ -1,7 +1,7 @@
 import test_tabs { css, open_tab, role, wait }
 import ./rules/minutes { hm }
 import ./steps {
-  open_in_japan, open_own_day, put_hold_in_force, set_clock, shown, try_hold, up_top,
+  click_all, open_in_japan, open_own_day, put_hold_in_force, set_clock, shown, try_hold, up_top,
 }
 
 with test_tabs
@@ -97,7 +97,7 @@ test "however Tally is scrolled, no notice lies over a count or its buttons" {
     :confirmed_late => {
       wait(4m + 58s)
       tab.reload()
-      for step in ["Departure", "One more got on", "Later cabin"] { tab.click(step) }
+      click_all(tab, ["Departure", "One more got on", "Later cabin"])
       wait(3s)
       tab.click("Confirm departure")
     }

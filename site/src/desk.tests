@@ -2,7 +2,7 @@ import test_tabs { BrowserTab, css, role, wait }
 import ./rules/entries { Closing, Service }
 import ./rules/helpers { new_day, trip }
 import ./steps {
-  open_in_japan, open_own_day, open_setup, shown, sign_off, tap_in, up_top, wait_until,
+  click_all, open_in_japan, open_own_day, open_setup, shown, sign_off, tap_in, up_top, wait_until,
 }
 
 with test_tabs
@@ -52,7 +52,7 @@ test "the headline changes color on time, on both screens that show it" {
 test "a hopeful trial doesn't calm the tally's headline" {
   tab = open_own_day()
   wait(47m)
-  for step in ["What if", "Close later", "Close later", "Close later"] { tab.click(step) }
+  click_all(tab, ["What if", "Close later", "Close later", "Close later"])
   expect shown(tab, ".story .kicker, h1")
     == "Only a trial: nothing has changed | Start calling people in at 16:55"
   tab.click("Tally")
@@ -61,11 +61,9 @@ test "a hopeful trial doesn't calm the tally's headline" {
 
 test "nothing that's done on the sample reaches her own day" {
   tab = open_own_day()
-  for step in [
+  click_all(tab, [
     "Sample day", "Five more got off", "Confirm arrival", "Five more got off", "Clear", "Report",
-  ] {
-    tab.click(step)
-  }
+  ])
 
   tab.type(css("textarea"), "Only practicing")
   tab.click("My own day")
@@ -78,7 +76,7 @@ test "a half-written explanation outlasts a slip onto the sample day" {
   tab = open_own_day()
   tab.click("Report")
   tab.type(css("textarea"), "The warden has all 13")
-  for step in ["Sample day", "My own day"] { tab.click(step) }
+  click_all(tab, ["Sample day", "My own day"])
   expect tab.value(css("textarea")) == "The warden has all 13"
 }
 
@@ -87,7 +85,7 @@ type Interruption = reload | new_tab | practice | refused_closing | timetable
 test "all that she has tapped or written on a screen outlasts each interruption" {
   set_time_limit(120s)
   var tab = open_own_day()
-  for step in ["Five more got off", "Report"] { tab.click(step) }
+  click_all(tab, ["Five more got off", "Report"])
   tab.type(css("textarea"), "At the hut, ")
   tab.type("Signed by", "Anna")
   for interruption in Interruption.all {
@@ -100,10 +98,10 @@ test "all that she has tapped or written on a screen outlasts each interruption"
       :practice => {
         tab.click("Sample day")
         sign_off(tab, "Only practicing")
-        for step in ["Reopen the day", "My own day"] { tab.click(step) }
+        click_all(tab, ["Reopen the day", "My own day"])
       }
       :refused_closing => tab.click("Close the day")
-      :timetable => for step in ["Timetable", "Save"] { tab.click(step) }
+      :timetable => click_all(tab, ["Timetable", "Save"])
     }
 
     tab.click("Tally")
@@ -116,16 +114,16 @@ test "all that she has tapped or written on a screen outlasts each interruption"
 test "a trial from the sample doesn't calm her own day's headline" {
   tab = open_own_day()
   wait(47m)
-  for step in ["Sample day", "What if", "Half loads", "My own day"] { tab.click(step) }
+  click_all(tab, ["Sample day", "What if", "Half loads", "My own day"])
   expect shown(tab, "h1, .dial output") == "Call them in now: 1 won’t fit | 17:05 | 6"
 }
 
 test "a trial outlasts the clock and a trip, but not a mended timetable" {
   tab = open_own_day()
-  for step in ["What if", "Close later"] { tab.click(step) }
+  click_all(tab, ["What if", "Close later"])
   wait(1m)
   other = open_in_japan()
-  for step in ["One more got off", "Confirm arrival"] { other.click(step) }
+  click_all(other, ["One more got off", "Confirm arrival"])
   expect up_top(tab) == "14" and shown(tab, ".dial output") == "17:15 | 6"
 
   tab.click("Timetable")
@@ -136,13 +134,13 @@ test "a trial outlasts the clock and a trip, but not a mended timetable" {
 
 test "an order or a correction begun on the sample is dropped if another tab switches days" {
   tab = open_own_day()
-  for step in ["Sample day", "What if", "Half loads", "Put in force"] { tab.click(step) }
+  click_all(tab, ["Sample day", "What if", "Half loads", "Put in force"])
   other = open_in_japan()
   expect tab.is_visible("Give the order")
   other.click("My own day")
   expect not tab.is_visible("Give the order")
 
-  for step in ["Sample day", "Log", "Correct the count", "−5"] { tab.click(step) }
+  click_all(tab, ["Sample day", "Log", "Correct the count", "−5"])
   expect tab.is_visible("Sign")
   other.click("My own day")
   expect not tab.is_visible("Sign") and shown(tab, ".entry") == "Arrival 13 got off"
@@ -153,7 +151,7 @@ test "the sample's timetable can't be saved over a day that another tab has star
   other = open_in_japan()
   other.click("My own day")
   other.type("Cabin capacity", "6")
-  for step in ["Start counting", "What if"] { other.click(step) }
+  click_all(other, ["Start counting", "What if"])
   if tab.is_visible("Save") { tab.click("Save") }
   expect shown(other, ".dial output") == "17:30 | 6"
 }
@@ -177,15 +175,15 @@ test "whatever is unfinished outlasts a trip, and ends when another day takes th
   tab = open_own_day()
   first_day = tab.stored(:unsent, "station")
   sign_off(tab, "Went down by road")
-  for step in ["Start a new day", "Start counting", "Tally"] { tab.click(step) }
+  click_all(tab, ["Start a new day", "Start counting", "Tally"])
   tap_in(tab, 13, "got off")
   tab.click("Confirm arrival")
   next_day = tab.stored(:unsent, "station")
   tab.store(:unsent, "station", first_day)
 
-  for step in work.steps.split(',') { tab.click(step) }
+  click_all(tab, work.steps.split(',').list())
   other = open_in_japan()
-  for step in ["One more got off", "Confirm arrival"] { other.click(step) }
+  click_all(other, ["One more got off", "Confirm arrival"])
   expect tab.is_visible(work.sign)
 
   if each(true, false) {
@@ -199,12 +197,12 @@ test "whatever is unfinished outlasts a trip, and ends when another day takes th
 
 test "a Clear can't be undone once the day is closed, or on the next one" {
   tab = open_own_day()
-  for step in ["Five more got off", "Clear", "One more got off", "Clear"] { tab.click(step) }
+  click_all(tab, ["Five more got off", "Clear", "One more got off", "Clear"])
   expect tab.count("Undo") == 1
   sign_off(tab, "Went down by road")
   tab.click("Tally")
   expect tab.count("Undo") == 0
-  for step in ["Start a new day", "Start counting", "Tally"] { tab.click(step) }
+  click_all(tab, ["Start a new day", "Start counting", "Tally"])
   expect tab.count("Undo") == 0 and shown(tab, ".counter b") == "0 | 0"
 }
 
@@ -217,7 +215,7 @@ test "a day that was left open overnight has to be explained before the next" {
   expect shown(morning, ".refusal").starts_with("This day was never closed.")
   expect not morning.is_visible("Start a new day")
   sign_off(morning, "Went down by road")
-  for step in ["Start a new day", "Start counting", "What if"] { morning.click(step) }
+  click_all(morning, ["Start a new day", "Start counting", "What if"])
   expect up_top(morning) == "0" and shown(morning, ".clock time") == "09:00"
   expect shown(morning, ".dial output") == "17:05 | 6"
 }
@@ -244,11 +242,11 @@ test "a closed day's report is filed when the next begins, and not lost if the p
   tab = open_own_day()
   sign_off(tab, "Went down by road")
   tab.set_storage_full(true)
-  for step in ["Start a new day", "Start counting", "Cancel"] { tab.click(step) }
+  click_all(tab, ["Start a new day", "Start counting", "Cancel"])
   expect shown(tab, "h1") == "13 rode up, and 13 are unaccounted for"
 
   tab.set_storage_full(false)
-  for step in ["Start a new day", "Start counting"] { tab.click(step) }
+  click_all(tab, ["Start a new day", "Start counting"])
   expect shown(tab, "h1") == "0 rode up, and 0 are still up top"
   expect tab.count(css(".editions option")) == 2
   tab.type("Which day", "0")
@@ -265,15 +263,13 @@ test "a day that's reopened after a failed start is filed once, as it was last s
   // Either the report found no room, or it was filed and the new day was never saved.
   is_full = each(true, false)
   tab.set_storage_full(is_full)
-  for step in ["Start a new day", "Start counting"] { tab.click(step) }
+  click_all(tab, ["Start a new day", "Start counting"])
   tab.set_storage_full(false)
   if is_full { tab.click("Cancel") } else { tab.store(:unsent, "station", closed) }
-  for step in ["Reopen the day", "Tally", "Five more got off", "Confirm arrival"] {
-    tab.click(step)
-  }
+  click_all(tab, ["Reopen the day", "Tally", "Five more got off", "Confirm arrival"])
 
   sign_off(tab, "Not found")
-  for step in ["Start a new day", "Start counting"] { tab.click(step) }
+  click_all(tab, ["Start a new day", "Start counting"])
   expect filed_titles(tab) == ["5 rode up, and 5 are unaccounted for"]
 }
 
@@ -316,14 +312,14 @@ fn riders_filed(tab: BrowserTab) -> List<Int> {
 
 fn start_next_day(tab: BrowserTab) {
   sign_off(tab, "Went down by road")
-  for step in ["Start a new day", "Start counting"] { tab.click(step) }
+  click_all(tab, ["Start a new day", "Start counting"])
 }
 
 test "the 60 newest reports are kept, and only the 61st pushes one out" {
   tab = open_own_day()
   store_earlier_days(tab, each(59, 60))
   sign_off(tab, "Went down by road")
-  for step in ["Start a new day", "Start counting"] { tab.click(step) }
+  click_all(tab, ["Start a new day", "Start counting"])
   tab.reload()
   tab.click("Report")
   expect tab.count(css(".editions option")) == 1 + 60
@@ -436,7 +432,7 @@ test "with no room for a new day, she's told to download and delete old reports"
   store_earlier_days(tab, 3)
   sign_off(tab, "Went down by road")
   tab.set_storage_full(true)
-  for step in ["Start a new day", "Start counting"] { tab.click(step) }
+  click_all(tab, ["Start a new day", "Start counting"])
   expect shown(tab, ".refusal") == no_room
   tab.click("Cancel")
   expect riders_filed(tab) == [1, 2, 3]
@@ -463,7 +459,7 @@ test "whatever came before, a start with no room loses nothing, and leads to the
   tab.set_storage_full(true)
   (title, archive) = (shown(tab, "h1"), tab.stored(:unsent, "archive"))
   start = if before is :no_day | :damaged_day { "My own day" } else { "Start a new day" }
-  for step in [start, "Start counting"] { tab.click(step) }
+  click_all(tab, [start, "Start counting"])
   expect shown(tab, "dialog .refusal") == no_room
   tab.click("Cancel")
   expect shown(tab, "h1") == title and tab.stored(:unsent, "archive") == archive
@@ -472,7 +468,7 @@ test "whatever came before, a start with no room loses nothing, and leads to the
   tab.set_storage_full(false)
   tab.click("Delete")
   expect tab.count(css(".editions option")) == 1 + 59
-  for step in [start, "Start counting"] { tab.click(step) }
+  click_all(tab, [start, "Start counting"])
   expect shown(tab, "h1") == "0 rode up, and 0 are still up top"
   expect tab.texts(css(".editions option")).last() == "Friday, January 1, 2027"
 }
@@ -490,9 +486,7 @@ test "a new day doesn't replace one that another tab has just reopened" {
 
 test "a mistyped timetable can be mended, but not to below a load that has left" {
   tab = open_own_day()
-  for step in ["Departure", "Five more got on", "Confirm departure", "Timetable"] {
-    tab.click(step)
-  }
+  click_all(tab, ["Departure", "Five more got on", "Confirm departure", "Timetable"])
 
   tab.type("Cabin capacity", "4")
   tab.click("Save")
@@ -504,9 +498,7 @@ test "a mistyped timetable can be mended, but not to below a load that has left"
 
 test "a mended last cabin is in force, even after an order for lighter loads" {
   tab = open_own_day()
-  for step in ["What if", "Lighter loads", "Put in force", "Give the order", "Timetable"] {
-    tab.click(step)
-  }
+  click_all(tab, ["What if", "Lighter loads", "Put in force", "Give the order", "Timetable"])
 
   tab.type("Last cabin down", "16:05")
   expect tab.is_visible("With your last order, that’s 5 to a cabin, last cabin at 16:05.")
@@ -518,14 +510,12 @@ test "Fix holds a departure to the timetable as it has been mended" {
   tab = open_own_day()
   tab.click("Departure")
   tap_in(tab, 6, "got on")
-  for step in ["Confirm departure", "Log", "Fix the 16:00 departure", "Five more got on"] {
-    tab.click(step)
-  }
+  click_all(tab, ["Confirm departure", "Log", "Fix the 16:00 departure", "Five more got on"])
 
   expect tab.is_disabled("Save")
-  for step in ["Cancel", "Timetable"] { tab.click(step) }
+  click_all(tab, ["Cancel", "Timetable"])
   tab.type("Cabin capacity", "60")
-  for step in ["Save", "Fix the 16:00 departure", "Five more got on", "Save"] { tab.click(step) }
+  click_all(tab, ["Save", "Fix the 16:00 departure", "Five more got on", "Save"])
   expect tab.texts(css(".entry")) == [
     "Timetable mended capacity from 6 to 60",
     "Departure 11 got on the 15:55 (was 6 got on the 15:55)",
@@ -572,7 +562,7 @@ test "a day that was saved before cabins had names opens as it was, and its depa
   tab.store(:unsent, "station", saved)
   tab.reload()
   expect up_top(tab) == "10" and tab.texts(css(".cabin"))[0] == "16:15 spare"
-  for step in [
+  click_all(tab, [
     "Fix the 16:00 departure",
     "One fewer got on",
     "Save",
@@ -580,9 +570,7 @@ test "a day that was saved before cabins had names opens as it was, and its depa
     "One more got on",
     "Confirm departure",
     "Log",
-  ] {
-    tab.click(step)
-  }
+  ])
 
   expect shown(tab, ".entry")
     == "Departure 4 got on | Departure 2 got on (was 3 got on) | Arrival 13 got off"
@@ -611,7 +599,7 @@ test "on a full phone, every screen says that the day isn't saved, until a delet
   tab = open_own_day()
   store_earlier_days(tab, 3)
   tab.set_storage_full(true)
-  for step in ["One more got off", "Confirm arrival"] { tab.click(step) }
+  click_all(tab, ["One more got off", "Confirm arrival"])
   wait_until(16, 10)
   tap_in(tab, 6, "got off")
   tab.click("Confirm arrival")
@@ -679,11 +667,9 @@ test "whatever she changes, the page warns for just as long as a new tab wouldn'
     :later_entry => {
       tab.set_storage_full(false)
       if change == :closing {
-        for step in ["Report", "Reopen the day"] { tab.click(step) }
+        click_all(tab, ["Report", "Reopen the day"])
       } else {
-        for step in ["Walkers", "One more wanting a ride", "Confirm walkers", "Arrival"] {
-          tab.click(step)
-        }
+        click_all(tab, ["Walkers", "One more wanting a ride", "Confirm walkers", "Arrival"])
       }
     }
   }
@@ -715,7 +701,7 @@ test "with no room at all, the sample and a first day each say that they aren't 
   tab.set_storage_full(true)
   tap_in(tab, 1, "got off")
   expect tab.texts(role(:alert)) == ["The sample isn’t saved."]
-  for step in ["My own day", "Start counting"] { tab.click(step) }
+  click_all(tab, ["My own day", "Start counting"])
   expect tab.texts(role(:alert)) == ["Your own day isn’t saved. Keep this page open."]
 }
 

@@ -2,7 +2,7 @@
 import clock { FakeClock }
 import test_tabs { BrowserTab, css, open_tab, role, wait }
 import time
-import ./steps { shown, sign_off }
+import ./steps { click_all, shown, sign_off }
 
 with test_tabs, Clock = FakeClock()
 
@@ -59,7 +59,7 @@ test "after an entry that was made while the date was ahead, the headline stays 
   expect shown(tab, ".clock time") == "23:59"
 
   // The last entry is then no longer the latest.
-  for step in ["One more got off", "Confirm arrival"] { tab.click(step) }
+  click_all(tab, ["One more got off", "Confirm arrival"])
   expect shown(tab, ".last-entry") == "Last entry, 23:59. Arrival: 1 got off."
   expect story(tab) == "alarm: 15 still on the mountain | {warning}"
 }
@@ -95,7 +95,7 @@ test "an entry that another tab makes on the minute doesn't put this one's clock
   tab.reload()
   wait(3s)
   other = open_tab("/")
-  for step in ["One more got off", "Confirm arrival"] { other.click(step) }
+  click_all(other, ["One more got off", "Confirm arrival"])
   expect shown(tab, ".last-entry") == "Last entry, 16:01. Arrival: 1 got off."
   expect story(tab) == "calm: Start calling people in at 16:25"
 }

@@ -3,6 +3,10 @@ import test_tabs { BrowserTab, css, open_blank_tab, wait }
 import time
 import ./rules/minutes { hm }
 
+pub fn click_all(tab: BrowserTab, labels: [Str]) {
+  for label in labels { tab.click(label) }
+}
+
 pub fn set_clock(tab: BrowserTab, hour: Int, minute: Int) {
   tab.type("Sample clock", "{hm(hour, minute)}")
 }
@@ -23,6 +27,8 @@ pub fn sign_off(tab: BrowserTab, explanation: Str) {
   tab.click("Close the day")
 }
 
+// Every tab on her own day opens here. Japan is nine hours ahead of UTC all year, so a page that
+// went by UTC, and not by the phone's zone, would show the wrong time.
 pub fn open_in_japan() -> BrowserTab {
   tab = open_blank_tab()
   tab.set_time_zone("Asia/Tokyo")
@@ -74,7 +80,7 @@ pub fn named_cabin(tab: BrowserTab) -> Text { shown(tab, ".cabin-picker output")
 
 // Sets a timed hold on What if, by its buttons.
 pub fn try_hold(tab: BrowserTab, from: Int, until: Int) {
-  for step in ["What if", "Timed hold"] { tab.click(step) }
+  click_all(tab, ["What if", "Timed hold"])
   dial_time(tab, "Hold from", from)
   dial_time(tab, "Hold until", until)
 }
@@ -89,11 +95,11 @@ pub fn dial_time(tab: BrowserTab, label: Str, wanted: Int) {
 }
 
 pub fn count_missed(tab: BrowserTab, kind: Str, riders: Int, label: Str, at: Int) {
-  for step in ["Log", "Add a missed trip", kind] { tab.click(step) }
+  click_all(tab, ["Log", "Add a missed trip", kind])
   tap_in(tab, riders, label)
   dial_time(tab, "Time", at)
 }
 
 pub fn put_hold_in_force(tab: BrowserTab) {
-  for step in ["Put in force", "Hold the line", "Tally"] { tab.click(step) }
+  click_all(tab, ["Put in force", "Hold the line", "Tally"])
 }

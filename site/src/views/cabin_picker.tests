@@ -1,6 +1,6 @@
 import test_tabs { css, role, wait }
 import ../steps {
-  named_cabin, open_in_japan, open_own_day, shown, tap_departure, up_top, wait_until,
+  click_all, named_cabin, open_in_japan, open_own_day, shown, tap_departure, up_top, wait_until,
 }
 
 with test_tabs
@@ -16,20 +16,18 @@ test "a trip that she missed is stepped back to its cabin, and uses up no later 
   expect named_cabin(tab) == "The 16:35 cabin"
   tab.click("Confirm departure")
   expect up_top(tab) == "1" and shown(tab, ".cabin") == "16:55 spare | 17:05 1/6"
-  for step in ["Report", "Download"] { tab.click(step) }
+  click_all(tab, ["Report", "Download"])
   expect tab.downloads()[0].text().ends_with("16:45 Departure: 6 got on the 16:35\n")
 }
 
 test "the name stays through more taps and an undone Clear, and goes with the last rider" {
   tab = open_own_day()
-  for step in ["Departure", "One more walking down instead"] { tab.click(step) }
+  click_all(tab, ["Departure", "One more walking down instead"])
   expect named_cabin(tab) == ""
   wait_until(16, 14)
   tab.click("One more got on")
   wait_until(16, 24)
-  for step in ["One more got on", "Clear", "Undo", "Clear", "One more got on", "Undo"] {
-    tab.click(step)
-  }
+  click_all(tab, ["One more got on", "Clear", "Undo", "Clear", "One more got on", "Undo"])
 
   expect named_cabin(tab) == "The 16:15 cabin" and shown(tab, ".counter b") == "3 | 1"
   for _ in 0..3 { tab.click("One fewer got on") }
@@ -53,10 +51,10 @@ test "a count that's left on the pad overnight loses its name" {
 test "a count that comes back to find its cabin taken waits until it's stepped" {
   tab = open_own_day()
   tap_departure(tab, 5)
-  for step in ["Clear", "One more got on", "Confirm departure", "Undo"] { tab.click(step) }
+  click_all(tab, ["Clear", "One more got on", "Confirm departure", "Undo"])
   expect tab.is_disabled("Confirm departure")
   expect shown(tab, ".refusal") == "Another departure has the 15:55. Step to a different cabin."
-  for step in ["Later cabin", "Confirm departure"] { tab.click(step) }
+  click_all(tab, ["Later cabin", "Confirm departure"])
   expect shown(tab, ".last-entry") == "Last entry, 16:00. Departure: 5 got on the 16:05."
 }
 
@@ -104,7 +102,7 @@ test "a late departure uses up its own cabin, which Fix can step or strike out" 
   expect shown(tab, "h1") == "1 still on the mountain"
   expect shown(tab, ".last-entry")
     == "Last entry, 17:00. Departure: 6 got on the 17:05 (was 6 got on the 16:55)."
-  for step in ["Fix the 17:00 departure", "Strike out"] { tab.click(step) }
+  click_all(tab, ["Fix the 17:00 departure", "Strike out"])
   expect named_cabin(tab) == ""
   tab.click("Save")
   expect shown(tab, "h1") == "Call them in now: 1 won’t fit" and up_top(tab) == "7"
@@ -114,7 +112,7 @@ test "a trip that's fixed into a departure has no name if only later cabins are 
   tab = open_own_day()
   wait_until(16, 35)
   tap_departure(tab, 1)
-  for step in [
+  click_all(tab, [
     "Confirm departure",
     "Arrival",
     "One more got off",
@@ -122,25 +120,19 @@ test "a trip that's fixed into a departure has no name if only later cabins are 
     "Log",
     "Fix the 16:35 arrival",
     "Departure",
-  ] {
-    tab.click(step)
-  }
+  ])
 
   expect named_cabin(tab) == ""
-  for step in ["Save", "Tally"] { tab.click(step) }
+  click_all(tab, ["Save", "Tally"])
   expect shown(tab, ".cabin") == "16:45 spare | 16:55 6/6 | 17:05 5/6"
 }
 
 test "Fix steps over the cabin that's on the pad, and keeps its own through a slip" {
   tab = open_own_day()
   tap_departure(tab, 1)
-  for step in ["Confirm departure", "One more got on", "Log", "Fix the 16:00 departure"] {
-    tab.click(step)
-  }
+  click_all(tab, ["Confirm departure", "One more got on", "Log", "Fix the 16:00 departure"])
 
-  for step in ["Later cabin", "Arrival", "Departure", "One fewer got on", "One more got on"] {
-    tab.click(step)
-  }
+  click_all(tab, ["Later cabin", "Arrival", "Departure", "One fewer got on", "One more got on"])
 
   expect named_cabin(tab) == "The 16:15 cabin"
 }
@@ -148,17 +140,15 @@ test "Fix steps over the cabin that's on the pad, and keeps its own through a sl
 test "a departure that was struck out doesn't take its cabin back from the pad" {
   tab = open_own_day()
   tap_departure(tab, 1)
-  for step in [
+  click_all(tab, [
     "Confirm departure",
     "Fix the 16:00 departure",
     "Strike out",
     "Save",
     "One more got on",
-  ] {
-    tab.click(step)
-  }
+  ])
 
   expect named_cabin(tab) == "The 15:55 cabin"
-  for step in ["Log", "Fix the 16:00 departure", "One more got on"] { tab.click(step) }
+  click_all(tab, ["Log", "Fix the 16:00 departure", "One more got on"])
   expect named_cabin(tab) == "The 16:05 cabin"
 }

@@ -1,5 +1,5 @@
 import test_tabs { css, open_tab }
-import ../steps { open_own_day, put_hold_in_force, set_clock, shown }
+import ../steps { click_all, open_own_day, put_hold_in_force, set_clock, shown }
 
 with test_tabs
 
@@ -76,7 +76,7 @@ test "a hold's shading has a key, which covers no label wherever the flags stand
   set_time_limit(120s)
   tab = open_own_day()
   expect shown(tab, ".hold-key") == ""
-  for step in ["What if", "Timed hold"] { tab.click(step) }
+  click_all(tab, ["What if", "Timed hold"])
   put_hold_in_force(tab)
   tab.resize(360, 640)
   for (opens, last_cabin) in [

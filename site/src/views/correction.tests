@@ -1,13 +1,13 @@
 import test_tabs { css, open_tab }
-import ../steps { set_clock, shown }
+import ../steps { click_all, set_clock, shown }
 
 with test_tabs
 
 test "a correction needs a number, a reason and a signature" {
   tab = open_tab("/")
-  for step in ["Log", "Correct the count", "Sign"] { tab.click(step) }
+  click_all(tab, ["Log", "Correct the count", "Sign"])
   expect shown(tab, ".refusal") == "Add or take away at least one person."
-  for step in ["−5", "+1", "Sign"] { tab.click(step) }
+  click_all(tab, ["−5", "+1", "Sign"])
   expect shown(tab, ".sum") == "−4 makes it 169 up top"
   expect shown(tab, ".refusal") == "Write why the count was wrong."
   tab.type("Reason", " Paragliders ")
@@ -23,6 +23,6 @@ test "a correction needs a number, a reason and a signature" {
 test "a correction can't take away more people than there are" {
   tab = open_tab("/")
   set_clock(tab, 9, 5)
-  for step in ["Log", "Correct the count", "−5"] { tab.click(step) }
+  click_all(tab, ["Log", "Correct the count", "−5"])
   expect shown(tab, ".sum") == "−2 makes it 0 up top"
 }

@@ -1,14 +1,14 @@
 import test_tabs { BrowserTab, css, wait }
 import ../rules/minutes { hm }
 import ../steps {
-  count_missed, open_in_japan, open_own_day, sign_off, shown, tap_departure, wait_until,
+  click_all, count_missed, open_in_japan, open_own_day, shown, sign_off, tap_departure, wait_until,
 }
 
 with test_tabs
 
 fn correct(tab: BrowserTab, steps: [Str], reason: Str) {
-  for step in ["Log", "Correct the count"] { tab.click(step) }
-  for step in steps { tab.click(step) }
+  click_all(tab, ["Log", "Correct the count"])
+  click_all(tab, steps)
   tab.type("Reason", reason)
   tab.type("Signed by", "AK")
   tab.click("Sign")
@@ -35,7 +35,7 @@ test "a missed trip that a correction may have allowed for is saved only after a
   tab.click("Don’t save")
   expect tab.texts(css(".entry")) == log and count(tab) == "7"
 
-  for step in ["Save", "Save anyway"] { tab.click(step) }
+  click_all(tab, ["Save", "Save anyway"])
   expect count(tab) == "1" and tab.count(css("dialog")) == 0
   expect tab.texts(css(".entry")).filter(entry => not entry.starts_with("Departure")) == log
 }
@@ -59,12 +59,12 @@ test "a fix asks in the same way, unless it changes only the cabin" {
   correct(tab, ["−5"], "Miscounted")
   wait_until(16, 20)
   (step, left) = each(("Five more got on", "2"), ("Strike out", "8"), ("Later cabin", "7"))
-  for press in ["Fix the 16:05 departure", step, "Save"] { tab.click(press) }
+  click_all(tab, ["Fix the 16:05 departure", step, "Save"])
   if step != "Later cabin" {
     expect question(tab) == "Correction at 16:10: −5, “Miscounted”, signed AK {advice}"
     tab.click("Don’t save")
     expect count(tab) == "7"
-    for press in ["Save", "Save anyway"] { tab.click(press) }
+    click_all(tab, ["Save", "Save anyway"])
   }
 
   expect count(tab) == left and tab.count(css("dialog")) == 0
@@ -75,7 +75,7 @@ fn ask_about(is_fix: Bool) -> BrowserTab {
   tab = open_own_day()
   correct(tab, ["+1"], "Asleep")
   tab.click(if is_fix { "Fix the 16:00 arrival" } else { "Add a missed trip" })
-  for step in ["One more got off", "Save"] { tab.click(step) }
+  click_all(tab, ["One more got off", "Save"])
   expect question(tab) == "Correction at 16:00: +1, “Asleep”, signed AK {advice}"
   tab
 }
@@ -95,7 +95,7 @@ test "if another tab signs a correction meanwhile, she's asked again, about both
 test "the question outlasts another tab's trip, but not a closing or another day" {
   tab = ask_about(each(true, false))
   other = open_in_japan()
-  for step in ["One more got off", "Confirm arrival"] { other.click(step) }
+  click_all(other, ["One more got off", "Confirm arrival"])
   expect tab.is_visible("Save anyway")
   if each(true, false) { other.click("Sample day") } else { sign_off(other, "Went by road") }
   expect not tab.is_visible("Save anyway")
@@ -107,11 +107,11 @@ test "on a phone, a double tap on Save isn't a yes, however long the question is
   tab.resize(360, 640)
   for _ in 0..4 {
     correct(tab, ["+1"], "W".repeat(60))
-    for step in ["Add a missed trip", "One more got off"] { tab.click(step) }
+    click_all(tab, ["Add a missed trip", "One more got off"])
     wait(1s)
     tab.double_click("Save")
     expect not tab.overflows_horizontally(css("dialog.confirm"))
-    for step in ["Don’t save", "Cancel"] { tab.click(step) }
+    click_all(tab, ["Don’t save", "Cancel"])
   }
 
   expect count(tab) == "17"

@@ -1,5 +1,5 @@
 import test_tabs { BrowserTab, css, open_tab, wait }
-import ../steps { open_in_japan, open_own_day, set_clock, shown, sign_off, tap_in }
+import ../steps { click_all, open_in_japan, open_own_day, set_clock, shown, sign_off, tap_in }
 
 with test_tabs
 
@@ -31,7 +31,7 @@ test "an empty summit closes without one, and nothing changes until it's reopene
   expect tab.is_disabled("Correct the count") and tab.count(css(".fix")) == 0
   tab.click("Tally")
   expect shown(tab, "h1") == "Everyone is accounted for" and tab.is_disabled("One more got on")
-  for step in ["Report", "Reopen the day"] { tab.click(step) }
+  click_all(tab, ["Report", "Reopen the day"])
   expect tab.value("Signed by") == ""
   tab.click("Tally")
   expect shown(tab, "h1") == "Nobody needs a ride down" and tab.is_enabled("One more got on")
@@ -39,7 +39,7 @@ test "an empty summit closes without one, and nothing changes until it's reopene
 
 test "remarks that have no letter aren't dropped without a word" {
   tab = open_tab("/")
-  for step in ["My own day", "Start counting"] { tab.click(step) }
+  click_all(tab, ["My own day", "Start counting"])
   sign_off(tab, "17:42 → 112")
   expect shown(tab, ".refusal") == "Put the remarks in words, or leave them out."
   expect tab.value(css("textarea")) == "17:42 → 112"
@@ -50,7 +50,7 @@ test "a count left on the pad stops the closing, and her explanation waits for h
   tap_in(tab, 1, "got off")
   sign_off(tab, "Evacuated by road")
   expect shown(tab, ".refusal").starts_with("The pad still has a count under Arrival.")
-  for step in ["Tally", "Confirm arrival", "Report", "Close the day", "Tally"] { tab.click(step) }
+  click_all(tab, ["Tally", "Confirm arrival", "Report", "Close the day", "Tally"])
   expect shown(tab, "h1") == "Closed with 174 unaccounted for"
 }
 
@@ -80,10 +80,8 @@ test "the download has the sums and the whole log" {
 
 test "the report lists fixes and orders, and a cabin is full by the limit of its time" {
   tab = open_tab("/")
-  for step in ["Fix the 14:30 departure", "One fewer got on", "Save"] { tab.click(step) }
-  for step in ["What if", "Half loads", "Put in force", "Give the order", "Report"] {
-    tab.click(step)
-  }
+  click_all(tab, ["Fix the 14:30 departure", "One fewer got on", "Save"])
+  click_all(tab, ["What if", "Half loads", "Put in force", "Give the order", "Report"])
 
   set_clock(tab, 15, 0)
   expect tab.texts(css(".notes li"))[1..] == [
@@ -113,8 +111,8 @@ fn open_next_morning() -> BrowserTab {
 }
 
 fn correct(tab: BrowserTab, presses: [Str]) {
-  for step in ["Log", "Correct the count"] { tab.click(step) }
-  for step in presses { tab.click(step) }
+  click_all(tab, ["Log", "Correct the count"])
+  click_all(tab, presses)
   tab.type("Reason", "By road")
   tab.type("Signed by", "AK")
   tab.click("Sign")
@@ -130,7 +128,7 @@ test "a day that's signed the next morning says when, and is still its own day's
   tab.click("Log")
   expect shown(tab, "tbody tr > :first-child") == "March 3, 09:02 | March 3, 09:00 | 16:00"
 
-  for step in ["Report", "Download"] { tab.click(step) }
+  click_all(tab, ["Report", "Download"])
   expect shown(tab, "article .kicker") == "Evening report, Mar 2, 2027"
   expect shown(tab, "blockquote") == "Closed on March 3, 09:02, and signed by AK"
   expect shown(tab, ".notes li") == "March 3, 09:00 Correction: −13, “By road”, signed AK"
@@ -143,7 +141,7 @@ test "a day that's signed the next morning says when, and is still its own day's
 
     """)
 
-  for step in ["Start a new day", "Start counting"] { tab.click(step) }
+  click_all(tab, ["Start a new day", "Start counting"])
   tab.type("Which day", "0")
   expect shown(tab, "article .kicker, blockquote")
     == "Evening report, Mar 2, 2027 | Closed on March 3, 09:02, and signed by AK"
@@ -151,16 +149,14 @@ test "a day that's signed the next morning says when, and is still its own day's
 
 test "every kind of entry on a later date has that date and the phone's time, wherever it's written" {
   tab = open_next_morning()
-  for step in ["Five more got off", "Confirm arrival", "Departure"] { tab.click(step) }
+  click_all(tab, ["Five more got off", "Confirm arrival", "Departure"])
   expect shown(tab, ".last-entry") == "Last entry, March 3, 09:00. Arrival: 5 got off."
   wait(1m)
-  for step in ["Five more got on", "Confirm departure"] { tab.click(step) }
+  click_all(tab, ["Five more got on", "Confirm departure"])
   wait(1m)
-  for step in ["Fix the March 3, 09:01 departure", "One more got on", "Save"] { tab.click(step) }
-  for step in ["Walkers", "One more wanting a ride", "Confirm walkers"] { tab.click(step) }
-  for step in ["What if", "Half loads", "Put in force", "Give the order", "Timetable"] {
-    tab.click(step)
-  }
+  click_all(tab, ["Fix the March 3, 09:01 departure", "One more got on", "Save"])
+  click_all(tab, ["Walkers", "One more wanting a ride", "Confirm walkers"])
+  click_all(tab, ["What if", "Half loads", "Put in force", "Give the order", "Timetable"])
 
   tab.type("Last cabin down", "16:55")
   tab.click("Save")

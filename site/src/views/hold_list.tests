@@ -1,14 +1,14 @@
 import test_tabs { BrowserTab, css, role, wait }
 import ../rules/minutes { hm }
 import ../steps {
-  named_cabin, open_in_japan, open_own_day, put_hold_in_force, shown, tap_departure, tap_in,
-  try_hold, up_top, wait_until,
+  click_all, named_cabin, open_in_japan, open_own_day, put_hold_in_force, shown, tap_departure,
+  tap_in, try_hold, up_top, wait_until,
 }
 
 with test_tabs
 
 fn hold_until_further_notice(tab: BrowserTab) {
-  for step in ["What if", "Hold until further notice"] { tab.click(step) }
+  click_all(tab, ["What if", "Hold until further notice"])
   put_hold_in_force(tab)
 }
 
@@ -57,7 +57,7 @@ test "a hold until further notice says when to restart, and keeps a departure on
   expect shown(tab, "h1, .standing-hold") == "Start calling people in now"
   tab.click("Confirm departure")
   expect up_top(tab) == "9" and button_places(tab) == places
-  for step in ["Report", "Download"] { tab.click(step) }
+  click_all(tab, ["Report", "Download"])
   lifted = "16:48 Hold lifted: it was until further notice"
   expect shown(tab, ".notes li") == "16:10 Line held: until further notice | {lifted}"
   expect tab.downloads()[0].text().contains(lifted)

@@ -1,6 +1,8 @@
 import test_tabs { css, open_tab }
 import ../rules/minutes { hm }
-import ../steps { open_own_day, put_hold_in_force, set_clock, shown, try_hold, up_top, wait_until }
+import ../steps {
+  click_all, open_own_day, put_hold_in_force, set_clock, shown, try_hold, up_top, wait_until,
+}
 
 with test_tabs
 
@@ -24,7 +26,7 @@ test "a hold is tried to the minute, and changes nothing until it's put in force
   expect shown(tab, "h1") == "Start calling people in at 16:05"
   tab.click("Log")
   expect shown(tab, ".entry") == "Line held from 16:30 until 16:50 | Arrival 13 got off"
-  for step in ["Report", "Download"] { tab.click(step) }
+  click_all(tab, ["Report", "Download"])
   expect shown(tab, ".notes li") == "16:00 Line held: from 16:30 until 16:50"
   expect tab.downloads()[0].text().ends_with("\n16:00 Line held: from 16:30 until 16:50\n")
 }
@@ -32,9 +34,7 @@ test "a hold is tried to the minute, and changes nothing until it's put in force
 test "a hold and lighter loads go in force together, and the extra trips wait for its end" {
   tab = open_own_day()
   try_hold(tab, hm(16, 20), hm(17, 20))
-  for step in ["Lighter loads", "Lighter loads", "Put in force", "Give the order", "Tally"] {
-    tab.click(step)
-  }
+  click_all(tab, ["Lighter loads", "Lighter loads", "Put in force", "Give the order", "Tally"])
 
   expect shown(tab, "h1, .flag.extra")
     == "Call them in now: 5 won’t fit | 2 extra trips, until 17:35"
@@ -60,7 +60,7 @@ test "the clock catches up with a hold that's being tried, and one that runs out
 
 test "a hold's trial ends when she drops it, or switches days" {
   tab = open_own_day()
-  for step in ["What if", "Hold until further notice"] { tab.click(step) }
+  click_all(tab, ["What if", "Hold until further notice"])
   expect tab.is_visible("Only a trial: nothing has changed")
   tab.click(each("No new hold", "As usual", "Sample day"))
   expect tab.is_visible("As things stand") and tab.is_disabled("Put in force")
@@ -84,7 +84,7 @@ test "on a small phone, a hold's buttons suit a glove, and stay put as it's step
   set_time_limit(120s)
   tab = open_own_day()
   tab.resize(360, 640)
-  for step in ["What if", "Timed hold", "Hold until +1 min"] { tab.click(step) }
+  click_all(tab, ["What if", "Timed hold", "Hold until +1 min"])
   buttons = css(".hold-kinds button, .time-dial button")
   places = tab.bounding_boxes(buttons)
   expect places.count(box => box.width >= 48.0 and box.height >= 48.0) == 15

@@ -1,5 +1,5 @@
 import test_tabs { css, open_tab, wait }
-import ../steps { open_in_japan, open_own_day, set_clock, shown, tap_in, up_top }
+import ../steps { click_all, open_in_japan, open_own_day, set_clock, shown, tap_in, up_top }
 
 with test_tabs
 
@@ -39,17 +39,15 @@ test "a fix that has more going down than were up top waits for the correction t
   tap_in(tab, 2, "got on")
   tab.click("Confirm departure")
   set_clock(tab, 9, 15)
-  for step in ["Log", "Fix the 09:00 arrival", "Strike out"] { tab.click(step) }
+  click_all(tab, ["Log", "Fix the 09:00 arrival", "Strike out"])
   expect tab.is_disabled("Save")
   expect shown(tab, ".refusal")
     == "Then 2 more went down than were up top. If so, first sign a correction of +2."
 
-  for step in ["Cancel", "Correct the count", "+1", "+1"] { tab.click(step) }
+  click_all(tab, ["Cancel", "Correct the count", "+1", "+1"])
   tab.type("Reason", "They slept at the hut")
   tab.type("Signed by", "AK")
-  for step in ["Sign", "Fix the 09:00 arrival", "Strike out", "Save", "Save anyway"] {
-    tab.click(step)
-  }
+  click_all(tab, ["Sign", "Fix the 09:00 arrival", "Strike out", "Save", "Save anyway"])
 
   // The six who came at 09:15 are still counted.
   expect shown(tab, ".running") == "6 | 4 | -2 | 0"
@@ -57,7 +55,7 @@ test "a fix that has more going down than were up top waits for the correction t
 
 test "a fixed departure keeps the limit that it left under" {
   tab = open_tab("/")
-  for step in ["What if", "Half loads", "Put in force", "Give the order", "Log"] { tab.click(step) }
+  click_all(tab, ["What if", "Half loads", "Put in force", "Give the order", "Log"])
   tab.click("Fix the 14:30 departure")
   tap_in(tab, 10, "got on")
   expect tab.is_enabled("Save")
@@ -69,7 +67,7 @@ test "a fixed departure keeps the limit that it left under" {
 
 test "the last trip can be struck out from the pad" {
   tab = open_tab("/")
-  for step in ["Fix the 14:30 departure", "Strike out", "Save"] { tab.click(step) }
+  click_all(tab, ["Fix the 14:30 departure", "Strike out", "Save"])
   expect up_top(tab) == "187"
   expect shown(tab, ".last-entry")
     == "Last entry, 14:30. Departure: struck out (was 14 got on the 14:30)."
@@ -91,9 +89,7 @@ test "on a phone, the longest date leaves room to read the entries" {
   tab.resize(360, 640)
 
   // The column is only as wide as its words need, so this entry is a long one.
-  for step in ["One more got off", "One more of them walking down", "Confirm arrival", "Log"] {
-    tab.click(step)
-  }
+  click_all(tab, ["One more got off", "One more of them walking down", "Confirm arrival", "Log"])
 
   expect tab.is_visible("September 23, 16:00")
   expect tab.bounding_boxes(css(".entry")).map(box => box.width >= 90.0) == [true, true]

@@ -1,8 +1,8 @@
 import test_tabs { BrowserTab, css, open_tab, wait }
 import ../rules/minutes { hm }
 import ../steps {
-  count_missed, dial_time, named_cabin, open_in_japan, open_own_day, put_hold_in_force, set_clock,
-  shown, sign_off, tap_departure, tap_in, up_top, wait_until,
+  click_all, count_missed, dial_time, named_cabin, open_in_japan, open_own_day, put_hold_in_force,
+  set_clock, shown, sign_off, tap_departure, tap_in, up_top, wait_until,
 }
 
 with test_tabs
@@ -28,7 +28,7 @@ test "a missed departure is logged at its own time, and says when it was added, 
   for _ in 0..2 {
     tab.click("Log")
     expect shown(tab, ".entry") == "Departure {words} | Arrival 13 got off"
-    for step in ["Report", "Download"] { tab.click(step) }
+    click_all(tab, ["Report", "Download"])
     expect shown(tab, ".notes li") == "16:06 Departure: {words}"
     expect tab.downloads().last() is some(file)
       and file.text().ends_with("16:06 Departure: {words}\n")
@@ -39,7 +39,7 @@ test "a missed departure is logged at its own time, and says when it was added, 
   }
 
   wait_until(16, 30)
-  for step in ["Fix the 16:06 departure", "One fewer got on", "Save"] { tab.click(step) }
+  click_all(tab, ["Fix the 16:06 departure", "One fewer got on", "Save"])
   expect up_top(tab) == "8"
   expect shown(tab, ".last-entry")
     == "Last entry, 16:06. Departure: 5 got on the 16:05 (was 6 got on the 16:05; added at 16:20)."
@@ -49,7 +49,7 @@ test "the running count, the report and the headline follow a missed arrival" {
   tab = open_after_departure(6, 16, 15)
   wait_until(16, 30)
   count_missed(tab, "Arrival", 5, "got off", hm(16, 10))
-  for step in ["One more of them walking down", "Save"] { tab.click(step) }
+  click_all(tab, ["One more of them walking down", "Save"])
   expect shown(tab, ".running") == "11 | 17 | 13"
   tab.click("Report")
   expect shown(tab, ".summary").starts_with("The summit was busiest at 16:10, with 17 people")
@@ -80,7 +80,7 @@ test "a missed departure names no cabin that the log or the pad has, and leaves 
   expect named_cabin(tab) == "The 16:45 cabin"
   dial_time(tab, "Time", hm(16, 22))
   expect named_cabin(tab) == "The 16:15 cabin"
-  for step in ["Earlier cabin", "Save"] { tab.click(step) }
+  click_all(tab, ["Earlier cabin", "Save"])
   expect tab.texts(css(".entry"))[1] == "Departure 6 got on the 16:05 (added at 16:34)"
   tab.click("Tally")
   expect up_top(tab) == "3"
@@ -99,7 +99,7 @@ test "a missed departure uses up no cabin that's still to come" {
   wait_until(16, 40)
   count_missed(tab, "Departure", 2, "got on", hm(16, 36))
   expect named_cabin(tab) == ""
-  for step in ["Save", "Tally"] { tab.click(step) }
+  click_all(tab, ["Save", "Tally"])
   expect shown(tab, "h1, .cabin")
     == "Start calling people in now | 16:45 6/6 | 16:55 6/6 | 17:05 4/6"
 }
@@ -117,7 +117,7 @@ test "on the sample, a missed departure stops none of the colleague's" {
   tab = open_tab("/")
   count_missed(tab, "Departure", 3, "got on", hm(13, 5))
   expect named_cabin(tab) == ""
-  for step in ["Save", "Tally"] { tab.click(step) }
+  click_all(tab, ["Save", "Tally"])
   expect up_top(tab) == "170"
   set_clock(tab, 13, 10)
   set_clock(tab, 14, 40)
@@ -127,7 +127,7 @@ test "on the sample, a missed departure stops none of the colleague's" {
 test "a missed trip needs a time that has come, someone in it, a Save and an open day" {
   tab = open_own_day()
   wait_until(16, 20)
-  for step in ["Log", "Add a missed trip", "Time +1 min"] { tab.click(step) }
+  click_all(tab, ["Log", "Add a missed trip", "Time +1 min"])
   expect shown(tab, ".time-dial output") == "16:20"
   for _ in 0..17 { tab.click("Time −60 min") }
   expect shown(tab, ".time-dial output") == "00:00"
@@ -146,7 +146,7 @@ test "a trip that's added the next morning is in its own day, and says which dat
   wait(17h)
   tab = open_in_japan()
   count_missed(tab, "Departure", 6, "got on", hm(17, 5))
-  for step in ["Save", "Tally"] { tab.click(step) }
+  click_all(tab, ["Save", "Tally"])
   expect up_top(tab) == "7"
   expect shown(tab, ".last-entry")
     == "Last entry, 17:05. Departure: 6 got on the 17:05 (added on March 3, 09:00)."
@@ -155,7 +155,7 @@ test "a trip that's added the next morning is in its own day, and says which dat
 test "on the sample, a missed trip goes by its own time" {
   tab = open_tab("/")
   count_missed(tab, "Walkers", 3, "wanting a ride", hm(13, 5))
-  for step in ["Save", "Tally"] { tab.click(step) }
+  click_all(tab, ["Save", "Tally"])
   expect up_top(tab) == "176"
   set_clock(tab, 14, 35)
   expect up_top(tab) == "176"
@@ -175,7 +175,7 @@ test "two tabs that add a departure at once don't share a cabin" {
   other.click("Save")
   expect tab.is_disabled("Save")
   expect verdict(tab) == "Another departure has the 16:05. Step to a different cabin."
-  for step in ["Later cabin", "Save"] { tab.click(step) }
+  click_all(tab, ["Later cabin", "Save"])
   expect shown(other, ".running") == "9 | 11 | 13"
 }
 
@@ -184,9 +184,9 @@ test "on a small phone the buttons suit a glove, and stay put through every refu
   tab = open_own_day()
   tab.resize(360, 640)
   wait_until(16, 21)
-  for step in ["What if", "Hold until further notice"] { tab.click(step) }
+  click_all(tab, ["What if", "Hold until further notice"])
   put_hold_in_force(tab)
-  for step in ["Log", "Add a missed trip"] { tab.click(step) }
+  click_all(tab, ["Log", "Add a missed trip"])
   wait(1s)
   places = tab.bounding_boxes(css("dialog button"))
   expect places.size == 16

@@ -1,5 +1,5 @@
 import test_tabs { BrowserTab, css, open_tab, wait }
-import ../steps { open_own_day, set_clock, shown, tap_in, up_top }
+import ../steps { click_all, open_own_day, set_clock, shown, tap_in, up_top }
 
 with test_tabs
 
@@ -62,15 +62,15 @@ test "a half-made count outlasts other counts, a reload and a slip onto Clear" {
 
 test "undoing a Clear keeps the people who were counted since" {
   tab = open_tab("/")
-  for step in ["Five more got off", "Clear", "One more got off", "Undo"] { tab.click(step) }
+  click_all(tab, ["Five more got off", "Clear", "One more got off", "Undo"])
   expect shown(tab, ".counter b") == "6 | 0"
 }
 
 test "Undo brings back the latest count first, and each for ten seconds" {
   tab = open_tab("/")
-  for step in ["Five more got off", "Clear"] { tab.click(step) }
+  click_all(tab, ["Five more got off", "Clear"])
   wait(6s)
-  for step in ["One more got off", "Clear", "Log", "Tally", "Undo"] { tab.click(step) }
+  click_all(tab, ["One more got off", "Clear", "Log", "Tally", "Undo"])
   expect shown(tab, ".counter b") == "1 | 0"
   if each(true, false) {
     tab.click("Undo")
@@ -87,7 +87,7 @@ test "on a phone, Undo suits a glove, and a tap that's too late for it hits no o
   (width, height) = each((360, 640), (390, 780))
   tab = open_tab("/")
   tab.resize(width, height)
-  for step in ["My own day", "Start counting", "Five more got off"] { tab.click(step) }
+  click_all(tab, ["My own day", "Start counting", "Five more got off"])
   controls = tab.bounding_boxes(css("button"))
   tab.click("Clear")
   wait(1s)
@@ -152,7 +152,7 @@ test "just after a Clear, a missed trip can be seen and counted" {
   set_time_limit(120s)
   tab = open_scrolled()
   tap_in(tab, 4, "got off")
-  for step in ["Clear", "Log", "Add a missed trip"] { tab.click(step) }
+  click_all(tab, ["Clear", "Log", "Add a missed trip"])
   tab.point_at(css(".main b"), 5.0, 5.0)
   tap_in(tab, 4, "got off")
   expect shown(tab, ".counter b") == "4 | 0"

@@ -1,5 +1,5 @@
 import test_tabs { BrowserTab, css }
-import ../steps { open_empty_day, open_own_day, shown, tap_in, up_top }
+import ../steps { click_all, open_empty_day, open_own_day, shown, tap_in, up_top }
 
 with test_tabs
 
@@ -11,8 +11,8 @@ fn mend_capacity(tab: BrowserTab, capacity: Int) {
 
 fn give_order(tab: BrowserTab, presses: [Str]) {
   tab.click("What if")
-  for step in presses { tab.click(step) }
-  for step in ["Put in force", "Give the order", "Tally", "Departure"] { tab.click(step) }
+  click_all(tab, presses)
+  click_all(tab, ["Put in force", "Give the order", "Tally", "Departure"])
 }
 
 test "a mistyped capacity can be mended after an order has repeated it" {
@@ -41,7 +41,7 @@ test "a departure under an order limits a mend, and the mend then limits its fix
   tab = open_own_day(capacity: 60)
   give_order(tab, ["Close earlier"])
   tap_in(tab, 6, "got on")
-  for step in ["Confirm departure", "Log"] { tab.click(step) }
+  click_all(tab, ["Confirm departure", "Log"])
   logged = shown(tab, ".entry")
   mend_capacity(tab, 5)
   expect shown(tab, ".refusal").starts_with("The log already has a larger load.")
@@ -50,10 +50,10 @@ test "a departure under an order limits a mend, and the mend then limits its fix
 
   mend_capacity(tab, 6)
   expect not tab.is_visible("Save")
-  for step in ["Fix the 16:00 departure", "One more got on"] { tab.click(step) }
+  click_all(tab, ["Fix the 16:00 departure", "One more got on"])
   expect tab.is_disabled("Save")
   expect shown(tab, ".refusal") == "Too many: the limit for this cabin is 6."
-  for step in ["Cancel", "Report"] { tab.click(step) }
+  click_all(tab, ["Cancel", "Report"])
   expect up_top(tab) == "7" and shown(tab, ".summary").contains("and 1 left full.")
 }
 
@@ -62,9 +62,9 @@ test "a mend is in the log, the report's notes and the download, unless it chang
   tab.click("Timetable")
   tab.type("Cabin capacity", "60")
   tab.type("Minutes for people to come when called", "30")
-  for step in ["Save", "Departure"] { tab.click(step) }
+  click_all(tab, ["Save", "Departure"])
   tap_in(tab, 10, "got on")
-  for step in ["Confirm departure", "Timetable", "Save"] { tab.click(step) }
+  click_all(tab, ["Confirm departure", "Timetable", "Save"])
   tab.reload()
 
   changes = "capacity from 6 to 60, notice from 20 to 30 minutes"
@@ -74,7 +74,7 @@ test "a mend is in the log, the report's notes and the download, unless it chang
     "16:00 Timetable mended {changes} 13",
     "16:00 Arrival 13 got off 13 Fix",
   ]
-  for step in ["Report", "Download"] { tab.click(step) }
+  click_all(tab, ["Report", "Download"])
   expect shown(tab, ".notes li") == "16:00 Timetable mended: {changes}"
   expect tab.downloads()[0].text().contains("\n16:00 Timetable mended: {changes}\n")
 }

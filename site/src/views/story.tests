@@ -1,5 +1,5 @@
 import test_tabs { css, wait }
-import ../steps { open_empty_day, open_in_japan, open_own_day, shown, tap_in, up_top }
+import ../steps { click_all, open_empty_day, open_in_japan, open_own_day, shown, tap_in, up_top }
 
 with test_tabs
 
@@ -7,7 +7,7 @@ test "those on the pad are named by the headline, and counted only once they're 
   tab = open_own_day()
   tap_in(tab, 6, "got off")
   tap_in(tab, 2, "of them walking down")
-  for step in ["Walkers", "One more wanting a ride", "Departure"] { tab.click(step) }
+  click_all(tab, ["Walkers", "One more wanting a ride", "Departure"])
   tap_in(tab, 3, "got on")
   for screen in ["What if", "Tally"] {
     tab.click(screen)
@@ -15,9 +15,9 @@ test "those on the pad are named by the headline, and counted only once they're 
     expect up_top(tab) == "13" and shown(tab, "h1") == "Start calling people in at 16:25"
   }
 
-  for step in ["Arrival", "Confirm arrival"] { tab.click(step) }
+  click_all(tab, ["Arrival", "Confirm arrival"])
   expect shown(tab, ".on-pad") == "1 on the pad, not yet counted"
-  for step in ["Walkers", "Confirm walkers", "Departure"] { tab.click(step) }
+  click_all(tab, ["Walkers", "Confirm walkers", "Departure"])
   expect up_top(tab) == "18" and shown(tab, ".on-pad") == ""
   expect shown(tab, ".counter b") == "3 | 0"
 }
@@ -33,7 +33,7 @@ test "with nobody else up top, the headline asks her to confirm those on the pad
     expect shown(tab, ".deck") == "They need a ride down. The last cabin {last_cabin}."
   }
 
-  for step in ["Tally", "Clear"] { tab.click(step) }
+  click_all(tab, ["Tally", "Clear"])
   expect shown(tab, "h1") == "Nobody needs a ride down" and shown(tab, ".on-pad") == ""
 }
 

@@ -1,5 +1,5 @@
 import test_tabs { css, open_tab }
-import ../steps { shown, tap_in }
+import ../steps { click_all, shown, tap_in }
 
 with test_tabs
 
@@ -38,12 +38,10 @@ test "an order holds back a departure that was already counted, until it's lifte
   tab = open_tab("/")
   tab.click("Departure")
   tap_in(tab, 15, "got on")
-  for step in ["What if", "Half loads", "Put in force", "Give the order", "Tally"] {
-    tab.click(step)
-  }
+  click_all(tab, ["What if", "Half loads", "Put in force", "Give the order", "Tally"])
 
   expect shown(tab, "h1") == "Call them in now: 29 won’t fit"
   expect tab.is_disabled("Confirm departure")
-  for step in ["What if", "As usual", "Put in force", "Give the order", "Tally"] { tab.click(step) }
+  click_all(tab, ["What if", "As usual", "Put in force", "Give the order", "Tally"])
   expect tab.is_enabled("Confirm departure")
 }
