@@ -2,7 +2,8 @@ import test_tabs { BrowserTab, css, role, wait }
 import ./rules/entries { Closing, Service }
 import ./rules/helpers { new_day, trip }
 import ./steps {
-  click_all, open_in_japan, open_own_day, open_setup, shown, sign_off, tap_in, up_top, wait_until,
+  click_all, give_order, mend, open_in_japan, open_next_morning, open_own_day, open_setup, shown,
+  sign_off, start_next_day, tap_in, up_top, wait_until,
 }
 
 with test_tabs
@@ -126,9 +127,7 @@ test "a trial outlasts the clock and a trip, but not a mended timetable" {
   click_all(other, ["One more got off", "Confirm arrival"])
   expect up_top(tab) == "14" and shown(tab, ".dial output") == "17:15 | 6"
 
-  tab.click("Timetable")
-  tab.type("Cabin capacity", "1")
-  tab.click("Save")
+  mend(tab, "Cabin capacity", "1")
   expect shown(tab, "h1, .dial output") == "Call them in now: 7 won’t fit | 17:05 | 1"
 }
 
@@ -174,8 +173,8 @@ test "whatever is unfinished outlasts a trip, and ends when another day takes th
   work = each(Unfinished.all)
   tab = open_own_day()
   first_day = tab.stored(:unsent, "station")
-  sign_off(tab, "Went down by road")
-  click_all(tab, ["Start a new day", "Start counting", "Tally"])
+  start_next_day(tab)
+  tab.click("Tally")
   tap_in(tab, 13, "got off")
   tab.click("Confirm arrival")
   next_day = tab.stored(:unsent, "station")
@@ -207,15 +206,12 @@ test "a Clear can't be undone once the day is closed, or on the next one" {
 }
 
 test "a day that was left open overnight has to be explained before the next" {
-  tab = open_own_day()
-  tab.close()
-  wait(17h)
-  morning = open_in_japan()
+  morning = open_next_morning(open_own_day())
   expect shown(morning, "h1") == "13 still on the mountain"
   expect shown(morning, ".refusal").starts_with("This day was never closed.")
   expect not morning.is_visible("Start a new day")
-  sign_off(morning, "Went down by road")
-  click_all(morning, ["Start a new day", "Start counting", "What if"])
+  start_next_day(morning)
+  morning.click("What if")
   expect up_top(morning) == "0" and shown(morning, ".clock time") == "09:00"
   expect shown(morning, ".dial output") == "17:05 | 6"
 }
@@ -310,16 +306,10 @@ fn riders_filed(tab: BrowserTab) -> List<Int> {
   filed_titles(tab).filter_map(title => title.cut(' ').0.to_int())
 }
 
-fn start_next_day(tab: BrowserTab) {
-  sign_off(tab, "Went down by road")
-  click_all(tab, ["Start a new day", "Start counting"])
-}
-
 test "the 60 newest reports are kept, and only the 61st pushes one out" {
   tab = open_own_day()
   store_earlier_days(tab, each(59, 60))
-  sign_off(tab, "Went down by road")
-  click_all(tab, ["Start a new day", "Start counting"])
+  start_next_day(tab)
   tab.reload()
   tab.click("Report")
   expect tab.count(css(".editions option")) == 1 + 60
@@ -498,8 +488,8 @@ test "a mistyped timetable can be mended, but not to below a load that has left"
 
 test "a mended last cabin is in force, even after an order for lighter loads" {
   tab = open_own_day()
-  click_all(tab, ["What if", "Lighter loads", "Put in force", "Give the order", "Timetable"])
-
+  give_order(tab, ["Lighter loads"])
+  tab.click("Timetable")
   tab.type("Last cabin down", "16:05")
   expect tab.is_visible("With your last order, that’s 5 to a cabin, last cabin at 16:05.")
   tab.click("Save")
@@ -522,9 +512,7 @@ test "Fix holds a departure to the timetable as it has been mended" {
     "Arrival 13 got off",
   ]
 
-  tab.click("Timetable")
-  tab.type("Cabin capacity", "6")
-  tab.click("Save")
+  mend(tab, "Cabin capacity", "6")
   expect shown(tab, ".refusal").starts_with("The log already has a larger load.")
 }
 

@@ -3,28 +3,14 @@ import test_tabs { BrowserTab, css, open_blank_tab, wait }
 import time
 import ./rules/minutes { hm }
 
-pub fn click_all(tab: BrowserTab, labels: [Str]) {
-  for label in labels { tab.click(label) }
-}
-
-pub fn set_clock(tab: BrowserTab, hour: Int, minute: Int) {
-  tab.type("Sample clock", "{hm(hour, minute)}")
-}
-
 pub fn shown(tab: BrowserTab, selector: Str) -> Text { tab.texts(css(selector)).join(" | ") }
 
 pub fn up_top(tab: BrowserTab) -> Text { shown(tab, ".present b") }
 
-pub fn tap_in(tab: BrowserTab, count: Int, label: Str) {
-  for _ in 0..count / 5 { tab.click("Five more {label}") }
-  for _ in 0..count % 5 { tab.click("One more {label}") }
-}
+pub fn named_cabin(tab: BrowserTab) -> Text { shown(tab, ".cabin-picker output") }
 
-pub fn sign_off(tab: BrowserTab, explanation: Str) {
-  tab.click("Report")
-  tab.type(css("textarea"), explanation)
-  tab.type("Signed by", "AK")
-  tab.click("Close the day")
+pub fn click_all(tab: BrowserTab, labels: [Str]) {
+  for label in labels { tab.click(label) }
 }
 
 // Every tab on her own day opens here. Japan is nine hours ahead of UTC all year, so a page that
@@ -65,10 +51,26 @@ pub fn open_own_day(capacity: Int = 6) -> BrowserTab {
   tab
 }
 
+// Closes a tab at 16:00 on March 2, and opens another at 09:00 on March 3.
+pub fn open_next_morning(evening: BrowserTab) -> BrowserTab {
+  evening.close()
+  wait(17h)
+  open_in_japan()
+}
+
 // Waits until the page has seen that time on the phone's clock, later on the same day.
 pub fn wait_until(hour: Int, minute: Int) {
   in_japan = time.time_of_day(Clock.now() + 9h).ms_since_midnight()
   wait(1m * hm(hour, minute) + 10s - Duration.from_ms(in_japan))
+}
+
+pub fn set_clock(tab: BrowserTab, hour: Int, minute: Int) {
+  tab.type("Sample clock", "{hm(hour, minute)}")
+}
+
+pub fn tap_in(tab: BrowserTab, count: Int, label: Str) {
+  for _ in 0..count / 5 { tab.click("Five more {label}") }
+  for _ in 0..count % 5 { tab.click("One more {label}") }
 }
 
 pub fn tap_departure(tab: BrowserTab, riders: Int) {
@@ -76,13 +78,9 @@ pub fn tap_departure(tab: BrowserTab, riders: Int) {
   tap_in(tab, riders, "got on")
 }
 
-pub fn named_cabin(tab: BrowserTab) -> Text { shown(tab, ".cabin-picker output") }
-
-// Sets a timed hold on What if, by its buttons.
-pub fn try_hold(tab: BrowserTab, from: Int, until: Int) {
-  click_all(tab, ["What if", "Timed hold"])
-  dial_time(tab, "Hold from", from)
-  dial_time(tab, "Hold until", until)
+pub fn confirm_departure(tab: BrowserTab, riders: Int) {
+  tap_departure(tab, riders)
+  tab.click("Confirm departure")
 }
 
 pub fn dial_time(tab: BrowserTab, label: Str, wanted: Int) {
@@ -100,6 +98,50 @@ pub fn count_missed(tab: BrowserTab, kind: Str, riders: Int, label: Str, at: Int
   dial_time(tab, "Time", at)
 }
 
+pub fn correct(tab: BrowserTab, presses: [Str], reason: Str) {
+  click_all(tab, ["Log", "Correct the count"])
+  click_all(tab, presses)
+  tab.type("Reason", reason)
+  tab.type("Signed by", "AK")
+  tab.click("Sign")
+}
+
+pub fn mend(tab: BrowserTab, field: Str, value: Str) {
+  tab.click("Timetable")
+  tab.type(field, value)
+  tab.click("Save")
+}
+
+pub fn give_order(tab: BrowserTab, presses: [Str]) {
+  tab.click("What if")
+  click_all(tab, presses)
+  click_all(tab, ["Put in force", "Give the order"])
+}
+
+// Sets a timed hold on What if, by its buttons.
+pub fn try_hold(tab: BrowserTab, from: Int, until: Int) {
+  click_all(tab, ["What if", "Timed hold"])
+  dial_time(tab, "Hold from", from)
+  dial_time(tab, "Hold until", until)
+}
+
 pub fn put_hold_in_force(tab: BrowserTab) {
   click_all(tab, ["Put in force", "Hold the line", "Tally"])
+}
+
+pub fn hold_until_further_notice(tab: BrowserTab) {
+  click_all(tab, ["What if", "Hold until further notice"])
+  put_hold_in_force(tab)
+}
+
+pub fn sign_off(tab: BrowserTab, explanation: Str) {
+  tab.click("Report")
+  tab.type(css("textarea"), explanation)
+  tab.type("Signed by", "AK")
+  tab.click("Close the day")
+}
+
+pub fn start_next_day(tab: BrowserTab) {
+  sign_off(tab, "Went down by road")
+  click_all(tab, ["Start a new day", "Start counting"])
 }

@@ -1,18 +1,18 @@
-fn trip(kind: Kind, riders: Headcount, walking_down: Headcount = 0) -> Entry {
-  Entry { at: 600, event: :trip(Trip { tally: Tally { kind, riders, walking_down } }) }
-}
+import ./helpers { trip }
+
+fn log_of(events: [Event]) -> List<Entry> { events.map(event => Entry { at: 600, event }) }
 
 fn limit(capacity: Capacity) -> Service { Service { capacity, last_cabin: 1000 } }
 
 test "the number up top follows from every kind of trip and the corrections" {
   recount = Correction { change: -1, reason: "Recount", signed_by: "AB" }
-  log = [
+  log = log_of([
     trip(:arrival, 20, walking_down: 3),
     trip(:on_foot, 5),
     trip(:departure, 8, walking_down: 4),
-    Entry { at: 600, event: :correction(recount) },
-    Entry { at: 600, event: :order(limit(9)) },
-  ]
+    :correction(recount),
+    :order(limit(9)),
+  ])
   expect up_top(log) == 9
   expect totals(log)
     == Totals { rode_up: 20, walked_up: 5, rode_down: 8, walked_down: 7, corrected: -1 }
@@ -20,11 +20,7 @@ test "the number up top follows from every kind of trip and the corrections" {
 }
 
 test "the latest order is the one in force" {
-  log = [
-    Entry { at: 600, event: :order(limit(9)) },
-    Entry { at: 600, event: :order(limit(12)) },
-    trip(:arrival, 1),
-  ]
+  log = log_of([:order(limit(9)), :order(limit(12)), trip(:arrival, 1)])
   expect service_after(log[..0], limit(24)).capacity == 24
   expect service_after(log[..1], limit(24)).capacity == 9
   expect service_after(log, limit(24)).capacity == 12

@@ -1,6 +1,7 @@
-import test_tabs { css, role, wait }
+import test_tabs { css, role }
 import ../steps {
-  click_all, named_cabin, open_in_japan, open_own_day, shown, tap_departure, up_top, wait_until,
+  click_all, confirm_departure, named_cabin, open_next_morning, open_own_day, shown, tap_departure,
+  up_top, wait_until,
 }
 
 with test_tabs
@@ -8,8 +9,7 @@ with test_tabs
 test "a trip that she missed is stepped back to its cabin, and uses up no later one" {
   tab = open_own_day()
   wait_until(16, 45)
-  tap_departure(tab, 6)
-  tab.click("Confirm departure")
+  confirm_departure(tab, 6)
   tap_departure(tab, 6)
   expect named_cabin(tab) == "The 16:55 cabin"
   tab.click("Earlier cabin")
@@ -39,9 +39,7 @@ test "the name stays through more taps and an undone Clear, and goes with the la
 test "a count that's left on the pad overnight loses its name" {
   evening = open_own_day()
   tap_departure(evening, 6)
-  evening.close()
-  wait(17h)
-  tab = open_in_japan()
+  tab = open_next_morning(evening)
   tab.click("Departure")
   expect named_cabin(tab) == ""
   tab.click("Confirm departure")
@@ -65,10 +63,7 @@ test "on a small phone, the steps suit a glove, and they and a refusal are in si
 
   // One more is then above the capacity, or takes the count below zero.
   (earlier, riders) = each((0, 6), (2, 1))
-  for _ in 0..earlier {
-    tap_departure(tab, 6)
-    tab.click("Confirm departure")
-  }
+  for _ in 0..earlier { confirm_departure(tab, 6) }
 
   tap_departure(tab, riders)
   steps = tab.bounding_boxes(css(".cabin-picker button"))
@@ -83,8 +78,7 @@ test "on a small phone, the steps suit a glove, and they and a refusal are in si
 test "a late departure uses up its own cabin, which Fix can step or strike out" {
   tab = open_own_day()
   wait_until(16, 45)
-  tap_departure(tab, 6)
-  tab.click("Confirm departure")
+  confirm_departure(tab, 6)
   wait_until(17, 0)
   tap_departure(tab, 6)
   expect named_cabin(tab) == "The 16:55 cabin"

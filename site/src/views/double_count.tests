@@ -1,18 +1,11 @@
 import test_tabs { BrowserTab, css, wait }
 import ../rules/minutes { hm }
 import ../steps {
-  click_all, count_missed, open_in_japan, open_own_day, shown, sign_off, tap_departure, wait_until,
+  click_all, confirm_departure, correct, count_missed, open_in_japan, open_own_day, shown, sign_off,
+  wait_until,
 }
 
 with test_tabs
-
-fn correct(tab: BrowserTab, steps: [Str], reason: Str) {
-  click_all(tab, ["Log", "Correct the count"])
-  click_all(tab, steps)
-  tab.type("Reason", reason)
-  tab.type("Signed by", "AK")
-  tab.click("Sign")
-}
 
 fn question(tab: BrowserTab) -> Text { shown(tab, "dialog.confirm p") }
 
@@ -53,8 +46,7 @@ test "a missed trip that's after every correction is saved at once" {
 test "a fix asks in the same way, unless it changes only the cabin" {
   tab = open_own_day()
   wait_until(16, 5)
-  tap_departure(tab, 1)
-  tab.click("Confirm departure")
+  confirm_departure(tab, 1)
   wait_until(16, 10)
   correct(tab, ["−5"], "Miscounted")
   wait_until(16, 20)

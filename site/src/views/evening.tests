@@ -1,5 +1,8 @@
-import test_tabs { BrowserTab, css, open_tab, wait }
-import ../steps { click_all, open_in_japan, open_own_day, set_clock, shown, sign_off, tap_in }
+import test_tabs { css, open_tab, wait }
+import ../steps {
+  click_all, correct, give_order, mend, open_next_morning, open_own_day, set_clock, shown, sign_off,
+  tap_in,
+}
 
 with test_tabs
 
@@ -81,8 +84,8 @@ test "the download has the sums and the whole log" {
 test "the report lists fixes and orders, and a cabin is full by the limit of its time" {
   tab = open_tab("/")
   click_all(tab, ["Fix the 14:30 departure", "One fewer got on", "Save"])
-  click_all(tab, ["What if", "Half loads", "Put in force", "Give the order", "Report"])
-
+  give_order(tab, ["Half loads"])
+  tab.click("Report")
   set_clock(tab, 15, 0)
   expect tab.texts(css(".notes li"))[1..] == [
     "14:30 Departure: 13 got on the 14:30 (was 14 got on the 14:30)",
@@ -103,24 +106,9 @@ test "the printed report keeps its figures and signature, and has no buttons" {
   expect not tab.is_visible(css("button"))
 }
 
-// It's 09:00 on March 3, and March 2 is still open, with 13 up top.
-fn open_next_morning() -> BrowserTab {
-  open_own_day().close()
-  wait(17h)
-  open_in_japan()
-}
-
-fn correct(tab: BrowserTab, presses: [Str]) {
-  click_all(tab, ["Log", "Correct the count"])
-  click_all(tab, presses)
-  tab.type("Reason", "By road")
-  tab.type("Signed by", "AK")
-  tab.click("Sign")
-}
-
 test "a day that's signed the next morning says when, and is still its own day's report" {
-  tab = open_next_morning()
-  correct(tab, ["−5", "−5", "−5"])
+  tab = open_next_morning(open_own_day())
+  correct(tab, ["−5", "−5", "−5"], "By road")
   wait(2m)
   sign_off(tab, "")
   tab.reload()
@@ -148,7 +136,7 @@ test "a day that's signed the next morning says when, and is still its own day's
 }
 
 test "every kind of entry on a later date has that date and the phone's time, wherever it's written" {
-  tab = open_next_morning()
+  tab = open_next_morning(open_own_day())
   click_all(tab, ["Five more got off", "Confirm arrival", "Departure"])
   expect shown(tab, ".last-entry") == "Last entry, March 3, 09:00. Arrival: 5 got off."
   wait(1m)
@@ -156,11 +144,9 @@ test "every kind of entry on a later date has that date and the phone's time, wh
   wait(1m)
   click_all(tab, ["Fix the March 3, 09:01 departure", "One more got on", "Save"])
   click_all(tab, ["Walkers", "One more wanting a ride", "Confirm walkers"])
-  click_all(tab, ["What if", "Half loads", "Put in force", "Give the order", "Timetable"])
-
-  tab.type("Last cabin down", "16:55")
-  tab.click("Save")
-  correct(tab, ["−1"])
+  give_order(tab, ["Half loads"])
+  mend(tab, "Last cabin down", "16:55")
+  correct(tab, ["−1"], "By road")
   sign_off(tab, "At the hut")
   tab.click("Reopen the day")
   sign_off(tab, "At the hut")

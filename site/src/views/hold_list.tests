@@ -1,16 +1,11 @@
 import test_tabs { BrowserTab, css, role, wait }
 import ../rules/minutes { hm }
 import ../steps {
-  click_all, named_cabin, open_in_japan, open_own_day, put_hold_in_force, shown, tap_departure,
-  tap_in, try_hold, up_top, wait_until,
+  click_all, hold_until_further_notice, mend, named_cabin, open_in_japan, open_next_morning,
+  open_own_day, put_hold_in_force, shown, tap_departure, tap_in, try_hold, up_top, wait_until,
 }
 
 with test_tabs
-
-fn hold_until_further_notice(tab: BrowserTab) {
-  click_all(tab, ["What if", "Hold until further notice"])
-  put_hold_in_force(tab)
-}
 
 fn lift(tab: BrowserTab, times: Str) {
   tab.click("Lift the hold {times}")
@@ -105,9 +100,7 @@ test "a cabin that was due before a hold is confirmed, and each hold stands by i
   lift(tab, "from 16:06 until 16:30")
   expect shown(tab, "h1, .standing-hold p") == "Start calling people in at 16:25 | {to_come}"
 
-  tab.click("Timetable")
-  tab.type("Last cabin down", "17:15")
-  tab.click("Save")
+  mend(tab, "Last cabin down", "17:15")
   expect shown(tab, "h1, .cabin:not(.spare)")
     == "Start calling people in at 16:35 | 16:55 6/6 | 17:15 1/6"
 }
@@ -124,9 +117,7 @@ test "a hold that two tabs lift at once is lifted once" {
 }
 
 test "a hold on a later date is given no false time" {
-  open_own_day().close()
-  wait(17h)
-  tab = open_in_japan()
+  tab = open_next_morning(open_own_day())
   hold_until_further_notice(tab)
   expect shown(tab, ".last-entry, .standing-hold p")
     == "Last entry, March 3, 09:00. Line held: until further notice. | Line held until further notice"

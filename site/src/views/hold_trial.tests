@@ -1,7 +1,8 @@
 import test_tabs { css, open_tab }
 import ../rules/minutes { hm }
 import ../steps {
-  click_all, open_own_day, put_hold_in_force, set_clock, shown, try_hold, up_top, wait_until,
+  click_all, give_order, open_own_day, put_hold_in_force, set_clock, shown, try_hold, up_top,
+  wait_until,
 }
 
 with test_tabs
@@ -34,8 +35,8 @@ test "a hold is tried to the minute, and changes nothing until it's put in force
 test "a hold and lighter loads go in force together, and the extra trips wait for its end" {
   tab = open_own_day()
   try_hold(tab, hm(16, 20), hm(17, 20))
-  click_all(tab, ["Lighter loads", "Lighter loads", "Put in force", "Give the order", "Tally"])
-
+  give_order(tab, ["Lighter loads", "Lighter loads"])
+  tab.click("Tally")
   expect shown(tab, "h1, .flag.extra")
     == "Call them in now: 5 won’t fit | 2 extra trips, until 17:35"
   expect tab.attribute(css(".extra .line"), "d") == "M975 5H1045V1H1055V0"

@@ -1,5 +1,7 @@
 import test_tabs { css, open_tab, wait }
-import ../steps { click_all, open_in_japan, open_own_day, set_clock, shown, tap_in, up_top }
+import ../steps {
+  click_all, correct, give_order, open_in_japan, open_own_day, set_clock, shown, tap_in, up_top,
+}
 
 with test_tabs
 
@@ -44,10 +46,9 @@ test "a fix that has more going down than were up top waits for the correction t
   expect shown(tab, ".refusal")
     == "Then 2 more went down than were up top. If so, first sign a correction of +2."
 
-  click_all(tab, ["Cancel", "Correct the count", "+1", "+1"])
-  tab.type("Reason", "They slept at the hut")
-  tab.type("Signed by", "AK")
-  click_all(tab, ["Sign", "Fix the 09:00 arrival", "Strike out", "Save", "Save anyway"])
+  tab.click("Cancel")
+  correct(tab, ["+1", "+1"], "They slept at the hut")
+  click_all(tab, ["Fix the 09:00 arrival", "Strike out", "Save", "Save anyway"])
 
   // The six who came at 09:15 are still counted.
   expect shown(tab, ".running") == "6 | 4 | -2 | 0"
@@ -55,7 +56,8 @@ test "a fix that has more going down than were up top waits for the correction t
 
 test "a fixed departure keeps the limit that it left under" {
   tab = open_tab("/")
-  click_all(tab, ["What if", "Half loads", "Put in force", "Give the order", "Log"])
+  give_order(tab, ["Half loads"])
+  tab.click("Log")
   tab.click("Fix the 14:30 departure")
   tap_in(tab, 10, "got on")
   expect tab.is_enabled("Save")

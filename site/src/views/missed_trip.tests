@@ -1,8 +1,9 @@
 import test_tabs { BrowserTab, css, open_tab, wait }
 import ../rules/minutes { hm }
 import ../steps {
-  click_all, count_missed, dial_time, named_cabin, open_in_japan, open_own_day, put_hold_in_force,
-  set_clock, shown, sign_off, tap_departure, tap_in, up_top, wait_until,
+  click_all, confirm_departure, count_missed, dial_time, hold_until_further_notice, named_cabin,
+  open_in_japan, open_next_morning, open_own_day, set_clock, shown, sign_off, tap_departure, tap_in,
+  up_top, wait_until,
 }
 
 with test_tabs
@@ -10,8 +11,7 @@ with test_tabs
 fn open_after_departure(riders: Int, hour: Int, minute: Int) -> BrowserTab {
   tab = open_own_day()
   wait_until(hour, minute)
-  tap_departure(tab, riders)
-  tab.click("Confirm departure")
+  confirm_departure(tab, riders)
   tab
 }
 
@@ -94,8 +94,7 @@ test "a missed departure uses up no cabin that's still to come" {
   tap_in(tab, 6, "got off")
   tab.click("Confirm arrival")
   wait_until(16, 35)
-  tap_departure(tab, 1)
-  tab.click("Confirm departure")
+  confirm_departure(tab, 1)
   wait_until(16, 40)
   count_missed(tab, "Departure", 2, "got on", hm(16, 36))
   expect named_cabin(tab) == ""
@@ -142,9 +141,7 @@ test "a missed trip needs a time that has come, someone in it, a Save and an ope
 }
 
 test "a trip that's added the next morning is in its own day, and says which date it was added" {
-  open_own_day().close()
-  wait(17h)
-  tab = open_in_japan()
+  tab = open_next_morning(open_own_day())
   count_missed(tab, "Departure", 6, "got on", hm(17, 5))
   click_all(tab, ["Save", "Tally"])
   expect up_top(tab) == "7"
@@ -184,8 +181,7 @@ test "on a small phone the buttons suit a glove, and stay put through every refu
   tab = open_own_day()
   tab.resize(360, 640)
   wait_until(16, 21)
-  click_all(tab, ["What if", "Hold until further notice"])
-  put_hold_in_force(tab)
+  hold_until_further_notice(tab)
   click_all(tab, ["Log", "Add a missed trip"])
   wait(1s)
   places = tab.bounding_boxes(css("dialog button"))

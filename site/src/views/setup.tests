@@ -1,24 +1,13 @@
-import test_tabs { BrowserTab, css }
-import ../steps { click_all, open_empty_day, open_own_day, shown, tap_in, up_top }
+import test_tabs { css }
+import ../steps { click_all, give_order, mend, open_empty_day, open_own_day, shown, tap_in, up_top }
 
 with test_tabs
-
-fn mend_capacity(tab: BrowserTab, capacity: Int) {
-  tab.click("Timetable")
-  tab.type("Cabin capacity", "{capacity}")
-  tab.click("Save")
-}
-
-fn give_order(tab: BrowserTab, presses: [Str]) {
-  tab.click("What if")
-  click_all(tab, presses)
-  click_all(tab, ["Put in force", "Give the order", "Tally", "Departure"])
-}
 
 test "a mistyped capacity can be mended after an order has repeated it" {
   tab = open_own_day(capacity: 60)
   give_order(tab, ["Close earlier"])
-  mend_capacity(tab, 6)
+  click_all(tab, ["Tally", "Departure"])
+  mend(tab, "Cabin capacity", "6")
   expect shown(tab, "h1") == "Start calling people in at 16:15"
   tap_in(tab, 7, "got on")
   expect tab.is_disabled("Confirm departure")
@@ -30,7 +19,8 @@ test "a mistyped capacity can be mended after an order has repeated it" {
 test "an order for lighter loads than the mended capacity still holds" {
   tab = open_own_day(capacity: 60)
   give_order(tab, ["Half loads"] + List.filled(26, "Lighter loads"))
-  mend_capacity(tab, 6)
+  click_all(tab, ["Tally", "Departure"])
+  mend(tab, "Cabin capacity", "6")
   expect not tab.is_visible("Save")
   tap_in(tab, 5, "got on")
   expect tab.is_disabled("Confirm departure")
@@ -40,15 +30,16 @@ test "an order for lighter loads than the mended capacity still holds" {
 test "a departure under an order limits a mend, and the mend then limits its fix" {
   tab = open_own_day(capacity: 60)
   give_order(tab, ["Close earlier"])
+  click_all(tab, ["Tally", "Departure"])
   tap_in(tab, 6, "got on")
   click_all(tab, ["Confirm departure", "Log"])
   logged = shown(tab, ".entry")
-  mend_capacity(tab, 5)
+  mend(tab, "Cabin capacity", "5")
   expect shown(tab, ".refusal").starts_with("The log already has a larger load.")
   tab.click("Cancel")
   expect shown(tab, ".entry") == logged
 
-  mend_capacity(tab, 6)
+  mend(tab, "Cabin capacity", "6")
   expect not tab.is_visible("Save")
   click_all(tab, ["Fix the 16:00 departure", "One more got on"])
   expect tab.is_disabled("Save")
@@ -81,7 +72,7 @@ test "a mend is in the log, the report's notes and the download, unless it chang
 
 test "a mend before the day's first entry isn't logged" {
   tab = open_empty_day()
-  mend_capacity(tab, 60)
+  mend(tab, "Cabin capacity", "60")
   tab.click("What if")
   expect shown(tab, ".dial output") == "17:05 | 60"
   tab.click("Log")

@@ -1,5 +1,5 @@
 import test_tabs { css, open_tab }
-import ../steps { click_all, shown, tap_in }
+import ../steps { give_order, shown, tap_in }
 
 with test_tabs
 
@@ -38,10 +38,11 @@ test "an order holds back a departure that was already counted, until it's lifte
   tab = open_tab("/")
   tab.click("Departure")
   tap_in(tab, 15, "got on")
-  click_all(tab, ["What if", "Half loads", "Put in force", "Give the order", "Tally"])
-
+  give_order(tab, ["Half loads"])
+  tab.click("Tally")
   expect shown(tab, "h1") == "Call them in now: 29 won’t fit"
   expect tab.is_disabled("Confirm departure")
-  click_all(tab, ["What if", "As usual", "Put in force", "Give the order", "Tally"])
+  give_order(tab, ["As usual"])
+  tab.click("Tally")
   expect tab.is_enabled("Confirm departure")
 }
