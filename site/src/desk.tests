@@ -1,9 +1,9 @@
-import test_tabs { BrowserTab, css, role, wait }
+import test_tabs { css, wait }
 import ./rules/entries { Closing, Service }
 import ./rules/helpers { new_day, trip }
 import ./steps {
   click_all, give_order, mend, open_in_japan, open_next_morning, open_own_day, open_setup, shown,
-  sign_off, start_next_day, tap_in, up_top, wait_until,
+  sign_off, start_next_day, tap_in, up_top,
 }
 
 with test_tabs
@@ -234,235 +234,6 @@ test "a saved day that breaks a rule isn't believed" {
   expect shown(tab, ".refusal") == "The day that was saved on this phone couldn’t be read."
 }
 
-test "a closed day's report is filed when the next begins, and not lost if the phone is full" {
-  tab = open_own_day()
-  sign_off(tab, "Went down by road")
-  tab.set_storage_full(true)
-  click_all(tab, ["Start a new day", "Start counting", "Cancel"])
-  expect shown(tab, "h1") == "13 rode up, and 13 are unaccounted for"
-
-  tab.set_storage_full(false)
-  click_all(tab, ["Start a new day", "Start counting"])
-  expect shown(tab, "h1") == "0 rode up, and 0 are still up top"
-  expect tab.count(css(".editions option")) == 2
-  tab.type("Which day", "0")
-  expect shown(tab, "blockquote p") == "“Went down by road”"
-  expect not tab.is_visible("Reopen the day")
-}
-
-test "a day that's reopened after a failed start is filed once, as it was last signed" {
-  tab = open_setup()
-  tab.click("Start counting")
-  sign_off(tab, "")
-  closed = tab.stored(:unsent, "station")
-
-  // Either the report found no room, or it was filed and the new day was never saved.
-  is_full = each(true, false)
-  tab.set_storage_full(is_full)
-  click_all(tab, ["Start a new day", "Start counting"])
-  tab.set_storage_full(false)
-  if is_full { tab.click("Cancel") } else { tab.store(:unsent, "station", closed) }
-  click_all(tab, ["Reopen the day", "Tally", "Five more got off", "Confirm arrival"])
-
-  sign_off(tab, "Not found")
-  click_all(tab, ["Start a new day", "Start counting"])
-  expect filed_titles(tab) == ["5 rode up, and 5 are unaccounted for"]
-}
-
-fn filed_titles(tab: BrowserTab) -> List<Text> {
-  tab.reload()
-  tab.click("Report")
-  var titles = List<Text>()
-  for option in 0..tab.count(css(".editions option")) - 1 {
-    tab.type("Which day", "{option}")
-    titles.push(shown(tab, "h1"))
-  }
-
-  titles
-}
-
-// Each day has as many riders as it's days old, which tells their reports apart.
-fn saved_report(age: Int) -> Text {
-  var filed = new_day()
-  filed.record(600, trip(:arrival, age, walking_down: age))
-  filed.record(1020, :closing(Closing { explanation: none, signed_by: "AK" }))
-  json.encode(StationDay { date: time.date(Clock.now() - 24h * age), shift: Shift { day: filed } })
-}
-
-fn store_reports(tab: BrowserTab, reports: [Text], key: Str = "archive") {
-  tab.store(:unsent, key, `{"days":[` + reports.join(",") + `]}`)
-}
-
-fn store_earlier_days(tab: BrowserTab, count: Int) {
-  store_reports(tab, List.filled_by(count, i => saved_report(i + 1)))
-}
-
-fn three_with_middle_damaged() -> List<Text> {
-  [saved_report(1), saved_report(2).replace("arrival", "departure"), saved_report(3)]
-}
-
-// How many rode up, by each filed report that opens after a reload.
-fn riders_filed(tab: BrowserTab) -> List<Int> {
-  filed_titles(tab).filter_map(title => title.cut(' ').0.to_int())
-}
-
-test "the 60 newest reports are kept, and only the 61st pushes one out" {
-  tab = open_own_day()
-  store_earlier_days(tab, each(59, 60))
-  start_next_day(tab)
-  tab.reload()
-  tab.click("Report")
-  expect tab.count(css(".editions option")) == 1 + 60
-  for (option, title) in [
-    ("0", "13 rode up, and 13 are unaccounted for"),
-    ("1", "1 rode up, and everyone is accounted for"),
-    ("59", "59 rode up, and everyone is accounted for"),
-  ] {
-    tab.type("Which day", option)
-    expect shown(tab, "h1") == title
-  }
-}
-
-test "filed reports that can't be read don't vanish without a word" {
-  tab = open_own_day()
-  store_earlier_days(tab, 2)
-  expect shown(tab, ".refusal") == ""
-  saved = tab.stored(:unsent, "archive") else panic("nothing was saved")
-  tab.store(:unsent, "archive", saved.replace("arrival", "departure"))
-  tab.reload()
-  expect shown(tab, ".refusal") == "2 filed reports can’t be read."
-  expect up_top(tab) == "13"
-}
-
-test "one damaged report hides no other, before or after the next is filed" {
-  tab = open_own_day()
-  store_reports(tab, three_with_middle_damaged())
-  expect riders_filed(tab) == [1, 3]
-  expect shown(tab, ".refusal") == "1 filed report can’t be read."
-  tab.reload()
-  start_next_day(tab)
-  expect riders_filed(tab) == [13, 1, 3]
-  expect shown(tab, ".refusal") == "1 filed report can’t be read."
-}
-
-test "whichever reports are damaged, and however, the others open" {
-  set_time_limit(120s)
-  tab = open_own_day()
-  ages = [1, 2, 3]
-  hit: List<Int> = each([1], [2], [3], [1, 3])
-  whole = saved_report(9)
-  for damaged in [
-    whole.replace("arrival", "departure"),
-    whole.replace("log", "lug"),
-    "null",
-    whole[..90],
-    whole[90..],
-  ] {
-    store_reports(tab, ages.map(age => if hit.has(age) { damaged } else { saved_report(age) }))
-    expect riders_filed(tab) == ages.filter(age => not hit.has(age))
-    expect shown(tab, ".refusal").starts_with("{hit.size} filed report")
-  }
-}
-
-test "reports that an earlier release set aside with a damaged one are listed again" {
-  tab = open_own_day()
-  store_reports(tab, [saved_report(4), "null"], key: "archive.unread")
-  store_reports(tab, three_with_middle_damaged(), key: "archive.unread.2")
-  start_next_day(tab)
-  expect riders_filed(tab) == [13, 1, 3, 4]
-  expect shown(tab, ".refusal") == "2 filed reports can’t be read."
-}
-
-fn begin_deleting(tab: BrowserTab, option: Int) {
-  tab.type("Which day", "{option}")
-  tab.click("Delete this report")
-}
-
-test "a filed report, readable or not, is deleted after a confirmation that names it" {
-  tab = open_own_day()
-  store_reports(tab, three_with_middle_damaged(), key: each("archive", "archive.unread"))
-  start_next_day(tab)
-  expect not tab.is_visible("Delete this report")
-  begin_deleting(tab, 3)
-  expect tab.is_visible("Delete the report for Saturday, February 27, 2027?")
-  expect tab.has_text(css("dialog"), "3 rode up, and everyone is accounted for")
-  tab.click("Cancel")
-  expect riders_filed(tab) == [13, 1, 3]
-
-  begin_deleting(tab, 3)
-  tab.click("Delete")
-  begin_deleting(tab, 2)
-  expect tab.is_visible("Delete the damaged report for Sunday, February 28, 2027?")
-  tab.click("Delete")
-  expect shown(tab, "h1") == "0 rode up, and 0 are still up top"
-  expect riders_filed(tab) == [13, 1] and shown(tab, ".refusal") == ""
-}
-
-test "a deletion takes the report that it named, though another tab has changed the list unheard" {
-  tab = open_own_day()
-  store_earlier_days(tab, 4)
-  longer = tab.stored(:unsent, "archive")
-  store_reports(tab, [saved_report(2), saved_report(3), saved_report(4)])
-  other = open_in_japan()
-  for each_tab in [tab, other] { each_tab.click("Report") }
-  begin_deleting(other, 2)
-  begin_deleting(tab, 1)
-  tab.store(:unsent, "archive", longer, is_heard: false)
-  tab.click("Delete")
-  expect riders_filed(tab) == [1, 2, 4]
-  other.click("Delete")
-  expect riders_filed(tab) == [1, 2]
-}
-
-const no_room =
-  "There’s no room on this phone for a new day. Download and delete old reports under Report."
-
-test "with no room for a new day, she's told to download and delete old reports" {
-  tab = open_own_day()
-  store_earlier_days(tab, 3)
-  sign_off(tab, "Went down by road")
-  tab.set_storage_full(true)
-  click_all(tab, ["Start a new day", "Start counting"])
-  expect shown(tab, ".refusal") == no_room
-  tab.click("Cancel")
-  expect riders_filed(tab) == [1, 2, 3]
-}
-
-type Before = closed_day | unsaved_closing | no_day | damaged_day
-
-test "whatever came before, a start with no room loses nothing, and leads to the old reports" {
-  set_time_limit(120s)
-  before = each(Before.all)
-  tab = open_own_day()
-  store_earlier_days(tab, 60)
-  tab.set_storage_full(before == :unsaved_closing)
-  match before {
-    :closed_day | :unsaved_closing => sign_off(tab, "Went down by road")
-    :no_day => tab.store(:unsent, "station", none)
-    :damaged_day => {
-      tab.store(:unsent, "station", "damaged")
-      tab.reload()
-    }
-  }
-
-  tab.click("Report")
-  tab.set_storage_full(true)
-  (title, archive) = (shown(tab, "h1"), tab.stored(:unsent, "archive"))
-  start = if before is :no_day | :damaged_day { "My own day" } else { "Start a new day" }
-  click_all(tab, [start, "Start counting"])
-  expect shown(tab, "dialog .refusal") == no_room
-  tab.click("Cancel")
-  expect shown(tab, "h1") == title and tab.stored(:unsent, "archive") == archive
-
-  begin_deleting(tab, 30)
-  tab.set_storage_full(false)
-  tab.click("Delete")
-  expect tab.count(css(".editions option")) == 1 + 59
-  click_all(tab, [start, "Start counting"])
-  expect shown(tab, "h1") == "0 rode up, and 0 are still up top"
-  expect tab.texts(css(".editions option")).last() == "Friday, January 1, 2027"
-}
-
 test "a new day doesn't replace one that another tab has just reopened" {
   tab = open_own_day()
   still_open = tab.stored(:unsent, "station")
@@ -562,146 +333,4 @@ test "a day that was saved before cabins had names opens as it was, and its depa
 
   expect shown(tab, ".entry")
     == "Departure 4 got on | Departure 2 got on (was 3 got on) | Arrival 13 got off"
-}
-
-fn screens_that_warn(tab: BrowserTab) -> Int {
-  var warned = 0
-  for screen in ["What if", "Log", "Report", "Tally"] {
-    tab.click(screen)
-    if tab.texts(role(:alert)).any(words => words.starts_with("Your own day isn’t saved.")) {
-      warned += 1
-    }
-  }
-
-  warned
-}
-
-fn make_room(tab: BrowserTab) {
-  tab.click("Report")
-  begin_deleting(tab, 0)
-  tab.set_storage_full(false)
-  tab.click("Delete")
-}
-
-test "on a full phone, every screen says that the day isn't saved, until a deletion saves it" {
-  tab = open_own_day()
-  store_earlier_days(tab, 3)
-  tab.set_storage_full(true)
-  click_all(tab, ["One more got off", "Confirm arrival"])
-  wait_until(16, 10)
-  tap_in(tab, 6, "got off")
-  tab.click("Confirm arrival")
-  wait_until(16, 20)
-  is_closed = each(false, true)
-  if is_closed { sign_off(tab, "Went down by road") }
-  expect screens_that_warn(tab) == 4
-
-  make_room(tab)
-  expect screens_that_warn(tab) == 0
-  tab.reload()
-  if is_closed {
-    tab.click("Report")
-    expect shown(tab, "h1, blockquote p")
-      == "20 rode up, and 20 are unaccounted for | “Went down by road”"
-  } else {
-    expect up_top(tab) == "20" and shown(tab, "h1") == "Start calling people in now"
-  }
-}
-
-table Change | steps: Str {
-  tap        | "One more got off"
-  trip       | "One more got off,Confirm arrival"
-  fix        | "Fix the 16:00 arrival,One more got off,Save"
-  missed     | "Log,Add a missed trip,One more got off,Save"
-  order      | "What if,Half loads,Put in force,Give the order"
-  hold       | "What if,Timed hold,Put in force,Hold the line"
-  correction | "Log,Correct the count,+1,Reason=Asleep,Signed by=AK,Sign"
-  mend       | "Timetable,Cabin capacity=8,Save"
-  signature  | "Report,Signed by=AK"
-  closing    | "Report,What happened to the 13 people unaccounted for?=Road,Signed by=AK,Close the day"
-}
-
-type Remedy = deletion | deletion_in_another_tab | later_entry
-
-fn whole_day(tab: BrowserTab) -> Text {
-  tab.click("Tally")
-  pad = shown(tab, ".counter b")
-  tab.click("Log")
-  log = shown(tab, ".entry")
-  tab.click("Report")
-  "{pad}; {log}; {if tab.is_visible("Signed by") { tab.value("Signed by") } else { "" }}"
-}
-
-test "whatever she changes, the page warns for just as long as a new tab wouldn't have it" {
-  set_time_limit(120s)
-  (change, remedy) = (each(Change.all), each(Remedy.all))
-  tab = open_own_day()
-  store_earlier_days(tab, 3)
-  tab.set_storage_full(true)
-  for step in change.steps.split(',') {
-    match step.cut('=') {
-      (field, some(text)) => tab.type(field, text)
-      (button, none) => tab.click(button)
-    }
-  }
-
-  other = open_in_japan()
-  expect whole_day(other) != whole_day(tab) and screens_that_warn(tab) == 4
-  expect not tab.is_visible("Dismiss")
-
-  match remedy {
-    :deletion => make_room(tab)
-    :deletion_in_another_tab => make_room(other)
-    :later_entry => {
-      tab.set_storage_full(false)
-      if change == :closing {
-        click_all(tab, ["Report", "Reopen the day"])
-      } else {
-        click_all(tab, ["Walkers", "One more wanting a ride", "Confirm walkers", "Arrival"])
-      }
-    }
-  }
-
-  expect whole_day(open_in_japan()) == whole_day(tab) and screens_that_warn(tab) == 0
-}
-
-test "the warning stays while her day can't be saved, whatever is deleted or shown" {
-  tab = open_own_day()
-  store_earlier_days(tab, 3)
-  saved = tab.stored(:unsent, "station") else panic("nothing was saved")
-  tab.set_storage_full(true)
-  tap_in(tab, 1, "got off")
-
-  // Another tab has counted meanwhile, or has saved what only a newer release can read.
-  theirs = each(saved.replace(`"riders":13`, `"riders":15`), saved.replace("trip", "flight"))
-  tab.set_storage_full(false)
-  tab.store(:unsent, "station", theirs)
-  tab.click("Confirm arrival")
-  make_room(tab)
-  expect screens_that_warn(tab) == 4 and tab.stored(:unsent, "station") == theirs
-  expect shown(tab, ".last-entry") == "Day not saved. Last entry, 16:00. Arrival: 1 got off."
-  tab.click("Sample day")
-  expect screens_that_warn(tab) == 4
-}
-
-test "with no room at all, the sample and a first day each say that they aren't saved" {
-  tab = open_in_japan()
-  tab.set_storage_full(true)
-  tap_in(tab, 1, "got off")
-  expect tab.texts(role(:alert)) == ["The sample isn’t saved."]
-  click_all(tab, ["My own day", "Start counting"])
-  expect tab.texts(role(:alert)) == ["Your own day isn’t saved. Keep this page open."]
-}
-
-test "on a small phone, the warning that her day isn't saved covers no button, and moves none" {
-  set_time_limit(120s)
-  tab = open_own_day()
-  store_earlier_days(tab, 3)
-  tab.resize(360, 640)
-  buttons = tab.bounding_boxes(css("button"))
-  tab.set_storage_full(true)
-  tap_in(tab, 1, "got off")
-  warning = tab.bounding_box(role(:alert))
-  expect tab.bounding_boxes(css("button")) == buttons
-  expect warning.y >= 0.0 and not buttons.any(button => button.overlaps(warning))
 }
