@@ -2,7 +2,7 @@
 import clock { FakeClock }
 import test_tabs { BrowserTab, css, open_tab, role, wait }
 import time
-import ./steps { click_all, shown, sign_off }
+import ./steps { click_all, open_own_day, shown, sign_off, tap_in }
 
 with test_tabs, Clock = FakeClock()
 
@@ -41,6 +41,39 @@ fn behind(phone: Str, log: Str) -> Text {
 }
 
 const check_clock = "urgent: Check the phone’s clock"
+
+test "her own day runs by her timetable and the phone's clock" {
+  tab = open_own_day()
+  tab.reload()
+  expect shown(tab, ".last-entry") == "Last entry, 16:00. Arrival: 13 got off."
+  expect shown(tab, "h1") == "Start calling people in at 16:25"
+  wait(25m + 10s)
+  expect shown(tab, "h1") == "Start calling people in now"
+  wait(21m)
+  expect shown(tab, "h1") == "Call them in now: 1 won’t fit"
+}
+
+test "an entry takes the phone's time, even if the page's clock hasn't caught up" {
+  tab = open_own_day()
+  tap_in(tab, 1, "got off")
+
+  // The page looks at the clock every five seconds from when it loads.
+  wait(58s)
+  tab.reload()
+  wait(3s)
+  expect shown(tab, ".clock time") == "16:00"
+  tab.click("Confirm arrival")
+  expect shown(tab, ".last-entry") == "Last entry, 16:01. Arrival: 1 got off."
+}
+
+test "the clock keeps running on a day that was started while the phone's date was ahead" {
+  tab = open_own_day()
+  saved = tab.stored(:unsent, "station") else panic("nothing was saved")
+  tab.store(:unsent, "station", saved.replace("2027-03-02", "2027-03-03"))
+  wait(47m + 10s)
+  expect shown(tab, ".clock .kicker, .clock time, h1")
+    == "Mar 3, 2027 | 16:47 | Call them in now: 1 won’t fit"
+}
 
 test "a clock that has reset is pointed out, and the headline isn't calm, then or later" {
   tab = open_when_phone_says("2000-01-01T00:00", [thirteen_at_four])

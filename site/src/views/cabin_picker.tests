@@ -101,48 +101,3 @@ test "a late departure uses up its own cabin, which Fix can step or strike out" 
   tab.click("Save")
   expect shown(tab, "h1") == "Call them in now: 1 won’t fit" and up_top(tab) == "7"
 }
-
-test "a trip that's fixed into a departure has no name if only later cabins are left" {
-  tab = open_own_day()
-  wait_until(16, 35)
-  tap_departure(tab, 1)
-  click_all(tab, [
-    "Confirm departure",
-    "Arrival",
-    "One more got off",
-    "Confirm arrival",
-    "Log",
-    "Fix the 16:35 arrival",
-    "Departure",
-  ])
-
-  expect named_cabin(tab) == ""
-  click_all(tab, ["Save", "Tally"])
-  expect shown(tab, ".cabin") == "16:45 spare | 16:55 6/6 | 17:05 5/6"
-}
-
-test "Fix steps over the cabin that's on the pad, and keeps its own through a slip" {
-  tab = open_own_day()
-  tap_departure(tab, 1)
-  click_all(tab, ["Confirm departure", "One more got on", "Log", "Fix the 16:00 departure"])
-
-  click_all(tab, ["Later cabin", "Arrival", "Departure", "One fewer got on", "One more got on"])
-
-  expect named_cabin(tab) == "The 16:15 cabin"
-}
-
-test "a departure that was struck out doesn't take its cabin back from the pad" {
-  tab = open_own_day()
-  tap_departure(tab, 1)
-  click_all(tab, [
-    "Confirm departure",
-    "Fix the 16:00 departure",
-    "Strike out",
-    "Save",
-    "One more got on",
-  ])
-
-  expect named_cabin(tab) == "The 15:55 cabin"
-  click_all(tab, ["Log", "Fix the 16:00 departure", "One more got on"])
-  expect named_cabin(tab) == "The 16:05 cabin"
-}

@@ -1,5 +1,5 @@
 import test_tabs { BrowserTab, css, open_tab, wait }
-import ../steps { click_all, open_own_day, set_clock, shown, tap_in, up_top }
+import ../steps { click_all, open_own_day, set_clock, shown, sign_off, tap_in, up_top }
 
 with test_tabs
 
@@ -156,4 +156,15 @@ test "just after a Clear, a missed trip can be seen and counted" {
   tab.point_at(css(".main b"), 5.0, 5.0)
   tap_in(tab, 4, "got off")
   expect shown(tab, ".counter b") == "4 | 0"
+}
+
+test "a Clear can't be undone once the day is closed, or on the next one" {
+  tab = open_own_day()
+  click_all(tab, ["Five more got off", "Clear", "One more got off", "Clear"])
+  expect tab.count("Undo") == 1
+  sign_off(tab, "Went down by road")
+  tab.click("Tally")
+  expect tab.count("Undo") == 0
+  click_all(tab, ["Start a new day", "Start counting", "Tally"])
+  expect tab.count("Undo") == 0 and shown(tab, ".counter b") == "0 | 0"
 }

@@ -1,5 +1,8 @@
 import test_tabs { css }
-import ../steps { click_all, give_order, mend, open_empty_day, open_own_day, shown, tap_in, up_top }
+import ../steps {
+  click_all, give_order, mend, open_empty_day, open_in_japan, open_own_day, open_setup, shown,
+  tap_in, up_top,
+}
 
 with test_tabs
 
@@ -77,4 +80,46 @@ test "a mend before the day's first entry isn't logged" {
   expect shown(tab, ".dial output") == "17:05 | 60"
   tab.click("Log")
   expect tab.is_visible("Nothing has been recorded yet.")
+}
+
+test "a mistyped timetable can be mended, but not to below a load that has left" {
+  tab = open_own_day()
+  click_all(tab, ["Departure", "Five more got on", "Confirm departure", "Timetable"])
+
+  tab.type("Cabin capacity", "4")
+  tab.click("Save")
+  expect shown(tab, ".refusal").starts_with("The log already has a larger load.")
+  tab.type("Cabin capacity", "60")
+  tab.click("Save")
+  expect shown(tab, ".deck") == "Bringing 8 people down takes the last cabin, at 17:05."
+}
+
+test "a mended last cabin is in force, even after an order for lighter loads" {
+  tab = open_own_day()
+  give_order(tab, ["Lighter loads"])
+  tab.click("Timetable")
+  tab.type("Last cabin down", "16:05")
+  expect tab.is_visible("With your last order, that’s 5 to a cabin, last cabin at 16:05.")
+  tab.click("Save")
+  expect shown(tab, "h1, .dial output") == "Call them in now: 8 won’t fit | 16:05 | 5"
+}
+
+test "a timetable has to be whole, and in order" {
+  tab = open_setup()
+  tab.type("Last cabin down", "08:00")
+  tab.click("Start counting")
+  expect shown(tab, ".refusal") == "The last cabin has to leave after the line opens."
+  tab.type("Cabin capacity", "")
+  tab.click("Start counting")
+  expect shown(tab, ".refusal") == "Fill in every field."
+}
+
+test "the sample's timetable can't be saved over a day that another tab has started" {
+  tab = open_setup()
+  other = open_in_japan()
+  other.click("My own day")
+  other.type("Cabin capacity", "6")
+  click_all(other, ["Start counting", "What if"])
+  if tab.is_visible("Save") { tab.click("Save") }
+  expect shown(other, ".dial output") == "17:30 | 6"
 }

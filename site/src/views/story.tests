@@ -55,3 +55,12 @@ test "no button moves when the warning comes or goes" {
   expect tab.is_visible("1 on the pad, not yet counted")
   expect tab.bounding_boxes(css(".controls button")) == dials
 }
+
+test "the headline changes color on time, on both screens that show it" {
+  tab = open_own_day()
+  tab.click(each("Tally", "What if"))
+  for (pause, tone) in [(24m + 50s, "calm"), (20s, "urgent"), (20m, "urgent"), (1m, "alarm")] {
+    wait(pause)
+    expect tab.attribute(css("h1"), "data-tone") == tone
+  }
+}

@@ -1,5 +1,5 @@
-import test_tabs { css, open_tab }
-import ../steps { give_order, shown, tap_in }
+import test_tabs { css, open_tab, wait }
+import ../steps { click_all, give_order, mend, open_in_japan, open_own_day, shown, tap_in, up_top }
 
 with test_tabs
 
@@ -45,4 +45,33 @@ test "an order holds back a departure that was already counted, until it's lifte
   give_order(tab, ["As usual"])
   tab.click("Tally")
   expect tab.is_enabled("Confirm departure")
+}
+
+test "a hopeful trial doesn't calm the tally's headline" {
+  tab = open_own_day()
+  wait(47m)
+  click_all(tab, ["What if", "Close later", "Close later", "Close later"])
+  expect shown(tab, ".story .kicker, h1")
+    == "Only a trial: nothing has changed | Start calling people in at 16:55"
+  tab.click("Tally")
+  expect shown(tab, "h1") == "Call them in now: 1 won’t fit"
+}
+
+test "a trial from the sample doesn't calm her own day's headline" {
+  tab = open_own_day()
+  wait(47m)
+  click_all(tab, ["Sample day", "What if", "Half loads", "My own day"])
+  expect shown(tab, "h1, .dial output") == "Call them in now: 1 won’t fit | 17:05 | 6"
+}
+
+test "a trial outlasts the clock and a trip, but not a mended timetable" {
+  tab = open_own_day()
+  click_all(tab, ["What if", "Close later"])
+  wait(1m)
+  other = open_in_japan()
+  click_all(other, ["One more got off", "Confirm arrival"])
+  expect up_top(tab) == "14" and shown(tab, ".dial output") == "17:15 | 6"
+
+  mend(tab, "Cabin capacity", "1")
+  expect shown(tab, "h1, .dial output") == "Call them in now: 7 won’t fit | 17:05 | 1"
 }
