@@ -190,3 +190,30 @@ test "a day that was saved before cabins had names opens as it was, and its depa
   expect shown(tab, ".entry")
     == "Departure 4 got on | Departure 2 got on (was 3 got on) | Arrival 13 got off"
 }
+
+test "a day with a missed trip and a later date's entries opens, and is saved again as it was" {
+  tab = open_next_morning(open_own_day())
+  late = `"late":{"date":"2027-03-03","minute":530}`
+  log = `{"at":960,"event":{"trip":{"tally":{"kind":"arrival","riders":13,"walking_down":0}}}},`
+    + `{"at":970,"event":{"trip":{"tally":{"kind":"on_foot","riders":2,"walking_down":0},`
+    + `"added":{"at":1439,`
+    + late
+    + `}}}},`
+    + `{"at":1439,"event":{"correction":{"change":-1,"reason":"Recount","signed_by":"AK"}},`
+    + late
+    + `}`
+  saved =
+    `{"current":{"id":"f0a8375f","date":"2027-03-02","shift":{"day":{"timetable":{"opens":540,`
+      + `"interval":10,"notice":20,"service":{"capacity":6,"last_cabin":1025}},"log":[`
+      + log
+      + `]},`
+      + `"unconfirmed":[],"unsigned":{"explanation":"","name":""}}}}`
+  tab.store(:unsent, "station", saved)
+  tab.reload()
+  click_all(tab, ["One more got off", "Clear", "Report"])
+  expect tab.texts(css(".notes li")) == [
+    "16:10 Walkers: 2 wanting a ride (added on March 3, 08:50)",
+    "March 3, 08:50 Correction: −1, “Recount”, signed AK",
+  ]
+  expect json.equals(tab.stored(:unsent, "station") else "", saved)
+}

@@ -9,6 +9,9 @@ pub fn up_top(tab: BrowserTab) -> Text { shown(tab, ".present b") }
 
 pub fn named_cabin(tab: BrowserTab) -> Text { shown(tab, ".cabin-picker output") }
 
+// What a trip's form says under its counts.
+pub fn verdict(tab: BrowserTab) -> Text { shown(tab, "dialog form > p") }
+
 pub fn click_all(tab: BrowserTab, labels: [Str]) {
   for label in labels { tab.click(label) }
 }

@@ -1,5 +1,5 @@
 import test_tabs { css, open_tab }
-import ../steps { click_all, set_clock, shown }
+import ../steps { click_all, open_in_japan, open_own_day, set_clock, shown, sign_off }
 
 with test_tabs
 
@@ -25,4 +25,15 @@ test "a correction can't take away more people than there are" {
   set_clock(tab, 9, 5)
   click_all(tab, ["Log", "Correct the count", "−5"])
   expect shown(tab, ".sum") == "−2 makes it 0 up top"
+}
+
+test "if another tab closes the day, a correction stays, and can't be signed" {
+  tab = open_own_day()
+  click_all(tab, ["Log", "Correct the count", "+1"])
+  tab.type("Reason", "Asleep")
+  tab.type("Signed by", "AK")
+  sign_off(open_in_japan(), "Went down by road")
+  tab.click("Sign")
+  expect shown(tab, "dialog .refusal") == "The day is closed. To go on, reopen it under Report."
+  expect shown(tab, ".ledger :last-child dd") == "13"
 }

@@ -1,8 +1,8 @@
 import test_tabs { BrowserTab, css, wait }
 import ../rules/minutes { hm }
 import ../steps {
-  click_all, confirm_departure, correct, count_missed, open_in_japan, open_own_day, shown, sign_off,
-  wait_until,
+  click_all, confirm_departure, correct, count_missed, named_cabin, open_in_japan, open_own_day,
+  shown, sign_off, tap_departure, wait_until,
 }
 
 with test_tabs
@@ -41,6 +41,21 @@ test "a missed trip that's after every correction is saved at once" {
   count_missed(tab, "Departure", 6, "got on", hm(16, 11))
   tab.click("Save")
   expect count(tab) == "1"
+}
+
+test "a missed trip asks only if it changes the number up top" {
+  tab = open_own_day()
+  wait_until(16, 10)
+  correct(tab, ["+5"], "From the hut")
+  wait_until(16, 20)
+  count_missed(tab, "Arrival", 2, "got off", hm(16, 5))
+  click_all(tab, ["One more of them walking down", "One more of them walking down", "Save"])
+  expect tab.count(css("dialog")) == 0 and count(tab) == "18"
+  count_missed(tab, "Walkers", 5, "wanting a ride", hm(16, 5))
+  tab.click("Save")
+  expect question(tab) == "Correction at 16:10: +5, “From the hut”, signed AK {advice}"
+  tab.click("Save anyway")
+  expect count(tab) == "23"
 }
 
 test "a fix asks in the same way, unless it changes only the cabin" {
@@ -91,6 +106,17 @@ test "the question outlasts another tab's trip, but not a closing or another day
   expect tab.is_visible("Save anyway")
   if each(true, false) { other.click("Sample day") } else { sign_off(other, "Went by road") }
   expect not tab.is_visible("Save anyway")
+}
+
+test "the question goes if another tab takes the cabin that a missed departure was named for" {
+  tab = open_own_day()
+  wait_until(16, 20)
+  correct(tab, ["+1"], "Asleep")
+  count_missed(tab, "Departure", 2, "got on", hm(16, 16))
+  tab.click("Save")
+  expect tab.is_visible("Save anyway") and named_cabin(tab) == "The 16:15 cabin"
+  tap_departure(open_in_japan(), 1)
+  expect not tab.is_visible("Save anyway") and named_cabin(tab) == "The 16:05 cabin"
 }
 
 test "on a phone, a double tap on Save isn't a yes, however long the question is" {

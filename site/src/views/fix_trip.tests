@@ -1,7 +1,7 @@
-import test_tabs { css, open_tab }
+import test_tabs { css, open_tab, wait }
 import ../steps {
-  click_all, correct, give_order, mend, named_cabin, open_own_day, set_clock, shown, tap_departure,
-  tap_in, up_top, wait_until,
+  click_all, correct, give_order, mend, named_cabin, open_in_japan, open_own_day, set_clock, shown,
+  sign_off, tap_departure, tap_in, up_top, verdict, wait_until,
 }
 
 with test_tabs
@@ -132,4 +132,35 @@ test "a fix is dropped if another tab takes its trip away" {
   expect first.is_visible("Save")
   set_clock(second, 10, 0)
   expect not first.is_visible("Save") and up_top(first) == "30"
+}
+
+test "a fix is dropped if another tab fixes its trip first" {
+  tab = open_own_day()
+  click_all(tab, ["Fix the 16:00 arrival", "One more got off"])
+  click_all(open_in_japan(), ["Fix the 16:00 arrival", "One fewer got off", "Save"])
+  expect tab.count(css("dialog")) == 0
+  expect shown(tab, ".last-entry") == "Last entry, 16:00. Arrival: 12 got off (was 13 got off)."
+}
+
+test "if another tab closes the day, a fix stays, and can't be saved" {
+  tab = open_own_day()
+  click_all(tab, ["Fix the 16:00 arrival", "One more got off"])
+  sign_off(open_in_japan(), "Went down by road")
+  expect verdict(tab) == "The day is closed. To go on, reopen it under Report."
+  expect tab.is_disabled("Save") and up_top(tab) == "13"
+}
+
+test "on a phone, no button moves as the cabin's row comes and goes" {
+  set_time_limit(120s)
+  (width, height) = each((360, 640), (390, 780))
+  tab = open_own_day()
+  tab.resize(width, height)
+  tab.click("Fix the 16:00 arrival")
+  wait(1s)
+  buttons = css("dialog .counter button, dialog footer button")
+  places = tab.bounding_boxes(buttons)
+  for (step, cabin) in [("Departure", "The 15:55 cabin"), ("Strike out", "")] {
+    tab.click(step)
+    expect named_cabin(tab) == cabin and tab.bounding_boxes(buttons) == places
+  }
 }

@@ -32,3 +32,15 @@ test "on a phone, the longest date leaves room to read the entries" {
   expect tab.bounding_boxes(css(".entry")).map(box => box.width >= 90.0) == [true, true]
   expect not tab.overflows_horizontally(css("html"))
 }
+
+test "the log stays on its page through a fix" {
+  tab = open_tab("/")
+  tab.click("Log")
+  expect tab.count(css(".entry")) == 25 and tab.screen().contains("of 51")
+  click_all(tab, ["Next page", "Next page"])
+  expect shown(tab, ".entry") == "Arrival 4 got off, 2 of them walking down"
+  click_all(tab, ["Fix the 09:00 arrival", "One more got off", "Save"])
+  expect shown(tab, "dialog.confirm p").starts_with("Correction at 12:20: −3")
+  tab.click("Save anyway")
+  expect shown(tab, ".ledger :last-child dd, .running") == "174 | 3"
+}

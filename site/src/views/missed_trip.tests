@@ -2,8 +2,8 @@ import test_tabs { BrowserTab, css, open_tab, wait }
 import ../rules/minutes { hm }
 import ../steps {
   click_all, confirm_departure, count_missed, dial_time, hold_until_further_notice, named_cabin,
-  open_in_japan, open_next_morning, open_own_day, set_clock, shown, sign_off, tap_departure, tap_in,
-  up_top, wait_until,
+  open_in_japan, open_next_morning, open_own_day, put_hold_in_force, set_clock, shown, sign_off,
+  tap_departure, tap_in, try_hold, up_top, verdict, wait_until,
 }
 
 with test_tabs
@@ -14,8 +14,6 @@ fn open_after_departure(riders: Int, hour: Int, minute: Int) -> BrowserTab {
   confirm_departure(tab, riders)
   tab
 }
-
-fn verdict(tab: BrowserTab) -> Text { shown(tab, "dialog form > p") }
 
 test "a missed departure is logged at its own time, and says when it was added, even once fixed" {
   tab = open_own_day()
@@ -203,4 +201,49 @@ test "on a small phone the buttons suit a glove, and stay put through every refu
       expect box.width >= 48.0 and box.height >= 48.0 and 0.0 <= box.y <= 640.0 - box.height
     }
   }
+}
+
+test "a stepped cabin outlasts a slip onto Arrival, and nothing outlasts Cancel" {
+  tab = open_own_day()
+  wait_until(16, 30)
+  count_missed(tab, "Departure", 2, "got on", hm(16, 16))
+  expect named_cabin(tab) == "The 16:15 cabin"
+  click_all(tab, ["Earlier cabin", "Arrival"])
+  expect named_cabin(tab) == ""
+  tab.click("Departure")
+  expect named_cabin(tab) == "The 16:05 cabin"
+  click_all(tab, ["Cancel", "Add a missed trip"])
+  expect shown(tab, ".kinds [aria-pressed=true], .counter b, .time-dial output")
+    == "Arrival | 0 | 0 | 16:30"
+}
+
+const held_then = "The line was held then. Change the time, or step to a cabin due before the hold."
+
+test "a missed departure with no name is refused during a hold, and saved just before it" {
+  tab = open_after_departure(1, 16, 5)
+  try_hold(tab, hm(16, 10), hm(16, 30))
+  put_hold_in_force(tab)
+  wait_until(16, 40)
+  count_missed(tab, "Departure", 2, "got on", hm(16, 12))
+  expect named_cabin(tab) == "" and verdict(tab) == held_then and tab.is_disabled("Save")
+  dial_time(tab, "Time", hm(16, 9))
+  expect named_cabin(tab) == ""
+  click_all(tab, ["Save", "Tally"])
+  expect up_top(tab) == "10"
+}
+
+test "a departure during a hold that was lifted late is added for an earlier cabin, and fixed" {
+  tab = open_own_day()
+  wait_until(16, 10)
+  hold_until_further_notice(tab)
+  wait_until(16, 40)
+  click_all(tab, ["Lift the hold until further notice", "Lift the hold"])
+  count_missed(tab, "Departure", 6, "got on", hm(16, 25))
+  expect named_cabin(tab) == "The 16:25 cabin" and verdict(tab) == held_then
+  click_all(tab, ["Earlier cabin", "Earlier cabin", "Save"])
+  click_all(tab, ["Fix the 16:25 departure", "Later cabin", "Later cabin", "Save"])
+  expect tab.texts(css(".entry"))[1]
+    == "Departure 6 got on the 16:25 (was 6 got on the 16:05; added at 16:40)"
+  tab.click("Tally")
+  expect up_top(tab) == "7"
 }

@@ -1,5 +1,7 @@
 import test_tabs { BrowserTab, css, open_tab, wait }
-import ../steps { click_all, open_own_day, set_clock, shown, sign_off, tap_in, up_top }
+import ../steps {
+  click_all, open_own_day, set_clock, shown, sign_off, tap_departure, tap_in, up_top,
+}
 
 with test_tabs
 
@@ -64,6 +66,17 @@ test "undoing a Clear keeps the people who were counted since" {
   tab = open_tab("/")
   click_all(tab, ["Five more got off", "Clear", "One more got off", "Undo"])
   expect shown(tab, ".counter b") == "6 | 0"
+}
+
+test "Undo brings a count back under its own kind, and the pad stays where it is" {
+  tab = open_own_day()
+  click_all(tab, ["Five more got off", "Clear"])
+  tap_departure(tab, 2)
+  tab.click("Undo")
+  expect shown(tab, ".kinds [aria-pressed=true], .counter b") == "Departure | 2 | 0"
+  expect shown(tab, ".on-pad") == "5 on the pad, not yet counted"
+  tab.click("Arrival")
+  expect shown(tab, ".counter b") == "5 | 0" and up_top(tab) == "13"
 }
 
 test "Undo brings back the latest count first, and each for ten seconds" {

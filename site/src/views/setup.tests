@@ -123,3 +123,13 @@ test "the sample's timetable can't be saved over a day that another tab has star
   if tab.is_visible("Save") { tab.click("Save") }
   expect shown(other, ".dial output") == "17:30 | 6"
 }
+
+test "a mend is dropped if another tab saves one first" {
+  tab = open_own_day()
+  tab.click("Timetable")
+  tab.type("Cabin capacity", "60")
+  mend(open_in_japan(), "Cabin capacity", "8")
+  expect tab.count(css("dialog")) == 0
+  expect shown(tab, ".last-entry") == "Last entry, 16:00. Timetable mended: capacity from 6 to 8."
+  expect shown(tab, "h1") == "Start calling people in at 16:35"
+}
