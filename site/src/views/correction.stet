@@ -1,27 +1,21 @@
-import widgets/dialog
 import ../desk
 import ../rules/entries { Adjustment, Correction, Words, max_headcount }
 import ../rules/wording { explain, signed }
+import ./dialog_button { DialogButton }
 
 pub view CorrectionButton() {
   var is_open = false
 
-  // Another tab can switch days under the dialog, and practice mustn't be signed into a real log.
-  task close_if_day_changes {
-    restart on desk.which_day
-
-    @is_open = false
-  }
-
-  <button class="large primary" disabled={desk.day.is_closed()} on.click={@is_open = true}>
-    "Correct the count"
-  </button>
-  if @is_open {
-    <dialog.AlertDialog aria-label="Correction" on.close={@is_open = false}>
-      <h2>"Sign a correction"</h2>
-      <CorrectionForm on.done={@is_open = false}/>
-    </dialog.AlertDialog>
-  }
+  <DialogButton
+    class="large primary"
+    disabled={desk.day.is_closed()}
+    label="Correct the count"
+    name="Correction"
+    heading="Sign a correction"
+    is_open={edit @is_open}
+  >
+    <CorrectionForm on.done={@is_open = false}/>
+  </DialogButton>
 }
 
 view CorrectionForm(on.done) {

@@ -1,5 +1,4 @@
 // Adding a trip that she missed. It's counted apart from the pad, which keeps its own counts.
-import widgets/dialog
 import ../desk
 import ../rules/corrections { corrections_if_missed }
 import ../rules/entries { Added, Tally }
@@ -8,25 +7,22 @@ import ../rules/naming { cabin_if_missed, free_cabins }
 import ../rules/wording { explain }
 import ./cabin_picker { CabinPicker }
 import ./counters { Counters, KindPicker }
+import ./dialog_button { DialogButton }
 import ./double_count { agrees_despite }
 import ./time_dial { TimeDial }
 
 pub view MissedTripButton() {
   var is_open = false
 
-  task close_if_day_changes {
-    restart on desk.which_day
-
-    @is_open = false
-  }
-
-  <button class="large" on.click={@is_open = true}>"Add a missed trip"</button>
-  if @is_open {
-    <dialog.AlertDialog aria-label="Missed trip" on.close={@is_open = false}>
-      <h2>"A missed trip"</h2>
-      <MissedTripForm on.done={@is_open = false}/>
-    </dialog.AlertDialog>
-  }
+  <DialogButton
+    class="large"
+    label="Add a missed trip"
+    name="Missed trip"
+    heading="A missed trip"
+    is_open={edit @is_open}
+  >
+    <MissedTripForm on.done={@is_open = false}/>
+  </DialogButton>
 }
 
 view MissedTripForm(on.done) {
