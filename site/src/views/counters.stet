@@ -1,4 +1,4 @@
-// The big buttons, which are used both to tally a trip and to fix one.
+// The big buttons, with which she tallies a trip, fixes one or adds one that she missed.
 import icons { Icon }
 import ../rules/entries { Headcount, Kind, Tally, max_headcount }
 import ../rules/wording { kind_name, riders_label, walking_label }
