@@ -5,8 +5,8 @@ import storage
 import time
 import ./filing
 import ./rules/day { Day }
-import ./rules/entries { Added, Closing, Event, Hold, Kind, Tally, Timetable }
-import ./rules/minutes { LocalTime, Minute, hm }
+import ./rules/entries { Closing, Event, Hold, Kind, Tally, Timetable }
+import ./rules/minutes { LocalTime, Minute, Stamp, hm }
 import ./rules/sample { Sample, final_minute }
 import ./rules/shift { Shift, Unsigned }
 import ./rules/station_day { StationDay }
@@ -43,12 +43,12 @@ pub live which_day = @real_day.map(own => (own.date, own.id))
 
 pub live shift = @real_day?.shift else @practice.value.shift
 pub live day = @shift.day
-pub live now: Minute = @real_day?.now(@phone) else @practice.value.clock
-pub live later_date: LocalTime? = @real_day?.late(@phone)
+pub live stamp = @real_day?.stamp(@phone) else Stamp(@practice.value.clock)
+pub live now: Minute = @stamp.at
 pub live log_ahead: LocalTime? = @real_day?.log_ahead_of(@phone)
 
 // The cabin that has riders on the pad.
-pub live boarding: Minute? = @shift.to_confirm(:departure, @later_date).cabin
+pub live boarding: Minute? = @shift.to_confirm(:departure, @stamp).cabin
 
 // A deleted report may have made room. Unlike `set`, `change` overwrites no other tab's save.
 task save_what_had_no_room {
@@ -68,55 +68,48 @@ task save_what_had_no_room {
 }
 
 // Changes whichever day is showing.
-fn change_shift<E>(change: pure fn(edit Shift, Minute, LocalTime?) fails E) {
+fn change_shift<E>(change: pure fn(edit Shift, Stamp) fails E) {
   @phone = read_phone_clock()
-  at = @now
-  late = @later_date
+  when = copy @stamp
   if @real_day is none {
-    @practice.change(saved => change(edit saved.shift, at, late))
+    @practice.change(saved => change(edit saved.shift, when))
   } else {
     @station.change(saved => if edit saved.current is some(current) {
-      change(edit current.shift, at, late)
+      change(edit current.shift, when)
     })
   }
 }
 
-pub fn set_draft(tally: Tally) {
-  change_shift((edit it, at, late) => it.tap(tally, at, late: late))
-}
+pub fn set_draft(tally: Tally) { change_shift((edit it, when) => it.tap(tally, when)) }
 
-pub fn confirm(kind: Kind) {
-  change_shift((edit it, at, late) => it.confirm(kind, at, late: late))
-}
+pub fn confirm(kind: Kind) { change_shift((edit it, when) => it.confirm(kind, when)) }
 
 // Trips and closings go by `confirm`, `add_missed` and `close`, which mind what's on the pad.
 pub fn record(event: Event) {
   proved require event is :correction(_) | :order(_) | :lift(_) | :reopening
 
-  change_shift((edit it, at, late) => it.day.record(at, event, late: late))
+  change_shift((edit it, when) => it.day.record(when, event))
 }
 
 pub fn hold_line(tried: Hold) {
-  change_shift((edit it, at, late) => it.day.hold_line(at, tried, late: late))
+  change_shift((edit it, when) => it.day.hold_line(when, tried))
 }
 
 pub fn fix_trip(index: Size, tally: Tally) {
-  change_shift((edit it, _, _) => it.day.fix_trip(index, tally))
+  change_shift((edit it, _) => it.day.fix_trip(index, tally))
 }
 
-pub fn add_missed(trip_at: Minute, tally: Tally) {
-  change_shift((edit it, at, late) => it.add_missed(trip_at, tally, Added { at, late }))
+pub fn add_missed(at: Minute, tally: Tally) {
+  change_shift((edit it, when) => it.add_missed(at, tally, when))
 }
 
 pub fn fix_timetable(timetable: Timetable) {
-  change_shift((edit it, at, late) => it.day.fix_timetable(at, timetable, late: late))
+  change_shift((edit it, when) => it.day.fix_timetable(when, timetable))
 }
 
-pub fn set_unsigned(form: Unsigned) { change_shift((edit it, _, _) => it.unsigned = copy form) }
+pub fn set_unsigned(form: Unsigned) { change_shift((edit it, _) => it.unsigned = copy form) }
 
-pub fn close(closing: Closing) {
-  change_shift((edit it, at, late) => it.close(closing, at, late: late))
-}
+pub fn close(closing: Closing) { change_shift((edit it, when) => it.close(closing, when)) }
 
 pub data NoRoom {}
 

@@ -148,8 +148,8 @@ test "a long day of the largest cabins still adds up" {
   service = Service { capacity: 250, last_cabin: hm(18, 0) }
   var long = Day(Timetable { opens: hm(6, 0), interval: 2, notice: 15, service })
   for at in hm(6, 0)..hm(16, 0) by 2 {
-    long.record(at, trip(:arrival, 250))
-    long.record(at, trip(:departure, 245))
+    long.record(Stamp(at), trip(:arrival, 250))
+    long.record(Stamp(at), trip(:departure, 245))
   }
 
   tab = open_own_day()

@@ -3,6 +3,7 @@ import test_tabs { BrowserTab, css }
 import time
 import ./rules/entries { Closing }
 import ./rules/helpers { new_day, trip }
+import ./rules/minutes { Stamp }
 import ./rules/shift { Shift }
 import ./steps {
   click_all, open_in_japan, open_own_day, open_setup, shown, sign_off, start_next_day, up_top,
@@ -13,8 +14,8 @@ with test_tabs
 // Each day has as many riders as it's days old, which tells their reports apart.
 fn saved_report(age: Int) -> Text {
   var filed = new_day()
-  filed.record(600, trip(:arrival, age, walking_down: age))
-  filed.record(1020, :closing(Closing { explanation: none, signed_by: "AK" }))
+  filed.record(Stamp(600), trip(:arrival, age, walking_down: age))
+  filed.record(Stamp(1020), :closing(Closing { explanation: none, signed_by: "AK" }))
   json.encode(StationDay { date: time.date(Clock.now() - 24h * age), shift: Shift { day: filed } })
 }
 

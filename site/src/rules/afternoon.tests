@@ -2,11 +2,11 @@
 // code with the rules.
 import json
 import ./day { Day }
-import ./entries { Added, Hold, Service, Tally, Timetable }
+import ./entries { Hold, Service, Tally, Timetable }
 import ./forecast { forecast }
 import ./headline { Tone, headline }
 import ./helpers { trip }
-import ./minutes { Minute }
+import ./minutes { Minute, Stamp }
 import ./naming { cabin_if_missed, free_cabins }
 import ./shift { Shift }
 
@@ -82,7 +82,7 @@ fn play(edit shift: Shift, edit model: Model, step: Step) {
       model.holds.retain(hold => later < (hold.until else 9999))
     }
     :tap => {
-      shift.tap(shift.draft(:departure).with_riders(1), now)
+      shift.tap(shift.draft(:departure).with_riders(1), Stamp(now))
       left = model.unused_and_unheld().filter(at => at <= 1439)
       if not model.is_loading { model.named = left.min_by(at => ((at - now).abs(), at)) }
       model.is_loading = true
@@ -98,11 +98,11 @@ fn play(edit shift: Shift, edit model: Model, step: Step) {
       }
 
       cabin = next else return
-      shift.tap(Tally { ..shift.draft(:departure), cabin: Minute.of(cabin) }, now)
+      shift.tap(Tally { ..shift.draft(:departure), cabin: Minute.of(cabin) }, Stamp(now))
       model.named = cabin
     }
     :confirm => {
-      shift.confirm(:departure, now) catch _ {}
+      shift.confirm(:departure, Stamp(now)) catch _ {}
       is_stopped =
         model.holds.any(hold => hold.from <= now and hold.from <= (model.named else 9999))
       if not model.is_loading or is_stopped or model.crowd == 0 { return }
@@ -115,22 +115,22 @@ fn play(edit shift: Shift, edit model: Model, step: Step) {
     :hold(starts_in, length) => {
       (from, until) = (now + starts_in, now + starts_in + length + 1)
       if until > 1439 { return }
-      shift.day.hold_line(now, Hold { from, until: Minute.of(until) })
+      shift.day.hold_line(Stamp(now), Hold { from, until: Minute.of(until) })
       model.holds.push(Stoppage { from, until })
     }
     :stop_line => {
-      shift.day.hold_line(now, Hold { from: now, until: none })
+      shift.day.hold_line(Stamp(now), Hold { from: now, until: none })
       model.holds.push(Stoppage { from: now, until: none })
     }
     :lift(which) => {
       if model.holds.is_empty() { return }
       index = which % model.holds.size
-      shift.day.record(now, :lift(shift.day.holds(now)[index]))
+      shift.day.record(Stamp(now), :lift(shift.day.holds(now)[index]))
       _ = model.holds.remove(index)
     }
     :mend(interval) => {
       model.timetable.interval = 2 + interval
-      shift.day.fix_timetable(now, model.timetable)
+      shift.day.fix_timetable(Stamp(now), model.timetable)
     }
   }
 }
@@ -138,7 +138,7 @@ fn play(edit shift: Shift, edit model: Model, step: Step) {
 fn add_missed(edit shift: Shift, edit model: Model, time: Minute) {
   named = cabin_if_missed(shift.day, time, shift.draft(:departure).cabin)
   tally = Tally { kind: :departure, riders: 1, cabin: named }
-  shift.add_missed(time, tally, Added { at: model.now }) catch _ {}
+  shift.add_missed(time, tally, Stamp(model.now)) catch _ {}
 
   var then = Model { ..model, gone: model.gone.filter(other => other.at <= time) }
   if time < model.now { then.holds = model.past_holds.get(time) else [] }
@@ -161,7 +161,7 @@ test "any afternoon agrees with the model" (steps: List<Step>, crowd: Few, is_ne
   service = Service { capacity, last_cabin: start + 24 }
   timetable = Timetable { opens: start + 1, interval: 4, notice: 3, service }
   var shift = Shift { day: Day(timetable) }, model = Model { now: start, timetable, crowd }
-  shift.day.record(start, trip(:on_foot, crowd))
+  shift.day.record(Stamp(start), trip(:on_foot, crowd))
   for step in steps {
     play(edit shift, edit model, step)
     boarding = shift.draft(:departure).cabin

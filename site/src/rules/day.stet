@@ -2,11 +2,11 @@
 // here, so its claims hold whatever the page does.
 import json { Json }
 import ./entries {
-  Added, Capacity, Closing, Entry, Event, Hold, Mend, Service, Tally, Timetable, Trip,
-  service_after, trip_changes_no_order, up_top,
+  Capacity, Closing, Entry, Event, Hold, Mend, Service, Tally, Timetable, Trip, service_after,
+  trip_changes_no_order, up_top,
 }
 import ./holds { from_now_on, is_on, standing_holds }
-import ./minutes { LocalTime, Minute }
+import ./minutes { Minute, Stamp }
 import ./pace { Pace }
 
 pub type Refusal =
@@ -134,6 +134,10 @@ pub fn Day.is_closed(self) -> Bool {
 
 pub fn Day.last_entry_at(self) -> Minute { @log.last()?.at else 0 }
 
+// The log stays in order. So if the clock has been put back, an entry takes the time of the one
+// before it, and is judged as of then.
+pub fn Day.time_of_next_entry(self, now: Minute) -> Minute { max(now, @last_entry_at()) }
+
 // The day as it stood at that time. It's none if a later fix or a missed trip has left that part
 // breaking a rule.
 pub fn Day.until(self, time: Minute) -> Day? {
@@ -158,7 +162,7 @@ pub fn Day.objection_to(self, now: Minute, event: Event) -> Refusal? {
   if @is_closed() { return :closed }
 
   rated = @timetable.service.capacity
-  at = max(now, @last_entry_at())
+  at = @time_of_next_entry(now)
   match event {
     :trip(trip) => {
       if objection_to_tally(trip.tally, @service().capacity) is some(refusal) { return refusal }
@@ -194,19 +198,19 @@ fn objection_to_count(count: Int) -> Refusal? {
   if count < 0 { :below_zero(-count) } else { none }
 }
 
-// If the clock has been put back, the entry takes the time of the one before it.
-pub fn Day.record(edit self, now: Minute, event: Event, late: LocalTime? = none) {
+pub fn Day.record(edit self, now: Stamp, event: Event) {
   claim if fails { identical(self, old self) }
   claim if succeeds {
-    @log == old @log + [Entry { at: max(now, old @last_entry_at()), event, late }]
+    @log
+      == old @log + [Entry { at: max(now.at, old @last_entry_at()), event, late: now.later_date }]
   }
 
   claim @timetable == old @timetable
 
-  claim fails == (old @objection_to(now, event) is not none)
+  claim fails == (old @objection_to(now.at, event) is not none)
 
   // A trip is refused for these reasons, and no other.
-  spec at = max(now, old @last_entry_at())
+  spec at = max(now.at, old @last_entry_at())
   claim if event is :trip(trip) {
     is_held_back = any hold in standing_holds(old @log, at) {
       hold.from <= at and hold.from <= (trip.tally.cabin else at)
@@ -242,13 +246,13 @@ pub fn Day.record(edit self, now: Minute, event: Event, late: LocalTime? = none)
 
   claim if event is :hold(_) | :lift(_) { up_top(@log) == up_top(old @log) }
 
-  if @objection_to(now, event) is some(refusal) { fail refusal }
-  @log.push(Entry { at: max(now, @last_entry_at()), event, late })
+  if @objection_to(now.at, event) is some(refusal) { fail refusal }
+  @log.push(Entry { at: @time_of_next_entry(now.at), event, late: now.later_date })
 }
 
 // Logs as much of the hold as is still to come.
-pub fn Day.hold_line(edit self, now: Minute, tried: Hold, late: LocalTime? = none) {
-  spec start = max(now, old @last_entry_at())
+pub fn Day.hold_line(edit self, now: Stamp, tried: Hold) {
+  spec start = max(now.at, old @last_entry_at())
   claim fails == (old @is_closed() or (tried.until is some(end) and end <= start))
   claim if fails { identical(self, old self) }
   claim up_top(@log) == up_top(old @log)
@@ -260,9 +264,9 @@ pub fn Day.hold_line(edit self, now: Minute, tried: Hold, late: LocalTime? = non
       and hold.from == if tried.until is none { start } else { max(start, tried.from) }
   }
 
-  rest = from_now_on(tried, max(now, @last_entry_at())) else fail Refusal.hold_over
+  rest = from_now_on(tried, @time_of_next_entry(now.at)) else fail Refusal.hold_over
   number = @log.count(entry => entry.event is :hold(_))
-  @record(now, :hold(Hold { ..rest, number }), late: late)
+  @record(now, :hold(Hold { ..rest, number }))
 }
 
 pub fn Day.objection_to_fix(self, index: Size, tally: Tally) -> Refusal? {
@@ -390,7 +394,7 @@ pub fn Day.objection_to_missed(self, at: Minute, tally: Tally, now: Minute) -> R
   if tally.change() < 0 and shortfall > 0 { :gone_uncounted(shortfall) } else { none }
 }
 
-pub fn Day.add_missed(edit self, at: Minute, tally: Tally, added: Added) {
+pub fn Day.add_missed(edit self, at: Minute, tally: Tally, added: Stamp) {
   claim if fails { identical(self, old self) }
   claim @timetable == old @timetable
 
@@ -442,7 +446,7 @@ pub fn Day.add_missed(edit self, at: Minute, tally: Tally, added: Added) {
 
 // This mends a timetable that was entered wrongly. It's taken to have been so since the morning, so
 // it also moves the limit for fixing an earlier departure. A change during the day is an order.
-pub fn Day.fix_timetable(edit self, now: Minute, timetable: Timetable, late: LocalTime? = none) {
+pub fn Day.fix_timetable(edit self, now: Stamp, timetable: Timetable) {
   claim if fails { identical(self, old self) }
   claim @timetable == if succeeds { timetable } else { old @timetable }
 
@@ -453,14 +457,19 @@ pub fn Day.fix_timetable(edit self, now: Minute, timetable: Timetable, late: Loc
 
   // No entry changes. Once there's one, a mend that changes anything is logged. If the last cabin
   // of an order has to move, a new order says so.
-  spec at = max(now, old @last_entry_at())
-  spec logged = Entry { at, event: :mend(Mend { was: old @timetable, became: timetable }), late }
+  spec at = max(now.at, old @last_entry_at())
+  spec logged = Entry {
+    at,
+    event: :mend(Mend { was: old @timetable, became: timetable }),
+    late: now.later_date,
+  }
+
   spec reissued = Service { capacity: load, last_cabin: timetable.service.last_cabin }
   claim if fails or (old @log).is_empty() or timetable == old @timetable {
     @log == old @log
   } else {
     @log == old @log + [logged]
-      or @log == old @log + [logged, Entry { at, event: :order(reissued), late }]
+      or @log == old @log + [logged, Entry { at, event: :order(reissued), late: now.later_date }]
   }
 
   // No cabin is promised after the mended last one, unless she has ordered the line to run late.
@@ -487,10 +496,10 @@ pub fn Day.fix_timetable(edit self, now: Minute, timetable: Timetable, late: Loc
   service = @service_if_mended(timetable)
   was = replace(edit @timetable, timetable)
   if was != timetable and not @log.is_empty() {
-    @record(now, :mend(Mend { was, became: timetable }), late: late)
+    @record(now, :mend(Mend { was, became: timetable }))
   }
 
-  if @service() != service { @record(now, :order(service), late: late) }
+  if @service() != service { @record(now, :order(service)) }
 }
 
 // An order for lighter loads repeats the timetable's last cabin, mistyped or not. So unless it was

@@ -2,7 +2,7 @@
 // capacity in force is stored anywhere: both are worked out from the entries.
 import json { Json }
 import unicode
-import ./minutes { LocalTime, Minute, time_text, when_text }
+import ./minutes { LocalTime, Minute, Stamp }
 
 pub const max_headcount = 999
 
@@ -35,11 +35,9 @@ pub data Tally {
   cabin: Minute? = none,
 } where cabin is none or (kind == :departure and riders > 0)
 
-// When a missed trip was put in the log. `at` and `late` are as in an Entry.
-pub data Added { at: Minute, late: LocalTime? = none }
-
-// A trip that has been fixed remembers how it was first recorded.
-pub data Trip { tally: Tally, original: Tally? = none, added: Added? = none }
+// A trip that has been fixed remembers how it was first recorded, and a missed one when it was
+// added.
+pub data Trip { tally: Tally, original: Tally? = none, added: Stamp? = none }
 
 // A correction is signed in both senses: it's a plus or a minus, and it bears a name.
 pub type Adjustment = Int where -max_headcount <= it <= max_headcount and it != 0
@@ -77,9 +75,9 @@ pub type Event =
 pub data Entry { at: Minute, event: Event, late: LocalTime? = none }
 pub Entry is Json
 
-pub fn Entry.time(self) -> Text { time_text(@at, @late) }
+pub fn Entry.time(self) -> Text { Stamp { at: @at, later_date: @late }.time_text() }
 
-pub fn Entry.when(self) -> Text { when_text(@at, @late) }
+pub fn Entry.when(self) -> Text { Stamp { at: @at, later_date: @late }.when_text() }
 
 pub fn Tally.is_empty(self) -> Bool { @riders == 0 and @walking_down == 0 }
 
@@ -128,7 +126,7 @@ pub fn Entry.cabin(self) -> Minute? {
   if @event is :trip(trip) { trip.tally.cabin } else { none }
 }
 
-pub fn Entry.added(self) -> Added? {
+pub fn Entry.added(self) -> Stamp? {
   if @event is :trip(trip) { trip.added } else { none }
 }
 

@@ -1,6 +1,6 @@
 import ./entries { Headcount, Interval, Kind, Tally, Timetable, Trip }
 import ./helpers { departure_on }
-import ./minutes { hm }
+import ./minutes { Stamp, hm }
 
 const usual = Service { capacity: 20, last_cabin: hm(17, 0) }
 
@@ -11,7 +11,7 @@ fn day_with(crowd: Headcount, interval: Interval = 15) -> Day {
 }
 
 fn record(edit day: Day, at: Minute, kind: Kind, count: Headcount) {
-  day.record(at, :trip(Trip { tally: Tally { kind, riders: count } }))
+  day.record(Stamp(at), :trip(Trip { tally: Tally { kind, riders: count } }))
 }
 
 test "the crowd takes the last cabins, and is called ahead of the first of them" {
@@ -145,25 +145,25 @@ fn cabins_left(day: Day, now: Minute) -> List<Int> {
 
 test "a departure uses up the cabin that it names and those before it, whenever it's confirmed" {
   var day = day_with(45)
-  day.record(hm(16, 14), departure_on(hm(16, 0)))
+  day.record(Stamp(hm(16, 14)), departure_on(hm(16, 0)))
   expect cabins_left(day, hm(16, 14)).first() == hm(16, 15)
-  day.record(hm(16, 14), departure_on(hm(16, 45)))
-  day.record(hm(16, 14), departure_on(hm(15, 0)))
+  day.record(Stamp(hm(16, 14)), departure_on(hm(16, 45)))
+  day.record(Stamp(hm(16, 14)), departure_on(hm(15, 0)))
   expect cabins_left(day, hm(16, 14)) == [hm(17, 0)]
 }
 
 test "a departure whose cabin is mended off the pace uses up the one nearest its own time" {
   var day = day_with(45)
-  day.record(hm(16, 28), departure_on(hm(16, 15)))
-  day.fix_timetable(hm(16, 28), Timetable { ..day.timetable, interval: 10 })
+  day.record(Stamp(hm(16, 28)), departure_on(hm(16, 15)))
+  day.fix_timetable(Stamp(hm(16, 28)), Timetable { ..day.timetable, interval: 10 })
   expect cabins_left(day, hm(16, 28)).first() == hm(16, 40)
-  day.fix_timetable(hm(16, 28), Timetable { ..day.timetable, interval: 5 })
+  day.fix_timetable(Stamp(hm(16, 28)), Timetable { ..day.timetable, interval: 5 })
   expect cabins_left(day, hm(16, 28)).first() == hm(16, 30)
 }
 
 fn first_cabin_while_boarding(boarding: Minute, used: Minute, now: Minute) -> Int? {
   var day = day_with(45)
-  day.record(0, departure_on(used))
+  day.record(Stamp(0), departure_on(used))
   plan = forecast(day, usual, now, boarding: boarding)
   (plan.cabins + plan.extra_trips).first()?.at
 }
@@ -180,7 +180,7 @@ test first_cabin_while_boarding {
 
 test "the seats, the call and the extra trips skip held cabins" {
   var day = day_with(45)
-  day.hold_line(hm(16, 0), Hold { from: hm(16, 30), until: hm(17, 0) })
+  day.hold_line(Stamp(hm(16, 0)), Hold { from: hm(16, 30), until: hm(17, 0) })
   plan = forecast(day, usual, hm(16, 0))
   expect plan.needed_cabins().map(cabin => cabin.at) == [hm(16, 0), hm(16, 15), hm(17, 0)]
   expect plan.call_at == hm(15, 50) and plan.held == [hm(16, 30), hm(16, 45)]
@@ -191,7 +191,7 @@ test "the seats, the call and the extra trips skip held cabins" {
 
 test "a late cabin isn't counted once a hold is on" {
   var day = day_with(45)
-  day.hold_line(hm(16, 46), Hold { from: hm(16, 47), until: hm(16, 49) })
+  day.hold_line(Stamp(hm(16, 46)), Hold { from: hm(16, 47), until: hm(16, 49) })
   (minute, left) = each((46, 2), (47, 1), (49, 2))
   expect forecast(day, usual, hm(16, minute), boarding: hm(16, 45)).cabins.size == left
 }

@@ -1,11 +1,11 @@
 import ./entries { Closing, Headcount, Hold, Tally }
 import ./helpers { new_day, trip }
-import ./minutes { hm }
+import ./minutes { Stamp, hm }
 
 // Cabins for 24 leave every 15 minutes until 17:00, and people need 15 minutes' notice.
 fn day_with(crowd: Headcount) -> Day {
   var day = new_day()
-  day.record(0, trip(:on_foot, crowd))
+  day.record(Stamp(0), trip(:on_foot, crowd))
   day
 }
 
@@ -34,7 +34,7 @@ test tone_and_title {
 
 test "a last cabin that leaves early raises the alarm at once" {
   var day = day_with(5)
-  day.record(hm(16, 55), trip(:departure, 4))
+  day.record(Stamp(hm(16, 55)), trip(:departure, 4))
   expect read_at(day, hm(16, 55)) == Headline {
     title: "1 still on the mountain",
     deck: "The last cabin has gone. It would take 1 extra trip, until 17:15.",
@@ -55,14 +55,14 @@ test "a closed day is calm only if everyone is accounted for" {
     (1, "Closed with 1 unaccounted for", Tone.alarm),
   )
   var day = day_with(crowd)
-  day.record(hm(12, 0), :closing(Closing { explanation: "Storm", signed_by: "AB" }))
+  day.record(Stamp(hm(12, 0)), :closing(Closing { explanation: "Storm", signed_by: "AB" }))
   expect read_at(day, hm(13, 0))
     == Headline { title, deck: "The day was signed off at 12:00.", tone }
 }
 
 test "a sample that's dragged back to its closing still owns up to those on the pad" {
   var day = day_with(0)
-  day.record(hm(12, 0), :closing(Closing { explanation: none, signed_by: "AB" }))
+  day.record(Stamp(hm(12, 0)), :closing(Closing { explanation: none, signed_by: "AB" }))
   shift = Shift { day, unconfirmed: [Tally { kind: :on_foot, riders: 2 }] }
   plan = forecast(day, day.service(), hm(12, 5))
   expect headline(shift, plan, hm(12, 5)).title == "Confirm the 2 on the pad"
@@ -71,7 +71,7 @@ test "a sample that's dragged back to its closing still owns up to those on the 
 // The hold begins at 16:40.
 fn words_under_hold(crowd: Headcount, until: Minute?, now: Minute) -> Text {
   var day = day_with(crowd)
-  day.hold_line(min(now, hm(16, 40)), Hold { from: hm(16, 40), until })
+  day.hold_line(Stamp(min(now, hm(16, 40))), Hold { from: hm(16, 40), until })
   words = read_at(day, now)
   "{words.tone.name}: {words.title}. {words.deck}"
 }

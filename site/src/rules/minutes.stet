@@ -1,4 +1,5 @@
 // Times of day, counted in minutes from midnight.
+import json { Json }
 import time
 
 pub const last_minute = 24 * 60 - 1
@@ -6,6 +7,13 @@ pub const last_minute = 24 * 60 - 1
 pub type Minute = Int where 0 <= it <= last_minute
 
 pub data LocalTime { date: time.Date, minute: Minute }
+
+// When something was put in a day's log. `at` is by the day's clock, which stops at 23:59. After
+// that day, `later_date` is what the phone said.
+pub data Stamp { at: Minute, later_date: LocalTime? = none }
+pub Stamp is Json { later_date as "late" }
+
+pub fn Stamp.new(at: Minute) -> Stamp { Stamp { at } }
 
 pub fn hm(hour: Int, minute: Int) -> Minute { hour * 60 + minute }
 
@@ -21,15 +29,14 @@ pub fn dated_text(local: LocalTime, usual_year: Int) -> Text {
   "{time.month_names[local.date.month - 1]} {local.date.day}{year}, {clock_text(local.minute)}"
 }
 
-// An entry's time, which has a date if it was made after its day's.
-pub fn time_text(at: Int, late: LocalTime?) -> Text {
-  phone = late else return clock_text(at)
+pub fn Stamp.time_text(self) -> Text {
+  phone = @later_date else return clock_text(@at)
   dated_text(phone, phone.date.year)
 }
 
 // The same, for use in a sentence.
-pub fn when_text(at: Int, late: LocalTime?) -> Text {
-  if late is none { "at {time_text(at, late)}" } else { "on {time_text(at, late)}" }
+pub fn Stamp.when_text(self) -> Text {
+  if @later_date is none { "at {@time_text()}" } else { "on {@time_text()}" }
 }
 
 expect clock_text(hm(9, 5)) == "09:05"

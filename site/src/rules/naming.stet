@@ -1,9 +1,9 @@
 // Which cabin a departure names at first, and which it can be stepped to.
 import ./day { Day }
 import ./holds { is_held, standing_holds }
-import ./minutes { Minute }
+import ./minutes { Minute, Stamp }
 import ./pace { Pace, is_due, is_used_up }
-import ./entries { Added, Entry, Tally, Trip }
+import ./entries { Entry, Tally, Trip }
 
 // The nearest that's neither used up nor held, and the earlier on a tie. It's none if no
 // cabin is left before midnight.
@@ -71,7 +71,7 @@ pub proof fn missed_trip_spares_later_cabins(
   at: Minute,
   boarding: Minute?,
   tally: Tally,
-  added: Added,
+  added: Stamp,
 ) {
   claim if cabin_if_missed(day, at, boarding) returns named and tally.cabin == named {
     missed = Entry { at, event: :trip(Trip { tally, original: none, added }), late: none }

@@ -6,8 +6,8 @@ import ./minutes { LocalTime, hm }
 // Cabins leave every 15 minutes, from 09:00 to 17:00.
 fn named_after(used: Minute?, now: Minute) -> Minute? {
   var day = new_day()
-  day.record(0, trip(:arrival, 9))
-  if used is some(cabin) { day.record(now, departure_on(cabin)) }
+  day.record(Stamp(0), trip(:arrival, 9))
+  if used is some(cabin) { day.record(Stamp(now), departure_on(cabin)) }
   nearest_cabin(day, now)
 }
 
@@ -24,35 +24,35 @@ test named_after {
 
 test "a trip that's fixed into a departure is named as of its own time" {
   var day = new_day()
-  day.record(hm(10, 0), trip(:arrival, 9))
-  day.record(hm(10, 1), departure_on(hm(9, 30)))
-  day.record(hm(12, 0), departure_on(hm(12, 0)))
+  day.record(Stamp(hm(10, 0)), trip(:arrival, 9))
+  day.record(Stamp(hm(10, 1)), departure_on(hm(9, 30)))
+  day.record(Stamp(hm(12, 0)), departure_on(hm(12, 0)))
   expect cabin_if_fixed(day, 0) == hm(10, 0)
   day.fix_trip(1, Tally { kind: :departure })
   expect cabin_if_fixed(day, 1) == hm(9, 30)
-  for cabin in [hm(9, 30), hm(10, 0)] { day.record(hm(12, 0), departure_on(cabin)) }
+  for cabin in [hm(9, 30), hm(10, 0)] { day.record(Stamp(hm(12, 0)), departure_on(cabin)) }
   expect cabin_if_fixed(day, 1) == hm(9, 45)
 }
 
 test "a fix names no departure from before there were names, and no trip on a later date" {
   var day = new_day()
   for event in [trip(:arrival, 9), trip(:departure, 1), trip(:departure, 1)] {
-    day.record(600, event)
+    day.record(Stamp(600), event)
   }
 
   day.fix_trip(2, Tally { kind: :departure })
   late = LocalTime { date: time.Date.from_day_number(20_000), minute: 540 }
-  day.record(1439, trip(:arrival, 1), late: late)
+  day.record(Stamp { at: 1439, later_date: late }, trip(:arrival, 1))
   expect cabin_if_fixed(day, each(1, 2, 3)) is none
 }
 
 // The 11:00 and the 13:00 have gone, and the 12:00 was held.
 fn named_if_missed(at: Minute, boarding: Minute?) -> Minute? {
   var day = new_day()
-  day.record(hm(10, 0), trip(:arrival, 9))
-  day.record(hm(11, 0), departure_on(hm(11, 0)))
-  day.hold_line(hm(11, 55), Hold { from: hm(12, 0), until: hm(12, 10) })
-  day.record(hm(13, 0), departure_on(hm(13, 0)))
+  day.record(Stamp(hm(10, 0)), trip(:arrival, 9))
+  day.record(Stamp(hm(11, 0)), departure_on(hm(11, 0)))
+  day.hold_line(Stamp(hm(11, 55)), Hold { from: hm(12, 0), until: hm(12, 10) })
+  day.record(Stamp(hm(13, 0)), departure_on(hm(13, 0)))
   cabin_if_missed(day, at, boarding)
 }
 

@@ -2,7 +2,7 @@
 import ./day { Day }
 import ./entries { Entry, totals }
 import ./headline { people }
-import ./minutes { when_text }
+import ./minutes { Stamp }
 import ./plot { peak }
 import ./wording { event_name, event_text, signed }
 
@@ -23,7 +23,7 @@ pub fn summary(day: Day) -> Text {
   var sentences = List<Text>()
   if peak(day) is some(top) {
     sentences.push(
-      "The summit was busiest {when_text(top.at, top.late)}, with {people(top.count)} to bring down."
+      "The summit was busiest {Stamp { at: top.at, later_date: top.late }.when_text()}, with {people(top.count)} to bring down."
     )
   }
 

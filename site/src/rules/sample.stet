@@ -5,7 +5,7 @@ import ./day { Day }
 import ./entries { Correction, Event, Headcount, Kind, Service, Tally, Timetable, Trip }
 import ./forecast { forecast }
 import ./holds { is_on }
-import ./minutes { Minute, hm }
+import ./minutes { Minute, Stamp, hm }
 import ./shift { Shift }
 
 pub const first_minute = hm(9, 0)
@@ -108,5 +108,5 @@ fn is_counted(day: Day, at: Minute, kind: Kind) -> Bool {
 
 // The visitor may have closed the day or changed its count, and what no longer fits is left out.
 fn attempt(edit day: Day, at: Minute, event: Event) {
-  day.record(at, event) catch _ {}
+  day.record(Stamp(at), event) catch _ {}
 }

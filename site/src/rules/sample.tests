@@ -1,4 +1,4 @@
-import ./entries { Added, Closing, Hold }
+import ./entries { Closing, Hold }
 import ./helpers { departure_on }
 
 test "the sample opens busy, and ends with two people missing" {
@@ -18,7 +18,7 @@ test "the day is the same however the clock reaches a time" (first: u16, second:
 test "a cabin that the visitor has tallied isn't counted again" {
   var sample = Sample()
   sample.shift.set_draft(Tally { kind: :arrival, riders: 1 })
-  sample.shift.confirm(:arrival, sample.clock)
+  sample.shift.confirm(:arrival, Stamp(sample.clock))
   sample.set_clock(hm(14, 45))
   recent = sample.shift.day.log.filter(entry => entry.at >= hm(14, 40))
   expect recent.sum(entry => entry.riders(:arrival)) == 1
@@ -27,7 +27,10 @@ test "a cabin that the visitor has tallied isn't counted again" {
 
 test "the colleague follows a wind order" {
   var sample = Sample()
-  sample.shift.day.record(sample.clock, :order(Service { capacity: 10, last_cabin: hm(15, 15) }))
+  sample.shift.day.record(
+    Stamp(sample.clock),
+    :order(Service { capacity: 10, last_cabin: hm(15, 15) }),
+  )
   sample.set_clock(final_minute)
   later = sample.shift.day.log.filter(entry => entry.at > hm(14, 40))
   expect later.map(entry => entry.riders(:departure)).filter(riders => riders > 0) == [10, 10, 10]
@@ -35,7 +38,7 @@ test "the colleague follows a wind order" {
 
 test "going back keeps every earlier trip, even if a fix has taken the morning below zero" {
   var sample = Sample()
-  sample.shift.day.record(sample.clock, :correction(Correction { ..recount, change: 1 }))
+  sample.shift.day.record(Stamp(sample.clock), :correction(Correction { ..recount, change: 1 }))
   for index in 0..4 { sample.shift.day.fix_trip(index, Tally { kind: :arrival }) }
   morning = sample.shift.day.log.filter(entry => entry.at <= hm(12, 0))
   sample.set_clock(hm(12, 0))
@@ -49,7 +52,7 @@ test "going back keeps every earlier trip, even if a fix has taken the morning b
 test "the colleague goes by the cabin that the visitor named, and not by when" {
   (named, hers) = each((hm(9, 30), hm(14, 45)), (hm(14, 45), hm(15, 0)), (hm(15, 0), hm(15, 15)))
   var sample = Sample()
-  sample.shift.day.record(sample.clock, departure_on(named))
+  sample.shift.day.record(Stamp(sample.clock), departure_on(named))
   sample.set_clock(hm(15, 15))
   later = sample.shift.day.log.filter(entry => entry.at > hm(14, 40))
   expect later.filter_map(entry => entry.cabin()).first() == hers
@@ -58,9 +61,9 @@ test "the colleague goes by the cabin that the visitor named, and not by when" {
 test "until a hold is lifted, the colleague counts only walkers" {
   var sample = Sample()
   hold = Hold { from: sample.clock, until: none }
-  sample.shift.day.hold_line(sample.clock, hold)
+  sample.shift.day.hold_line(Stamp(sample.clock), hold)
   sample.set_clock(hm(15, 20))
-  sample.shift.day.record(sample.clock, :lift(hold))
+  sample.shift.day.record(Stamp(sample.clock), :lift(hold))
   sample.set_clock(hm(15, 30))
   later = sample.shift.day.log.filter(entry => entry.at > hm(14, 40))
   expect later.filter_map(entry => entry.tally()?.kind)
@@ -69,7 +72,7 @@ test "until a hold is lifted, the colleague counts only walkers" {
 
 test "a missed trip stays until the clock goes back before its own time" {
   var sample = Sample()
-  added = Added { at: sample.clock }
+  added = Stamp(sample.clock)
   sample.shift.day.add_missed(hm(13, 5), Tally { kind: :on_foot, riders: 3 }, added)
   sample.set_clock(hm(13, 5))
   expect sample.shift.day.log.last()?.added() == added
@@ -79,11 +82,14 @@ test "a missed trip stays until the clock goes back before its own time" {
 
 test "going back to when the day was closed closes it again, though a trip was added there" {
   var sample = Sample()
-  sample.shift.close(Closing { explanation: "Only practicing", signed_by: "AB" }, sample.clock)
+  sample.shift.close(
+    Closing { explanation: "Only practicing", signed_by: "AB" },
+    Stamp(sample.clock),
+  )
   closed = copy sample.shift.day
   sample.set_clock(hm(14, 44))
-  sample.shift.day.record(hm(14, 43), :reopening)
-  added = Added { at: sample.clock }
+  sample.shift.day.record(Stamp(hm(14, 43)), :reopening)
+  added = Stamp(sample.clock)
   sample.shift.day.add_missed(hm(14, 41), Tally { kind: :on_foot, riders: 3 }, added)
   sample.set_clock(hm(14, 43))
   expect sample.shift.day.up_top() == 176

@@ -1,8 +1,8 @@
 // A day, with what has been tapped or written for it but isn't yet in its log.
 import json { Json }
 import ./day { Day, Refusal }
-import ./entries { Added, Closing, Entry, Event, Kind, Tally, Trip }
-import ./minutes { LocalTime, Minute }
+import ./entries { Closing, Entry, Event, Kind, Tally, Trip }
+import ./minutes { Minute, Stamp }
 import ./naming { nearest_cabin }
 
 // The sign-off form, as it stands.
@@ -26,13 +26,13 @@ pub fn Shift.draft(self, kind: Kind) -> Tally {
 }
 
 // The count as it would be logged. On a later date it's no longer for one of this day's cabins.
-pub fn Shift.to_confirm(self, kind: Kind, late: LocalTime?) -> Tally {
+pub fn Shift.to_confirm(self, kind: Kind, now: Stamp) -> Tally {
   spec tapped = @draft(kind)
   claim (result.kind, result.riders, result.walking_down)
     == (kind, tapped.riders, tapped.walking_down)
-  claim result.cabin == if late is none { tapped.cabin } else { none }
+  claim result.cabin == if now.later_date is none { tapped.cabin } else { none }
 
-  if late is none { @draft(kind) } else { Tally { ..@draft(kind), cabin: none } }
+  if now.later_date is none { @draft(kind) } else { Tally { ..@draft(kind), cabin: none } }
 }
 
 // Those who need a ride, and aren't in the count until they're confirmed.
@@ -58,7 +58,7 @@ pub fn Shift.set_draft(edit self, tally: Tally) {
 }
 
 // A departure's first rider gives it its cabin.
-pub fn Shift.tap(edit self, tally: Tally, now: Minute, late: LocalTime? = none) {
+pub fn Shift.tap(edit self, tally: Tally, now: Stamp) {
   claim fails == old @day.is_closed()
   claim identical(@day, old @day)
   claim every other: Kind { other == tally.kind or @draft(other) == old @draft(other) }
@@ -69,48 +69,50 @@ pub fn Shift.tap(edit self, tally: Tally, now: Minute, late: LocalTime? = none) 
   }
 
   is_first_rider = tally.takes_a_cabin() and not @draft(:departure).takes_a_cabin()
-  if is_first_rider and tally.cabin is none and late is none {
-    @set_draft(Tally { ..tally, cabin: nearest_cabin(@day, now) })
+  if is_first_rider and tally.cabin is none and now.later_date is none {
+    @set_draft(Tally { ..tally, cabin: nearest_cabin(@day, now.at) })
   } else {
     @set_draft(tally)
   }
 }
 
 // The count is cleared in the same step, so a second press records nothing.
-pub fn Shift.confirm(edit self, kind: Kind, now: Minute, late: LocalTime? = none) {
-  spec tapped = old @to_confirm(kind, late)
+pub fn Shift.confirm(edit self, kind: Kind, now: Stamp) {
+  spec tapped = old @to_confirm(kind, now)
   spec has_anyone = tapped.riders > 0 or tapped.walking_down > 0
   spec event = Event.trip(Trip { tally: tapped, original: none })
 
   // It's refused only for a reason that the pad shows, and then the count stays there.
-  claim fails == (has_anyone and (old @day).objection_to(now, event) is not none)
+  claim fails == (has_anyone and (old @day).objection_to(now.at, event) is not none)
   claim if fails or not has_anyone { identical(self, old self) }
 
   // The count goes from the pad to the log, once and as it was tapped.
   claim if succeeds and has_anyone {
-    @day.log == old @day.log + [Entry { at: max(now, old @day.last_entry_at()), event, late }]
+    @day.log
+        == old @day.log
+          + [Entry { at: max(now.at, old @day.last_entry_at()), event, late: now.later_date }]
       and @unconfirmed.all(tally => tally.kind != kind)
   }
 
   claim every other: Kind { other == kind or @draft(other) == old @draft(other) }
   claim @day.timetable == old @day.timetable
 
-  tally = @to_confirm(kind, late)
+  tally = @to_confirm(kind, now)
   if tally.is_empty() { return }
-  @day.record(now, :trip(Trip { tally }), late: late)
+  @day.record(now, :trip(Trip { tally }))
   @set_draft(Tally { kind })
 }
 
 // A missed departure can't have the cabin that's being loaded, or that count couldn't be confirmed.
-pub fn Shift.objection_to_missed(self, at: Minute, tally: Tally, added: Added) -> Refusal? {
-  if tally.cabin is some(cabin) and @to_confirm(:departure, added.late).cabin == cabin {
+pub fn Shift.objection_to_missed(self, at: Minute, tally: Tally, added: Stamp) -> Refusal? {
+  if tally.cabin is some(cabin) and @to_confirm(:departure, added).cabin == cabin {
     return :cabin_taken(cabin)
   }
 
   @day.objection_to_missed(at, tally, added.at)
 }
 
-pub fn Shift.add_missed(edit self, at: Minute, tally: Tally, added: Added) {
+pub fn Shift.add_missed(edit self, at: Minute, tally: Tally, added: Stamp) {
   // No count on the pad changes.
   claim identical(self, Shift { ..old self, day: @day })
   claim if fails { identical(self, old self) }
@@ -121,8 +123,9 @@ pub fn Shift.add_missed(edit self, at: Minute, tally: Tally, added: Added) {
     @day.log == (old @day.log)[..index] + [missed] + (old @day.log)[index..]
   }
 
-  spec has_pads_cabin =
-    added.late is none and tally.cabin is not none and tally.cabin == old @draft(:departure).cabin
+  spec has_pads_cabin = added.later_date is none
+    and tally.cabin is not none
+    and tally.cabin == old @draft(:departure).cabin
   claim fails == (has_pads_cabin or (old @day).objection_to_missed(at, tally, added.at) is not none)
 
   if @objection_to_missed(at, tally, added) is some(refusal) { fail refusal }
@@ -130,7 +133,7 @@ pub fn Shift.add_missed(edit self, at: Minute, tally: Tally, added: Added) {
 }
 
 // People who are still on the pad aren't in the count, so closing would lose them unexplained.
-pub fn Shift.close(edit self, closing: Closing, now: Minute, late: LocalTime? = none) {
+pub fn Shift.close(edit self, closing: Closing, now: Stamp) {
   claim if succeeds { @day.is_closed() and (old @unconfirmed).is_empty() }
   claim fails
     == (old @day.is_closed()
@@ -138,11 +141,11 @@ pub fn Shift.close(edit self, closing: Closing, now: Minute, late: LocalTime? = 
       or (old @day.up_top() != 0 and closing.explanation is none))
   claim if fails { identical(self, old self) }
   claim if succeeds {
-    at = max(now, old @day.last_entry_at())
-    @day.log == old @day.log + [Entry { at, event: :closing(closing), late }]
+    at = max(now.at, old @day.last_entry_at())
+    @day.log == old @day.log + [Entry { at, event: :closing(closing), late: now.later_date }]
   }
 
   if @unconfirmed.first() is some(tally) { fail StillOnThePad { kind: tally.kind } }
-  @day.record(now, :closing(closing), late: late)
+  @day.record(now, :closing(closing))
   @unsigned = Unsigned {}
 }

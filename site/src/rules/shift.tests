@@ -5,8 +5,8 @@ test "a count is recorded once, and the other counts wait their turn" {
   var shift = Shift { day: new_day() }
   shift.set_draft(Tally { kind: :arrival, riders: 9 })
   shift.set_draft(Tally { kind: :on_foot, riders: 2 })
-  shift.confirm(:on_foot, 600)
-  shift.confirm(:on_foot, 600)
+  shift.confirm(:on_foot, Stamp(600))
+  shift.confirm(:on_foot, Stamp(600))
   expect shift.day.log.size == 1 and shift.day.up_top() == 2
   expect shift.draft(:arrival).riders == 9
 }
@@ -15,15 +15,15 @@ test "a refused count stays on the pad, and stops the day from closing" {
   var shift = Shift { day: new_day() }
   closing = Closing { explanation: none, signed_by: "AB" }
   shift.set_draft(Tally { kind: :departure, riders: 3 })
-  expect shift.confirm(:departure, 600) fails Refusal.below_zero(3)
-  expect shift.close(closing, 601) fails StillOnThePad { kind: :departure }
+  expect shift.confirm(:departure, Stamp(600)) fails Refusal.below_zero(3)
+  expect shift.close(closing, Stamp(601)) fails StillOnThePad { kind: :departure }
   shift.set_draft(Tally { kind: :departure })
-  shift.close(closing, 601)
+  shift.close(closing, Stamp(601))
 }
 
 test "a closed day takes no count on its pad" {
   var shift = Shift { day: new_day() }
-  shift.close(Closing { explanation: none, signed_by: "AB" }, 600)
+  shift.close(Closing { explanation: none, signed_by: "AB" }, Stamp(600))
   expect shift.set_draft(Tally { kind: :arrival, riders: 5 }) fails Refusal.closed
   expect shift.unconfirmed.is_empty()
 }
@@ -41,7 +41,7 @@ test "the pad and the log agree with three plain counters" (presses: List<Press>
         pad[Int(kind)] = Tally { kind, riders, walking_down }
       }
       :confirm(kind) => {
-        shift.confirm(kind, 600) catch _ {}
+        shift.confirm(kind, Stamp(600)) catch _ {}
         tally = pad[Int(kind)]
         after =
           crowd - tally.walking_down + tally.riders * (if kind == :departure { -1 } else { 1 })
@@ -71,8 +71,8 @@ test "the pad and the log agree with three plain counters" (presses: List<Press>
 
 test "a missed departure leaves the pad its count and its cabin" {
   var shift = Shift { day: new_day() }
-  shift.day.record(600, trip(:arrival, 9))
-  (loading, added) = (Tally { kind: :departure, riders: 3, cabin: 630 }, Added { at: 630 })
+  shift.day.record(Stamp(600), trip(:arrival, 9))
+  (loading, added) = (Tally { kind: :departure, riders: 3, cabin: 630 }, Stamp(630))
   shift.set_draft(loading)
   expect shift.add_missed(620, loading, added) fails Refusal.cabin_taken(630)
   shift.add_missed(620, Tally { ..loading, cabin: 615 }, added)

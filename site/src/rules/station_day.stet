@@ -2,7 +2,7 @@
 import json { Json }
 import time
 import ./entries { Entry }
-import ./minutes { LocalTime, Minute, last_minute }
+import ./minutes { LocalTime, Minute, Stamp, last_minute }
 import ./shift { Shift }
 
 // The id tells two days of one date apart. A day that an earlier release saved has none.
@@ -22,12 +22,11 @@ pub fn StationDay.now(self, phone: LocalTime) -> Minute {
   claim if phone.date <= @date and result > phone.minute { @shift.day.log.last()?.at == result }
 
   if phone.date > @date { return last_minute }
-  max(phone.minute, @shift.day.last_entry_at())
+  @shift.day.time_of_next_entry(phone.minute)
 }
 
-// What an entry needs beside `now`, to say when it was really made.
-pub fn StationDay.late(self, phone: LocalTime) -> LocalTime? {
-  if phone.date > @date { phone } else { none }
+pub fn StationDay.stamp(self, phone: LocalTime) -> Stamp {
+  Stamp { at: @now(phone), later_date: if phone.date > @date { phone } else { none } }
 }
 
 // The latest entry's date and time, if the day is open and the phone's clock is behind that. It

@@ -8,7 +8,7 @@ fn march(day: Int) -> time.Date {
 // The day is March 2, and its last entry was at 10:00.
 fn time_when_phone_says(day: Int, minute: Minute) -> Minute {
   var shift = Shift { day: new_day() }
-  shift.day.record(hm(10, 0), trip(:arrival, 1))
+  shift.day.record(Stamp(hm(10, 0)), trip(:arrival, 1))
   StationDay { date: march(2), shift }.now(LocalTime { date: march(day), minute })
 }
 

@@ -2,7 +2,7 @@
 import ./day { Refusal }
 import ./entries { Event, Hold, Kind, Mend, Service, Tally, Trip }
 import ./headline { people }
-import ./minutes { clock_text, when_text }
+import ./minutes { clock_text }
 
 pub table kind_name(kind: Kind) -> Str {
   :arrival   => "Arrival"
@@ -37,7 +37,7 @@ pub fn event_name(event: Event) -> Str {
 pub fn event_text(event: Event) -> Text {
   // Fixed, struck out or neither, a missed trip says when it was added.
   claim if event is :trip(trip) and trip.added is some(made) {
-    result.ends_with("added {when_text(made.at, made.late)})")
+    result.ends_with("added {made.when_text()})")
   }
 
   match event {
@@ -85,7 +85,7 @@ fn change_text(field: Str, was: Str, became: Str, unit: Str = "") -> Text? {
 fn trip_text(trip: Trip) -> Text {
   figures = tally_text(trip.tally)
   was = trip.original.map(first => "was {tally_text(first)}")
-  added = trip.added.map(made => "added {when_text(made.at, made.late)}")
+  added = trip.added.map(made => "added {made.when_text()}")
   match (was, added) {
     (none, none) => figures
     (some(remark), none) | (none, some(remark)) => "{figures} ({remark})"

@@ -35,7 +35,7 @@ pub view HoldList() {
         <b>
           if is_on(hold, desk.now) { "Line held " } else { "Hold to come " }
         </b>
-        if hold.until is none and desk.later_date is none { "from {clock_text(hold.from)} " }
+        if hold.until is none and desk.stamp.later_date is none { "from {clock_text(hold.from)} " }
         {hold_text(hold)}
       </p>
       <button

@@ -1,6 +1,6 @@
 // Adding a trip that she missed. It's counted apart from the pad, which keeps its own counts.
 import ../desk
-import ../rules/entries { Added, Tally }
+import ../rules/entries { Tally }
 import ../rules/minutes { Minute }
 import ../rules/naming { cabin_if_missed }
 import ./dialog_button { DialogButton }
@@ -27,8 +27,7 @@ view MissedTripForm(on.done) {
   // Until she steps it, the name follows the time, the log and the pad.
   live named = cabin_if_missed(desk.day, @at, desk.boarding)
   live draft = trip_draft(Tally { kind: :arrival }, @named)
-  live objection =
-    desk.shift.objection_to_missed(@at, @draft.tally, Added { at: desk.now, late: desk.later_date })
+  live objection = desk.shift.objection_to_missed(@at, @draft.tally, desk.stamp)
 
   fn step_time(minutes: Int) {
     to = (@at + minutes).clamp(0, desk.now)

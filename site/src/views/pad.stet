@@ -18,7 +18,7 @@ data Cleared { id: Text, tally: Tally }
 var cleared: List<Cleared> = []
 
 pub view Pad() {
-  live draft = desk.shift.to_confirm(@kind, desk.later_date)
+  live draft = desk.shift.to_confirm(@kind, desk.stamp)
   live objection = desk.day.objection_to(desk.now, :trip(Trip { tally: @draft }))
 
   <section class="pad" aria-label="Tally pad">
