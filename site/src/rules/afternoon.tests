@@ -188,8 +188,10 @@ test "any afternoon agrees with the model" (steps: List<Step>, crowd: Few, is_ne
   }
 
   departures = shift.day.log.filter(entry => entry.riders(:departure) > 0)
-  logged =
-    departures.map(entry => Departure { at: entry.at, cabin: entry.cabin().map(at => Int(at)) })
+  logged = departures.map(entry => Departure {
+    at: entry.stamp.at,
+    cabin: entry.cabin().map(at => Int(at)),
+  })
 
   expect logged == model.gone
   expect json.try_decode<Shift>(json.encode(shift)) == shift

@@ -9,11 +9,11 @@ pub fn corrections_if_missed(day: Day, at: Minute, tally: Tally) -> List<Entry> 
       == (tally.change() != 0
         and day.log.has(entry)
         and entry.event is :correction(_)
-        and entry.at >= at)
+        and entry.stamp.at >= at)
   }
 
   if tally.change() == 0 { return [] }
-  day.log.filter(entry => entry.corrected() != 0 and entry.at >= at)
+  day.log.filter(entry => entry.corrected() != 0 and entry.stamp.at >= at)
 }
 
 pub fn corrections_if_fixed(day: Day, index: Size, tally: Tally) -> List<Entry> {
@@ -21,11 +21,13 @@ pub fn corrections_if_fixed(day: Day, index: Size, tally: Tally) -> List<Entry> 
 
   spec fixed = day.log[index]
   claim if tally.change() == fixed.change() { result.is_empty() }
-  claim every entry in result { entry.event is :correction(_) and entry.at >= fixed.at }
+  claim every entry in result {
+    entry.event is :correction(_) and entry.stamp.at >= fixed.stamp.at
+  }
 
   // None is left out that's later in the log, or has the trip's own time.
   claim every i, entry in day.log {
-    is_since = i > index or (entry.at, entry.late) == (fixed.at, fixed.late)
+    is_since = i > index or entry.stamp == fixed.stamp
     if tally.change() != fixed.change() and entry.event is :correction(_) and is_since {
       result.has(entry)
     }
@@ -33,6 +35,6 @@ pub fn corrections_if_fixed(day: Day, index: Size, tally: Tally) -> List<Entry> 
 
   trip = day.log[index]
   if tally.change() == trip.change() { return [] }
-  same_minute = day.log[..index].filter(entry => entry.at == trip.at and entry.late == trip.late)
+  same_minute = day.log[..index].filter(entry => entry.stamp == trip.stamp)
   (same_minute + day.log[index..]).filter(entry => entry.corrected() != 0)
 }

@@ -46,7 +46,7 @@ pub type Day { pub readonly timetable: Timetable, pub readonly log: List<Entry> 
   claim if closing_of(@log) is some(closing) {
     up_top(@log) == 0 or closing.explanation is not none
   }
-  claim every i in 1..@log.size { @log[i - 1].at <= @log[i].at }
+  claim every i in 1..@log.size { @log[i - 1].stamp.at <= @log[i].stamp.at }
   // Any entry after a closing opens the day again, so the only one that may follow says so.
   claim every method { stays_closed_or_reopens(old self, self) }
   // Once the day has an entry, its timetable can't change without a trace, and the trace stays.
@@ -132,7 +132,7 @@ pub fn Day.is_closed(self) -> Bool {
   @closing() is not none
 }
 
-pub fn Day.last_entry_at(self) -> Minute { @log.last()?.at else 0 }
+pub fn Day.last_entry_at(self) -> Minute { @log.last()?.stamp.at else 0 }
 
 // The log stays in order. So if the clock has been put back, an entry takes the time of the one
 // before it, and is judged as of then.
@@ -141,7 +141,7 @@ pub fn Day.time_of_next_entry(self, now: Minute) -> Minute { max(now, @last_entr
 // The day as it stood at that time. It's none if a later fix or a missed trip has left that part
 // breaking a rule.
 pub fn Day.until(self, time: Minute) -> Day? {
-  var end = @log.find_where(entry => entry.at > time) else @log.size
+  var end = @log.find_where(entry => entry.stamp.at > time) else @log.size
 
   // Without the reopening that let it in, a missed trip after a closing would open the day unsaid.
   last_made = @log[..end].find_last_where(entry => entry.added() is none)
@@ -199,10 +199,10 @@ fn objection_to_count(count: Int) -> Refusal? {
 }
 
 pub fn Day.record(edit self, now: Stamp, event: Event) {
+  spec at = max(now.at, old @last_entry_at())
   claim if fails { identical(self, old self) }
   claim if succeeds {
-    @log
-      == old @log + [Entry { at: max(now.at, old @last_entry_at()), event, late: now.later_date }]
+    @log == old @log + [Entry { stamp: Stamp { ..now, at }, event }]
   }
 
   claim @timetable == old @timetable
@@ -210,7 +210,6 @@ pub fn Day.record(edit self, now: Stamp, event: Event) {
   claim fails == (old @objection_to(now.at, event) is not none)
 
   // A trip is refused for these reasons, and no other.
-  spec at = max(now.at, old @last_entry_at())
   claim if event is :trip(trip) {
     is_held_back = any hold in standing_holds(old @log, at) {
       hold.from <= at and hold.from <= (trip.tally.cabin else at)
@@ -247,7 +246,7 @@ pub fn Day.record(edit self, now: Stamp, event: Event) {
   claim if event is :hold(_) | :lift(_) { up_top(@log) == up_top(old @log) }
 
   if @objection_to(now.at, event) is some(refusal) { fail refusal }
-  @log.push(Entry { at: @time_of_next_entry(now.at), event, late: now.later_date })
+  @log.push(Entry { stamp: Stamp { ..now, at: @time_of_next_entry(now.at) }, event })
 }
 
 // Logs as much of the hold as is still to come.
@@ -308,9 +307,7 @@ pub fn Day.fix_trip(edit self, index: Size, tally: Tally) {
   // Fixing one trip leaves every other entry alone.
   claim every i in 0..@log.size { i == index or @log[i] == (old @log)[i] }
   claim if succeeds {
-    @log[index].tally() == tally
-      and @log[index].at == (old @log)[index].at
-      and @log[index].late == (old @log)[index].late
+    @log[index].tally() == tally and @log[index].stamp == (old @log)[index].stamp
   }
 
   claim if old @is_closed() or (old @log).get(index)?.event is not some(:trip(_)) { fails }
@@ -367,12 +364,14 @@ spec fn first_figures(entry: Entry) -> Tally? {
 // Where a missed trip goes in the log. An entry of a later date is after it, even at 23:59.
 pub fn Day.place_for(self, at: Minute) -> Size {
   claim result <= @log.size
-  claim every i in 0..result { @log[i].at <= at }
+  claim every i in 0..result { @log[i].stamp.at <= at }
   claim every i in result..@log.size {
-    @log[i].at > at or (@log[i].at == at and @log[i].late is not none)
+    @log[i].stamp.at > at or (@log[i].stamp.at == at and @log[i].stamp.later_date is not none)
   }
 
-  last = @log.find_last_where(entry => entry.at < at or (entry.at == at and entry.late is none))
+  last = @log.find_last_where(
+    entry => entry.stamp.at < at or (entry.stamp.at == at and entry.stamp.later_date is none)
+  )
   if last is some(index) { index + 1 } else { 0 }
 }
 
@@ -401,7 +400,7 @@ pub fn Day.add_missed(edit self, at: Minute, tally: Tally, added: Stamp) {
   // The trip goes in at its own time, and every other entry stays as it was, and in its order.
   spec index = old @place_for(at)
   spec earlier = (old @log)[..index]
-  spec missed = Entry { at, event: :trip(Trip { tally, original: none, added }), late: none }
+  spec missed = Entry { stamp: Stamp(at), event: :trip(Trip { tally, original: none, added }) }
   claim if succeeds { @log == earlier + [missed] + (old @log)[index..] }
   claim if succeeds { up_top(@log) == up_top(old @log) + tally.change() }
 
@@ -432,7 +431,7 @@ pub fn Day.add_missed(edit self, at: Minute, tally: Tally, added: Stamp) {
       or (tally.change() < 0 and is_anyone_lost))
 
   if @objection_to_missed(at, tally, added.at) is some(refusal) { fail refusal }
-  @log.insert(@place_for(at), Entry { at, event: :trip(Trip { tally, added }) })
+  @log.insert(@place_for(at), Entry { stamp: Stamp(at), event: :trip(Trip { tally, added }) })
 
   // Each later departure is still under the order that it left under.
   prove every i in index + 1..@log.size {
@@ -457,19 +456,14 @@ pub fn Day.fix_timetable(edit self, now: Stamp, timetable: Timetable) {
 
   // No entry changes. Once there's one, a mend that changes anything is logged. If the last cabin
   // of an order has to move, a new order says so.
-  spec at = max(now.at, old @last_entry_at())
-  spec logged = Entry {
-    at,
-    event: :mend(Mend { was: old @timetable, became: timetable }),
-    late: now.later_date,
-  }
-
+  spec stamp = Stamp { ..now, at: max(now.at, old @last_entry_at()) }
+  spec logged = Entry { stamp, event: :mend(Mend { was: old @timetable, became: timetable }) }
   spec reissued = Service { capacity: load, last_cabin: timetable.service.last_cabin }
   claim if fails or (old @log).is_empty() or timetable == old @timetable {
     @log == old @log
   } else {
     @log == old @log + [logged]
-      or @log == old @log + [logged, Entry { at, event: :order(reissued), late: now.later_date }]
+      or @log == old @log + [logged, Entry { stamp, event: :order(reissued) }]
   }
 
   // No cabin is promised after the mended last one, unless she has ordered the line to run late.

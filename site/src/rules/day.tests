@@ -72,7 +72,7 @@ test "the log stays in order when the clock goes back" {
   var day = new_day()
   day.record(Stamp(600), trip(:arrival, 1))
   day.record(Stamp(540), trip(:arrival, 1))
-  expect day.log.map(entry => entry.at) == [600, 600]
+  expect day.log.map(entry => entry.stamp.at) == [600, 600]
 }
 
 test "a fix is held to the capacity of its own time, and not to today's" {
@@ -209,7 +209,7 @@ test "a missed trip goes in after the entries of its minute, and changes none" {
   for minute in [600, 600, 610] { day.record(Stamp(minute), trip(:arrival, 5)) }
   var expected = copy day.log
   tally = Tally { kind: :on_foot, riders: 2 }
-  expected.insert(index, Entry { at, event: :trip(Trip { tally, added: noon }) })
+  expected.insert(index, Entry { stamp: Stamp(at), event: :trip(Trip { tally, added: noon }) })
   day.add_missed(at, tally, noon)
   expect day.log == expected
 }

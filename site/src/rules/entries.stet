@@ -71,13 +71,21 @@ pub type Event =
   | hold(Hold)
   | lift(Hold)
 
-// `at` is by the day's clock, which stops at 23:59. On a later date, `late` is what the phone said.
-pub data Entry { at: Minute, event: Event, late: LocalTime? = none }
+pub data Entry { stamp: Stamp, event: Event }
 pub Entry is Json
 
-pub fn Entry.time(self) -> Text { Stamp { at: @at, later_date: @late }.time_text() }
+// An entry is saved with its stamp's fields beside its event, as it always has been.
+pub data SavedEntry { at: Minute, event: Event, late: LocalTime? = none }
 
-pub fn Entry.when(self) -> Text { Stamp { at: @at, later_date: @late }.when_text() }
+pub Entry is StandIn {
+  fn stand_in(self) -> SavedEntry {
+    SavedEntry { at: @stamp.at, event: @event, late: @stamp.later_date }
+  }
+
+  fn from_stand_in(take saved: SavedEntry) -> Entry? {
+    Entry { stamp: Stamp { at: saved.at, later_date: saved.late }, event: take saved.event }
+  }
+}
 
 pub fn Tally.is_empty(self) -> Bool { @riders == 0 and @walking_down == 0 }
 

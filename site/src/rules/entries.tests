@@ -1,6 +1,8 @@
 import ./helpers { trip }
 
-fn log_of(events: [Event]) -> List<Entry> { events.map(event => Entry { at: 600, event }) }
+fn log_of(events: [Event]) -> List<Entry> {
+  events.map(event => Entry { stamp: Stamp(600), event })
+}
 
 fn limit(capacity: Capacity) -> Service { Service { capacity, last_cabin: 1000 } }
 

@@ -145,7 +145,10 @@ pub proof fn calm_means_no_entry_is_ahead(own: StationDay, phone: LocalTime, pla
       and allow_for_clock(words, log_ahead).tone == :calm
       and not own.shift.day.is_closed() {
     every entry in own.shift.day.log {
-      (date, minute) = (entry.late?.date else own.date, entry.late?.minute else entry.at)
+      (date, minute) = (
+        entry.stamp.later_date?.date else own.date,
+        entry.stamp.later_date?.minute else entry.stamp.at,
+      )
       date < phone.date or (date == phone.date and minute <= phone.minute)
     }
   }
@@ -216,7 +219,7 @@ fn last_cabin_text(plan: Forecast) -> Text {
 }
 
 fn closed(day: Day) -> Headline {
-  deck = "The day was signed off {day.log[day.log.size - 1].when()}."
+  deck = "The day was signed off {day.log[day.log.size - 1].stamp.when_text()}."
   if day.up_top() == 0 { return Headline { title: "Everyone is accounted for", deck } }
   Headline { title: "Closed with {day.up_top()} unaccounted for", deck, tone: :alarm }
 }

@@ -35,12 +35,12 @@ pub fn cabin_if_fixed(day: Day, index: Size, boarding: Minute? = none) -> Minute
   claim if result is some(cabin) and day.log[index].event is :trip(trip) {
     trip.tally.cabin == cabin
       or trip.original?.cabin == cabin
-      or 2 * (cabin - day.log[index].at) <= day.timetable.interval
+      or 2 * (cabin - day.log[index].stamp.at) <= day.timetable.interval
   }
 
   entry = day.log[index]
   :trip(trip) = entry.event else return none
-  if trip.tally.takes_a_cabin() or entry.late is not none { return trip.tally.cabin }
+  if trip.tally.takes_a_cabin() or entry.stamp.later_date is not none { return trip.tally.cabin }
 
   // One that was struck out comes back as it first was, unless another has taken its cabin.
   if trip.original is some(first) and first.takes_a_cabin() {
@@ -48,7 +48,7 @@ pub fn cabin_if_fixed(day: Day, index: Size, boarding: Minute? = none) -> Minute
     if not day.is_taken(cabin) and boarding != cabin { return cabin }
   }
 
-  cabin_as_of(day, index, entry.at, boarding)
+  cabin_as_of(day, index, entry.stamp.at, boarding)
 }
 
 pub fn cabin_if_missed(day: Day, at: Minute, boarding: Minute?) -> Minute? {
@@ -74,7 +74,7 @@ pub proof fn missed_trip_spares_later_cabins(
   added: Stamp,
 ) {
   claim if cabin_if_missed(day, at, boarding) returns named and tally.cabin == named {
-    missed = Entry { at, event: :trip(Trip { tally, original: none, added }), late: none }
+    missed = Entry { stamp: Stamp(at), event: :trip(Trip { tally, original: none, added }) }
     every due: Int {
       if is_used_up([missed], day.pace(day.service()), due) {
         2 * (due - at) <= day.timetable.interval

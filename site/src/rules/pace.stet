@@ -40,7 +40,7 @@ pub spec fn is_used_up(log: [Entry], pace: Pace, at: Int) -> Bool {
       and if entry.cabin() is some(cabin) and is_due(pace, cabin) {
         at <= cabin
       } else {
-        2 * (at - entry.at) <= pace.interval
+        2 * (at - entry.stamp.at) <= pace.interval
       }
   }
 }
@@ -56,7 +56,7 @@ pub fn Pace.unused_from(self, log: [Entry]) -> Int {
     used = if entry.cabin() is some(cabin) and @has(cabin) {
       cabin
     } else {
-      entry.at + @interval / 2
+      entry.stamp.at + @interval / 2
     }
 
     unused = max(unused, used + 1)

@@ -2,10 +2,14 @@
 import ./day { Day }
 import ./entries { Hold }
 import ./forecast { Cabin, Forecast }
-import ./minutes { LocalTime, Minute, last_minute }
+import ./minutes { Minute, Stamp, last_minute }
 
-// `late` is as in an Entry. It isn't drawn, but the report gives it as the time of the peak.
-pub data Point { at: Int, count: Int, late: LocalTime? = none }
+pub data Point { at: Int, count: Int }
+
+// The number up top after an entry. The report gives its stamp as the time of the peak.
+pub data Crowd { stamp: Stamp, count: Int }
+
+pub fn Crowd.point(self) -> Point { Point { at: @stamp.at, count: @count } }
 
 // Each line is a staircase: a point's count holds until the next point. `planned` goes on from
 // `recorded` to the last cabin, and `extra` from there until the summit is empty.
@@ -23,29 +27,29 @@ pub data Band { from: Int, until: Int }
 pub data Axis { low: Int, high: Int, step: Int } where low < high and step > 0
 
 // The number up top at the end of each minute that has an entry.
-pub fn crowd_through(day: Day) -> List<Point> {
-  var points = List<Point>(), count = 0
+fn crowd_through(day: Day) -> List<Crowd> {
+  var crowds = List<Crowd>(), count = 0
   for entry in day.log {
     count += entry.change()
-    if points.last() is some(last) and last.at == entry.at and last.late == entry.late {
-      _ = points.pop()
-    }
-
-    points.push(Point { at: entry.at, count, late: entry.late })
+    if crowds.last() is some(last) and last.stamp == entry.stamp { _ = crowds.pop() }
+    crowds.push(Crowd { stamp: entry.stamp, count })
   }
 
-  points
+  crowds
 }
 
 // The first time that the crowd was at its largest.
-pub fn peak(day: Day) -> Point? {
-  crowd_through(day).filter(point => point.count > 0).min_by(point => (-point.count, point.at))
+pub fn peak(day: Day) -> Crowd? {
+  crowd_through(day)
+    .filter(crowd => crowd.count > 0)
+    .min_by(crowd => (-crowd.count, crowd.stamp.at))
 }
 
 pub fn plot(day: Day, plan: Forecast, now: Minute) -> Plot {
-  start = min(day.timetable.opens, day.log.first()?.at else now)
+  start = min(day.timetable.opens, day.log.first()?.stamp.at else now)
   present = Point { at: if day.is_closed() { day.last_entry_at() } else { now }, count: plan.crowd }
-  recorded = [Point { at: start, count: 0 }] + crowd_through(day) + [present]
+  so_far = crowd_through(day).map(crowd => crowd.point())
+  recorded = [Point { at: start, count: 0 }] + so_far + [present]
 
   var planned = List<Point>(), extra = List<Point>()
   if not day.is_closed() {
@@ -67,7 +71,7 @@ fn hold_bands(day: Day, standing: [Hold], now: Int) -> List<Band> {
   for entry in day.log {
     if entry.event is :hold(hold) and not standing.has(hold) {
       lifted = day.log.first_where(other => other.event == :lift(hold))
-      until = lifted?.at else (hold.until else panic("only a lift ends this hold"))
+      until = lifted?.stamp.at else (hold.until else panic("only a lift ends this hold"))
       if hold.from < until { bands.push(Band { from: hold.from, until }) }
     }
   }

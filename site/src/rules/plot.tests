@@ -9,7 +9,7 @@ test "people who swap places in one minute make no peak, and a tie goes to the f
   day.record(Stamp(600), trip(:arrival, 10))
   day.record(Stamp(615), trip(:arrival, 8))
   day.record(Stamp(615), trip(:departure, 8))
-  expect peak(day) == Point { at: 600, count: 10 }
+  expect peak(day) == Crowd { stamp: Stamp(600), count: 10 }
 }
 
 test "every point of any day is inside the axes" (

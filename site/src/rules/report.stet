@@ -2,7 +2,6 @@
 import ./day { Day }
 import ./entries { Entry, totals }
 import ./headline { people }
-import ./minutes { Stamp }
 import ./plot { peak }
 import ./wording { event_name, event_text, signed }
 
@@ -23,7 +22,7 @@ pub fn summary(day: Day) -> Text {
   var sentences = List<Text>()
   if peak(day) is some(top) {
     sentences.push(
-      "The summit was busiest {Stamp { at: top.at, later_date: top.late }.when_text()}, with {people(top.count)} to bring down."
+      "The summit was busiest {top.stamp.when_text()}, with {people(top.count)} to bring down."
     )
   }
 
@@ -33,7 +32,7 @@ pub fn summary(day: Day) -> Text {
     sentences.push(
       "In all, {trips} carried {people(totals(day.log).rode_down)}, and {full_cabins(day)} left full."
     )
-    sentences.push("The latest went {last.when()}.")
+    sentences.push("The latest went {last.stamp.when_text()}.")
   } else {
     sentences.push("Nobody has ridden down.")
   }
@@ -81,7 +80,7 @@ pub fn ledger(day: Day) -> List<(Text, Text)> {
 pub fn as_text(day: Day, dateline: Str) -> Text {
   sums = ledger(day).map(((label, figure)) => "{label}: {figure}").join("\n")
   log = day.log.map(
-    entry => "{entry.time()} {event_name(entry.event)}: {event_text(entry.event)}\n"
+    entry => "{entry.stamp.time_text()} {event_name(entry.event)}: {event_text(entry.event)}\n"
   )
   "Still on the Mountain, {dateline}\n\n{title(day)}\n{summary(day)}\n\n{sums}\n\n{log.join("")}"
 }

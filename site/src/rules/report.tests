@@ -1,5 +1,6 @@
 import ./entries { Closing, Event, Tally }
 import ./helpers { new_day, trip }
+import ./minutes { Stamp }
 
 test "the notes keep a closing that was undone, and leave out only the final one" {
   var day = new_day()

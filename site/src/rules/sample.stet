@@ -65,7 +65,7 @@ fn rewound(day: Day, to: Minute) -> Day {
 
   var earlier = Day(day.timetable)
   for entry in day.log {
-    if entry.at <= to { attempt(edit earlier, entry.at, entry.event) }
+    if entry.stamp.at <= to { attempt(edit earlier, entry.stamp.at, entry.event) }
   }
 
   earlier
@@ -103,7 +103,9 @@ fn count(edit day: Day, at: Minute, tally: Tally) {
 // Whether the visitor has already tallied this cabin.
 fn is_counted(day: Day, at: Minute, kind: Kind) -> Bool {
   if kind == :departure { return at < day.pace(day.service()).unused_from(day.log) }
-  day.log.any(entry => entry.tally()?.kind == kind and at - entry.at <= timetable.interval / 2)
+  day.log.any(
+    entry => entry.tally()?.kind == kind and at - entry.stamp.at <= timetable.interval / 2
+  )
 }
 
 // The visitor may have closed the day or changed its count, and what no longer fits is left out.

@@ -20,7 +20,7 @@ test "a cabin that the visitor has tallied isn't counted again" {
   sample.shift.set_draft(Tally { kind: :arrival, riders: 1 })
   sample.shift.confirm(:arrival, Stamp(sample.clock))
   sample.set_clock(hm(14, 45))
-  recent = sample.shift.day.log.filter(entry => entry.at >= hm(14, 40))
+  recent = sample.shift.day.log.filter(entry => entry.stamp.at >= hm(14, 40))
   expect recent.sum(entry => entry.riders(:arrival)) == 1
   expect recent.sum(entry => entry.riders(:departure)) == 13
 }
@@ -32,7 +32,7 @@ test "the colleague follows a wind order" {
     :order(Service { capacity: 10, last_cabin: hm(15, 15) }),
   )
   sample.set_clock(final_minute)
-  later = sample.shift.day.log.filter(entry => entry.at > hm(14, 40))
+  later = sample.shift.day.log.filter(entry => entry.stamp.at > hm(14, 40))
   expect later.map(entry => entry.riders(:departure)).filter(riders => riders > 0) == [10, 10, 10]
 }
 
@@ -40,7 +40,7 @@ test "going back keeps every earlier trip, even if a fix has taken the morning b
   var sample = Sample()
   sample.shift.day.record(Stamp(sample.clock), :correction(Correction { ..recount, change: 1 }))
   for index in 0..4 { sample.shift.day.fix_trip(index, Tally { kind: :arrival }) }
-  morning = sample.shift.day.log.filter(entry => entry.at <= hm(12, 0))
+  morning = sample.shift.day.log.filter(entry => entry.stamp.at <= hm(12, 0))
   sample.set_clock(hm(12, 0))
   expect sample.shift.day.log == morning
 
@@ -54,7 +54,7 @@ test "the colleague goes by the cabin that the visitor named, and not by when" {
   var sample = Sample()
   sample.shift.day.record(Stamp(sample.clock), departure_on(named))
   sample.set_clock(hm(15, 15))
-  later = sample.shift.day.log.filter(entry => entry.at > hm(14, 40))
+  later = sample.shift.day.log.filter(entry => entry.stamp.at > hm(14, 40))
   expect later.filter_map(entry => entry.cabin()).first() == hers
 }
 
@@ -65,7 +65,7 @@ test "until a hold is lifted, the colleague counts only walkers" {
   sample.set_clock(hm(15, 20))
   sample.shift.day.record(Stamp(sample.clock), :lift(hold))
   sample.set_clock(hm(15, 30))
-  later = sample.shift.day.log.filter(entry => entry.at > hm(14, 40))
+  later = sample.shift.day.log.filter(entry => entry.stamp.at > hm(14, 40))
   expect later.filter_map(entry => entry.tally()?.kind)
     == [:on_foot, :on_foot, :arrival, :departure]
 }

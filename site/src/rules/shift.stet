@@ -88,9 +88,8 @@ pub fn Shift.confirm(edit self, kind: Kind, now: Stamp) {
 
   // The count goes from the pad to the log, once and as it was tapped.
   claim if succeeds and has_anyone {
-    @day.log
-        == old @day.log
-          + [Entry { at: max(now.at, old @day.last_entry_at()), event, late: now.later_date }]
+    stamp = Stamp { ..now, at: max(now.at, old @day.last_entry_at()) }
+    @day.log == old @day.log + [Entry { stamp, event }]
       and @unconfirmed.all(tally => tally.kind != kind)
   }
 
@@ -118,7 +117,7 @@ pub fn Shift.add_missed(edit self, at: Minute, tally: Tally, added: Stamp) {
   claim if fails { identical(self, old self) }
 
   spec index = old @day.place_for(at)
-  spec missed = Entry { at, event: :trip(Trip { tally, original: none, added }), late: none }
+  spec missed = Entry { stamp: Stamp(at), event: :trip(Trip { tally, original: none, added }) }
   claim if succeeds {
     @day.log == (old @day.log)[..index] + [missed] + (old @day.log)[index..]
   }
@@ -141,8 +140,8 @@ pub fn Shift.close(edit self, closing: Closing, now: Stamp) {
       or (old @day.up_top() != 0 and closing.explanation is none))
   claim if fails { identical(self, old self) }
   claim if succeeds {
-    at = max(now.at, old @day.last_entry_at())
-    @day.log == old @day.log + [Entry { at, event: :closing(closing), late: now.later_date }]
+    stamp = Stamp { ..now, at: max(now.at, old @day.last_entry_at()) }
+    @day.log == old @day.log + [Entry { stamp, event: :closing(closing) }]
   }
 
   if @unconfirmed.first() is some(tally) { fail StillOnThePad { kind: tally.kind } }

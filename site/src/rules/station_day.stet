@@ -19,7 +19,9 @@ pub fn StationDay.now(self, phone: LocalTime) -> Minute {
   claim result >= phone.minute
 
   // One that ran ahead would count cabins as gone while they were still to come.
-  claim if phone.date <= @date and result > phone.minute { @shift.day.log.last()?.at == result }
+  claim if phone.date <= @date and result > phone.minute {
+    @shift.day.log.last()?.stamp.at == result
+  }
 
   if phone.date > @date { return last_minute }
   @shift.day.time_of_next_entry(phone.minute)
@@ -50,7 +52,7 @@ pub fn StationDay.log_ahead_of(self, phone: LocalTime) -> LocalTime? {
 }
 
 fn StationDay.time_of(self, entry: Entry) -> LocalTime {
-  entry.late else LocalTime { date: @date, minute: entry.at }
+  entry.stamp.later_date else LocalTime { date: @date, minute: entry.stamp.at }
 }
 
 fn is_before(one: LocalTime, other: LocalTime) -> Bool {

@@ -102,7 +102,7 @@ view Flag(kind: Literal, x: F64, is_high: Bool, label: Str) {
 
 view Marks(drawn: Plot, day: Day) {
   present = drawn.recorded.last() else return
-  top = peak(day) else present
+  top = peak(day)?.point() else present
   fall = drawn.counts.percent(top.count) - drawn.counts.percent(present.count)
 
   // The peak is named only when its label is well clear of the other.

@@ -6,8 +6,9 @@ import ../rules/wording { event_text }
 pub fn agrees_despite(corrections: [Entry]) -> Bool {
   if corrections.is_empty() { return true }
 
-  lines =
-    corrections.map(entry => "Correction {entry.when()}: {event_text(entry.event)}").join("\n")
+  lines = corrections
+    .map(entry => "Correction {entry.stamp.when_text()}: {event_text(entry.event)}")
+    .join("\n")
   advice =
     "If you signed for the same people, saving counts them twice. Corrections stay as they are."
   await dialog.confirm(

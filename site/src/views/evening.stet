@@ -123,7 +123,9 @@ view Signature(day: Day) {
 
   <blockquote class.unaccounted={day.up_top() > 0}>
     if closing.explanation is some(explanation) { <p>"“{explanation}”"</p> }
-    <footer class="note">"Closed {signed.when()}, and signed by {closing.signed_by}"</footer>
+    <footer class="note">
+      "Closed {signed.stamp.when_text()}, and signed by {closing.signed_by}"
+    </footer>
   </blockquote>
 }
 
@@ -134,7 +136,9 @@ view Notes(day: Day) {
   if @notes.is_empty() { <p class="note">"There were none."</p> }
   <ul class="notes">
     for i, entry in @notes key i {
-      <li><b>"{entry.time()} {event_name(entry.event)}: "</b>{event_text(entry.event)}</li>
+      <li>
+        <b>"{entry.stamp.time_text()} {event_name(entry.event)}: "</b>{event_text(entry.event)}
+      </li>
     }
   </ul>
 }

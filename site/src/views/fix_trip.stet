@@ -9,7 +9,7 @@ import ./trip_form { CabinRow, TripForm, trip_draft }
 var chosen: (Size, Entry)? = none
 
 fn title(entry: Entry) -> Text {
-  "Fix the {entry.time()} {event_name(entry.event).lower_ascii()}"
+  "Fix the {entry.stamp.time_text()} {event_name(entry.event).lower_ascii()}"
 }
 
 pub view FixButton(index: Size) {

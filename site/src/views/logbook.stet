@@ -16,8 +16,8 @@ fn newest_first(log: [Entry]) -> List<Line> {
   for index, entry in log {
     up_top += entry.change()
     (name, detail) = (event_name(entry.event), event_text(entry.event))
-    is_dated = entry.late is not none
-    lines.push(Line { index, time: entry.time(), is_dated, name, detail, up_top })
+    is_dated = entry.stamp.later_date is not none
+    lines.push(Line { index, time: entry.stamp.time_text(), is_dated, name, detail, up_top })
   }
 
   lines.reversed()

@@ -116,7 +116,7 @@ view LastEntry() {
         if desk.real_day is not none and desk.is_station_unsaved {
           <b class="not-saved">"Day not saved. "</b>
         }
-        "Last entry, {entry.time()}. {event_name(entry.event)}: {event_text(entry.event)}."
+        "Last entry, {entry.stamp.time_text()}. {event_name(entry.event)}: {event_text(entry.event)}."
       </p>
       <FixButton index={desk.day.log.size - 1}/>
     </div>
