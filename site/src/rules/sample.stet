@@ -61,7 +61,7 @@ pub fn Sample.set_clock(edit self, to: Minute) {
 }
 
 fn rewound(day: Day, to: Minute) -> Day {
-  if day.until(to) is some(whole) { return whole }
+  if day.rewound_for_sample(to) is some(whole) { return whole }
 
   var earlier = Day(day.timetable)
   for entry in day.log {
