@@ -28,15 +28,7 @@ pub fn Day.objection_to(self, now: Minute, event: Event) -> Refusal? {
   rated = @timetable.service.capacity
   at = @time_of_next_entry(now)
   match event {
-    :trip(trip) => {
-      if objection_to_tally(trip.tally, @service().capacity) is some(refusal) { return refusal }
-      if trip.tally.cabin is some(cabin) and @is_taken(cabin) { return :cabin_taken(cabin) }
-      if trip.tally.takes_a_cabin() and @holds(at).any(hold => stops(hold, trip.tally.cabin, at)) {
-        return :line_held
-      }
-
-      objection_to_count(@up_top() + trip.tally.change())
-    }
+    :trip(trip) => @objection_to_confirmed(at, trip.tally)
     :correction(correction) => objection_to_count(@up_top() + correction.change)
     :order(service) if service.capacity > rated => :over_capacity(rated)
     :closing(closing) if @up_top() > 0 and closing.explanation is none => :unexplained(@up_top())
@@ -45,12 +37,18 @@ pub fn Day.objection_to(self, now: Minute, event: Event) -> Refusal? {
   }
 }
 
+fn Day.objection_to_confirmed(self, at: Minute, tally: Tally) -> Refusal? {
+  if @objection_to_any_trip(@log.size, tally) is some(refusal) { return refusal }
+  if is_stopped_by_hold(@log, at, tally) { return :line_held }
+  objection_to_count(@up_top() + tally.change())
+}
+
+// A fix isn't checked against holds, and its trip may keep its own cabin.
 pub fn Day.objection_to_fix(self, index: Size, tally: Tally) -> Refusal? {
   if @is_closed() { return :closed }
   recorded = @log.get(index)?.tally() else return :not_a_trip
-  if objection_to_tally(tally, @capacity_at(index)) is some(refusal) { return refusal }
-  if tally.cabin is some(cabin) and recorded.cabin != cabin and @is_taken(cabin) {
-    return :cabin_taken(cabin)
+  if @objection_to_any_trip(index, tally, own_cabin: recorded.cabin) is some(refusal) {
+    return refusal
   }
 
   count = @up_top() - recorded.change() + tally.change()
@@ -65,28 +63,35 @@ pub fn Day.objection_to_missed(self, at: Minute, tally: Tally, now: Minute) -> R
   if at > now { return :time_to_come }
 
   index = @place_for(at)
-  if objection_to_tally(tally, @capacity_at(index)) is some(refusal) { return refusal }
-  if tally.cabin is some(cabin) and @is_taken(cabin) { return :cabin_taken(cabin) }
-  if tally.takes_a_cabin()
-      and standing_holds(@log[..index], at).any(hold => stops(hold, tally.cabin, at)) {
-    return :line_was_held
-  }
+  if @objection_to_any_trip(index, tally) is some(refusal) { return refusal }
+  if is_stopped_by_hold(@log[..index], at, tally) { return :line_was_held }
 
   shortfall = fewest_left_by(@log[index..]) - (@up_top() + tally.change())
   if tally.change() < 0 and shortfall > 0 { :gone_uncounted(shortfall) } else { none }
 }
 
-fn objection_to_tally(tally: Tally, capacity: Capacity) -> Refusal? {
-  match tally.kind {
-    :departure if tally.riders > capacity => :over_capacity(capacity)
-    :arrival if tally.walking_down > tally.riders => :more_walking_than_arrived
-    else => none
+// What a trip at this place in the log is held to, whether it's confirmed, fixed or missed.
+fn Day.objection_to_any_trip(
+  self,
+  index: Size,
+  tally: Tally,
+  own_cabin: Minute? = none,
+) -> Refusal? {
+  capacity = @capacity_at(index)
+  if tally.kind == :departure and tally.riders > capacity { return :over_capacity(capacity) }
+  if tally.kind == :arrival and tally.walking_down > tally.riders {
+    return :more_walking_than_arrived
   }
+
+  cabin = try tally.cabin
+  if own_cabin != cabin and @is_taken(cabin) { :cabin_taken(cabin) } else { none }
 }
 
 // A cabin that was due before the hold began may have left in time, and be confirmed late.
-fn stops(hold: Hold, cabin: Minute?, now: Minute) -> Bool {
-  is_on(hold, now) and not (cabin is some(due) and due < hold.from)
+fn is_stopped_by_hold(earlier: [Entry], at: Minute, tally: Tally) -> Bool {
+  if not tally.takes_a_cabin() { return false }
+  standing_holds(earlier, at)
+    .any(hold => is_on(hold, at) and not (tally.cabin is some(due) and due < hold.from))
 }
 
 fn objection_to_count(count: Int) -> Refusal? {
