@@ -90,7 +90,7 @@ view TallyScreen() {
   live plan = forecast(desk.day, desk.day.service(), desk.now, boarding: desk.boarding)
 
   <div class="spread">
-    <Story shift={desk.shift} plan={@plan} now={desk.now}/>
+    <Story plan={@plan}/>
     <Pad/>
     if not desk.day.is_closed() {
       <Cabins plan={@plan} rated={desk.day.timetable.service.capacity}/>

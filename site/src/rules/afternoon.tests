@@ -184,7 +184,7 @@ test "any afternoon agrees with the model" (steps: List<Step>, crowd: Few, is_ne
       if call <= model.now or model.holds.any(hold => hold.until is none) { tone = :urgent }
     }
 
-    expect headline(shift, plan, model.now).tone == tone
+    expect headline(shift, plan, model.now, none).tone == tone
   }
 
   departures = shift.day.log.filter(entry => entry.riders(:departure) > 0)

@@ -7,13 +7,15 @@ import ./minutes { LocalTime, Minute, clock_text }
 import ./pace { is_due, is_used_up }
 import ./shift { Shift }
 import ./station_day { StationDay }
+import ./wording { extra_trips_text, people }
 
 pub type Tone = calm | urgent | alarm
 
 // The deck is the smaller sentence under a newspaper's headline.
 pub data Headline { title: Text, deck: Text, tone: Tone = :calm }
 
-pub fn headline(shift: Shift, plan: Forecast, now: Minute) -> Headline {
+// `log_ahead` is the latest entry's time, if the phone's clock is behind that.
+pub fn headline(shift: Shift, plan: Forecast, now: Minute, log_ahead: LocalTime?) -> Headline {
   spec is_open = not shift.day.is_closed()
   spec is_anyone_stranded = if is_open { plan.left_over > 0 } else { shift.day.up_top() > 0 }
   spec is_call_due = is_open and plan.call_at is some(call) and call <= now
@@ -26,7 +28,8 @@ pub fn headline(shift: Shift, plan: Forecast, now: Minute) -> Headline {
     == (not is_anyone_stranded
       and not is_call_due
       and not is_restart_needed
-      and not is_everyone_on_the_pad)
+      and not is_everyone_on_the_pad
+      and log_ahead is none)
 
   // The words say what the color does.
   claim if result.tone == :urgent and is_restart_needed {
@@ -38,8 +41,10 @@ pub fn headline(shift: Shift, plan: Forecast, now: Minute) -> Headline {
     result.title
       == if is_everyone_on_the_pad {
         "Confirm the {shift.on_the_pad()} on the pad"
-      } else {
+      } else if is_call_due {
         "Start calling people in now"
+      } else {
+        "Check the phone’s clock"
       }
   }
 
@@ -69,6 +74,13 @@ pub fn headline(shift: Shift, plan: Forecast, now: Minute) -> Headline {
     }
   }
 
+  // A clock that's behind the log can't say that there's time.
+  words = if_clock_is_right(shift, plan, now)
+  if words.tone != :calm or log_ahead is none { return words }
+  Headline { ..words, title: "Check the phone’s clock", tone: :urgent }
+}
+
+fn if_clock_is_right(shift: Shift, plan: Forecast, now: Minute) -> Headline {
   on_the_pad = shift.on_the_pad()
   if shift.day.is_closed() {
     // The sample's clock can be dragged back to a closing, and the pad stays as it is.
@@ -93,14 +105,6 @@ pub fn headline(shift: Shift, plan: Forecast, now: Minute) -> Headline {
   Headline { title: "Start calling people in at {clock_text(call_at)}", deck }
 }
 
-// A clock that's behind the log can't say that there's time.
-pub fn allow_for_clock(words: Headline, log_ahead: LocalTime?) -> Headline {
-  claim if words.tone != :calm or log_ahead is none { result == words }
-
-  if words.tone != :calm or log_ahead is none { return words }
-  Headline { ..words, title: "Check the phone’s clock", tone: :urgent }
-}
-
 // The harm is that she waits on a calm headline, and someone is left behind. So if it's calm, the
 // line isn't held until further notice, and everyone has a seat in a cabin that isn't held or used
 // up, and isn't due within the notice.
@@ -110,10 +114,11 @@ pub proof fn calm_means_there_is_time(
   now: Minute,
   boarding: Minute?,
   tried: Hold?,
+  log_ahead: LocalTime?,
 ) {
   spec day = shift.day
   claim if forecast(day, service, now, boarding: boarding, tried: tried) returns plan
-      and headline(shift, plan, now) returns words
+      and headline(shift, plan, now, log_ahead) returns words
       and words.tone == :calm
       and day.up_top() > 0 {
     not day.is_closed()
@@ -140,9 +145,9 @@ pub proof fn calm_means_there_is_time(
 
 // That goes by the day's time, which can't be trusted while any entry is dated after the phone's.
 pub proof fn calm_means_no_entry_is_ahead(own: StationDay, phone: LocalTime, plan: Forecast) {
-  claim if headline(own.shift, plan, own.now(phone)) returns words
-      and own.log_ahead_of(phone) returns log_ahead
-      and allow_for_clock(words, log_ahead).tone == :calm
+  claim if own.log_ahead_of(phone) returns log_ahead
+      and headline(own.shift, plan, own.now(phone), log_ahead) returns words
+      and words.tone == :calm
       and not own.shift.day.is_closed() {
     every entry in own.shift.day.log {
       (date, minute) = (
@@ -151,6 +156,20 @@ pub proof fn calm_means_no_entry_is_ahead(own: StationDay, phone: LocalTime, pla
       )
       date < phone.date or (date == phone.date and minute <= phone.minute)
     }
+  }
+}
+
+// A wrong clock mustn't hide an urgent or red headline.
+pub proof fn clock_changes_only_a_calm_headline(
+  shift: Shift,
+  plan: Forecast,
+  now: Minute,
+  log_ahead: LocalTime?,
+) {
+  claim if headline(shift, plan, now, none) returns usual
+      and headline(shift, plan, now, log_ahead) returns words
+      and usual.tone != :calm {
+    words == usual
   }
 }
 
@@ -223,10 +242,3 @@ fn closed(day: Day) -> Headline {
   if day.up_top() == 0 { return Headline { title: "Everyone is accounted for", deck } }
   Headline { title: "Closed with {day.up_top()} unaccounted for", deck, tone: :alarm }
 }
-
-pub fn extra_trips_text(plan: Forecast) -> Text {
-  last = plan.extra_trips.last() else return "no extra trips"
-  "{plan.extra_trips.size.with_noun("extra trip", "extra trips")}, until {clock_text(last.at)}"
-}
-
-pub fn people(count: Int) -> Text { count.with_noun("person", "people") }

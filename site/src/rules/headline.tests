@@ -10,7 +10,7 @@ fn day_with(crowd: Headcount) -> Day {
 }
 
 fn read_at(day: Day, now: Minute) -> Headline {
-  headline(Shift { day }, forecast(day, day.service(), now), now)
+  headline(Shift { day }, forecast(day, day.service(), now), now, none)
 }
 
 fn tone_and_title(crowd: Headcount, now: Minute) -> Text {
@@ -65,7 +65,7 @@ test "a sample that's dragged back to its closing still owns up to those on the 
   day.record(Stamp(hm(12, 0)), :closing(Closing { explanation: none, signed_by: "AB" }))
   shift = Shift { day, unconfirmed: [Tally { kind: :on_foot, riders: 2 }] }
   plan = forecast(day, day.service(), hm(12, 5))
-  expect headline(shift, plan, hm(12, 5)).title == "Confirm the 2 on the pad"
+  expect headline(shift, plan, hm(12, 5), none).title == "Confirm the 2 on the pad"
 }
 
 // The hold begins at 16:40.

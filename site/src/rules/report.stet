@@ -1,9 +1,8 @@
 // The evening report's words.
 import ./day { Day }
 import ./entries { Entry, totals }
-import ./headline { people }
 import ./plot { peak }
-import ./wording { event_name, event_text, signed }
+import ./wording { event_name, event_text, people, signed }
 
 pub fn title(day: Day) -> Text {
   left = day.up_top().with_noun("is", "are")

@@ -1,7 +1,7 @@
-// The words for entries and refusals, which the pad, the log and the report share.
+// The words that several screens share, such as those for entries and refusals.
 import ./day { Refusal }
 import ./entries { Event, Hold, Kind, Mend, Service, Tally, Trip }
-import ./headline { people }
+import ./forecast { Forecast }
 import ./minutes { clock_text }
 
 pub table kind_name(kind: Kind) -> Str {
@@ -111,6 +111,13 @@ fn tally_text(tally: Tally) -> Text {
 pub fn service_text(service: Service) -> Text {
   "{service.capacity} to a cabin, last cabin at {clock_text(service.last_cabin)}"
 }
+
+pub fn extra_trips_text(plan: Forecast) -> Text {
+  last = plan.extra_trips.last() else return "no extra trips"
+  "{plan.extra_trips.size.with_noun("extra trip", "extra trips")}, until {clock_text(last.at)}"
+}
+
+pub fn people(count: Int) -> Text { count.with_noun("person", "people") }
 
 pub fn signed(change: Int) -> Text {
   if change > 0 { "+{change}" } else if change < 0 { "−{-change}" } else { "0" }

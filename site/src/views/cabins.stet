@@ -1,8 +1,8 @@
 // The remaining departures, with one figure for each person.
 import ../rules/entries { Capacity }
 import ../rules/forecast { Cabin, Forecast }
-import ../rules/headline { extra_trips_text, people }
 import ../rules/minutes { Minute, clock_text }
+import ../rules/wording { extra_trips_text, people }
 
 // A morning has dozens of departures to spare, and they would push the full ones out of sight.
 const most_spare_shown = 4

@@ -2,9 +2,9 @@
 // size on any screen.
 import ../rules/day { Day }
 import ../rules/forecast { Forecast }
-import ../rules/headline { extra_trips_text }
 import ../rules/minutes { Minute, clock_text, last_minute }
 import ../rules/plot { Axis, Plot, Point, area_under, peak, plot, staircase }
+import ../rules/wording { extra_trips_text }
 
 pub view Chart(day: Day, plan: Forecast, now: Minute) {
   live drawn = plot(day, plan, now)

@@ -1,9 +1,8 @@
 import ../desk
 import ../rules/day { Refusal }
 import ../rules/entries { Closing, Words }
-import ../rules/headline { people }
 import ../rules/shift { StillOnThePad, Unsigned }
-import ../rules/wording { explain, kind_name }
+import ../rules/wording { explain, kind_name, people }
 
 pub view SignOff() {
   if desk.day.is_closed() {

@@ -1,13 +1,13 @@
 import ../desk
 import ../rules/forecast { Forecast }
-import ../rules/headline { allow_for_clock, headline }
-import ../rules/minutes { Minute, dated_text }
-import ../rules/shift { Shift }
+import ../rules/headline { headline }
+import ../rules/minutes { dated_text }
 import ./chart { Chart }
 
-pub view Story(shift: Shift, plan: Forecast, now: Minute, kicker: Str = "") {
-  live words = allow_for_clock(headline(shift, plan, now), desk.log_ahead)
-  live on_the_pad = shift.on_the_pad()
+// The headline and the chart of the day that's showing. `plan` is its forecast, or a trial's.
+pub view Story(plan: Forecast, kicker: Str = "") {
+  live words = headline(desk.shift, plan, desk.now, desk.log_ahead)
+  live on_the_pad = desk.shift.on_the_pad()
 
   <section class="story">
     if not kicker.is_empty() { <p class="kicker">{kicker}</p> }
@@ -21,7 +21,7 @@ pub view Story(shift: Shift, plan: Forecast, now: Minute, kicker: Str = "") {
       </div>
       <p class="deck">{@words.deck}</p>
     </div>
-    <Chart day={shift.day} plan={plan} now={now}/>
+    <Chart day={desk.day} plan={plan} now={desk.now}/>
   </section>
 }
 

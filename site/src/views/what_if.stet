@@ -55,9 +55,7 @@ pub view WhatIfScreen() {
 
   <div class="spread what-if">
     <Story
-      shift={desk.shift}
       plan={@plan}
-      now={desk.now}
       kicker={if @is_trial { "Only a trial: nothing has changed" } else { "As things stand" }}
     />
     <section class="controls" aria-label="Try a change">
