@@ -39,8 +39,7 @@ pub type Day { pub readonly timetable: Timetable, pub readonly log: List<Entry> 
 
 pub Day is Json
 
-// allow(unread): Day's claim uses it, for the methods in this file's parts.
-spec fn stays_closed_or_reopens(before: Day, after: Day) -> Bool {
+pub spec fn stays_closed_or_reopens(before: Day, after: Day) -> Bool {
   if before.log.last()?.event is not some(:closing(_)) { return true }
   after.timetable == before.timetable
     and (after.log == before.log
@@ -49,8 +48,7 @@ spec fn stays_closed_or_reopens(before: Day, after: Day) -> Bool {
         and after.log == before.log + [added]))
 }
 
-// allow(unread): Day's claim uses it, for the methods in this file's parts.
-spec fn logs_and_keeps_mends(before: Day, after: Day) -> Bool {
+pub spec fn logs_and_keeps_mends(before: Day, after: Day) -> Bool {
   mend = Event.mend(Mend { was: before.timetable, became: after.timetable })
   (before.log.is_empty()
       or after.timetable == before.timetable

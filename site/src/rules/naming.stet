@@ -74,7 +74,11 @@ pub proof fn missed_trip_spares_later_cabins(
   added: Stamp,
 ) {
   claim if cabin_if_missed(day, at, boarding) returns named and tally.cabin == named {
-    missed = Entry { stamp: Stamp(at), event: :trip(Trip { tally, original: none, added }) }
+    missed = Entry {
+      stamp: Stamp { at, later_date: none },
+      event: :trip(Trip { tally, original: none, added }),
+    }
+
     every due: Int {
       if is_used_up([missed], day.pace(day.service()), due) {
         2 * (due - at) <= day.timetable.interval

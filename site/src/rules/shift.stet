@@ -117,7 +117,11 @@ pub fn Shift.add_missed(edit self, at: Minute, tally: Tally, added: Stamp) {
   claim if fails { identical(self, old self) }
 
   spec index = old @day.place_for(at)
-  spec missed = Entry { stamp: Stamp(at), event: :trip(Trip { tally, original: none, added }) }
+  spec missed = Entry {
+    stamp: Stamp { at, later_date: none },
+    event: :trip(Trip { tally, original: none, added }),
+  }
+
   claim if succeeds {
     @day.log == (old @day.log)[..index] + [missed] + (old @day.log)[index..]
   }

@@ -22,7 +22,11 @@ pub fn Day.add_missed(edit self, at: Minute, tally: Tally, added: Stamp) {
   // The trip goes in at its own time, and every other entry stays as it was, and in its order.
   spec index = old @place_for(at)
   spec earlier = (old @log)[..index]
-  spec missed = Entry { stamp: Stamp(at), event: :trip(Trip { tally, original: none, added }) }
+  spec missed = Entry {
+    stamp: Stamp { at, later_date: none },
+    event: :trip(Trip { tally, original: none, added }),
+  }
+
   claim if succeeds { @log == earlier + [missed] + (old @log)[index..] }
   claim if succeeds { up_top(@log) == up_top(old @log) + tally.change() }
 
