@@ -7,45 +7,46 @@ import ./filing
 import ./rules/day { Day }
 import ./rules/entries { Closing, Event, Hold, Kind, Tally, Timetable }
 import ./rules/minutes { LocalTime, Minute, Stamp, hm }
+import ./rules/own_day { OwnDay }
 import ./rules/sample { Sample, final_minute }
 import ./rules/shift { Shift, Unsigned }
-import ./rules/station_day { StationDay }
 
-data Station { current: StationDay? = none }
-Station is Json
+data SavedOwnDay { current: OwnDay? = none }
+SavedOwnDay is Json
 
 // The `:unsent` area outlasts a browser that's killed, as a phone's may be in a pocket. A slot's
-// own notice can be dismissed for good, so the masthead says what isn't saved.
-live station = storage.slot(
+// own notice can be dismissed for good, so the masthead says what isn't saved. The key
+// stays "station", since phones already have her day under that.
+live own_slot = storage.slot(
   "station",
-  Station {},
+  SavedOwnDay {},
   area: :unsent,
   shows_notice: false,
   on.outside_change: catch_up(),
 )
 
-live practice = storage.slot("sample", Sample(), shows_notice: false)
+live sample_slot = storage.slot("sample", Sample(), shows_notice: false)
 live prefers_sample = storage.slot("prefers-sample", false, shows_notice: false)
 
 pub var phone = read_phone_clock()
 pub var is_playing = false
 
-pub live station_day = @station.value.current
-pub live is_station_unreadable = @station.is_unreadable
-pub live is_station_unsaved = @station.has_failed and @station_day is not none
-pub live is_sample_unsaved = @practice.has_failed
+pub live own_day = @own_slot.value.current
+pub live is_own_day_unreadable = @own_slot.is_unreadable
+pub live is_own_day_unsaved = @own_slot.has_failed and @own_day is not none
+pub live is_sample_unsaved = @sample_slot.has_failed
 
-// This is none while the sample is showing.
-pub live real_day: StationDay? = if @prefers_sample.value { none } else { @station_day }
+// Unlike `own_day`, this is none while the sample is showing.
+pub live own_day_if_shown: OwnDay? = if @prefers_sample.value { none } else { @own_day }
 
 // Whatever was begun on one day has to end when this changes, as it can from another tab.
-pub live which_day = @real_day.map(own => (own.date, own.id))
+pub live which_day = @own_day_if_shown.map(own => (own.date, own.id))
 
-pub live shift = @real_day?.shift else @practice.value.shift
+pub live shift = @own_day_if_shown?.shift else @sample_slot.value.shift
 pub live day = @shift.day
-pub live stamp = @real_day?.stamp(@phone) else Stamp(@practice.value.clock)
+pub live stamp = @own_day_if_shown?.stamp(@phone) else Stamp(@sample_slot.value.clock)
 pub live now: Minute = @stamp.at
-pub live log_ahead: LocalTime? = @real_day?.log_ahead_of(@phone)
+pub live log_ahead: LocalTime? = @own_day_if_shown?.log_ahead_of(@phone)
 
 // The cabin that has riders on the pad.
 pub live boarding: Minute? = @shift.to_confirm(:departure, @stamp).cabin
@@ -54,8 +55,8 @@ pub live boarding: Minute? = @shift.to_confirm(:departure, @stamp).cabin
 task save_what_had_no_room {
   restart on filing.reports
 
-  if @is_station_unsaved {
-    @station.change(_ => {})
+  if @is_own_day_unsaved {
+    @own_slot.change(_ => {})
   }
 
   if @prefers_sample.has_failed {
@@ -63,7 +64,7 @@ task save_what_had_no_room {
   }
 
   if @is_sample_unsaved {
-    @practice.change(_ => {})
+    @sample_slot.change(_ => {})
   }
 }
 
@@ -71,16 +72,16 @@ task save_what_had_no_room {
 fn change_shift<E>(change: pure fn(edit Shift, Stamp) fails E) {
   @phone = read_phone_clock()
   when = copy @stamp
-  if @real_day is none {
-    @practice.change(saved => change(edit saved.shift, when))
+  if @own_day_if_shown is none {
+    @sample_slot.change(saved => change(edit saved.shift, when))
   } else {
-    @station.change(saved => if edit saved.current is some(current) {
+    @own_slot.change(saved => if edit saved.current is some(current) {
       change(edit current.shift, when)
     })
   }
 }
 
-pub fn set_draft(tally: Tally) { change_shift((edit it, when) => it.tap(tally, when)) }
+pub fn tap(tally: Tally) { change_shift((edit it, when) => it.tap(tally, when)) }
 
 pub fn confirm(kind: Kind) { change_shift((edit it, when) => it.confirm(kind, when)) }
 
@@ -116,26 +117,22 @@ pub data NoRoom {}
 // An open day is never replaced, since that would be a way around explaining who was left.
 // Nor is a closed one, until its report is safely filed.
 pub fn start_day(timetable: Timetable) {
-  @station.read_again()
+  @own_slot.read_again()
   show_sample(false)
-  if @station_day is some(previous) {
+  if @own_day is some(previous) {
     if not previous.shift.day.is_closed() { return }
     if not filing.file(previous) { fail NoRoom {} }
   }
 
   @phone = read_phone_clock()
-  before = copy @station.value
-  @station.set(Station {
-    current: StationDay {
-      id: page.uuid(),
-      date: @phone.date,
-      shift: Shift { day: Day(timetable) },
-    },
+  before = copy @own_slot.value
+  @own_slot.set(SavedOwnDay {
+    current: OwnDay { id: page.uuid(), date: @phone.date, shift: Shift { day: Day(timetable) } },
   })
 
   // With no report to delete, it's better to count on, under the warning that nothing is saved.
-  if @station.has_failed and not filing.reports.is_empty() {
-    @station.set(before)
+  if @own_slot.has_failed and not filing.reports.is_empty() {
+    @own_slot.set(before)
     fail NoRoom {}
   }
 }
@@ -145,11 +142,11 @@ pub fn show_sample(is_shown: Bool) {
   @prefers_sample.set(is_shown)
 }
 
-pub fn set_sample_clock(to: Minute) { @practice.change(saved => saved.set_clock(to)) }
+pub fn set_sample_clock(to: Minute) { @sample_slot.change(saved => saved.set_clock(to)) }
 
 pub fn restart_sample() {
   @is_playing = false
-  @practice.set(Sample())
+  @sample_slot.set(Sample())
 }
 
 pub fn toggle_playing() { @is_playing = not @is_playing }
@@ -157,9 +154,9 @@ pub fn toggle_playing() { @is_playing = not @is_playing }
 task play_sample {
   run while @is_playing
 
-  while @practice.value.clock < final_minute {
+  while @sample_slot.value.clock < final_minute {
     await sleep(100ms)
-    set_sample_clock(min(@practice.value.clock + 1, final_minute))
+    set_sample_clock(min(@sample_slot.value.clock + 1, final_minute))
   }
 
   @is_playing = false
@@ -175,7 +172,7 @@ fn read_phone_clock() -> LocalTime {
 fn catch_up() { @phone = read_phone_clock() }
 
 task follow_phone_clock {
-  run while @real_day is not none
+  run while @own_day_if_shown is not none
 
   loop {
     @phone = read_phone_clock()

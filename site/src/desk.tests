@@ -29,7 +29,7 @@ test "a half-written explanation outlasts a slip onto the sample day" {
   expect tab.value(css("textarea")) == "The warden has all 13"
 }
 
-type Interruption = reload | new_tab | practice | refused_closing | timetable
+type Interruption = reload | new_tab | sample | refused_closing | timetable
 
 test "all that she has tapped or written on a screen outlasts each interruption" {
   set_time_limit(120s)
@@ -44,7 +44,7 @@ test "all that she has tapped or written on a screen outlasts each interruption"
         tab.close()
         tab = open_in_japan()
       }
-      :practice => {
+      :sample => {
         tab.click("Sample day")
         sign_off(tab, "Only practicing")
         click_all(tab, ["Reopen the day", "My own day"])
@@ -153,8 +153,8 @@ test "a long day of the largest cabins still adds up" {
   }
 
   tab = open_own_day()
-  current = StationDay { date: time.date(Clock.now()), shift: Shift { day: long } }
-  tab.store(:unsent, "station", json.encode(Station { current }))
+  current = OwnDay { date: time.date(Clock.now()), shift: Shift { day: long } }
+  tab.store(:unsent, "station", json.encode(SavedOwnDay { current }))
   tap_in(tab, 1, "got off")
   tab.click("Confirm arrival")
   expect tab.count(css(".cabin .figure")) == 1501

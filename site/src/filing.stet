@@ -2,7 +2,7 @@
 // on showing a change that it had no room to save.
 import storage
 import ./rules/archive { Filed, delete_report, file_report, read_reports, write_reports }
-import ./rules/station_day { StationDay }
+import ./rules/own_day { OwnDay }
 
 const archive_key = "archive"
 
@@ -32,7 +32,7 @@ fn save(key: Str, filed: [Filed]) -> Bool {
 }
 
 // Returns false, and changes nothing, if there's no room.
-pub fn file(closed: StationDay) -> Bool {
+pub fn file(closed: OwnDay) -> Bool {
   var filed = load(archive_key)
   file_report(edit filed, closed)
   save(archive_key, filed)

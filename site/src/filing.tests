@@ -16,7 +16,7 @@ fn saved_report(age: Int) -> Text {
   var filed = new_day()
   filed.record(Stamp(600), trip(:arrival, age, walking_down: age))
   filed.record(Stamp(1020), :closing(Closing { explanation: none, signed_by: "AK" }))
-  json.encode(StationDay { date: time.date(Clock.now() - 24h * age), shift: Shift { day: filed } })
+  json.encode(OwnDay { date: time.date(Clock.now() - 24h * age), shift: Shift { day: filed } })
 }
 
 fn store_reports(tab: BrowserTab, reports: [Text], key: Str = "archive") {

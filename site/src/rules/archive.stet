@@ -2,13 +2,13 @@
 // other.
 import json { Json }
 import time
-import ./station_day { StationDay }
+import ./own_day { OwnDay }
 
 // This many stay well within the few megabytes that a browser gives a page.
 const reports_kept = 60
 
 // `day` is none if the text can't be read. Either way, the text is saved again as it was found.
-pub data Filed { text: Text, day: StationDay? }
+pub data Filed { text: Text, day: OwnDay? }
 
 data Archive { days: List<json.RawJson> }
 Archive is Json
@@ -22,7 +22,7 @@ pub fn read_reports(saved: Str) -> List<Filed> {
     none => salvage(saved)
   }
 
-  texts.map(text => Filed { day: json.try_decode<StationDay>(text), text })
+  texts.map(text => Filed { day: json.try_decode<OwnDay>(text), text })
 }
 
 pub fn write_reports(filed: [Filed]) -> Text {
@@ -74,7 +74,7 @@ pub fn Filed.date(self) -> time.Date? {
 fn Filed.id(self) -> Text? { try @day?.id }
 
 // The newest is first. That can be this day already, if the next one then failed to start.
-pub fn file_report(edit filed: List<Filed>, closed: StationDay) {
+pub fn file_report(edit filed: List<Filed>, closed: OwnDay) {
   spec damaged = (old filed).count(report => report.day is none)
   claim filed.size > 0 and filed[0].day == closed and filed.size <= 60 + damaged
 

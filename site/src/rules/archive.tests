@@ -5,14 +5,14 @@ import ./shift { Shift }
 
 // Its remarks and its late closing look like the start of a report. Days from before there were ids
 // have none.
-fn closed_day(number: Int) -> StationDay {
+fn closed_day(number: Int) -> OwnDay {
   var day = new_day()
   day.record(Stamp(600), trip(:arrival, number))
   closing = Closing { explanation: `Über {"id":"x"},{"date":`, signed_by: "AB" }
   late = LocalTime { date: time.Date.from_day_number(20_001 + number), minute: 540 }
   day.record(Stamp { at: 1439, later_date: late }, :closing(closing))
   id: Text? = if number % 2 == 0 { "day-{number}" } else { none }
-  StationDay { id, date: time.Date.from_day_number(20_000 + number), shift: Shift { day } }
+  OwnDay { id, date: time.Date.from_day_number(20_000 + number), shift: Shift { day } }
 }
 
 fn archive_of(count: Int) -> List<Filed> {

@@ -4,9 +4,9 @@ import ./entries { Hold, Service }
 import ./forecast { Forecast, forecast }
 import ./holds { is_unlifted }
 import ./minutes { LocalTime, Minute, clock_text }
+import ./own_day { OwnDay }
 import ./pace { is_due, is_used_up }
 import ./shift { Shift }
-import ./station_day { StationDay }
 import ./wording { extra_trips_text, people }
 
 pub type Tone = calm | urgent | alarm
@@ -144,7 +144,7 @@ pub proof fn calm_means_there_is_time(
 }
 
 // That goes by the day's time, which can't be trusted while any entry is dated after the phone's.
-pub proof fn calm_means_no_entry_is_ahead(own: StationDay, phone: LocalTime, plan: Forecast) {
+pub proof fn calm_means_no_entry_is_ahead(own: OwnDay, phone: LocalTime, plan: Forecast) {
   claim if own.log_ahead_of(phone) returns log_ahead
       and headline(own.shift, plan, own.now(phone), log_ahead) returns words
       and words.tone == :calm

@@ -19,7 +19,7 @@ pub view ReportScreen() {
   var days_back: Size? = none
 
   // They're kept off the sample, unless she has no day of her own, and may need room to start one.
-  live shows_filed = desk.real_day is not none or desk.station_day is none
+  live shows_filed = desk.own_day_if_shown is not none or desk.own_day is none
 
   // Otherwise another report would slide into the place of the one that she was reading.
   task return_to_current_day {
@@ -39,7 +39,7 @@ pub view ReportScreen() {
   if @shows_filed and @days_back is some(i) and filing.reports.get(i) is some(filed) {
     <FiledReport filed={filed}/>
   } else {
-    dateline = desk.real_day.map(today => locale.date(today.date)) else "sample day"
+    dateline = desk.own_day_if_shown.map(today => locale.date(today.date)) else "sample day"
     <Report day={desk.day} now={desk.now} boarding={desk.boarding} dateline={dateline}>
       <SignOff/>
     </Report>

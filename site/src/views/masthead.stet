@@ -19,14 +19,14 @@ task close_stale_setup {
 
 pub view Masthead() {
   fn show_my_day() {
-    if desk.station_day is none { @is_setting_up = true } else { desk.show_sample(false) }
+    if desk.own_day is none { @is_setting_up = true } else { desk.show_sample(false) }
   }
 
   <header class="masthead">
     <Nameplate/>
-    if desk.real_day is some(today) {
+    if desk.own_day_if_shown is some(today) {
       <button class="other-day" on.click={desk.show_sample(true)}>"Sample day"</button>
-      <StationClock date={today.date}/>
+      <OwnClock date={today.date}/>
     } else {
       <button class="other-day" on.click={show_my_day()}>"My own day"</button>
       <SampleClock/>
@@ -40,7 +40,7 @@ pub view Masthead() {
 
 // A save can fail at any tap, so its warning takes the name's place, and moves no button.
 view Nameplate() {
-  if desk.is_station_unsaved {
+  if desk.is_own_day_unsaved {
     <p class="unsaved screen-only" role="alert">
       <b>"Your own day isn’t saved. "</b>
       if filing.reports.is_empty() {
@@ -49,7 +49,7 @@ view Nameplate() {
         "No room? Delete an old report."
       }
     </p>
-  } else if desk.is_sample_unsaved and desk.real_day is none {
+  } else if desk.is_sample_unsaved and desk.own_day_if_shown is none {
     <p class="unsaved screen-only" role="alert"><b>"The sample isn’t saved."</b></p>
   }
   <p class="name">"Still on the Mountain"</p>
@@ -58,7 +58,7 @@ view Nameplate() {
 view Warnings() {
   live damaged = filing.reports.count(filed => filed.day is none)
 
-  if desk.is_station_unreadable {
+  if desk.is_own_day_unreadable {
     <p class="refusal" role="alert">"The day that was saved on this phone couldn’t be read."</p>
   }
   if @damaged > 0 {
@@ -66,14 +66,16 @@ view Warnings() {
       "{@damaged.with_noun("filed report", "filed reports")} can’t be read."
     </p>
   }
-  if desk.real_day is some(open) and open.date < desk.phone.date and not desk.day.is_closed() {
+  if desk.own_day_if_shown is some(open)
+      and open.date < desk.phone.date
+      and not desk.day.is_closed() {
     <p class="refusal" role="alert">
       "This day was never closed. Close it under Report to start today’s."
     </p>
   }
 }
 
-view StationClock(date: time.Date) {
+view OwnClock(date: time.Date) {
   <div class="clock">
     <p class="time">
       <span class="kicker">{locale.date(date)}</span><time>{clock_text(desk.now)}</time>

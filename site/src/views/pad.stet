@@ -28,11 +28,7 @@ pub view Pad() {
         waiting={desk.shift.unconfirmed.map(tally => tally.kind)}
         on.pick={@kind = value}
       />
-      <Counters
-        tally={@draft}
-        capacity={desk.day.service().capacity}
-        on.count={desk.set_draft(value)}
-      />
+      <Counters tally={@draft} capacity={desk.day.service().capacity} on.count={desk.tap(value)}/>
       <div class="finish">
         <UndoButton/>
         <button class="large" disabled={@draft.is_empty()} on.click={clear(@draft)}>"Clear"</button>
@@ -48,7 +44,7 @@ pub view Pad() {
         <CabinPicker
           cabin={cabin}
           free={free_cabins(desk.day)}
-          on.pick={desk.set_draft(Tally { ..@draft, cabin: value })}
+          on.pick={desk.tap(Tally { ..@draft, cabin: value })}
         >
           if @objection is some(refusal) {
             <p class="refusal between-steps" role="alert">{explain(refusal)}</p>
@@ -64,7 +60,7 @@ pub view Pad() {
     <HoldList/>
     // Stet's own would float over the foot of the window.
     <Notices class="refusal"/>
-    if desk.real_day is none {
+    if desk.own_day_if_shown is none {
       <p class="note">
         "This is a sample day. Drag its clock on, and a colleague keeps the tally. "
         "Drag it back, and the later entries go."
@@ -77,7 +73,7 @@ pub view Pad() {
 action clear(draft: Tally) {
   overlap if running
 
-  desk.set_draft(Tally { kind: draft.kind })
+  desk.tap(Tally { kind: draft.kind })
   id = page.uuid()
   @cleared.push(Cleared { id, tally: draft })
   await sleep(10s)
@@ -86,7 +82,7 @@ action clear(draft: Tally) {
 
 fn undo() {
   latest = @cleared.pop() else return
-  desk.set_draft(latest.tally.plus(desk.shift.draft(latest.tally.kind)))
+  desk.tap(latest.tally.plus(desk.shift.draft(latest.tally.kind)))
 }
 
 // A cleared count belongs to no other day, nor to this one once she has signed for it.
@@ -113,7 +109,7 @@ view LastEntry() {
     <div class="latest">
       <p class="note last-entry" role="status">
         // The masthead's warning may be scrolled out of sight.
-        if desk.real_day is not none and desk.is_station_unsaved {
+        if desk.own_day_if_shown is not none and desk.is_own_day_unsaved {
           <b class="not-saved">"Day not saved. "</b>
         }
         "Last entry, {entry.stamp.time_text()}. {event_name(entry.event)}: {event_text(entry.event)}."

@@ -10,7 +10,7 @@ fn time_of_day(at: Minute) -> TimeOfDay? { TimeOfDay.of(at / 60, at % 60, 0) }
 // Starts a day, or mends the timetable of the one that's open. The fields start as `previous` has
 // them, since one day is much like the last.
 pub view SetupDialog(previous: Timetable, on.close) {
-  live is_under_way = desk.real_day is not none and not desk.day.is_closed()
+  live is_under_way = desk.own_day_if_shown is not none and not desk.day.is_closed()
   var first_time = time_of_day(previous.opens)
   var last_time = time_of_day(previous.service.last_cabin)
   var gap: Interval? = previous.interval

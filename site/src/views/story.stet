@@ -27,7 +27,7 @@ pub view Story(plan: Forecast, kicker: Str = "") {
 
 view ClockWarning() {
   latest = desk.log_ahead else return
-  year = desk.real_day?.date.year else return
+  year = desk.own_day_if_shown?.date.year else return
 
   <p class="clock-behind">
     // The times are left out of the alert, or a screen reader would give it again every minute.

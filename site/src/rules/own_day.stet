@@ -1,4 +1,4 @@
-// A real day at the attendant's own station, which runs by her phone's clock.
+// The attendant's own day, which runs by her phone's clock.
 import json { Json }
 import time
 import ./entries { Entry }
@@ -6,12 +6,12 @@ import ./minutes { LocalTime, Minute, Stamp, last_minute }
 import ./shift { Shift }
 
 // The id tells two days of one date apart. A day that an earlier release saved has none.
-pub data StationDay { id: Text? = none, date: time.Date, shift: Shift }
-pub StationDay is Json { is_saved = true }
+pub data OwnDay { id: Text? = none, date: time.Date, shift: Shift }
+pub OwnDay is Json { is_saved = true }
 
 // A day that's left open stops at midnight, or its cabins would seem to be running again. Nor does
 // its time go back past an entry when the phone's clock does.
-pub fn StationDay.now(self, phone: LocalTime) -> Minute {
+pub fn OwnDay.now(self, phone: LocalTime) -> Minute {
   claim result >= @shift.day.last_entry_at()
   claim if phone.date > @date { result == 23 * 60 + 59 }
 
@@ -27,13 +27,13 @@ pub fn StationDay.now(self, phone: LocalTime) -> Minute {
   @shift.day.time_of_next_entry(phone.minute)
 }
 
-pub fn StationDay.stamp(self, phone: LocalTime) -> Stamp {
+pub fn OwnDay.stamp(self, phone: LocalTime) -> Stamp {
   Stamp { at: @now(phone), later_date: if phone.date > @date { phone } else { none } }
 }
 
 // The latest entry's date and time, if the day is open and the phone's clock is behind that. It
 // needn't be the last entry, as those that follow a wrong date don't take that date.
-pub fn StationDay.log_ahead_of(self, phone: LocalTime) -> LocalTime? {
+pub fn OwnDay.log_ahead_of(self, phone: LocalTime) -> LocalTime? {
   spec log = @shift.day.log
   claim (result is none)
     == (@shift.day.is_closed() or every entry in log { not is_before(phone, @time_of(entry)) })
@@ -51,7 +51,7 @@ pub fn StationDay.log_ahead_of(self, phone: LocalTime) -> LocalTime? {
   if latest == phone { none } else { latest }
 }
 
-fn StationDay.time_of(self, entry: Entry) -> LocalTime {
+fn OwnDay.time_of(self, entry: Entry) -> LocalTime {
   entry.stamp.later_date else LocalTime { date: @date, minute: entry.stamp.at }
 }
 

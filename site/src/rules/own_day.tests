@@ -9,7 +9,7 @@ fn march(day: Int) -> time.Date {
 fn time_when_phone_says(day: Int, minute: Minute) -> Minute {
   var shift = Shift { day: new_day() }
   shift.day.record(Stamp(hm(10, 0)), trip(:arrival, 1))
-  StationDay { date: march(2), shift }.now(LocalTime { date: march(day), minute })
+  OwnDay { date: march(2), shift }.now(LocalTime { date: march(day), minute })
 }
 
 test time_when_phone_says {
