@@ -2,7 +2,7 @@
 
 @palette { color: #1d4460; gray: warm; buttons: ink }
 
-/* The page is set like a newspaper. Red is kept for people who wouldn't get down, and for refusals. */
+/* The page is set like a newspaper. Red is kept for people who wouldn't get down, and for problems. */
 :root {
   --background: light-dark(#f8f4ea, #15181b);
   --panel: light-dark(#fffdf8, #1f2428);
@@ -44,7 +44,8 @@ button { touch-action: manipulation; user-select: none; -webkit-user-select: non
 
 .note { margin: 0; color: var(--soft-ink); font-size: 0.85rem; line-height: 1.35 }
 
-.refusal {
+/* This is a refusal or a warning. */
+.problem {
   margin: 0;
   color: var(--red);
   font-size: 0.9rem;

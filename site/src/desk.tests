@@ -116,7 +116,7 @@ test "whatever is unfinished outlasts a trip, and ends when another day takes th
 test "a day that was left open overnight has to be explained before the next" {
   morning = open_next_morning(open_own_day())
   expect shown(morning, "h1") == "13 still on the mountain"
-  expect shown(morning, ".refusal").starts_with("This day was never closed.")
+  expect shown(morning, ".problem").starts_with("This day was never closed.")
   expect not morning.is_visible("Start a new day")
   start_next_day(morning)
   morning.click("What if")
@@ -129,7 +129,7 @@ test "a saved day that breaks a rule isn't believed" {
   saved = tab.stored(:unsent, "station") else panic("nothing was saved")
   tab.store(:unsent, "station", saved.replace("arrival", "departure"))
   tab.reload()
-  expect shown(tab, ".refusal") == "The day that was saved on this phone couldn’t be read."
+  expect shown(tab, ".problem") == "The day that was saved on this phone couldn’t be read."
 }
 
 test "a new day doesn't replace one that another tab has just reopened" {

@@ -108,11 +108,11 @@ test "the 60 newest reports are kept, and only the 61st pushes one out" {
 test "filed reports that can't be read don't vanish without a word" {
   tab = open_own_day()
   store_earlier_days(tab, 2)
-  expect shown(tab, ".refusal") == ""
+  expect shown(tab, ".problem") == ""
   saved = tab.stored(:unsent, "archive") else panic("nothing was saved")
   tab.store(:unsent, "archive", saved.replace("arrival", "departure"))
   tab.reload()
-  expect shown(tab, ".refusal") == "2 filed reports can’t be read."
+  expect shown(tab, ".problem") == "2 filed reports can’t be read."
   expect up_top(tab) == "13"
 }
 
@@ -120,11 +120,11 @@ test "one damaged report hides no other, before or after the next is filed" {
   tab = open_own_day()
   store_reports(tab, three_with_middle_damaged())
   expect riders_filed(tab) == [1, 3]
-  expect shown(tab, ".refusal") == "1 filed report can’t be read."
+  expect shown(tab, ".problem") == "1 filed report can’t be read."
   tab.reload()
   start_next_day(tab)
   expect riders_filed(tab) == [13, 1, 3]
-  expect shown(tab, ".refusal") == "1 filed report can’t be read."
+  expect shown(tab, ".problem") == "1 filed report can’t be read."
 }
 
 test "whichever reports are damaged, and however, the others open" {
@@ -142,7 +142,7 @@ test "whichever reports are damaged, and however, the others open" {
   ] {
     store_reports(tab, ages.map(age => if hit.has(age) { damaged } else { saved_report(age) }))
     expect riders_filed(tab) == ages.filter(age => not hit.has(age))
-    expect shown(tab, ".refusal").starts_with("{hit.size} filed report")
+    expect shown(tab, ".problem").starts_with("{hit.size} filed report")
   }
 }
 
@@ -152,7 +152,7 @@ test "reports that an earlier release set aside with a damaged one are listed ag
   store_reports(tab, three_with_middle_damaged(), key: "archive.unread.2")
   start_next_day(tab)
   expect riders_filed(tab) == [13, 1, 3, 4]
-  expect shown(tab, ".refusal") == "2 filed reports can’t be read."
+  expect shown(tab, ".problem") == "2 filed reports can’t be read."
 }
 
 test "a filed report, readable or not, is deleted after a confirmation that names it" {
@@ -172,7 +172,7 @@ test "a filed report, readable or not, is deleted after a confirmation that name
   expect tab.is_visible("Delete the damaged report for Sunday, February 28, 2027?")
   tab.click("Delete")
   expect shown(tab, "h1") == "0 rode up, and 0 are still up top"
-  expect riders_filed(tab) == [13, 1] and shown(tab, ".refusal") == ""
+  expect riders_filed(tab) == [13, 1] and shown(tab, ".problem") == ""
 }
 
 test "a deletion takes the report that it named, though another tab has changed the list unheard" {

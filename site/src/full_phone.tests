@@ -16,7 +16,7 @@ test "with no room for a new day, she's told to download and delete old reports"
   sign_off(tab, "Went down by road")
   tab.set_storage_full(true)
   click_all(tab, ["Start a new day", "Start counting"])
-  expect shown(tab, ".refusal") == no_room
+  expect shown(tab, ".problem") == no_room
   tab.click("Cancel")
   expect riders_filed(tab) == [1, 2, 3]
 }
@@ -43,7 +43,7 @@ test "whatever came before, a start with no room loses nothing, and leads to the
   (title, archive) = (shown(tab, "h1"), tab.stored(:unsent, "archive"))
   start = if before is :no_day | :damaged_day { "My own day" } else { "Start a new day" }
   click_all(tab, [start, "Start counting"])
-  expect shown(tab, "dialog .refusal") == no_room
+  expect shown(tab, "dialog .problem") == no_room
   tab.click("Cancel")
   expect shown(tab, "h1") == title and tab.stored(:unsent, "archive") == archive
 

@@ -13,5 +13,5 @@ pub helper brief_notice() {
 }
 
 pub view BriefNotice(notice: brief_notice) {
-  if notice.words is some(words) { <p class="refusal" role="alert">{words}</p> }
+  if notice.words is some(words) { <p class="problem" role="alert">{words}</p> }
 }

@@ -6,7 +6,7 @@ import ../steps {
 
 with test_tabs
 
-test "a trip that she missed is stepped back to its cabin, and uses up no later one" {
+test "a count on the pad is stepped back to its cabin, and uses up no later one" {
   tab = open_own_day()
   wait_until(16, 45)
   confirm_departure(tab, 6)
@@ -51,7 +51,7 @@ test "a count that comes back to find its cabin taken waits until it's stepped" 
   tap_departure(tab, 5)
   click_all(tab, ["Clear", "One more got on", "Confirm departure", "Undo"])
   expect tab.is_disabled("Confirm departure")
-  expect shown(tab, ".refusal") == "Another departure has the 15:55. Step to a different cabin."
+  expect shown(tab, ".problem") == "Another departure has the 15:55. Step to a different cabin."
   click_all(tab, ["Later cabin", "Confirm departure"])
   expect shown(tab, ".last-entry") == "Last entry, 16:00. Departure: 5 got on the 16:05."
 }
@@ -70,7 +70,7 @@ test "on a small phone, the steps suit a glove, and they and a refusal are in si
   expect steps.map(box => box.width >= 48.0 and box.height >= 48.0) == [true, true]
   tab.click("One more got on")
   expect tab.bounding_boxes(css(".cabin-picker button")) == steps
-  for box in steps + [tab.bounding_box(css(".refusal"))] {
+  for box in steps + [tab.bounding_box(css(".problem"))] {
     expect box.y + box.height <= tab.bounding_box(role(:tab, "Tally")).y
   }
 }

@@ -57,7 +57,7 @@ view CorrectionForm(on.done) {
       "Signed by"
       <input maxlength="60" autocomplete="name" value={edit @name} on.input={@problem = none}/>
     </label>
-    if @problem is some(message) { <p class="refusal" role="alert">{message}</p> }
+    if @problem is some(message) { <p class="problem" role="alert">{message}</p> }
     <footer>
       <button type="button" class="large" on.click={on.done()}>"Cancel"</button>
       <button class="large primary">"Sign"</button>

@@ -6,14 +6,14 @@ with test_tabs
 test "a correction needs a number, a reason and a signature" {
   tab = open_tab("/")
   click_all(tab, ["Log", "Correct the count", "Sign"])
-  expect shown(tab, ".refusal") == "Add or take away at least one person."
+  expect shown(tab, ".problem") == "Add or take away at least one person."
   click_all(tab, ["−5", "+1", "Sign"])
   expect shown(tab, ".sum") == "−4 makes it 169 up top"
-  expect shown(tab, ".refusal") == "Write why the count was wrong."
+  expect shown(tab, ".problem") == "Write why the count was wrong."
   tab.type("Reason", " Paragliders ")
   tab.type("Signed by", "  ")
   tab.click("Sign")
-  expect shown(tab, ".refusal") == "Sign with your name or initials."
+  expect shown(tab, ".problem") == "Sign with your name or initials."
   tab.type("Signed by", "AK")
   tab.click("Sign")
   expect shown(tab, ".ledger dd") == "399 | +26 | −217 | −32 | −7 | 169"
@@ -34,6 +34,6 @@ test "if another tab closes the day, a correction stays, and can't be signed" {
   tab.type("Signed by", "AK")
   sign_off(open_in_japan(), "Went down by road")
   tab.click("Sign")
-  expect shown(tab, "dialog .refusal") == "The day is closed. To go on, reopen it under Report."
+  expect shown(tab, "dialog .problem") == "The day is closed. To go on, reopen it under Report."
   expect shown(tab, ".ledger :last-child dd") == "13"
 }

@@ -10,7 +10,7 @@ test "closing with anyone unaccounted for needs a written explanation" {
   tab = open_tab("/")
   set_clock(tab, 17, 40)
   sign_off(tab, each("", "  ", "--"))
-  expect shown(tab, ".refusal") == "Explain the 2 people unaccounted for before you close."
+  expect shown(tab, ".problem") == "Explain the 2 people unaccounted for before you close."
   expect shown(tab, "h1") == "443 rode up, and 2 are still up top"
   sign_off(tab, "Staying at the hut")
   expect shown(tab, "h1") == "443 rode up, and 2 are unaccounted for"
@@ -44,7 +44,7 @@ test "remarks that have no letter aren't dropped without a word" {
   tab = open_tab("/")
   click_all(tab, ["My own day", "Start counting"])
   sign_off(tab, "17:42 → 112")
-  expect shown(tab, ".refusal") == "Put the remarks in words, or leave them out."
+  expect shown(tab, ".problem") == "Put the remarks in words, or leave them out."
   expect tab.value(css("textarea")) == "17:42 → 112"
 }
 
@@ -52,7 +52,7 @@ test "a count left on the pad stops the closing, and her explanation waits for h
   tab = open_tab("/")
   tap_in(tab, 1, "got off")
   sign_off(tab, "Evacuated by road")
-  expect shown(tab, ".refusal").starts_with("The pad still has a count under Arrival.")
+  expect shown(tab, ".problem").starts_with("The pad still has a count under Arrival.")
   click_all(tab, ["Tally", "Confirm arrival", "Report", "Close the day", "Tally"])
   expect shown(tab, "h1") == "Closed with 174 unaccounted for"
 }

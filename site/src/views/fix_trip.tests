@@ -37,7 +37,7 @@ test "a fix that has more going down than were up top waits for the correction t
   set_clock(tab, 9, 15)
   click_all(tab, ["Log", "Fix the 09:00 arrival", "Strike out"])
   expect tab.is_disabled("Save")
-  expect shown(tab, ".refusal")
+  expect shown(tab, ".problem")
     == "Then 2 more went down than were up top. If so, first sign a correction of +2."
 
   tab.click("Cancel")
@@ -78,7 +78,7 @@ test "Fix holds a departure to the timetable as it has been mended" {
   ]
 
   mend(tab, "Cabin capacity", "6")
-  expect shown(tab, ".refusal").starts_with("The log already has a larger load.")
+  expect shown(tab, ".problem").starts_with("The log already has a larger load.")
 }
 
 test "a trip that's fixed into a departure has no name if only later cabins are left" {

@@ -42,8 +42,8 @@ test "a hold until further notice says when to restart, and keeps a departure on
   wait_until(16, 47)
   tap_departure(tab, 6)
   expect named_cabin(tab) == "The 16:45 cabin" and tab.is_disabled("Confirm departure")
-  expect shown(tab, ".refusal").starts_with("The line is held.")
-  refusal = tab.bounding_box(css(".refusal"))
+  expect shown(tab, ".problem").starts_with("The line is held.")
+  refusal = tab.bounding_box(css(".problem"))
   expect refusal.y + refusal.height <= tab.bounding_box(role(:tab, "Tally")).y
   expect shown(tab, "h1") == "Line held: 3 won’t fit" and button_places(tab) == places
 
@@ -78,7 +78,7 @@ test "on a small phone, a hold's key covers no label, and a refusal is under its
   labels = tab.bounding_boxes(css(".chart span, .deck"))
   expect labels.size == 10 and not labels.any(label => label.overlaps(key))
   name = tab.bounding_box(css(".cabin-picker output"))
-  expect name.y + name.height < tab.bounding_box(css(".refusal")).y
+  expect name.y + name.height < tab.bounding_box(css(".problem")).y
 }
 
 test "a cabin that was due before a hold is confirmed, and each hold stands by itself" {

@@ -17,7 +17,7 @@
 }
 
 .other-day { border: 1.5px solid var(--ink); border-radius: 2rem; background: none; font-weight: 700 }
-.refusal { padding-top: 0.5rem }
+.problem { padding-top: 0.5rem }
 
 .clock { grid-column: 1 / -1; display: flex; align-items: center; justify-content: space-between; gap: 0.25rem; min-height: 2.25rem }
 .clock input { flex: 1; min-width: 0; margin-inline: 0.4rem; accent-color: var(--blue) }

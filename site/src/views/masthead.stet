@@ -59,17 +59,17 @@ view Warnings() {
   live damaged = filing.reports.count(filed => filed.day is none)
 
   if desk.is_own_day_unreadable {
-    <p class="refusal" role="alert">"The day that was saved on this phone couldn’t be read."</p>
+    <p class="problem" role="alert">"The day that was saved on this phone couldn’t be read."</p>
   }
   if @damaged > 0 {
-    <p class="refusal" role="alert">
+    <p class="problem" role="alert">
       "{@damaged.with_noun("filed report", "filed reports")} can’t be read."
     </p>
   }
   if desk.own_day_if_shown is some(open)
       and open.date < desk.phone.date
       and not desk.day.is_closed() {
-    <p class="refusal" role="alert">
+    <p class="problem" role="alert">
       "This day was never closed. Close it under Report to start today’s."
     </p>
   }

@@ -13,4 +13,4 @@ fieldset { min-width: 0; margin: 0; padding: 0; border: 0 }
 .not-saved { color: var(--red) }
 
 /* A small phone has one row left under Confirm, so a refusal shares it with the cabin's name. */
-.refusal.between-steps { font-size: 0.75rem; font-weight: 400; line-height: 1.03 }
+.problem.between-steps { font-size: 0.75rem; font-weight: 400; line-height: 1.03 }

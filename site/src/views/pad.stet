@@ -47,19 +47,19 @@ pub view Pad() {
           on.pick={desk.tap(Tally { ..@draft, cabin: value })}
         >
           if @objection is some(refusal) {
-            <p class="refusal between-steps" role="alert">{explain(refusal)}</p>
+            <p class="problem between-steps" role="alert">{explain(refusal)}</p>
           }
         </CabinPicker>
       }
     </fieldset>
     if @draft.cabin is none and @objection is some(refusal) {
-      <p class="refusal" role="alert">{explain(refusal)}</p>
+      <p class="problem" role="alert">{explain(refusal)}</p>
     } else {
       <LastEntry/>
     }
     <HoldList/>
     // Stet's own would float over the foot of the window.
-    <Notices class="refusal"/>
+    <Notices class="problem"/>
     if desk.own_day_if_shown is none {
       <p class="note">
         "This is a sample day. Drag its clock on, and a colleague keeps the tally. "

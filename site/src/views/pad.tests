@@ -33,7 +33,7 @@ test "a departure above the capacity can't be confirmed" {
   tab.click("Departure")
   tap_in(tab, 25, "got on")
   expect tab.is_disabled("Confirm departure")
-  expect shown(tab, ".refusal") == "Too many: the limit for this cabin is 24."
+  expect shown(tab, ".problem") == "Too many: the limit for this cabin is 24."
   tab.click("One fewer got on")
   tab.click("Confirm departure")
   expect up_top(tab) == "149"
@@ -43,10 +43,10 @@ test "the pad explains counts that can't be right" {
   tab = open_tab("/")
   set_clock(tab, 9, 5)
   tap_in(tab, 1, "of them walking down")
-  expect shown(tab, ".refusal") == "Count everyone who got off, including those who will walk."
+  expect shown(tab, ".problem") == "Count everyone who got off, including those who will walk."
   tab.click("Departure")
   tap_in(tab, 5, "got on")
-  expect shown(tab, ".refusal").starts_with("That takes the count 3 below zero.")
+  expect shown(tab, ".problem").starts_with("That takes the count 3 below zero.")
 }
 
 test "a half-made count outlasts other counts, a reload and a slip onto Clear" {

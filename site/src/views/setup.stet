@@ -13,18 +13,18 @@ pub view SetupDialog(previous: Timetable, on.close) {
   live is_under_way = desk.own_day_if_shown is not none and not desk.day.is_closed()
   var first_time = time_of_day(previous.opens)
   var last_time = time_of_day(previous.service.last_cabin)
-  var gap: Interval? = previous.interval
-  var places: Capacity? = previous.service.capacity
-  var walk: Notice? = previous.notice
+  var interval: Interval? = previous.interval
+  var capacity: Capacity? = previous.service.capacity
+  var notice: Notice? = previous.notice
   var problem: Text? = none
 
   fn entered() -> Timetable? {
     (first, last) = (try @first_time, try @last_time)
     Timetable {
       opens: hm(first.hour, first.minute),
-      interval: try @gap,
-      notice: try @walk,
-      service: Service { capacity: try @places, last_cabin: hm(last.hour, last.minute) },
+      interval: try @interval,
+      notice: try @notice,
+      service: Service { capacity: try @capacity, last_cabin: hm(last.hour, last.minute) },
     }
   }
 
@@ -57,11 +57,11 @@ pub view SetupDialog(previous: Timetable, on.close) {
       <div class="pairs">
         <label>"Line opens" <input type="time" value={edit @first_time}/></label>
         <label>"Last cabin down" <input type="time" value={edit @last_time}/></label>
-        <label>"Minutes between cabins" <input inputmode="numeric" value={edit @gap}/></label>
-        <label>"Cabin capacity" <input inputmode="numeric" value={edit @places}/></label>
+        <label>"Minutes between cabins" <input inputmode="numeric" value={edit @interval}/></label>
+        <label>"Cabin capacity" <input inputmode="numeric" value={edit @capacity}/></label>
       </div>
       <label>
-        "Minutes for people to come when called" <input inputmode="numeric" value={edit @walk}/>
+        "Minutes for people to come when called" <input inputmode="numeric" value={edit @notice}/>
       </label>
       <p class="note">"The day runs by this phone’s clock, and is kept only on this phone."</p>
       if @is_under_way
@@ -70,7 +70,7 @@ pub view SetupDialog(previous: Timetable, on.close) {
         service = desk.day.service_if_mended(timetable)
         <p class="note">"With your last order, that’s {service_text(service)}."</p>
       }
-      if @problem is some(message) { <p class="refusal" role="alert">{message}</p> }
+      if @problem is some(message) { <p class="problem" role="alert">{message}</p> }
       <footer>
         <button type="button" class="large" on.click={on.close()}>"Cancel"</button>
         <button class="large primary">

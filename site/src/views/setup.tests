@@ -14,7 +14,7 @@ test "a mistyped capacity can be mended after an order has repeated it" {
   expect shown(tab, "h1") == "Start calling people in at 16:15"
   tap_in(tab, 7, "got on")
   expect tab.is_disabled("Confirm departure")
-  expect shown(tab, ".refusal") == "Too many: the limit for this cabin is 6."
+  expect shown(tab, ".problem") == "Too many: the limit for this cabin is 6."
   tab.click("Log")
   expect tab.texts(css(".entry", showing: "Order")) == ["Order 60 to a cabin, last cabin at 16:55"]
 }
@@ -27,7 +27,7 @@ test "an order for lighter loads than the mended capacity still holds" {
   expect not tab.is_visible("Save")
   tap_in(tab, 5, "got on")
   expect tab.is_disabled("Confirm departure")
-  expect shown(tab, ".refusal") == "Too many: the limit for this cabin is 4."
+  expect shown(tab, ".problem") == "Too many: the limit for this cabin is 4."
 }
 
 test "a departure under an order limits a mend, and the mend then limits its fix" {
@@ -38,7 +38,7 @@ test "a departure under an order limits a mend, and the mend then limits its fix
   click_all(tab, ["Confirm departure", "Log"])
   logged = shown(tab, ".entry")
   mend(tab, "Cabin capacity", "5")
-  expect shown(tab, ".refusal").starts_with("The log already has a larger load.")
+  expect shown(tab, ".problem").starts_with("The log already has a larger load.")
   tab.click("Cancel")
   expect shown(tab, ".entry") == logged
 
@@ -46,7 +46,7 @@ test "a departure under an order limits a mend, and the mend then limits its fix
   expect not tab.is_visible("Save")
   click_all(tab, ["Fix the 16:00 departure", "One more got on"])
   expect tab.is_disabled("Save")
-  expect shown(tab, ".refusal") == "Too many: the limit for this cabin is 6."
+  expect shown(tab, ".problem") == "Too many: the limit for this cabin is 6."
   click_all(tab, ["Cancel", "Report"])
   expect up_top(tab) == "7" and shown(tab, ".summary").contains("and 1 left full.")
 }
@@ -88,7 +88,7 @@ test "a mistyped timetable can be mended, but not to below a load that has left"
 
   tab.type("Cabin capacity", "4")
   tab.click("Save")
-  expect shown(tab, ".refusal").starts_with("The log already has a larger load.")
+  expect shown(tab, ".problem").starts_with("The log already has a larger load.")
   tab.type("Cabin capacity", "60")
   tab.click("Save")
   expect shown(tab, ".deck") == "Bringing 8 people down takes the last cabin, at 17:05."
@@ -108,10 +108,10 @@ test "a timetable has to be whole, and in order" {
   tab = open_setup()
   tab.type("Last cabin down", "08:00")
   tab.click("Start counting")
-  expect shown(tab, ".refusal") == "The last cabin has to leave after the line opens."
+  expect shown(tab, ".problem") == "The last cabin has to leave after the line opens."
   tab.type("Cabin capacity", "")
   tab.click("Start counting")
-  expect shown(tab, ".refusal") == "Fill in every field."
+  expect shown(tab, ".problem") == "Fill in every field."
 }
 
 test "the sample's timetable can't be saved over a day that another tab has started" {

@@ -67,7 +67,7 @@ view ClosingForm() {
         on.input={write(Unsigned { ..@form, name: value })}
       />
     </label>
-    if @problem is some(message) { <p class="refusal" role="alert">{message}</p> }
+    if @problem is some(message) { <p class="problem" role="alert">{message}</p> }
     <button class="large primary">"Close the day"</button>
   </form>
 }

@@ -79,7 +79,7 @@ pub view TripForm(
     match objection {
       none => <p class="note" role="status">{outcome}</p>
       some(:nobody_counted) => <p class="note" role="status">{explain(:nobody_counted)}</p>
-      some(refusal) => <p class="refusal" role="alert">{explain(refusal)}</p>
+      some(refusal) => <p class="problem" role="alert">{explain(refusal)}</p>
     }
     <footer>
       buttons()

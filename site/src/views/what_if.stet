@@ -147,6 +147,6 @@ view Presets(service: Service, on.pick: Service, on.as_usual) {
   </div>
 }
 
-fn last_departure_by(deadline: Int, last_cabin: Minute, gap: Int) -> Minute {
-  last_cabin - max(0, last_cabin - deadline).ceil_div(gap) * gap
+fn last_departure_by(deadline: Int, last_cabin: Minute, interval: Int) -> Minute {
+  last_cabin - max(0, last_cabin - deadline).ceil_div(interval) * interval
 }
