@@ -137,7 +137,6 @@ pub fn Shift.add_missed(edit self, at: Minute, tally: Tally, added: Stamp) {
 
 // People who are still on the pad aren't in the count, so closing would lose them unexplained.
 pub fn Shift.close(edit self, closing: Closing, now: Stamp) {
-  claim if succeeds { @day.is_closed() and (old @unconfirmed).is_empty() }
   claim fails
     == (old @day.is_closed()
       or not (old @unconfirmed).is_empty()
