@@ -1,10 +1,41 @@
 import test_tabs { css, open_tab, role, wait }
-import ./rules/minutes { hm }
+import ./rules/minutes { clock_text, hm }
 import ./steps {
-  click_all, open_in_japan, open_own_day, put_hold_in_force, set_clock, shown, try_hold, up_top,
+  click_all, confirm_departure, open_in_japan, open_own_day, put_hold_in_force, set_clock, shown,
+  tap_in, try_hold, up_top, wait_until,
 }
 
 with test_tabs
+
+test "the README's example runs as shown, early or late in the day" {
+  (hour, minute) = each((0, 0), (16, 0), (23, 14))
+  tab = open_in_japan()
+  wait(6h)  // It was just after 18:00 there.
+  wait_until(hour, minute)
+  tab.click("My own day")
+  tab.type("Last cabin down", "23:55")
+  tab.type("Minutes between cabins", "10")
+  tab.type("Cabin capacity", "6")
+  tab.type("Minutes for people to come when called", "20")
+  tab.click("Start counting")
+  expect shown(tab, ".clock time, h1")
+    == "{clock_text(hm(hour, minute))} | Nobody needs a ride down"
+
+  tap_in(tab, 13, "got off")
+  tab.click("Confirm arrival")
+  expect shown(tab, "h1") == "Start calling people in at 23:15"
+  expect shown(tab, ".deck")
+    == "Bringing 13 people down takes the last 3 cabins, from 23:35 to 23:55."
+
+  confirm_departure(tab, 6)
+  expect shown(tab, "h1") == "Start calling people in at 23:25"
+
+  tab.click("Report")
+  tab.type("What happened to the 7 people unaccounted for?", "Staying at the hut")
+  tab.type("Signed by", "Anna")
+  tab.click("Close the day")
+  expect shown(tab, "h1") == "13 rode up, and 7 are unaccounted for"
+}
 
 test "the headline follows the sample day" {
   tab = open_tab("/")
